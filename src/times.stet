@@ -19,6 +19,12 @@ pub fn day_of(wall: Wall) -> time.DayNumber { wall.floor_div(day_seconds) }
 pub fn date_of(wall: Wall) -> time.Date { time.Date.from_day_number(day_of(wall)) }
 pub fn second_of_day(wall: Wall) -> Int { wall.floor_mod(day_seconds) }
 
+// A date that ends a range includes all of that day.
+pub fn last_second(end: LocalTime) -> LocalTime {
+  if end.clock is not :all_day { return end }
+  LocalTime { wall: end.wall + day_seconds - 1, clock: :floating }
+}
+
 // Reads 20270129, 20270129T093000 or 20270129T093000Z. Only the second of these takes the zone.
 pub fn parse(text: Str, zone_name: Text? = none) -> LocalTime? {
   date = try time.Date.of(try digits(text, 0, 4), try digits(text, 4, 6), try digits(text, 6, 8))
