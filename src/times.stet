@@ -10,6 +10,9 @@ pub type Wall = Int where -62_167_219_200 <= it <= 253_402_300_799
 // A floating time is in the local time of whoever reads it.
 pub type Clock = all_day | floating | utc | zoned(Text)
 
+// Whether a time on this clock is one real instant, wherever it's read.
+pub fn Clock.is_absolute(self) -> Bool { self is :utc | :zoned(_) }
+
 pub data LocalTime { wall: Wall, clock: Clock }
 
 // `days` follow the clock, so one may have 23 or 25 hours, while `seconds` really elapse.

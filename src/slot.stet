@@ -1,0 +1,75 @@
+// When a meeting starts and how long it lasts.
+import ./ical { Component, Property }
+import ./times { Clock, Length, LocalTime, day_seconds }
+import ./zones { Zones }
+
+// The end may be shown on another clock than the start, as a flight's is.
+pub data Slot { start: LocalTime, length: Length, end_clock: Clock }
+
+pub fn read(event: Component, zones: Zones) -> Slot {
+  dtstart = event.required("DTSTART")
+  start = zones.read(dtstart, dtstart.value)
+  duration = event.optional("DURATION")
+  if event.optional("DTEND") is some(dtend) {
+    if duration is not none { fail dtend.problem("and DURATION can't both be given") }
+    return ending(start, dtend, dtend.value, zones)
+  }
+
+  if duration is some(property) { return lasting(start, property, property.value) }
+  of(start, Length {}, start.clock)
+}
+
+// Reads the START/END or START/LENGTH of an RDATE, given its start and the rest.
+pub fn read_period(start: LocalTime, property: Property, rest: Str, zones: Zones) -> Slot {
+  if rest.has('P') { lasting(start, property, rest) } else { ending(start, property, rest, zones) }
+}
+
+fn ending(start: LocalTime, property: Property, text: Str, zones: Zones) -> Slot {
+  var end = zones.read(property, text)
+  if end.clock is :floating and start.clock is not :all_day { end.clock = start.clock }
+  if end.clock != start.clock and not (end.clock.is_absolute() and start.clock.is_absolute()) {
+    fail property.problem("isn't the same kind of time as the start")
+  }
+
+  seconds = zones.instant(end) - zones.instant(start)
+  if seconds < 0 { fail property.problem("is before the start") }
+  of(start, Length { seconds }, end.clock)
+}
+
+fn lasting(start: LocalTime, property: Property, text: Str) -> Slot {
+  length = times.parse_length(text.trim()) else fail property.problem("isn't a length such as PT1H")
+  if start.clock is :all_day and length.seconds % day_seconds != 0 {
+    fail property.problem("of an all-day event isn't in whole days")
+  }
+
+  of(start, length, start.clock)
+}
+
+// Gives equal lengths one form, so that they compare as equal. Only a zone's days vary in length.
+fn of(start: LocalTime, length: Length, end_clock: Clock) -> Slot {
+  if start.clock is :zoned(_) { return Slot { start, length, end_clock } }
+  seconds = length.days * day_seconds + length.seconds
+  is_one_day = start.clock is :all_day and seconds == 0
+  Slot {
+    start,
+    length: Length { seconds: if is_one_day { day_seconds } else { seconds } },
+    end_clock,
+  }
+}
+
+// Returns DTSTART, and DTEND or DURATION unless the meeting takes no time.
+pub fn Slot.properties(self, is_series: Bool, zones: Zones) -> List<Property> {
+  start = @start.property("DTSTART")
+  if @length == Length {} { return [start] }
+  if @plain_end(is_series, zones) is some(end) { return [start, end.property("DTEND")] }
+  [start, Property { name: "DURATION", value: @length.text() }]
+}
+
+// Returns the end, if a DTEND says it exactly. If the clocks change during a series' first meeting,
+// programs disagree on how long a DTEND makes the others.
+fn Slot.plain_end(self, is_series: Bool, zones: Zones) -> LocalTime? {
+  if @length.days != 0 { return none }
+  end = try zones.local(zones.instant(@start) + @length.seconds, @end_clock)
+  clocks_change = end.clock == @start.clock and end.wall - @start.wall != @length.seconds
+  if is_series and clocks_change { none } else { end }
+}
