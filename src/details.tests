@@ -1,0 +1,31 @@
+// Lines are separated by spaces.
+fn event(lines: Str) -> Component {
+  text = "BEGIN:VCALENDAR BEGIN:VEVENT {lines} END:VEVENT END:VCALENDAR"
+  ical.parse(text.replace(" ", "\n")).children[0]
+}
+
+const alarm = "BEGIN:VALARM TRIGGER:-PT5M END:VALARM"
+const usual = "LOCATION:Oak ATTENDEE;CN=Ann;PARTSTAT=ACCEPTED:a ATTENDEE:b {alarm}"
+
+test "order, quotes, times and bookkeeping don't make details differ" {
+  edited = "{alarm} ATTENDEE:b ATTENDEE;PARTSTAT=ACCEPTED;CN=\"Ann\":a LOCATION:Oak SEQUENCE:2"
+  expect key(event("{usual} DTSTART:20270101 RRULE:FREQ=DAILY"))
+    == key(event("{edited} DTSTART:20270102 RECURRENCE-ID:20270102"))
+}
+
+test "a room, a guest, an answer, a reminder or an unknown property does" {
+  (from, to) = each(
+    ("Oak", "Elm"),
+    (" ATTENDEE:b", ""),
+    ("ACCEPTED", "DECLINED"),
+    ("5M", "9M"),
+    ("Oak", "Oak X-A:1"),
+  )
+  expect key(event(usual)) != key(event(usual.replace(from, to)))
+}
+
+test "a rescheduled event keeps its details and loses its exceptions" {
+  old_event = event("UID:1 DTSTART:20270101 RRULE:FREQ=DAILY EXDATE:20270102 SEQUENCE:2 {usual}")
+  expect canonical(rescheduled(old_event, [Property { name: "UID", value: "2" }]))
+    == canonical(event("UID:2 SEQUENCE:2 {usual}"))
+}
