@@ -1,0 +1,57 @@
+import ./samples
+
+fn series_of(events: [Text]) -> Series {
+  calendar = ical.parse(samples.calendar(events))
+  read(calendar.children, Zones.of(calendar))
+}
+
+fn refusal(events: [Text]) -> Text {
+  _ = series_of(events) catch problem { return problem.message }
+  "accepted"
+}
+
+const daily = "DTSTART;TZID=Europe/Berlin:20270104T003000 RRULE:FREQ=DAILY"
+
+test "events are grouped by UID, and each that has none stands alone" {
+  groups = group(ical.parse(samples.calendar(["UID:a", "X:1", "UID:b", "UID:a", "X:1"])))
+  expect groups.values().map(events => events.size) == [2, 1, 1, 1]
+}
+
+test "an edit finds its meeting however the time is written" {
+  id = each(
+    ";TZID=Europe/Berlin:20270105T003000",
+    ":20270104T233000Z",
+    ":20270105T003000",
+    ";TZID=America/New_York:20270104T183000",
+    ";VALUE=DATE:20270105",
+  )
+  series = series_of([daily, "RECURRENCE-ID{id} DTSTART:20270109T100000Z"])
+  expect series.edits[0].original.start == times.parse("20270105T003000", "Europe/Berlin")
+}
+
+test "the newest version of an event wins, and an exact copy is harmless" {
+  series = series_of([
+    "{daily} SEQUENCE:10 DTSTAMP:20260101T000000Z",
+    "{daily} SEQUENCE:10 DTSTAMP:20260201T000000Z LOCATION:Oak",
+    "{daily} SEQUENCE:9 DTSTAMP:20260301T000000Z",
+    "{daily} SEQUENCE:10 DTSTAMP:20260201T000000Z LOCATION:Oak",
+  ])
+  expect series.pattern is some(pattern) and pattern.event.required("LOCATION").value == "Oak"
+  expect series.outdated == [2, 15]
+}
+
+test "what can't be read with certainty is refused" {
+  expect refusal([daily, "{daily} LOCATION:Oak"]).ends_with("and neither is newer")
+  expect refusal([daily, "{daily} SEQUENCE:x"]) == "SEQUENCE isn't a number"
+  expect refusal(["{daily} EXRULE:FREQ=WEEKLY"]) == "EXRULE isn't supported"
+  expect refusal(["{daily} EXDATE:tomorrow"])
+    == "EXDATE has \"tomorrow\", which isn't a date or a time"
+  expect refusal(["DTSTART:{each("20270104", "20270104T090000")} EXDATE:20270104T230000Z"])
+    == "EXDATE has a time zone, but its series has none"
+  expect refusal(["DTSTART:20270104 RRULE:FREQ=HOURLY"])
+    == "RRULE repeats an all-day event within a day"
+  expect refusal([daily, "RECURRENCE-ID;RANGE=THISANDPRIOR:20270105"])
+    == "RECURRENCE-ID has a RANGE that isn't supported"
+  expect refusal([daily, "RECURRENCE-ID;RANGE=THISANDFUTURE:20270105 {daily}"])
+    == "RECURRENCE-ID with a RANGE and dates of its own isn't supported"
+}
