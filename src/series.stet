@@ -35,6 +35,11 @@ pub data Series {
   outdated: List<Int> = [],
 }
 
+// Whether it's a single appointment, which never repeated.
+pub fn Series.is_one_off(self) -> Bool {
+  @pattern is some(pattern) and pattern.rules.size + pattern.added.size + @edits.size == 0
+}
+
 // Groups the events by their UIDs, and makes one up for an event that has none.
 pub fn group(calendar: Component) -> Map<Text, List<Component>> {
   var groups = Map<Text, List<Component>>()

@@ -1,0 +1,98 @@
+import ./samples
+
+// Shows the meetings up to January 31, 2027 as DAY@TIME and their rooms, and then any remarks.
+fn january(events: [Text]) -> Text {
+  calendar = ical.parse(samples.calendar(events))
+  zones = Zones.of(calendar)
+  read = series.read(calendar.children, zones)
+  expansion = expand(read, Date { year: 2027, month: 1, day: 31 }, zones)
+
+  var words = expansion.occurrences.sorted_by(one => one.slot.start.wall).map(one => {
+    start = one.slot.start.property("").value.trim_prefix("202701").replace("T", "@")
+    room = source(read, one.edit_index).optional("LOCATION")?.value else ""
+    start.trim_suffix("@090000") + room
+  })
+
+  if expansion.is_cut_short { words.push("cut") }
+  for stray in expansion.strays {
+    words.push(if stray.is_kept { "kept" } else { "dropped" })
+  }
+
+  words.join(" ")
+}
+
+const berlin = "TZID=Europe/Berlin"
+const mondays = "DTSTART;TZID=Europe/Berlin:20270104T090000 RRULE:FREQ=WEEKLY"
+const onward = "RECURRENCE-ID;RANGE=THISANDFUTURE"
+
+fn moved(from: Str, to: Str) -> Text {
+  "RECURRENCE-ID:2027{from}T080000Z DTSTART;{berlin}:2027{to}T090000"
+}
+
+test "the end date is included, by the meeting's own clock" {
+  expect january(["DTSTART;TZID=Pacific/Honolulu:20270130T230000 RRULE:FREQ=DAILY"])
+    == "30@230000 31@230000 cut"
+  expect january(["DTSTART:20270201T090000 RRULE:FREQ=DAILY"]) == "cut"
+  expect january(["DTSTART:20270201T090000"]) == "20270201"
+}
+
+test "UNTIL is included, as an instant, a local time or a date" {
+  expect january(["{mondays};UNTIL={each("20270118T080000Z", "20270118T090000", "20270118")}"])
+    == "04 11 18"
+  expect january(["{mondays};UNTIL={each("20270118T075959Z", "20270118T085959", "20270117")}"])
+    == "04 11"
+}
+
+test "a series is cut short only if it really has a later meeting" {
+  expect january(["{mondays};COUNT=4"]) == "04 11 18 25"
+  expect january(["{mondays};COUNT=5 EXDATE:20270201"]) == "04 11 18 25"
+  expect january(["{mondays};COUNT=6 EXDATE:20270201"]) == "04 11 18 25 cut"
+  expect january(["{mondays};COUNT=2 RDATE:20290101"]) == "04 11 cut"
+}
+
+test "added dates and second rules join in, and nothing is doubled" {
+  expect january(["{mondays};COUNT=2 RDATE:20270111T080000Z,20270102T110000Z RDATE:20270120"])
+    == "02@120000 04 11 20"
+  expect january(["{mondays};COUNT=2 RRULE:FREQ=DAILY;COUNT=2"]) == "04 05 11"
+}
+
+test "a skipped date still counts toward COUNT, and may be the first" {
+  expect january(["{mondays};COUNT=4 EXDATE:20270104T080000Z EXDATE;{berlin}:20270118T090000"])
+    == "11 25"
+}
+
+test "an edit moves a meeting, across the end date too" {
+  expect january([mondays, "{moved("0111", "0112")} LOCATION:Oak"]) == "04 12Oak 18 25 cut"
+  expect january([mondays, moved("0301", "0129")]) == "04 11 18 25 29 cut"
+  expect january(["{mondays};COUNT=2", moved("0111", "0202")]) == "04 cut"
+  expect january([moved("0111", "0104"), moved("0104", "0111"), "{mondays};COUNT=2"]) == "04 11"
+}
+
+test "a canceled meeting stays away, even if it was also added or edited" {
+  three = "{mondays};COUNT=3 RDATE:20270111T080000Z"
+  edit_it = moved("0111", "0112")
+  expect january(["{three} EXDATE:{each("20270111", "20270111T080000Z")}", edit_it]) == "04 18"
+  expect january([three, "RECURRENCE-ID:20270111 STATUS:CANCELLED"]) == "04 18"
+  expect january([three, "{edit_it} STATUS:cancelled SEQUENCE:1", edit_it]) == "04 18"
+  expect january(["{three} STATUS:CANCELLED", edit_it]) == ""
+  expect january([mondays, "{onward}:20270111 STATUS:CANCELLED", moved("0118", "0105")]) == "04"
+}
+
+test "an edit of this and future meetings moves those that have no edit of their own" {
+  to_oak = "{onward}:20270111T080000Z DTSTART;{berlin}:20270110T140000 LOCATION:Oak"
+  expect january([mondays, to_oak, moved("0118", "0119")])
+    == "04 10@140000Oak 19 24@140000Oak 31@140000Oak cut"
+  expect january([mondays, "{onward}:20270118T080000Z DTSTART:20270120"]) == "04 11 20 27 cut"
+}
+
+test "an edit of a meeting that the series doesn't have is pointed out" {
+  expect january(["{mondays};COUNT=2", moved("0105", "0106")]) == "04 06 11 kept"
+  expect january(["{mondays};COUNT=2", moved("0118", "0106")]) == "04 11 dropped"
+  expect january([moved("0118", "0106")]) == "06"
+}
+
+test "an all-day series ignores times of day" {
+  expect january([
+    "DTSTART:20270101 RRULE:FREQ=DAILY;COUNT=3;BYHOUR=5 EXDATE;{berlin}:20270102T000000",
+  ]) == "01 03"
+}
