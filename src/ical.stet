@@ -140,9 +140,11 @@ pub fn Property.content(self) -> Text {
   text + ":" + @value
 }
 
+pub fn Property.write(self, edit out: Text) { write_line(@content(), edit out) }
+
 pub fn Component.write(self, edit out: Text) {
   write_line("BEGIN:{@name}", edit out)
-  for property in @properties { write_line(property.content(), edit out) }
+  for property in @properties { property.write(edit out) }
   for child in @children { child.write(edit out) }
   write_line("END:{@name}", edit out)
 }

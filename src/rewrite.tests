@@ -1,0 +1,83 @@
+import ./samples
+
+const march = Settings { until: Date { year: 2027, month: 3, day: 31 } }
+
+// Returns the new calendar's events, in the form that `samples.calendar` takes.
+fn converted(events: [Text], settings: Settings = march) -> List<Text> {
+  ical.parse(convert(samples.calendar(events), settings).calendar).children.map(event => {
+    event.properties.map(property => property.content()).join(" ")
+  })
+}
+
+const mondays = "UID:a DTSTART:20270104T090000 RRULE:FREQ=WEEKLY;COUNT=5 LOCATION:Oak"
+const third = "UID:a RECURRENCE-ID:20270118T090000"
+
+test "a plain series and an appointment stay as they are" {
+  events: List<Text> = [mondays, "UID:b DTSTART:20290101T090000Z DTEND:20290101T100000Z X-A;B=c:d"]
+  expect converted(events) == events
+}
+
+test "a skipped date splits a series" {
+  expect converted(["{mondays} EXDATE:20270111T090000"]) == [
+    "UID:a DTSTART:20270104T090000 LOCATION:Oak",
+    "UID:a-2 DTSTART:20270118T090000 RRULE:FREQ=WEEKLY;COUNT=3 LOCATION:Oak",
+  ]
+}
+
+test "a meeting with another room, length or clock leaves its series" {
+  changed = each(
+    "DTSTART:20270118T090000 LOCATION:Elm",
+    "DTSTART:20270118T090000 DTEND:20270118T091500 LOCATION:Oak",
+    "DTSTART:20270118T090000Z LOCATION:Oak",
+  )
+  expect converted([mondays, "{third} {changed}"]) == [
+    "UID:a DTSTART:20270104T090000 RRULE:FREQ=WEEKLY;COUNT=2 LOCATION:Oak",
+    "UID:a-2 {changed}",
+    "UID:a-3 DTSTART:20270125T090000 RRULE:FREQ=WEEKLY;COUNT=2 LOCATION:Oak",
+  ]
+}
+
+test "an edit that changes nothing doesn't split a series" {
+  expect converted([mondays, "{third} LOCATION:Oak SEQUENCE:1 DTSTART:20270118T090000"])
+    == [mondays]
+}
+
+test "a series keeps its local time when the clocks change" {
+  start = "UID:a DTSTART;TZID=America/New_York:20270301T090000"
+  expect converted(["{start} RRULE:FREQ=WEEKLY"]) == ["{start} RRULE:FREQ=WEEKLY;COUNT=5"]
+}
+
+test "last Fridays are single events, unless a longer interval is allowed" {
+  fridays = "UID:a DTSTART:20270129T160000 RRULE:FREQ=MONTHLY;BYDAY=-1FR"
+  expect converted([fridays]) == [
+    "UID:a DTSTART:20270129T160000",
+    "UID:a-2 DTSTART:20270226T160000",
+    "UID:a-3 DTSTART:20270326T160000",
+  ]
+  expect converted([fridays], Settings { ..march, max_interval: 4 })
+    == ["UID:a DTSTART:20270129T160000 RRULE:FREQ=WEEKLY;INTERVAL=4;COUNT=3"]
+}
+
+test "a new UID is never one that the old calendar has" {
+  twice = "DTSTART:20270104T090000 RRULE:FREQ=DAILY;COUNT=2"
+  expect converted(["UID:a {twice}", "UID:a-2 {twice}"]).map(event => event.cut(' ').0)
+    == ["UID:a", "UID:a-2-new", "UID:a-2", "UID:a-2-2"]
+}
+
+test "the calendar's name and zones are kept, and its to-dos aren't" {
+  zone = "BEGIN:VTIMEZONE\r\nTZID:X\r\nEND:VTIMEZONE\r\n"
+  conversion = convert(
+    "BEGIN:VCALENDAR\nPRODID:Old\nNAME:Team\n{zone}BEGIN:VTODO\nEND:VTODO\nEND:VCALENDAR",
+    march,
+  )
+  expect conversion.calendar
+    == "BEGIN:VCALENDAR\r\nVERSION:2.0\r\nPRODID:-//plaincal//EN\r\nNAME:Team\r\n{zone}END:VCALENDAR\r\n"
+  expect conversion.left_out.map(component => component.name) == ["VTODO"]
+}
+
+test "a notice of cancellation isn't turned into meetings" {
+  expect convert("BEGIN:VCALENDAR\nMETHOD:CANCEL\nEND:VCALENDAR", march) fails ical.Problem {
+    line: 2,
+    ..,
+  }
+}
