@@ -61,14 +61,7 @@ fn each_match_by_period<E>(rule: Rule, first: Wall, visit: fn(Wall) -> Bool fail
   seconds = times_of_day(rule, first, day_seconds)
   var period = 0
   while period_days(rule, times.date_of(first), period) is some((start, end)) {
-    var days = List<Int>()
-    for day in start..end {
-      number = DayNumber.of(day) else continue  // A week may reach outside the years 0 to 9999.
-      if has_date(rule, Date.from_day_number(number)) and has_week(rule, day - start, end - start) {
-        days.push(day)
-      }
-    }
-
+    days = matching_days(rule, start, end)
     for index in chosen_indexes(rule, days.size * seconds.size) {
       if not visit(days[index / seconds.size] * day_seconds + seconds[index % seconds.size]) {
         return
@@ -79,6 +72,23 @@ fn each_match_by_period<E>(rule: Rule, first: Wall, visit: fn(Wall) -> Bool fail
   }
 }
 
+// A time zone's rules are followed to the year 9999, so it pays to skip whole months.
+fn matching_days(rule: Rule, start: Int, end: Int) -> List<Int> {
+  var days = List<Int>(), day = max(start, first_day)
+  while day < end and day <= last_day {
+    date = Date.from_day_number(day)
+    if has_date(rule, date) and has_week(rule, day - start, end - start) { days.push(day) }
+    day += if has_month(rule, date) {
+      1
+    } else {
+      time.days_in_month(date.year, date.month) - date.day + 1
+    }
+  }
+
+  days
+}
+
+const first_day = -719_528  // January 1 of the year 0
 const last_day = 2_932_896  // December 31, 9999
 
 // Returns the first day of the week, month or year that's `later` of them after the one that has
@@ -109,8 +119,12 @@ fn year_days(year: Int) -> (Int, Int)? {
 // Day 0 was a Thursday, which is weekday 4.
 fn start_of_week(rule: Rule, day: Int) -> Int { day - (day + 4 - rule.week_start).floor_mod(7) }
 
+fn has_month(rule: Rule, date: Date) -> Bool {
+  rule.months.is_empty() or rule.months.has(date.month)
+}
+
 fn has_date(rule: Rule, date: Date) -> Bool {
-  if not (rule.months.is_empty() or rule.months.has(date.month)) { return false }
+  if not has_month(rule, date) { return false }
   in_month = Place { index: date.day - 1, size: time.days_in_month(date.year, date.month) }
   in_year = Place { index: date.day_of_year() - 1, size: 337 + time.days_in_month(date.year, 2) }
   if not (in_month.is_among(rule.month_days) and in_year.is_among(rule.year_days)) { return false }
