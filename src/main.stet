@@ -4,6 +4,7 @@ import io
 import system
 import time
 import ./ical
+import ./report
 import ./rewrite
 
 // Rewrites an iCalendar file as plain weekly series and single events.
@@ -11,6 +12,7 @@ data Options {
   calendar: cli.File,       // the old calendar
   until: time.Date,         // the last day of any series, as in 2027-12-31
   out: cli.File?,           // where to save the new calendar, in place of standard output
+  report: cli.File?,        // where to save the report, in place of standard error
   max_interval: Weeks = 1,  // the most weeks between a series' meetings that the new tool allows
 }
 
@@ -20,6 +22,7 @@ Options is cli.Cli {
   calendar as "CALENDAR",
   until as "-u --until DATE",
   out as "-o --out FILE",
+  report as "-r --report FILE",
   max_interval as "--max-interval WEEKS"
 }
 
@@ -29,11 +32,23 @@ type Clash { message: Text }
 fn run(options: Options) {
   old_path = options.calendar.path()
   out = options.out?.path()
+  report_path = options.report?.path()
   refuse_same(out, old_path, "--out is the old calendar")
+  refuse_same(report_path, old_path, "--report is the old calendar")
+  refuse_same(report_path, out, "--report is the new calendar")
 
   settings = rewrite.Settings { until: options.until, max_interval: options.max_interval }
   conversion = rewrite.convert(io.reader(old_path).read_all(), settings)
   io.save_or_print(out, add => add(conversion.calendar))
+
+  // If --out didn't exist before, it couldn't be compared until now.
+  refuse_same(report_path, out, "--report is the new calendar")
+  text = report.write(conversion, settings)
+  if report_path is none {
+    io.print_error(text.trim_end())
+  } else {
+    io.save_or_print(report_path, add => add(text))
+  }
 }
 
 fn refuse_same(output: Path?, other: Path?, message: Str) {

@@ -4,6 +4,7 @@ import ./samples
 
 const team: Str = embed "../test/team.ics"
 const converted: Str = embed "../test/team-plain.ics"
+const team_report: Str = embed "../test/team-report.txt"
 const command = "team.ics --until 2027-04-30"
 
 fn with_tool(scene: fn()) {
@@ -14,11 +15,12 @@ fn refused(exit_code: u8, message: Str) -> CommandResult {
   CommandResult { exit_code, stderr: "plaincal: {message}\n" }
 }
 
-test "the new calendar is printed or saved" with scenarios {
+test "the new calendar and the report are printed or saved" with scenarios {
   with_tool(() => {
-    expect run_command(command) == CommandResult { stdout: converted }
-    expect run_command("{command} -o new.ics") == CommandResult {}
+    expect run_command(command) == CommandResult { stdout: converted, stderr: team_report }
+    expect run_command("{command} -o new.ics -r report") == CommandResult {}
     expect read_file("new.ics") == converted
+    expect read_file("report") == team_report
   })
 }
 
@@ -41,7 +43,15 @@ test "a calendar that's refused leaves the output alone" with scenarios {
 test "the old calendar is never overwritten" with scenarios {
   with_tool(() => {
     expect run_command("{command} -o ./team.ics") == refused(2, "--out is the old calendar")
+    expect run_command("{command} -r team.ics") == refused(2, "--report is the old calendar")
     expect read_file("team.ics") == team
+  })
+}
+
+test "the report never overwrites the new calendar" with scenarios {
+  with_tool(() => {
+    expect run_command("{command} -o new -r ./new") == refused(2, "--report is the new calendar")
+    expect read_file("new") == converted
   })
 }
 

@@ -22,6 +22,7 @@ here=$(dirname "$0")
 cp "$here/team.ics" .
 expect_exit 0 "$PROGRAM" team.ics --until 2027-04-30 --out new.ics
 cmp "$here/team-plain.ics" new.ics
+diff "$here/team-report.txt" err
 
 # A plain calendar is already as simple as it can be.
 expect_exit 0 "$PROGRAM" new.ics --until 2027-04-30

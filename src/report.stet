@@ -1,0 +1,94 @@
+// Tells the calendar's owner which series were broken up or cut short, and what was left out.
+import printf
+import ./rewrite { Conversion, Entry, Outcome, Settings }
+import ./times
+
+pub fn write(conversion: Conversion, settings: Settings) -> Text {
+  outcomes = conversion.outcomes
+  series = outcomes.sum(outcome => outcome.entries.count(entry => entry.count > 1))
+  singles = outcomes.sum(outcome => outcome.entries.count(entry => entry.count == 1))
+  meetings = outcomes.sum(outcome => outcome.entries.sum(entry => entry.count))
+  var lines: List<Text> = [
+    "The new calendar has {meetings.with_noun("meeting", "meetings")}, in {series} weekly series"
+      + " and {singles.with_noun("single event", "single events")}.",
+    "Series broken up: {outcomes.count(outcome => is_broken_up(outcome))}."
+      + " Cut short after {settings.until}: {outcomes.count(outcome => outcome.is_cut_short)}.",
+  ]
+
+  for outcome in outcomes { lines.append(section(outcome)) }
+  if not conversion.left_out.is_empty() { lines.push("") }
+  for component in conversion.left_out {
+    lines.push("The {component.name} on line {component.line} isn't an event, and was left out.")
+  }
+
+  lines.map(line => printf.replace_control_chars(line) + "\n").join("")
+}
+
+fn is_broken_up(outcome: Outcome) -> Bool { outcome.entries.size > 1 }
+
+// It's empty for a series or an appointment that came through whole.
+fn section(outcome: Outcome) -> List<Text> {
+  var verdicts = List<Text>()
+  if is_broken_up(outcome) { verdicts.push("broken up") }
+  if outcome.is_cut_short { verdicts.push("cut short") }
+  if outcome.entries.is_empty() {
+    verdicts.push(if outcome.is_cut_short { "with no meeting by the end date" } else { "canceled" })
+  }
+
+  notes = notes_on(outcome)
+  if verdicts.is_empty() and notes.is_empty() { return [] }
+  verdict = if verdicts.is_empty() { "kept whole" } else { verdicts.join(", ") }
+
+  var lines: List<Text> = ["", "{title(outcome.title)} (UID {outcome.uid}): {verdict}"]
+  for entry in outcome.entries { lines.push("  {describe(entry)}") }
+  for note in notes { lines.push("  {note}") }
+  lines
+}
+
+fn notes_on(outcome: Outcome) -> List<Text> {
+  strays = outcome.strays.map(stray => {
+    if stray.is_kept {
+      "The event on line {stray.line} replaces no meeting of this series, so it counts as an extra one."
+    } else {
+      "The event on line {stray.line} replaces a meeting after this series ended, and was left out."
+    }
+  })
+
+  strays + outcome.outdated.map(
+    line => "The event on line {line} has a newer version, and was left out."
+  )
+}
+
+// Undoes iCalendar's escapes, with a space for a line break.
+fn title(summary: Str) -> Text {
+  if summary.is_blank() { return "Untitled" }
+  summary.split_text("\\\\")
+    .map(part => {
+      part.replace("\\n", " ").replace("\\N", " ").replace("\\,", ",").replace("\\;", ";")
+    })
+    .join("\\")
+}
+
+const weekdays: List<Text> = ["Mon", "Tue", "Wed", "Thu", "Fri", "Sat", "Sun"]
+
+fn describe(entry: Entry) -> Text {
+  start = entry.first.start
+  date = times.date_of(start.wall)
+  minutes = times.second_of_day(start.wall) / 60
+  time = if start.clock is :all_day {
+    "all day"
+  } else {
+    "{(minutes / 60).zero_pad(2)}:{(minutes % 60).zero_pad(2)}"
+  }
+
+  zone = if start.clock is :utc { " UTC" } else { "" }
+  repeat = if entry.count == 1 {
+    "once"
+  } else if entry.interval == 1 {
+    "weekly, {entry.count} times"
+  } else {
+    "every {entry.interval} weeks, {entry.count} times"
+  }
+
+  "{weekdays[date.weekday() - 1]} {date} {time}{zone}, {repeat} (UID {entry.uid})"
+}

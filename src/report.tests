@@ -1,0 +1,54 @@
+import time { Date }
+import ./samples
+
+const january = Settings { until: Date { year: 2027, month: 1, day: 31 }, max_interval: 2 }
+
+// Returns the report without its totals.
+fn sections(events: [Text]) -> Text {
+  write(rewrite.convert(samples.calendar(events), january), january).lines()[2..].join("\n").trim()
+}
+
+const mondays = "UID:a DTSTART:20270104 RRULE:FREQ=WEEKLY"
+
+test "what came through whole isn't listed" {
+  expect sections(["{mondays};COUNT=4", "UID:b DTSTART:20290101"]) == ""
+}
+
+test "a series may be cut short without being broken up" {
+  expect sections(["{mondays};INTERVAL=2"]) == """
+    Untitled (UID a): cut short
+      Mon 2027-01-04 all day, every 2 weeks, 2 times (UID a)
+    """
+}
+
+test "a series that has no meetings left is listed with the reason" {
+  expect sections(["{mondays} STATUS:CANCELLED"]) == "Untitled (UID a): canceled"
+  expect sections(["UID:a DTSTART:20270201 RRULE:FREQ=DAILY"])
+    == "Untitled (UID a): cut short, with no meeting by the end date"
+}
+
+test "stray edits and old versions are pointed out" {
+  expect sections([
+    "{mondays};COUNT=2",
+    "{mondays};COUNT=2 SEQUENCE:1",
+    "UID:a RECURRENCE-ID:20270105 DTSTART:20270118",
+    "UID:a RECURRENCE-ID:20270125 DTSTART:20270125",
+  ]) == """
+    Untitled (UID a): kept whole
+      Mon 2027-01-04 all day, weekly, 3 times (UID a)
+      The event on line 13 replaces no meeting of this series, so it counts as an extra one.
+      The event on line 18 replaces a meeting after this series ended, and was left out.
+      The event on line 2 has a newer version, and was left out.
+    """
+}
+
+test "a to-do is pointed out" {
+  conversion = rewrite.convert("BEGIN:VCALENDAR\nBEGIN:VTODO\nEND:VTODO\nEND:VCALENDAR", january)
+  expect write(conversion, january)
+    .ends_with("The VTODO on line 2 isn't an event, and was left out.\n")
+}
+
+test "a title is unescaped, and can't control the terminal" {
+  expect sections(["UID:a STATUS:CANCELLED SUMMARY:a\\nb\\;\\\\n\u{1b}[2J"])
+    == "a b;\\n\u{fffd}[2J (UID a): canceled"
+}
