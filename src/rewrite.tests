@@ -42,6 +42,13 @@ test "an edit that changes nothing doesn't split a series" {
     == [mondays]
 }
 
+test "an edit that only writes the same times in UTC doesn't split a series" {
+  start = "UID:a DTSTART;TZID=Europe/Berlin:20270104T090000"
+  whole = "{start} DTEND;TZID=Europe/Berlin:20270104T100000 RRULE:FREQ=WEEKLY;COUNT=5"
+  edit_start = each(":20270118T080000Z", ";TZID=Europe/Berlin:20270118T090000")
+  expect converted([whole, "{third} DTSTART{edit_start} DTEND:20270118T090000Z"]) == [whole]
+}
+
 test "a series keeps its local time when the clocks change" {
   start = "UID:a DTSTART;TZID=America/New_York:20270301T090000"
   expect converted(["{start} RRULE:FREQ=WEEKLY"]) == ["{start} RRULE:FREQ=WEEKLY;COUNT=5"]

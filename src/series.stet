@@ -171,7 +171,8 @@ fn Series.add_edit(edit self, event: Component, zones: Zones) {
       fail id.problem("with a RANGE and dates of its own isn't supported")
     }
 
-    @edits.push(Edit { event, original, slot: slot.read(event, zones), is_onward })
+    moved = slot.read(event, zones).localized(original.start.clock, zones)
+    @edits.push(Edit { event, original, slot: moved, is_onward })
   } else if is_onward {
     @canceled.from = min(original.instant, @canceled.from else original.instant)
   } else if zones.read(id, id.value).clock is :all_day {

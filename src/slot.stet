@@ -33,7 +33,9 @@ fn ending(start: LocalTime, property: Property, text: Str, zones: Zones) -> Slot
 
   seconds = zones.instant(end) - zones.instant(start)
   if seconds < 0 { fail property.problem("is before the start") }
-  of(start, Length { seconds }, end.clock)
+
+  // UTC is only a way to write an instant, and not a place where the meeting ends.
+  of(start, Length { seconds }, if end.clock is :utc { start.clock } else { end.clock })
 }
 
 fn lasting(start: LocalTime, property: Property, text: Str) -> Slot {
@@ -55,6 +57,13 @@ fn of(start: LocalTime, length: Length, end_clock: Clock) -> Slot {
     length: Length { seconds: if is_one_day { day_seconds } else { seconds } },
     end_clock,
   }
+}
+
+// Puts a slot that's written in UTC on its series' clock, since some programs write edits that way.
+pub fn Slot.localized(self, clock: Clock, zones: Zones) -> Slot {
+  if @start.clock is not :utc or clock is not :zoned(_) { return self }
+  start = zones.local(@start.wall, clock) else return self
+  Slot { start, length: @length, end_clock: if @end_clock is :utc { clock } else { @end_clock } }
 }
 
 // Returns DTSTART, and DTEND or DURATION unless the meeting takes no time.
