@@ -104,8 +104,10 @@ fn apply_edits(series: Series, originals: Map<Int, Slot>) -> (List<Occurrence>, 
 
 // Places a meeting that has no edit of its own, by the latest "this and future" edit before it.
 fn place(series: Series, original: Original, slot: Slot) -> Occurrence {
-  index = series.edits.find_last_where(e => e.is_onward and e.original.instant < original.instant)
-    else return Occurrence { original, slot, edit_index: none }
+  earlier =
+    series.onward.partition_point(at => series.edits[at].original.instant < original.instant)
+  if earlier == 0 { return Occurrence { original, slot, edit_index: none } }
+  index = series.onward[earlier - 1]
   Occurrence { original, slot: shifted(series.edits[index], original), edit_index: index }
 }
 

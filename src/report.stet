@@ -8,11 +8,13 @@ pub fn write(conversion: Conversion, settings: Settings) -> Text {
   series = outcomes.sum(outcome => outcome.entries.count(entry => entry.count > 1))
   singles = outcomes.sum(outcome => outcome.entries.count(entry => entry.count == 1))
   meetings = outcomes.sum(outcome => outcome.entries.sum(entry => entry.count))
+  broken_up = outcomes.count(outcome => is_broken_up(outcome))
+  cut_short = outcomes.count(outcome => outcome.is_cut_short)
   var lines: List<Text> = [
-    "The new calendar has {meetings.with_noun("meeting", "meetings")}, in {series} weekly series"
+    "The new calendar has {meetings.with_noun("meeting", "meetings")}, in {series.with_commas()} weekly series"
       + " and {singles.with_noun("single event", "single events")}.",
-    "Series broken up: {outcomes.count(outcome => is_broken_up(outcome))}."
-      + " Cut short after {settings.until}: {outcomes.count(outcome => outcome.is_cut_short)}.",
+    "Series broken up: {broken_up.with_commas()}."
+      + " Cut short after {settings.until}: {cut_short.with_commas()}.",
   ]
 
   for outcome in outcomes { lines.append(section(outcome)) }

@@ -26,12 +26,13 @@ pub data Pattern { event: Component, first: Slot, rules: List<Rule>, added: List
 pub data Edit { event: Component, original: Original, slot: Slot, is_onward: Bool }
 
 // There's no pattern if it was canceled, or if the calendar's owner was only asked to some of the
-// meetings. The edits are in order. `outdated` has the lines of events that have a later version.
+// meetings. The edits are in order, and `onward` has the indexes of those that go on. `outdated`
+// has the lines of events that have a later version.
 pub data Series {
   pattern: Pattern? = none,
   edits: List<Edit> = [],
+  onward: List<Size> = [],
   canceled: Cancellations = Cancellations {},
-  is_canceled: Bool = false,
   outdated: List<Int> = [],
 }
 
@@ -62,7 +63,7 @@ pub fn read(events: [Component], zones: Zones) -> Series {
   mains = events.filter(event => event.all("RECURRENCE-ID").is_empty())
   if not mains.is_empty() {
     main = latest(mains, edit series.outdated)
-    if is_canceled(main) { return Series { ..series, is_canceled: true } }
+    if is_canceled(main) { return series }
     series.pattern = read_pattern(main, edit series.canceled, zones)
   }
 
@@ -74,6 +75,10 @@ pub fn read(events: [Component], zones: Zones) -> Series {
 
   for _, of_one in versions { series.add_edit(latest(of_one, edit series.outdated), zones) }
   series.edits.sort_by(change => change.original.instant)
+  for index, change in series.edits {
+    if change.is_onward { series.onward.push(index) }
+  }
+
   series
 }
 
