@@ -18,3 +18,44 @@
 5. As many meetings as possible stay in series.
 6. The report names every series that was broken up or cut short.
 7. The old calendar is never changed, and one that can't be understood is refused, not guessed at.
+
+## Other rules
+**The new calendar**
+- A series has one weekday and one time of day, so "Mondays and Wednesdays" becomes two series.
+- A run never steps over a meeting that's alike and has the same weekday and time. Rule 5 is among
+  such runs. Two identical meetings at the same time both stay, and count as each other's neighbors.
+- Details are every property and reminder, including the guests' answers, but not their order, nor
+  DTSTAMP, SEQUENCE, CREATED or LAST-MODIFIED. Lengths and time zones have to agree too.
+- A series' first entry keeps its UID, and the rest get `-2`, `-3` and so on, with `-new` added if
+  that's taken. An event with no UID is given one.
+- Canceled events, to-dos and other components that aren't events are left out, and reported.
+
+**Exceptions**
+- An edit replaces its meeting whole, and inherits no room or guest from the series.
+- Canceling wins over adding or moving. Canceling a series, or "this and future" meetings, cancels
+  their edited meetings too.
+- A bare date cancels all of a series' meetings on that day. To add or edit one, it means that day
+  at the series' starting time.
+- A moved meeting is judged by its new date, so it may cross the end date in either direction.
+- An edit that matches no meeting is kept as an extra one, unless it's for a time after a series
+  with a rule has ended, when it's left out. Both are reported. Edits with no series at all are kept
+  up to the end date.
+- Of two versions of an event, the higher SEQUENCE wins, and then the later DTSTAMP.
+- A series is "cut short" only if it has a meeting after the end date that isn't canceled.
+
+**Times**
+- DTSTART is always a series' first meeting, even if it's off the rule or after its UNTIL.
+- A day that a month doesn't have is skipped. A time that the clocks skip is kept, as it's written.
+- A zone is taken from the calendar's VTIMEZONE, or else from the IANA data in the program.
+- An end, an added date or an edit that's written in UTC is put on its series' clock.
+- DTEND gives each meeting the same elapsed length, even across a change of the clocks. An all-day
+  event with no length lasts one day.
+
+**The whole calendar is refused if it has**
+- Broken syntax, text that isn't UTF-8, a second VCALENDAR, or components nested over 32 deep.
+- An unknown time zone, or one with a rule that changes the clocks more than once a month.
+- EXRULE, RANGE=THISANDPRIOR, a rule part that isn't in RFC 5545, a "this and future" edit with a
+  rule or dates of its own, or METHOD:CANCEL.
+- Two versions of an event that differ, with neither newer.
+- An end before its start, or an exception whose time zone makes it unclear which meeting of an
+  all-day or floating series it means.
