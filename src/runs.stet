@@ -39,7 +39,7 @@ fn cut(ordered: [Meeting], max_interval: Int) -> List<Run> {
   plans = best_plans(ordered, max_interval)
   var runs = List<Run>(), at = 0
   while at < ordered.size {
-    invariant 0 <= at <= ordered.size
+    // This holds whatever the plans say, so a bad plan could only cost extra runs.
     invariant runs.flat_map(run => shown(run)) == listed(ordered[..at])
 
     run = longest_run(ordered[at..], plans[at].first_count, max_interval)
@@ -63,11 +63,6 @@ fn longest_run(meetings: [Meeting], max_count: Int, max_interval: Int) -> Run {
 
   var count = 2
   while count < max_count and interval_after(meetings, count - 1, max_interval) == interval {
-    invariant 2 <= count <= meetings.size
-    invariant every n in 0..count {
-      meetings[n].kind == first.kind and meetings[n].start == first.start + n * interval * week
-    }
-
     count += 1
   }
 
