@@ -18,10 +18,17 @@ pub data Stray { line: Int, is_kept: Bool }
 // `is_cut_short` says that the series has a meeting after the end date.
 pub data Expansion { occurrences: List<Occurrence>, is_cut_short: Bool, strays: List<Stray> }
 
+// It's kept apart from `Cancellations.covers`, so that a slip there can't change the claim too.
+spec fn is_spared(original: Original, canceled: Cancellations) -> Bool {
+  not canceled.instants.has(original.instant)
+    and not canceled.days.has(original.start.wall.floor_div(86_400))
+    and if canceled.from is some(instant) { original.instant < instant } else { true }
+}
+
 pub fn expand(series: Series, until: Date, zones: Zones) -> Expansion {
   // Whatever the rules, the added dates and the edits say, no canceled meeting is listed.
   claim if succeeds {
-    every occurrence in result.occurrences { not series.canceled.covers(occurrence.original) }
+    every occurrence in result.occurrences { is_spared(occurrence.original, series.canceled) }
   }
 
   originals = originals_of(series, until, zones)
