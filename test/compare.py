@@ -1,5 +1,5 @@
 #!/usr/bin/env python3
-"""Converts random calendars, and checks the result against Python's dateutil and zoneinfo.
+"""Converts random calendars, and checks the result against the plain rules and zones of model.py.
 
 Usage: compare.py [NUMBER_OF_CALENDARS]
 """
@@ -9,27 +9,52 @@ import re
 import subprocess
 import sys
 from collections import Counter
-from datetime import datetime, timedelta, timezone
+from datetime import datetime, timedelta
 from itertools import islice
+
+from model import DAYS, IANA_ZONES, ZONES, instant, repeats
 
 try:
     from dateutil.rrule import rrulestr
-    from zoneinfo import ZoneInfo
-
-    ZONES = {name: ZoneInfo(name) for name in ["Europe/Berlin", "America/New_York", "Australia/Lord_Howe"]}
-except (ImportError, KeyError):
-    with open(os.environ["SKIP_FILE"], "w") as file:
-        file.write("needs Python's dateutil, and time zone data")
-    sys.exit(0)
+except ImportError:
+    rrulestr = None
+    print("dateutil is missing, so model.py's rules aren't checked against it")
 
 FORMAT = "%Y%m%dT%H%M%S"
-DAYS = ["MO", "TU", "WE", "TH", "FR", "SA", "SU"]
 END = datetime(2028, 7, 1)  # The day after --until.
 WEEK = timedelta(weeks=1)
 
 
-def instant(wall, zone):
-    return wall.replace(tzinfo=ZONES[zone]).astimezone(timezone.utc)
+def check_zones():
+    try:
+        from zoneinfo import ZoneInfo
+
+        known = {name: ZoneInfo(name) for name in IANA_ZONES}
+    except (ImportError, KeyError):
+        print("time zone data is missing, so model.py's zones aren't checked against it")
+        return
+
+    for name, zone in known.items():
+        for n in range(4 * 365 * 48):
+            wall = datetime(2026, 1, 1) + timedelta(minutes=30 * n)
+            assert instant(wall, name) == wall - wall.replace(tzinfo=zone).utcoffset(), (name, wall)
+
+
+def starts_of(rule, first):
+    """Lists a rule's times until well after the end date."""
+
+    def enough_of(walls):
+        starts = [first]
+        for wall in walls:
+            if wall > first:
+                starts.append(wall)
+            if len(starts) > 20 and wall > END + 20 * WEEK:
+                break
+        return starts
+
+    starts = enough_of(repeats(rule, first))
+    assert rrulestr is None or starts == enough_of(rrulestr(rule, dtstart=first)), (rule, first)
+    return starts
 
 
 def random_rule(rng):
@@ -74,13 +99,7 @@ def random_series(rng, uid):
     first = datetime(2026, 1, 1, rng.choice([0, 1, 2, 9, 23]), rng.choice([0, 30]))
     first += timedelta(days=rng.randrange(950))
     rule = random_rule(rng)
-    starts = [first]
-    for wall in rrulestr(rule, dtstart=first):
-        if wall > first:
-            starts.append(wall)
-        if len(starts) > 20 and wall > END + 20 * WEEK:
-            break
-
+    starts = starts_of(rule, first)
     keep = rng.randint(1, len(starts))
     ending = rng.choice(["", f";COUNT={keep}", f";UNTIL={instant(starts[keep - 1], zone):{FORMAT}}Z"])
     starts = starts[:keep] if ending else starts
@@ -138,17 +157,17 @@ def read_plain(text):
         start, zone = datetime.strptime(values["DTSTART"], FORMAT), zones["DTSTART"]
         if "DTEND" in values:
             end = datetime.strptime(values["DTEND"].rstrip("Z"), FORMAT)
-            end = instant(end, zones["DTEND"]) if zones["DTEND"] else end.replace(tzinfo=timezone.utc)
+            end = instant(end, zones["DTEND"]) if zones["DTEND"] else end
             minutes = (end - instant(start, zone)) / timedelta(minutes=1)
         else:
             hours, rest = re.fullmatch(r"PT(\d+)H(\d+)M0S", values["DURATION"]).groups()
             minutes = int(hours) * 60 + int(rest)
 
         rule = values.get("RRULE", "FREQ=WEEKLY;COUNT=1")
-        assert re.fullmatch(r"FREQ=WEEKLY(;INTERVAL=[2-5])?;COUNT=\d+", rule), body
+        interval, count = re.fullmatch(r"FREQ=WEEKLY(?:;INTERVAL=([2-5]))?;COUNT=(\d+)", rule).groups("1")
         runs.setdefault(values["UID"].split("-")[0], []).append([
-            (wall, zone, minutes, values["LOCATION"], values["ATTENDEE"])
-            for wall in rrulestr(rule, dtstart=start)
+            (start + n * int(interval) * WEEK, zone, minutes, values["LOCATION"], values["ATTENDEE"])
+            for n in range(int(count))
         ])
 
     return runs
@@ -190,5 +209,6 @@ def check(seed):
                 assert week_before not in last_meetings or is_doubled, (seed, uid, "two runs could be one")
 
 
+check_zones()
 for seed in range(int(sys.argv[1]) if len(sys.argv) > 1 else 8):
     check(seed)
