@@ -78,6 +78,20 @@ test "a canceled meeting stays away, even if it was also added or edited" {
   expect january([mondays, "{onward}:20270111 STATUS:CANCELLED", moved("0118", "0105")]) == "04"
 }
 
+test "a bare date cancels all of its day, in a cancellation of this and future meetings too" {
+  twice_a_day = "DTSTART:20270104T090000 RRULE:FREQ=DAILY;BYHOUR=7,9"
+  expect january([twice_a_day, "{onward}:20270106 STATUS:CANCELLED"]) == "04 05@070000 05"
+}
+
+test "of two cancellations of this and future meetings, the earlier one counts" {
+  (first, second) = each(("0111", "0125"), ("0125", "0111"))
+  expect january([
+    mondays,
+    "{onward}:2027{first}T080000Z STATUS:CANCELLED",
+    "{onward}:2027{second}T080000Z STATUS:CANCELLED",
+  ]) == "04"
+}
+
 test "an edit of this and future meetings moves those that have no edit of their own" {
   to_oak = "{onward}:20270111T080000Z DTSTART;{berlin}:20270110T140000 LOCATION:Oak"
   expect january([mondays, to_oak, moved("0118", "0119")])

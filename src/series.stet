@@ -178,9 +178,14 @@ fn Series.add_edit(edit self, event: Component, zones: Zones) {
 
     moved = slot.read(event, zones).localized(original.start.clock, zones)
     @edits.push(Edit { event, original, slot: moved, is_onward })
-  } else if is_onward {
+    return
+  }
+
+  if is_onward {
     @canceled.from = min(original.instant, @canceled.from else original.instant)
-  } else if zones.read(id, id.value).clock is :all_day {
+  }
+
+  if zones.read(id, id.value).clock is :all_day {
     @canceled.days.add(times.day_of(original.start.wall))
   } else {
     @canceled.instants.add(original.instant)
