@@ -108,8 +108,12 @@ fn revision(event: Component) -> (Int, Text) {
   (sequence.value.trim().to_int() else fail sequence.problem("isn't a number"), stamp)
 }
 
-fn read_pattern(event: Component, edit canceled: Cancellations, zones: Zones) -> Pattern {
+fn refuse_exrule(event: Component) {
   if event.all("EXRULE").first() is some(exrule) { fail exrule.problem("isn't supported") }
+}
+
+fn read_pattern(event: Component, edit canceled: Cancellations, zones: Zones) -> Pattern {
+  refuse_exrule(event)
   first = slot.read(event, zones)
   rules = event.all("RRULE").map(property => read_rule(property, first.start))
 
@@ -172,6 +176,7 @@ fn Series.add_edit(edit self, event: Component, zones: Zones) {
 
   is_onward = range is not none
   if not is_canceled(event) {
+    refuse_exrule(event)
     if is_onward and event.properties.any(p => p.name is "RRULE" | "RDATE" | "EXDATE") {
       fail id.problem("with a RANGE and dates of its own isn't supported")
     }

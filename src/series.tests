@@ -55,3 +55,8 @@ test "what can't be read with certainty is refused" {
   expect refusal([daily, "RECURRENCE-ID;RANGE=THISANDFUTURE:20270105 {daily}"])
     == "RECURRENCE-ID with a RANGE and dates of its own isn't supported"
 }
+
+test "an EXRULE is refused on an edit too, and not copied to the new calendar" {
+  id = "RECURRENCE-ID{each("", ";RANGE=THISANDFUTURE")}:20270105"
+  expect refusal([daily, "{id} DTSTART:20270105 EXRULE:FREQ=WEEKLY"]) == "EXRULE isn't supported"
+}
