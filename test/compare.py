@@ -12,7 +12,7 @@ from collections import Counter
 from datetime import datetime, timedelta
 from itertools import islice
 
-from model import DAYS, IANA_ZONES, ZONES, instant, repeats
+from model import DAY, DAYS, HOUR, IANA_ZONES, OWN_ZONES, ZONES, definition, instant, is_skipped, repeats
 
 try:
     from dateutil.rrule import rrulestr
@@ -23,6 +23,8 @@ except ImportError:
 FORMAT = "%Y%m%dT%H%M%S"
 END = datetime(2028, 7, 1)  # The day after --until.
 WEEK = timedelta(weeks=1)
+MINUTE = timedelta(minutes=1)
+CLOCKS = [*ZONES, "all day", "all day", "floating", "UTC"]
 
 
 def check_zones():
@@ -53,7 +55,15 @@ def starts_of(rule, first):
         return starts
 
     starts = enough_of(repeats(rule, first))
-    assert rrulestr is None or starts == enough_of(rrulestr(rule, dtstart=first)), (rule, first)
+    if rrulestr is not None:
+        # dateutil takes seconds to find that a rule never matches, as it goes on to the year 9999.
+        # The calendar repeats every 400 years, so it's asked about the same dates near that end.
+        def moved(wall, years):
+            return wall.replace(year=wall.year + years)
+
+        years = 7600 if len(starts) == 1 else 0
+        theirs = rrulestr(rule, dtstart=moved(first, years))
+        assert starts == enough_of(moved(wall, -years) for wall in theirs), (rule, first)
     return starts
 
 
@@ -86,79 +96,139 @@ def random_rule(rng):
     return f"FREQ={rule}"
 
 
+def written(wall, clock):
+    """Spells a time, as it follows a property's name."""
+    if clock in ZONES:
+        return f';TZID="{clock}":{wall:{FORMAT}}' if ":" in clock else f";TZID={clock}:{wall:{FORMAT}}"
+    if clock == "all day":
+        return f";VALUE=DATE:{wall:%Y%m%d}"
+    return f":{wall:{FORMAT}}" + "Z" * (clock == "UTC")
+
+
+def versions(rng, head, body, other_body):
+    """Returns an event, and now and then a copy of it, or an older version that says otherwise."""
+    newest = head + body + ["SEQUENCE:10", "DTSTAMP:20260201T000000Z"]
+    return rng.choice([[head + body]] * 5 + [
+        [newest, newest[::-1]],
+        [newest, head + other_body + ["SEQUENCE:9", "DTSTAMP:20260301T000000Z"]],
+        [newest, head + other_body + ["SEQUENCE:10", "DTSTAMP:20260101T000000Z"]],
+    ])
+
+
 def random_series(rng, uid):
-    """Returns the events of a series, and all of its meetings until well after the end date."""
-    zone = rng.choice(list(ZONES))
+    """Returns the events of a series, all of its meetings until well after the end date, and
+    whether it's an appointment that never repeated."""
+    clock = rng.choice(CLOCKS)
+    is_all_day = clock == "all day"
+    shape = rng.choice(["repeating"] * 12 + ["one-off", "canceled", "edits only"])
+    lengths = [1440, 2880, 4320] if is_all_day else [30, 480, 45]
 
     def local(wall):
-        return f";TZID={zone}:{wall:{FORMAT}}"
+        return written(wall, clock)
 
     def named(wall):
-        return rng.choice([local(wall), f":{instant(wall, zone):{FORMAT}}Z"])
+        return written(instant(wall, clock), "UTC") if clock in ZONES and rng.random() < 0.5 else local(wall)
 
-    first = datetime(2026, 1, 1, rng.choice([0, 1, 2, 9, 23]), rng.choice([0, 30]))
-    first += timedelta(days=rng.randrange(950))
+    def described(wall, minutes, room, guest, spell):
+        duration = f"DURATION:P{minutes // 1440}D" if is_all_day else f"DURATION:PT{minutes}M"
+        end = written(instant(wall, clock) + minutes * MINUTE, "UTC" if clock in ZONES else clock)
+        start = local(wall) if is_skipped(wall, clock) else spell(wall)
+        return [f"DTSTART{start}", rng.choice([duration, f"DTEND{end}"]), f"LOCATION:{room}", f"ATTENDEE:{guest}"]
+
+    first = datetime(2026, 1, 1) + rng.randrange(950 if shape != "one-off" else 1500) * DAY
+    if not is_all_day:
+        first += rng.choice([0, 1, 2, 9, 23]) * HOUR + rng.choice([0, 30]) * MINUTE
+    usual = (rng.choice(lengths[:2]), "Oak", "ann")
+    main = described(first, *usual, local)
+    canceled = ["STATUS:CANCELLED"]
+    if shape == "one-off":
+        return versions(rng, [f"UID:{uid}"], main, main + canceled), [(first, clock, *usual)], True
+
     rule = random_rule(rng)
+    while is_all_day and re.search("HOUR|MINUTE", rule):
+        rule = random_rule(rng)
     starts = starts_of(rule, first)
     keep = rng.randint(1, len(starts))
-    ending = rng.choice(["", f";COUNT={keep}", f";UNTIL={instant(starts[keep - 1], zone):{FORMAT}}Z"])
+    until = written(instant(starts[keep - 1], clock), "UTC" if clock in ZONES else clock).split(":")[-1]
+    ending = rng.choice(["", f";COUNT={keep}", f";UNTIL={until}"])
     starts = starts[:keep] if ending else starts
-    added = [first + timedelta(days=rng.randrange(-30, 400), hours=12) for _ in range(rng.choice([0, 0, 2]))]
+    main.append(f"RRULE:{rule}{ending}")
 
     # Where the clocks skip an hour, two local times may be one instant, and so one meeting.
-    by_instant = {instant(wall, zone): wall for wall in reversed(starts)}
-    by_instant.update({instant(wall, zone): wall for wall in added})
-    starts = sorted(by_instant.values())
+    by_instant = {instant(wall, clock): (wall, clock, *usual) for wall in reversed(starts)}
+    for days in rng.sample(range(-30, 400), rng.choice([0, 0, 2])):
+        wall = first + days * DAY + (0 if is_all_day else 12) * HOUR
+        minutes = usual[0] if is_all_day else rng.choice([usual[0], 15])
+        main.append(f"RDATE{local(wall)}" if minutes == usual[0] else f"RDATE;VALUE=PERIOD{local(wall)}/PT15M")
+        by_instant[instant(wall, clock)] = (wall, clock, minutes, *usual[1:])
 
-    minutes = rng.choice([30, 480])
-    main = [f"UID:{uid}", f"DTSTART{local(first)}", f"RRULE:{rule}{ending}", "LOCATION:Oak", "ATTENDEE:ann"]
-    main.append(rng.choice([
-        f"DURATION:PT{minutes}M", f"DTEND:{instant(first, zone) + timedelta(minutes=minutes):{FORMAT}}Z",
-    ]))
-    main += [f"RDATE{local(wall)}" for wall in added]
-    events = [main]
-    meetings = {wall: (wall, zone, minutes, "Oak", "ann") for wall in starts}
-    chosen = sorted(rng.sample(starts[:-1], min(len(starts) - 1, rng.choice([0, 2, 8]))))
-    for wall in chosen:
-        kind = rng.choice(["skip", "cancel", "edit", "edit", "onward"])
-        if kind == "skip":
-            main.append(f"EXDATE{named(wall)}")
-            del meetings[wall]
-        elif kind == "cancel":
-            events.append([f"UID:{uid}", f"RECURRENCE-ID{named(wall)}", "STATUS:CANCELLED"])
-            del meetings[wall]
-        else:
-            shift = timedelta(hours=rng.choice([0, 0, 3, -24, 168, -1000]))
-            details = (rng.choice([minutes, 45]), rng.choice(["Oak", "Elm"]), rng.choice(["ann", "ann", "bo"]))
-            which = f";RANGE=THISANDFUTURE{local(wall)}" if kind == "onward" else named(wall)
-            events.append([
-                f"UID:{uid}", f"RECURRENCE-ID{which}", f"DTSTART{local(wall + shift)}",
-                f"DURATION:PT{details[0]}M", f"LOCATION:{details[1]}", f"ATTENDEE:{details[2]}",
-            ])
-            for later in starts if kind == "onward" else [wall]:
-                if later >= wall:
-                    meetings[later] = (later + shift, zone, *details)
+    # The meetings are listed by where the series first put them, and are only canceled at the end.
+    meetings = {meeting[0]: meeting for _, meeting in sorted(by_instant.items())}
+    starts = list(meetings)
+    kinds = ["skip", "cancel", "edit"] * 3 + ["edit", "onward"] * 3 + ["skip day", "cancel day", "edit and skip"]
+    kinds += ["cancel onward", "cancel onward from day"]
+    if shape == "edits only":
+        meetings, kinds = {}, ["edit", "edit", "cancel"]
 
-    return events, list(meetings.values())
+    events, gone = [], set()
+    chosen = sorted(rng.sample(range(len(starts) - 1), min(len(starts) - 1, rng.choice([0, 2, 8]))))
+    for index in chosen:
+        wall, kind = starts[index], rng.choice(kinds)
+        that_day = [other for other in starts if other.date() == wall.date()]
+        if "cancel" in kind and sum(starts[other] in that_day for other in chosen) > 1:
+            kind = kind.replace(" from", "").replace(" day", "")  # Or it could be another's version.
+
+        which = written(wall, "all day") if "day" in kind else local(wall) if kind == "onward" else named(wall)
+        head = [f"UID:{uid}", "RECURRENCE-ID" + ";RANGE=THISANDFUTURE" * ("onward" in kind) + which]
+        affected = [wall] + that_day * ("day" in kind) + starts[index:] * ("onward" in kind)
+        if "skip" in kind or "cancel" in kind:
+            gone.update(affected)
+        if "skip" in kind:
+            main.append(f"EXDATE{which}")
+        elif "cancel" in kind:
+            events += versions(rng, head, canceled, described(wall, *usual, local))
+        if "edit" in kind or kind == "onward":
+            shift = rng.choice([0, 0, -24, 168] + ([48, -1008] if is_all_day else [3, -1000])) * HOUR
+            details = (rng.choice([usual[0], lengths[2]]), rng.choice(["Oak", "Elm"]), rng.choice(["ann", "ann", "bo"]))
+            spell = local if shape == "edits only" else named  # Only a series says which zone UTC stands for.
+            events += versions(rng, head, described(wall + shift, *details, spell), canceled)
+            meetings.update({other: (other + shift, clock, *details) for other in affected})
+
+    if shape == "canceled":
+        return events + versions(rng, [f"UID:{uid}"], main + canceled, main), [], False
+    if shape == "repeating":
+        events += versions(rng, [f"UID:{uid}"], main, rng.choice([main + canceled, main + [f"EXDATE{local(first)}"]]))
+    return events, [meeting for wall, meeting in meetings.items() if wall not in gone], False
+
+
+def read_time(parameters, value):
+    if parameters == ";VALUE=DATE":
+        return datetime.strptime(value, "%Y%m%d"), "all day"
+    if value.endswith("Z"):
+        assert not parameters
+        return datetime.strptime(value, FORMAT + "Z"), "UTC"
+    return datetime.strptime(value, FORMAT), parameters.removeprefix(";TZID=").strip('"') or "floating"
 
 
 def read_plain(text):
     """Reads a calendar as the new tool would, and returns each old UID's runs of meetings."""
     runs, uids = {}, set()
     for body in re.findall(r"BEGIN:VEVENT\n(.*?)END:VEVENT", text, re.S):
-        lines = re.findall(r"^([A-Z-]+)(?:;TZID=(.*?))?:(.*)$", body, re.M)
+        lines = re.findall(r'^([A-Z-]+)((?:"[^"]*"|[^:"])*):(.*)$', body, re.M)
         values = {name: value for name, _, value in lines}
-        zones = {name: zone for name, zone, _ in lines}
+        parameters = {name: given for name, given, _ in lines}
         assert len(values) == len(body.splitlines()), body
-        assert set(values) <= {"UID", "DTSTART", "DTEND", "DURATION", "RRULE", "LOCATION", "ATTENDEE"}, body
+        assert set(values) <= {
+            "UID", "DTSTART", "DTEND", "DURATION", "RRULE", "LOCATION", "ATTENDEE", "SEQUENCE", "DTSTAMP",
+        }, body
         assert values["UID"] not in uids, body
         uids.add(values["UID"])
 
-        start, zone = datetime.strptime(values["DTSTART"], FORMAT), zones["DTSTART"]
+        start, clock = read_time(parameters["DTSTART"], values["DTSTART"])
         if "DTEND" in values:
-            end = datetime.strptime(values["DTEND"].rstrip("Z"), FORMAT)
-            end = instant(end, zones["DTEND"]) if zones["DTEND"] else end
-            minutes = (end - instant(start, zone)) / timedelta(minutes=1)
+            end, end_clock = read_time(parameters["DTEND"], values["DTEND"])
+            assert end_clock == clock, body
+            minutes = (instant(end, clock) - instant(start, clock)) / MINUTE
         else:
             hours, rest = re.fullmatch(r"PT(\d+)H(\d+)M0S", values["DURATION"]).groups()
             minutes = int(hours) * 60 + int(rest)
@@ -166,7 +236,7 @@ def read_plain(text):
         rule = values.get("RRULE", "FREQ=WEEKLY;COUNT=1")
         interval, count = re.fullmatch(r"FREQ=WEEKLY(?:;INTERVAL=([2-5]))?;COUNT=(\d+)", rule).groups("1")
         runs.setdefault(values["UID"].split("-")[0], []).append([
-            (start + n * int(interval) * WEEK, zone, minutes, values["LOCATION"], values["ATTENDEE"])
+            (start + n * int(interval) * WEEK, clock, minutes, values["LOCATION"], values["ATTENDEE"])
             for n in range(int(count))
         ])
 
@@ -175,31 +245,33 @@ def read_plain(text):
 
 def check(seed):
     rng = random.Random(seed)
-    series = {f"s{n}": random_series(rng, f"s{n}") for n in range(40)}
-    events = [event for its_events, _ in series.values() for event in its_events]
+    series = {f"s{n}": random_series(rng, f"s{n}") for n in range(100)}
+    events = [event for its_events, _, _ in series.values() for event in its_events]
     rng.shuffle(events)
+    zones = "".join(f"{line}\n" for zone in OWN_ZONES for line in definition(zone))
     with open("old.ics", "w") as file:
         body = "".join("BEGIN:VEVENT\n" + "\n".join(event) + "\nEND:VEVENT\n" for event in events)
-        file.write(f"BEGIN:VCALENDAR\n{body}END:VCALENDAR\n")
+        file.write(f"BEGIN:VCALENDAR\n{zones}{body}END:VCALENDAR\n")
 
     max_interval = rng.choice([1, 5])
     command = [os.environ["PROGRAM"], "old.ics", "--until=2028-06-30", f"--max-interval={max_interval}"]
     done = subprocess.run(command, capture_output=True, text=True)
     assert done.returncode == 0, (seed, done.stderr)
     assert max_interval > 1 or "INTERVAL" not in done.stdout, seed
+    assert zones in done.stdout, seed
     all_runs = read_plain(done.stdout)
     assert set(all_runs) <= set(series), seed
     verdicts = dict(re.findall(r"^Untitled \(UID (\w+)\): (.*)$", done.stderr, re.M))
 
-    for uid, (its_events, meetings) in series.items():
+    for uid, (its_events, meetings, is_one_off) in series.items():
         runs = all_runs.get(uid, [])
-        wanted = Counter(meeting for meeting in meetings if meeting[0] < END)
+        wanted = Counter(meeting for meeting in meetings if is_one_off or meeting[0] < END)
         found = Counter(meeting for run in runs for meeting in run)
         assert found == wanted, (seed, its_events, list(islice(wanted - found, 3)), list(islice(found - wanted, 3)))
 
         verdict = verdicts.get(uid, "")
         assert ("broken up" in verdict) == (len(runs) > 1), (seed, uid)
-        assert ("cut short" in verdict) == any(meeting[0] >= END for meeting in meetings), (seed, uid)
+        assert ("cut short" in verdict) == (sum(wanted.values()) < len(meetings)), (seed, uid)
 
         if max_interval == 1:
             last_meetings = {run[-1] for run in runs}

@@ -106,11 +106,44 @@ IANA_ZONES = {
     "America/New_York": (Change(3, 2, 2, -5, -4), Change(11, 1, 2, -4, -5)),
     "Australia/Lord_Howe": (Change(4, 1, 2, 11, 10.5), Change(10, 1, 2, 10.5, 11)),
 }
-ZONES = IANA_ZONES
+
+# The calendar defines these itself. The last has a name of IANA's, but other rules.
+OWN_ZONES = {
+    "Eastern Standard Time": IANA_ZONES["America/New_York"],
+    "(UTC+10:30) Lord Howe": IANA_ZONES["Australia/Lord_Howe"],
+    "Asia/Tokyo": (Change(5, 3, 1, -3.5, -2.5), Change(9, -2, 2, -2.5, -3.5)),
+}
+ZONES = IANA_ZONES | OWN_ZONES
+
+
+def definition(zone):
+    """Returns the lines of a zone's VTIMEZONE."""
+
+    def offset(hours):
+        return f"{int(hours):+03}{int(hours % 1 * 60):02}"
+
+    lines = ["BEGIN:VTIMEZONE", f"TZID:{zone}"]
+    for change in ZONES[zone]:
+        name = "DAYLIGHT" if change.after > change.before else "STANDARD"
+        lines += [
+            f"BEGIN:{name}", f"DTSTART:{change.wall(1970):%Y%m%dT%H%M%S}",
+            f"RRULE:FREQ=YEARLY;BYMONTH={change.month};BYDAY={change.nth}SU",
+            f"TZOFFSETFROM:{offset(change.before)}", f"TZOFFSETTO:{offset(change.after)}", f"END:{name}",
+        ]
+    return lines + ["END:VTIMEZONE"]
+
+
+def is_skipped(wall, zone):
+    return any(
+        timedelta() <= wall - change.wall(wall.year) < (change.after - change.before) * HOUR
+        for change in ZONES.get(zone, [])
+    )
 
 
 def instant(wall, zone):
     """A time that the clocks skip or repeat has the offset from before the change."""
+    if zone not in ZONES:
+        return wall
     offset = ZONES[zone][0].before
     for change in ZONES[zone]:
         if wall >= change.wall(wall.year) + max(change.after - change.before, 0) * HOUR:
