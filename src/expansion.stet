@@ -3,7 +3,7 @@ import time { Date }
 import ./ical { Component, Problem }
 import ./repeats
 import ./rule { Rule }
-import ./series { Cancellations, Edit, Original, Series }
+import ./series { Cancellations, Edit, Original, Series, is_spared }
 import ./slot { Slot }
 import ./times { LocalTime, Wall, day_seconds }
 import ./zones { Zones }
@@ -17,13 +17,6 @@ pub data Stray { line: Int, is_kept: Bool }
 
 // `is_cut_short` says that the series has a meeting after the end date.
 pub data Expansion { occurrences: List<Occurrence>, is_cut_short: Bool, strays: List<Stray> }
-
-// It's kept apart from `Cancellations.covers`, so that a slip there can't change the claim too.
-spec fn is_spared(original: Original, canceled: Cancellations) -> Bool {
-  not canceled.instants.has(original.instant)
-    and not canceled.days.has(original.start.wall.floor_div(86_400))
-    and if canceled.from is some(instant) { original.instant < instant } else { true }
-}
 
 pub fn expand(series: Series, until: Date, zones: Zones) -> Expansion {
   // Whatever the rules, the added dates and the edits say, no canceled meeting is listed.

@@ -1,4 +1,6 @@
 // Gathers the events that share a UID into one series, with its rules and its exceptions.
+part proofs/series
+
 import codec
 import sha256
 import ./details
@@ -13,6 +15,13 @@ pub data Original { start: LocalTime, instant: Int }
 
 pub data Cancellations { instants: Set<Int> = Set(), days: Set<Int> = Set(), from: Int? = none }
 
+// It's kept apart from `Cancellations.covers`, so that a slip there can't change the claims too.
+pub spec fn is_spared(original: Original, canceled: Cancellations) -> Bool {
+  not canceled.instants.has(original.instant)
+    and not canceled.days.has(original.start.wall.floor_div(86_400))
+    and if canceled.from is some(instant) { original.instant < instant } else { true }
+}
+
 pub fn Cancellations.covers(self, original: Original) -> Bool {
   @instants.has(original.instant)
     or @days.has(times.day_of(original.start.wall))
@@ -26,15 +35,26 @@ pub data Pattern { event: Component, first: Slot, rules: List<Rule>, added: List
 pub data Edit { event: Component, original: Original, slot: Slot, is_onward: Bool }
 
 // There's no pattern if it was canceled, or if the calendar's owner was only asked to some of the
-// meetings. The edits are in order, and `onward` has the indexes of those that go on. `outdated`
-// has the lines of events that have a later version.
-pub data Series {
-  pattern: Pattern? = none,
-  edits: List<Edit> = [],
-  onward: List<Size> = [],
-  canceled: Cancellations = Cancellations {},
-  outdated: List<Int> = [],
+// meetings. `outdated` has the lines of events that have a later version.
+pub type Series {
+  pub readonly pattern: Pattern? = none,
+  pub readonly edits: List<Edit> = [],
+  pub readonly onward: List<Size> = [],
+  pub readonly canceled: Cancellations = Cancellations {},
+  pub readonly outdated: List<Int> = [],
 }
+  // The edits are in order, and no meeting has two.
+  claim every j in 0..@edits.size {
+    every i in 0..j { @edits[i].original.instant < @edits[j].original.instant }
+  }
+  // `onward` has the indexes of the edits that go on, in order.
+  claim every index in @onward { index < @edits.size and @edits[index].is_onward }
+  claim every index, change in @edits {
+    if change.is_onward { @onward.has(index) }
+  }
+  claim every j in 0..@onward.size {
+    every i in 0..j { @onward[i] < @onward[j] }
+  }
 
 // Whether it's a single appointment, which never repeated.
 pub fn Series.is_one_off(self) -> Bool {
@@ -43,6 +63,26 @@ pub fn Series.is_one_off(self) -> Bool {
 
 // Groups the events by their UIDs, and makes one up for an event that has none.
 pub fn group(calendar: Component) -> Map<Text, List<Component>> {
+  // No event is left out or put in twice, and one that has a UID is under it.
+  claim if succeeds {
+    result.values().sum(events => events.size)
+      == calendar.children.count(child => child.name == "VEVENT")
+  }
+
+  claim if succeeds {
+    every event in calendar.children {
+      event.name != "VEVENT" or any _, events in result { is_among(event, events) }
+    }
+  }
+
+  claim if succeeds {
+    every uid, events in result {
+      every event in events {
+        is_among(event, calendar.children) and event.name == "VEVENT" and may_have_uid(event, uid)
+      }
+    }
+  }
+
   var groups = Map<Text, List<Component>>()
   for event in calendar.children {
     if event.name != "VEVENT" { continue }
@@ -59,35 +99,201 @@ pub fn group(calendar: Component) -> Map<Text, List<Component>> {
 }
 
 pub fn read(events: [Component], zones: Zones) -> Series {
-  var series = Series {}
+  // The pattern is a newest main event, and isn't canceled.
+  claim if succeeds and result.pattern is some(pattern) {
+    is_newest_main(pattern.event, events)
+      and not says_canceled(pattern.event)
+      and slot.read(pattern.event, zones) == pattern.first
+  }
+
+  // Without one, either there's no main event, or a newest one is canceled and nothing is left.
+  claim if succeeds and result.pattern is none and has_main(events) {
+    result.edits.is_empty()
+      and any main in events { is_newest_main(main, events) and says_canceled(main) }
+  }
+
+  // Every EXDATE of the pattern counts.
+  claim if succeeds and result.pattern is some(pattern) {
+    every meeting: Original {
+      if skips(pattern.event, pattern.first.start, meeting, zones) {
+        not is_spared(meeting, result.canceled)
+      }
+    }
+  }
+
+  // So does every event that cancels or edits a meeting, or else a version that's at least as new.
+  claim if succeeds and (result.pattern is not none or not has_main(events)) {
+    first = start_of(result.pattern)
+    every event in events {
+      id_of(event) is none or any newest in events {
+        replaces(newest, event, first, zones)
+          and is_applied(newest, first, result.edits, result.canceled, zones)
+      }
+    }
+  }
+
+  // Nothing else is canceled or edited.
+  claim if succeeds {
+    first = start_of(result.pattern)
+    every meeting: Original {
+      is_spared(meeting, result.canceled)
+        or (result.pattern is some(pattern)
+          and skips(pattern.event, pattern.first.start, meeting, zones))
+        or any event in events {
+          is_newest_exception(event, events, first, zones) and cancels(event, first, meeting, zones)
+        }
+    }
+  }
+
+  claim if succeeds {
+    first = start_of(result.pattern)
+    every change in result.edits {
+      is_newest_exception(change.event, events, first, zones) and is_edit_of(change, first, zones)
+    }
+  }
+
+  var pattern: Pattern? = none, canceled = Cancellations {}, outdated = List<Int>()
   mains = events.filter(event => event.all("RECURRENCE-ID").is_empty())
   if not mains.is_empty() {
-    main = latest(mains, edit series.outdated)
-    if is_canceled(main) { return series }
-    series.pattern = read_pattern(main, edit series.canceled, zones)
+    main = latest(mains, edit outdated)
+    if is_canceled(main) { return Series { outdated } }
+    given = read_pattern(main, zones)
+    canceled = read_exdates(main, given.first.start, zones)
+    pattern = given
+  }
+
+  first = pattern?.first.start
+  exceptions = latest_exceptions(events, first, edit outdated, zones)
+  edits = read_exceptions(exceptions, first, edit canceled, zones)
+  var onward = List<Size>()
+  for index, change in edits {
+    if change.is_onward { onward.push(index) }
+  }
+
+  Series { pattern, edits, onward, canceled, outdated }
+}
+
+// Returns the newest event for each meeting that has one. `first` is when the pattern starts.
+fn latest_exceptions(
+  events: [Component],
+  first: LocalTime?,
+  edit outdated: List<Int>,
+  zones: Zones,
+) -> List<Component> {
+  claim if succeeds {
+    every newest in result { is_newest_exception(newest, events, first, zones) }
+  }
+
+  claim if succeeds { are_of_different_meetings(result, first, zones) }
+  claim if succeeds {
+    every event in events {
+      id_of(event) is none or any newest in result { replaces(newest, event, first, zones) }
+    }
   }
 
   var versions = Map<Int, List<Component>>()
-  for event in events {
+  for at, event in events {
+    invariant every instant, of_one in versions {
+      every version in of_one {
+        is_among(version, events) and instant_of(version, first, zones) == instant
+      }
+    }
+
+    invariant every done in events[..at] {
+      id_of(done) is none
+        or (instant_of(done, first, zones) is some(instant)
+          and versions.get(instant) is some(of_one)
+          and is_among(done, of_one))
+    }
+
     id = event.optional("RECURRENCE-ID") else continue
-    versions.get_or_insert(series.original(id, zones).instant, []).push(event)
+    versions.get_or_insert(original_of(id, first, zones).instant, []).push(event)
   }
 
-  for _, of_one in versions { series.add_edit(latest(of_one, edit series.outdated), zones) }
-  series.edits.sort_by(change => change.original.instant)
-  for index, change in series.edits {
-    if change.is_onward { series.onward.push(index) }
+  var exceptions = List<Component>()
+  for _, of_one in versions { exceptions.push(latest(of_one, edit outdated)) }
+  exceptions
+}
+
+// Returns the edits in order, and adds the canceled events to `canceled`.
+fn read_exceptions(
+  exceptions: [Component],
+  first: LocalTime?,
+  edit canceled: Cancellations,
+  zones: Zones,
+) -> List<Edit> {
+  proved require are_of_different_meetings(exceptions, first, zones)
+  claim if succeeds {
+    every meeting: Original {
+      is_spared(meeting, canceled)
+        == (is_spared(meeting, old canceled)
+          and not any event in exceptions { cancels(event, first, meeting, zones) })
+    }
   }
 
-  series
+  claim if succeeds {
+    every change in result {
+      is_among(change.event, exceptions) and is_edit_of(change, first, zones)
+    }
+  }
+
+  claim if succeeds {
+    every event in exceptions { is_applied(event, first, result, canceled, zones) }
+  }
+
+  claim if succeeds {
+    every j in 0..result.size {
+      every i in 0..j { result[i].original.instant < result[j].original.instant }
+    }
+  }
+
+  var edits = List<Edit>()
+  for at, event in exceptions {
+    invariant every change in edits {
+      any done in exceptions[..at] { instant_of(done, first, zones) == change.original.instant }
+    }
+
+    invariant every j in 0..edits.size {
+      every i in 0..j { edits[i].original.instant != edits[j].original.instant }
+    }
+
+    invariant every change in edits {
+      is_among(change.event, exceptions) and is_edit_of(change, first, zones)
+    }
+
+    invariant every done in exceptions[..at] {
+      says_canceled(done) or any change in edits { identical(change.event, done) }
+    }
+
+    invariant every meeting: Original {
+      is_spared(meeting, canceled)
+        == (is_spared(meeting, old canceled)
+          and not any done in exceptions[..at] { cancels(done, first, meeting, zones) })
+    }
+
+    if is_canceled(event) {
+      canceled.add_event(event, first, zones)
+    } else {
+      edits.push(read_edit(event, first, zones))
+    }
+  }
+
+  edits.sort_by(change => change.original.instant)
+  edits
 }
 
 fn is_canceled(event: Component) -> Bool {
+  claim result == says_canceled(event)
+
   event.all("STATUS").any(status => status.value.trim().upper_ascii() is "CANCELLED" | "CANCELED")
 }
 
 // Picks among the versions of one event, as RFC 5546, 2.1.5 says to.
 fn latest(versions: [Component], edit outdated: List<Int>) -> Component {
+  claim if succeeds {
+    is_among(result, versions) and every version in versions { is_as_new(result, version) }
+  }
+
   if versions.size == 1 { return versions[0] }
   newest = versions.max_by(event => revision(event)) else panic("an event has a version")
   for event in versions {
@@ -112,7 +318,11 @@ fn refuse_exrule(event: Component) {
   if event.all("EXRULE").first() is some(exrule) { fail exrule.problem("isn't supported") }
 }
 
-fn read_pattern(event: Component, edit canceled: Cancellations, zones: Zones) -> Pattern {
+fn read_pattern(event: Component, zones: Zones) -> Pattern {
+  claim if succeeds {
+    identical(result.event, event) and slot.read(event, zones) == result.first
+  }
+
   refuse_exrule(event)
   first = slot.read(event, zones)
   rules = event.all("RRULE").map(property => read_rule(property, first.start))
@@ -132,18 +342,53 @@ fn read_pattern(event: Component, edit canceled: Cancellations, zones: Zones) ->
     }
   }
 
-  for property in event.all("EXDATE") {
-    for item in items(property) {
-      skipped = zones.read(property, item)
-      if skipped.clock is :all_day {
-        canceled.days.add(times.day_of(skipped.wall))
-      } else {
-        canceled.instants.add(zones.instant(on_clock_of(first.start, skipped, property, zones)))
-      }
+  Pattern { event, first, rules, added }
+}
+
+fn read_exdates(event: Component, first: LocalTime, zones: Zones) -> Cancellations {
+  claim if succeeds {
+    every meeting: Original {
+      is_spared(meeting, result) == not skips(event, first, meeting, zones)
     }
   }
 
-  Pattern { event, first, rules, added }
+  var canceled = Cancellations {}
+  for at, property in event.properties {
+    invariant every meeting: Original {
+      is_spared(meeting, canceled)
+        == not any done in event.properties[..at] { is_exdate_of(done, first, meeting, zones) }
+    }
+
+    if property.name == "EXDATE" { canceled.add_exdate(property, first, zones) }
+  }
+
+  canceled
+}
+
+fn Cancellations.add_exdate(edit self, property: Property, first: LocalTime, zones: Zones) {
+  proved require property.name == "EXDATE"
+  claim if succeeds {
+    every meeting: Original {
+      is_spared(meeting, self)
+        == (is_spared(meeting, old self) and not is_exdate_of(property, first, meeting, zones))
+    }
+  }
+
+  listed = items(property)
+  for at, item in listed {
+    invariant every meeting: Original {
+      is_spared(meeting, self)
+        == (is_spared(meeting, old self)
+          and not any done in listed[..at] { names(property, done, first, meeting, zones) })
+    }
+
+    skipped = zones.read(property, item)
+    if skipped.clock is :all_day {
+      @days.add(times.day_of(skipped.wall))
+    } else {
+      @instants.add(zones.instant(on_clock_of(first, skipped, property, zones)))
+    }
+  }
 }
 
 fn items(property: Property) -> List<Str> {
@@ -160,40 +405,57 @@ fn read_rule(property: Property, first: LocalTime) -> Rule {
   Rule { ..given, hours: [], minutes: [], seconds: [] }  // RFC 5545 says to ignore these.
 }
 
-fn Series.original(self, id: Property, zones: Zones) -> Original {
+fn original_of(id: Property, first: LocalTime?, zones: Zones) -> Original {
   var start = zones.read(id, id.value)
-  if @pattern is some(pattern) { start = on_clock_of(pattern.first.start, start, id, zones) }
+  if first is some(pattern_start) { start = on_clock_of(pattern_start, start, id, zones) }
   Original { start, instant: zones.instant(start) }
 }
 
-fn Series.add_edit(edit self, event: Component, zones: Zones) {
-  id = event.required("RECURRENCE-ID")
-  original = @original(id, zones)
-  range = id.parameter("RANGE")
-  if range is some(word) and not word.equals_no_case_ascii("THISANDFUTURE") {
+fn goes_onward(id: Property) -> Bool {
+  claim if succeeds { result == has_range(id) }
+
+  word = id.parameter("RANGE") else return false
+  if not word.equals_no_case_ascii("THISANDFUTURE") {
     fail id.problem("has a RANGE that isn't supported")
   }
 
-  is_onward = range is not none
-  if not is_canceled(event) {
-    refuse_exrule(event)
-    if is_onward and event.properties.any(p => p.name is "RRULE" | "RDATE" | "EXDATE") {
-      fail id.problem("with a RANGE and dates of its own isn't supported")
+  true
+}
+
+fn read_edit(event: Component, first: LocalTime?, zones: Zones) -> Edit {
+  proved require not says_canceled(event)
+  claim if succeeds {
+    identical(result.event, event) and is_edit_of(result, first, zones)
+  }
+
+  id = event.required("RECURRENCE-ID")
+  original = original_of(id, first, zones)
+  is_onward = goes_onward(id)
+  refuse_exrule(event)
+  if is_onward and event.properties.any(p => p.name is "RRULE" | "RDATE" | "EXDATE") {
+    fail id.problem("with a RANGE and dates of its own isn't supported")
+  }
+
+  moved = slot.read(event, zones).localized(original.start.clock, zones)
+  Edit { event, original, slot: moved, is_onward }
+}
+
+fn Cancellations.add_event(edit self, event: Component, first: LocalTime?, zones: Zones) {
+  proved require says_canceled(event)
+  claim if succeeds {
+    every meeting: Original {
+      is_spared(meeting, self)
+        == (is_spared(meeting, old self) and not cancels(event, first, meeting, zones))
     }
-
-    moved = slot.read(event, zones).localized(original.start.clock, zones)
-    @edits.push(Edit { event, original, slot: moved, is_onward })
-    return
   }
 
-  if is_onward {
-    @canceled.from = min(original.instant, @canceled.from else original.instant)
-  }
-
+  id = event.required("RECURRENCE-ID")
+  original = original_of(id, first, zones)
+  if goes_onward(id) { @from = min(original.instant, @from else original.instant) }
   if zones.read(id, id.value).clock is :all_day {
-    @canceled.days.add(times.day_of(original.start.wall))
+    @days.add(times.day_of(original.start.wall))
   } else {
-    @canceled.instants.add(original.instant)
+    @instants.add(original.instant)
   }
 }
 

@@ -1,0 +1,153 @@
+// What the events of a series say, for the claims in series.stet. They share the code that reads
+// one time or one version number, and nothing else. `first` is when the series' pattern starts.
+part of series
+
+spec fn start_of(pattern: Pattern?) -> LocalTime? {
+  if pattern is some(given) { given.first.start } else { none }
+}
+
+spec fn is_among(event: Component, events: [Component]) -> Bool {
+  any other in events { identical(other, event) }
+}
+
+spec fn may_have_uid(event: Component, uid: Str) -> Bool {
+  given = event.properties.first_where(property => property.name == "UID") else return true
+  given.value.is_blank() or given.value == uid
+}
+
+spec fn id_of(event: Component) -> Property? {
+  event.properties.first_where(property => property.name == "RECURRENCE-ID")
+}
+
+spec fn has_range(id: Property) -> Bool {
+  any parameter in id.parameters { parameter.name == "RANGE" }
+}
+
+spec fn says_canceled(event: Component) -> Bool {
+  any property in event.properties {
+    property.name == "STATUS" and property.value.trim().upper_ascii() is "CANCELLED" | "CANCELED"
+  }
+}
+
+spec fn is_as_new(event: Component, other: Component) -> Bool {
+  identical(event, other)
+    or (revision(event) returns mine and revision(other) returns theirs and mine >= theirs)
+}
+
+spec fn has_main(events: [Component]) -> Bool {
+  any event in events { id_of(event) is none }
+}
+
+spec fn is_newest_main(main: Component, events: [Component]) -> Bool {
+  is_among(main, events)
+    and id_of(main) is none
+    and every other in events { id_of(other) is not none or is_as_new(main, other) }
+}
+
+// The instant of the meeting that an event cancels or edits.
+spec fn instant_of(event: Component, first: LocalTime?, zones: Zones) -> Int? {
+  if id_of(event) is some(id) and original_of(id, first, zones) returns named {
+    named.instant
+  } else {
+    none
+  }
+}
+
+spec fn replaces(newest: Component, event: Component, first: LocalTime?, zones: Zones) -> Bool {
+  instant_of(newest, first, zones) == instant_of(event, first, zones) and is_as_new(newest, event)
+}
+
+spec fn is_newest_exception(
+  event: Component,
+  events: [Component],
+  first: LocalTime?,
+  zones: Zones,
+) -> Bool {
+  is_among(event, events)
+    and instant_of(event, first, zones) is some(instant)
+    and every other in events {
+      instant_of(other, first, zones) != instant or is_as_new(event, other)
+    }
+}
+
+spec fn are_of_different_meetings(events: [Component], first: LocalTime?, zones: Zones) -> Bool {
+  every j in 0..events.size {
+    every i in 0..j {
+      instant_of(events[i], first, zones) != instant_of(events[j], first, zones)
+    }
+  }
+}
+
+spec fn is_same_day(a: LocalTime, b: LocalTime) -> Bool {
+  a.wall.floor_div(86_400) == b.wall.floor_div(86_400)
+}
+
+// Whether an EXDATE of the event names the meeting, or its day.
+spec fn skips(event: Component, first: LocalTime, meeting: Original, zones: Zones) -> Bool {
+  any property in event.properties { is_exdate_of(property, first, meeting, zones) }
+}
+
+spec fn is_exdate_of(
+  property: Property,
+  first: LocalTime,
+  meeting: Original,
+  zones: Zones,
+) -> Bool {
+  property.name == "EXDATE" and any item in property.value.split(',') {
+    not item.is_blank() and names(property, item, first, meeting, zones)
+  }
+}
+
+spec fn names(
+  property: Property,
+  item: Str,
+  first: LocalTime,
+  meeting: Original,
+  zones: Zones,
+) -> Bool {
+  zones.read(property, item) returns written
+    and if written.clock is :all_day {
+      is_same_day(written, meeting.start)
+    } else {
+      on_clock_of(first, written, property, zones) returns local
+        and zones.instant(local) == meeting.instant
+    }
+}
+
+// Whether the event is canceled, and names the meeting, its day, or with a RANGE an earlier one.
+spec fn cancels(event: Component, first: LocalTime?, meeting: Original, zones: Zones) -> Bool {
+  says_canceled(event)
+    and id_of(event) is some(id)
+    and original_of(id, first, zones) returns named
+    and zones.read(id, id.value) returns written
+    and (named.instant == meeting.instant and written.clock is not :all_day
+      or (written.clock is :all_day and is_same_day(named.start, meeting.start))
+      or (has_range(id) and named.instant <= meeting.instant))
+}
+
+// Whether an edit says just what its event does.
+spec fn is_edit_of(change: Edit, first: LocalTime?, zones: Zones) -> Bool {
+  not says_canceled(change.event)
+    and id_of(change.event) is some(id)
+    and original_of(id, first, zones) returns named
+    and change.original == named
+    and change.is_onward == has_range(id)
+    and slot.read(change.event, zones) returns written
+    and change.slot == written.localized(named.start.clock, zones)
+}
+
+spec fn is_applied(
+  event: Component,
+  first: LocalTime?,
+  edits: [Edit],
+  canceled: Cancellations,
+  zones: Zones,
+) -> Bool {
+  if says_canceled(event) {
+    every meeting: Original {
+      not (cancels(event, first, meeting, zones) and is_spared(meeting, canceled))
+    }
+  } else {
+    any change in edits { identical(change.event, event) }
+  }
+}
