@@ -1,9 +1,11 @@
 // Lists a series' meetings up to the end date, with its exceptions applied.
+part proofs/expansion
+
 import time { Date }
 import ./ical { Component, Problem }
 import ./repeats
 import ./rule { Rule }
-import ./series { Cancellations, Edit, Original, Series, is_spared }
+import ./series { Cancellations, Edit, Original, Pattern, Series, is_spared }
 import ./slot { Slot }
 import ./times { LocalTime, Wall, day_seconds }
 import ./zones { Zones }
@@ -22,6 +24,37 @@ pub fn expand(series: Series, until: Date, zones: Zones) -> Expansion {
   // Whatever the rules, the added dates and the edits say, no canceled meeting is listed.
   claim if succeeds {
     every occurrence in result.occurrences { is_spared(occurrence.original, series.canceled) }
+  }
+
+  // No meeting is listed twice, as it would be if an edit didn't replace it.
+  claim if succeeds { are_different_meetings(result.occurrences) }
+
+  // It lists just the meetings that the series has by the end date, and says if there's a later
+  // one.
+  claim if succeeds {
+    originals_of(series, until, zones) returns originals
+      and every meeting: Occurrence {
+        result.occurrences.has(meeting)
+          == (is_held(meeting, series, originals) and not is_too_late(meeting, series, until))
+      }
+      and result.is_cut_short == any meeting: Occurrence {
+        is_held(meeting, series, originals) and is_too_late(meeting, series, until)
+      }
+  }
+
+  // Whatever else is edited, a meeting that nobody touched is still there as it was.
+  claim if succeeds and originals_of(series, until, zones) returns originals {
+    every instant, slot in originals {
+      original = Original { start: slot.start, instant }
+      is_touched = not is_spared(original, series.canceled) or any change in series.edits {
+        change.original.instant == instant
+          or (change.is_onward and change.original.instant < instant)
+      }
+
+      is_touched
+        or is_past(slot, until)
+        or result.occurrences.has(Occurrence { original, slot, edit_index: none })
+    }
   }
 
   originals = originals_of(series, until, zones)
@@ -44,13 +77,31 @@ fn is_after(slot: Slot, until: Date) -> Bool { times.day_of(slot.start.wall) > u
 // Returns the pattern's meetings by their instants. It goes far enough to reach every edit, since
 // one may move a meeting back from after the end date, and then to see if the series is cut short.
 fn originals_of(series: Series, until: Date, zones: Zones) -> Map<Int, Slot> {
+  // It has the first meeting and the added ones. Any other is like the first, and later.
+  claim if succeeds {
+    match series.pattern {
+      none => result.is_empty()
+      some(pattern) => has_given_dates(result, pattern, zones) and are_from(result, pattern, zones)
+    }
+  }
+
   var originals = Map<Int, Slot>()
   some(pattern) = series.pattern else return originals
   originals[zones.instant(pattern.first.start)] = pattern.first
-  for added in pattern.added { originals[zones.instant(added.start)] = added }
+  for at, added in pattern.added {
+    invariant are_from(originals, pattern, zones)
+      and originals.has(zones.instant(pattern.first.start))
+    invariant every done in pattern.added[..at] { originals.has(zones.instant(done.start)) }
+
+    originals[zones.instant(added.start)] = added
+  }
 
   for repeat_rule in pattern.rules {
+    invariant has_given_dates(originals, pattern, zones) and are_from(originals, pattern, zones)
+
     repeats.each_after(repeat_rule, pattern.first.start.wall, wall => {
+      invariant has_given_dates(originals, pattern, zones) and are_from(originals, pattern, zones)
+
       start = LocalTime { wall, clock: pattern.first.start.clock }
       original = Original { start, instant: zones.instant(start) }
       if is_past_until(repeat_rule, original) { return false }
@@ -71,18 +122,50 @@ fn is_past_until(repeat_rule: Rule, original: Original) -> Bool {
 
 // Whether a rule's meetings after this one could still change the result.
 fn needs_more(series: Series, original: Original, slot: Slot, until: Date) -> Bool {
+  // Once it says no, a later meeting has no edit, and is canceled or would be after the end date.
+  claim if succeeds and not result and slot.start == original.start {
+    every later: Occurrence {
+      every unmoved: Slot {
+        if later.original.instant > original.instant
+            and unmoved.start == later.original.start
+            and unmoved.start.wall > slot.start.wall
+            and is_placed(later, unmoved, series) {
+          every change in series.edits { change.original.instant < later.original.instant }
+            and (not is_spared(later.original, series.canceled) or is_past(later.slot, until))
+        }
+      }
+    }
+  }
+
   if series.edits.last() is some(last) and original.instant <= last.original.instant { return true }
   if series.canceled.from is some(instant) and original.instant >= instant { return false }
   series.canceled.covers(original) or not is_after(place(series, original, slot).slot, until)
 }
 
 fn apply_edits(series: Series, originals: Map<Int, Slot>) -> (List<Occurrence>, List<Stray>) {
+  claim if succeeds { are_different_meetings(result.0) }
+  claim if succeeds {
+    every meeting: Occurrence {
+      result.0.has(meeting)
+        == (is_edited(meeting, series, originals) or is_unedited(meeting, series, originals))
+    }
+  }
+
   var occurrences = List<Occurrence>(), strays = List<Stray>()
   last_instant = originals.keys().max()
   has_rule = series.pattern is some(pattern) and not pattern.rules.is_empty()
   for index, change in series.edits {
+    invariant are_different_meetings(occurrences)
+    invariant every meeting: Occurrence {
+      occurrences.has(meeting)
+        == (is_edited(meeting, series, originals)
+          and meeting.edit_index is some(done)
+          and done < index)
+    }
+
     original = change.original
     is_kept = not (has_rule and last_instant is some(last) and original.instant > last)
+    prove is_kept == not is_past_rule(original, series, originals)
     if is_kept {
       occurrences.push(Occurrence { original, slot: change.slot, edit_index: index })
     }
@@ -95,6 +178,13 @@ fn apply_edits(series: Series, originals: Map<Int, Slot>) -> (List<Occurrence>, 
 
   edited = Set.of(series.edits.map(change => change.original.instant))
   for instant, slot in originals {
+    invariant are_different_meetings(occurrences)
+    invariant every meeting: Occurrence {
+      occurrences.has(meeting)
+        == (is_edited(meeting, series, originals)
+          or (is_unedited(meeting, series, originals) and not _rest.has(meeting.original.instant)))
+    }
+
     if edited.has(instant) { continue }
     occurrences.push(place(series, Original { start: slot.start, instant }, slot))
   }
@@ -104,6 +194,12 @@ fn apply_edits(series: Series, originals: Map<Int, Slot>) -> (List<Occurrence>, 
 
 // Places a meeting that has no edit of its own, by the latest "this and future" edit before it.
 fn place(series: Series, original: Original, slot: Slot) -> Occurrence {
+  claim if succeeds {
+    result.original == original and every meeting: Occurrence {
+      meeting.original != original or is_placed(meeting, slot, series) == (meeting == result)
+    }
+  }
+
   earlier =
     series.onward.partition_point(at => series.edits[at].original.instant < original.instant)
   if earlier == 0 { return Occurrence { original, slot, edit_index: none } }
@@ -113,6 +209,8 @@ fn place(series: Series, original: Original, slot: Slot) -> Occurrence {
 
 // Moves a meeting as far on the clock as the edit moved its own.
 fn shifted(change: Edit, original: Original) -> Slot {
+  claim if succeeds { is_shifted(result, change, original) }
+
   clock = change.slot.start.clock
   from = change.original.start.wall
   later = if clock is :all_day {

@@ -110,3 +110,16 @@ test "an all-day series ignores times of day" {
     "DTSTART:20270101 RRULE:FREQ=DAILY;COUNT=3;BYHOUR=5 EXDATE;{berlin}:20270102T000000",
   ]) == "01 03"
 }
+
+test "an edit can't move a meeting past the year 9999" {
+  expect january([
+    mondays,
+    "{onward}:20270111T080000Z DTSTART:99991230T090000",
+    moved("0125", "0126"),
+  ]) fails Problem { message: "this moves a meeting past the year 9999", .. }
+}
+
+test "a rule or dates on an edit of one meeting are ignored" {
+  copied = "RRULE:FREQ=DAILY EXDATE:20270118 RDATE:20270120"
+  expect january(["{mondays};COUNT=3", "{moved("0111", "0112")} {copied}"]) == "04 12 18"
+}

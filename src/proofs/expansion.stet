@@ -1,0 +1,100 @@
+// Which meetings a series has, for the claims in expansion.stet. `originals` has those of its
+// pattern, by their instants.
+part of expansion
+
+spec fn are_different_meetings(meetings: [Occurrence]) -> Bool {
+  every j in 0..meetings.size {
+    every i in 0..j { meetings[i].original.instant != meetings[j].original.instant }
+  }
+}
+
+// Whether the series has this meeting, at this time and with these details.
+spec fn is_held(meeting: Occurrence, series: Series, originals: Map<Int, Slot>) -> Bool {
+  is_spared(meeting.original, series.canceled)
+    and (is_edited(meeting, series, originals) or is_unedited(meeting, series, originals))
+}
+
+spec fn is_edited(meeting: Occurrence, series: Series, originals: Map<Int, Slot>) -> Bool {
+  meeting.edit_index is some(index)
+    and series.edits.get(index) is some(change)
+    and meeting.original == change.original
+    and meeting.slot == change.slot
+    and not is_past_rule(change.original, series, originals)
+}
+
+spec fn is_past_rule(original: Original, series: Series, originals: Map<Int, Slot>) -> Bool {
+  series.pattern is some(pattern)
+    and pattern.rules.size > 0
+    and originals.size > 0
+    and every instant, _ in originals { instant < original.instant }
+}
+
+spec fn is_unedited(meeting: Occurrence, series: Series, originals: Map<Int, Slot>) -> Bool {
+  originals.get(meeting.original.instant) is some(slot)
+    and meeting.original.start == slot.start
+    and every change in series.edits { change.original.instant != meeting.original.instant }
+    and is_placed(meeting, slot, series)
+}
+
+// The meeting follows the last "this and future" edit before it. If there's none, it has `slot`.
+spec fn is_placed(meeting: Occurrence, slot: Slot, series: Series) -> Bool {
+  index = meeting.edit_index
+    else return meeting.slot == slot
+      and every change in series.edits { not reaches(change, meeting.original) }
+  series.edits.get(index) is some(change)
+    and reaches(change, meeting.original)
+    and every later in index + 1..series.edits.size {
+      not reaches(series.edits[later], meeting.original)
+    }
+    and is_shifted(meeting.slot, change, meeting.original)
+}
+
+spec fn reaches(change: Edit, original: Original) -> Bool {
+  change.is_onward and change.original.instant < original.instant
+}
+
+// It's as long after the edit's new start as it was after the old one, or as many days if all day.
+spec fn is_shifted(slot: Slot, change: Edit, original: Original) -> Bool {
+  unit = if change.slot.start.clock is :all_day { 86_400 } else { 1 }
+  later = original.start.wall.floor_div(unit) - change.original.start.wall.floor_div(unit)
+  slot.start.wall == change.slot.start.wall + later * unit and is_like(slot, change.slot)
+}
+
+// Whether two slots differ in nothing but when they start.
+pub spec fn is_like(slot: Slot, other: Slot) -> Bool {
+  slot.start.clock == other.start.clock
+    and slot.length == other.length
+    and slot.end_clock == other.end_clock
+}
+
+spec fn is_past(slot: Slot, until: Date) -> Bool {
+  slot.start.wall >= (until.day_number() + 1) * 86_400
+}
+
+// The end date doesn't apply to an appointment that never repeated.
+spec fn is_too_late(meeting: Occurrence, series: Series, until: Date) -> Bool {
+  never_repeated = series.edits.size == 0
+    and series.pattern is some(pattern)
+    and pattern.rules.size == 0
+    and pattern.added.size == 0
+  is_past(meeting.slot, until) and not never_repeated
+}
+
+spec fn has_given_dates(originals: Map<Int, Slot>, pattern: Pattern, zones: Zones) -> Bool {
+  originals.has(zones.instant(pattern.first.start))
+    and every added in pattern.added { originals.has(zones.instant(added.start)) }
+}
+
+spec fn are_from(originals: Map<Int, Slot>, pattern: Pattern, zones: Zones) -> Bool {
+  every instant, slot in originals {
+    zones.instant(slot.start) == instant and is_from(slot, pattern)
+  }
+}
+
+spec fn is_from(slot: Slot, pattern: Pattern) -> Bool {
+  slot == pattern.first
+    or pattern.added.has(slot)
+    or (pattern.rules.size > 0
+      and is_like(slot, pattern.first)
+      and slot.start.wall > pattern.first.start.wall)
+}
