@@ -12,26 +12,59 @@ fn is_bookkeeping(name: Str) -> Bool {
   name is "DTSTAMP" | "SEQUENCE" | "CREATED" | "LAST-MODIFIED"
 }
 
+// The claims have their own lists of names, so that a slip above can't change them too.
+pub spec fn is_copied(property: Property) -> Bool {
+  property.name is not "UID" | "RECURRENCE-ID" | "DTSTART" | "DTEND" | "DURATION" | "RRULE"
+    | "RDATE" | "EXDATE"
+}
+
+// The names and values of an event's details, such as its room and each of its guests.
+pub spec fn stated(event: Component) -> [(Text, Text)] {
+  event.properties
+    .filter(
+      p => is_copied(p) and p.name is not "DTSTAMP" | "SEQUENCE" | "CREATED" | "LAST-MODIFIED"
+    )
+    .map(p => (p.name, p.value))
+}
+
 // Returns an event with the same details, and `scheduling` in place of its own.
 pub fn rescheduled(event: Component, scheduling: [Property]) -> Component {
+  claim result.name == event.name and identical(result.children, event.children)
+  claim result.properties == scheduling + event.properties.filter(p => is_copied(p))
+
   kept = event.properties.filter(property => not is_scheduling(property.name))
   Component { ..event, properties: scheduling.list() + kept }
 }
 
+// `properties` has each one's name, value and parameters. `children` are mostly reminders.
+pub data DetailsKey { properties: List<(Text, Text, Text)>, children: List<Text> }
+
 // Two events have the same key just when their details agree.
-pub fn key(event: Component) -> Text {
-  properties = event.properties.filter(p => not (is_scheduling(p.name) or is_bookkeeping(p.name)))
-  canonical(Component { ..event, properties })
+pub fn key(event: Component) -> DetailsKey {
+  claim is_permutation(result.properties.map(p => (p.0, p.1)), stated(event))
+
+  compared = event.properties.filter(p => not (is_scheduling(p.name) or is_bookkeeping(p.name)))
+  properties = compared.map(p => (p.name, p.value, canonical_parameters(p)))
+  prove properties.map(p => (p.0, p.1)) == stated(event)
+  DetailsKey {
+    properties: properties.sorted(),
+    children: event.children.map(child => canonical(child)).sorted(),
+  }
+}
+
+// Events with the same key have the same room, the same guests, and so on.
+pub proof fn same_key_same_details(a: Component, b: Component) {
+  claim if key(a) == key(b) { is_permutation(stated(a), stated(b)) }
 }
 
 // Spells a component in a way that doesn't depend on its order, or on quotes that aren't needed.
 pub fn canonical(component: Component) -> Text {
-  lines = component.properties.map(property => canonical_line(property))
+  lines = component.properties.map(p => "{p.name}{canonical_parameters(p)}:{p.value}")
     + component.children.map(child => canonical(child))
   "BEGIN:{component.name}\n{lines.sorted().join("\n")}\nEND:{component.name}"
 }
 
-fn canonical_line(property: Property) -> Text {
+fn canonical_parameters(property: Property) -> Text {
   parameters = property.parameters.sorted_by(parameter => parameter.name).map(parameter => {
     is_quoted = parameter.value.count("\"") == 2
       and parameter.value.starts_with("\"")
@@ -40,5 +73,5 @@ fn canonical_line(property: Property) -> Text {
     ical.parameter(parameter.name, parameter.value.trim_prefix("\"").trim_suffix("\""))
   })
 
-  Property { ..property, parameters }.content()
+  parameters.map(parameter => ";{parameter.name}={parameter.value}").join("")
 }

@@ -111,7 +111,7 @@ fn Writer.unused_uid(edit self, wanted: Str) -> Text {
 data Kind { edit_index: Size?, slot: Slot }
 
 fn sort_into_kinds(old_series: Series, occurrences: [Occurrence]) -> (List<Meeting>, List<Kind>) {
-  var first_with = Map<Text, Size?>(), alike = List<Size?>()
+  var first_with = Map<details.DetailsKey, Size?>(), alike = List<Size?>()
   if old_series.pattern is some(pattern) { first_with[details.key(pattern.event)] = none }
   for index, change in old_series.edits {
     alike.push(first_with.get_or_insert(details.key(change.event), index))
