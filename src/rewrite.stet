@@ -1,18 +1,21 @@
 // Turns the old calendar into the new one, a series at a time.
+part proofs/rewrite
+
 import time { Date }
-import ./details
-import ./expansion { Occurrence, Stray }
+import ./details { DetailsKey }
+import ./expansion { Occurrence, Stray, is_like }
 import ./ical { Component, Property }
-import ./runs { Meeting }
+import ./runs { Meeting, Run }
 import ./series { Series }
 import ./slot { Slot }
-import ./times { LocalTime, Wall }
+import ./times { Clock, Length, LocalTime, Wall }
 import ./zones { Zones }
 
 pub data Settings { until: Date, max_interval: Int = 1 } where max_interval >= 1
 
-// An event of the new calendar. It's a weekly series if `count` is more than 1.
-pub data Entry { uid: Text, first: Slot, interval: Int, count: Int }
+// An event of the new calendar. It's a weekly series if `count` is more than 1. `edit_index` names
+// the old event that it has its details from. It gets its UID as it's written.
+pub data Entry { first: Slot, interval: Int, count: Size, edit_index: Size?, uid: Text = "" }
 
 // What became of one series or appointment of the old calendar.
 pub data Outcome {
@@ -72,21 +75,11 @@ fn Writer.add_series(
 ) -> Outcome {
   old_series = series.read(events, zones)
   expanded = expansion.expand(old_series, settings.until, zones)
-  (meetings, kinds) = sort_into_kinds(old_series, expanded.occurrences)
-
-  var entries = List<Entry>()
-  for index, run in runs.cover(meetings, settings.max_interval).sorted_by(run => run.first.start) {
-    kind = kinds[run.first.kind]
-    entry = Entry {
-      uid: if index == 0 { uid } else { @unused_uid("{uid}-{index + 1}") },
-      first: starting_at(kind.slot, run.first.start),
-      interval: run.interval,
-      count: run.count,
-    }
-
-    event = expansion.source(old_series, kind.edit_index)
+  var entries = entries_for(old_series, expanded.occurrences, settings.max_interval)
+  for index, edit entry in entries {
+    entry.uid = if index == 0 { uid } else { @unused_uid("{uid}-{index + 1}") }
+    event = expansion.source(old_series, entry.edit_index)
     details.rescheduled(event, entry.scheduling(zones)).write(edit @text)
-    entries.push(entry)
   }
 
   titled = if old_series.pattern is some(pattern) { pattern.event } else { events[0] }
@@ -106,29 +99,109 @@ fn Writer.unused_uid(edit self, wanted: Str) -> Text {
   uid
 }
 
+// Returns the entries in the order that they start.
+fn entries_for(old_series: Series, occurrences: [Occurrence], max_interval: Int) -> List<Entry> {
+  require max_interval >= 1
+  claim are_same_meetings(result, occurrences, old_series)
+  claim every entry in result { entry.count >= 1 and 1 <= entry.interval <= max_interval }
+  claim are_fewest(result, occurrences, old_series, max_interval)
+
+  (meetings, kinds) = sort_into_kinds(old_series, occurrences)
+  best = runs.cover(meetings, max_interval)
+  spec unordered = best
+  ordered = best.sorted_by(run => run.first.start)
+  entries = ordered.map(run => {
+    kind = kinds[run.first.kind]
+    Entry {
+      first: starting_at(kind.slot, run.first.start),
+      interval: run.interval,
+      count: run.count,
+      edit_index: kind.edit_index,
+    }
+  })
+
+  proof entries_show_the_runs(entries, ordered, kinds, old_series)
+  proof runs_show_the_meetings(ordered, unordered, meetings, kinds, occurrences, old_series)
+  entries
+}
+
 // All that the meetings of a run have in common. `edit_index` names the first event that has their
 // details, and `slot` starts at 0, so that it only says their clocks and their length.
 data Kind { edit_index: Size?, slot: Slot }
 
 fn sort_into_kinds(old_series: Series, occurrences: [Occurrence]) -> (List<Meeting>, List<Kind>) {
-  var first_with = Map<details.DetailsKey, Size?>(), alike = List<Size?>()
-  if old_series.pattern is some(pattern) { first_with[details.key(pattern.event)] = none }
-  for index, change in old_series.edits {
-    alike.push(first_with.get_or_insert(details.key(change.event), index))
+  claim are_sorted_into(occurrences, result.0, result.1, old_series)
+
+  // Two meetings are of one kind just when they agree in their details, length and clocks.
+  claim every i, one in occurrences {
+    every j, other in occurrences {
+      (result.0[i].kind == result.0[j].kind)
+        == (is_like(one.slot, other.slot)
+          and details_of(old_series, one.edit_index) == details_of(old_series, other.edit_index))
+    }
   }
 
+  alike = first_alike(old_series)
   var kinds = Map<Kind, Size>(), meetings = List<Meeting>()
-  for occurrence in occurrences {
-    edit_index = if occurrence.edit_index is some(index) { alike[index] } else { none }
-    kind = Kind { edit_index, slot: starting_at(occurrence.slot, 0) }
+  for at, occurrence in occurrences {
+    invariant meetings.size == at
+    invariant every i, entry in kinds.entry_list() { entry.value == i }
+    invariant every i in 0..at {
+      meetings[i].start == occurrences[i].slot.start.wall
+        and is_known(occurrences[i].edit_index, alike)
+        and kinds.entry_list().get(meetings[i].kind) is some(entry)
+        and entry.key == kind_of(occurrences[i], alike)
+    }
+
     unused = kinds.size
     meetings.push(Meeting {
-      kind: kinds.get_or_insert(kind, unused),
+      kind: kinds.get_or_insert(kind_of(occurrence, alike), unused),
       start: occurrence.slot.start.wall,
     })
   }
 
   (meetings, kinds.keys())
+}
+
+fn kind_of(occurrence: Occurrence, alike: [Size?]) -> Kind {
+  edit_index = if occurrence.edit_index is some(index) { alike[index] } else { none }
+  Kind { edit_index, slot: starting_at(occurrence.slot, 0) }
+}
+
+// For each edit, names the first event that has the same details.
+fn first_alike(old_series: Series) -> List<Size?> {
+  claim result.size == old_series.edits.size
+  claim every i, first in result {
+    details_of(old_series, first) == details_of(old_series, Size(i))
+      and (first is none) == (details_of(old_series, Size(i)) == details_of(old_series, none))
+  }
+
+  claim every i, first in result {
+    every j, other in result {
+      (first == other) == (details_of(old_series, Size(i)) == details_of(old_series, Size(j)))
+    }
+  }
+
+  var first_with = Map<DetailsKey?, Size?>(), alike = List<Size?>()
+  first_with[details_of(old_series, none)] = none
+  for index in 0..old_series.edits.size {
+    invariant alike.size == index
+    invariant first_with.get(details_of(old_series, none)) is some(none)
+    invariant every key, first in first_with { details_of(old_series, first) == key }
+    invariant every i, first in alike {
+      first_with.get(details_of(old_series, Size(i))) is some(found) and found == first
+    }
+
+    alike.push(first_with.get_or_insert(details_of(old_series, index), index))
+  }
+
+  alike
+}
+
+// It's none if the series has no such event.
+fn details_of(old_series: Series, edit_index: Size?) -> DetailsKey? {
+  if edit_index is some(index) { return details.key((try old_series.edits.get(index)).event) }
+  details.key((try old_series.pattern).event)
 }
 
 fn starting_at(slot: Slot, wall: Wall) -> Slot {

@@ -1,0 +1,134 @@
+// What the old and the new calendar show, for the claims in rewrite.stet.
+part of rewrite
+
+// A meeting as its guests see it.
+spec data Seen { details: DetailsKey?, start: Int, clock: Clock, length: Length, end_clock: Clock }
+
+spec fn seen(old_series: Series, edit_index: Size?, slot: Slot, start: Int) -> Seen {
+  Seen {
+    details: details_of(old_series, edit_index),
+    start,
+    clock: slot.start.clock,
+    length: slot.length,
+    end_clock: slot.end_clock,
+  }
+}
+
+spec fn seen_in(entry: Entry, old_series: Series) -> [Seen] {
+  range_list(0, entry.count).map(n => {
+    seen(
+      old_series,
+      entry.edit_index,
+      entry.first,
+      entry.first.start.wall + n * entry.interval * 604_800,
+    )
+  })
+}
+
+// The entries show each meeting exactly once, with its own time and details, and nothing else.
+spec fn are_same_meetings(entries: [Entry], occurrences: [Occurrence], old_series: Series) -> Bool {
+  is_permutation(
+    entries.flat_map(entry => seen_in(entry, old_series)),
+    occurrences.map(one => seen(old_series, one.edit_index, one.slot, one.slot.start.wall)),
+  )
+}
+
+// There are just as many entries and single events as in the best cover.
+spec fn are_fewest(
+  entries: [Entry],
+  occurrences: [Occurrence],
+  old_series: Series,
+  max_interval: Int,
+) -> Bool {
+  best = runs.cover(sort_into_kinds(old_series, occurrences).0, max_interval)
+  entries.size == best.size
+    and entries.count(entry => entry.count == 1) == best.count(run => run.count == 1)
+}
+
+spec fn is_known(edit_index: Size?, alike: [Size?]) -> Bool {
+  if edit_index is some(index) { index < alike.size } else { true }
+}
+
+// What a kind's number and a start stand for.
+spec fn seen_as(meeting: (Int, Int), kinds: [Kind], old_series: Series) -> Seen {
+  kind = kinds.get(meeting.0)
+    else return Seen { details: none, start: 0, clock: :utc, length: Length {}, end_clock: :utc }
+  seen(old_series, kind.edit_index, kind.slot, meeting.1)
+}
+
+spec fn are_sorted_into(
+  occurrences: [Occurrence],
+  meetings: [Meeting],
+  kinds: [Kind],
+  old_series: Series,
+) -> Bool {
+  meetings.size == occurrences.size and every i, one in occurrences {
+    seen_as((meetings[i].kind, meetings[i].start), kinds, old_series)
+      == seen(old_series, one.edit_index, one.slot, one.slot.start.wall)
+  }
+}
+
+spec fn is_entry_for(entry: Entry, run: Run, kinds: [Kind]) -> Bool {
+  kinds.get(run.first.kind) is some(kind)
+    and entry.edit_index == kind.edit_index
+    and is_like(entry.first, kind.slot)
+    and entry.first.start.wall == run.first.start
+    and entry.interval == run.interval
+    and entry.count == run.count
+}
+
+proof fn entries_show_the_runs(
+  entries: [Entry],
+  ordered: [Run],
+  kinds: [Kind],
+  old_series: Series,
+) {
+  require entries.size == ordered.size
+  require every i, entry in entries { is_entry_for(entry, ordered[i], kinds) }
+  claim entries.flat_map(entry => seen_in(entry, old_series))
+    == ordered.flat_map(run => runs.shown(run)).map(meeting => seen_as(meeting, kinds, old_series))
+  decreases entries.size
+
+  if entries.size > 0 {
+    last = entries.size - 1
+    entries_show_the_runs(entries[..last], ordered[..last], kinds, old_series)
+    prove seen_in(entries[last], old_series)
+      == runs.shown(ordered[last]).map(meeting => seen_as(meeting, kinds, old_series))
+  }
+}
+
+proof fn count_by_runs(some_runs: [Run], meeting: (Int, Int)) {
+  claim some_runs.flat_map(run => runs.shown(run)).count_of(meeting)
+    == some_runs.sum(run => runs.shown(run).count_of(meeting))
+}
+
+proof fn runs_show_the_meetings(
+  ordered: [Run],
+  best: [Run],
+  meetings: [Meeting],
+  kinds: [Kind],
+  occurrences: [Occurrence],
+  old_series: Series,
+) {
+  require is_permutation(ordered, best), are_sorted_into(occurrences, meetings, kinds, old_series)
+  require is_permutation(best.flat_map(run => runs.shown(run)), runs.listed(meetings))
+  claim is_permutation(
+    ordered.flat_map(run => runs.shown(run)).map(meeting => seen_as(meeting, kinds, old_series)),
+    occurrences.map(one => seen(old_series, one.edit_index, one.slot, one.slot.start.wall)),
+  )
+
+  shown = ordered.flat_map(run => runs.shown(run))
+  prove every meeting in shown + best.flat_map(run => runs.shown(run)) {
+    shown.count_of(meeting) == best.flat_map(run => runs.shown(run)).count_of(meeting)
+  } by {
+    count_by_runs(ordered, meeting)
+    count_by_runs(best, meeting)
+    permutation_sum(ordered, best, run => runs.shown(run).count_of(meeting))
+  }
+
+  prove is_permutation(shown, best.flat_map(run => runs.shown(run)))
+  prove is_permutation(shown, runs.listed(meetings))
+  permutation_map(shown, runs.listed(meetings), meeting => seen_as(meeting, kinds, old_series))
+  prove runs.listed(meetings).map(meeting => seen_as(meeting, kinds, old_series))
+    == occurrences.map(one => seen(old_series, one.edit_index, one.slot, one.slot.start.wall))
+}
