@@ -78,8 +78,7 @@ fn Writer.add_series(
   var entries = entries_for(old_series, expanded.occurrences, settings.max_interval)
   for index, edit entry in entries {
     entry.uid = if index == 0 { uid } else { @unused_uid("{uid}-{index + 1}") }
-    event = expansion.source(old_series, entry.edit_index)
-    details.rescheduled(event, entry.scheduling(zones)).write(edit @text)
+    entry.event(old_series, zones).write(edit @text)
   }
 
   titled = if old_series.pattern is some(pattern) { pattern.event } else { events[0] }
@@ -200,6 +199,12 @@ fn first_alike(old_series: Series) -> List<Size?> {
 
 // It's none if the series has no such event.
 fn details_of(old_series: Series, edit_index: Size?) -> DetailsKey? {
+  claim if old_event(old_series, edit_index) is some(event) {
+    result == details.key(event)
+  } else {
+    result is none
+  }
+
   if edit_index is some(index) { return details.key((try old_series.edits.get(index)).event) }
   details.key((try old_series.pattern).event)
 }
@@ -208,8 +213,38 @@ fn starting_at(slot: Slot, wall: Wall) -> Slot {
   Slot { ..slot, start: LocalTime { wall, clock: slot.start.clock } }
 }
 
+fn Entry.event(self, old_series: Series, zones: Zones) -> Component {
+  // It has the entry's UID, times and rule, and then all the details of the old event.
+  claim old_event(old_series, @edit_index) is some(source)
+    and result.name == source.name
+    and identical(result.children, source.children)
+    and result.properties
+      == @scheduling(zones) + source.properties.filter(p => details.is_copied(p))
+
+  // Whatever the old event had, it has no exceptions, and no rule but its own weekly one.
+  claim every property in result.properties {
+    property.name is not "RDATE" | "EXDATE" | "EXRULE" | "RECURRENCE-ID"
+      and (property.name != "RRULE" or (@count > 1 and is_rule_of(property, self)))
+  }
+
+  details.rescheduled(expansion.source(old_series, @edit_index), @scheduling(zones))
+}
+
 // A series ends by COUNT, since that means the same in every time zone.
 fn Entry.scheduling(self, zones: Zones) -> List<Property> {
+  claim result.size >= 2 and result[0] == Property { name: "UID", value: @uid }
+  claim if @count > 1 {
+    result[1..result.size - 1] == @first.properties(true, zones)
+      and is_rule_of(result[result.size - 1], self)
+  } else {
+    result[1..] == @first.properties(false, zones)
+  }
+
+  claim every property in result {
+    property.name is "UID" | "DTSTART" | "DTEND" | "DURATION"
+      or (@count > 1 and is_rule_of(property, self))
+  }
+
   var properties: List<Property> = [Property { name: "UID", value: @uid }]
   properties.append(@first.properties(is_series: @count > 1, zones))
   if @count > 1 {

@@ -47,6 +47,9 @@ pub type Series {
   claim every j in 0..@edits.size {
     every i in 0..j { @edits[i].original.instant < @edits[j].original.instant }
   }
+  // An EXRULE would be copied to the new calendar as if it were a detail.
+  claim if @pattern is some(pattern) { has_no_exrule(pattern.event) }
+  claim every change in @edits { has_no_exrule(change.event) }
   // `onward` has the indexes of the edits that go on, in order.
   claim every index in @onward { index < @edits.size and @edits[index].is_onward }
   claim every index, change in @edits {
@@ -153,12 +156,12 @@ pub fn read(events: [Component], zones: Zones) -> Series {
   }
 
   var pattern: Pattern? = none, canceled = Cancellations {}, outdated = List<Int>()
-  mains = events.filter(event => event.all("RECURRENCE-ID").is_empty())
-  if not mains.is_empty() {
-    main = latest(mains, edit outdated)
+  if latest_main(events, edit outdated) is some(main) {
+    prove any event in events { identical(event, main) and is_newest_main(event, events) }
     if is_canceled(main) { return Series { outdated } }
     given = read_pattern(main, zones)
     canceled = read_exdates(main, given.first.start, zones)
+    prove has_no_exrule(given.event)
     pattern = given
   }
 
@@ -171,6 +174,16 @@ pub fn read(events: [Component], zones: Zones) -> Series {
   }
 
   Series { pattern, edits, onward, canceled, outdated }
+}
+
+// Returns the newest of the events that aren't exceptions.
+fn latest_main(events: [Component], edit outdated: List<Int>) -> Component? {
+  claim if succeeds {
+    if result is some(main) { is_newest_main(main, events) } else { not has_main(events) }
+  }
+
+  mains = events.filter(event => event.all("RECURRENCE-ID").is_empty())
+  if mains.is_empty() { none } else { latest(mains, edit outdated) }
 }
 
 // Returns the newest event for each meeting that has one. `first` is when the pattern starts.
@@ -315,6 +328,8 @@ fn revision(event: Component) -> (Int, Text) {
 }
 
 fn refuse_exrule(event: Component) {
+  claim succeeds == has_no_exrule(event)
+
   if event.all("EXRULE").first() is some(exrule) { fail exrule.problem("isn't supported") }
 }
 

@@ -66,8 +66,24 @@ pub fn Slot.localized(self, clock: Clock, zones: Zones) -> Slot {
   Slot { start, length: @length, end_clock: if @end_clock is :utc { clock } else { @end_clock } }
 }
 
+spec fn is_end_of(end: LocalTime, slot: Slot, zones: Zones) -> Bool {
+  end.clock == slot.end_clock
+    and slot.length.days == 0
+    and zones.instant(end) - zones.instant(slot.start) == slot.length.seconds
+}
+
 // Returns DTSTART, and DTEND or DURATION unless the meeting takes no time.
 pub fn Slot.properties(self, is_series: Bool, zones: Zones) -> List<Property> {
+  claim 1 <= result.size <= 2 and result[0] == @start.property("DTSTART")
+  claim every property in result { property.name is "DTSTART" | "DTEND" | "DURATION" }
+  claim if result.size == 1 {
+    @length.days == 0 and @length.seconds == 0
+  } else {
+    result[1] == Property { name: "DURATION", value: @length.text() } or any end: LocalTime {
+      is_end_of(end, self, zones) and result[1] == end.property("DTEND")
+    }
+  }
+
   start = @start.property("DTSTART")
   if @length == Length {} { return [start] }
   if @plain_end(is_series, zones) is some(end) { return [start, end.property("DTEND")] }
@@ -77,6 +93,8 @@ pub fn Slot.properties(self, is_series: Bool, zones: Zones) -> List<Property> {
 // Returns the end, if a DTEND says it exactly. If the clocks change during a series' first meeting,
 // programs disagree on how long a DTEND makes the others.
 fn Slot.plain_end(self, is_series: Bool, zones: Zones) -> LocalTime? {
+  claim if result is some(end) { is_end_of(end, self, zones) }
+
   if @length.days != 0 { return none }
   end = try zones.local(zones.instant(@start) + @length.seconds, @end_clock)
   clocks_change = end.clock == @start.clock and end.wall - @start.wall != @length.seconds

@@ -45,6 +45,21 @@ spec fn are_fewest(
     and entries.count(entry => entry.count == 1) == best.count(run => run.count == 1)
 }
 
+spec fn old_event(old_series: Series, edit_index: Size?) -> Component? {
+  if edit_index is some(index) { return (try old_series.edits.get(index)).event }
+  (try old_series.pattern).event
+}
+
+spec fn is_rule_of(property: Property, entry: Entry) -> Bool {
+  property.name == "RRULE"
+    and property.parameters.size == 0
+    and if entry.interval == 1 {
+      property.value == "FREQ=WEEKLY;COUNT={entry.count}"
+    } else {
+      property.value == "FREQ=WEEKLY;INTERVAL={entry.interval};COUNT={entry.count}"
+    }
+}
+
 spec fn is_known(edit_index: Size?, alike: [Size?]) -> Bool {
   if edit_index is some(index) { index < alike.size } else { true }
 }

@@ -23,6 +23,10 @@ spec fn has_range(id: Property) -> Bool {
   any parameter in id.parameters { parameter.name == "RANGE" }
 }
 
+spec fn has_no_exrule(event: Component) -> Bool {
+  every property in event.properties { property.name != "EXRULE" }
+}
+
 spec fn says_canceled(event: Component) -> Bool {
   any property in event.properties {
     property.name == "STATUS" and property.value.trim().upper_ascii() is "CANCELLED" | "CANCELED"
@@ -128,6 +132,7 @@ spec fn cancels(event: Component, first: LocalTime?, meeting: Original, zones: Z
 // Whether an edit says just what its event does.
 spec fn is_edit_of(change: Edit, first: LocalTime?, zones: Zones) -> Bool {
   not says_canceled(change.event)
+    and has_no_exrule(change.event)
     and id_of(change.event) is some(id)
     and original_of(id, first, zones) returns named
     and change.original == named
