@@ -142,6 +142,12 @@ pub fn Property.content(self) -> Text {
 
 pub fn Property.write(self, edit out: Text) { write_line(@content(), edit out) }
 
+pub fn Component.text(self) -> Text {
+  var text = ""
+  @write(edit text)
+  text
+}
+
 pub fn Component.write(self, edit out: Text) {
   write_line("BEGIN:{@name}", edit out)
   for property in @properties { property.write(edit out) }

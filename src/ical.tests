@@ -1,9 +1,3 @@
-fn written(component: Component) -> Text {
-  var text = ""
-  component.write(edit text)
-  text
-}
-
 fn refusal(file: [u8]) -> Text {
   _ = parse(file) catch problem { return "{problem.line}: {problem.message}" }
   "accepted"
@@ -28,10 +22,8 @@ test "a fold may split a character" {
 test "what's written is folded, and reads back the same" (words: Text, repeats: u8) {
   value = words.replace("\n", "").replace("\r", "").repeat(repeats % 40)
   parameters = [parameter("TZID", "(UTC+01:00) Berlin, Rome")]
-  text = written(Component {
-    name: "VCALENDAR",
-    properties: [Property { name: "X", parameters, value }],
-  })
+  text =
+    Component { name: "VCALENDAR", properties: [Property { name: "X", parameters, value }] }.text()
 
   expect text.lines().all(line => line.size <= 75)
 

@@ -14,8 +14,16 @@ import ./zones { Zones }
 pub data Settings { until: Date, max_interval: Int = 1 } where max_interval >= 1
 
 // An event of the new calendar. It's a weekly series if `count` is more than 1. `edit_index` names
-// the old event that it has its details from. It gets its UID as it's written.
-pub data Entry { first: Slot, interval: Int, count: Size, edit_index: Size?, uid: Text = "" }
+// the old event that it has its details from. It gets its UID as it's written, and then `text` is
+// what the new calendar has for it.
+pub data Entry {
+  first: Slot,
+  interval: Int,
+  count: Size,
+  edit_index: Size?,
+  uid: Text = "",
+  text: ProofOnly<List<u8>> = proof_only([]),
+}
 
 // What became of one series or appointment of the old calendar.
 pub data Outcome {
@@ -31,6 +39,24 @@ pub data Outcome {
 pub data Conversion { calendar: Text, outcomes: List<Outcome>, left_out: List<Component> }
 
 pub fn convert(file: [u8], settings: Settings) -> Conversion {
+  // Each group of events has one outcome, with just the meetings of its series.
+  claim if succeeds {
+    calendar = ical.parse(file)
+    groups = series.group(calendar).entry_list()
+    result.outcomes.size == groups.size and every i, outcome in result.outcomes {
+      is_outcome_of(outcome, groups[i].key, groups[i].value, settings, Zones.of(calendar))
+    }
+  }
+
+  // After its heading, the new calendar has the event of each entry, and nothing else.
+  claim if succeeds {
+    result.calendar.bytes
+      == heading(ical.parse(file)).bytes + text_of(result.outcomes) + "END:VCALENDAR\r\n".bytes
+  }
+
+  // No entry can take another's place in the new tool by having its UID.
+  claim if succeeds { have_different_uids(result.outcomes) }
+
   calendar = ical.parse(file)
   for method in calendar.all("METHOD") {
     if method.value.trim().equals_no_case_ascii("CANCEL") {
@@ -40,10 +66,37 @@ pub fn convert(file: [u8], settings: Settings) -> Conversion {
 
   zones = Zones.of(calendar)
   groups = series.group(calendar)
-  var writer = Writer { uids: Set.of(groups.keys()) }, outcomes = List<Outcome>()
-  writer.begin(calendar)
+  var writer = Writer { text: heading(calendar), uids: Set.of(groups.keys()) }
+  var outcomes = List<Outcome>()
+  spec start = writer.text
+  spec listed = groups.entry_list()
   for uid, events in groups {
-    outcomes.push(writer.add_series(uid, events, settings, zones))
+    invariant outcomes.size + _rest.size() == listed.size
+    invariant every i, outcome in outcomes {
+      outcome.uid == listed[i].key
+        and is_outcome_of(outcome, listed[i].key, listed[i].value, settings, zones)
+    }
+
+    invariant writer.text.bytes == start.bytes + text_of(outcomes)
+    invariant every group in listed { writer.uids.has(group.key) }
+    invariant every outcome in outcomes {
+      every j, entry in outcome.entries {
+        writer.uids.has(entry.uid)
+          and if j == 0 { entry.uid == outcome.uid } else { not groups.has(entry.uid) }
+      }
+    }
+
+    invariant have_different_uids(outcomes)
+
+    prove every earlier in outcomes { earlier.uid != uid }
+    prove every earlier in outcomes {
+      every entry in earlier.entries { entry.uid != uid }
+    }
+
+    spec taken = writer.uids
+    outcome = writer.add_series(uid, events, settings, zones)
+    proof uids_stay_different(outcomes, outcome, taken, writer.uids)
+    outcomes.push(outcome)
   }
 
   writer.text.add("END:VCALENDAR\r\n")
@@ -52,19 +105,22 @@ pub fn convert(file: [u8], settings: Settings) -> Conversion {
   Conversion { calendar: take writer.text, outcomes, left_out }
 }
 
-// `uids` has those of the old calendar, and the ones that have been made up so far.
-data Writer { text: Text = "", uids: Set<Text> }
-
-fn Writer.begin(edit self, old_calendar: Component) {
-  @text.add("BEGIN:VCALENDAR\r\nVERSION:2.0\r\nPRODID:-//plaincal//EN\r\n")
+// Returns all that comes before the events.
+fn heading(old_calendar: Component) -> Text {
+  var text = "BEGIN:VCALENDAR\r\nVERSION:2.0\r\nPRODID:-//plaincal//EN\r\n"
   for property in old_calendar.properties {
-    if property.name is not "VERSION" | "PRODID" { property.write(edit @text) }
+    if property.name is not "VERSION" | "PRODID" { property.write(edit text) }
   }
 
   for child in old_calendar.children {
-    if child.name == "VTIMEZONE" { child.write(edit @text) }
+    if child.name == "VTIMEZONE" { child.write(edit text) }
   }
+
+  text
 }
+
+// `uids` has those of the old calendar, and the ones that have been made up so far.
+data Writer { text: Text, uids: Set<Text> }
 
 fn Writer.add_series(
   edit self,
@@ -73,13 +129,22 @@ fn Writer.add_series(
   settings: Settings,
   zones: Zones,
 ) -> Outcome {
+  proved require @uids.has(uid)
+  claim if succeeds {
+    result.uid == uid and is_outcome_of(result, uid, events, settings, zones)
+  }
+
+  claim if succeeds {
+    @text.bytes == (old @text).bytes + result.entries.flat_map(entry => entry.text)
+  }
+
+  claim if succeeds { take_uids(result.entries, uid, old @uids, @uids) }
+
   old_series = series.read(events, zones)
   expanded = expansion.expand(old_series, settings.until, zones)
-  var entries = entries_for(old_series, expanded.occurrences, settings.max_interval)
-  for index, edit entry in entries {
-    entry.uid = if index == 0 { uid } else { @unused_uid("{uid}-{index + 1}") }
-    entry.event(old_series, zones).write(edit @text)
-  }
+  planned = entries_for(old_series, expanded.occurrences, settings.max_interval)
+  entries = @add_entries(uid, planned, old_series, zones)
+  proof writing_keeps_meetings(entries, planned, old_series)
 
   titled = if old_series.pattern is some(pattern) { pattern.event } else { events[0] }
   Outcome {
@@ -92,9 +157,50 @@ fn Writer.add_series(
   }
 }
 
+// Writes the entries, and returns them with their UIDs.
+fn Writer.add_entries(
+  edit self,
+  uid: Str,
+  planned: [Entry],
+  old_series: Series,
+  zones: Zones,
+) -> List<Entry> {
+  proved require @uids.has(uid)
+  claim result.size == planned.size and are_as_planned(result, planned)
+  claim every entry in result { is_written(entry, old_series, zones) }
+  claim @text.bytes == (old @text).bytes + result.flat_map(entry => entry.text)
+  claim take_uids(result, uid, old @uids, @uids)
+
+  var entries = List<Entry>()
+  for index, plan in planned {
+    invariant entries.size == index and are_as_planned(entries, planned)
+    invariant every entry in entries { is_written(entry, old_series, zones) }
+    invariant @text.bytes == (old @text).bytes + entries.flat_map(entry => entry.text)
+    invariant take_uids(entries, uid, old @uids, @uids)
+
+    entry = Entry {
+      ..plan,
+      text: proof_only([]),
+      uid: if index == 0 { uid } else { @unused_uid("{uid}-{index + 1}") },
+    }
+
+    text = entry.event(old_series, zones).text()
+    @text.add(text)
+    entries.push(Entry { ..entry, text: proof_only(text.bytes) })
+  }
+
+  entries
+}
+
 fn Writer.unused_uid(edit self, wanted: Str) -> Text {
+  claim not (old @uids).has(result) and @text == old @text
+  claim every other: Text {
+    @uids.has(other) == (other == result or (old @uids).has(other))
+  }
+
   var uid: Text = wanted
-  while not @uids.add(uid) { uid.add("-new") }
+  while @uids.has(uid) { uid.add("-new") }
+  @uids.add(uid)
   uid
 }
 

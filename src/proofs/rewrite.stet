@@ -45,6 +45,103 @@ spec fn are_fewest(
     and entries.count(entry => entry.count == 1) == best.count(run => run.count == 1)
 }
 
+// The entries have just the meetings that the events' series has, and each one's text is its event.
+spec fn is_outcome_of(
+  outcome: Outcome,
+  uid: Str,
+  events: [Component],
+  settings: Settings,
+  zones: Zones,
+) -> Bool {
+  opaque
+  outcome.uid == uid
+    and series.read(events, zones) returns old_series
+    and expansion.expand(old_series, settings.until, zones) returns expanded
+    and outcome.is_cut_short == expanded.is_cut_short
+    and are_same_meetings(outcome.entries, expanded.occurrences, old_series)
+    and are_fewest(outcome.entries, expanded.occurrences, old_series, settings.max_interval)
+    and every entry in outcome.entries {
+      entry.count >= 1
+        and 1 <= entry.interval <= settings.max_interval
+        and is_written(entry, old_series, zones)
+    }
+}
+
+spec fn is_written(entry: Entry, old_series: Series, zones: Zones) -> Bool {
+  entry.text == Entry { ..entry, text: proof_only([]) }.event(old_series, zones).text().bytes
+}
+
+spec fn text_of(outcomes: [Outcome]) -> [u8] {
+  outcomes.flat_map(outcome => outcome.entries.flat_map(entry => entry.text))
+}
+
+spec fn have_different_uids(outcomes: [Outcome]) -> Bool {
+  every a, outcome in outcomes {
+    every b, other in outcomes {
+      every i, entry in outcome.entries {
+        every j, other_entry in other.entries {
+          entry.uid != other_entry.uid or (a == b and i == j)
+        }
+      }
+    }
+  }
+}
+
+// The first entry has `uid`, and each of the others has one of its own that wasn't taken.
+spec fn take_uids(entries: [Entry], uid: Str, taken: Set<Text>, now_taken: Set<Text>) -> Bool {
+  every other in taken { now_taken.has(other) } and every j, entry in entries {
+    now_taken.has(entry.uid)
+      and if j == 0 { entry.uid == uid } else { not taken.has(entry.uid) }
+      and every i in 0..j { entries[i].uid != entry.uid }
+  }
+}
+
+proof fn uids_stay_different(
+  outcomes: [Outcome],
+  next: Outcome,
+  taken: Set<Text>,
+  now_taken: Set<Text>,
+) {
+  require have_different_uids(outcomes), take_uids(next.entries, next.uid, taken, now_taken)
+  require every outcome in outcomes {
+    every entry in outcome.entries { taken.has(entry.uid) and entry.uid != next.uid }
+  }
+
+  claim have_different_uids(outcomes + [next])
+
+  prove every outcome in outcomes {
+    every entry in outcome.entries {
+      every other in next.entries { entry.uid != other.uid }
+    }
+  }
+
+  prove every i, entry in next.entries {
+    every j, other in next.entries { entry.uid != other.uid or i == j }
+  }
+}
+
+spec fn are_as_planned(entries: [Entry], planned: [Entry]) -> Bool {
+  every i, entry in entries {
+    planned.get(i) is some(plan)
+      and entry.first == plan.first
+      and entry.interval == plan.interval
+      and entry.count == plan.count
+      and entry.edit_index == plan.edit_index
+  }
+}
+
+proof fn writing_keeps_meetings(entries: [Entry], planned: [Entry], old_series: Series) {
+  require entries.size == planned.size, are_as_planned(entries, planned)
+  claim entries.flat_map(entry => seen_in(entry, old_series))
+    == planned.flat_map(entry => seen_in(entry, old_series))
+  claim entries.count(entry => entry.count == 1) == planned.count(entry => entry.count == 1)
+  decreases entries.size
+
+  if entries.size > 0 {
+    writing_keeps_meetings(entries[..entries.size - 1], planned[..entries.size - 1], old_series)
+  }
+}
+
 spec fn old_event(old_series: Series, edit_index: Size?) -> Component? {
   if edit_index is some(index) { return (try old_series.edits.get(index)).event }
   (try old_series.pattern).event
