@@ -26,10 +26,24 @@ Options is cli.Cli {
   max_interval as "--max-interval WEEKS"
 }
 
+claim never uses files except [files.read, io.save_or_print]
+claim never uses io.save_or_print except [run]
+
 // Two of the named files are the same one.
 type Clash { message: Text }
 
 fn run(options: Options) {
+  // Nothing is saved until the calendar has been converted, and never in a file that was found to
+  // be it.
+  claim before io.save_or_print(output, _) {
+    rewrite.convert returned _
+      and if output is some(path) {
+        io.is_same_file(path, options.calendar.path()) returned false
+      } else {
+        true
+      }
+  }
+
   old_path = options.calendar.path()
   out = options.out?.path()
   report_path = options.report?.path()

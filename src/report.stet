@@ -3,7 +3,48 @@ import printf
 import ./rewrite { Conversion, Entry, Outcome, Settings }
 import ./times
 
+// What has to be said of a series that was broken up or cut short.
+spec fn verdict_on(outcome: Outcome) -> Str? {
+  if not outcome.is_cut_short {
+    return if outcome.entries.size > 1 { "broken up" } else { none }
+  }
+
+  match outcome.entries.size {
+    0 => "cut short, with no meeting by the end date"
+    1 => "cut short"
+    else => "broken up, cut short"
+  }
+}
+
+spec fn is_named_in(line: Str, outcome: Outcome) -> Bool {
+  verdict_on(outcome) is some(verdict) and line.ends_with(" (UID {outcome.uid}): {verdict}")
+}
+
 pub fn write(conversion: Conversion, settings: Settings) -> Text {
+  // Every series that was broken up or cut short has a line with its UID, that says which it was.
+  claim every outcome in conversion.outcomes {
+    verdict_on(outcome) is none or any line in lines_of(conversion, settings) {
+      is_named_in(line, outcome) and result.contains(printf.replace_control_chars(line))
+    }
+  }
+
+  lines = lines_of(conversion, settings)
+  var text = ""
+  for at, line in lines {
+    invariant every done in lines[..at] { text.contains(printf.replace_control_chars(done)) }
+
+    text.add(printf.replace_control_chars(line))
+    text.add("\n")
+  }
+
+  text
+}
+
+fn lines_of(conversion: Conversion, settings: Settings) -> List<Text> {
+  claim every outcome in conversion.outcomes {
+    verdict_on(outcome) is none or any line in result { is_named_in(line, outcome) }
+  }
+
   outcomes = conversion.outcomes
   series = outcomes.sum(outcome => outcome.entries.count(entry => entry.count > 1))
   singles = outcomes.sum(outcome => outcome.entries.count(entry => entry.count == 1))
@@ -23,13 +64,15 @@ pub fn write(conversion: Conversion, settings: Settings) -> Text {
     lines.push("The {component.name} on line {component.line} isn't an event, and was left out.")
   }
 
-  lines.map(line => printf.replace_control_chars(line) + "\n").join("")
+  lines
 }
 
 fn is_broken_up(outcome: Outcome) -> Bool { outcome.entries.size > 1 }
 
 // It's empty for a series or an appointment that came through whole.
 fn section(outcome: Outcome) -> List<Text> {
+  claim verdict_on(outcome) is none or (result.size >= 2 and is_named_in(result[1], outcome))
+
   var verdicts = List<Text>()
   if is_broken_up(outcome) { verdicts.push("broken up") }
   if outcome.is_cut_short { verdicts.push("cut short") }
