@@ -29,3 +29,16 @@ test "a rescheduled event keeps its details and loses its exceptions" {
   expect canonical(rescheduled(old_event, [Property { name: "UID", value: "2" }]))
     == canonical(event("UID:2 SEQUENCE:2 {usual}"))
 }
+
+test "reminders agree in any order, but not if a parameter differs" {
+  early = "BEGIN:VALARM ACTION:AUDIO TRIGGER;RELATED=START:-PT1H END:VALARM"
+  reordered = "BEGIN:VALARM TRIGGER;RELATED=START:-PT1H ACTION:AUDIO END:VALARM"
+  expect key(event("{alarm} {early}")) == key(event("{reordered} {alarm}"))
+  expect key(event(early)) != key(event(early.replace("START", "END")))
+}
+
+test "it matters which guest gave an answer, and what a parameter is called" {
+  expect key(event("ATTENDEE;PARTSTAT=DECLINED:a ATTENDEE:b"))
+    != key(event("ATTENDEE:a ATTENDEE;PARTSTAT=DECLINED:b"))
+  expect key(event("ATTENDEE;DELEGATED-TO=b:a")) != key(event("ATTENDEE;DELEGATED-FROM=b:a"))
+}

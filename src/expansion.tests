@@ -123,3 +123,16 @@ test "a rule or dates on an edit of one meeting are ignored" {
   copied = "RRULE:FREQ=DAILY EXDATE:20270118 RDATE:20270120"
   expect january(["{mondays};COUNT=3", "{moved("0111", "0112")} {copied}"]) == "04 12 18"
 }
+
+test "a status may be spelled the American way" {
+  expect january(["{mondays};COUNT=2", "RECURRENCE-ID:20270111 STATUS:Canceled"]) == "04"
+}
+
+test "a stray edit that's canceled isn't pointed out" {
+  expect january(["{mondays};COUNT=2 EXDATE:20270105", moved("0105", "0106")]) == "04 11"
+}
+
+test "an all-day series ignores minutes and seconds too" {
+  expect january(["DTSTART:20270101 RRULE:FREQ=DAILY;COUNT=3;{each("BYMINUTE", "BYSECOND")}=1,2"])
+    == "01 02 03"
+}

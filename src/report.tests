@@ -52,3 +52,21 @@ test "a title is unescaped, and can't control the terminal" {
   expect sections(["UID:a STATUS:CANCELLED SUMMARY:a\\nb\\;\\\\n\u{1b}[2J"])
     == "a b;\\n\u{fffd}[2J (UID a): canceled"
 }
+
+test "the totals count each kind of change apart" {
+  events: List<Text> = [
+    mondays,
+    "UID:b DTSTART:20270104 RRULE:FREQ=DAILY;COUNT=2",
+    "UID:c DTSTART:20270104 RRULE:FREQ=DAILY;COUNT=3",
+    "UID:d DTSTART:20270104",
+  ]
+  expect write(rewrite.convert(samples.calendar(events), january), january).lines()[..2] == [
+    "The new calendar has 10 meetings, in 1 weekly series and 6 single events.",
+    "Series broken up: 2. Cut short after 2027-01-31: 1.",
+  ]
+}
+
+test "a series goes by its own title, and not by an edit's" {
+  edited = "UID:a RECURRENCE-ID:20270111 DTSTART:20270111 SUMMARY:Party"
+  expect sections([edited, "{mondays} SUMMARY:Planning"]).starts_with("Planning (UID a):")
+}

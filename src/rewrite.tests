@@ -88,3 +88,25 @@ test "a notice of cancellation isn't turned into meetings" {
     ..,
   }
 }
+
+const in_berlin = "UID:a DTSTART;TZID=Europe/Berlin:20270104T090000"
+
+test "an added period has its own length, even at a time that the rule has" {
+  period = "20270111T090000/{each("PT15M", "20270111T091500")}"
+  expect converted([
+    "UID:a DTSTART:20270104T090000 RRULE:FREQ=WEEKLY;COUNT=2 RDATE;VALUE=PERIOD:{period}",
+  ]) == ["UID:a DTSTART:20270104T090000", "UID:a-2 DTSTART:20270111T090000 DTEND:20270111T091500"]
+}
+
+test "an edit that starts in UTC keeps the zone that it ends in" {
+  end = "DTEND;TZID=Asia/Tokyo:20270105T060000"
+  expect converted([in_berlin, "UID:a RECURRENCE-ID:20270104 DTSTART:20270104T080000Z {end}"])
+    == ["{in_berlin} {end}"]
+}
+
+test "a time in the second pass of a repeated hour stays in UTC" {
+  second_pass = "20261025T013000Z"
+  expect converted(["{in_berlin} RDATE:{second_pass}"])[0] == "UID:a DTSTART:{second_pass}"
+  expect converted([in_berlin, "UID:a RECURRENCE-ID:20270104 DTSTART:{second_pass}"])
+    == ["UID:a DTSTART:{second_pass}"]
+}

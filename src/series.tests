@@ -60,3 +60,9 @@ test "an EXRULE is refused on an edit too, and not copied to the new calendar" {
   id = "RECURRENCE-ID{each("", ";RANGE=THISANDFUTURE")}:20270105"
   expect refusal([daily, "{id} DTSTART:20270105 EXRULE:FREQ=WEEKLY"]) == "EXRULE isn't supported"
 }
+
+test "an edit of this and future meetings can't add or skip dates" {
+  id = "RECURRENCE-ID;RANGE=THISANDFUTURE:20270105"
+  expect refusal([daily, "{id} DTSTART:20270105 {each("RDATE", "EXDATE")}:20270106"])
+    == "RECURRENCE-ID with a RANGE and dates of its own isn't supported"
+}

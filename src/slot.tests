@@ -49,3 +49,8 @@ test "times that make no sense are refused" {
   expect rewritten("DTSTART:20270101 DURATION:PT1H")
     == "DURATION of an all-day event isn't in whole days"
 }
+
+test "an end with no zone is on the start's clock" {
+  start = "DTSTART;{berlin}:20270101T090000"
+  expect rewritten("{start} DTEND:20270101T100000") == "{start} DTEND;{berlin}:20270101T100000"
+}

@@ -70,3 +70,13 @@ test "an unknown or broken zone is refused" {
     ..,
   }
 }
+
+test "before a zone's first change, it has the offset that the change is from" {
+  expect zones_with(eastern).instant(at("19600101T080000")) == at("19600101T120000Z").wall
+}
+
+test "only a STANDARD or a DAYLIGHT defines a zone" {
+  expect zones_with(
+    "BEGIN:VTIMEZONE\nTZID:Eastern, US\nBEGIN:X-NOTE\nEND:X-NOTE\nEND:VTIMEZONE"
+  ) fails Problem { message: "VTIMEZONE has no STANDARD or DAYLIGHT", .. }
+}
