@@ -86,13 +86,6 @@ pub fn convert(file: [u8], settings: Settings) -> Conversion {
       }
     }
 
-    invariant have_different_uids(outcomes)
-
-    prove every earlier in outcomes { earlier.uid != uid }
-    prove every earlier in outcomes {
-      every entry in earlier.entries { entry.uid != uid }
-    }
-
     spec taken = writer.uids
     outcome = writer.add_series(uid, events, settings, zones)
     proof uids_stay_different(outcomes, outcome, taken, writer.uids)
@@ -174,9 +167,6 @@ fn Writer.add_entries(
   var entries = List<Entry>()
   for index, plan in planned {
     invariant entries.size == index and are_as_planned(entries, planned)
-    invariant every entry in entries { is_written(entry, old_series, zones) }
-    invariant @text.bytes == (old @text).bytes + entries.flat_map(entry => entry.text)
-    invariant take_uids(entries, uid, old @uids, @uids)
 
     entry = Entry {
       ..plan,

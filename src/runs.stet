@@ -72,6 +72,7 @@ fn cut(ordered: [Meeting], max_interval: Int) -> List<Run> {
   plans = best_plans(ordered, max_interval)
   var runs = List<Run>(), at = 0
   while at < ordered.size {
+    // The runs so far show the meetings so far, and cost what the plan has used up.
     invariant runs.flat_map(run => shown(run)) == listed(ordered[..at])
     invariant singles_in(runs) + plans[at].singles == plans[0].singles
     invariant runs.size + plans[at].runs == plans[0].runs

@@ -157,10 +157,13 @@ pub fn read(events: [Component], zones: Zones) -> Series {
 
   var pattern: Pattern? = none, canceled = Cancellations {}, outdated = List<Int>()
   if latest_main(events, edit outdated) is some(main) {
+    // This names the event that the second claim asks for.
     prove any event in events { identical(event, main) and is_newest_main(event, events) }
     if is_canceled(main) { return Series { outdated } }
     given = read_pattern(main, zones)
     canceled = read_exdates(main, given.first.start, zones)
+
+    // Without this step, the claim on Series takes a long search.
     prove has_no_exrule(given.event)
     pattern = given
   }

@@ -67,6 +67,7 @@ spec fn is_outcome_of(
     }
 }
 
+// The event was made before the entry had its text.
 spec fn is_written(entry: Entry, old_series: Series, zones: Zones) -> Bool {
   entry.text == Entry { ..entry, text: proof_only([]) }.event(old_series, zones).text().bytes
 }
@@ -108,16 +109,6 @@ proof fn uids_stay_different(
   }
 
   claim have_different_uids(outcomes + [next])
-
-  prove every outcome in outcomes {
-    every entry in outcome.entries {
-      every other in next.entries { entry.uid != other.uid }
-    }
-  }
-
-  prove every i, entry in next.entries {
-    every j, other in next.entries { entry.uid != other.uid or i == j }
-  }
 }
 
 spec fn are_as_planned(entries: [Entry], planned: [Entry]) -> Bool {
@@ -204,8 +195,6 @@ proof fn entries_show_the_runs(
   if entries.size > 0 {
     last = entries.size - 1
     entries_show_the_runs(entries[..last], ordered[..last], kinds, old_series)
-    prove seen_in(entries[last], old_series)
-      == runs.shown(ordered[last]).map(meeting => seen_as(meeting, kinds, old_series))
   }
 }
 
@@ -233,14 +222,13 @@ proof fn runs_show_the_meetings(
   prove every meeting in shown + best.flat_map(run => runs.shown(run)) {
     shown.count_of(meeting) == best.flat_map(run => runs.shown(run)).count_of(meeting)
   } by {
+    // Sorting the runs doesn't change how often they show a meeting.
     count_by_runs(ordered, meeting)
     count_by_runs(best, meeting)
     permutation_sum(ordered, best, run => runs.shown(run).count_of(meeting))
   }
 
-  prove is_permutation(shown, best.flat_map(run => runs.shown(run)))
   prove is_permutation(shown, runs.listed(meetings))
-  permutation_map(shown, runs.listed(meetings), meeting => seen_as(meeting, kinds, old_series))
   prove runs.listed(meetings).map(meeting => seen_as(meeting, kinds, old_series))
     == occurrences.map(one => seen(old_series, one.edit_index, one.slot, one.slot.start.wall))
 }

@@ -64,19 +64,6 @@ proof fn shown_can_join(ordered: [Meeting], at: Int, run: Run, max_interval: Int
   require is_allowed(run, max_interval), 0 <= at, at + run.count <= ordered.size
   require shown(run) == listed(ordered[at..at + run.count])
   claim can_join(ordered, at, run.count, max_interval)
-
-  prove every i in at..at + run.count {
-    ordered[i].kind == run.first.kind
-      and ordered[i].start == run.first.start + (i - at) * run.interval * week
-  } by {
-    prove shown(run)[i - at] == listed(ordered[at..at + run.count])[i - at]
-  }
-
-  prove every i in at..at + run.count - 1 {
-    weeks_after(ordered, i, max_interval) == run.interval
-  } by {
-    prove ordered[i + 1].start - ordered[i].start == run.interval * week
-  }
 }
 
 proof fn plan_is_cheapest(
@@ -92,17 +79,13 @@ proof fn plan_is_cheapest(
   claim cost(plans[at]) <= (singles_in(other), other.size)
   decreases other.size
 
+  // The plan is as cheap as any first run followed by the plan for the rest.
   if other.size > 0 {
     first = other[0]
     rest = other[1..]
     prove other.flat_map(run => shown(run)) == shown(first) + rest.flat_map(run => shown(run))
-    prove at + first.count <= ordered.size
-    prove listed(ordered[at..])
-      == listed(ordered[at..at + first.count]) + listed(ordered[at + first.count..])
     shown_can_join(ordered, at, first, max_interval)
     plan_is_cheapest(ordered, plans, at + first.count, rest, max_interval)
-    prove is_best_at(ordered, plans, at, max_interval)
-    prove cost(plans[at]) <= cost_with(first.count, plans[at + first.count])
   }
 }
 
