@@ -115,7 +115,11 @@ pub fn read(events: [Component], zones: Zones) -> Series {
       and any main in events { is_newest_main(main, events) and says_canceled(main) }
   }
 
-  // Every EXDATE of the pattern counts.
+  // Every EXDATE of the pattern could be read, and counts.
+  claim if succeeds and result.pattern is some(pattern) {
+    every property in pattern.event.properties { is_readable(property, pattern.first.start, zones) }
+  }
+
   claim if succeeds and result.pattern is some(pattern) {
     every meeting: Original {
       if skips(pattern.event, pattern.first.start, meeting, zones) {
@@ -162,9 +166,6 @@ pub fn read(events: [Component], zones: Zones) -> Series {
     if is_canceled(main) { return Series { outdated } }
     given = read_pattern(main, zones)
     canceled = read_exdates(main, given.first.start, zones)
-
-    // Without this step, the claim on Series takes a long search.
-    prove has_no_exrule(given.event)
     pattern = given
   }
 
@@ -337,6 +338,7 @@ fn refuse_exrule(event: Component) {
 }
 
 fn read_pattern(event: Component, zones: Zones) -> Pattern {
+  claim if succeeds { has_no_exrule(result.event) }
   claim if succeeds {
     identical(result.event, event) and slot.read(event, zones) == result.first
   }
@@ -365,6 +367,10 @@ fn read_pattern(event: Component, zones: Zones) -> Pattern {
 
 fn read_exdates(event: Component, first: LocalTime, zones: Zones) -> Cancellations {
   claim if succeeds {
+    every property in event.properties { is_readable(property, first, zones) }
+  }
+
+  claim if succeeds {
     every meeting: Original {
       is_spared(meeting, result) == not skips(event, first, meeting, zones)
     }
@@ -385,6 +391,7 @@ fn read_exdates(event: Component, first: LocalTime, zones: Zones) -> Cancellatio
 
 fn Cancellations.add_exdate(edit self, property: Property, first: LocalTime, zones: Zones) {
   proved require property.name == "EXDATE"
+  claim if succeeds { is_readable(property, first, zones) }
   claim if succeeds {
     every meeting: Original {
       is_spared(meeting, self)
@@ -394,6 +401,7 @@ fn Cancellations.add_exdate(edit self, property: Property, first: LocalTime, zon
 
   listed = items(property)
   for at, item in listed {
+    invariant every done in listed[..at] { can_read(property, done, first, zones) }
     invariant every meeting: Original {
       is_spared(meeting, self)
         == (is_spared(meeting, old self)

@@ -58,7 +58,9 @@ spec fn instant_of(event: Component, first: LocalTime?, zones: Zones) -> Int? {
 }
 
 spec fn replaces(newest: Component, event: Component, first: LocalTime?, zones: Zones) -> Bool {
-  instant_of(newest, first, zones) == instant_of(event, first, zones) and is_as_new(newest, event)
+  instant_of(event, first, zones) is some(instant)
+    and instant_of(newest, first, zones) == instant
+    and is_as_new(newest, event)
 }
 
 spec fn is_newest_exception(
@@ -100,6 +102,17 @@ spec fn is_exdate_of(
   property.name == "EXDATE" and any item in property.value.split(',') {
     not item.is_blank() and names(property, item, first, meeting, zones)
   }
+}
+
+spec fn is_readable(property: Property, first: LocalTime, zones: Zones) -> Bool {
+  property.name != "EXDATE" or every item in property.value.split(',') {
+    item.is_blank() or can_read(property, item, first, zones)
+  }
+}
+
+spec fn can_read(property: Property, item: Str, first: LocalTime, zones: Zones) -> Bool {
+  zones.read(property, item) returns written
+    and (written.clock is :all_day or on_clock_of(first, written, property, zones) succeeds)
 }
 
 spec fn names(
