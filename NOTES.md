@@ -8,6 +8,10 @@
 - **What of a one-off appointment after the end date?** The spec only cuts series, so it's kept.
 - **May two old events share a new series?** They don't, even if they look alike, since each has
   its own identity and its own entry in the report.
+- **Does a newer edit of one meeting undo a wider cancellation?** An event that cancels a whole day,
+  or "this and future" meetings, counts as a version of the meeting that it names. So a newer edit
+  of that one meeting replaces it, and the other meetings that it canceled are kept too. The report
+  says that the older event was left out.
 
 ## Rules that must always hold
 1. Up to the end date, no meeting is lost, doubled or invented.
@@ -31,11 +35,12 @@
 - Canceled events, to-dos and other components that aren't events are left out, and reported.
 
 **Exceptions**
-- An edit replaces its meeting whole, and inherits no room or guest from the series.
+- An edit replaces its meeting whole, and inherits no room or guest from the series. An RRULE,
+  RDATE or EXDATE on an edit of one meeting is ignored.
 - Canceling wins over adding or moving. Canceling a series, or "this and future" meetings, cancels
   their edited meetings too.
-- A bare date cancels all of a series' meetings on that day. To add or edit one, it means that day
-  at the series' starting time.
+- A bare date cancels all of a series' meetings on that day, in a "this and future" cancellation
+  too. To add or edit one, it means that day at the series' starting time.
 - A moved meeting is judged by its new date, so it may cross the end date in either direction.
 - An edit that matches no meeting is kept as an extra one, unless it's for a time after a series
   with a rule has ended, when it's left out. Both are reported. Edits with no series at all are kept
@@ -47,15 +52,16 @@
 - DTSTART is always a series' first meeting, even if it's off the rule or after its UNTIL.
 - A day that a month doesn't have is skipped. A time that the clocks skip is kept, as it's written.
 - A zone is taken from the calendar's VTIMEZONE, or else from the IANA data in the program.
-- An end, an added date or an edit that's written in UTC is put on its series' clock.
+- An end, an added date or an edit that's written in UTC is put on its series' clock. One in the
+  second pass of an hour that the clocks repeat stays in UTC.
 - DTEND gives each meeting the same elapsed length, even across a change of the clocks. An all-day
   event with no length lasts one day.
 
 **The whole calendar is refused if it has**
 - Broken syntax, text that isn't UTF-8, a second VCALENDAR, or components nested over 32 deep.
 - An unknown time zone, or one with a rule that changes the clocks more than once a month.
-- EXRULE, RANGE=THISANDPRIOR, a rule part that isn't in RFC 5545, a "this and future" edit with a
-  rule or dates of its own, or METHOD:CANCEL.
+- EXRULE on a series or an edit, RANGE=THISANDPRIOR, a rule part that isn't in RFC 5545, a "this and
+  future" edit with a rule or dates of its own, or METHOD:CANCEL.
 - Two versions of an event that differ, with neither newer.
 - An end before its start, or an exception whose time zone makes it unclear which meeting of an
   all-day or floating series it means.
