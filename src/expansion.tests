@@ -136,3 +136,25 @@ test "an all-day series ignores minutes and seconds too" {
   expect january(["DTSTART:20270101 RRULE:FREQ=DAILY;COUNT=3;{each("BYMINUTE", "BYSECOND")}=1,2"])
     == "01 02 03"
 }
+
+test "a newer event for one meeting doesn't bring back the later ones that were canceled with it" {
+  canceled = "{onward}:20270111T080000Z STATUS:CANCELLED"
+  newer = "{moved("0111", "0112")} SEQUENCE:1"
+  expect january([mondays, canceled, "{newer} STATUS:CANCELLED"]) == "04"
+  expect january([mondays, canceled, newer]) == "04 12"
+}
+
+test "a newer event for one meeting doesn't bring back the rest of a canceled day" {
+  twice_a_day = "{mondays};BYHOUR=9,15;COUNT=4"
+  canceled = "RECURRENCE-ID:20270111 STATUS:CANCELLED"
+  newer = "{moved("0111", "0112")} SEQUENCE:1"
+  expect january([twice_a_day, canceled, "{newer} STATUS:CANCELLED"]) == "04 04@150000"
+  expect january([twice_a_day, canceled, newer]) == "04 04@150000 12"
+}
+
+test "a newer event for one meeting doesn't send the later ones back to their old room" {
+  to_oak = "{onward}:20270111T080000Z DTSTART:20270111T080000Z LOCATION:Oak"
+  newer = "{moved("0111", "0112")} SEQUENCE:1"
+  expect january([mondays, to_oak, "{newer} STATUS:CANCELLED"]) == "04 18Oak 25Oak cut"
+  expect january([mondays, to_oak, newer]) == "04 12 18Oak 25Oak cut"
+}
