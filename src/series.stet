@@ -139,6 +139,35 @@ pub fn read(events: [Component], zones: Zones) -> Series {
     }
   }
 
+  // A canceled meeting is held only if a newer version of the cancellation is about it too.
+  claim if succeeds and (result.pattern is not none or not has_main(events)) {
+    first = start_of(result.pattern)
+    every event in events {
+      every meeting: Original {
+        if cancels(event, first, meeting, zones) and is_spared(meeting, result.canceled) {
+          any newer in events {
+            replaces(newer, event, first, zones)
+              and not says_canceled(newer)
+              and is_about(newer, first, meeting, zones)
+          }
+        }
+      }
+    }
+  }
+
+  // The later meetings lose a "this and future" edit only to another such event.
+  claim if succeeds and (result.pattern is not none or not has_main(events)) {
+    first = start_of(result.pattern)
+    every event in events {
+      not says_onward(event) or any newer in events {
+        replaces(newer, event, first, zones)
+          and says_onward(newer)
+          and (says_canceled(newer)
+            or any change in result.edits { identical(change.event, newer) and change.is_onward })
+      }
+    }
+  }
+
   // Nothing else is canceled or edited.
   claim if succeeds {
     first = start_of(result.pattern)

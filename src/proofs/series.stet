@@ -23,6 +23,8 @@ spec fn has_range(id: Property) -> Bool {
   any parameter in id.parameters { parameter.name == "RANGE" }
 }
 
+spec fn says_onward(event: Component) -> Bool { id_of(event) is some(id) and has_range(id) }
+
 spec fn has_no_exrule(event: Component) -> Bool {
   every property in event.properties { property.name != "EXRULE" }
 }
@@ -129,6 +131,16 @@ spec fn names(
       on_clock_of(first, written, property, zones) returns local
         and zones.instant(local) == meeting.instant
     }
+}
+
+// Whether the event names the meeting, its day, or with a RANGE an earlier one.
+spec fn is_about(event: Component, first: LocalTime?, meeting: Original, zones: Zones) -> Bool {
+  id_of(event) is some(id)
+    and original_of(id, first, zones) returns named
+    and zones.read(id, id.value) returns written
+    and (named.instant == meeting.instant
+      or (written.clock is :all_day and is_same_day(named.start, meeting.start))
+      or (has_range(id) and named.instant < meeting.instant))
 }
 
 // Whether the event is canceled, and names the meeting, its day, or with a RANGE an earlier one.
