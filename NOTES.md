@@ -8,10 +8,6 @@
 - **What of a one-off appointment after the end date?** The spec only cuts series, so it's kept.
 - **May two old events share a new series?** They don't, even if they look alike, since each has
   its own identity and its own entry in the report.
-- **Does a newer edit of one meeting undo a wider cancellation?** An event that cancels a whole day,
-  or "this and future" meetings, counts as a version of the meeting that it names. So a newer edit
-  of that one meeting replaces it, and the other meetings that it canceled are kept too. The report
-  says that the older event was left out.
 
 ## Rules that must always hold
 1. Up to the end date, no meeting is lost, doubled or invented.
@@ -46,6 +42,9 @@
   with a rule has ended, when it's left out. Both are reported. Edits with no series at all are kept
   up to the end date.
 - Of two versions of an event, the higher SEQUENCE wins, and then the later DTSTAMP.
+- A newer event for one meeting decides that meeting alone. For the later ones, a "this and future"
+  event is replaced only by another that names the same meeting. For the rest of its day, a
+  cancellation by a bare date is replaced only by an event that names that bare date too.
 - A series is "cut short" only if it has a meeting after the end date that isn't canceled.
 
 **Times**

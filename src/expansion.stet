@@ -138,7 +138,7 @@ fn needs_more(series: Series, original: Original, slot: Slot, until: Date) -> Bo
   }
 
   if series.edits.last() is some(last) and original.instant <= last.original.instant { return true }
-  if series.canceled.from is some(instant) and original.instant >= instant { return false }
+  if series.canceled.after is some(instant) and original.instant >= instant { return false }
   series.canceled.covers(original) or not is_after(place(series, original, slot).slot, until)
 }
 
@@ -163,6 +163,7 @@ fn apply_edits(series: Series, originals: Map<Int, Slot>) -> (List<Occurrence>, 
           and done < index)
     }
 
+    if change.is_onward { continue }
     original = change.original
     is_kept = not (has_rule and last_instant is some(last) and original.instant > last)
     prove is_kept == not is_past_rule(original, series, originals)
@@ -176,7 +177,12 @@ fn apply_edits(series: Series, originals: Map<Int, Slot>) -> (List<Occurrence>, 
     }
   }
 
-  edited = Set.of(series.edits.map(change => change.original.instant))
+  edited = Set.of(series.edits.filter_map(change => if change.is_onward {
+    none
+  } else {
+    change.original.instant
+  }))
+
   for instant, slot in originals {
     invariant are_different_meetings(occurrences)
     invariant every meeting: Occurrence {

@@ -158,3 +158,13 @@ test "a newer event for one meeting doesn't send the later ones back to their ol
   expect january([mondays, to_oak, "{newer} STATUS:CANCELLED"]) == "04 18Oak 25Oak cut"
   expect january([mondays, to_oak, newer]) == "04 12 18Oak 25Oak cut"
 }
+
+test "a newer event that reaches as far replaces all of an older one" {
+  to_oak = "DTSTART:20270111T080000Z LOCATION:Oak SEQUENCE:1"
+  id = "{onward}:20270111T080000Z"
+  expect january([mondays, "{id} STATUS:CANCELLED", "{id} {to_oak}"]) == "04 11Oak 18Oak 25Oak cut"
+
+  day = "RECURRENCE-ID:20270111"
+  expect january(["{mondays};BYHOUR=9,15;COUNT=4", "{day} STATUS:CANCELLED", "{day} {to_oak}"])
+    == "04 04@150000 11Oak 11@150000"
+}

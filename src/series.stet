@@ -13,26 +13,43 @@ import ./zones { Zones }
 // Names a meeting by where its series first put it, wherever it has been moved since.
 pub data Original { start: LocalTime, instant: Int }
 
-pub data Cancellations { instants: Set<Int> = Set(), days: Set<Int> = Set(), from: Int? = none }
+// `rest_of_days` has days that are canceled, each time apart from the meeting at one instant.
+pub data Cancellations {
+  instants: Set<Int> = Set(),
+  days: Set<Int> = Set(),
+  rest_of_days: Map<Int, List<Int>> = Map(),
+  after: Int? = none,
+}
 
 // It's kept apart from `Cancellations.covers`, so that a slip there can't change the claims too.
 pub spec fn is_spared(original: Original, canceled: Cancellations) -> Bool {
+  day = original.start.wall.floor_div(86_400)
   not canceled.instants.has(original.instant)
-    and not canceled.days.has(original.start.wall.floor_div(86_400))
-    and if canceled.from is some(instant) { original.instant < instant } else { true }
+    and not canceled.days.has(day)
+    and not (canceled.rest_of_days.get(day) is some(apart_from)
+      and any instant in apart_from { instant != original.instant })
+    and if canceled.after is some(instant) { original.instant <= instant } else { true }
 }
 
 pub fn Cancellations.covers(self, original: Original) -> Bool {
+  day = times.day_of(original.start.wall)
   @instants.has(original.instant)
-    or @days.has(times.day_of(original.start.wall))
-    or (@from is some(instant) and original.instant >= instant)
+    or @days.has(day)
+    or (@rest_of_days.get(day) is some(apart_from)
+      and apart_from.any(instant => instant != original.instant))
+    or (@after is some(instant) and original.instant > instant)
 }
 
 // The event that sets the pattern. `added` has its RDATEs.
 pub data Pattern { event: Component, first: Slot, rules: List<Rule>, added: List<Slot> }
 
-// An event that replaces one meeting, or with `is_onward` that one and those after it.
+// An event that replaces one meeting, or with `is_onward` those after it. So a "this and future"
+// event gives one edit of each kind.
 pub data Edit { event: Component, original: Original, slot: Slot, is_onward: Bool }
+
+// The meetings that an event cancels or edits: the one that it names, and perhaps the rest of that
+// day, or the later ones. A newer version takes over only the reaches that it has too.
+type Reach = named | rest_of_day | later
 
 // There's no pattern if it was canceled, or if the calendar's owner was only asked to some of the
 // meetings. `outdated` has the lines of events that have a later version.
@@ -43,10 +60,11 @@ pub type Series {
   pub readonly canceled: Cancellations = Cancellations {},
   pub readonly outdated: List<Int> = [],
 }
-  // The edits are in order, and no meeting has two.
+  // The edits are in order, and no meeting has two of a kind.
   claim every j in 0..@edits.size {
-    every i in 0..j { @edits[i].original.instant < @edits[j].original.instant }
+    every i in 0..j { @edits[i].original.instant <= @edits[j].original.instant }
   }
+  claim are_different_edits(@edits)
   // An EXRULE would be copied to the new calendar as if it were a detail.
   claim if @pattern is some(pattern) { has_no_exrule(pattern.event) }
   claim every change in @edits { has_no_exrule(change.event) }
@@ -132,9 +150,8 @@ pub fn read(events: [Component], zones: Zones) -> Series {
   claim if succeeds and (result.pattern is not none or not has_main(events)) {
     first = start_of(result.pattern)
     every event in events {
-      id_of(event) is none or any newest in events {
-        replaces(newest, event, first, zones)
-          and is_applied(newest, first, result.edits, result.canceled, zones)
+      every reach: Reach {
+        counts(event, reach, events, first, result.edits, result.canceled, zones)
       }
     }
   }
@@ -145,11 +162,7 @@ pub fn read(events: [Component], zones: Zones) -> Series {
     every event in events {
       every meeting: Original {
         if cancels(event, first, meeting, zones) and is_spared(meeting, result.canceled) {
-          any newer in events {
-            replaces(newer, event, first, zones)
-              and not says_canceled(newer)
-              and is_about(newer, first, meeting, zones)
-          }
+          any newer in events { restores(newer, event, first, meeting, zones) }
         }
       }
     }
@@ -175,17 +188,13 @@ pub fn read(events: [Component], zones: Zones) -> Series {
       is_spared(meeting, result.canceled)
         or (result.pattern is some(pattern)
           and skips(pattern.event, pattern.first.start, meeting, zones))
-        or any event in events {
-          is_newest_exception(event, events, first, zones) and cancels(event, first, meeting, zones)
-        }
+        or is_canceled_by(events, first, meeting, zones)
     }
   }
 
   claim if succeeds {
     first = start_of(result.pattern)
-    every change in result.edits {
-      is_newest_exception(change.event, events, first, zones) and is_edit_of(change, first, zones)
-    }
+    every change in result.edits { is_edit_by(events, first, change, zones) }
   }
 
   var pattern: Pattern? = none, canceled = Cancellations {}, outdated = List<Int>()
@@ -199,8 +208,8 @@ pub fn read(events: [Component], zones: Zones) -> Series {
   }
 
   first = pattern?.first.start
-  exceptions = latest_exceptions(events, first, edit outdated, zones)
-  edits = read_exceptions(exceptions, first, edit canceled, zones)
+  edits = read_exceptions(events, first, edit canceled, edit outdated, zones)
+  proof cancellations_stand(events, first, edits, canceled, zones)
   var onward = List<Size>()
   for index, change in edits {
     if change.is_onward { onward.push(index) }
@@ -219,21 +228,85 @@ fn latest_main(events: [Component], edit outdated: List<Int>) -> Component? {
   if mains.is_empty() { none } else { latest(mains, edit outdated) }
 }
 
-// Returns the newest event for each meeting that has one. `first` is when the pattern starts.
+// Returns the edits in order, and adds the canceled events to `canceled`. `first` is when the
+// pattern starts.
+fn read_exceptions(
+  events: [Component],
+  first: LocalTime?,
+  edit canceled: Cancellations,
+  edit outdated: List<Int>,
+  zones: Zones,
+) -> List<Edit> {
+  claim if succeeds {
+    every event in events {
+      every reach: Reach { counts(event, reach, events, first, result, canceled, zones) }
+    }
+  }
+
+  claim if succeeds {
+    every meeting: Original {
+      if is_spared(meeting, canceled) {
+        is_spared(meeting, old canceled)
+      } else {
+        not is_spared(meeting, old canceled) or is_canceled_by(events, first, meeting, zones)
+      }
+    }
+  }
+
+  claim if succeeds {
+    every change in result { is_edit_by(events, first, change, zones) }
+  }
+
+  claim if succeeds { are_different_edits(result) }
+  claim if succeeds {
+    every j in 0..result.size {
+      every i in 0..j { result[i].original.instant <= result[j].original.instant }
+    }
+  }
+
+  var older = List<Int>()
+  named = latest_exceptions(events, :named, first, edit older, zones)
+  later = latest_exceptions(events, :later, first, edit older, zones)
+  days = latest_exceptions(events, :rest_of_day, first, edit older, zones)
+  canceled.add_events(named, :named, first, zones)
+  canceled.add_events(later, :later, first, zones)
+  canceled.add_events(days, :rest_of_day, first, zones)
+
+  // An edit by a bare date replaces its day's cancellation, but it only edits one meeting.
+  still_count = (later + days.filter(event => is_canceled(event))).map(event => event.line)
+  outdated.append(Set.of(older).difference(Set.of(still_count)).keys())
+
+  single = read_edits(named, false, first, zones)
+  onward = read_edits(later, true, first, zones)
+  prove every change in single { is_edit_by(events, first, change, zones) }
+  prove every change in onward { is_edit_by(events, first, change, zones) }
+  edits = (single + onward).sorted_by(change => change.original.instant)
+  prove every event in named { is_applied(event, :named, first, edits, canceled, zones) }
+  prove every event in later { is_applied(event, :later, first, edits, canceled, zones) }
+  prove every event in days {
+    is_applied(event, :rest_of_day, first, edits, canceled, zones)
+  }
+
+  edits
+}
+
+// Of the events that have this reach, returns the newest for each meeting that they name.
 fn latest_exceptions(
   events: [Component],
+  reach: Reach,
   first: LocalTime?,
   edit outdated: List<Int>,
   zones: Zones,
 ) -> List<Component> {
   claim if succeeds {
-    every newest in result { is_newest_exception(newest, events, first, zones) }
+    every newest in result { is_newest_exception(newest, reach, events, first, zones) }
   }
 
   claim if succeeds { are_of_different_meetings(result, first, zones) }
   claim if succeeds {
     every event in events {
-      id_of(event) is none or any newest in result { replaces(newest, event, first, zones) }
+      not has_reach(event, reach, zones)
+        or any newest in result { replaces(newest, event, first, zones) }
     }
   }
 
@@ -241,18 +314,21 @@ fn latest_exceptions(
   for at, event in events {
     invariant every instant, of_one in versions {
       every version in of_one {
-        is_among(version, events) and instant_of(version, first, zones) == instant
+        is_among(version, events)
+          and has_reach(version, reach, zones)
+          and instant_of(version, first, zones) == instant
       }
     }
 
     invariant every done in events[..at] {
-      id_of(done) is none
+      not has_reach(done, reach, zones)
         or (instant_of(done, first, zones) is some(instant)
           and versions.get(instant) is some(of_one)
           and is_among(done, of_one))
     }
 
     id = event.optional("RECURRENCE-ID") else continue
+    if not reaches(id, reach, zones) { continue }
     versions.get_or_insert(original_of(id, first, zones).instant, []).push(event)
   }
 
@@ -261,70 +337,49 @@ fn latest_exceptions(
   exceptions
 }
 
-// Returns the edits in order, and adds the canceled events to `canceled`.
-fn read_exceptions(
+// Reads the events that aren't canceled.
+fn read_edits(
   exceptions: [Component],
+  is_onward: Bool,
   first: LocalTime?,
-  edit canceled: Cancellations,
   zones: Zones,
 ) -> List<Edit> {
   proved require are_of_different_meetings(exceptions, first, zones)
-  claim if succeeds {
-    every meeting: Original {
-      is_spared(meeting, canceled)
-        == (is_spared(meeting, old canceled)
-          and not any event in exceptions { cancels(event, first, meeting, zones) })
-    }
-  }
-
+  claim if succeeds { are_different_edits(result) }
   claim if succeeds {
     every change in result {
-      is_among(change.event, exceptions) and is_edit_of(change, first, zones)
+      is_among(change.event, exceptions)
+        and change.is_onward == is_onward
+        and is_edit_of(change, first, zones)
     }
   }
 
   claim if succeeds {
-    every event in exceptions { is_applied(event, first, result, canceled, zones) }
-  }
-
-  claim if succeeds {
-    every j in 0..result.size {
-      every i in 0..j { result[i].original.instant < result[j].original.instant }
+    every event in exceptions {
+      says_canceled(event) or any change in result { identical(change.event, event) }
     }
   }
 
   var edits = List<Edit>()
   for at, event in exceptions {
+    invariant are_different_edits(edits)
     invariant every change in edits {
       any done in exceptions[..at] { instant_of(done, first, zones) == change.original.instant }
     }
 
-    invariant every j in 0..edits.size {
-      every i in 0..j { edits[i].original.instant != edits[j].original.instant }
-    }
-
     invariant every change in edits {
-      is_among(change.event, exceptions) and is_edit_of(change, first, zones)
+      is_among(change.event, exceptions)
+        and change.is_onward == is_onward
+        and is_edit_of(change, first, zones)
     }
 
     invariant every done in exceptions[..at] {
       says_canceled(done) or any change in edits { identical(change.event, done) }
     }
 
-    invariant every meeting: Original {
-      is_spared(meeting, canceled)
-        == (is_spared(meeting, old canceled)
-          and not any done in exceptions[..at] { cancels(done, first, meeting, zones) })
-    }
-
-    if is_canceled(event) {
-      canceled.add_event(event, first, zones)
-    } else {
-      edits.push(read_edit(event, first, zones))
-    }
+    if not is_canceled(event) { edits.push(read_edit(event, is_onward, first, zones)) }
   }
 
-  edits.sort_by(change => change.original.instant)
   edits
 }
 
@@ -466,6 +521,14 @@ fn original_of(id: Property, first: LocalTime?, zones: Zones) -> Original {
   Original { start, instant: zones.instant(start) }
 }
 
+fn reaches(id: Property, reach: Reach, zones: Zones) -> Bool {
+  match reach {
+    :named => true
+    :rest_of_day => zones.read(id, id.value).clock is :all_day
+    :later => goes_onward(id)
+  }
+}
+
 fn goes_onward(id: Property) -> Bool {
   claim if succeeds { result == has_range(id) }
 
@@ -477,15 +540,16 @@ fn goes_onward(id: Property) -> Bool {
   true
 }
 
-fn read_edit(event: Component, first: LocalTime?, zones: Zones) -> Edit {
+fn read_edit(event: Component, is_onward: Bool, first: LocalTime?, zones: Zones) -> Edit {
   proved require not says_canceled(event)
   claim if succeeds {
-    identical(result.event, event) and is_edit_of(result, first, zones)
+    identical(result.event, event)
+      and result.is_onward == is_onward
+      and is_edit_of(result, first, zones)
   }
 
   id = event.required("RECURRENCE-ID")
   original = original_of(id, first, zones)
-  is_onward = goes_onward(id)
   refuse_exrule(event)
   if is_onward and event.properties.any(p => p.name is "RRULE" | "RDATE" | "EXDATE") {
     fail id.problem("with a RANGE and dates of its own isn't supported")
@@ -495,22 +559,46 @@ fn read_edit(event: Component, first: LocalTime?, zones: Zones) -> Edit {
   Edit { event, original, slot: moved, is_onward }
 }
 
-fn Cancellations.add_event(edit self, event: Component, first: LocalTime?, zones: Zones) {
-  proved require says_canceled(event)
+// Adds the events that are canceled.
+fn Cancellations.add_events(
+  edit self,
+  events: [Component],
+  reach: Reach,
+  first: LocalTime?,
+  zones: Zones,
+) {
   claim if succeeds {
     every meeting: Original {
       is_spared(meeting, self)
-        == (is_spared(meeting, old self) and not cancels(event, first, meeting, zones))
+        == (is_spared(meeting, old self)
+          and not any event in events { cancels_within(event, reach, first, meeting, zones) })
     }
   }
 
-  id = event.required("RECURRENCE-ID")
-  original = original_of(id, first, zones)
-  if goes_onward(id) { @from = min(original.instant, @from else original.instant) }
-  if zones.read(id, id.value).clock is :all_day {
-    @days.add(times.day_of(original.start.wall))
-  } else {
-    @instants.add(original.instant)
+  for at, event in events {
+    invariant every meeting: Original {
+      is_spared(meeting, self)
+        == (is_spared(meeting, old self)
+          and not any done in events[..at] { cancels_within(done, reach, first, meeting, zones) })
+    }
+
+    if is_canceled(event) {
+      @add(original_of(event.required("RECURRENCE-ID"), first, zones), reach)
+    }
+  }
+}
+
+fn Cancellations.add(edit self, named: Original, reach: Reach) {
+  claim every meeting: Original {
+    is_spared(meeting, self)
+      == (is_spared(meeting, old self) and not is_within(meeting, reach, named))
+  }
+
+  match reach {
+    :named => _ = @instants.add(named.instant)
+    :rest_of_day =>
+      @rest_of_days.get_or_insert(times.day_of(named.start.wall), []).push(named.instant)
+    :later => @after = min(named.instant, @after else named.instant)
   }
 }
 

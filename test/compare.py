@@ -176,13 +176,16 @@ def random_series(rng, uid):
         wall, kind = starts[index], rng.choice(kinds)
         that_day = [other for other in starts if other.date() == wall.date()]
         if "cancel" in kind and sum(starts[other] in that_day for other in chosen) > 1:
-            kind = kind.replace(" from", "").replace(" day", "")  # Or it could be another's version.
+            kind = kind.replace(" from", "").replace(" day", "")  # Or it could tie with another, and be refused.
 
         which = written(wall, "all day") if "day" in kind else local(wall) if kind == "onward" else named(wall)
         head = [f"UID:{uid}", "RECURRENCE-ID" + ";RANGE=THISANDFUTURE" * ("onward" in kind) + which]
         affected = [wall] + that_day * ("day" in kind) + starts[index:] * ("onward" in kind)
+        is_wide = "onward" in kind or kind == "cancel day"
+        names_it = "day" not in kind or wall.time() == first.time()
+        then = rng.choice(["", "edit", "cancel"]) if is_wide and names_it else ""
         if "skip" in kind or "cancel" in kind:
-            gone.update(affected)
+            gone.update(other for other in affected if other != wall or not then)
         if "skip" in kind:
             main.append(f"EXDATE{which}")
         elif "cancel" in kind:
@@ -193,6 +196,15 @@ def random_series(rng, uid):
             spell = local if shape == "edits only" else named  # Only a series says which zone UTC stands for.
             events += versions(rng, head, described(wall + shift, *details, spell), canceled)
             meetings.update({other: (other + shift, clock, *details) for other in affected})
+
+        # A newer event for this one meeting leaves the others as the wide one had them.
+        newer = [f"UID:{uid}", f"RECURRENCE-ID{named(wall)}", "SEQUENCE:11"]
+        if then == "edit":
+            events.append(newer + described(wall, usual[0], "Ash", "cy", local))
+            meetings[wall] = (wall, clock, usual[0], "Ash", "cy")
+        elif then == "cancel":
+            events.append(newer + canceled)
+            gone.add(wall)
 
     if shape == "canceled":
         return events + versions(rng, [f"UID:{uid}"], main + canceled, main), [], False

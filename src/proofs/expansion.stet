@@ -17,6 +17,7 @@ spec fn is_held(meeting: Occurrence, series: Series, originals: Map<Int, Slot>) 
 spec fn is_edited(meeting: Occurrence, series: Series, originals: Map<Int, Slot>) -> Bool {
   meeting.edit_index is some(index)
     and series.edits.get(index) is some(change)
+    and not change.is_onward
     and meeting.original == change.original
     and meeting.slot == change.slot
     and not is_past_rule(change.original, series, originals)
@@ -32,7 +33,9 @@ spec fn is_past_rule(original: Original, series: Series, originals: Map<Int, Slo
 spec fn is_unedited(meeting: Occurrence, series: Series, originals: Map<Int, Slot>) -> Bool {
   originals.get(meeting.original.instant) is some(slot)
     and meeting.original.start == slot.start
-    and every change in series.edits { change.original.instant != meeting.original.instant }
+    and every change in series.edits {
+      change.is_onward or change.original.instant != meeting.original.instant
+    }
     and is_placed(meeting, slot, series)
 }
 

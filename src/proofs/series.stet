@@ -65,17 +65,39 @@ spec fn replaces(newest: Component, event: Component, first: LocalTime?, zones: 
     and is_as_new(newest, event)
 }
 
+spec fn has_reach(event: Component, reach: Reach, zones: Zones) -> Bool {
+  id = id_of(event) else return false
+  match reach {
+    :named => true
+    :rest_of_day => zones.read(id, id.value) returns written and written.clock is :all_day
+    :later => has_range(id)
+  }
+}
+
 spec fn is_newest_exception(
   event: Component,
+  reach: Reach,
   events: [Component],
   first: LocalTime?,
   zones: Zones,
 ) -> Bool {
   is_among(event, events)
+    and has_reach(event, reach, zones)
     and instant_of(event, first, zones) is some(instant)
     and every other in events {
-      instant_of(other, first, zones) != instant or is_as_new(event, other)
+      if has_reach(other, reach, zones) and instant_of(other, first, zones) == instant {
+        is_as_new(event, other)
+      }
     }
+}
+
+spec fn are_different_edits(edits: [Edit]) -> Bool {
+  every j in 0..edits.size {
+    every i in 0..j {
+      edits[i].original.instant != edits[j].original.instant
+        or edits[i].is_onward != edits[j].is_onward
+    }
+  }
 }
 
 spec fn are_of_different_meetings(events: [Component], first: LocalTime?, zones: Zones) -> Bool {
@@ -137,21 +159,76 @@ spec fn names(
 spec fn is_about(event: Component, first: LocalTime?, meeting: Original, zones: Zones) -> Bool {
   id_of(event) is some(id)
     and original_of(id, first, zones) returns named
-    and zones.read(id, id.value) returns written
     and (named.instant == meeting.instant
-      or (written.clock is :all_day and is_same_day(named.start, meeting.start))
+      or (zones.read(id, id.value) returns written
+        and written.clock is :all_day
+        and is_same_day(named.start, meeting.start))
       or (has_range(id) and named.instant < meeting.instant))
 }
 
-// Whether the event is canceled, and names the meeting, its day, or with a RANGE an earlier one.
 spec fn cancels(event: Component, first: LocalTime?, meeting: Original, zones: Zones) -> Bool {
+  says_canceled(event) and is_about(event, first, meeting, zones)
+}
+
+// Whether `newer` is a version of `event` that has the meeting held after all. The last case is for
+// a zone that skips a day, where two dates can name one instant.
+spec fn restores(
+  newer: Component,
+  event: Component,
+  first: LocalTime?,
+  meeting: Original,
+  zones: Zones,
+) -> Bool {
+  replaces(newer, event, first, zones)
+    and ((not says_canceled(newer) and is_about(newer, first, meeting, zones))
+      or (date_named(newer, first, zones) is some(day)
+        and date_named(event, first, zones) is some(other)
+        and day != other))
+}
+
+spec fn date_named(event: Component, first: LocalTime?, zones: Zones) -> Int? {
+  if has_reach(event, :rest_of_day, zones)
+      and id_of(event) is some(id)
+      and original_of(id, first, zones) returns named {
+    named.start.wall.floor_div(86_400)
+  } else {
+    none
+  }
+}
+
+spec fn is_within(meeting: Original, reach: Reach, named: Original) -> Bool {
+  match reach {
+    :named => meeting.instant == named.instant
+    :rest_of_day => meeting.instant != named.instant and is_same_day(named.start, meeting.start)
+    :later => meeting.instant > named.instant
+  }
+}
+
+spec fn cancels_within(
+  event: Component,
+  reach: Reach,
+  first: LocalTime?,
+  meeting: Original,
+  zones: Zones,
+) -> Bool {
   says_canceled(event)
     and id_of(event) is some(id)
     and original_of(id, first, zones) returns named
-    and zones.read(id, id.value) returns written
-    and (named.instant == meeting.instant and written.clock is not :all_day
-      or (written.clock is :all_day and is_same_day(named.start, meeting.start))
-      or (has_range(id) and named.instant <= meeting.instant))
+    and is_within(meeting, reach, named)
+}
+
+spec fn is_canceled_by(
+  events: [Component],
+  first: LocalTime?,
+  meeting: Original,
+  zones: Zones,
+) -> Bool {
+  any event in events {
+    any reach: Reach {
+      is_newest_exception(event, reach, events, first, zones)
+        and cancels_within(event, reach, first, meeting, zones)
+    }
+  }
 }
 
 // Whether an edit says just what its event does.
@@ -161,13 +238,22 @@ spec fn is_edit_of(change: Edit, first: LocalTime?, zones: Zones) -> Bool {
     and id_of(change.event) is some(id)
     and original_of(id, first, zones) returns named
     and change.original == named
-    and change.is_onward == has_range(id)
     and slot.read(change.event, zones) returns written
     and change.slot == written.localized(named.start.clock, zones)
 }
 
+spec fn reach_of(change: Edit) -> Reach {
+  if change.is_onward { :later } else { :named }
+}
+
+spec fn is_edit_by(events: [Component], first: LocalTime?, change: Edit, zones: Zones) -> Bool {
+  is_newest_exception(change.event, reach_of(change), events, first, zones)
+    and is_edit_of(change, first, zones)
+}
+
 spec fn is_applied(
   event: Component,
+  reach: Reach,
   first: LocalTime?,
   edits: [Edit],
   canceled: Cancellations,
@@ -175,9 +261,54 @@ spec fn is_applied(
 ) -> Bool {
   if says_canceled(event) {
     every meeting: Original {
-      not (cancels(event, first, meeting, zones) and is_spared(meeting, canceled))
+      not (cancels_within(event, reach, first, meeting, zones) and is_spared(meeting, canceled))
     }
   } else {
-    any change in edits { identical(change.event, event) }
+    reach is :rest_of_day
+      or any change in edits { identical(change.event, event) and reach_of(change) == reach }
+  }
+}
+
+// If the event has this reach, it's applied there, or else a version that has it and is as new.
+spec fn counts(
+  event: Component,
+  reach: Reach,
+  events: [Component],
+  first: LocalTime?,
+  edits: [Edit],
+  canceled: Cancellations,
+  zones: Zones,
+) -> Bool {
+  not has_reach(event, reach, zones) or any newest in events {
+    replaces(newest, event, first, zones)
+      and has_reach(newest, reach, zones)
+      and is_applied(newest, reach, first, edits, canceled, zones)
+  }
+}
+
+proof fn cancellations_stand(
+  events: [Component],
+  first: LocalTime?,
+  edits: [Edit],
+  canceled: Cancellations,
+  zones: Zones,
+) {
+  require every event in events {
+    every reach: Reach { counts(event, reach, events, first, edits, canceled, zones) }
+  }
+
+  claim every event in events {
+    every meeting: Original {
+      if cancels(event, first, meeting, zones) and is_spared(meeting, canceled) {
+        any newer in events { restores(newer, event, first, meeting, zones) }
+      }
+    }
+  }
+
+  // A meeting that an event is about is within one of its reaches.
+  prove every event in events {
+    counts(event, :named, events, first, edits, canceled, zones)
+      and counts(event, :rest_of_day, events, first, edits, canceled, zones)
+      and counts(event, :later, events, first, edits, canceled, zones)
   }
 }
