@@ -168,3 +168,10 @@ test "a newer event that reaches as far replaces all of an older one" {
   expect january(["{mondays};BYHOUR=9,15;COUNT=4", "{day} STATUS:CANCELLED", "{day} {to_oak}"])
     == "04 04@150000 11Oak 11@150000"
 }
+
+test "an all-day meeting is canceled by its midnight, even if its series isn't in the calendar" {
+  expect january([
+    "RECURRENCE-ID;VALUE=DATE:20270111 DTSTART;VALUE=DATE:20270111",
+    "RECURRENCE-ID;{berlin}:20270111T000000 STATUS:CANCELLED SEQUENCE:1",
+  ]) == ""
+}
