@@ -175,3 +175,30 @@ test "an all-day meeting is canceled by its midnight, even if its series isn't i
     "RECURRENCE-ID;{berlin}:20270111T000000 STATUS:CANCELLED SEQUENCE:1",
   ]) == ""
 }
+
+test "a cancellation counts or is refused, however it and the edit name their meeting" {
+  spellings: List<Text> = [
+    ";{berlin}:20270111T003000",
+    ":20270111T003000",
+    ";VALUE=DATE:20270111",
+    ":20270110T233000Z",
+  ]
+  (edited, canceled) = (each(spellings), each(spellings))
+  var events: List<Text> = [
+    "RECURRENCE-ID{edited} DTSTART:20270112",
+    "RECURRENCE-ID{canceled} STATUS:CANCELLED SEQUENCE:1",
+  ]
+  if each(false, true) { events.push("DTSTART;{berlin}:20270111T003000") }
+  if each(false, true) { events.reverse() }
+
+  // With no zone to go by, a time in UTC can only be compared with another.
+  has_zone = events.any(event => event.contains(berlin))
+  if has_zone or edited.ends_with("Z") == canceled.ends_with("Z") {
+    expect january(events) == ""
+  } else {
+    expect january(events) fails Problem {
+      message: "RECURRENCE-ID has a time zone, but its series has none",
+      ..,
+    }
+  }
+}
