@@ -40,7 +40,8 @@
 - A moved meeting is judged by its new date, so it may cross the end date in either direction.
 - An edit that matches no meeting is kept as an extra one, unless it's for a time after a series
   with a rule has ended, when it's left out. Both are reported. Edits with no series at all are kept
-  up to the end date.
+  up to the end date. Their series' clock is then taken from their RECURRENCE-IDs: a zone if any has
+  one, or else floating, all-day or UTC, in that order.
 - Of two versions of an event, the higher SEQUENCE wins, and then the later DTSTAMP.
 - A newer event for one meeting decides that meeting alone. For the later ones, a "this and future"
   event is replaced only by another that names the same meeting. For the rest of its day, a

@@ -148,7 +148,7 @@ pub fn read(events: [Component], zones: Zones) -> Series {
 
   // So does every event that cancels or edits a meeting, or else a version that's at least as new.
   claim if succeeds and (result.pattern is not none or not has_main(events)) {
-    first = start_of(result.pattern)
+    first = start_of(result.pattern, events)
     every event in events {
       every reach: Reach {
         counts(event, reach, events, first, result.edits, result.canceled, zones)
@@ -158,7 +158,7 @@ pub fn read(events: [Component], zones: Zones) -> Series {
 
   // A canceled meeting is held only if a newer version of the cancellation is about it too.
   claim if succeeds and (result.pattern is not none or not has_main(events)) {
-    first = start_of(result.pattern)
+    first = start_of(result.pattern, events)
     every event in events {
       every meeting: Original {
         if cancels(event, first, meeting, zones) and is_spared(meeting, result.canceled) {
@@ -170,7 +170,7 @@ pub fn read(events: [Component], zones: Zones) -> Series {
 
   // The later meetings lose a "this and future" edit only to another such event.
   claim if succeeds and (result.pattern is not none or not has_main(events)) {
-    first = start_of(result.pattern)
+    first = start_of(result.pattern, events)
     every event in events {
       not says_onward(event) or any newer in events {
         replaces(newer, event, first, zones)
@@ -183,7 +183,7 @@ pub fn read(events: [Component], zones: Zones) -> Series {
 
   // Nothing else is canceled or edited.
   claim if succeeds {
-    first = start_of(result.pattern)
+    first = start_of(result.pattern, events)
     every meeting: Original {
       is_spared(meeting, result.canceled)
         or (result.pattern is some(pattern)
@@ -193,7 +193,7 @@ pub fn read(events: [Component], zones: Zones) -> Series {
   }
 
   claim if succeeds {
-    first = start_of(result.pattern)
+    first = start_of(result.pattern, events)
     every change in result.edits { is_edit_by(events, first, change, zones) }
   }
 
@@ -207,7 +207,7 @@ pub fn read(events: [Component], zones: Zones) -> Series {
     pattern = given
   }
 
-  first = pattern?.first.start
+  first = start_of(pattern, events)
   edits = read_exceptions(events, first, edit canceled, edit outdated, zones)
   proof cancellations_stand(events, first, edits, canceled, zones)
   var onward = List<Size>()
@@ -226,6 +226,26 @@ fn latest_main(events: [Component], edit outdated: List<Int>) -> Component? {
 
   mains = events.filter(event => event.all("RECURRENCE-ID").is_empty())
   if mains.is_empty() { none } else { latest(mains, edit outdated) }
+}
+
+// Returns when the pattern starts, which gives the series its clock. With no pattern, the meeting
+// whose RECURRENCE-ID says the most about that clock stands in for it. One that can't be read is
+// refused later.
+fn start_of(pattern: Pattern?, events: [Component]) -> LocalTime? {
+  claim if pattern is some(given) { result == given.first.start }
+
+  if pattern is some(given) { return given.first.start }
+  named = events
+    .flat_map(event => event.all("RECURRENCE-ID"))
+    .filter_map(id => times.parse(id.value.trim(), id.parameter("TZID")))
+  named.min_by(start => (vagueness(start.clock), start.wall))
+}
+
+table vagueness(clock: times.Clock) -> Int {
+  :zoned(_) => 0
+  :floating => 1
+  :all_day  => 2
+  :utc      => 3
 }
 
 // Returns the edits in order, and adds the canceled events to `canceled`. `first` is when the

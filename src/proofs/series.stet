@@ -1,10 +1,6 @@
 // What the events of a series say, for the claims in series.stet. They share the code that reads
-// one time or one version number, and nothing else. `first` is when the series' pattern starts.
+// one time or one version number, and nothing else. `first` is the series' start, from `start_of`.
 part of series
-
-spec fn start_of(pattern: Pattern?) -> LocalTime? {
-  if pattern is some(given) { given.first.start } else { none }
-}
 
 spec fn is_among(event: Component, events: [Component]) -> Bool {
   any other in events { identical(other, event) }
