@@ -110,3 +110,20 @@ test "a time in the second pass of a repeated hour stays in UTC" {
   expect converted([in_berlin, "UID:a RECURRENCE-ID:20270104 DTSTART:{second_pass}"])
     == ["UID:a DTSTART:{second_pass}"]
 }
+
+const onward = "UID:a RECURRENCE-ID;RANGE=THISANDFUTURE"
+
+test "a new room for this and future meetings doesn't shorten a long one" {
+  expect converted([
+    "UID:a DTSTART:20270104T090000 DURATION:PT1H RDATE;VALUE=PERIOD:20270120T090000/PT3H",
+    "{onward}:20270104T090000 DTSTART:20270104T090000 DURATION:PT1H LOCATION:Elm",
+  ])[1] == "UID:a-2 DTSTART:20270120T090000 DTEND:20270120T120000 LOCATION:Elm"
+}
+
+test "a new room from a time that the clocks skip doesn't move the later meetings" {
+  start = "DTSTART;TZID=America/New_York:20270314T023000"
+  expect converted([
+    "UID:a {start} RRULE:FREQ=WEEKLY;COUNT=3",
+    "{onward}:20270314T073000Z {start} LOCATION:Elm",
+  ]) == ["UID:a {start} RRULE:FREQ=WEEKLY;COUNT=3 LOCATION:Elm"]
+}
