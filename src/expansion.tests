@@ -202,3 +202,24 @@ test "a cancellation counts or is refused, however it and the edit name their me
     }
   }
 }
+
+fn slots_of(events: [Text]) -> List<Slot> {
+  calendar = ical.parse(samples.calendar(events))
+  zones = Zones.of(calendar)
+  expansion =
+    expand(series.read(calendar.children, zones), Date { year: 2027, month: 12, day: 31 }, zones)
+  expansion.occurrences.sorted_by(one => one.original.instant).map(one => one.slot)
+}
+
+test "an edit that keeps its own meeting's time and length keeps every meeting's" {
+  // The clocks skip an hour on March 28.
+  main = "DTSTART;{berlin}:20270327T0{each(1..=3)}3000 DURATION:PT1H RRULE:FREQ=DAILY;COUNT=4"
+    + " RDATE;VALUE=PERIOD:20270329T120000Z/PT3H"
+  zones = Zones.of(ical.parse(samples.calendar([main])))
+  slots = slots_of([main])
+  edited = each(slots)
+  in_utc = LocalTime { wall: zones.instant(edited.start), clock: :utc }
+  id = each(edited.start, in_utc).property(each("RECURRENCE-ID", onward)).content()
+  same_times = edited.properties(false, zones).map(property => property.content()).join(" ")
+  expect slots_of([main, "{id} {same_times} LOCATION:Elm"]) == slots
+}

@@ -165,6 +165,7 @@ def random_series(rng, uid):
     # The meetings are listed by where the series first put them, and are only canceled at the end.
     meetings = {meeting[0]: meeting for _, meeting in sorted(by_instant.items())}
     starts = list(meetings)
+    first_minutes = {wall: meeting[2] for wall, meeting in meetings.items()}
     kinds = ["skip", "cancel", "edit"] * 3 + ["edit", "onward"] * 3 + ["skip day", "cancel day", "edit and skip"]
     kinds += ["cancel onward", "cancel onward from day"]
     if shape == "edits only":
@@ -178,7 +179,7 @@ def random_series(rng, uid):
         if "cancel" in kind and sum(starts[other] in that_day for other in chosen) > 1:
             kind = kind.replace(" from", "").replace(" day", "")  # Or it could tie with another, and be refused.
 
-        which = written(wall, "all day") if "day" in kind else local(wall) if kind == "onward" else named(wall)
+        which = written(wall, "all day") if "day" in kind else named(wall)
         head = [f"UID:{uid}", "RECURRENCE-ID" + ";RANGE=THISANDFUTURE" * ("onward" in kind) + which]
         affected = [wall] + that_day * ("day" in kind) + starts[index:] * ("onward" in kind)
         is_wide = "onward" in kind or kind == "cancel day"
@@ -195,7 +196,9 @@ def random_series(rng, uid):
             details = (rng.choice([usual[0], lengths[2]]), rng.choice(["Oak", "Elm"]), rng.choice(["ann", "ann", "bo"]))
             spell = local if shape == "edits only" else named  # Only a series says which zone UTC stands for.
             events += versions(rng, head, described(wall + shift, *details, spell), canceled)
-            meetings.update({other: (other + shift, clock, *details) for other in affected})
+            for other in affected:
+                minutes = first_minutes[other] if details[0] == first_minutes[wall] else details[0]
+                meetings[other] = (other + shift, clock, minutes, *details[1:])
 
         # A newer event for this one meeting leaves the others as the wide one had them.
         newer = [f"UID:{uid}", f"RECURRENCE-ID{named(wall)}", "SEQUENCE:11"]
