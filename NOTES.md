@@ -33,6 +33,8 @@
 **Exceptions**
 - An edit replaces its meeting whole, and inherits no room or guest from the series. An RRULE,
   RDATE or EXDATE on an edit of one meeting is ignored.
+- A "this and future" edit gives the later meetings its details. It moves them only if it moves its
+  own meeting, and gives them its length only if it changes that meeting's.
 - Canceling wins over adding or moving. Canceling a series, or "this and future" meetings, cancels
   their edited meetings too.
 - A bare date cancels all of a series' meetings on that day, in a "this and future" cancellation

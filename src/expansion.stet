@@ -107,7 +107,7 @@ fn originals_of(series: Series, until: Date, zones: Zones) -> Map<Int, Slot> {
       if is_past_until(repeat_rule, original) { return false }
       slot = Slot { ..pattern.first, start }
       if not originals.has(original.instant) { originals[original.instant] = slot }
-      needs_more(series, original, slot, until)
+      needs_more(series, originals, original, slot, until)
     })
   }
 
@@ -121,7 +121,13 @@ fn is_past_until(repeat_rule: Rule, original: Original) -> Bool {
 }
 
 // Whether a rule's meetings after this one could still change the result.
-fn needs_more(series: Series, original: Original, slot: Slot, until: Date) -> Bool {
+fn needs_more(
+  series: Series,
+  originals: Map<Int, Slot>,
+  original: Original,
+  slot: Slot,
+  until: Date,
+) -> Bool {
   // Once it says no, a later meeting has no edit, and is canceled or would be after the end date.
   claim if succeeds and not result and slot.start == original.start {
     every later: Occurrence {
@@ -129,7 +135,7 @@ fn needs_more(series: Series, original: Original, slot: Slot, until: Date) -> Bo
         if later.original.instant > original.instant
             and unmoved.start == later.original.start
             and unmoved.start.wall > slot.start.wall
-            and is_placed(later, unmoved, series) {
+            and is_placed(later, unmoved, series, originals) {
           every change in series.edits { change.original.instant < later.original.instant }
             and (not is_spared(later.original, series.canceled) or is_past(later.slot, until))
         }
@@ -139,7 +145,8 @@ fn needs_more(series: Series, original: Original, slot: Slot, until: Date) -> Bo
 
   if series.edits.last() is some(last) and original.instant <= last.original.instant { return true }
   if series.canceled.after is some(instant) and original.instant >= instant { return false }
-  series.canceled.covers(original) or not is_after(place(series, original, slot).slot, until)
+  series.canceled.covers(original)
+    or not is_after(place(series, originals, original, slot).slot, until)
 }
 
 fn apply_edits(series: Series, originals: Map<Int, Slot>) -> (List<Occurrence>, List<Stray>) {
@@ -192,17 +199,18 @@ fn apply_edits(series: Series, originals: Map<Int, Slot>) -> (List<Occurrence>, 
     }
 
     if edited.has(instant) { continue }
-    occurrences.push(place(series, Original { start: slot.start, instant }, slot))
+    occurrences.push(place(series, originals, Original { start: slot.start, instant }, slot))
   }
 
   (occurrences, strays)
 }
 
 // Places a meeting that has no edit of its own, by the latest "this and future" edit before it.
-fn place(series: Series, original: Original, slot: Slot) -> Occurrence {
+fn place(series: Series, originals: Map<Int, Slot>, original: Original, slot: Slot) -> Occurrence {
   claim if succeeds {
     result.original == original and every meeting: Occurrence {
-      meeting.original != original or is_placed(meeting, slot, series) == (meeting == result)
+      meeting.original != original
+        or is_placed(meeting, slot, series, originals) == (meeting == result)
     }
   }
 
@@ -210,15 +218,32 @@ fn place(series: Series, original: Original, slot: Slot) -> Occurrence {
     series.onward.partition_point(at => series.edits[at].original.instant < original.instant)
   if earlier == 0 { return Occurrence { original, slot, edit_index: none } }
   index = series.onward[earlier - 1]
-  Occurrence { original, slot: shifted(series.edits[index], original), edit_index: index }
+  Occurrence {
+    original,
+    slot: followed(series.edits[index], originals, original, slot),
+    edit_index: index,
+  }
 }
 
-// Moves a meeting as far on the clock as the edit moved its own.
-fn shifted(change: Edit, original: Original) -> Slot {
-  claim if succeeds { is_shifted(result, change, original) }
+// Changes a later meeting's start and length only if the edit changed those of its own meeting, as
+// RFC 5545, 3.8.4.4 says to.
+fn followed(change: Edit, originals: Map<Int, Slot>, original: Original, slot: Slot) -> Slot {
+  claim if succeeds { follows(result, change, originals, original, slot) }
 
+  replaced = originals.get(change.original.instant)
+    else Slot { ..slot, start: change.original.start }
+  is_moved = change.slot.start != change.original.start
+
+  // The edit may name a time that the clocks skip by the hour after it, so go by the series' own.
+  start = if is_moved { shifted(change, replaced.start.wall, original) } else { slot.start }
+  keeps_length = change.slot.length == replaced.length
+    and (start.clock is :all_day) == (slot.start.clock is :all_day)
+  Slot { ..change.slot, start, length: if keeps_length { slot.length } else { change.slot.length } }
+}
+
+// Moves a meeting as far on the clock as the edit moved its own, which was at `from`.
+fn shifted(change: Edit, from: Wall, original: Original) -> LocalTime {
   clock = change.slot.start.clock
-  from = change.original.start.wall
   later = if clock is :all_day {
     (times.day_of(original.start.wall) - times.day_of(from)) * day_seconds
   } else {
@@ -230,5 +255,5 @@ fn shifted(change: Edit, original: Original) -> Slot {
     message: "this moves a meeting past the year 9999",
   }
 
-  Slot { ..change.slot, start: LocalTime { wall, clock } }
+  LocalTime { wall, clock }
 }

@@ -36,11 +36,16 @@ spec fn is_unedited(meeting: Occurrence, series: Series, originals: Map<Int, Slo
     and every change in series.edits {
       change.is_onward or change.original.instant != meeting.original.instant
     }
-    and is_placed(meeting, slot, series)
+    and is_placed(meeting, slot, series, originals)
 }
 
 // The meeting follows the last "this and future" edit before it. If there's none, it has `slot`.
-spec fn is_placed(meeting: Occurrence, slot: Slot, series: Series) -> Bool {
+spec fn is_placed(
+  meeting: Occurrence,
+  slot: Slot,
+  series: Series,
+  originals: Map<Int, Slot>,
+) -> Bool {
   index = meeting.edit_index
     else return meeting.slot == slot
       and every change in series.edits { not reaches(change, meeting.original) }
@@ -49,18 +54,39 @@ spec fn is_placed(meeting: Occurrence, slot: Slot, series: Series) -> Bool {
     and every later in index + 1..series.edits.size {
       not reaches(series.edits[later], meeting.original)
     }
-    and is_shifted(meeting.slot, change, meeting.original)
+    and follows(meeting.slot, change, originals, meeting.original, slot)
 }
 
 spec fn reaches(change: Edit, original: Original) -> Bool {
   change.is_onward and change.original.instant < original.instant
 }
 
+// A later meeting keeps its start, and its length, unless the edit changed its own meeting's.
+spec fn follows(
+  slot: Slot,
+  change: Edit,
+  originals: Map<Int, Slot>,
+  original: Original,
+  unedited: Slot,
+) -> Bool {
+  replaced = originals.get(change.original.instant)
+    else Slot { ..unedited, start: change.original.start }
+  is_resized = change.slot.length != replaced.length
+    or (slot.start.clock is :all_day) != (unedited.start.clock is :all_day)
+  slot.end_clock == change.slot.end_clock
+    and slot.length == (if is_resized { change.slot.length } else { unedited.length })
+    and if change.slot.start == change.original.start {
+      slot.start == unedited.start
+    } else {
+      is_shifted(slot.start, change.slot.start, replaced.start, original)
+    }
+}
+
 // It's as long after the edit's new start as it was after the old one, or as many days if all day.
-spec fn is_shifted(slot: Slot, change: Edit, original: Original) -> Bool {
-  unit = if change.slot.start.clock is :all_day { 86_400 } else { 1 }
-  later = original.start.wall.floor_div(unit) - change.original.start.wall.floor_div(unit)
-  slot.start.wall == change.slot.start.wall + later * unit and is_like(slot, change.slot)
+spec fn is_shifted(start: LocalTime, to: LocalTime, from: LocalTime, original: Original) -> Bool {
+  unit = if to.clock is :all_day { 86_400 } else { 1 }
+  later = original.start.wall.floor_div(unit) - from.wall.floor_div(unit)
+  start.wall == to.wall + later * unit and start.clock == to.clock
 }
 
 // Whether two slots differ in nothing but when they start.
