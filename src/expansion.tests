@@ -223,3 +223,16 @@ test "an edit that keeps its own meeting's time and length keeps every meeting's
   same_times = edited.properties(false, zones).map(property => property.content()).join(" ")
   expect slots_of([main, "{id} {same_times} LOCATION:Elm"]) == slots
 }
+
+// 16:30 UTC on April 3 is the second 02:30 of April 4 in Sydney.
+const second_pass = "DTSTART;TZID=Australia/Sydney:20270321T090000 RDATE:20270403T163000Z"
+
+test "a meeting in the second pass of a repeated hour is canceled by its local date" {
+  expect slots_of(["{second_pass} EXDATE:20270404"]).size == 1
+}
+
+test "a meeting in the second pass of a repeated hour is moved from its local time" {
+  an_hour_later = "{onward}:20270321T090000 DTSTART;TZID=Australia/Sydney:20270321T100000"
+  expect slots_of([second_pass, an_hour_later])[1].start
+    == times.parse("20270404T033000", "Australia/Sydney")
+}
