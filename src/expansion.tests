@@ -236,3 +236,32 @@ test "a meeting in the second pass of a repeated hour is moved from its local ti
   expect slots_of([second_pass, an_hour_later])[1].start
     == times.parse("20270404T033000", "Australia/Sydney")
 }
+
+test "around a change of the clocks, a date that's added in UTC is canceled and moved by its local time" {
+  // These are when the clocks go back, and the zones' hours ahead of UTC until then.
+  (name, change, hours) = each(
+    ("Australia/Sydney", "20270403T160000Z", 11),
+    ("America/Santiago", "20270404T030000Z", -3),
+    ("Europe/Berlin", "20271031T010000Z", 2),
+  )
+  half_hours = each(-3..=3)
+  instant = (times.parse(change) else panic("a time")).wall + half_hours * 1800
+  wall = instant + (hours - Int(half_hours >= 0)) * 3600
+  in_utc = LocalTime { wall: instant, clock: :utc }.property("").value
+  main = "DTSTART;TZID={name}:20270101T090000 RDATE:{in_utc},20271201T090000"
+  slots = slots_of([main])
+
+  days = each(-1..=1)
+  skipped =
+    LocalTime { wall: wall + days * day_seconds, clock: :all_day }.property("EXDATE").content()
+  expect slots_of(["{main} {skipped}"]).has(slots[1]) == (days != 0)
+
+  next_day = LocalTime { wall: wall + day_seconds, clock: :zoned(name) }
+  a_day_later = each(
+    "{onward}:20270101T090000 DTSTART;TZID={name}:20270102T090000",
+    "{onward}:{in_utc} {next_day.property("DTSTART").content()}",
+  )
+  later = slots_of([main, a_day_later])
+  expect later[1].start == next_day and later[2].start == times.parse("20271202T090000", name)
+  expect slots_of([main, "{onward}:{in_utc} DTSTART:{in_utc} LOCATION:Elm"]) == slots
+}
