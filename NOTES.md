@@ -54,8 +54,9 @@
 - DTSTART is always a series' first meeting, even if it's off the rule or after its UNTIL.
 - A day that a month doesn't have is skipped. A time that the clocks skip is kept, as it's written.
 - A zone is taken from the calendar's VTIMEZONE, or else from the IANA data in the program.
-- An end, an added date or an edit that's written in UTC is put on its series' clock. One in the
-  second pass of an hour that the clocks repeat stays in UTC.
+- An end, an added date or an edit that's written in UTC is put on its series' clock, as is a date
+  that's added in another zone. One in the second pass of an hour that the clocks repeat stays as it's
+  written, but it's canceled and moved by its local day and time.
 - DTEND gives each meeting the same elapsed length, even across a change of the clocks. An all-day
   event with no length lasts one day.
 

@@ -5,7 +5,7 @@ import time { Date }
 import ./ical { Component, Problem }
 import ./repeats
 import ./rule { Rule }
-import ./series { Cancellations, Edit, Original, Pattern, Series, is_spared }
+import ./series { Cancellations, Edit, Original, Pattern, Series, is_spared, original_at }
 import ./slot { Slot }
 import ./times { LocalTime, Wall, day_seconds }
 import ./zones { Zones }
@@ -35,33 +35,55 @@ pub fn expand(series: Series, until: Date, zones: Zones) -> Expansion {
     originals_of(series, until, zones) returns originals
       and every meeting: Occurrence {
         result.occurrences.has(meeting)
-          == (is_held(meeting, series, originals) and not is_too_late(meeting, series, until))
+          == (is_held(meeting, series, originals, zones)
+            and not is_too_late(meeting, series, until))
       }
       and result.is_cut_short == any meeting: Occurrence {
-        is_held(meeting, series, originals) and is_too_late(meeting, series, until)
+        is_held(meeting, series, originals, zones) and is_too_late(meeting, series, until)
       }
   }
 
   // Whatever else is edited, a meeting that nobody touched is still there as it was.
-  claim if succeeds and originals_of(series, until, zones) returns originals {
+  claim if succeeds
+      and originals_of(series, until, zones) returns originals
+      and series.pattern is some(pattern) {
     every instant, slot in originals {
-      original = Original { start: slot.start, instant }
-      is_touched = not is_spared(original, series.canceled) or any change in series.edits {
-        change.original.instant == instant
-          or (change.is_onward and change.original.instant < instant)
-      }
+      if original_at(slot.start, instant, pattern.first.start.clock, zones) returns original {
+        is_touched = not is_spared(original, series.canceled) or any change in series.edits {
+          change.original.instant == instant
+            or (change.is_onward and change.original.instant < instant)
+        }
 
-      is_touched
-        or is_past(slot, until)
-        or result.occurrences.has(Occurrence { original, slot, edit_index: none })
+        is_touched
+          or is_past(slot, until)
+          or result.occurrences.has(Occurrence { original, slot, edit_index: none })
+      }
     }
   }
 
   originals = originals_of(series, until, zones)
-  (candidates, strays) = apply_edits(series, originals)
+  (candidates, strays) = apply_edits(series, originals, zones)
   live = candidates.filter(occurrence => not series.canceled.covers(occurrence.original))
   occurrences =
     live.filter(occurrence => series.is_one_off() or not is_after(occurrence.slot, until))
+
+  prove every meeting in candidates {
+    not is_spared(meeting.original, series.canceled)
+      or is_past(meeting.slot, until)
+      or occurrences.has(meeting)
+  }
+
+  prove if series.pattern is some(pattern) {
+    every instant, slot in originals {
+      if original_at(slot.start, instant, pattern.first.start.clock, zones) returns original {
+        candidates.has(Occurrence { original, slot, edit_index: none })
+          or any change in series.edits {
+            change.original.instant == instant or reaches(change, original)
+          }
+      }
+    }
+  }
+
   Expansion { is_cut_short: occurrences.size < live.size, occurrences, strays }
 }
 
@@ -149,12 +171,16 @@ fn needs_more(
     or not is_after(place(series, originals, original, slot).slot, until)
 }
 
-fn apply_edits(series: Series, originals: Map<Int, Slot>) -> (List<Occurrence>, List<Stray>) {
+fn apply_edits(
+  series: Series,
+  originals: Map<Int, Slot>,
+  zones: Zones,
+) -> (List<Occurrence>, List<Stray>) {
   claim if succeeds { are_different_meetings(result.0) }
   claim if succeeds {
     every meeting: Occurrence {
       result.0.has(meeting)
-        == (is_edited(meeting, series, originals) or is_unedited(meeting, series, originals))
+        == (is_edited(meeting, series, originals) or is_unedited(meeting, series, originals, zones))
     }
   }
 
@@ -184,6 +210,7 @@ fn apply_edits(series: Series, originals: Map<Int, Slot>) -> (List<Occurrence>, 
     }
   }
 
+  some(pattern) = series.pattern else return (occurrences, strays)
   edited = Set.of(series.edits.filter_map(change => if change.is_onward {
     none
   } else {
@@ -195,11 +222,13 @@ fn apply_edits(series: Series, originals: Map<Int, Slot>) -> (List<Occurrence>, 
     invariant every meeting: Occurrence {
       occurrences.has(meeting)
         == (is_edited(meeting, series, originals)
-          or (is_unedited(meeting, series, originals) and not _rest.has(meeting.original.instant)))
+          or (is_unedited(meeting, series, originals, zones)
+            and not _rest.has(meeting.original.instant)))
     }
 
     if edited.has(instant) { continue }
-    occurrences.push(place(series, originals, Original { start: slot.start, instant }, slot))
+    original = original_at(slot.start, instant, pattern.first.start.clock, zones)
+    occurrences.push(place(series, originals, original, slot))
   }
 
   (occurrences, strays)
@@ -234,8 +263,15 @@ fn followed(change: Edit, originals: Map<Int, Slot>, original: Original, slot: S
     else Slot { ..slot, start: change.original.start }
   is_moved = change.slot.start != change.original.start
 
-  // The edit may name a time that the clocks skip by the hour after it, so go by the series' own.
-  start = if is_moved { shifted(change, replaced.start.wall, original) } else { slot.start }
+  // The edit may name a time that the clocks skip by the hour after it, so go by the series' own,
+  // unless that had to stay in UTC.
+  from = if replaced.start.clock == change.original.start.clock {
+    replaced.start
+  } else {
+    change.original.start
+  }
+
+  start = if is_moved { shifted(change, from.wall, original) } else { slot.start }
   keeps_length = change.slot.length == replaced.length
     and (start.clock is :all_day) == (slot.start.clock is :all_day)
   Slot { ..change.slot, start, length: if keeps_length { slot.length } else { change.slot.length } }

@@ -263,5 +263,7 @@ test "around a change of the clocks, a date that's added in UTC is canceled and 
   )
   later = slots_of([main, a_day_later])
   expect later[1].start == next_day and later[2].start == times.parse("20271202T090000", name)
-  expect slots_of([main, "{onward}:{in_utc} DTSTART:{in_utc} LOCATION:Elm"]) == slots
+
+  in_elm = slots_of([main, "{onward}:{in_utc} DTSTART:{in_utc} LOCATION:Elm"])
+  expect in_elm == [slots[0], Slot { ..slots[1], end_clock: slots[1].start.clock }, slots[2]]
 }

@@ -7,10 +7,11 @@ import ./details
 import ./ical { Component, Problem, Property }
 import ./rule { Rule }
 import ./slot { Slot }
-import ./times { LocalTime, day_seconds }
+import ./times { Clock, LocalTime, day_seconds }
 import ./zones { Zones }
 
-// Names a meeting by where its series first put it, wherever it has been moved since.
+// Names a meeting by where its series first put it, wherever it has been moved since. `start` is
+// what the series' clock showed, so only `instant` tells the two passes of a repeated hour apart.
 pub data Original { start: LocalTime, instant: Int }
 
 // `rest_of_days` has days that are canceled, each time apart from the meeting at one instant.
@@ -241,7 +242,7 @@ fn start_of(pattern: Pattern?, events: [Component]) -> LocalTime? {
   named.min_by(start => (vagueness(start.clock), start.wall))
 }
 
-table vagueness(clock: times.Clock) -> Int {
+table vagueness(clock: Clock) -> Int {
   :zoned(_) => 0
   :floating => 1
   :all_day  => 2
@@ -538,7 +539,15 @@ fn read_rule(property: Property, first: LocalTime) -> Rule {
 fn original_of(id: Property, first: LocalTime?, zones: Zones) -> Original {
   var start = zones.read(id, id.value)
   if first is some(pattern_start) { start = on_clock_of(pattern_start, start, id, zones) }
-  Original { start, instant: zones.instant(start) }
+  original_at(start, zones.instant(start), first?.clock else start.clock, zones)
+}
+
+// Names the meeting at `start`, which is `instant`, of a series that's on `clock`.
+pub fn original_at(start: LocalTime, instant: Int, clock: Clock, zones: Zones) -> Original {
+  claim result.instant == instant
+
+  if start.clock == clock { return Original { start, instant } }
+  Original { start: zones.shown(instant, clock) else start, instant }
 }
 
 fn reaches(id: Property, reach: Reach, zones: Zones) -> Bool {
@@ -575,7 +584,7 @@ fn read_edit(event: Component, is_onward: Bool, first: LocalTime?, zones: Zones)
     fail id.problem("with a RANGE and dates of its own isn't supported")
   }
 
-  moved = slot.read(event, zones).localized(original.start.clock, zones)
+  moved = slot.read(event, zones).localized(original.start.clock, is_onward, zones)
   Edit { event, original, slot: moved, is_onward }
 }
 

@@ -60,9 +60,11 @@ fn of(start: LocalTime, length: Length, end_clock: Clock) -> Slot {
 }
 
 // Puts a slot that's written in UTC on its series' clock, since some programs write edits that way.
-pub fn Slot.localized(self, clock: Clock, zones: Zones) -> Slot {
+// One in the second pass of an hour stays in UTC, unless it's only a pattern for later meetings.
+pub fn Slot.localized(self, clock: Clock, is_pattern: Bool, zones: Zones) -> Slot {
   if @start.clock is not :utc or clock is not :zoned(_) { return self }
-  start = zones.local(@start.wall, clock) else return self
+  local = if is_pattern { zones.shown(@start.wall, clock) } else { zones.local(@start.wall, clock) }
+  start = local else return self
   Slot { start, length: @length, end_clock: if @end_clock is :utc { clock } else { @end_clock } }
 }
 

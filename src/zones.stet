@@ -58,10 +58,15 @@ pub fn Zones.instant(self, local: LocalTime) -> Int {
 // Returns the time on `clock` that means `instant`. There's none in the second pass of an hour
 // that's repeated, or outside the years 0 to 9999.
 pub fn Zones.local(self, instant: Int, clock: Clock) -> LocalTime? {
+  local = try @shown(instant, clock)
+  if @instant(local) == instant { local } else { none }
+}
+
+// Returns what `clock` shows at `instant`, even in the second pass of an hour.
+pub fn Zones.shown(self, instant: Int, clock: Clock) -> LocalTime? {
   moment = try Moment.checked_from_seconds(instant)
   offset = if clock is :zoned(name) { @named(name).offset_at(moment).seconds } else { 0 }
-  local = LocalTime { wall: try Wall.of(instant + offset), clock }
-  if @instant(local) == instant { local } else { none }
+  LocalTime { wall: try Wall.of(instant + offset), clock }
 }
 
 fn Zones.named(self, name: Str) -> read Zone {

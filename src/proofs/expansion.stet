@@ -9,9 +9,14 @@ spec fn are_different_meetings(meetings: [Occurrence]) -> Bool {
 }
 
 // Whether the series has this meeting, at this time and with these details.
-spec fn is_held(meeting: Occurrence, series: Series, originals: Map<Int, Slot>) -> Bool {
+spec fn is_held(
+  meeting: Occurrence,
+  series: Series,
+  originals: Map<Int, Slot>,
+  zones: Zones,
+) -> Bool {
   is_spared(meeting.original, series.canceled)
-    and (is_edited(meeting, series, originals) or is_unedited(meeting, series, originals))
+    and (is_edited(meeting, series, originals) or is_unedited(meeting, series, originals, zones))
 }
 
 spec fn is_edited(meeting: Occurrence, series: Series, originals: Map<Int, Slot>) -> Bool {
@@ -30,9 +35,16 @@ spec fn is_past_rule(original: Original, series: Series, originals: Map<Int, Slo
     and every instant, _ in originals { instant < original.instant }
 }
 
-spec fn is_unedited(meeting: Occurrence, series: Series, originals: Map<Int, Slot>) -> Bool {
+spec fn is_unedited(
+  meeting: Occurrence,
+  series: Series,
+  originals: Map<Int, Slot>,
+  zones: Zones,
+) -> Bool {
   originals.get(meeting.original.instant) is some(slot)
-    and meeting.original.start == slot.start
+    and series.pattern is some(pattern)
+    and meeting.original
+      == original_at(slot.start, meeting.original.instant, pattern.first.start.clock, zones)
     and every change in series.edits {
       change.is_onward or change.original.instant != meeting.original.instant
     }
@@ -78,7 +90,9 @@ spec fn follows(
     and if change.slot.start == change.original.start {
       slot.start == unedited.start
     } else {
-      is_shifted(slot.start, change.slot.start, replaced.start, original)
+      is_local = replaced.start.clock == change.original.start.clock
+      from = if is_local { replaced.start } else { change.original.start }
+      is_shifted(slot.start, change.slot.start, from, original)
     }
 }
 

@@ -235,7 +235,7 @@ spec fn is_edit_of(change: Edit, first: LocalTime?, zones: Zones) -> Bool {
     and original_of(id, first, zones) returns named
     and change.original == named
     and slot.read(change.event, zones) returns written
-    and change.slot == written.localized(named.start.clock, zones)
+    and change.slot == written.localized(named.start.clock, change.is_onward, zones)
 }
 
 spec fn reach_of(change: Edit) -> Reach {
