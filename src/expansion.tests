@@ -267,3 +267,10 @@ test "around a change of the clocks, a date that's added in UTC is canceled and 
   in_elm = slots_of([main, "{onward}:{in_utc} DTSTART:{in_utc} LOCATION:Elm"])
   expect in_elm == [slots[0], Slot { ..slots[1], end_clock: slots[1].start.clock }, slots[2]]
 }
+
+// The clocks skip from 02:00 to 03:00, so 02:20 is a later instant than 03:00.
+const across_gap = "DTSTART;TZID=Europe/Berlin:20270328T014000 RRULE:FREQ=MINUTELY"
+
+test "a time that the clocks skip doesn't end a rule before its last meeting" {
+  expect slots_of(["{across_gap};INTERVAL=40;UNTIL=20270328T010000Z"]).size == 2
+}
