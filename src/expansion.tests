@@ -274,3 +274,14 @@ const across_gap = "DTSTART;TZID=Europe/Berlin:20270328T014000 RRULE:FREQ=MINUTE
 test "a time that the clocks skip doesn't end a rule before its last meeting" {
   expect slots_of(["{across_gap};INTERVAL=40;UNTIL=20270328T010000Z"]).size == 2
 }
+
+test "wherever a rule is ended or edited around a skipped hour, it has every meeting up to there" {
+  main = "{across_gap};INTERVAL={each(25, 40, 45)};COUNT=8"
+  zones = Zones.of(ical.parse(samples.calendar([main])))
+  slots = slots_of([main])
+  at = each(0..slots.size)
+  in_utc = LocalTime { wall: zones.instant(slots[at].start), clock: :utc }.property("").value
+  expect slots_of(["{main};UNTIL={in_utc}"]) == slots[..at + 1]
+  expect slots_of([main, "{onward}:{in_utc} STATUS:CANCELLED"]) == slots[..at]
+  expect january([main, "RECURRENCE-ID:{in_utc} DTSTART:20270104"]) == "04 cut"
+}
