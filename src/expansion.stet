@@ -121,15 +121,24 @@ fn originals_of(series: Series, until: Date, zones: Zones) -> Map<Int, Slot> {
   for repeat_rule in pattern.rules {
     invariant has_given_dates(originals, pattern, zones) and are_from(originals, pattern, zones)
 
+    // A time that the clocks skip, such as 02:30, is the instant when they show 03:30. So if that's
+    // far enough, the times up to 03:30 still have to be looked at.
+    var last_wall: Wall? = none
     repeats.each_after(repeat_rule, pattern.first.start.wall, wall => {
       invariant has_given_dates(originals, pattern, zones) and are_from(originals, pattern, zones)
 
+      if last_wall is some(last) and wall > last { return false }
       start = LocalTime { wall, clock: pattern.first.start.clock }
       original = Original { start, instant: zones.instant(start) }
-      if is_past_until(repeat_rule, original) { return false }
       slot = Slot { ..pattern.first, start }
-      if not originals.has(original.instant) { originals[original.instant] = slot }
-      needs_more(series, originals, original, slot, until)
+      has_ended = is_past_until(repeat_rule, original)
+      if not (has_ended or originals.has(original.instant)) { originals[original.instant] = slot }
+      if last_wall is none
+          and (has_ended or not needs_more(series, originals, original, slot, until)) {
+        last_wall = (zones.shown(original.instant, start.clock) else start).wall
+      }
+
+      last_wall != wall
     })
   }
 
