@@ -285,3 +285,12 @@ test "wherever a rule is ended or edited around a skipped hour, it has every mee
   expect slots_of([main, "{onward}:{in_utc} STATUS:CANCELLED"]) == slots[..at]
   expect january([main, "RECURRENCE-ID:{in_utc} DTSTART:20270104"]) == "04 cut"
 }
+
+test "an all-day series that ends at Berlin's midnight, written in UTC, doesn't lose its last day" {
+  expect january([
+    "DTSTART;VALUE=DATE:20270104 RRULE:FREQ=WEEKLY;UNTIL=20270117T230000Z",
+  ]) fails Problem {
+    message: "this series has no time zone, so its UNTIL in UTC doesn't say if it meets on 2027-01-18",
+    ..,
+  }
+}
