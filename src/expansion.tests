@@ -294,3 +294,27 @@ test "an all-day series that ends at Berlin's midnight, written in UTC, doesn't 
     ..,
   }
 }
+
+test "whichever zone an UNTIL in UTC was worked out in, a series with none ends rightly or is refused" {
+  (start, last) = each(("20270104", "20270118"), ("20270104T091500", "20270118T091500"))
+  (seconds_before, wanted) = each((0, 3), (1, 2))
+  offset = each(-24..=28) * 1800
+  end = (times.parse(last) else panic("a time")).wall - offset - seconds_before
+  in_utc = LocalTime { wall: end, clock: :utc }.property("").value
+  events: List<Text> = ["DTSTART:{start} RRULE:FREQ=WEEKLY;UNTIL={in_utc}"]
+
+  // No zone is over 14 hours ahead. A midnight is clear if it's on the same day in UTC.
+  is_clear = (offset == 0 and seconds_before == 0)
+    or offset + seconds_before > 14 * 3600
+    or (start.size == 8 and if seconds_before == 0 { offset <= 0 } else { offset >= 0 })
+  if is_clear {
+    expect slots_of(events).size == wanted
+  } else {
+    expect slots_of(events) fails Problem { line: 2, .. }
+  }
+}
+
+test "an UNTIL at the last second of a day in UTC means that date to a series with no zone" {
+  start = each("20270116", "20270116T090000")
+  expect january(["DTSTART:{start} RRULE:FREQ=DAILY;UNTIL=20270118T235959Z"]) == "16 17 18"
+}
