@@ -68,3 +68,6 @@
 - Two versions of an event that differ, with neither newer.
 - An end before its start, or an exception whose time zone makes it unclear which meeting of an
   all-day or floating series it means.
+- An UNTIL in UTC on an all-day or floating series, with a meeting so near it that the zone decides.
+  It's read as a local time if it's that meeting's own time or 23:59:59, or for an all-day series if
+  it's some zone's midnight, or the second before, and that's on the same day in UTC.

@@ -131,6 +131,14 @@ fn originals_of(series: Series, until: Date, zones: Zones) -> Map<Int, Slot> {
       start = LocalTime { wall, clock: pattern.first.start.clock }
       original = Original { start, instant: zones.instant(start) }
       slot = Slot { ..pattern.first, start }
+      if repeat_rule.until is some(end) and is_unclear_end(end, start) {
+        fail Problem {
+          line: pattern.event.line,
+          message: "this series has no time zone, so its UNTIL in UTC doesn't say"
+            + " if it meets on {times.date_of(wall)}",
+        }
+      }
+
       has_ended = is_past_until(repeat_rule, original)
       if not (has_ended or originals.has(original.instant)) { originals[original.instant] = slot }
       if last_wall is none
@@ -149,6 +157,21 @@ fn is_past_until(repeat_rule: Rule, original: Original) -> Bool {
   some(end) = repeat_rule.until else return false
   if end.clock is :utc { return original.instant > end.wall }
   original.start.wall > times.last_second(end).wall
+}
+
+// Whether it would take a zone, which the series doesn't have, to say if `start` is past `end`.
+fn is_unclear_end(end: LocalTime, start: LocalTime) -> Bool {
+  if end.clock is not :utc or start.clock.is_absolute() { return false }
+
+  // A Z is often just added to the last meeting's time, or to the end of its day.
+  ahead = start.wall - end.wall
+  if ahead == 0 or times.second_of_day(end.wall) == day_seconds - 1 { return false }
+
+  // Some zone's midnight includes the day that begins then, and the second before it doesn't.
+  is_a_second_before = times.second_of_day(end.wall) % 60 == 59
+  if start.clock is :all_day and is_a_second_before == (ahead > 0) { return false }
+
+  -12 * 3600 <= ahead <= 14 * 3600  // The range of the world's zones.
 }
 
 // Whether a rule's meetings after this one could still change the result.
