@@ -127,3 +127,8 @@ test "a new room from a time that the clocks skip doesn't move the later meeting
     "{onward}:20270314T073000Z {start} LOCATION:Elm",
   ]) == ["UID:a {start} RRULE:FREQ=WEEKLY;COUNT=3 LOCATION:Elm"]
 }
+
+test "an event inside another isn't copied as if it were a reminder" {
+  inner = "BEGIN:VEVENT UID:b DTSTART:20270105 RRULE:FREQ=MONTHLY END:VEVENT"
+  expect converted(["{mondays} EXDATE:20270111 {inner}"]) fails ical.Problem { line: 8, .. }
+}
