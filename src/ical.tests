@@ -43,3 +43,14 @@ test "a broken file is refused with its line" {
   expect refusal(begin + each("X", ":x", "X;A:b", "X;A=\"b:c"))
     == "2: expected NAME:VALUE or NAME;PARAMETER=VALUE:VALUE"
 }
+
+test "an event anywhere but right inside the one calendar is refused" {
+  around: List<Text> = ["VCALENDAR", "VEVENT", "VALARM", "VTIMEZONE", "STANDARD", "VTODO", "X-A"]
+  var nested = Component { name: "VEVENT" }
+  for _ in 0..each(1, 2) {
+    nested = Component { name: each(around), children: [nested] }
+  }
+
+  expect refusal(Component { name: "VCALENDAR", children: [nested] }.text())
+    .contains("can't be inside")
+}
