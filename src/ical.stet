@@ -49,7 +49,7 @@ pub fn Component.required(self, name: Str) -> Property {
   @optional(name) else fail Problem { line: @line, message: "{@name} has no {name}" }
 }
 
-// Reads a file that holds one VCALENDAR.
+// Reads a file that holds one VCALENDAR. All of its events are that calendar's own children.
 pub fn parse(file: [u8]) -> Component {
   var open = List<Component>(), calendar: Component? = none
   for (line, bytes) in unfold(file) {
@@ -66,7 +66,13 @@ pub fn parse(file: [u8]) -> Component {
       else fail Problem { line, message: "expected NAME:VALUE or NAME;PARAMETER=VALUE:VALUE" }
     if property.name == "BEGIN" {
       if open.size == max_nesting { fail property.problem("is nested too deeply") }
-      open.push(Component { name: property.value.trim().upper_ascii(), line })
+      name = property.value.trim().upper_ascii()
+      is_misplaced = name == "VCALENDAR" or (name == "VEVENT" and open.size > 1)
+      if is_misplaced and open.last() is some(outer) {
+        fail Problem { line, message: "{name} can't be inside {outer.name}" }
+      }
+
+      open.push(Component { name, line })
     } else if property.name == "END" {
       closed = open.pop() else panic("the first line opens the calendar")
       if not property.value.trim().equals_no_case_ascii(closed.name) {

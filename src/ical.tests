@@ -39,7 +39,7 @@ test "a broken file is refused with its line" {
   expect refusal("{begin}BEGIN:VEVENT\nEND:VCALENDAR") == "3: expected END:VEVENT"
   expect refusal("{begin}END:VCALENDAR\n{begin}") == "3: there's more after END:VCALENDAR"
   expect refusal(concat([begin, "X:", [0xff]])) == "2: the line isn't UTF-8"
-  expect refusal(begin.repeat(99)) == "33: BEGIN is nested too deeply"
+  expect refusal(begin + "BEGIN:X\n".repeat(99)) == "33: BEGIN is nested too deeply"
   expect refusal(begin + each("X", ":x", "X;A:b", "X;A=\"b:c"))
     == "2: expected NAME:VALUE or NAME;PARAMETER=VALUE:VALUE"
 }
