@@ -132,3 +132,8 @@ test "an event inside another isn't copied as if it were a reminder" {
   inner = "BEGIN:VEVENT UID:b DTSTART:20270105 RRULE:FREQ=MONTHLY END:VEVENT"
   expect converted(["{mondays} EXDATE:20270111 {inner}"]) fails ical.Problem { line: 8, .. }
 }
+
+test "lines that end in CR CR LF give the same calendar" {
+  file = samples.calendar(["{mondays} EXDATE:20270111 ATTENDEE:mailto:ann@exa \tmple.com"])
+  expect convert(file.replace("\n", "\r\n"), march).calendar == convert(file, march).calendar
+}
