@@ -54,3 +54,14 @@ test "an event anywhere but right inside the one calendar is refused" {
   expect refusal(Component { name: "VCALENDAR", children: [nested] }.text())
     .contains("can't be inside")
 }
+
+test "a spare carriage return is part of a line's end, and is refused anywhere else" {
+  file = "BEGIN:VCALENDAR\r\nX;A=\"b\":c\r\n d\r\nEND:VCALENDAR\r\n"
+  at = each(0..=file.size)
+  damaged = "{file[..at]}\r{file[at..]}"
+  if at == file.size or file[at] is '\r' | '\n' {
+    expect parse(damaged) == parse(file)
+  } else {
+    expect parse(damaged) fails Problem { .. }
+  }
+}
