@@ -62,7 +62,8 @@
 
 **The whole calendar is refused if it has**
 - Broken syntax, text that isn't UTF-8, a second VCALENDAR, an event inside another component, or
-  components nested over 32 deep.
+  components nested over 32 deep. A line may end in several carriage returns, but can't have one
+  inside it.
 - An unknown time zone, or one with a rule that changes the clocks more than once a month.
 - EXRULE on a series or an edit, RANGE=THISANDPRIOR, a rule part that isn't in RFC 5545, a "this and
   future" edit with a rule or dates of its own, or METHOD:CANCEL.

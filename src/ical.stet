@@ -97,7 +97,14 @@ fn unfold(file: [u8]) -> List<(Int, List<u8>)> {
   var lines = List<(Int, List<u8>)>(), number = 0
   for piece in (file.strip_prefix([0xef, 0xbb, 0xbf]) else file).split('\n') {
     number += 1
-    bytes = piece.strip_suffix("\r") else piece
+    var bytes = piece
+    while bytes.strip_suffix("\r") is some(shorter) { bytes = shorter }
+
+    // The new tool might end a line there, and read the rest as another property.
+    if bytes.has('\r') {
+      fail Problem { line: number, message: "the line has a carriage return in it" }
+    }
+
     if bytes.is_empty() { continue }
     if bytes[0] is ' ' | '\t' and not lines.is_empty() {
       lines[lines.size - 1].1.extend(bytes[1..])
