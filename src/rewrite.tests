@@ -137,3 +137,21 @@ test "lines that end in CR CR LF give the same calendar" {
   file = samples.calendar(["{mondays} EXDATE:20270111 ATTENDEE:mailto:ann@exa \tmple.com"])
   expect convert(file.replace("\n", "\r\n"), march).calendar == convert(file, march).calendar
 }
+
+test "a canceled meeting isn't brought back by a second definition of its zone" {
+  zones = ["+0100", "+0200"].map(offset => {
+    "BEGIN:VTIMEZONE TZID:X BEGIN:STANDARD DTSTART:19700101T000000"
+      + " TZOFFSETFROM:{offset} TZOFFSETTO:{offset} END:STANDARD END:VTIMEZONE"
+  })
+
+  event = "BEGIN:VEVENT DTSTART;TZID=X:20270104T090000 EXDATE:20270104T080000Z END:VEVENT"
+  file = "BEGIN:VCALENDAR {zones.join(" ")} {event} END:VCALENDAR".replace(" ", "\n")
+  expect convert(file, march) fails ical.Problem { line: 10, .. }
+}
+
+test "a canceled day that's written with a time isn't taken for a meeting at midnight" {
+  expect converted(["{mondays} EXDATE;VALUE=DATE:20270111T000000"]) fails ical.Problem {
+    line: 7,
+    ..,
+  }
+}
