@@ -80,3 +80,35 @@ test "only a STANDARD or a DAYLIGHT defines a zone" {
     "BEGIN:VTIMEZONE\nTZID:Eastern, US\nBEGIN:X-NOTE\nEND:X-NOTE\nEND:VTIMEZONE"
   ) fails Problem { message: "VTIMEZONE has no STANDARD or DAYLIGHT", .. }
 }
+
+test "a zone may be defined twice only if the two agree" {
+  reordered = eastern
+    .replace("TZOFFSETFROM:-0400\nTZOFFSETTO:-0500", "TZOFFSETTO:-0500\nTZOFFSETFROM:-0400")
+    .replace("END:VTIMEZONE", "LAST-MODIFIED:20260101T000000Z\nEND:VTIMEZONE")
+  expect zones_with("{eastern}\n{reordered}").instant(at("20270101T090000"))
+    == at("20270101T140000Z").wall
+
+  (from, to) =
+    each(("-0400", "-0300"), ("2SU", "3SU"), ("20060402", "20060409"), ("20070311", "20080309"))
+  var both: List<Text> = [eastern, eastern.replace(from, to)]
+  if each(false, true) { both.reverse() }
+  expect zones_with(both.join("\n")) fails Problem {
+    message: "this time zone has the same TZID as the one on line 2, but other rules",
+    ..,
+  }
+
+  // It doesn't matter if no event uses it.
+  _ = zones_with(both.join("\n").replace("Eastern", "Western"))
+}
+
+test "a time that's marked as a date is refused just when it could be one" {
+  mark = each("DATE", "date", "DATE-TIME")
+  time_part = each("", "T000000", "T000000Z", "T090000", "T090000Z")
+  property = Property { name: "EXDATE", parameters: [ical.parameter("VALUE", mark)], value: "" }
+  text = "20270111{time_part}"
+  if mark.size == 4 and time_part.starts_with("T000000") {
+    expect zones_with("").read(property, text) fails Problem { .. }
+  } else {
+    expect zones_with("").read(property, text) == times.parse(text)
+  }
+}
