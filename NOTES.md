@@ -64,7 +64,9 @@
 - Broken syntax, text that isn't UTF-8, a second VCALENDAR, an event inside another component, or
   components nested over 32 deep. A line may end in several carriage returns, but can't have one
   inside it.
-- An unknown time zone, or one with a rule that changes the clocks more than once a month.
+- An event in a time zone that's unknown, that has two definitions with different changes of the
+  clocks, or that has a rule that changes them more than once a month.
+- A time at midnight that's marked VALUE=DATE. At any other time of day, the mark is ignored.
 - EXRULE on a series or an edit, RANGE=THISANDPRIOR, a rule part that isn't in RFC 5545, a "this and
   future" edit with a rule or dates of its own, or METHOD:CANCEL.
 - Two versions of an event that differ, with neither newer.

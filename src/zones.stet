@@ -12,11 +12,11 @@ pub type Zones { by_name: Map<Text, Zone> }
 
 // Loads the zones that the events name, from the calendar's own definitions or else from IANA's.
 pub fn Zones.of(calendar: Component) -> Zones {
-  var definitions = Map<Text, Component>(), by_name = Map<Text, Zone>()
+  var definitions = Map<Text, List<Component>>(), by_name = Map<Text, Zone>()
   for child in calendar.children {
     if child.name != "VTIMEZONE" { continue }
     name = child.required("TZID").value.replace("\\,", ",").replace("\\;", ";")
-    definitions[name] = child
+    definitions.get_or_insert(name, []).push(child)
   }
 
   for child in calendar.children {
@@ -24,8 +24,8 @@ pub fn Zones.of(calendar: Component) -> Zones {
     for property in child.properties {
       name = property.parameter("TZID") else continue
       if by_name.has(name) { continue }
-      if definitions.get(name) is some(definition) {
-        by_name[name] = read_zone(definition)
+      if definitions.get(name) is some(copies) {
+        by_name[name] = read_zone(copies)
       } else if tzdata.load(name) is some(known) {
         by_name[name] = known
       }
@@ -40,6 +40,12 @@ pub fn Zones.read(self, property: Property, text: Str) -> LocalTime {
   local = times.read(property, text)
   if local.clock is :zoned(name) and not @by_name.has(name) {
     fail property.problem("is in the unknown time zone \"{name}\"")
+  }
+
+  is_marked_as_date =
+    property.parameter("VALUE") is some(mark) and mark.equals_no_case_ascii("DATE")
+  if is_marked_as_date and local.clock is not :all_day and times.second_of_day(local.wall) == 0 {
+    fail property.problem("has VALUE=DATE and a time, so it could mean a whole day or its midnight")
   }
 
   local
@@ -76,7 +82,28 @@ fn Zones.named(self, name: Str) -> read Zone {
 // One change of the clocks. The offsets are in seconds ahead of UTC.
 data Change { instant: Int, before: zone.OffsetSeconds, after: zone.OffsetSeconds }
 
-fn read_zone(definition: Component) -> Zone {
+// Calendars that were joined may each have brought a copy of a zone's definition.
+fn read_zone(copies: [Component]) -> Zone {
+  definition = copies[0]
+  changes = read_changes(definition)
+  var seen = Set.of([definition.text()])
+  for other in copies {
+    if seen.add(other.text()) and Set.of(read_changes(other)) != Set.of(changes) {
+      fail Problem {
+        line: other.line,
+        message: "this time zone has the same TZID as the one on line {definition.line}, but other rules",
+      }
+    }
+  }
+
+  earliest = changes.min_by(change => change.instant)
+    else fail Problem { line: definition.line, message: "VTIMEZONE has no STANDARD or DAYLIGHT" }
+  Zone.from_changes(zone.Offset { seconds: earliest.before, name: "" }, changes.map(change => {
+    (Moment.from_seconds(change.instant), zone.Offset { seconds: change.after, name: "" })
+  }))
+}
+
+fn read_changes(definition: Component) -> List<Change> {
   var changes = List<Change>()
   for child in definition.children {
     if child.name is not "STANDARD" | "DAYLIGHT" { continue }
@@ -85,11 +112,7 @@ fn read_zone(definition: Component) -> Zone {
     for instant in onsets(child, before) { changes.push(Change { instant, before, after }) }
   }
 
-  earliest = changes.min_by(change => change.instant)
-    else fail Problem { line: definition.line, message: "VTIMEZONE has no STANDARD or DAYLIGHT" }
-  Zone.from_changes(zone.Offset { seconds: earliest.before, name: "" }, changes.map(change => {
-    (Moment.from_seconds(change.instant), zone.Offset { seconds: change.after, name: "" })
-  }))
+  changes
 }
 
 // Lists the instants at which a STANDARD or a DAYLIGHT takes effect.
