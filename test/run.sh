@@ -32,5 +32,10 @@ ln -s team.ics link.ics
 expect_exit 2 "$PROGRAM" team.ics --until 2027-04-30 --out link.ics
 cmp "$here/team.ics" team.ics
 
+# A report that's lost is a failure, even on standard error.
+if [ -c /dev/full ]; then
+  expect_exit 2 sh -c '"$0" team.ics --until 2027-04-30 2> /dev/full' "$PROGRAM"
+fi
+
 expect_exit 0 "$PROGRAM" --help
 expect_text out usage
