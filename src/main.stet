@@ -59,7 +59,7 @@ fn run(options: Options) {
   refuse_same(report_path, out, "--report is the new calendar")
   text = report.write(conversion, settings)
   if report_path is none {
-    io.print_error(text.trim_end())
+    if Stderr.write(text) is :failed(reason) { fail io.error("standard error", reason) }
   } else {
     io.save_or_print(report_path, add => add(text))
   }
