@@ -8,6 +8,18 @@
 - **What of a one-off appointment after the end date?** The spec only cuts series, so it's kept.
 - **May two old events share a new series?** They don't, even if they look alike, since each has
   its own identity and its own entry in the report.
+- **May alike series overlap, to keep more meetings in series?** They don't, so a few stay single.
+  With `--max-interval 3`, weeks 0, 1, 3, 4 and 6 leave one single, where 0, 3, 6 and 1, 4 would
+  leave none. Two identical meetings in each of two weeks leave two singles, and not two series.
+- **Should a cancellation that matches no meeting be reported?** One with the wrong time of day does
+  nothing, as RFC 5545 has it, and isn't reported. If the old tool went by the day, that meeting
+  comes back.
+- **Should an RRULE, RDATE or EXDATE on an edit of one meeting count?** It's taken for a copy of the
+  series' own, and is ignored without a report. It could be applied or refused instead.
+- **Is there a company time zone?** None is assumed, so a UTC time that leaves the day of an all-day
+  or floating meeting unclear has the whole calendar refused. An option for the zone would settle it.
+- **Should replies, proposals and other calendar scales be refused?** Only METHOD:CANCEL is. Any
+  other METHOD or CALSCALE is copied, and the events are read as ordinary Gregorian ones.
 
 ## Rules that must always hold
 1. Up to the end date, no meeting is lost, doubled or invented.
@@ -28,15 +40,14 @@
   DTSTAMP, SEQUENCE, CREATED or LAST-MODIFIED. Lengths and time zones have to agree too.
 - A series' first entry keeps its UID, and the rest get `-2`, `-3` and so on, with `-new` added if
   that's taken. An event with no UID is given one.
-- Canceled events, to-dos and other components that aren't events are left out, and reported.
+- Wholly canceled events, to-dos and other components that aren't events are left out, and reported.
 
 **Exceptions**
-- An edit replaces its meeting whole, and inherits no room or guest from the series. An RRULE,
-  RDATE or EXDATE on an edit of one meeting is ignored.
+- An edit replaces its meeting whole, and inherits no room or guest from the series.
 - A "this and future" edit gives the later meetings its details. It moves them only if it moves its
   own meeting, and gives them its length only if it changes that meeting's.
-- Canceling wins over adding or moving. Canceling a series, or "this and future" meetings, cancels
-  their edited meetings too.
+- Canceling wins over adding or moving, unless a newer version replaces the cancellation. Canceling
+  a series, or "this and future" meetings, cancels their edited meetings too.
 - A bare date cancels all of a series' meetings on that day, in a "this and future" cancellation
   too. To add or edit one, it means that day at the series' starting time.
 - A moved meeting is judged by its new date, so it may cross the end date in either direction.
