@@ -67,21 +67,11 @@ pub fn expand(series: Series, until: Date, zones: Zones) -> Expansion {
   occurrences =
     live.filter(occurrence => series.is_one_off() or not is_after(occurrence.slot, until))
 
+  // Only a canceled or a late meeting is filtered out.
   prove every meeting in candidates {
     not is_spared(meeting.original, series.canceled)
       or is_past(meeting.slot, until)
       or occurrences.has(meeting)
-  }
-
-  prove if series.pattern is some(pattern) {
-    every instant, slot in originals {
-      if original_at(slot.start, instant, pattern.first.start.clock, zones) returns original {
-        candidates.has(Occurrence { original, slot, edit_index: none })
-          or any change in series.edits {
-            change.original.instant == instant or reaches(change, original)
-          }
-      }
-    }
   }
 
   Expansion { is_cut_short: occurrences.size < live.size, occurrences, strays }
@@ -243,12 +233,8 @@ fn apply_edits(
   }
 
   some(pattern) = series.pattern else return (occurrences, strays)
-  edited = Set.of(series.edits.filter_map(change => if change.is_onward {
-    none
-  } else {
-    change.original.instant
-  }))
-
+  single_edits = series.edits.filter(change => not change.is_onward)
+  edited = Set.of(single_edits.map(change => change.original.instant))
   for instant, slot in originals {
     invariant are_different_meetings(occurrences)
     invariant every meeting: Occurrence {

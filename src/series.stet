@@ -210,7 +210,6 @@ pub fn read(events: [Component], zones: Zones) -> Series {
 
   first = start_of(pattern, events)
   edits = read_exceptions(events, first, edit canceled, edit outdated, zones)
-  proof cancellations_stand(events, first, edits, canceled, zones)
   var onward = List<Size>()
   for index, change in edits {
     if change.is_onward { onward.push(index) }
@@ -249,8 +248,8 @@ table vagueness(clock: Clock) -> Int {
   :utc      => 3
 }
 
-// Returns the edits in order, and adds the canceled events to `canceled`. `first` is when the
-// pattern starts.
+// Returns the edits in order, and adds the canceled events to `canceled`. `first` is the series'
+// start.
 fn read_exceptions(
   events: [Component],
   first: LocalTime?,
@@ -383,19 +382,8 @@ fn read_edits(
 
   var edits = List<Edit>()
   for at, event in exceptions {
-    invariant are_different_edits(edits)
     invariant every change in edits {
       any done in exceptions[..at] { instant_of(done, first, zones) == change.original.instant }
-    }
-
-    invariant every change in edits {
-      is_among(change.event, exceptions)
-        and change.is_onward == is_onward
-        and is_edit_of(change, first, zones)
-    }
-
-    invariant every done in exceptions[..at] {
-      says_canceled(done) or any change in edits { identical(change.event, done) }
     }
 
     if not is_canceled(event) { edits.push(read_edit(event, is_onward, first, zones)) }

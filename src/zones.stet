@@ -86,12 +86,13 @@ data Change { instant: Int, before: zone.OffsetSeconds, after: zone.OffsetSecond
 fn read_zone(copies: [Component]) -> Zone {
   definition = copies[0]
   changes = read_changes(definition)
-  var seen = Set.of([definition.text()])
+  var seen = Set.of([definition.text()])  // Reading is slow, so exact copies are skipped.
   for other in copies {
     if seen.add(other.text()) and Set.of(read_changes(other)) != Set.of(changes) {
       fail Problem {
         line: other.line,
-        message: "this time zone has the same TZID as the one on line {definition.line}, but other rules",
+        message: "this time zone has the same TZID as the one on line {definition.line},"
+          + " but other rules",
       }
     }
   }

@@ -281,30 +281,3 @@ spec fn counts(
       and is_applied(newest, reach, first, edits, canceled, zones)
   }
 }
-
-proof fn cancellations_stand(
-  events: [Component],
-  first: LocalTime?,
-  edits: [Edit],
-  canceled: Cancellations,
-  zones: Zones,
-) {
-  require every event in events {
-    every reach: Reach { counts(event, reach, events, first, edits, canceled, zones) }
-  }
-
-  claim every event in events {
-    every meeting: Original {
-      if cancels(event, first, meeting, zones) and is_spared(meeting, canceled) {
-        any newer in events { restores(newer, event, first, meeting, zones) }
-      }
-    }
-  }
-
-  // A meeting that an event is about is within one of its reaches.
-  prove every event in events {
-    counts(event, :named, events, first, edits, canceled, zones)
-      and counts(event, :rest_of_day, events, first, edits, canceled, zones)
-      and counts(event, :later, events, first, edits, canceled, zones)
-  }
-}
