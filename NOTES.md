@@ -1,16 +1,6 @@
 # Notes
 
 ## Open questions about the spec
-- **Does the new tool know "every 2 weeks"?** The spec says "plain weekly", but also "evenly
-  spaced". A tool that ignored an interval would invent meetings, so a series repeats every week
-  unless `--max-interval` allows more.
-- **Which file format?** The spec names none. Both calendars are iCalendar (RFC 5545).
-- **What of a one-off appointment after the end date?** The spec only cuts series, so it's kept.
-- **May two old events share a new series?** They don't, even if they look alike, since each has
-  its own identity and its own entry in the report.
-- **May alike series overlap, to keep more meetings in series?** They don't, so a few stay single.
-  With `--max-interval 3`, weeks 0, 1, 3, 4 and 6 leave one single, where 0, 3, 6 and 1, 4 would
-  leave none. Two identical meetings in each of two weeks leave two singles, and not two series.
 - **Should a cancellation that matches no meeting be reported?** One with the wrong time of day does
   nothing, as RFC 5545 has it, and isn't reported. If the old tool went by the day, that meeting
   comes back.
@@ -33,9 +23,12 @@
 
 ## Other rules
 **The new calendar**
+- A one-off appointment after the end date is kept.
+- Two old events never share a series, even if they look alike.
 - A series has one weekday and one time of day, so "Mondays and Wednesdays" becomes two series.
 - A run never steps over a meeting that's alike and has the same weekday and time. Rule 5 is among
   such runs. Two identical meetings at the same time both stay, and count as each other's neighbors.
+  So alike series don't overlap, even where that would leave fewer single events.
 - Details are every property and reminder, including the guests' answers, but not their order, nor
   DTSTAMP, SEQUENCE, CREATED or LAST-MODIFIED. Lengths and time zones have to agree too.
 - A series' first entry keeps its UID, and the rest get `-2`, `-3` and so on, with `-new` added if
