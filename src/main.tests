@@ -70,3 +70,42 @@ test "whatever fails, the new calendar is whole or absent" with scenarios {
     check_all_or_nothing("small.ics -u 2027-04-30 -o new.ics")
   })
 }
+
+// Converts the events up to the end of 2027. The first of them begins on line 3.
+fn run_on(events: [Text], options: Str = "") -> CommandResult {
+  write_file("old.ics", samples.calendar(events, ["VERSION:2.0"]))
+  run_command("old.ics --until 2027-12-31 {options}")
+}
+
+fn expect_converted(done: CommandResult, events: [Text], in_report: Str) {
+  expect done.exit_code == 0
+  expect done.stdout == samples.calendar(events, ["VERSION:2.0", "PRODID:-//plaincal//EN"])
+  expect done.stderr.contains(in_report)
+}
+
+// A meeting at 10:00 UTC on a day of January, which repeats if `count` is over 1.
+fn sync(uid: Str, day: Str, count: Int) -> Text {
+  rule = if count > 1 { " RRULE:FREQ=WEEKLY;COUNT={count}" } else { "" }
+  "UID:{uid} DTSTART:202701{day}T100000Z DTEND:202701{day}T110000Z{rule} SUMMARY:Sync"
+}
+
+test "an EXDATE that misses its meeting is reported, and the meeting stays" with scenarios {
+  with_tool(() => {
+    expect_converted(
+      run_on(["{sync("s", "04", 4)} EXDATE:20270111T090000Z"]),
+      [sync("s", "04", 4)],
+      "The cancellation of Mon 2027-01-11 on line 9 matches no meeting of this series.",
+    )
+  })
+}
+
+test "a cancellation of this and future meetings that misses the first is reported" with scenarios {
+  with_tool(() => {
+    id = "RECURRENCE-ID;RANGE=THISANDFUTURE:20270118T110000Z"
+    expect_converted(
+      run_on([sync("s", "04", 4), "UID:s {id} DTSTART:20270118T110000Z STATUS:CANCELLED"]),
+      [sync("s", "04", 3)],
+      "The cancellation of Mon 2027-01-18 on line 10 matches no meeting of this series.",
+    )
+  })
+}
