@@ -115,9 +115,13 @@ def versions(rng, head, body, other_body):
     ])
 
 
+def is_outdated(event):
+    return "SEQUENCE:9" in event or "DTSTAMP:20260101T000000Z" in event
+
+
 def random_series(rng, uid):
-    """Returns the events of a series, all of its meetings until well after the end date, and
-    whether it's an appointment that never repeated."""
+    """Returns the events of a series, all of its meetings until well after the end date, whether
+    it's an appointment that never repeated, and its notes, each with the line that it's about."""
     clock = rng.choice(CLOCKS)
     is_all_day = clock == "all day"
     shape = rng.choice(["repeating"] * 12 + ["one-off", "canceled", "edits only"])
@@ -142,7 +146,7 @@ def random_series(rng, uid):
     main = described(first, *usual, local)
     canceled = ["STATUS:CANCELLED"]
     if shape == "one-off":
-        return versions(rng, [f"UID:{uid}"], main, main + canceled), [(first, clock, *usual)], True
+        return versions(rng, [f"UID:{uid}"], main, main + canceled), [(first, clock, *usual)], True, []
 
     rule = random_rule(rng)
     while is_all_day and re.search("HOUR|MINUTE", rule):
@@ -171,7 +175,7 @@ def random_series(rng, uid):
     if shape == "edits only":
         meetings, kinds = {}, ["edit", "edit", "cancel"]
 
-    events, gone = [], set()
+    events, gone, notes = [], set(), []
     chosen = sorted(rng.sample(range(len(starts) - 1), min(len(starts) - 1, rng.choice([0, 2, 8]))))
     for index in chosen:
         wall, kind = starts[index], rng.choice(kinds)
@@ -209,11 +213,32 @@ def random_series(rng, uid):
             events.append(newer + canceled)
             gone.add(wall)
 
+    # These cancellations name a time or a day that has no meeting.
+    near = sorted({wall + days * DAY for wall in starts for days in (-1, 0, 1)})
+    for wall in {wall.date(): wall for wall in rng.sample(near, rng.choice([0, 0, 3]))}.values():
+        is_free = all(other.date() != wall.date() for other in starts) and (ending or wall < starts[-1])
+        if is_all_day and not is_free:
+            continue
+        by_day = is_all_day or (is_free and shape != "edits only" and rng.random() < 0.5)
+        wall += (0 if by_day else 7) * MINUTE
+        name = rng.choice(["EXDATE"] * 4 + ["RECURRENCE-ID"] * 3 + ["RECURRENCE-ID;RANGE=THISANDFUTURE"])
+        line, copies = name + (written(wall, "all day") if by_day else named(wall)), 1
+        if name == "EXDATE":
+            main.append(line)
+        else:
+            cancellations = versions(rng, [f"UID:{uid}", line], canceled, canceled)
+            events += cancellations
+            copies = sum(not is_outdated(event) for event in cancellations)
+        if "RANGE" in name:
+            gone.update(other for other in starts if instant(other, clock) > instant(wall, clock))
+        if shape == "repeating" and wall < END:
+            notes += [(f"The cancellation of {wall:%a %F} on line N matches no meeting of this series.", line)] * copies
+
     if shape == "canceled":
-        return events + versions(rng, [f"UID:{uid}"], main + canceled, main), [], False
+        return events + versions(rng, [f"UID:{uid}"], main + canceled, main), [], False, []
     if shape == "repeating":
         events += versions(rng, [f"UID:{uid}"], main, rng.choice([main + canceled, main + [f"EXDATE{local(first)}"]]))
-    return events, [meeting for wall, meeting in meetings.items() if wall not in gone], False
+    return events, [meeting for wall, meeting in meetings.items() if wall not in gone], False, notes
 
 
 def read_time(parameters, value):
@@ -258,15 +283,32 @@ def read_plain(text):
     return runs
 
 
+def read_notes(section, lines):
+    """Returns a series' notes on lines of the old calendar. An event stands for its RECURRENCE-ID."""
+    notes, numbers = [], []
+    for before, number, after in re.findall(r"^  (The (?!event).* on line )(\d+)(.*)$", section, re.M):
+        at = int(number) - 1
+        begin = next(n for n in range(at, 0, -1) if lines[n] == "BEGIN:VEVENT")
+        event = lines[begin:lines.index("END:VEVENT", at)]
+        assert not is_outdated(event), section
+        about = next(line for line in event if line.startswith("RECURRENCE-ID")) if at == begin else lines[at]
+        notes.append((f"{before}N{after}", about))
+        numbers.append(at)
+
+    assert numbers == sorted(set(numbers)), section
+    return notes
+
+
 def check(seed):
     rng = random.Random(seed)
     series = {f"s{n}": random_series(rng, f"s{n}") for n in range(100)}
-    events = [event for its_events, _, _ in series.values() for event in its_events]
+    events = [event for its_events, *_ in series.values() for event in its_events]
     rng.shuffle(events)
     zones = "".join(f"{line}\n" for zone in OWN_ZONES for line in definition(zone))
+    body = "".join("BEGIN:VEVENT\n" + "\n".join(event) + "\nEND:VEVENT\n" for event in events)
+    text = f"BEGIN:VCALENDAR\n{zones}{body}END:VCALENDAR\n"
     with open("old.ics", "w") as file:
-        body = "".join("BEGIN:VEVENT\n" + "\n".join(event) + "\nEND:VEVENT\n" for event in events)
-        file.write(f"BEGIN:VCALENDAR\n{zones}{body}END:VCALENDAR\n")
+        file.write(text)
 
     max_interval = rng.choice([1, 5])
     command = [os.environ["PROGRAM"], "old.ics", "--until=2028-06-30", f"--max-interval={max_interval}"]
@@ -277,8 +319,10 @@ def check(seed):
     all_runs = read_plain(done.stdout)
     assert set(all_runs) <= set(series), seed
     verdicts = dict(re.findall(r"^Untitled \(UID (\w+)\): (.*)$", done.stderr, re.M))
+    sections = dict(re.findall(r"^Untitled \(UID (\w+)\): .*\n((?:  .*\n)*)", done.stderr, re.M))
+    lines = text.splitlines()
 
-    for uid, (its_events, meetings, is_one_off) in series.items():
+    for uid, (its_events, meetings, is_one_off, notes) in series.items():
         runs = all_runs.get(uid, [])
         wanted = Counter(meeting for meeting in meetings if is_one_off or meeting[0] < END)
         found = Counter(meeting for run in runs for meeting in run)
@@ -287,6 +331,8 @@ def check(seed):
         verdict = verdicts.get(uid, "")
         assert ("broken up" in verdict) == (len(runs) > 1), (seed, uid)
         assert ("cut short" in verdict) == (sum(wanted.values()) < len(meetings)), (seed, uid)
+        reported = read_notes(sections.get(uid, ""), lines)
+        assert sorted(reported) == sorted(notes), (seed, uid, reported, notes)
 
         if max_interval == 1:
             last_meetings = {run[-1] for run in runs}
