@@ -1,9 +1,6 @@
 # Notes
 
 ## Open questions about the spec
-- **Should a cancellation that matches no meeting be reported?** One with the wrong time of day does
-  nothing, as RFC 5545 has it, and isn't reported. If the old tool went by the day, that meeting
-  comes back.
 - **Should an RRULE, RDATE or EXDATE on an edit of one meeting count?** It's taken for a copy of the
   series' own, and is ignored without a report. It could be applied or refused instead.
 - **Is there a company time zone?** None is assumed, so a UTC time that leaves the day of an all-day
@@ -20,6 +17,8 @@
 5. As many meetings as possible stay in series.
 6. The report names every series that was broken up or cut short.
 7. The old calendar is never changed, and one that can't be understood is refused, not guessed at.
+8. A cancellation up to the end date takes effect or is named in the report, unless it has been
+   replaced, or its series is wholly canceled or has no main event.
 
 ## Other rules
 **The new calendar**
@@ -53,6 +52,14 @@
   event is replaced only by another that names the same meeting. For the rest of its day, a
   cancellation by a bare date is replaced only by an event that names that bare date too.
 - A series is "cut short" only if it has a meeting after the end date that isn't canceled.
+
+**The report**
+- Each EXDATE value or canceling event that names no meeting has a note, with its day by the series'
+  clock. Meetings go by their original times, and added, extra and canceled ones count. An edit
+  that's replaced or left out isn't a meeting. A bare date names any meeting on its day.
+- A "this and future" cancellation that names no meeting still cancels the later ones.
+- A series is wholly canceled only by its main event's STATUS. If it has just lost every meeting, it
+  still gets these notes.
 
 **Times**
 - DTSTART is always a series' first meeting, even if it's off the rule or after its UNTIL.

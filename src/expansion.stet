@@ -5,7 +5,9 @@ import time { Date }
 import ./ical { Component, Problem }
 import ./repeats
 import ./rule { Rule }
-import ./series { Cancellations, Edit, Original, Pattern, Series, is_spared, original_at }
+import ./series {
+  Cancellations, Edit, Notice, Original, Pattern, Series, Target, is_spared, original_at,
+}
 import ./slot { Slot }
 import ./times { LocalTime, Wall, day_seconds }
 import ./zones { Zones }
@@ -17,8 +19,14 @@ pub data Occurrence { original: Original, slot: Slot, edit_index: Size? }
 // of a rule was canceled when the rule was shortened, and is left out. Any other is kept.
 pub data Stray { line: Int, is_kept: Bool }
 
-// `is_cut_short` says that the series has a meeting after the end date.
-pub data Expansion { occurrences: List<Occurrence>, is_cut_short: Bool, strays: List<Stray> }
+// `is_cut_short` says that the series has a meeting after the end date. `unmatched` has the
+// cancellations up to that date that name no meeting.
+pub data Expansion {
+  occurrences: List<Occurrence>,
+  is_cut_short: Bool,
+  strays: List<Stray>,
+  unmatched: List<Notice>,
+}
 
 pub fn expand(series: Series, until: Date, zones: Zones) -> Expansion {
   // Whatever the rules, the added dates and the edits say, no canceled meeting is listed.
@@ -74,7 +82,47 @@ pub fn expand(series: Series, until: Date, zones: Zones) -> Expansion {
       or occurrences.has(meeting)
   }
 
-  Expansion { is_cut_short: occurrences.size < live.size, occurrences, strays }
+  unmatched = unmatched_notices(series, candidates, until, zones)
+  Expansion { is_cut_short: occurrences.size < live.size, occurrences, strays, unmatched }
+}
+
+// `meetings` includes the canceled ones.
+fn unmatched_notices(
+  series: Series,
+  meetings: [Occurrence],
+  until: Date,
+  zones: Zones,
+) -> List<Notice> {
+  due = series.notices.filter(notice => notice.day <= until.day_number())
+  var sought = Set.of(due.map(notice => notice.target))
+  for meeting in meetings {
+    if sought.is_empty() { break }
+    strike_off(edit sought, meeting.original)
+  }
+
+  beyond_rules(series, due.filter(notice => sought.has(notice.target)), zones)
+}
+
+// Returns the notices that name no time of a rule. It has to follow the rules again, since
+// `originals_of` stops where the rest of the meetings are canceled, or moved past the end date.
+fn beyond_rules(series: Series, notices: [Notice], zones: Zones) -> List<Notice> {
+  last_day = notices.map(notice => notice.day).max() else return []
+  some(pattern) = series.pattern else panic("only a series with a pattern has notices")
+  var sought = Set.of(notices.map(notice => notice.target))
+  for repeat_rule in pattern.rules {
+    each_repeat(repeat_rule, pattern.first.start, zones, original => {
+      if is_past_until(repeat_rule, original) { return false }
+      strike_off(edit sought, original)
+      times.day_of(original.start.wall) <= last_day
+    })
+  }
+
+  notices.filter(notice => sought.has(notice.target))
+}
+
+fn strike_off(edit sought: Set<Target>, original: Original) {
+  sought.swap_remove(:instant(original.instant))
+  sought.swap_remove(:day(times.day_of(original.start.wall)))
 }
 
 // Returns the event that has a meeting's details.
@@ -111,36 +159,48 @@ fn originals_of(series: Series, until: Date, zones: Zones) -> Map<Int, Slot> {
   for repeat_rule in pattern.rules {
     invariant has_given_dates(originals, pattern, zones) and are_from(originals, pattern, zones)
 
-    // A time that the clocks skip, such as 02:30, is the instant when they show 03:30. So if that's
-    // far enough, the times up to 03:30 still have to be looked at.
-    var last_wall: Wall? = none
-    repeats.each_after(repeat_rule, pattern.first.start.wall, wall => {
+    each_repeat(repeat_rule, pattern.first.start, zones, original => {
       invariant has_given_dates(originals, pattern, zones) and are_from(originals, pattern, zones)
 
-      if last_wall is some(last) and wall > last { return false }
-      start = LocalTime { wall, clock: pattern.first.start.clock }
-      original = Original { start, instant: zones.instant(start) }
-      slot = Slot { ..pattern.first, start }
-      if repeat_rule.until is some(end) and is_unclear_end(end, start) {
+      if repeat_rule.until is some(end) and is_unclear_end(end, original.start) {
         fail Problem {
           line: pattern.event.line,
           message: "this series has no time zone, so its UNTIL in UTC doesn't say"
-            + " if it meets on {times.date_of(wall)}",
+            + " if it meets on {times.date_of(original.start.wall)}",
         }
       }
 
-      has_ended = is_past_until(repeat_rule, original)
-      if not (has_ended or originals.has(original.instant)) { originals[original.instant] = slot }
-      if last_wall is none
-          and (has_ended or not needs_more(series, originals, original, slot, until)) {
-        last_wall = (zones.shown(original.instant, start.clock) else start).wall
-      }
-
-      last_wall != wall
+      if is_past_until(repeat_rule, original) { return false }
+      slot = Slot { ..pattern.first, start: original.start }
+      if not originals.has(original.instant) { originals[original.instant] = slot }
+      needs_more(series, originals, original, slot, until)
     })
   }
 
   originals
+}
+
+// Passes a rule's times after `first` to `visit`, until that returns false. A time that the clocks
+// skip, such as 02:30, is the instant when they show 03:30. So if that's far enough, it still gets
+// the times up to 03:30.
+fn each_repeat<E>(
+  repeat_rule: Rule,
+  first: LocalTime,
+  zones: Zones,
+  visit: fn(Original) -> Bool fails E,
+) {
+  var last_wall: Wall? = none
+  repeats.each_after(repeat_rule, first.wall, wall => {
+    if last_wall is some(last) and wall > last { return false }
+    start = LocalTime { wall, clock: first.clock }
+    original = Original { start, instant: zones.instant(start) }
+    wants_more = visit(original)
+    if last_wall is none and not wants_more {
+      last_wall = (zones.shown(original.instant, first.clock) else original.start).wall
+    }
+
+    last_wall != wall
+  })
 }
 
 fn is_past_until(repeat_rule: Rule, original: Original) -> Bool {

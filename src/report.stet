@@ -1,5 +1,6 @@
 // Tells the calendar's owner which series were broken up or cut short, and what was left out.
 import printf
+import time { Date }
 import ./rewrite { Conversion, Entry, Outcome, Settings }
 import ./times
 
@@ -99,9 +100,15 @@ fn notes_on(outcome: Outcome) -> List<Text> {
     }
   })
 
-  strays + outcome.outdated.map(
-    line => "The event on line {line} has a newer version, and was left out."
-  )
+  outdated =
+    outcome.outdated.map(line => "The event on line {line} has a newer version, and was left out.")
+
+  unmatched = outcome.unmatched.sorted_by(notice => notice.line).map(notice => {
+    "The cancellation of {with_weekday(Date.from_day_number(notice.day))} on line {notice.line}"
+      + " matches no meeting of this series."
+  })
+
+  strays + outdated + unmatched
 }
 
 // Undoes iCalendar's escapes, with a space for a line break.
@@ -116,11 +123,13 @@ fn title(summary: Str) -> Text {
 
 const weekdays: List<Text> = ["Mon", "Tue", "Wed", "Thu", "Fri", "Sat", "Sun"]
 
+fn with_weekday(date: Date) -> Text { "{weekdays[date.weekday() - 1]} {date}" }
+
 fn describe(entry: Entry) -> Text {
   start = entry.first.start
   date = times.date_of(start.wall)
   minutes = times.second_of_day(start.wall) / 60
-  time = if start.clock is :all_day {
+  time_of_day = if start.clock is :all_day {
     "all day"
   } else {
     "{(minutes / 60).zero_pad(2)}:{(minutes % 60).zero_pad(2)}"
@@ -135,5 +144,5 @@ fn describe(entry: Entry) -> Text {
     "every {entry.interval} weeks, {entry.count} times"
   }
 
-  "{weekdays[date.weekday() - 1]} {date} {time}{zone}, {repeat} (UID {entry.uid})"
+  "{with_weekday(date)} {time_of_day}{zone}, {repeat} (UID {entry.uid})"
 }

@@ -1,4 +1,3 @@
-import time { Date }
 import ./samples
 
 const january = Settings { until: Date { year: 2027, month: 1, day: 31 }, max_interval: 2 }

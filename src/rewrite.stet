@@ -6,7 +6,7 @@ import ./details { DetailsKey }
 import ./expansion { Occurrence, Stray, is_like }
 import ./ical { Component, Property }
 import ./runs { Meeting, Run }
-import ./series { Series }
+import ./series { Notice, Series }
 import ./slot { Slot }
 import ./times { Clock, Length, LocalTime, Wall }
 import ./zones { Zones }
@@ -33,6 +33,7 @@ pub data Outcome {
   is_cut_short: Bool,
   strays: List<Stray>,
   outdated: List<Int>,
+  unmatched: List<Notice>,
 }
 
 // `left_out` has the components that aren't events or time zones, such as to-dos.
@@ -147,6 +148,7 @@ fn Writer.add_series(
     is_cut_short: expanded.is_cut_short,
     strays: expanded.strays,
     outdated: old_series.outdated,
+    unmatched: expanded.unmatched,
   }
 }
 

@@ -3,6 +3,7 @@ part proofs/series
 
 import codec
 import sha256
+import time { DayNumber }
 import ./details
 import ./ical { Component, Problem, Property }
 import ./rule { Rule }
@@ -41,6 +42,12 @@ pub fn Cancellations.covers(self, original: Original) -> Bool {
     or (@after is some(instant) and original.instant > instant)
 }
 
+// What a cancellation names: the meeting at an instant, or with a bare date any on that day.
+pub type Target = instant(Int) | day(Int)
+
+// One value of an EXDATE, or one canceling event. `day` is by the series' clock.
+pub data Notice { line: Int, day: DayNumber, target: Target }
+
 // The event that sets the pattern. `added` has its RDATEs.
 pub data Pattern { event: Component, first: Slot, rules: List<Rule>, added: List<Slot> }
 
@@ -53,13 +60,15 @@ pub data Edit { event: Component, original: Original, slot: Slot, is_onward: Boo
 type Reach = named | rest_of_day | later
 
 // There's no pattern if it was canceled, or if the calendar's owner was only asked to some of the
-// meetings. `outdated` has the lines of events that have a later version.
+// meetings. `outdated` has the lines of events that have a later version. `notices` has the
+// cancellations that count, if there's a pattern to check them against.
 pub type Series {
   pub readonly pattern: Pattern? = none,
   pub readonly edits: List<Edit> = [],
   pub readonly onward: List<Size> = [],
   pub readonly canceled: Cancellations = Cancellations {},
   pub readonly outdated: List<Int> = [],
+  pub readonly notices: List<Notice> = [],
 }
   // The edits are in order, and no meeting has two of a kind.
   claim every j in 0..@edits.size {
@@ -215,7 +224,45 @@ pub fn read(events: [Component], zones: Zones) -> Series {
     if change.is_onward { onward.push(index) }
   }
 
-  Series { pattern, edits, onward, canceled, outdated }
+  notices = read_notices(pattern, events, outdated, zones)
+  Series { pattern, edits, onward, canceled, outdated, notices }
+}
+
+fn read_notices(
+  pattern: Pattern?,
+  events: [Component],
+  outdated: [Int],
+  zones: Zones,
+) -> List<Notice> {
+  var notices = List<Notice>()
+  some(main) = pattern else return notices
+  for property in main.event.all("EXDATE") {
+    for item in items(property) {
+      notices.push(read_notice(property.line, property, item, main.first.start, zones))
+    }
+  }
+
+  replaced = Set.of(outdated)
+  for event in events {
+    id = event.optional("RECURRENCE-ID") else continue
+    if is_canceled(event) and not replaced.has(event.line) {
+      notices.push(read_notice(event.line, id, id.value, main.first.start, zones))
+    }
+  }
+
+  notices
+}
+
+fn read_notice(line: Int, property: Property, text: Str, first: LocalTime, zones: Zones) -> Notice {
+  written = zones.read(property, text)
+  if written.clock is :all_day {
+    day = times.day_of(written.wall)
+    return Notice { line, day, target: :day(day) }
+  }
+
+  start = on_clock_of(first, written, property, zones)
+  named = original_at(start, zones.instant(start), first.clock, zones)
+  Notice { line, day: times.day_of(named.start.wall), target: :instant(named.instant) }
 }
 
 // Returns the newest of the events that aren't exceptions.
