@@ -109,3 +109,15 @@ test "a cancellation of this and future meetings that misses the first is report
     )
   })
 }
+
+test "an EXDATE on an edit of one meeting is reported, and still ignored" with scenarios {
+  with_tool(() => {
+    in_elm = "{sync("s", "11", 1)} LOCATION:Elm"
+    edited = in_elm.replace("UID:s", "UID:s RECURRENCE-ID:20270111T100000Z")
+    expect_converted(
+      run_on([sync("s", "04", 4), "{edited} EXDATE:20270118T100000Z"]),
+      [sync("s", "04", 1), in_elm.replace("UID:s", "UID:s-2"), sync("s-3", "18", 2)],
+      "The EXDATE on line 17 is on an edit of one meeting, and was ignored.",
+    )
+  })
+}
