@@ -175,7 +175,7 @@ def random_series(rng, uid):
     if shape == "edits only":
         meetings, kinds = {}, ["edit", "edit", "cancel"]
 
-    events, gone, notes = [], set(), []
+    events, gone, notes, edit_dates = [], set(), [], []
     chosen = sorted(rng.sample(range(len(starts) - 1), min(len(starts) - 1, rng.choice([0, 2, 8]))))
     for index in chosen:
         wall, kind = starts[index], rng.choice(kinds)
@@ -199,7 +199,14 @@ def random_series(rng, uid):
             shift = rng.choice([0, 0, -24, 168] + ([48, -1008] if is_all_day else [3, -1000])) * HOUR
             details = (rng.choice([usual[0], lengths[2]]), rng.choice(["Oak", "Elm"]), rng.choice(["ann", "ann", "bo"]))
             spell = local if shape == "edits only" else named  # Only a series says which zone UTC stands for.
-            events += versions(rng, head, described(wall + shift, *details, spell), canceled)
+            dates = []
+            if kind != "onward" and rng.random() < 0.3:
+                # These count for nothing, and need no note if they're copied from the main event.
+                own = ["RRULE:FREQ=DAILY;COUNT=999", f"RDATE{local(wall + 500 * DAY)}", f"EXDATE;X-A=b{local(first)}"]
+                copied = [line for line in main if re.match("RRULE|RDATE|EXDATE", line)]
+                dates = rng.sample(own + copied, 2)
+                edit_dates += [(wall, line) for line in dates]
+            events += versions(rng, head + dates, described(wall + shift, *details, spell), canceled)
             for other in affected:
                 minutes = first_minutes[other] if details[0] == first_minutes[wall] else details[0]
                 meetings[other] = (other + shift, clock, minutes, *details[1:])
@@ -233,6 +240,11 @@ def random_series(rng, uid):
             gone.update(other for other in starts if instant(other, clock) > instant(wall, clock))
         if shape == "repeating" and wall < END:
             notes += [(f"The cancellation of {wall:%a %F} on line N matches no meeting of this series.", line)] * copies
+
+    for wall, line in edit_dates:
+        if wall not in gone and (line not in main or shape == "edits only"):
+            name = re.match("[A-Z]+", line)[0]
+            notes.append((f"The {name} on line N is on an edit of one meeting, and was ignored.", line))
 
     if shape == "canceled":
         return events + versions(rng, [f"UID:{uid}"], main + canceled, main), [], False, []
