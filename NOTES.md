@@ -1,8 +1,6 @@
 # Notes
 
 ## Open questions about the spec
-- **Should an RRULE, RDATE or EXDATE on an edit of one meeting count?** It's taken for a copy of the
-  series' own, and is ignored without a report. It could be applied or refused instead.
 - **Is there a company time zone?** None is assumed, so a UTC time that leaves the day of an all-day
   or floating meeting unclear has the whole calendar refused. An option for the zone would settle it.
 - **Should replies, proposals and other calendar scales be refused?** Only METHOD:CANCEL is. Any
@@ -60,6 +58,10 @@
 - A "this and future" cancellation that names no meeting still cancels the later ones.
 - A series is wholly canceled only by its main event's STATUS. If it has just lost every meeting, it
   still gets these notes.
+- An RRULE, RDATE or EXDATE on an edit of one meeting is ignored. It has a note, even after the end
+  date, unless the edit is replaced, canceled or left out, or the main event has that property with
+  the same parameters and value. The parameters' order and needless quotes don't matter.
+- Both kinds of note follow a series' other notes, in the order of the file.
 
 **Times**
 - DTSTART is always a series' first meeting, even if it's off the rule or after its UNTIL.

@@ -59,9 +59,13 @@ pub proof fn same_key_same_details(a: Component, b: Component) {
 
 // Spells a component in a way that doesn't depend on its order, or on quotes that aren't needed.
 pub fn canonical(component: Component) -> Text {
-  lines = component.properties.map(p => "{p.name}{canonical_parameters(p)}:{p.value}")
+  lines = component.properties.map(property => canonical_line(property))
     + component.children.map(child => canonical(child))
   "BEGIN:{component.name}\n{lines.sorted().join("\n")}\nEND:{component.name}"
+}
+
+pub fn canonical_line(property: Property) -> Text {
+  "{property.name}{canonical_parameters(property)}:{property.value}"
 }
 
 fn canonical_parameters(property: Property) -> Text {

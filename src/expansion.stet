@@ -2,11 +2,12 @@
 part proofs/expansion
 
 import time { Date }
-import ./ical { Component, Problem }
+import ./details
+import ./ical { Component, Problem, Property }
 import ./repeats
 import ./rule { Rule }
 import ./series {
-  Cancellations, Edit, Notice, Original, Pattern, Series, Target, is_spared, original_at,
+  Cancellations, Edit, Notice, Original, Pattern, Series, Target, dates_of, is_spared, original_at,
 }
 import ./slot { Slot }
 import ./times { LocalTime, Wall, day_seconds }
@@ -20,12 +21,13 @@ pub data Occurrence { original: Original, slot: Slot, edit_index: Size? }
 pub data Stray { line: Int, is_kept: Bool }
 
 // `is_cut_short` says that the series has a meeting after the end date. `unmatched` has the
-// cancellations up to that date that name no meeting.
+// cancellations up to that date that name no meeting, and `ignored` the dates on edits.
 pub data Expansion {
   occurrences: List<Occurrence>,
   is_cut_short: Bool,
   strays: List<Stray>,
   unmatched: List<Notice>,
+  ignored: List<Property>,
 }
 
 pub fn expand(series: Series, until: Date, zones: Zones) -> Expansion {
@@ -82,8 +84,24 @@ pub fn expand(series: Series, until: Date, zones: Zones) -> Expansion {
       or occurrences.has(meeting)
   }
 
-  unmatched = unmatched_notices(series, candidates, until, zones)
-  Expansion { is_cut_short: occurrences.size < live.size, occurrences, strays, unmatched }
+  Expansion {
+    is_cut_short: occurrences.size < live.size,
+    occurrences,
+    strays,
+    unmatched: unmatched_notices(series, candidates, until, zones),
+    ignored: ignored_dates(series, live),
+  }
+}
+
+// Returns the rules and dates on the meetings' own edits, apart from copies of the main event's.
+fn ignored_dates(series: Series, meetings: [Occurrence]) -> List<Property> {
+  applied = meetings.filter_map(meeting => meeting.edit_index)
+  on_edits = applied
+    .filter(index => not series.edits[index].is_onward)
+    .flat_map(index => dates_of(series.edits[index].event))
+  some(pattern) = series.pattern else return on_edits
+  on_main = Set.of(dates_of(pattern.event).map(property => details.canonical_line(property)))
+  on_edits.filter(property => not on_main.has(details.canonical_line(property)))
 }
 
 // `meetings` includes the canceled ones.

@@ -1,7 +1,9 @@
 // Tells the calendar's owner which series were broken up or cut short, and what was left out.
 import printf
 import time { Date }
+import ./ical { Property }
 import ./rewrite { Conversion, Entry, Outcome, Settings }
+import ./series { Notice }
 import ./times
 
 // What has to be said of a series that was broken up or cut short.
@@ -103,12 +105,18 @@ fn notes_on(outcome: Outcome) -> List<Text> {
   outdated =
     outcome.outdated.map(line => "The event on line {line} has a newer version, and was left out.")
 
-  unmatched = outcome.unmatched.sorted_by(notice => notice.line).map(notice => {
-    "The cancellation of {with_weekday(Date.from_day_number(notice.day))} on line {notice.line}"
-      + " matches no meeting of this series."
-  })
+  by_line = outcome.unmatched.map(notice => (notice.line, unmatched_note(notice)))
+    + outcome.ignored.map(property => (property.line, ignored_note(property)))
+  strays + outdated + by_line.sorted_by(note => note.0).map(note => note.1)
+}
 
-  strays + outdated + unmatched
+fn unmatched_note(notice: Notice) -> Text {
+  day = with_weekday(Date.from_day_number(notice.day))
+  "The cancellation of {day} on line {notice.line} matches no meeting of this series."
+}
+
+fn ignored_note(property: Property) -> Text {
+  "The {property.name} on line {property.line} is on an edit of one meeting, and was ignored."
 }
 
 // Undoes iCalendar's escapes, with a space for a line break.

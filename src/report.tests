@@ -69,3 +69,52 @@ test "a series goes by its own title, and not by an edit's" {
   edited = "UID:a RECURRENCE-ID:20270111 DTSTART:20270111 SUMMARY:Party"
   expect sections([edited, "{mondays} SUMMARY:Planning"]).starts_with("Planning (UID a):")
 }
+
+const second = "UID:a RECURRENCE-ID:20270111 DTSTART:20270111"
+
+test "missed cancellations and ignored dates follow the other notes, in the order of the file" {
+  expect sections([
+    "UID:a RECURRENCE-ID:20270113 STATUS:CANCELLED",
+    "{second} RRULE:FREQ=DAILY RDATE:20270120",
+    "{mondays};COUNT=2 SEQUENCE:1 EXDATE:20270106,20270105",
+    mondays,
+  ]) == """
+    Untitled (UID a): kept whole
+      Mon 2027-01-04 all day, weekly, 2 times (UID a)
+      The event on line 21 has a newer version, and was left out.
+      The cancellation of Wed 2027-01-13 on line 2 matches no meeting of this series.
+      The RRULE on line 11 is on an edit of one meeting, and was ignored.
+      The RDATE on line 12 is on an edit of one meeting, and was ignored.
+      The cancellation of Wed 2027-01-06 on line 19 matches no meeting of this series.
+      The cancellation of Tue 2027-01-05 on line 19 matches no meeting of this series.
+    """
+}
+
+fn ignores_dates(events: [Text]) -> Bool { sections(events).contains("and was ignored") }
+
+test "a date on an edit needs no note if the main event has the same parameters and value" {
+  main = "{mondays} EXDATE;VALUE=DATE;X-A=b:20270118"
+  expect not ignores_dates([
+    main,
+    "{second} RRULE:FREQ=WEEKLY EXDATE;X-A=\"b\";VALUE=DATE:20270118",
+  ])
+
+  other = each(
+    "EXDATE;VALUE=DATE:20270118",
+    "EXDATE;VALUE=DATE;X-A=b:20270125",
+    "RDATE;VALUE=DATE;X-A=b:20270118",
+  )
+  expect ignores_dates([main, "{second} {other}"])
+}
+
+test "dates are pointed out on just the edits that are applied, even after the end date" {
+  edited = "{second} EXDATE:20270118"
+  expect ignores_dates([edited])
+  expect ignores_dates([mondays, "UID:a RECURRENCE-ID:20270301 DTSTART:20270301 EXDATE:20270118"])
+  expect not ignores_dates([mondays, edited, "{second} SEQUENCE:1"])
+  expect not ignores_dates([mondays, "{edited} STATUS:CANCELLED"])
+  expect not ignores_dates([
+    mondays + each(" EXDATE:20270111", " STATUS:CANCELLED", ";COUNT=1"),
+    edited,
+  ])
+}

@@ -34,6 +34,7 @@ pub data Outcome {
   strays: List<Stray>,
   outdated: List<Int>,
   unmatched: List<Notice>,
+  ignored: List<Property>,
 }
 
 // `left_out` has the components that aren't events or time zones, such as to-dos.
@@ -149,6 +150,7 @@ fn Writer.add_series(
     strays: expanded.strays,
     outdated: old_series.outdated,
     unmatched: expanded.unmatched,
+    ignored: expanded.ignored,
   }
 }
 

@@ -615,12 +615,17 @@ fn read_edit(event: Component, is_onward: Bool, first: LocalTime?, zones: Zones)
   id = event.required("RECURRENCE-ID")
   original = original_of(id, first, zones)
   refuse_exrule(event)
-  if is_onward and event.properties.any(p => p.name is "RRULE" | "RDATE" | "EXDATE") {
+  if is_onward and not dates_of(event).is_empty() {
     fail id.problem("with a RANGE and dates of its own isn't supported")
   }
 
   moved = slot.read(event, zones).localized(original.start.clock, is_onward, zones)
   Edit { event, original, slot: moved, is_onward }
+}
+
+// Returns the properties that give an event more meetings, or fewer.
+pub fn dates_of(event: Component) -> List<Property> {
+  event.properties.filter(property => property.name is "RRULE" | "RDATE" | "EXDATE")
 }
 
 // Adds the events that are canceled.
