@@ -121,3 +121,13 @@ test "an EXDATE on an edit of one meeting is reported, and still ignored" with s
     )
   })
 }
+
+test "a proposal, or a calendar of another scale, isn't turned into meetings" with scenarios {
+  with_tool(() => {
+    for line in ["METHOD:COUNTER", "CALSCALE:HEBREW"] {
+      write_file("old.ics", samples.calendar([sync("s", "04", 4)], ["VERSION:2.0", line]))
+      done = run_command("old.ics --until 2027-12-31")
+      expect done.exit_code == 1 and done.stdout == "" and done.stderr.contains("line 3")
+    }
+  })
+}
