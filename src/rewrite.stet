@@ -59,6 +59,11 @@ pub fn convert(file: [u8], settings: Settings) -> Conversion {
   // No entry can take another's place in the new tool by having its UID.
   claim if succeeds { have_different_uids(result.outcomes) }
 
+  // Only a Gregorian calendar of real meetings is converted, and no reply or proposal.
+  claim if succeeds {
+    every property in ical.parse(file).properties { is_ordinary(property) }
+  }
+
   calendar = ical.parse(file)
   for method in calendar.all("METHOD") {
     if method.value.trim().equals_no_case_ascii("CANCEL") {

@@ -1,6 +1,12 @@
 // What the old and the new calendar show, for the claims in rewrite.stet.
 part of rewrite
 
+spec fn is_ordinary(property: Property) -> Bool {
+  value = property.value.trim().upper_ascii()
+  (property.name != "METHOD" or value is "PUBLISH" | "REQUEST")
+    and (property.name != "CALSCALE" or value == "GREGORIAN")
+}
+
 // A meeting as its guests see it.
 spec data Seen { details: DetailsKey?, start: Int, clock: Clock, length: Length, end_clock: Clock }
 
