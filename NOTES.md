@@ -3,8 +3,6 @@
 ## Open questions about the spec
 - **Is there a company time zone?** None is assumed, so a UTC time that leaves the day of an all-day
   or floating meeting unclear has the whole calendar refused. An option for the zone would settle it.
-- **Should replies, proposals and other calendar scales be refused?** Only METHOD:CANCEL is. Any
-  other METHOD or CALSCALE is copied, and the events are read as ordinary Gregorian ones.
 
 ## Rules that must always hold
 1. Up to the end date, no meeting is lost, doubled or invented.
@@ -80,8 +78,10 @@
 - An event in a time zone that's unknown, that has two definitions with different changes of the
   clocks, or that has a rule that changes them more than once a month.
 - A time at midnight that's marked VALUE=DATE. At any other time of day, the mark is ignored.
-- EXRULE on a series or an edit, RANGE=THISANDPRIOR, a rule part that isn't in RFC 5545, a "this and
-  future" edit with a rule or dates of its own, or METHOD:CANCEL.
+- EXRULE on a series or an edit, RANGE=THISANDPRIOR, a rule part that isn't in RFC 5545, or a "this
+  and future" edit with a rule or dates of its own.
+- A METHOD other than PUBLISH or REQUEST, or a CALSCALE other than GREGORIAN, in any case. Both may
+  be absent.
 - Two versions of an event that differ, with neither newer.
 - An end before its start, or an exception whose time zone makes it unclear which meeting of an
   all-day or floating series it means.

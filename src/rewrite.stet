@@ -65,11 +65,7 @@ pub fn convert(file: [u8], settings: Settings) -> Conversion {
   }
 
   calendar = ical.parse(file)
-  for method in calendar.all("METHOD") {
-    if method.value.trim().equals_no_case_ascii("CANCEL") {
-      fail method.problem("says that this is a notice of cancellation, and not a calendar")
-    }
-  }
+  for property in calendar.properties { refuse_unusual(property) }
 
   zones = Zones.of(calendar)
   groups = series.group(calendar)
@@ -103,6 +99,19 @@ pub fn convert(file: [u8], settings: Settings) -> Conversion {
 
   left_out = calendar.children.filter(child => child.name is not "VEVENT" | "VTIMEZONE")
   Conversion { calendar: take writer.text, outcomes, left_out }
+}
+
+fn refuse_unusual(property: Property) {
+  claim succeeds == is_ordinary(property)
+
+  match (property.name[..], property.value.trim().upper_ascii()[..]) {
+    ("METHOD", "PUBLISH" | "REQUEST") | ("CALSCALE", "GREGORIAN") => {}
+    ("METHOD", "CANCEL") =>
+      fail property.problem("says that this is a notice of cancellation, and not a calendar")
+    ("METHOD", _) => fail property.problem("isn't PUBLISH or REQUEST, so these may not be meetings")
+    ("CALSCALE", _) => fail property.problem("isn't GREGORIAN, and no other is supported")
+    else => {}
+  }
 }
 
 // Returns all that comes before the events.

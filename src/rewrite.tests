@@ -155,3 +155,17 @@ test "a canceled day that's written with a time isn't taken for a meeting at mid
     ..,
   }
 }
+
+test "a published or requested Gregorian calendar is converted, whatever the case" {
+  top: List<Text> = [
+    "method:{each("PUBLISH", "Request")}",
+    "CALSCALE:{each("GREGORIAN", "gregorian")}",
+  ]
+  expect convert(samples.calendar([mondays], top), march).outcomes.size == 1
+
+  other = each("METHOD:reply", "METHOD:", "METHOD:GREGORIAN", "calscale:Julian")
+  expect convert(samples.calendar([mondays], top + [other]), march) fails ical.Problem {
+    line: 4,
+    ..,
+  }
+}
