@@ -37,5 +37,10 @@ if [ -c /dev/full ]; then
   expect_exit 2 sh -c '"$0" team.ics --until 2027-04-30 2> /dev/full' "$PROGRAM"
 fi
 
+# The report isn't saved over a new calendar that the shell sent to the same file.
+expect_exit 2 sh -c '"$0" team.ics --until 2027-04-30 --report x > x' "$PROGRAM"
+expect_text err "--report is the new calendar"
+cmp "$here/team-plain.ics" x
+
 expect_exit 0 "$PROGRAM" --help
 expect_text out usage
