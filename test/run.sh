@@ -37,10 +37,38 @@ if [ -c /dev/full ]; then
   expect_exit 2 sh -c '"$0" team.ics --until 2027-04-30 2> /dev/full' "$PROGRAM"
 fi
 
-# The report isn't saved over a new calendar that the shell sent to the same file.
-expect_exit 2 sh -c '"$0" team.ics --until 2027-04-30 --report x > x' "$PROGRAM"
-expect_text err "--report is the new calendar"
-cmp "$here/team-plain.ics" x
+# Wherever the shell sends the new calendar, it's still there afterwards. The command is refused
+# just when the report would have replaced it, by whatever name.
+ln -s x soft
+cat team.ics team.ics > long
+for redirect in '>' '>>' '1<>'; do
+  for earlier in /dev/null team.ics long; do
+    for report in x ./x soft hard other missing; do
+      rm -f x hard missing
+      cat "$earlier" > x
+      touch -t 202001010000 x
+      ln x hard
+      echo earlier > other
+      case $report in other | missing) wanted=0 ;; *) wanted=2 ;; esac
+      command="\"\$0\" team.ics --until 2027-04-30 --report $report $redirect x"
+      expect_exit $wanted sh -c "$command" "$PROGRAM"
+      if [ $wanted = 0 ]; then
+        cmp "$here/team-report.txt" $report
+      else
+        expect_text err "--report is the new calendar"
+      fi
+
+      end=head
+      [ "$redirect" != '>>' ] || end=tail
+      $end -c "$(wc -c < "$here/team-plain.ics")" x | cmp "$here/team-plain.ics" -
+    done
+  done
+done
+
+# A device or a pipe may take both.
+expect_exit 0 sh -c '"$0" team.ics --until 2027-04-30 --report /dev/null > /dev/null' "$PROGRAM"
+"$PROGRAM" team.ics --until 2027-04-30 --report /dev/stdout | cat > both
+cat "$here/team-plain.ics" "$here/team-report.txt" | cmp - both
 
 expect_exit 0 "$PROGRAM" --help
 expect_text out usage
