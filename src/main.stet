@@ -53,10 +53,16 @@ fn run(options: Options) {
 
   settings = rewrite.Settings { until: options.until, max_interval: options.max_interval }
   conversion = rewrite.convert(io.reader(old_path).read_all(), settings)
+  report_before = stat_of(report_path)
   io.save_or_print(out, add => add(conversion.calendar))
 
-  // If --out didn't exist before, it couldn't be compared until now.
+  // If --out didn't exist before, it couldn't be compared until now. Standard output has no path
+  // within the limits, so its file only shows by having just been written to.
   refuse_same(report_path, out, "--report is the new calendar")
+  if out is none and was_written(report_before, stat_of(report_path), conversion.calendar.size) {
+    fail Clash { message: "--report is the new calendar" }
+  }
+
   text = report.write(conversion, settings)
   if report_path is none {
     if Stderr.write(text) is :failed(reason) { fail io.error("standard error", reason) }
@@ -69,6 +75,18 @@ fn refuse_same(output: Path?, other: Path?, message: Str) {
   if output is some(first) and other is some(second) and io.is_same_file(first, second) {
     fail Clash { message }
   }
+}
+
+fn stat_of(path: Path?) -> io.Stat? { io.stat(try path) }
+
+// Whether a file has had `size` bytes added, or written over its start. The size tells that from
+// another program's writing to it.
+fn was_written(before: io.Stat?, after: io.Stat?, size: Size) -> Bool {
+  (some(earlier), some(now)) = (before, after) else return false
+  now.kind is :file
+    and now.is_same_file(earlier)
+    and now != earlier
+    and (now.size - size == earlier.size or now.size == max(earlier.size, size))
 }
 
 fn complain(exit_code: u8, message: Str) -> u8 {
