@@ -1,8 +1,9 @@
 # Notes
 
 ## Open questions about the spec
-- **Is there a company time zone?** None is assumed, so a UTC time that leaves the day of an all-day
-  or floating meeting unclear has the whole calendar refused. An option for the zone would settle it.
+- **Should `--zone` make an edit's own start floating too?** A DTSTART in UTC or in a zone is
+  accepted without the option, so it keeps its reading, and that one meeting is written with its
+  zone. So an edit that only writes the same time in UTC still breaks up a floating series.
 
 ## Rules that must always hold
 1. Up to the end date, no meeting is lost, doubled or invented.
@@ -15,6 +16,7 @@
 7. The old calendar is never changed, and one that can't be understood is refused, not guessed at.
 8. A cancellation up to the end date takes effect or is named in the report, unless it has been
    replaced, or its series is wholly canceled or has no main event.
+9. `--zone` changes nothing for a calendar that converts without it.
 
 ## Other rules
 **The new calendar**
@@ -71,6 +73,15 @@
 - DTEND gives each meeting the same elapsed length, even across a change of the clocks. An all-day
   event with no length lasts one day.
 
+**The company's zone**
+- `--zone` is used only for an UNTIL, EXDATE, RDATE or RECURRENCE-ID that's refused without it
+  because its series is all-day or floating. That's read as what the zone's clocks then showed, or
+  as that day. One that's written in that very zone is taken as it's written.
+- The series stays all-day or floating. If the RECURRENCE-ID of a "this and future" edit of a
+  floating series is read in the zone, the later meetings get that edit's start as a floating time.
+- A VTIMEZONE that `--zone` names, but that can't be read, has the calendar refused only where it's
+  needed.
+
 **The whole calendar is refused if it has**
 - Broken syntax, text that isn't UTF-8, a second VCALENDAR, an event inside another component, or
   components nested over 32 deep. A line may end in several carriage returns, but can't have one
@@ -83,8 +94,10 @@
 - A METHOD other than PUBLISH or REQUEST, or a CALSCALE other than GREGORIAN, in any case. Both may
   be absent.
 - Two versions of an event that differ, with neither newer.
-- An end before its start, or an exception whose time zone makes it unclear which meeting of an
-  all-day or floating series it means.
-- An UNTIL in UTC on an all-day or floating series, with a meeting so near it that the zone decides.
-  It's read as a local time if it's that meeting's own time or 23:59:59, or for an all-day series if
-  it's some zone's midnight, or the second before, and that's on the same day in UTC.
+- An end before its start.
+- Without `--zone`, an exception whose time zone makes it unclear which meeting of an all-day or
+  floating series it means.
+- Without `--zone`, an UNTIL in UTC on an all-day or floating series, with a meeting so near it that
+  the zone decides. With the option or without, it's read as a local time if it's that meeting's own
+  time or 23:59:59, or for an all-day series if it's some zone's midnight, or the second before, and
+  that's on the same day in UTC.
