@@ -197,7 +197,7 @@ test "a cancellation counts or is refused, however it and the edit name their me
     expect january(events) == ""
   } else {
     expect january(events) fails Problem {
-      message: "RECURRENCE-ID has a time zone, but its series has none",
+      message: "RECURRENCE-ID has a time zone, but its series has none. Give one with --zone",
       ..,
     }
   }

@@ -6,6 +6,7 @@ import time
 import ./ical
 import ./report
 import ./rewrite
+import ./zones
 
 // Rewrites an iCalendar file as plain weekly series and single events.
 data Options {
@@ -14,6 +15,7 @@ data Options {
   out: cli.File?,           // where to save the new calendar, in place of standard output
   report: cli.File?,        // where to save the report, in place of standard error
   max_interval: Weeks = 1,  // the most weeks between a series' meetings that the new tool allows
+  zone: Text?,              // the company's time zone, for all-day and floating series
 }
 
 type Weeks = Int where it >= 1, "must be at least 1"
@@ -23,7 +25,8 @@ Options is cli.Cli {
   until as "-u --until DATE",
   out as "-o --out FILE",
   report as "-r --report FILE",
-  max_interval as "--max-interval WEEKS"
+  max_interval as "--max-interval WEEKS",
+  zone as "--zone NAME"
 }
 
 claim never uses files except [files.read, io.save_or_print]
@@ -51,7 +54,12 @@ fn run(options: Options) {
   refuse_same(report_path, old_path, "--report is the old calendar")
   refuse_same(report_path, out, "--report is the new calendar")
 
-  settings = rewrite.Settings { until: options.until, max_interval: options.max_interval }
+  settings = rewrite.Settings {
+    until: options.until,
+    max_interval: options.max_interval,
+    zone: options.zone,
+  }
+
   conversion = rewrite.convert(io.reader(old_path).read_all(), settings)
   report_before = stat_of(report_path)
   io.save_or_print(out, add => add(conversion.calendar))
@@ -98,6 +106,10 @@ fn main() -> u8 {
   run(options) catch failure {
     return match failure {
       ical.Problem(problem) => complain(1, "line {problem.line}: {problem.message}")
+      zones.UnknownZone(zone) => complain(
+        2,
+        "--zone \"{zone.name}\" is neither a VTIMEZONE of the calendar nor an IANA zone",
+      )
       Clash(clash) => complain(2, clash.message)
       io.Error(error) => complain(2, "{error}")
     }

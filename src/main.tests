@@ -131,3 +131,39 @@ test "a proposal, or a calendar of another scale, isn't turned into meetings" wi
     }
   })
 }
+
+const duty = "UID:d DTSTART;VALUE=DATE:20270104 RRULE:FREQ=WEEKLY"
+
+// Whole Mondays of January, from `day` on.
+fn duties(uid: Str, day: Int, count: Int) -> Text {
+  rule = if count > 1 { " RRULE:FREQ=WEEKLY;COUNT={count}" } else { "" }
+  "UID:{uid} DTSTART;VALUE=DATE:202701{day.zero_pad(2)}"
+    + " DTEND;VALUE=DATE:202701{(day + 1).zero_pad(2)}{rule} SUMMARY:Duty"
+}
+
+test "--zone reads an exception in UTC, and leaves a time that's clear alone" with scenarios {
+  with_tool(() => {
+    floating = "UID:s DTSTART:20270315T100000 DTEND:20270315T110000 RRULE:FREQ=WEEKLY"
+    events: List<Text> = [
+      "{duty};UNTIL=20270117T235959Z SUMMARY:Duty",
+      "{floating};COUNT=4 SUMMARY:Sync EXDATE:20270329T080000Z",
+    ]
+    expect_converted(
+      run_on(events, "--zone Europe/Berlin"),
+      [
+        duties("d", 4, 2),
+        "{floating};COUNT=2 SUMMARY:Sync",
+        "UID:s-2 DTSTART:20270405T100000 DTEND:20270405T110000 SUMMARY:Sync",
+      ],
+      "5 meetings",
+    )
+  })
+}
+
+test "an unknown --zone exits with 2 and writes nothing, even if it isn't needed" with scenarios {
+  with_tool(() => {
+    expect run_command("{command} --zone Mars -o new.ics -r report")
+      == refused(2, "--zone \"Mars\" is neither a VTIMEZONE of the calendar nor an IANA zone")
+    expect read_file("new.ics") is none and read_file("report") is none
+  })
+}

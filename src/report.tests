@@ -118,3 +118,10 @@ test "dates are pointed out on just the edits that are applied, even after the e
     edited,
   ])
 }
+
+test "a missed cancellation that's read in the company's zone has that zone's day" {
+  settings = Settings { ..january, zone: "Europe/Berlin" }
+  events: List<Text> = ["DTSTART:{each("20270104", "20270104T090000")} EXDATE:20270104T230000Z"]
+  expect write(rewrite.convert(samples.calendar(events), settings), settings)
+    .contains("The cancellation of Tue 2027-01-05 on line 4 matches no meeting")
+}

@@ -11,7 +11,8 @@ import ./slot { Slot }
 import ./times { Clock, Length, LocalTime, Wall }
 import ./zones { Zones }
 
-pub data Settings { until: Date, max_interval: Int = 1 } where max_interval >= 1
+// `zone` names the company's time zone.
+pub data Settings { until: Date, max_interval: Int = 1, zone: Text? = none } where max_interval >= 1
 
 // An event of the new calendar. It's a weekly series if `count` is more than 1. `edit_index` names
 // the old event that it has its details from. It gets its UID as it's written, and then `text` is
@@ -46,7 +47,13 @@ pub fn convert(file: [u8], settings: Settings) -> Conversion {
     calendar = ical.parse(file)
     groups = series.group(calendar).entry_list()
     result.outcomes.size == groups.size and every i, outcome in result.outcomes {
-      is_outcome_of(outcome, groups[i].key, groups[i].value, settings, Zones.of(calendar))
+      is_outcome_of(
+        outcome,
+        groups[i].key,
+        groups[i].value,
+        settings,
+        Zones.with_company(calendar, settings.zone),
+      )
     }
   }
 
@@ -67,7 +74,7 @@ pub fn convert(file: [u8], settings: Settings) -> Conversion {
   calendar = ical.parse(file)
   for property in calendar.properties { refuse_unusual(property) }
 
-  zones = Zones.of(calendar)
+  zones = Zones.with_company(calendar, settings.zone)
   groups = series.group(calendar)
   var writer = Writer { text: heading(calendar), uids: Set.of(groups.keys()) }
   var outcomes = List<Outcome>()

@@ -169,3 +169,51 @@ test "a published or requested Gregorian calendar is converted, whatever the cas
     ..,
   }
 }
+
+fn in_zone(name: Str) -> Settings { Settings { ..march, zone: name } }
+
+test "the company's zone reads each kind of exception of a floating series" {
+  at = each(":20270118T080000Z", ";TZID=America/New_York:20270118T030000")
+  for events in [
+    ["{mondays} EXDATE@", "UID:b DTSTART:20270104"],
+    ["UID:b DTSTART:20270104T100000 RDATE@", mondays],
+    [mondays, "UID:a RECURRENCE-ID@ DTSTART:20270119T090000"],
+    [mondays, "{onward}@ STATUS:CANCELLED"],
+  ] {
+    expect converted(events.map(event => event.replace("@", at)), in_zone("Europe/Berlin"))
+      == converted(events.map(event => event.replace("@", ":20270118T090000")))
+  }
+}
+
+test "the company's zone reads a time in UTC among floating ones that have no main event" {
+  canceled = "UID:a RECURRENCE-ID:20270118T080000Z STATUS:CANCELLED SEQUENCE:1"
+  expect converted([canceled, "{third} DTSTART:20270119T090000"], in_zone("Europe/Berlin"))
+    .is_empty()
+}
+
+test "a time in the company's own zone cancels a floating meeting that the clocks skip" {
+  main = "DTSTART:20270328T023000 EXDATE;TZID=Europe/Berlin:20270328T023000"
+  expect converted([main], in_zone("Europe/Berlin")).is_empty()
+}
+
+test "the company's zone doesn't change the day of an exception that's clear without it" {
+  at = each(":20270111T000000Z", ";TZID=Asia/Tokyo:20270111T000000")
+  events: List<Text> = ["UID:a DTSTART:20270104 RRULE:FREQ=DAILY;COUNT=9 EXDATE{at}"]
+  expect converted(events, in_zone("America/New_York")) == converted(events)
+}
+
+test "the company's zone is the calendar's own if it has one, and is refused only where it's needed" {
+  name = each("Europe/Berlin", "Office")
+  offset = each("-0300", "broken")
+  zone = "BEGIN:VTIMEZONE TZID:{name} BEGIN:STANDARD DTSTART:19700101T000000"
+    + " TZOFFSETFROM:{offset} TZOFFSETTO:{offset} END:STANDARD END:VTIMEZONE"
+  clear = samples.calendar([mondays], [zone])
+  expect convert(clear, in_zone(name)).calendar == convert(clear, march).calendar
+
+  unclear = samples.calendar(["DTSTART:20270104T090000 EXDATE:20270104T120000Z"], [zone])
+  if offset == "broken" {
+    expect convert(unclear, in_zone(name)) fails ical.Problem { line: 6, .. }
+  } else {
+    expect convert(unclear, in_zone(name)).outcomes[0].entries.is_empty()
+  }
+}

@@ -678,15 +678,8 @@ fn on_clock_of(first: LocalTime, named: LocalTime, property: Property, zones: Zo
     return zones.local(zones.instant(named), first.clock) else named
   }
 
-  // The series has no zone, so nothing says which of its days or hours another zone's time means.
-  is_unclear = match first.clock {
-    :floating => named.clock.is_absolute()
-    :all_day => named.clock is :utc and times.second_of_day(named.wall) != 0
-    :utc | :zoned(_) => false
-  }
-
-  if is_unclear {
-    fail property.problem("has a time zone, but its series has none")
+  if needs_zone(first.clock, named) {
+    return zones.in_company(named, first.clock) else fail lacks_zone(property)
   }
 
   if named.clock is not :all_day and first.clock is not :all_day {
@@ -695,4 +688,17 @@ fn on_clock_of(first: LocalTime, named: LocalTime, property: Property, zones: Zo
 
   midnight = times.day_of(named.wall) * day_seconds
   LocalTime { wall: midnight + times.second_of_day(first.wall), clock: first.clock }
+}
+
+// Whether a series on `clock` has no zone to say which of its days or hours `named` means.
+fn needs_zone(clock: Clock, named: LocalTime) -> Bool {
+  match clock {
+    :floating => named.clock.is_absolute()
+    :all_day => named.clock is :utc and times.second_of_day(named.wall) != 0
+    :utc | :zoned(_) => false
+  }
+}
+
+fn lacks_zone(property: Property) -> Problem {
+  property.problem("has a time zone, but its series has none. Give one with --zone")
 }

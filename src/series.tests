@@ -47,7 +47,7 @@ test "what can't be read with certainty is refused" {
   expect refusal(["{daily} EXDATE:tomorrow"])
     == "EXDATE has \"tomorrow\", which isn't a date or a time"
   expect refusal(["DTSTART:{each("20270104", "20270104T090000")} EXDATE:20270104T230000Z"])
-    == "EXDATE has a time zone, but its series has none"
+    == "EXDATE has a time zone, but its series has none. Give one with --zone"
   expect refusal(["DTSTART:20270104 RRULE:FREQ=HOURLY"])
     == "RRULE repeats an all-day event within a day"
   expect refusal([daily, "RECURRENCE-ID;RANGE=THISANDPRIOR:20270105"])

@@ -8,31 +8,60 @@ import ./repeats
 import ./rule
 import ./times { Clock, LocalTime, Wall, day_seconds }
 
-pub type Zones { by_name: Map<Text, Zone> }
+pub type Zones { by_name: Map<Text, Zone>, company: Company = :unnamed }
 
-// Loads the zones that the events name, from the calendar's own definitions or else from IANA's.
+// The zone of --zone. One that can't be read only has a calendar refused if it's needed.
+type Company = unnamed | named(Text) | unreadable(Problem)
+
+// Neither the calendar nor IANA has the zone of --zone.
+pub data UnknownZone { name: Text }
+
+// Loads the zones that the events name.
 pub fn Zones.of(calendar: Component) -> Zones {
-  var definitions = Map<Text, List<Component>>(), by_name = Map<Text, Zone>()
+  definitions = definitions_in(calendar)
+  var by_name = Map<Text, Zone>()
+  for child in calendar.children {
+    if child.name != "VEVENT" { continue }
+    for property in child.properties {
+      name = property.parameter("TZID") else continue
+      if not by_name.has(name) and load(name, definitions) is some(known) { by_name[name] = known }
+    }
+  }
+
+  Zones { by_name }
+}
+
+// Loads the company's zone too, if it has one.
+pub fn Zones.with_company(calendar: Component, company: Text?) -> Zones {
+  var zones = Zones.of(calendar)
+  name = company else return zones
+  if not zones.by_name.has(name) {
+    found = load(name, definitions_in(calendar)) catch problem {
+      zones.company = :unreadable(problem)
+      return zones
+    }
+
+    zones.by_name[name] = found else fail UnknownZone { name }
+  }
+
+  zones.company = :named(name)
+  zones
+}
+
+fn definitions_in(calendar: Component) -> Map<Text, List<Component>> {
+  var definitions = Map<Text, List<Component>>()
   for child in calendar.children {
     if child.name != "VTIMEZONE" { continue }
     name = child.required("TZID").value.replace("\\,", ",").replace("\\;", ";")
     definitions.get_or_insert(name, []).push(child)
   }
 
-  for child in calendar.children {
-    if child.name != "VEVENT" { continue }
-    for property in child.properties {
-      name = property.parameter("TZID") else continue
-      if by_name.has(name) { continue }
-      if definitions.get(name) is some(copies) {
-        by_name[name] = read_zone(copies)
-      } else if tzdata.load(name) is some(known) {
-        by_name[name] = known
-      }
-    }
-  }
+  definitions
+}
 
-  Zones { by_name }
+// The calendar's own definition comes before IANA's.
+fn load(name: Str, definitions: Map<Text, List<Component>>) -> Zone? {
+  if definitions.get(name) is some(copies) { read_zone(copies) } else { tzdata.load(name) }
 }
 
 // Reads a time that's all or part of a property's value, and checks that its zone is known.
@@ -73,6 +102,16 @@ pub fn Zones.shown(self, instant: Int, clock: Clock) -> LocalTime? {
   moment = try Moment.checked_from_seconds(instant)
   offset = if clock is :zoned(name) { @named(name).offset_at(moment).seconds } else { 0 }
   LocalTime { wall: try Wall.of(instant + offset), clock }
+}
+
+// Returns what the company's clocks showed at a time that has a zone, as a floating time, or as a
+// date if `clock` is all-day. There's none without --zone, or outside the years 0 to 9999.
+pub fn Zones.in_company(self, given: LocalTime, clock: Clock) -> LocalTime? {
+  if @company is :unreadable(problem) { fail problem }
+  :named(name) = @company else return none
+  own: Clock = :zoned(name)
+  wall = if given.clock == own { given.wall } else { (try @shown(@instant(given), own)).wall }
+  LocalTime { wall: if clock is :all_day { times.day_of(wall) * day_seconds } else { wall }, clock }
 }
 
 fn Zones.named(self, name: Str) -> read Zone {
