@@ -118,16 +118,16 @@ fn unmatched_notices(
     strike_off(edit sought, meeting.original)
   }
 
-  beyond_rules(series, due.filter(notice => sought.has(notice.target)), zones)
+  beyond_rules(series, due.filter(notice => sought.has(notice.target)), until, zones)
 }
 
 // Returns the notices that name no time of a rule. It has to follow the rules again, since
 // `originals_of` stops where the rest of the meetings are canceled, or moved past the end date.
-fn beyond_rules(series: Series, notices: [Notice], zones: Zones) -> List<Notice> {
+fn beyond_rules(series: Series, notices: [Notice], until: Date, zones: Zones) -> List<Notice> {
   last_day = notices.map(notice => notice.day).max() else return []
   some(pattern) = series.pattern else panic("only a series with a pattern has notices")
   var sought = Set.of(notices.map(notice => notice.target))
-  for repeat_rule in pattern.rules {
+  for repeat_rule in rules_of(series, pattern, until, zones) {
     each_repeat(repeat_rule, pattern.first.start, zones, original => {
       if is_past_until(repeat_rule, original) { return false }
       strike_off(edit sought, original)
@@ -174,19 +174,11 @@ fn originals_of(series: Series, until: Date, zones: Zones) -> Map<Int, Slot> {
     originals[zones.instant(added.start)] = added
   }
 
-  for repeat_rule in pattern.rules {
+  for repeat_rule in rules_of(series, pattern, until, zones) {
     invariant has_given_dates(originals, pattern, zones) and are_from(originals, pattern, zones)
 
     each_repeat(repeat_rule, pattern.first.start, zones, original => {
       invariant has_given_dates(originals, pattern, zones) and are_from(originals, pattern, zones)
-
-      if repeat_rule.until is some(end) and is_unclear_end(end, original.start) {
-        fail Problem {
-          line: pattern.event.line,
-          message: "this series has no time zone, so its UNTIL in UTC doesn't say"
-            + " if it meets on {times.date_of(original.start.wall)}",
-        }
-      }
 
       if is_past_until(repeat_rule, original) { return false }
       slot = Slot { ..pattern.first, start: original.start }
@@ -227,10 +219,49 @@ fn is_past_until(repeat_rule: Rule, original: Original) -> Bool {
   original.start.wall > times.last_second(end).wall
 }
 
-// Whether it would take a zone, which the series doesn't have, to say if `start` is past `end`.
-fn is_unclear_end(end: LocalTime, start: LocalTime) -> Bool {
-  if end.clock is not :utc or start.clock.is_absolute() { return false }
+// Returns the pattern's rules, with each UNTIL that's unclear read in the company's zone.
+fn rules_of(series: Series, pattern: Pattern, until: Date, zones: Zones) -> List<Rule> {
+  pattern.rules.map(repeat_rule => {
+    some(end) = repeat_rule.until else return repeat_rule
+    wall = first_unclear(series, pattern, repeat_rule, end, until, zones) else return repeat_rule
+    local = zones.in_company(end, pattern.first.start.clock) else fail Problem {
+      line: pattern.event.line,
+      message: "this series has no time zone, so its UNTIL in UTC doesn't say"
+        + " if it meets on {times.date_of(wall)}. Give one with --zone",
+    }
 
+    Rule { ..repeat_rule, until: local }
+  })
+}
+
+// Returns the first meeting that could change the result, and that `end` leaves unclear.
+fn first_unclear(
+  series: Series,
+  pattern: Pattern,
+  repeat_rule: Rule,
+  end: LocalTime,
+  until: Date,
+  zones: Zones,
+) -> Wall? {
+  if end.clock is not :utc or pattern.first.start.clock.is_absolute() { return none }
+
+  var found: Wall? = none
+  each_repeat(repeat_rule, pattern.first.start, zones, original => {
+    if is_unclear_end(end, original.start) { found = original.start.wall }
+
+    // With no zone, where a meeting is moved to doesn't depend on the other originals.
+    slot = Slot { ..pattern.first, start: original.start }
+    found is none
+      and not is_past_until(repeat_rule, original)
+      and needs_more(series, Map(), original, slot, until)
+  })
+
+  found
+}
+
+// Whether it would take a zone, which the series doesn't have, to say if `start` is past `end`,
+// which is in UTC.
+fn is_unclear_end(end: LocalTime, start: LocalTime) -> Bool {
   // A Z is often just added to the last meeting's time, or to the end of its day.
   ahead = start.wall - end.wall
   if ahead == 0 or times.second_of_day(end.wall) == day_seconds - 1 { return false }

@@ -203,9 +203,9 @@ test "a cancellation counts or is refused, however it and the edit name their me
   }
 }
 
-fn slots_of(events: [Text]) -> List<Slot> {
+fn slots_of(events: [Text], company: Text? = none) -> List<Slot> {
   calendar = ical.parse(samples.calendar(events))
-  zones = Zones.of(calendar)
+  zones = Zones.with_company(calendar, company)
   expansion =
     expand(series.read(calendar.children, zones), Date { year: 2027, month: 12, day: 31 }, zones)
   expansion.occurrences.sorted_by(one => one.original.instant).map(one => one.slot)
@@ -290,7 +290,8 @@ test "an all-day series that ends at Berlin's midnight, written in UTC, doesn't 
   expect january([
     "DTSTART;VALUE=DATE:20270104 RRULE:FREQ=WEEKLY;UNTIL=20270117T230000Z",
   ]) fails Problem {
-    message: "this series has no time zone, so its UNTIL in UTC doesn't say if it meets on 2027-01-18",
+    message: "this series has no time zone, so its UNTIL in UTC doesn't say if it meets on 2027-01-18."
+      + " Give one with --zone",
     ..,
   }
 }
@@ -372,4 +373,21 @@ test "a replaced cancellation isn't pointed out, nor one of a series that's canc
 test "an edit that a cancellation has replaced isn't an extra meeting for it to name" {
   canceled = "RECURRENCE-ID:20270112T080000Z STATUS:CANCELLED SEQUENCE:1"
   expect missed([canceled, mondays, moved("0112", "0113")]) == "12:2"
+}
+
+test "the company's zone reads just the UNTILs that are refused without it, for every meeting" {
+  (company, hours) = each(("Europe/Berlin", 1), ("Etc/GMT+12", -12), ("Etc/GMT-14", 14))
+  (start, rule) = each(
+    ("20270116", "FREQ=DAILY"),
+    ("20270116T090000", "FREQ=DAILY"),
+    ("20270116T090000", "FREQ=DAILY;BYHOUR=9,10"),
+  )
+  end = (times.parse("20270118") else panic("a time")).wall + each(0..24) * 3600 - each(0, 1)
+  main = "DTSTART:{start} RRULE:{rule};UNTIL="
+  events: List<Text> = [main + LocalTime { wall: end, clock: :utc }.property("").value]
+  wanted = slots_of(events) catch _ {
+    slots_of([main + LocalTime { wall: end + hours * 3600, clock: :floating }.property("").value])
+  }
+
+  expect slots_of(events, company) == wanted
 }

@@ -167,3 +167,27 @@ test "an unknown --zone exits with 2 and writes nothing, even if it isn't needed
     expect read_file("new.ics") is none and read_file("report") is none
   })
 }
+
+test "an UNTIL that's midnight in Berlin is refused, or read in --zone" with scenarios {
+  with_tool(() => {
+    main_event = "{duty};UNTIL=20270117T230000Z SUMMARY:Duty"
+    done = run_on([main_event])
+    expect done.exit_code == 1 and done.stdout == "" and done.stderr.contains("--zone")
+
+    expect_converted(
+      run_on([main_event], "--zone Europe/Berlin"),
+      [duties("d", 4, 3)],
+      "3 meetings",
+    )
+    expect_converted(
+      run_on([main_event], "--zone America/New_York"),
+      [duties("d", 4, 2)],
+      "2 meetings",
+    )
+    expect_converted(
+      run_on(["{main_event} EXDATE:20270110T230000Z"], "--zone Europe/Berlin"),
+      [duties("d", 4, 1), duties("d-2", 18, 1)],
+      "broken up",
+    )
+  })
+}

@@ -125,3 +125,11 @@ test "a missed cancellation that's read in the company's zone has that zone's da
   expect write(rewrite.convert(samples.calendar(events), settings), settings)
     .contains("The cancellation of Tue 2027-01-05 on line 4 matches no meeting")
 }
+
+test "a cancellation is matched against a rule as the company's zone ends it" {
+  settings = Settings { ..january, zone: each("America/New_York", "America/Sao_Paulo") }
+  events: List<Text> = ["{mondays};UNTIL=20270118T045959Z EXDATE:20270118"]
+  expect write(rewrite.convert(samples.calendar(events), settings), settings)
+      .contains("matches no meeting")
+    == (settings.zone == "America/New_York")
+}
