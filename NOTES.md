@@ -76,7 +76,8 @@
 **The company's zone**
 - `--zone` is used only for an UNTIL, EXDATE, RDATE or RECURRENCE-ID that's refused without it
   because its series is all-day or floating. That's read as what the zone's clocks then showed, or
-  as that day. One that's written in that very zone is taken as it's written.
+  as that day. One that's written in that very zone is taken as it's written. The end of an added
+  period is read like its start.
 - The series stays all-day or floating. If the RECURRENCE-ID of a "this and future" edit of a
   floating series is read in the zone, the later meetings get that edit's start as a floating time.
 - A VTIMEZONE that `--zone` names, but that can't be read, has the calendar refused only where it's

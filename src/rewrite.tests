@@ -217,3 +217,30 @@ test "the company's zone is the calendar's own if it has one, and is refused onl
     expect convert(unclear, in_zone(name)).outcomes[0].entries.is_empty()
   }
 }
+
+test "the company's zone reads both ends of an added period" {
+  (start, period, added) = each(
+    ("20270104T090000", "20270120T080000Z/20270120T110000Z", "DTEND:20270120T120000"),
+    ("20270104T090000", "20270120T090000/20270120T110000Z", "DTEND:20270120T120000"),
+    ("20270104", "20270119T230000Z/20270121T230000Z", "DTEND;VALUE=DATE:20270122"),
+    ("20270104", "20270120T000000Z/20270122T000000Z", "DTEND;VALUE=DATE:20270122"),
+  )
+  events: List<Text> = ["DTSTART:{start} RDATE;VALUE=PERIOD:{period}"]
+  expect converted(events, in_zone("Europe/Berlin"))[1].ends_with(added)
+  expect converted(events) fails ical.Problem {
+    message: "RDATE has a time zone, but its series has none. Give one with --zone",
+    ..,
+  }
+}
+
+test "a floating series stays floating after a this and future edit that's read in the company's zone" {
+  main = "UID:a DTSTART:20270315T090000 DURATION:PT1H RRULE:FREQ=WEEKLY"
+  in_elm = "DTSTART:20270315T080000Z DTEND:20270315T090000Z LOCATION:Elm"
+  expect converted([main, "{onward}:20270315T080000Z {in_elm}"], in_zone("Europe/Berlin")) == [
+    "UID:a {in_elm}",
+    "UID:a-2 DTSTART:20270322T090000 DTEND:20270322T100000 RRULE:FREQ=WEEKLY;COUNT=2 LOCATION:Elm",
+  ]
+
+  clear: List<Text> = [main, "{onward}:20270315T090000 {in_elm}"]
+  expect converted(clear, in_zone("Europe/Berlin")) == converted(clear)
+}

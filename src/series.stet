@@ -494,7 +494,7 @@ fn read_pattern(event: Component, zones: Zones) -> Pattern {
       start = on_clock_of(first.start, zones.read(property, text), property, zones)
       added.push(
         if period is some(rest) {
-          slot.read_period(start, property, rest, zones)
+          read_period(first.start, start, property, rest, zones)
         } else {
           Slot { ..first, start }
         }
@@ -503,6 +503,24 @@ fn read_pattern(event: Component, zones: Zones) -> Pattern {
   }
 
   Pattern { event, first, rules, added }
+}
+
+// Reads the START/END or START/LENGTH of an RDATE, given its start and the rest.
+fn read_period(
+  first: LocalTime,
+  start: LocalTime,
+  property: Property,
+  rest: Str,
+  zones: Zones,
+) -> Slot {
+  if rest.has('P') { return slot.lasting(start, property, rest) }
+  var end = zones.read(property, rest)
+  if end.clock.is_absolute() and not first.clock.is_absolute() {
+    if not zones.has_company() { fail lacks_zone(property) }
+    end = on_clock_of(first, end, property, zones)
+  }
+
+  slot.ending(start, property, end, zones)
 }
 
 fn read_exdates(event: Component, first: LocalTime, zones: Zones) -> Cancellations {
@@ -619,7 +637,16 @@ fn read_edit(event: Component, is_onward: Bool, first: LocalTime?, zones: Zones)
     fail id.problem("with a RANGE and dates of its own isn't supported")
   }
 
-  moved = slot.read(event, zones).localized(original.start.clock, is_onward, zones)
+  written = slot.read(event, zones)
+
+  // The later meetings of a floating series keep their local time when the clocks change.
+  clock = original.start.clock
+  moved = if is_onward and clock is :floating and needs_zone(clock, zones.read(id, id.value)) {
+    written.in_company(zones)
+  } else {
+    written.localized(clock, is_onward, zones)
+  }
+
   Edit { event, original, slot: moved, is_onward }
 }
 

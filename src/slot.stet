@@ -12,20 +12,14 @@ pub fn read(event: Component, zones: Zones) -> Slot {
   duration = event.optional("DURATION")
   if event.optional("DTEND") is some(dtend) {
     if duration is not none { fail dtend.problem("and DURATION can't both be given") }
-    return ending(start, dtend, dtend.value, zones)
+    return ending(start, dtend, zones.read(dtend, dtend.value), zones)
   }
 
   if duration is some(property) { return lasting(start, property, property.value) }
   of(start, Length {}, start.clock)
 }
 
-// Reads the START/END or START/LENGTH of an RDATE, given its start and the rest.
-pub fn read_period(start: LocalTime, property: Property, rest: Str, zones: Zones) -> Slot {
-  if rest.has('P') { lasting(start, property, rest) } else { ending(start, property, rest, zones) }
-}
-
-fn ending(start: LocalTime, property: Property, text: Str, zones: Zones) -> Slot {
-  var end = zones.read(property, text)
+pub fn ending(start: LocalTime, property: Property, take end: LocalTime, zones: Zones) -> Slot {
   if end.clock is :floating and start.clock is not :all_day { end.clock = start.clock }
   if end.clock != start.clock and not (end.clock.is_absolute() and start.clock.is_absolute()) {
     fail property.problem("isn't the same kind of time as the start")
@@ -38,7 +32,7 @@ fn ending(start: LocalTime, property: Property, text: Str, zones: Zones) -> Slot
   of(start, Length { seconds }, if end.clock is :utc { start.clock } else { end.clock })
 }
 
-fn lasting(start: LocalTime, property: Property, text: Str) -> Slot {
+pub fn lasting(start: LocalTime, property: Property, text: Str) -> Slot {
   length = times.parse_length(text.trim()) else fail property.problem("isn't a length such as PT1H")
   if start.clock is :all_day and length.seconds % day_seconds != 0 {
     fail property.problem("of an all-day event isn't in whole days")
@@ -66,6 +60,13 @@ pub fn Slot.localized(self, clock: Clock, is_pattern: Bool, zones: Zones) -> Slo
   local = if is_pattern { zones.shown(@start.wall, clock) } else { zones.local(@start.wall, clock) }
   start = local else return self
   Slot { start, length: @length, end_clock: if @end_clock is :utc { clock } else { @end_clock } }
+}
+
+// Makes a slot that has a zone into a floating one, by the company's clocks.
+pub fn Slot.in_company(self, zones: Zones) -> Slot {
+  if not @start.clock.is_absolute() { return self }
+  start = zones.in_company(@start, :floating) else return self
+  of(start, @length, :floating)
 }
 
 spec fn is_end_of(end: LocalTime, slot: Slot, zones: Zones) -> Bool {

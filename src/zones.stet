@@ -104,6 +104,8 @@ pub fn Zones.shown(self, instant: Int, clock: Clock) -> LocalTime? {
   LocalTime { wall: try Wall.of(instant + offset), clock }
 }
 
+pub fn Zones.has_company(self) -> Bool { @company is not :unnamed }
+
 // Returns what the company's clocks showed at a time that has a zone, as a floating time, or as a
 // date if `clock` is all-day. There's none without --zone, or outside the years 0 to 9999.
 pub fn Zones.in_company(self, given: LocalTime, clock: Clock) -> LocalTime? {

@@ -235,7 +235,12 @@ spec fn is_edit_of(change: Edit, first: LocalTime?, zones: Zones) -> Bool {
     and original_of(id, first, zones) returns named
     and change.original == named
     and slot.read(change.event, zones) returns written
-    and change.slot == written.localized(named.start.clock, change.is_onward, zones)
+    and zones.read(id, id.value) returns id_time
+    and if change.is_onward and named.start.clock is :floating and id_time.clock.is_absolute() {
+      written.in_company(zones) returns floating and change.slot == floating
+    } else {
+      change.slot == written.localized(named.start.clock, change.is_onward, zones)
+    }
 }
 
 spec fn reach_of(change: Edit) -> Reach {
