@@ -80,6 +80,8 @@
   period is read like its start.
 - The series stays all-day or floating. If the RECURRENCE-ID of a "this and future" edit of a
   floating series is read in the zone, the later meetings get that edit's start as a floating time.
+- An UNTIL isn't refused if the meetings near it are past the end date or after a "this and future"
+  cancellation. So it's read as a local time, even to say if a cancellation names one of them.
 - A VTIMEZONE that `--zone` names, but that can't be read, has the calendar refused only where it's
   needed.
 

@@ -133,3 +133,14 @@ test "a cancellation is matched against a rule as the company's zone ends it" {
       .contains("matches no meeting")
     == (settings.zone == "America/New_York")
 }
+
+test "an UNTIL that no meeting reaches keeps its reading, so --zone doesn't change the report" {
+  settings = Settings { ..january, zone: each(none, "Europe/Berlin") }
+  events: List<Text> = [
+    "{mondays};UNTIL=20270124T230000Z EXDATE:20270118,20270125",
+    "UID:a RECURRENCE-ID;RANGE=THISANDFUTURE:20270111 STATUS:CANCELLED",
+  ]
+  expect write(rewrite.convert(samples.calendar(events), settings), settings).ends_with(
+    "(UID a)\n  The cancellation of Mon 2027-01-25 on line 6 matches no meeting of this series.\n"
+  )
+}

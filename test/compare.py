@@ -119,7 +119,7 @@ def is_outdated(event):
     return "SEQUENCE:9" in event or "DTSTAMP:20260101T000000Z" in event
 
 
-def random_series(rng, uid):
+def random_series(rng, uid, company):
     """Returns the events of a series, all of its meetings until well after the end date, whether
     it's an appointment that never repeated, and its notes, each with the line that it's about."""
     clock = rng.choice(CLOCKS)
@@ -130,8 +130,15 @@ def random_series(rng, uid):
     def local(wall):
         return written(wall, clock)
 
-    def named(wall):
+    def local_or_utc(wall):
         return written(instant(wall, clock), "UTC") if clock in ZONES and rng.random() < 0.5 else local(wall)
+
+    def named(wall, hours=range(24)):
+        """Spells a meeting's time, perhaps in a way that only the company's zone makes clear."""
+        shown = wall + (rng.choice(hours) * HOUR + 17 * MINUTE) * is_all_day
+        if company and clock in ("all day", "floating") and not is_skipped(shown, company) and rng.random() < 0.5:
+            return written(instant(shown, company), "UTC")
+        return local_or_utc(wall)
 
     def described(wall, minutes, room, guest, spell):
         duration = f"DURATION:P{minutes // 1440}D" if is_all_day else f"DURATION:PT{minutes}M"
@@ -154,6 +161,8 @@ def random_series(rng, uid):
     starts = starts_of(rule, first)
     keep = rng.randint(1, len(starts))
     until = written(instant(starts[keep - 1], clock), "UTC" if clock in ZONES else clock).split(":")[-1]
+    if clock in ("all day", "floating"):
+        until = named(starts[keep - 1], hours=[12]).split(":")[-1]
     ending = rng.choice(["", f";COUNT={keep}", f";UNTIL={until}"])
     starts = starts[:keep] if ending else starts
     main.append(f"RRULE:{rule}{ending}")
@@ -163,7 +172,7 @@ def random_series(rng, uid):
     for days in rng.sample(range(-30, 400), rng.choice([0, 0, 2])):
         wall = first + days * DAY + (0 if is_all_day else 12) * HOUR
         minutes = usual[0] if is_all_day else rng.choice([usual[0], 15])
-        main.append(f"RDATE{local(wall)}" if minutes == usual[0] else f"RDATE;VALUE=PERIOD{local(wall)}/PT15M")
+        main.append(f"RDATE{named(wall)}" if minutes == usual[0] else f"RDATE;VALUE=PERIOD{local(wall)}/PT15M")
         by_instant[instant(wall, clock)] = (wall, clock, minutes, *usual[1:])
 
     # The meetings are listed by where the series first put them, and are only canceled at the end.
@@ -172,6 +181,9 @@ def random_series(rng, uid):
     first_minutes = {wall: meeting[2] for wall, meeting in meetings.items()}
     kinds = ["skip", "cancel", "edit"] * 3 + ["edit", "onward"] * 3 + ["skip day", "cancel day", "edit and skip"]
     kinds += ["cancel onward", "cancel onward from day"]
+    # An UNTIL that "this and future" events put out of reach isn't read in the company's zone.
+    may_go_onward = not (clock == "floating" and ending.endswith("Z"))
+    kinds = [kind for kind in kinds if may_go_onward or "onward" not in kind]
     if shape == "edits only":
         meetings, kinds = {}, ["edit", "edit", "cancel"]
 
@@ -198,7 +210,7 @@ def random_series(rng, uid):
         if "edit" in kind or kind == "onward":
             shift = rng.choice([0, 0, -24, 168] + ([48, -1008] if is_all_day else [3, -1000])) * HOUR
             details = (rng.choice([usual[0], lengths[2]]), rng.choice(["Oak", "Elm"]), rng.choice(["ann", "ann", "bo"]))
-            spell = local if shape == "edits only" else named  # Only a series says which zone UTC stands for.
+            spell = local if shape == "edits only" else local_or_utc  # Only a series says which zone UTC stands for.
             dates = []
             if kind != "onward" and rng.random() < 0.3:
                 # These count for nothing, and need no note if they're copied from the main event.
@@ -228,7 +240,7 @@ def random_series(rng, uid):
             continue
         by_day = is_all_day or (is_free and shape != "edits only" and rng.random() < 0.5)
         wall += (0 if by_day else 7) * MINUTE
-        name = rng.choice(["EXDATE"] * 4 + ["RECURRENCE-ID"] * 3 + ["RECURRENCE-ID;RANGE=THISANDFUTURE"])
+        name = rng.choice(["EXDATE"] * 4 + ["RECURRENCE-ID"] * 3 + ["RECURRENCE-ID;RANGE=THISANDFUTURE"] * may_go_onward)
         line, copies = name + (written(wall, "all day") if by_day else named(wall)), 1
         if name == "EXDATE":
             main.append(line)
@@ -313,7 +325,8 @@ def read_notes(section, lines):
 
 def check(seed):
     rng = random.Random(seed)
-    series = {f"s{n}": random_series(rng, f"s{n}") for n in range(100)}
+    company = rng.choice(list(ZONES)) if seed % 2 else None
+    series = {f"s{n}": random_series(rng, f"s{n}", company) for n in range(100)}
     events = [event for its_events, *_ in series.values() for event in its_events]
     rng.shuffle(events)
     zones = "".join(f"{line}\n" for zone in OWN_ZONES for line in definition(zone))
@@ -324,8 +337,11 @@ def check(seed):
 
     max_interval = rng.choice([1, 5])
     command = [os.environ["PROGRAM"], "old.ics", "--until=2028-06-30", f"--max-interval={max_interval}"]
-    done = subprocess.run(command, capture_output=True, text=True)
+    done = subprocess.run(command + [f"--zone={company}"] * bool(company), capture_output=True, text=True)
     assert done.returncode == 0, (seed, done.stderr)
+    if not company:
+        zoned = subprocess.run(command + [f"--zone={rng.choice(list(ZONES))}"], capture_output=True, text=True)
+        assert (zoned.returncode, zoned.stdout, zoned.stderr) == (0, done.stdout, done.stderr), seed
     assert max_interval > 1 or "INTERVAL" not in done.stdout, seed
     assert zones in done.stdout, seed
     all_runs = read_plain(done.stdout)
@@ -355,5 +371,5 @@ def check(seed):
 
 
 check_zones()
-for seed in range(int(sys.argv[1]) if len(sys.argv) > 1 else 8):
+for seed in range(int(sys.argv[1]) if len(sys.argv) > 1 else 12):
     check(seed)
