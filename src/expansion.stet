@@ -7,7 +7,8 @@ import ./ical { Component, Problem, Property }
 import ./repeats
 import ./rule { Rule }
 import ./series {
-  Cancellations, Edit, Notice, Original, Pattern, Series, Target, dates_of, is_spared, original_at,
+  Cancellations, Edit, Notice, Original, Pattern, Series, Target, dates_of, is_named, is_spared,
+  original_at,
 }
 import ./slot { Slot }
 import ./times { LocalTime, Wall, day_seconds }
@@ -71,6 +72,25 @@ pub fn expand(series: Series, until: Date, zones: Zones) -> Expansion {
     }
   }
 
+  // A cancellation by the end date is reported, unless it names a meeting or a time of a rule.
+  claim if succeeds and originals_of(series, until, zones) returns originals {
+    every notice in series.notices {
+      result.unmatched.has(notice)
+        or notice.day > until.day_number()
+        or names_a_meeting(notice, series, originals, zones)
+        or names_a_repeat(notice, series, until, zones)
+    }
+  }
+
+  // None is reported that's after the end date, or that names a meeting.
+  claim if succeeds and originals_of(series, until, zones) returns originals {
+    every notice in result.unmatched {
+      series.notices.has(notice)
+        and notice.day <= until.day_number()
+        and not names_a_meeting(notice, series, originals, zones)
+    }
+  }
+
   originals = originals_of(series, until, zones)
   (candidates, strays) = apply_edits(series, originals, zones)
   live = candidates.filter(occurrence => not series.canceled.covers(occurrence.original))
@@ -111,22 +131,46 @@ fn unmatched_notices(
   until: Date,
   zones: Zones,
 ) -> List<Notice> {
+  claim if succeeds {
+    every notice in series.notices {
+      result.has(notice)
+        or notice.day > until.day_number()
+        or any meeting in meetings { is_named(meeting.original, notice.target) }
+        or names_a_repeat(notice, series, until, zones)
+    }
+  }
+
+  claim if succeeds {
+    every notice in result {
+      series.notices.has(notice)
+        and notice.day <= until.day_number()
+        and every meeting in meetings { not is_named(meeting.original, notice.target) }
+    }
+  }
+
   due = series.notices.filter(notice => notice.day <= until.day_number())
   var sought = Set.of(due.map(notice => notice.target))
-  for meeting in meetings {
+  for at, meeting in meetings {
+    invariant every notice in due {
+      sought.has(notice.target)
+        == not any done in meetings[..at] { is_named(done.original, notice.target) }
+    }
+
     if sought.is_empty() { break }
     strike_off(edit sought, meeting.original)
   }
 
-  beyond_rules(series, due.filter(notice => sought.has(notice.target)), until, zones)
+  left = due.filter(notice => sought.has(notice.target))
+  beyond = beyond_rules(series, left, until, zones)
+  left.filter(notice => beyond.has(notice.target))
 }
 
-// Returns the notices that name no time of a rule. It has to follow the rules again, since
+// Returns the notices' targets that are no time of a rule. It has to follow the rules again, since
 // `originals_of` stops where the rest of the meetings are canceled, or moved past the end date.
-fn beyond_rules(series: Series, notices: [Notice], until: Date, zones: Zones) -> List<Notice> {
-  last_day = notices.map(notice => notice.day).max() else return []
-  some(pattern) = series.pattern else panic("only a series with a pattern has notices")
+fn beyond_rules(series: Series, notices: [Notice], until: Date, zones: Zones) -> Set<Target> {
   var sought = Set.of(notices.map(notice => notice.target))
+  (some(pattern), some(last_day)) =
+    (series.pattern, notices.map(notice => notice.day).max()) else return sought
   for repeat_rule in rules_of(series, pattern, until, zones) {
     each_repeat(repeat_rule, pattern.first.start, zones, original => {
       if is_past_until(repeat_rule, original) { return false }
@@ -135,10 +179,14 @@ fn beyond_rules(series: Series, notices: [Notice], until: Date, zones: Zones) ->
     })
   }
 
-  notices.filter(notice => sought.has(notice.target))
+  sought
 }
 
 fn strike_off(edit sought: Set<Target>, original: Original) {
+  claim every target: Target {
+    sought.has(target) == ((old sought).has(target) and not is_named(original, target))
+  }
+
   sought.swap_remove(:instant(original.instant))
   sought.swap_remove(:day(times.day_of(original.start.wall)))
 }

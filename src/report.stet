@@ -23,12 +23,24 @@ spec fn is_named_in(line: Str, outcome: Outcome) -> Bool {
   verdict_on(outcome) is some(verdict) and line.ends_with(" (UID {outcome.uid}): {verdict}")
 }
 
+spec fn are_noted(outcome: Outcome, lines: [Text]) -> Bool {
+  every notice in outcome.unmatched {
+    any line in lines { line.ends_with(unmatched_note(notice)) }
+  }
+}
+
 pub fn write(conversion: Conversion, settings: Settings) -> Text {
   // Every series that was broken up or cut short has a line with its UID, that says which it was.
   claim every outcome in conversion.outcomes {
     verdict_on(outcome) is none or any line in lines_of(conversion, settings) {
       is_named_in(line, outcome) and result.contains(printf.replace_control_chars(line))
     }
+  }
+
+  // Every cancellation that names no meeting has its note.
+  claim every outcome in conversion.outcomes { are_noted(outcome, lines_of(conversion, settings)) }
+  claim every line in lines_of(conversion, settings) {
+    result.contains(printf.replace_control_chars(line))
   }
 
   lines = lines_of(conversion, settings)
@@ -47,6 +59,8 @@ fn lines_of(conversion: Conversion, settings: Settings) -> List<Text> {
   claim every outcome in conversion.outcomes {
     verdict_on(outcome) is none or any line in result { is_named_in(line, outcome) }
   }
+
+  claim every outcome in conversion.outcomes { are_noted(outcome, result) }
 
   outcomes = conversion.outcomes
   series = outcomes.sum(outcome => outcome.entries.count(entry => entry.count > 1))
@@ -75,6 +89,7 @@ fn is_broken_up(outcome: Outcome) -> Bool { outcome.entries.size > 1 }
 // It's empty for a series or an appointment that came through whole.
 fn section(outcome: Outcome) -> List<Text> {
   claim verdict_on(outcome) is none or (result.size >= 2 and is_named_in(result[1], outcome))
+  claim are_noted(outcome, result)
 
   var verdicts = List<Text>()
   if is_broken_up(outcome) { verdicts.push("broken up") }
@@ -89,11 +104,20 @@ fn section(outcome: Outcome) -> List<Text> {
 
   var lines: List<Text> = ["", "{title(outcome.title)} (UID {outcome.uid}): {verdict}"]
   for entry in outcome.entries { lines.push("  {describe(entry)}") }
-  for note in notes { lines.push("  {note}") }
+  for at, note in notes {
+    invariant every done in notes[..at] {
+      any line in lines { line.ends_with(done) }
+    }
+
+    lines.push("  {note}")
+  }
+
   lines
 }
 
 fn notes_on(outcome: Outcome) -> List<Text> {
+  claim every notice in outcome.unmatched { result.has(unmatched_note(notice)) }
+
   strays = outcome.strays.map(stray => {
     if stray.is_kept {
       "The event on line {stray.line} replaces no meeting of this series, so it counts as an extra one."

@@ -48,6 +48,13 @@ pub type Target = instant(Int) | day(Int)
 // One value of an EXDATE, or one canceling event. `day` is by the series' clock.
 pub data Notice { line: Int, day: DayNumber, target: Target }
 
+pub spec fn is_named(meeting: Original, target: Target) -> Bool {
+  match target {
+    :instant(instant) => meeting.instant == instant
+    :day(day) => meeting.start.wall.floor_div(86_400) == day
+  }
+}
+
 // The event that sets the pattern. `added` has its RDATEs.
 pub data Pattern { event: Component, first: Slot, rules: List<Rule>, added: List<Slot> }
 
@@ -191,6 +198,11 @@ pub fn read(events: [Component], zones: Zones) -> Series {
     }
   }
 
+  // Every value of an EXDATE has a notice, and so does every canceling event that isn't outdated.
+  claim if succeeds and result.pattern is some(pattern) {
+    has_notices(result.notices, pattern, events, result.outdated, zones)
+  }
+
   // Nothing else is canceled or edited.
   claim if succeeds {
     first = start_of(result.pattern, events)
@@ -234,26 +246,42 @@ fn read_notices(
   outdated: [Int],
   zones: Zones,
 ) -> List<Notice> {
+  claim if succeeds and pattern is some(main) { has_notices(result, main, events, outdated, zones) }
+
   var notices = List<Notice>()
   some(main) = pattern else return notices
-  for property in main.event.all("EXDATE") {
-    for item in items(property) {
-      notices.push(read_notice(property.line, property, item, main.first.start, zones))
-    }
+  first = main.first.start
+  for at, property in main.event.properties {
+    invariant every done in main.event.properties[..at] { is_noticed(done, notices, first, zones) }
+
+    if property.name == "EXDATE" { notices.append(read_exdate_notices(property, first, zones)) }
   }
 
   replaced = Set.of(outdated)
-  for event in events {
+  for at, event in events {
+    invariant every done in main.event.properties { is_noticed(done, notices, first, zones) }
+    invariant every done in events[..at] {
+      outdated.has(done.line) or is_event_noticed(done, notices, first, zones)
+    }
+
     id = event.optional("RECURRENCE-ID") else continue
     if is_canceled(event) and not replaced.has(event.line) {
-      notices.push(read_notice(event.line, id, id.value, main.first.start, zones))
+      notices.push(read_notice(event.line, id, id.value, first, zones))
     }
   }
 
   notices
 }
 
+fn read_exdate_notices(property: Property, first: LocalTime, zones: Zones) -> List<Notice> {
+  claim if succeeds { is_noticed(property, result, first, zones) }
+
+  items(property).map(item => read_notice(property.line, property, item, first, zones))
+}
+
 fn read_notice(line: Int, property: Property, text: Str, first: LocalTime, zones: Zones) -> Notice {
+  claim if succeeds { is_notice_of(result, line, property, text, first, zones) }
+
   written = zones.read(property, text)
   if written.clock is :all_day {
     day = times.day_of(written.wall)

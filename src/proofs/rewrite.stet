@@ -64,6 +64,7 @@ spec fn is_outcome_of(
     and series.read(events, zones) returns old_series
     and expansion.expand(old_series, settings.until, zones) returns expanded
     and outcome.is_cut_short == expanded.is_cut_short
+    and outcome.unmatched == expanded.unmatched
     and are_same_meetings(outcome.entries, expanded.occurrences, old_series)
     and are_fewest(outcome.entries, expanded.occurrences, old_series, settings.max_interval)
     and every entry in outcome.entries {

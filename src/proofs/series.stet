@@ -286,3 +286,50 @@ spec fn counts(
       and is_applied(newest, reach, first, edits, canceled, zones)
   }
 }
+
+// The notice is on `line`, and names just the meetings that `item` does.
+spec fn is_notice_of(
+  notice: Notice,
+  line: Int,
+  property: Property,
+  item: Str,
+  first: LocalTime,
+  zones: Zones,
+) -> Bool {
+  notice.line == line and every meeting: Original {
+    is_named(meeting, notice.target) == names(property, item, first, meeting, zones)
+  }
+}
+
+spec fn is_noticed(property: Property, notices: [Notice], first: LocalTime, zones: Zones) -> Bool {
+  property.name != "EXDATE" or every item in property.value.split(',') {
+    item.is_blank() or any notice in notices {
+      is_notice_of(notice, property.line, property, item, first, zones)
+    }
+  }
+}
+
+spec fn is_event_noticed(
+  event: Component,
+  notices: [Notice],
+  first: LocalTime,
+  zones: Zones,
+) -> Bool {
+  id = id_of(event) else return true
+  not says_canceled(event)
+    or any notice in notices { is_notice_of(notice, event.line, id, id.value, first, zones) }
+}
+
+spec fn has_notices(
+  notices: [Notice],
+  pattern: Pattern,
+  events: [Component],
+  outdated: [Int],
+  zones: Zones,
+) -> Bool {
+  first = pattern.first.start
+  every property in pattern.event.properties { is_noticed(property, notices, first, zones) }
+    and every event in events {
+      outdated.has(event.line) or is_event_noticed(event, notices, first, zones)
+    }
+}
