@@ -42,3 +42,10 @@ check("every day", [daily], date.max, f"{days:,} meetings, in 7 weekly series an
 edits = [f"UID:a\nRECURRENCE-ID;{at(day)}\nDTSTART;{at(day)}\nLOCATION:Elm" for day in range(50_000)]
 check("many edits", [daily] + edits, MONDAY + timedelta(days=199_999),
       "200,000 meetings, in 14 weekly series and 0 single events")
+
+# Each cancellation is a minute off its meeting, so each has a note.
+missed = "".join(f"\nEXDATE;{at(day)[:-3]}100" for day in range(50_000))
+check("many missed cancellations", [daily + missed], MONDAY + timedelta(days=199_999),
+      "200,000 meetings, in 7 weekly series and 0 single events")
+with open("report") as report:
+    assert report.read().count("matches no meeting") == 50_000
