@@ -93,7 +93,11 @@ pub fn expand(series: Series, until: Date, zones: Zones) -> Expansion {
 
   originals = originals_of(series, until, zones)
   (candidates, strays) = apply_edits(series, originals, zones)
+
+  // Each list is finished with before the next is made, so that its memory can be freed.
+  unmatched = unmatched_notices(series, candidates, until, zones)
   live = candidates.filter(occurrence => not series.canceled.covers(occurrence.original))
+  ignored = ignored_dates(series, live)
   occurrences =
     live.filter(occurrence => series.is_one_off() or not is_after(occurrence.slot, until))
 
@@ -104,13 +108,7 @@ pub fn expand(series: Series, until: Date, zones: Zones) -> Expansion {
       or occurrences.has(meeting)
   }
 
-  Expansion {
-    is_cut_short: occurrences.size < live.size,
-    occurrences,
-    strays,
-    unmatched: unmatched_notices(series, candidates, until, zones),
-    ignored: ignored_dates(series, live),
-  }
+  Expansion { is_cut_short: occurrences.size < live.size, occurrences, strays, unmatched, ignored }
 }
 
 // Returns the rules and dates on the meetings' own edits, apart from copies of the main event's.
@@ -228,6 +226,14 @@ fn originals_of(series: Series, until: Date, zones: Zones) -> Map<Int, Slot> {
     each_repeat(repeat_rule, pattern.first.start, zones, original => {
       invariant has_given_dates(originals, pattern, zones) and are_from(originals, pattern, zones)
 
+      if repeat_rule.until is some(end) and is_unclear_end(end, original.start) {
+        fail Problem {
+          line: pattern.event.line,
+          message: "this series has no time zone, so its UNTIL in UTC doesn't say"
+            + " if it meets on {times.date_of(original.start.wall)}. Give one with --zone",
+        }
+      }
+
       if is_past_until(repeat_rule, original) { return false }
       slot = Slot { ..pattern.first, start: original.start }
       if not originals.has(original.instant) { originals[original.instant] = slot }
@@ -267,49 +273,47 @@ fn is_past_until(repeat_rule: Rule, original: Original) -> Bool {
   original.start.wall > times.last_second(end).wall
 }
 
-// Returns the pattern's rules, with each UNTIL that's unclear read in the company's zone.
+// Returns the pattern's rules. An UNTIL that `originals_of` would refuse is read in the company's
+// zone, if there is one.
 fn rules_of(series: Series, pattern: Pattern, until: Date, zones: Zones) -> List<Rule> {
   pattern.rules.map(repeat_rule => {
     some(end) = repeat_rule.until else return repeat_rule
-    wall = first_unclear(series, pattern, repeat_rule, end, until, zones) else return repeat_rule
-    local = zones.in_company(end, pattern.first.start.clock) else fail Problem {
-      line: pattern.event.line,
-      message: "this series has no time zone, so its UNTIL in UTC doesn't say"
-        + " if it meets on {times.date_of(wall)}. Give one with --zone",
+    if not (zones.has_company() and meets_unclear_end(series, pattern, repeat_rule, until, zones)) {
+      return repeat_rule
     }
 
-    Rule { ..repeat_rule, until: local }
+    Rule { ..repeat_rule, until: zones.in_company(end, pattern.first.start.clock) else end }
   })
 }
 
-// Returns the first meeting that could change the result, and that `end` leaves unclear.
-fn first_unclear(
+// Whether the rule's UNTIL leaves a meeting unclear that could change the result.
+fn meets_unclear_end(
   series: Series,
   pattern: Pattern,
   repeat_rule: Rule,
-  end: LocalTime,
   until: Date,
   zones: Zones,
-) -> Wall? {
-  if end.clock is not :utc or pattern.first.start.clock.is_absolute() { return none }
+) -> Bool {
+  if pattern.first.start.clock.is_absolute() { return false }
 
-  var found: Wall? = none
+  var is_unclear = false
   each_repeat(repeat_rule, pattern.first.start, zones, original => {
-    if is_unclear_end(end, original.start) { found = original.start.wall }
+    is_unclear = repeat_rule.until is some(end) and is_unclear_end(end, original.start)
 
     // With no zone, where a meeting is moved to doesn't depend on the other originals.
     slot = Slot { ..pattern.first, start: original.start }
-    found is none
+    not is_unclear
       and not is_past_until(repeat_rule, original)
       and needs_more(series, Map(), original, slot, until)
   })
 
-  found
+  is_unclear
 }
 
-// Whether it would take a zone, which the series doesn't have, to say if `start` is past `end`,
-// which is in UTC.
+// Whether it would take a zone, which the series doesn't have, to say if `start` is past `end`.
 fn is_unclear_end(end: LocalTime, start: LocalTime) -> Bool {
+  if end.clock is not :utc or start.clock.is_absolute() { return false }
+
   // A Z is often just added to the last meeting's time, or to the end of its day.
   ahead = start.wall - end.wall
   if ahead == 0 or times.second_of_day(end.wall) == day_seconds - 1 { return false }
