@@ -52,9 +52,10 @@
 - A series is "cut short" only if it has a meeting after the end date that isn't canceled.
 
 **The report**
-- Each EXDATE value or canceling event that names no meeting has a note, with its day by the series'
-  clock. Meetings go by their original times, and added, extra and canceled ones count. An edit
-  that's replaced or left out isn't a meeting. A bare date names any meeting on its day.
+- Each EXDATE value or canceling event that names no meeting has a note, apart from rule 8's
+  exceptions. Its day is by the series' clock. Meetings go by their original times, and added, extra
+  and canceled ones count. An edit that's replaced or left out isn't a meeting. A bare date names any
+  meeting on its day. An exact copy of a canceling event has a note of its own.
 - A "this and future" cancellation that names no meeting still cancels the later ones.
 - A series is wholly canceled only by its main event's STATUS. If it has just lost every meeting, it
   still gets these notes.
@@ -80,8 +81,9 @@
   period is read like its start.
 - The series stays all-day or floating. If the RECURRENCE-ID of a "this and future" edit of a
   floating series is read in the zone, the later meetings get that edit's start as a floating time.
-- An UNTIL isn't refused if the meetings near it are past the end date or after a "this and future"
-  cancellation. So it's read as a local time, even to say if a cancellation names one of them.
+- An UNTIL isn't refused for a meeting after a "this and future" cancellation, or after the one that
+  shows that the series is cut short. It's then read as a local time, even with `--zone`, to say if
+  a cancellation names such a meeting.
 - A VTIMEZONE that `--zone` names, but that can't be read, has the calendar refused only where it's
   needed.
 
