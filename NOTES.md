@@ -1,11 +1,13 @@
 # Notes
 
 ## Open questions about the spec
-- **Should `--zone` make an edit's own start floating too?** A DTSTART in UTC or in a zone is
-  accepted without the option, so it keeps its reading, and that one meeting is written with its
-  zone. So an edit that only writes the same time in UTC still breaks up a floating series.
+- **Does an event with no meeting at all get notes on cancellations before the stage?** It's to be
+  reported as without `--from`, but such a note is only for a day in the stage. For now it's listed
+  as canceled in every stage, and each of those notes is in the one stage that has its day.
 
 ## Rules that must always hold
+With `--from`, "up to the end date" means the stage, from that day to the end date, here and below.
+
 1. Up to the end date, no meeting is lost, doubled or invented.
 2. Every meeting keeps its local time, its length, its room, its guests and its other details.
 3. A canceled meeting never comes back.
@@ -17,10 +19,14 @@
 8. A cancellation up to the end date takes effect or is named in the report, unless it has been
    replaced, or its series is wholly canceled or has no main event.
 9. `--zone` changes nothing for a calendar that converts without it.
+10. Two stages of one calendar, of which the second begins the day after the first ends, have between
+    them exactly the meetings of one stage that spans both, each once and with the same details.
+11. Stages of one calendar that don't overlap never share a UID.
+12. Without `--from`, none of the rules under "Stages" applies.
 
 ## Other rules
 **The new calendar**
-- A one-off appointment after the end date is kept.
+- Without `--from`, a one-off appointment after the end date is kept.
 - Two old events never share a series, even if they look alike.
 - A series has one weekday and one time of day, so "Mondays and Wednesdays" becomes two series.
 - A run never steps over a meeting that's alike and has the same weekday and time. Rule 5 is among
@@ -28,8 +34,8 @@
   So alike series don't overlap, even where that would leave fewer single events.
 - Details are every property and reminder, including the guests' answers, but not their order, nor
   DTSTAMP, SEQUENCE, CREATED or LAST-MODIFIED. Lengths and time zones have to agree too.
-- A series' first entry keeps its UID, and the rest get `-2`, `-3` and so on, with `-new` added if
-  that's taken. An event with no UID is given one.
+- Without `--from`, a series' first entry keeps its UID, and the rest get `-2`, `-3` and so on, with
+  `-new` added if that's taken. An event with no UID is given one.
 - Wholly canceled events, to-dos and other components that aren't events are left out, and reported.
 
 **Exceptions**
@@ -64,6 +70,22 @@
   the same parameters and value. The parameters' order and needless quotes don't matter.
 - Both kinds of note follow a series' other notes, in the order of the file.
 
+**Stages**
+- The new calendar has just the meetings that start in the stage, each by its own clock, and a moved
+  one by its new date. That goes for one-off appointments too. The runs are the best for those alone.
+- History still counts, for COUNT, for "this and future" events, and for what's refused.
+- An old event that becomes one entry, and has no uncanceled meeting outside the stage, keeps its UID.
+  Every other entry adds its first day, as in `s-20270118`, and then `-2`, `-3` and so on if it isn't
+  its series' first on that day. It adds `-new` if that's taken, even by an event outside the stage.
+- The totals cover the stage. A third line counts the uncanceled meetings before it.
+- An event with meetings before the stage, and in or after it, has a section as "began earlier".
+  "Broken up" means several entries in the stage, and a later one-off is cut short.
+- An event whose meetings all start before the stage has no section, unless one is still under way,
+  or a cancellation in the stage matches no meeting. It's then "ended earlier", with all its notes.
+- Each earlier meeting that ends after the first day begins, by its start's clock, has a note. So does
+  the day of the earliest meeting after the end date. They come in that order, before other notes.
+- Which entry or meeting starts first goes by what each one's own clock shows, even across zones.
+
 **Times**
 - DTSTART is always a series' first meeting, even if it's off the rule or after its UNTIL.
 - A day that a month doesn't have is skipped. A time that the clocks skip is kept, as it's written.
@@ -81,6 +103,8 @@
   period is read like its start.
 - The series stays all-day or floating. If the RECURRENCE-ID of a "this and future" edit of a
   floating series is read in the zone, the later meetings get that edit's start as a floating time.
+- An edit's own start in UTC or in a zone keeps its reading, so that one meeting is written with its
+  zone, and breaks up a floating series.
 - An UNTIL isn't refused for a meeting after a "this and future" cancellation, or after the one that
   shows that the series is cut short. It's then read as a local time, even with `--zone`, to say if
   a cancellation names such a meeting.
