@@ -1,7 +1,8 @@
-// Lists a series' meetings up to the end date, with its exceptions applied.
+// Lists a series' meetings up to the end date, with its exceptions applied. A stage also has a
+// first day, `from`, but the series is still followed from its true start.
 part proofs/expansion
 
-import time { Date }
+import time { Date, DayNumber }
 import ./details
 import ./ical { Component, Problem, Property }
 import ./repeats
@@ -22,7 +23,7 @@ pub data Occurrence { original: Original, slot: Slot, edit_index: Size? }
 pub data Stray { line: Int, is_kept: Bool }
 
 // `is_cut_short` says that the series has a meeting after the end date. `unmatched` has the
-// cancellations up to that date that name no meeting, and `ignored` the dates on edits.
+// cancellations in the stage that name no meeting, and `ignored` the dates on edits.
 pub data Expansion {
   occurrences: List<Occurrence>,
   is_cut_short: Bool,
@@ -31,7 +32,7 @@ pub data Expansion {
   ignored: List<Property>,
 }
 
-pub fn expand(series: Series, until: Date, zones: Zones) -> Expansion {
+pub fn expand(series: Series, from: Date?, until: Date, zones: Zones) -> Expansion {
   // Whatever the rules, the added dates and the edits say, no canceled meeting is listed.
   claim if succeeds {
     every occurrence in result.occurrences { is_spared(occurrence.original, series.canceled) }
@@ -40,17 +41,17 @@ pub fn expand(series: Series, until: Date, zones: Zones) -> Expansion {
   // No meeting is listed twice, as it would be if an edit didn't replace it.
   claim if succeeds { are_different_meetings(result.occurrences) }
 
-  // It lists just the meetings that the series has by the end date, and says if there's a later
-  // one.
+  // It lists just the meetings that the series has in the stage, and says if there's a later one.
   claim if succeeds {
     originals_of(series, until, zones) returns originals
       and every meeting: Occurrence {
         result.occurrences.has(meeting)
           == (is_held(meeting, series, originals, zones)
-            and not is_too_late(meeting, series, until))
+            and not is_too_early(meeting.slot, from)
+            and not is_too_late(meeting, series, from, until))
       }
       and result.is_cut_short == any meeting: Occurrence {
-        is_held(meeting, series, originals, zones) and is_too_late(meeting, series, until)
+        is_held(meeting, series, originals, zones) and is_too_late(meeting, series, from, until)
       }
   }
 
@@ -66,27 +67,28 @@ pub fn expand(series: Series, until: Date, zones: Zones) -> Expansion {
         }
 
         is_touched
+          or is_too_early(slot, from)
           or is_past(slot, until)
           or result.occurrences.has(Occurrence { original, slot, edit_index: none })
       }
     }
   }
 
-  // A cancellation by the end date is reported, unless it names a meeting or a time of a rule.
+  // A cancellation in the stage is reported, unless it names a meeting or a time of a rule.
   claim if succeeds and originals_of(series, until, zones) returns originals {
     every notice in series.notices {
       result.unmatched.has(notice)
-        or notice.day > until.day_number()
+        or not is_due(notice, from, until)
         or names_a_meeting(notice, series, originals, zones)
         or names_a_repeat(notice, series, until, zones)
     }
   }
 
-  // None is reported that's after the end date, or that names a meeting.
+  // None is reported that's outside the stage, or that names a meeting.
   claim if succeeds and originals_of(series, until, zones) returns originals {
     every notice in result.unmatched {
       series.notices.has(notice)
-        and notice.day <= until.day_number()
+        and is_due(notice, from, until)
         and not names_a_meeting(notice, series, originals, zones)
     }
   }
@@ -95,20 +97,25 @@ pub fn expand(series: Series, until: Date, zones: Zones) -> Expansion {
   (candidates, strays) = apply_edits(series, originals, zones)
 
   // Each list is finished with before the next is made, so that its memory can be freed.
-  unmatched = unmatched_notices(series, candidates, until, zones)
+  unmatched = unmatched_notices(series, candidates, from, until, zones)
   live = candidates.filter(occurrence => not series.canceled.covers(occurrence.original))
   ignored = ignored_dates(series, live)
-  occurrences =
-    live.filter(occurrence => series.is_one_off() or not is_after(occurrence.slot, until))
+  may_be_later = from is none and series.is_one_off()
+  is_cut_short = not may_be_later and live.any(occurrence => is_after(occurrence.slot, until))
+  occurrences = live.filter(occurrence => {
+    not is_before(times.day_of(occurrence.slot.start.wall), from)
+      and (may_be_later or not is_after(occurrence.slot, until))
+  })
 
-  // Only a canceled or a late meeting is filtered out.
+  // Only a canceled, an early or a late meeting is filtered out.
   prove every meeting in candidates {
     not is_spared(meeting.original, series.canceled)
+      or is_too_early(meeting.slot, from)
       or is_past(meeting.slot, until)
       or occurrences.has(meeting)
   }
 
-  Expansion { is_cut_short: occurrences.size < live.size, occurrences, strays, unmatched, ignored }
+  Expansion { occurrences, is_cut_short, strays, unmatched, ignored }
 }
 
 // Returns the rules and dates on the meetings' own edits, apart from copies of the main event's.
@@ -126,13 +133,14 @@ fn ignored_dates(series: Series, meetings: [Occurrence]) -> List<Property> {
 fn unmatched_notices(
   series: Series,
   meetings: [Occurrence],
+  from: Date?,
   until: Date,
   zones: Zones,
 ) -> List<Notice> {
   claim if succeeds {
     every notice in series.notices {
       result.has(notice)
-        or notice.day > until.day_number()
+        or not is_due(notice, from, until)
         or any meeting in meetings { is_named(meeting.original, notice.target) }
         or names_a_repeat(notice, series, until, zones)
     }
@@ -141,12 +149,14 @@ fn unmatched_notices(
   claim if succeeds {
     every notice in result {
       series.notices.has(notice)
-        and notice.day <= until.day_number()
+        and is_due(notice, from, until)
         and every meeting in meetings { not is_named(meeting.original, notice.target) }
     }
   }
 
-  due = series.notices.filter(notice => notice.day <= until.day_number())
+  due = series.notices.filter(
+    notice => not is_before(notice.day, from) and notice.day <= until.day_number()
+  )
   var sought = Set.of(due.map(notice => notice.target))
   for at, meeting in meetings {
     invariant every notice in due {
@@ -194,6 +204,10 @@ pub fn source(series: Series, edit_index: Size?) -> read Component {
   if edit_index is some(index) { return series.edits[index].event }
   some(pattern) = series.pattern else panic("only a pattern has meetings that aren't edited")
   pattern.event
+}
+
+fn is_before(day: DayNumber, from: Date?) -> Bool {
+  from is some(first) and day < first.day_number()
 }
 
 fn is_after(slot: Slot, until: Date) -> Bool { times.day_of(slot.start.wall) > until.day_number() }

@@ -1,11 +1,11 @@
 import ./samples
 
 // Shows the meetings up to January 31, 2027 as DAY@TIME and their rooms, and then any remarks.
-fn january(events: [Text]) -> Text {
+fn january(events: [Text], from: Date? = none) -> Text {
   calendar = ical.parse(samples.calendar(events))
   zones = Zones.of(calendar)
   read = series.read(calendar.children, zones)
-  expansion = expand(read, Date { year: 2027, month: 1, day: 31 }, zones)
+  expansion = expand(read, from, Date { year: 2027, month: 1, day: 31 }, zones)
 
   var words = expansion.occurrences.sorted_by(one => one.slot.start.wall).map(one => {
     start = one.slot.start.property("").value.trim_prefix("202701").replace("T", "@")
@@ -206,8 +206,12 @@ test "a cancellation counts or is refused, however it and the edit name their me
 fn slots_of(events: [Text], company: Text? = none) -> List<Slot> {
   calendar = ical.parse(samples.calendar(events))
   zones = Zones.with_company(calendar, company)
-  expansion =
-    expand(series.read(calendar.children, zones), Date { year: 2027, month: 12, day: 31 }, zones)
+  expansion = expand(
+    series.read(calendar.children, zones),
+    none,
+    Date { year: 2027, month: 12, day: 31 },
+    zones,
+  )
   expansion.occurrences.sorted_by(one => one.original.instant).map(one => one.slot)
 }
 
@@ -321,11 +325,15 @@ test "an UNTIL at the last second of a day in UTC means that date to a series wi
 }
 
 // Shows the cancellations up to January 31, 2027 that name no meeting, as DAY:LINE.
-fn missed(events: [Text]) -> Text {
+fn missed(events: [Text], from: Date? = none) -> Text {
   calendar = ical.parse(samples.calendar(events))
   zones = Zones.of(calendar)
-  expansion =
-    expand(series.read(calendar.children, zones), Date { year: 2027, month: 1, day: 31 }, zones)
+  expansion = expand(
+    series.read(calendar.children, zones),
+    from,
+    Date { year: 2027, month: 1, day: 31 },
+    zones,
+  )
   expansion.unmatched
     .map(notice => "{Date.from_day_number(notice.day).day}:{notice.line}")
     .join(" ")
@@ -390,4 +398,39 @@ test "the company's zone reads just the UNTILs that are refused without it, for 
   }
 
   expect slots_of(events, company) == wanted
+}
+
+const jan_18 = Date { year: 2027, month: 1, day: 18 }
+
+test "a stage has both its first day and its last, by each meeting's own clock" {
+  zone = each("Pacific/Honolulu", "Pacific/Kiritimati")
+  edges = "RDATE;TZID={zone}:20270118T000000,20270131T235959,20270201T000000"
+  expect january(["DTSTART;TZID={zone}:20270117T235959 {edges}"], jan_18)
+    == "18@000000 31@235959 cut"
+}
+
+test "a stage leaves out one-off appointments on either side" {
+  expect january(["DTSTART:20270117T090000"], jan_18) == ""
+  expect january(["DTSTART:20270118T090000"], jan_18) == "18"
+  expect january(["DTSTART:20270201T090000"], jan_18) == "cut"
+}
+
+test "a meeting may be moved into a stage, or out of it" {
+  expect january([mondays, moved("0104", "0120"), moved("0118", "0115")], jan_18) == "20 25 cut"
+  expect january([moved("0104", "0120"), moved("0118", "0115")], jan_18) == "20"
+}
+
+test "history still counts in a stage" {
+  expect january(["{mondays};COUNT=3"], jan_18) == "18"
+  to_oak = "{onward}:20270104T080000Z DTSTART;{berlin}:20270105T090000 LOCATION:Oak"
+  expect january([mondays, to_oak], jan_18) == "19Oak 26Oak cut"
+  expect january([mondays, "{onward}:20270111 STATUS:CANCELLED"], jan_18) == ""
+
+  unclear = "DTSTART:20270104 RRULE:FREQ=WEEKLY;UNTIL=20270110T230000Z"
+  expect january([unclear], jan_18) fails Problem { line: 2, .. }
+}
+
+test "a missed cancellation is only pointed out in the stage that has its day" {
+  skipped = "EXDATE:20270117T225959Z,20270117T230000Z,20270131,20270202"
+  expect missed(["{mondays} {skipped}"], jan_18) == "18:5 31:5"
 }

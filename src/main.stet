@@ -11,17 +11,19 @@ import ./zones
 // Rewrites an iCalendar file as plain weekly series and single events.
 data Options {
   calendar: cli.File,       // the old calendar
+  from: time.Date?,         // the first day of a stage, which has no meeting from outside it
   until: time.Date,         // the last day of any series, as in 2027-12-31
   out: cli.File?,           // where to save the new calendar, in place of standard output
   report: cli.File?,        // where to save the report, in place of standard error
   max_interval: Weeks = 1,  // the most weeks between a series' meetings that the new tool allows
   zone: Text?,              // the company's time zone, for all-day and floating series
-}
+} where (from else until) <= until, "--from is after --until"
 
 type Weeks = Int where it >= 1, "must be at least 1"
 
 Options is cli.Cli {
   calendar as "CALENDAR",
+  from as "--from DATE",
   until as "-u --until DATE",
   out as "-o --out FILE",
   report as "-r --report FILE",
@@ -55,6 +57,7 @@ fn run(options: Options) {
   refuse_same(report_path, out, "--report is the new calendar")
 
   settings = rewrite.Settings {
+    from: options.from,
     until: options.until,
     max_interval: options.max_interval,
     zone: options.zone,

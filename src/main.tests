@@ -191,3 +191,20 @@ test "an UNTIL that's midnight in Berlin is refused, or read in --zone" with sce
     )
   })
 }
+
+test "a --from that's bad or after the end date exits with 2, and writes nothing" with scenarios {
+  with_tool(() => {
+    for day in ["2027-05-01", "2027-02-30", "20270118", "soon"] {
+      done = run_command("{command} --from {day} -o new.ics -r report")
+      expect done.exit_code == 2 and done.stdout == "" and done.stderr.lines()[0].contains("--from")
+      expect read_file("new.ics") is none and read_file("report") is none
+    }
+  })
+}
+
+test "a stage may be one day long" with scenarios {
+  with_tool(() => {
+    expect run_command("{command} --from 2027-04-30").stderr.contains("has 0 meetings")
+    expect run_command("team.ics --from 2027-01-04 -u 2027-01-04").stderr.contains("has 1 meeting,")
+  })
+}

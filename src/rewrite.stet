@@ -11,8 +11,9 @@ import ./slot { Slot }
 import ./times { Clock, Length, LocalTime, Wall }
 import ./zones { Zones }
 
-// `zone` names the company's time zone.
-pub data Settings { until: Date, max_interval: Int = 1, zone: Text? = none } where max_interval >= 1
+// `from` is the first day of a stage, and `zone` names the company's time zone.
+pub data Settings { from: Date? = none, until: Date, max_interval: Int = 1, zone: Text? = none }
+  where max_interval >= 1
 
 // An event of the new calendar. It's a weekly series if `count` is more than 1. `edit_index` names
 // the old event that it has its details from. It gets its UID as it's written, and then `text` is
@@ -157,7 +158,7 @@ fn Writer.add_series(
   claim if succeeds { take_uids(result.entries, uid, old @uids, @uids) }
 
   old_series = series.read(events, zones)
-  expanded = expansion.expand(old_series, settings.until, zones)
+  expanded = expansion.expand(old_series, settings.from, settings.until, zones)
   planned = entries_for(old_series, expanded.occurrences, settings.max_interval)
   entries = @add_entries(uid, planned, old_series, zones)
   proof writing_keeps_meetings(entries, planned, old_series)

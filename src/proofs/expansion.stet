@@ -114,13 +114,22 @@ spec fn is_past(slot: Slot, until: Date) -> Bool {
   slot.start.wall >= (until.day_number() + 1) * 86_400
 }
 
-// The end date doesn't apply to an appointment that never repeated.
-spec fn is_too_late(meeting: Occurrence, series: Series, until: Date) -> Bool {
+spec fn is_too_early(slot: Slot, from: Date?) -> Bool {
+  from is some(first) and slot.start.wall < first.day_number() * 86_400
+}
+
+// Without a first day, the end date doesn't apply to an appointment that never repeated.
+spec fn is_too_late(meeting: Occurrence, series: Series, from: Date?, until: Date) -> Bool {
   never_repeated = series.edits.size == 0
     and series.pattern is some(pattern)
     and pattern.rules.size == 0
     and pattern.added.size == 0
-  is_past(meeting.slot, until) and not never_repeated
+  is_past(meeting.slot, until) and (from is not none or not never_repeated)
+}
+
+spec fn is_due(notice: Notice, from: Date?, until: Date) -> Bool {
+  notice.day <= until.day_number()
+    and if from is some(first) { notice.day >= first.day_number() } else { true }
 }
 
 spec fn has_given_dates(originals: Map<Int, Slot>, pattern: Pattern, zones: Zones) -> Bool {

@@ -62,7 +62,7 @@ spec fn is_outcome_of(
   opaque
   outcome.uid == uid
     and series.read(events, zones) returns old_series
-    and expansion.expand(old_series, settings.until, zones) returns expanded
+    and expansion.expand(old_series, settings.from, settings.until, zones) returns expanded
     and outcome.is_cut_short == expanded.is_cut_short
     and outcome.unmatched == expanded.unmatched
     and are_same_meetings(outcome.entries, expanded.occurrences, old_series)
