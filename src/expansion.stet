@@ -22,10 +22,12 @@ pub data Occurrence { original: Original, slot: Slot, edit_index: Size? }
 // of a rule was canceled when the rule was shortened, and is left out. Any other is kept.
 pub data Stray { line: Int, is_kept: Bool }
 
-// `is_cut_short` says that the series has a meeting after the end date. `unmatched` has the
-// cancellations in the stage that name no meeting, and `ignored` the dates on edits.
+// `earlier` has the meetings before the first day, and `is_cut_short` says that there's one after
+// the end date. `unmatched` has the cancellations in the stage that name no meeting, and `ignored`
+// the dates on edits.
 pub data Expansion {
   occurrences: List<Occurrence>,
+  earlier: List<Occurrence>,
   is_cut_short: Bool,
   strays: List<Stray>,
   unmatched: List<Notice>,
@@ -53,6 +55,14 @@ pub fn expand(series: Series, from: Date?, until: Date, zones: Zones) -> Expansi
       and result.is_cut_short == any meeting: Occurrence {
         is_held(meeting, series, originals, zones) and is_too_late(meeting, series, from, until)
       }
+  }
+
+  // Each meeting before the stage is set aside, once.
+  claim if succeeds and originals_of(series, until, zones) returns originals {
+    are_different_meetings(result.earlier) and every meeting: Occurrence {
+      result.earlier.has(meeting)
+        == (is_held(meeting, series, originals, zones) and is_too_early(meeting.slot, from))
+    }
   }
 
   // Whatever else is edited, a meeting that nobody touched is still there as it was.
@@ -100,6 +110,7 @@ pub fn expand(series: Series, from: Date?, until: Date, zones: Zones) -> Expansi
   unmatched = unmatched_notices(series, candidates, from, until, zones)
   live = candidates.filter(occurrence => not series.canceled.covers(occurrence.original))
   ignored = ignored_dates(series, live)
+  earlier = live.filter(occurrence => is_before(times.day_of(occurrence.slot.start.wall), from))
   may_be_later = from is none and series.is_one_off()
   is_cut_short = not may_be_later and live.any(occurrence => is_after(occurrence.slot, until))
   occurrences = live.filter(occurrence => {
@@ -115,7 +126,7 @@ pub fn expand(series: Series, from: Date?, until: Date, zones: Zones) -> Expansi
       or occurrences.has(meeting)
   }
 
-  Expansion { occurrences, is_cut_short, strays, unmatched, ignored }
+  Expansion { occurrences, earlier, is_cut_short, strays, unmatched, ignored }
 }
 
 // Returns the rules and dates on the meetings' own edits, apart from copies of the main event's.

@@ -27,11 +27,13 @@ pub data Entry {
   text: ProofOnly<List<u8>> = proof_only([]),
 }
 
-// What became of one series or appointment of the old calendar.
+// What became of one series or appointment of the old calendar. `earlier_count` is how many
+// meetings it has before the stage.
 pub data Outcome {
   uid: Text,
   title: Text,
   entries: List<Entry>,
+  earlier_count: Size,
   is_cut_short: Bool,
   strays: List<Stray>,
   outdated: List<Int>,
@@ -67,6 +69,20 @@ pub fn convert(file: [u8], settings: Settings) -> Conversion {
   // No entry can take another's place in the new tool by having its UID.
   claim if succeeds { have_different_uids(result.outcomes) }
 
+  // Nor can it take the place of another stage's. It only has a UID of the old calendar if that's
+  // its own, and no other stage has a meeting of its event.
+  claim if succeeds and settings.from is not none {
+    every outcome in result.outcomes {
+      every entry in outcome.entries {
+        if is_whole(outcome) {
+          entry.uid == outcome.uid
+        } else {
+          not series.group(ical.parse(file)).has(entry.uid)
+        }
+      }
+    }
+  }
+
   // Only a Gregorian calendar of real meetings is converted, and no reply or proposal.
   claim if succeeds {
     every property in ical.parse(file).properties { is_ordinary(property) }
@@ -93,13 +109,17 @@ pub fn convert(file: [u8], settings: Settings) -> Conversion {
     invariant every outcome in outcomes {
       every j, entry in outcome.entries {
         writer.uids.has(entry.uid)
-          and if j == 0 { entry.uid == outcome.uid } else { not groups.has(entry.uid) }
+          and if j == 0 and keeps_uid(outcome, settings) {
+            entry.uid == outcome.uid
+          } else {
+            not groups.has(entry.uid)
+          }
       }
     }
 
     spec taken = writer.uids
     outcome = writer.add_series(uid, events, settings, zones)
-    proof uids_stay_different(outcomes, outcome, taken, writer.uids)
+    proof uids_stay_different(outcomes, outcome, keeps_uid(outcome, settings), taken, writer.uids)
     outcomes.push(outcome)
   }
 
@@ -155,12 +175,16 @@ fn Writer.add_series(
     @text.bytes == (old @text).bytes + result.entries.flat_map(entry => entry.text)
   }
 
-  claim if succeeds { take_uids(result.entries, uid, old @uids, @uids) }
+  claim if succeeds {
+    take_uids(result.entries, uid, keeps_uid(result, settings), old @uids, @uids)
+  }
 
   old_series = series.read(events, zones)
   expanded = expansion.expand(old_series, settings.from, settings.until, zones)
   planned = entries_for(old_series, expanded.occurrences, settings.max_interval)
-  entries = @add_entries(uid, planned, old_series, zones)
+  is_dated = settings.from is not none
+    and (planned.size != 1 or not expanded.earlier.is_empty() or expanded.is_cut_short)
+  entries = @add_entries(uid, is_dated, planned, old_series, zones)
   proof writing_keeps_meetings(entries, planned, old_series)
 
   titled = if old_series.pattern is some(pattern) { pattern.event } else { events[0] }
@@ -168,6 +192,7 @@ fn Writer.add_series(
     uid,
     title: titled.all("SUMMARY").first()?.value else "",
     entries,
+    earlier_count: expanded.earlier.size,
     is_cut_short: expanded.is_cut_short,
     strays: expanded.strays,
     outdated: old_series.outdated,
@@ -176,10 +201,12 @@ fn Writer.add_series(
   }
 }
 
-// Writes the entries, and returns them with their UIDs.
+// Writes the entries, and returns them with their UIDs. With `is_dated`, those have their first
+// days.
 fn Writer.add_entries(
   edit self,
   uid: Str,
+  is_dated: Bool,
   planned: [Entry],
   old_series: Series,
   zones: Zones,
@@ -188,8 +215,9 @@ fn Writer.add_entries(
   claim result.size == planned.size and are_as_planned(result, planned)
   claim every entry in result { is_written(entry, old_series, zones) }
   claim @text.bytes == (old @text).bytes + result.flat_map(entry => entry.text)
-  claim take_uids(result, uid, old @uids, @uids)
+  claim take_uids(result, uid, not is_dated, old @uids, @uids)
 
+  endings = uid_endings(planned, is_dated)
   var entries = List<Entry>()
   for index, plan in planned {
     invariant entries.size == index and are_as_planned(entries, planned)
@@ -197,7 +225,7 @@ fn Writer.add_entries(
     entry = Entry {
       ..plan,
       text: proof_only([]),
-      uid: if index == 0 { uid } else { @unused_uid("{uid}-{index + 1}") },
+      uid: if index == 0 and not is_dated { uid } else { @unused_uid("{uid}{endings[index]}") },
     }
 
     text = entry.event(old_series, zones).text()
@@ -206,6 +234,20 @@ fn Writer.add_entries(
   }
 
   entries
+}
+
+// Returns what each entry adds to its old UID: its first day if it's dated, and then a number if
+// that isn't enough to tell it from those before it.
+fn uid_endings(planned: [Entry], is_dated: Bool) -> List<Text> {
+  var endings = List<Text>(), counts = Map<Text, Int>()
+  for plan in planned {
+    day = if is_dated { "-{times.date_digits(plan.first.start.wall)}" } else { "" }
+    edit count = counts.get_or_insert(day, 0)
+    count += 1
+    endings.push(if count == 1 { day } else { "{day}-{count}" })
+  }
+
+  endings
 }
 
 fn Writer.unused_uid(edit self, wanted: Str) -> Text {

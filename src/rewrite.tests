@@ -244,3 +244,51 @@ test "a floating series stays floating after a this and future edit that's read 
   clear: List<Text> = [main, "{onward}:20270315T090000 {in_elm}"]
   expect converted(clear, in_zone("Europe/Berlin")) == converted(clear)
 }
+
+const stage = Settings { ..march, from: Date { year: 2027, month: 1, day: 18 } }
+
+fn stage_uids(events: [Text]) -> Text {
+  converted(events, stage).map(event => event.cut(' ').0.trim_prefix("UID:")).join(" ")
+}
+
+test "an event keeps its UID if it's one entry, with no meeting outside the stage" {
+  expect stage_uids(["UID:a DTSTART:20270331"]) == "a"
+  expect stage_uids(["{mondays} EXDATE:20270104,20270111"]) == "a"
+  expect stage_uids(["UID:a DTSTART:20270329 RRULE:FREQ=WEEKLY;COUNT=2 EXDATE:20270405"]) == "a"
+  expect stage_uids(["UID:a DTSTART:20270104", "UID:a RECURRENCE-ID:20270104 DTSTART:20270119"])
+    == "a"
+}
+
+test "every other entry of a stage has its first day in its UID" {
+  expect stage_uids([mondays]) == "a-20270118"
+  expect stage_uids(["UID:a DTSTART:20270329 RRULE:FREQ=WEEKLY"]) == "a-20270329"
+  expect stage_uids(["UID:a DTSTART:20270119 RDATE:20270120"]) == "a-20270119 a-20270120"
+}
+
+test "entries that begin on one day are numbered in the order that they start" {
+  expect converted(
+    ["UID:a DTSTART:20270119T150000 RDATE:20270120T080000,20270119T090000,20270119T100000"],
+    stage,
+  )
+    == [
+      "UID:a-20270119 DTSTART:20270119T090000",
+      "UID:a-20270119-2 DTSTART:20270119T100000",
+      "UID:a-20270119-3 DTSTART:20270119T150000",
+      "UID:a-20270120 DTSTART:20270120T080000",
+    ]
+}
+
+test "a UID is taken even if its event is in another stage" {
+  other = "DTSTART:{each("20270101", "20280101")}"
+  expect stage_uids([mondays, "UID:a-20270118 {other}", "UID:a-20270118-new {other}"])
+    == "a-20270118-new-new"
+}
+
+test "the runs are the best for the stage's meetings alone" {
+  // With the earlier meetings, January 18 could end a weekly run.
+  dates = "UID:a DTSTART:20270104 RDATE:20270111,20270118,20270201,20270215"
+  expect converted([dates], Settings { ..stage, max_interval: 2 }) == [
+    "UID:a-20270118 DTSTART;VALUE=DATE:20270118 DTEND;VALUE=DATE:20270119"
+      + " RRULE:FREQ=WEEKLY;INTERVAL=2;COUNT=3",
+  ]
+}

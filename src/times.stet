@@ -56,8 +56,11 @@ pub fn read(property: Property, text: Str) -> LocalTime {
     else fail property.problem("has \"{text}\", which isn't a date or a time")
 }
 
+// Spells a day as in 20270129.
+pub fn date_digits(wall: Wall) -> Text { "{date_of(wall)}".replace("-", "") }
+
 pub fn LocalTime.property(self, name: Str) -> Property {
-  date = "{date_of(@wall)}".replace("-", "")
+  date = date_digits(@wall)
   seconds = second_of_day(@wall)
   value = "{date}T{(seconds / 3600 * 10_000 + seconds / 60 % 60 * 100 + seconds % 60).zero_pad(6)}"
   match @clock {

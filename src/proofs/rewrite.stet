@@ -63,6 +63,7 @@ spec fn is_outcome_of(
   outcome.uid == uid
     and series.read(events, zones) returns old_series
     and expansion.expand(old_series, settings.from, settings.until, zones) returns expanded
+    and outcome.earlier_count == expanded.earlier.size
     and outcome.is_cut_short == expanded.is_cut_short
     and outcome.unmatched == expanded.unmatched
     and are_same_meetings(outcome.entries, expanded.occurrences, old_series)
@@ -95,11 +96,26 @@ spec fn have_different_uids(outcomes: [Outcome]) -> Bool {
   }
 }
 
-// The first entry has `uid`, and each of the others has one of its own that wasn't taken.
-spec fn take_uids(entries: [Entry], uid: Str, taken: Set<Text>, now_taken: Set<Text>) -> Bool {
+// The event became one entry, and has no meeting outside the stage.
+spec fn is_whole(outcome: Outcome) -> Bool {
+  outcome.entries.size == 1 and outcome.earlier_count == 0 and not outcome.is_cut_short
+}
+
+spec fn keeps_uid(outcome: Outcome, settings: Settings) -> Bool {
+  settings.from is none or is_whole(outcome)
+}
+
+// The first entry has `uid` if that's kept, and each other has one of its own that wasn't taken.
+spec fn take_uids(
+  entries: [Entry],
+  uid: Str,
+  is_kept: Bool,
+  taken: Set<Text>,
+  now_taken: Set<Text>,
+) -> Bool {
   every other in taken { now_taken.has(other) } and every j, entry in entries {
     now_taken.has(entry.uid)
-      and if j == 0 { entry.uid == uid } else { not taken.has(entry.uid) }
+      and if j == 0 and is_kept { entry.uid == uid } else { not taken.has(entry.uid) }
       and every i in 0..j { entries[i].uid != entry.uid }
   }
 }
@@ -107,10 +123,12 @@ spec fn take_uids(entries: [Entry], uid: Str, taken: Set<Text>, now_taken: Set<T
 proof fn uids_stay_different(
   outcomes: [Outcome],
   next: Outcome,
+  is_kept: Bool,
   taken: Set<Text>,
   now_taken: Set<Text>,
 ) {
-  require have_different_uids(outcomes), take_uids(next.entries, next.uid, taken, now_taken)
+  require have_different_uids(outcomes),
+    take_uids(next.entries, next.uid, is_kept, taken, now_taken)
   require every outcome in outcomes {
     every entry in outcome.entries { taken.has(entry.uid) and entry.uid != next.uid }
   }
