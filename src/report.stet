@@ -6,21 +6,28 @@ import ./rewrite { Conversion, Entry, Outcome, Settings }
 import ./series { Notice }
 import ./times
 
-// What has to be said of a series that was broken up or cut short.
-spec fn verdict_on(outcome: Outcome) -> Str? {
-  if not outcome.is_cut_short {
-    return if outcome.entries.size > 1 { "broken up" } else { none }
-  }
-
-  match outcome.entries.size {
-    0 => "cut short, with no meeting by the end date"
-    1 => "cut short"
-    else => "broken up, cut short"
+// What has to be said of a series that began earlier, or was broken up or cut short.
+spec fn verdict_on(outcome: Outcome, settings: Settings) -> Str? {
+  began_earlier = outcome.earlier_count > 0
+  match (began_earlier, outcome.entries.size, outcome.is_cut_short) {
+    (false, 0 | 1, false) | (true, 0, false) => none
+    (false, 0, true) if settings.from is none => "cut short, with no meeting by the end date"
+    (false, 0, true) => "cut short, with no meeting in this stage"
+    (false, 1, true) => "cut short"
+    (false, _, false) => "broken up"
+    (false, _, true) => "broken up, cut short"
+    (true, 0, true) if settings.from is none => none  // Only a stage has earlier meetings.
+    (true, 0, true) => "began earlier, cut short, with no meeting in this stage"
+    (true, 1, false) => "began earlier"
+    (true, 1, true) => "began earlier, cut short"
+    (true, _, false) => "began earlier, broken up"
+    (true, _, true) => "began earlier, broken up, cut short"
   }
 }
 
-spec fn is_named_in(line: Str, outcome: Outcome) -> Bool {
-  verdict_on(outcome) is some(verdict) and line.ends_with(" (UID {outcome.uid}): {verdict}")
+spec fn is_named_in(line: Str, outcome: Outcome, settings: Settings) -> Bool {
+  verdict_on(outcome, settings) is some(verdict)
+    and line.ends_with(" (UID {outcome.uid}): {verdict}")
 }
 
 spec fn are_noted(outcome: Outcome, lines: [Text]) -> Bool {
@@ -30,10 +37,11 @@ spec fn are_noted(outcome: Outcome, lines: [Text]) -> Bool {
 }
 
 pub fn write(conversion: Conversion, settings: Settings) -> Text {
-  // Every series that was broken up or cut short has a line with its UID, that says which it was.
+  // Every series that began earlier, or was broken up or cut short, has a line with its UID, that
+  // says which it was.
   claim every outcome in conversion.outcomes {
-    verdict_on(outcome) is none or any line in lines_of(conversion, settings) {
-      is_named_in(line, outcome) and result.contains(printf.replace_control_chars(line))
+    verdict_on(outcome, settings) is none or any line in lines_of(conversion, settings) {
+      is_named_in(line, outcome, settings) and result.contains(printf.replace_control_chars(line))
     }
   }
 
@@ -57,7 +65,8 @@ pub fn write(conversion: Conversion, settings: Settings) -> Text {
 
 fn lines_of(conversion: Conversion, settings: Settings) -> List<Text> {
   claim every outcome in conversion.outcomes {
-    verdict_on(outcome) is none or any line in result { is_named_in(line, outcome) }
+    verdict_on(outcome, settings) is none
+      or any line in result { is_named_in(line, outcome, settings) }
   }
 
   claim every outcome in conversion.outcomes { are_noted(outcome, result) }
@@ -75,7 +84,12 @@ fn lines_of(conversion: Conversion, settings: Settings) -> List<Text> {
       + " Cut short after {settings.until}: {cut_short.with_commas()}.",
   ]
 
-  for outcome in outcomes { lines.append(section(outcome)) }
+  if settings.from is some(from) {
+    earlier = outcomes.sum(outcome => outcome.earlier_count)
+    lines.push("Left out before {from}: {earlier.with_noun("meeting", "meetings")}.")
+  }
+
+  for outcome in outcomes { lines.append(section(outcome, settings)) }
   if not conversion.left_out.is_empty() { lines.push("") }
   for component in conversion.left_out {
     lines.push("The {component.name} on line {component.line} isn't an event, and was left out.")
@@ -86,18 +100,19 @@ fn lines_of(conversion: Conversion, settings: Settings) -> List<Text> {
 
 fn is_broken_up(outcome: Outcome) -> Bool { outcome.entries.size > 1 }
 
-// It's empty for a series or an appointment that came through whole.
-fn section(outcome: Outcome) -> List<Text> {
-  claim verdict_on(outcome) is none or (result.size >= 2 and is_named_in(result[1], outcome))
+// Whether it has meetings, and they all start before the stage.
+fn has_ended(outcome: Outcome) -> Bool {
+  outcome.earlier_count > 0 and outcome.entries.is_empty() and not outcome.is_cut_short
+}
+
+// It's empty for a series or an appointment that came through whole, or has no part in the stage.
+fn section(outcome: Outcome, settings: Settings) -> List<Text> {
+  claim verdict_on(outcome, settings) is none
+    or (result.size >= 2 and is_named_in(result[1], outcome, settings))
   claim are_noted(outcome, result)
 
-  var verdicts = List<Text>()
-  if is_broken_up(outcome) { verdicts.push("broken up") }
-  if outcome.is_cut_short { verdicts.push("cut short") }
-  if outcome.entries.is_empty() {
-    verdicts.push(if outcome.is_cut_short { "with no meeting by the end date" } else { "canceled" })
-  }
-
+  if has_ended(outcome) and outcome.unmatched.is_empty() { return [] }
+  verdicts = verdicts_on(outcome, settings)
   notes = notes_on(outcome)
   if verdicts.is_empty() and notes.is_empty() { return [] }
   verdict = if verdicts.is_empty() { "kept whole" } else { verdicts.join(", ") }
@@ -113,6 +128,21 @@ fn section(outcome: Outcome) -> List<Text> {
   }
 
   lines
+}
+
+fn verdicts_on(outcome: Outcome, settings: Settings) -> List<Text> {
+  if has_ended(outcome) { return ["ended earlier"] }
+
+  var verdicts = List<Text>()
+  if outcome.earlier_count > 0 { verdicts.push("began earlier") }
+  if is_broken_up(outcome) { verdicts.push("broken up") }
+  if outcome.is_cut_short { verdicts.push("cut short") }
+  if outcome.entries.is_empty() {
+    span = if settings.from is none { "by the end date" } else { "in this stage" }
+    verdicts.push(if outcome.is_cut_short { "with no meeting {span}" } else { "canceled" })
+  }
+
+  verdicts
 }
 
 fn notes_on(outcome: Outcome) -> List<Text> {

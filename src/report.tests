@@ -144,3 +144,54 @@ test "an UNTIL that no meeting reaches keeps its reading, so --zone doesn't chan
     "(UID a)\n  The cancellation of Mon 2027-01-25 on line 6 matches no meeting of this series.\n"
   )
 }
+
+const stage = Settings { ..january, from: Date { year: 2027, month: 1, day: 18 } }
+
+fn stage_report(events: [Text]) -> List<Text> {
+  write(rewrite.convert(samples.calendar(events), stage), stage).lines().map(line => "{line}")
+}
+
+fn stage_sections(events: [Text]) -> Text { stage_report(events)[3..].join("\n").trim() }
+
+test "a stage's totals count the earlier meetings that aren't canceled" {
+  expect stage_report(["{mondays} EXDATE:20270111", "UID:b DTSTART:20270201"])[..3] == [
+    "The new calendar has 2 meetings, in 1 weekly series and 0 single events.",
+    "Series broken up: 0. Cut short after 2027-01-31: 2.",
+    "Left out before 2027-01-18: 1 meeting.",
+  ]
+  expect stage_report([])[2] == "Left out before 2027-01-18: 0 meetings."
+  expect stage_report(["DTSTART:20200101 RRULE:FREQ=DAILY;COUNT=1203", "DTSTART:20270117"])[2]
+    == "Left out before 2027-01-18: 1,204 meetings."
+}
+
+test "a stage's verdict goes by the meetings before it, in it and after it" {
+  (dates, verdict) = each(
+    ("20270104 RDATE:20270118", "began earlier"),
+    ("20270104 RDATE:20270118,20270119", "began earlier, broken up"),
+    ("20270104 RDATE:20270118,20270201", "began earlier, cut short"),
+    ("20270104 RDATE:20270118,20270119,20270201", "began earlier, broken up, cut short"),
+    ("20270104 RDATE:20270201", "began earlier, cut short, with no meeting in this stage"),
+    ("20270104 RDATE:20270118,20270119 EXDATE:20270104", "broken up"),
+    ("20270201", "cut short, with no meeting in this stage"),
+    ("20270104 EXDATE:20270104", "canceled"),
+    ("20270104 STATUS:CANCELLED", "canceled"),
+  )
+  expect stage_report(["UID:a DTSTART:{dates}"])[4] == "Untitled (UID a): {verdict}"
+}
+
+test "an event that ended earlier is only listed for a cancellation in the stage, with all its notes" {
+  older = "{mondays};COUNT=1"
+  expect stage_sections([older, "{mondays};COUNT=2 SEQUENCE:1 EXDATE:20270105"]) == ""
+  expect stage_sections([older, "{mondays};COUNT=2 SEQUENCE:1 EXDATE:20270105,20270118"]) == """
+    Untitled (UID a): ended earlier
+      The event on line 2 has a newer version, and was left out.
+      The cancellation of Mon 2027-01-18 on line 12 matches no meeting of this series.
+    """
+}
+
+test "an event with no meeting at all has the notes on cancellations in the stage" {
+  expect stage_sections(["UID:a DTSTART:20270104 EXDATE:20270104,20270105,20270119"]) == """
+    Untitled (UID a): canceled
+      The cancellation of Tue 2027-01-19 on line 5 matches no meeting of this series.
+    """
+}
