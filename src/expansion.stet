@@ -22,13 +22,13 @@ pub data Occurrence { original: Original, slot: Slot, edit_index: Size? }
 // of a rule was canceled when the rule was shortened, and is left out. Any other is kept.
 pub data Stray { line: Int, is_kept: Bool }
 
-// `earlier` has the meetings before the first day, and `is_cut_short` says that there's one after
-// the end date. `unmatched` has the cancellations in the stage that name no meeting, and `ignored`
-// the dates on edits.
+// `earlier` has the meetings before the first day, and `next_day` is the day of the earliest that
+// was left out after the end date. `unmatched` has the cancellations in the stage that name no
+// meeting, and `ignored` the dates on edits.
 pub data Expansion {
   occurrences: List<Occurrence>,
   earlier: List<Occurrence>,
-  is_cut_short: Bool,
+  next_day: DayNumber?,
   strays: List<Stray>,
   unmatched: List<Notice>,
   ignored: List<Property>,
@@ -52,8 +52,24 @@ pub fn expand(series: Series, from: Date?, until: Date, zones: Zones) -> Expansi
             and not is_too_early(meeting.slot, from)
             and not is_too_late(meeting, series, from, until))
       }
-      and result.is_cut_short == any meeting: Occurrence {
+      and (result.next_day is not none) == any meeting: Occurrence {
         is_held(meeting, series, originals, zones) and is_too_late(meeting, series, from, until)
+      }
+  }
+
+  // The series meets on its next day, and a stage that begins then misses no later meeting.
+  claim if succeeds
+      and originals_of(series, until, zones) returns originals
+      and result.next_day is some(day) {
+    any meeting: Occurrence {
+      is_held(meeting, series, originals, zones)
+        and is_past(meeting.slot, until)
+        and meeting.slot.start.wall.floor_div(86_400) == day
+    }
+      and every meeting: Occurrence {
+        if is_held(meeting, series, originals, zones) and is_past(meeting.slot, until) {
+          meeting.slot.start.wall >= day * 86_400
+        }
       }
   }
 
@@ -112,7 +128,8 @@ pub fn expand(series: Series, from: Date?, until: Date, zones: Zones) -> Expansi
   ignored = ignored_dates(series, live)
   earlier = live.filter(occurrence => is_before(times.day_of(occurrence.slot.start.wall), from))
   may_be_later = from is none and series.is_one_off()
-  is_cut_short = not may_be_later and live.any(occurrence => is_after(occurrence.slot, until))
+  later = live.filter(occurrence => not may_be_later and is_after(occurrence.slot, until))
+  next_day = later.map(occurrence => times.day_of(occurrence.slot.start.wall)).min()
   occurrences = live.filter(occurrence => {
     not is_before(times.day_of(occurrence.slot.start.wall), from)
       and (may_be_later or not is_after(occurrence.slot, until))
@@ -126,7 +143,7 @@ pub fn expand(series: Series, from: Date?, until: Date, zones: Zones) -> Expansi
       or occurrences.has(meeting)
   }
 
-  Expansion { occurrences, earlier, is_cut_short, strays, unmatched, ignored }
+  Expansion { occurrences, earlier, next_day, strays, unmatched, ignored }
 }
 
 // Returns the rules and dates on the meetings' own edits, apart from copies of the main event's.

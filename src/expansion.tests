@@ -13,7 +13,7 @@ fn january(events: [Text], from: Date? = none) -> Text {
     start.trim_suffix("@090000") + room
   })
 
-  if expansion.is_cut_short { words.push("cut") }
+  if expansion.next_day is not none { words.push("cut") }
   for stray in expansion.strays {
     words.push(if stray.is_kept { "kept" } else { "dropped" })
   }

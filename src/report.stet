@@ -1,6 +1,6 @@
 // Tells the calendar's owner which series were broken up or cut short, and what was left out.
 import printf
-import time { Date }
+import time { Date, DayNumber }
 import ./ical { Property }
 import ./rewrite { Conversion, Entry, Outcome, Settings }
 import ./series { Notice }
@@ -9,7 +9,7 @@ import ./times
 // What has to be said of a series that began earlier, or was broken up or cut short.
 spec fn verdict_on(outcome: Outcome, settings: Settings) -> Str? {
   began_earlier = outcome.earlier_count > 0
-  match (began_earlier, outcome.entries.size, outcome.is_cut_short) {
+  match (began_earlier, outcome.entries.size, outcome.next_day is not none) {
     (false, 0 | 1, false) | (true, 0, false) => none
     (false, 0, true) if settings.from is none => "cut short, with no meeting by the end date"
     (false, 0, true) => "cut short, with no meeting in this stage"
@@ -76,7 +76,7 @@ fn lines_of(conversion: Conversion, settings: Settings) -> List<Text> {
   singles = outcomes.sum(outcome => outcome.entries.count(entry => entry.count == 1))
   meetings = outcomes.sum(outcome => outcome.entries.sum(entry => entry.count))
   broken_up = outcomes.count(outcome => is_broken_up(outcome))
-  cut_short = outcomes.count(outcome => outcome.is_cut_short)
+  cut_short = outcomes.count(outcome => outcome.is_cut_short())
   var lines: List<Text> = [
     "The new calendar has {meetings.with_noun("meeting", "meetings")}, in {series.with_commas()} weekly series"
       + " and {singles.with_noun("single event", "single events")}.",
@@ -102,7 +102,7 @@ fn is_broken_up(outcome: Outcome) -> Bool { outcome.entries.size > 1 }
 
 // Whether it has meetings, and they all start before the stage.
 fn has_ended(outcome: Outcome) -> Bool {
-  outcome.earlier_count > 0 and outcome.entries.is_empty() and not outcome.is_cut_short
+  outcome.earlier_count > 0 and outcome.entries.is_empty() and not outcome.is_cut_short()
 }
 
 // It's empty for a series or an appointment that came through whole, or has no part in the stage.
@@ -113,7 +113,7 @@ fn section(outcome: Outcome, settings: Settings) -> List<Text> {
 
   if has_ended(outcome) and outcome.unmatched.is_empty() { return [] }
   verdicts = verdicts_on(outcome, settings)
-  notes = notes_on(outcome)
+  notes = notes_on(outcome, settings)
   if verdicts.is_empty() and notes.is_empty() { return [] }
   verdict = if verdicts.is_empty() { "kept whole" } else { verdicts.join(", ") }
 
@@ -136,17 +136,20 @@ fn verdicts_on(outcome: Outcome, settings: Settings) -> List<Text> {
   var verdicts = List<Text>()
   if outcome.earlier_count > 0 { verdicts.push("began earlier") }
   if is_broken_up(outcome) { verdicts.push("broken up") }
-  if outcome.is_cut_short { verdicts.push("cut short") }
+  if outcome.is_cut_short() { verdicts.push("cut short") }
   if outcome.entries.is_empty() {
     span = if settings.from is none { "by the end date" } else { "in this stage" }
-    verdicts.push(if outcome.is_cut_short { "with no meeting {span}" } else { "canceled" })
+    verdicts.push(if outcome.is_cut_short() { "with no meeting {span}" } else { "canceled" })
   }
 
   verdicts
 }
 
-fn notes_on(outcome: Outcome) -> List<Text> {
+fn notes_on(outcome: Outcome, settings: Settings) -> List<Text> {
   claim every notice in outcome.unmatched { result.has(unmatched_note(notice)) }
+
+  var on_stage = List<Text>()
+  if settings.from is not none and outcome.next_day is some(day) { on_stage.push(next_note(day)) }
 
   strays = outcome.strays.map(stray => {
     if stray.is_kept {
@@ -161,7 +164,11 @@ fn notes_on(outcome: Outcome) -> List<Text> {
 
   by_line = outcome.unmatched.map(notice => (notice.line, unmatched_note(notice)))
     + outcome.ignored.map(property => (property.line, ignored_note(property)))
-  strays + outdated + by_line.sorted_by(note => note.0).map(note => note.1)
+  on_stage + strays + outdated + by_line.sorted_by(note => note.0).map(note => note.1)
+}
+
+fn next_note(day: DayNumber) -> Text {
+  "It next meets on {with_weekday(Date.from_day_number(day))}."
 }
 
 fn unmatched_note(notice: Notice) -> Text {

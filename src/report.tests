@@ -195,3 +195,21 @@ test "an event with no meeting at all has the notes on cancellations in the stag
       The cancellation of Tue 2027-01-19 on line 5 matches no meeting of this series.
     """
 }
+
+test "the next meeting is the earliest after the end date, wherever it was first put" {
+  (others, day) = each(
+    ("RECURRENCE-ID:20270208 STATUS:CANCELLED", "Mon 2027-02-01"),
+    ("RECURRENCE-ID:20270201 STATUS:CANCELLED", "Mon 2027-02-08"),
+    ("RECURRENCE-ID:20270201 DTSTART:20270301", "Mon 2027-02-08"),
+    ("RECURRENCE-ID:20270201 DTSTART:20270101", "Mon 2027-02-08"),
+    ("RECURRENCE-ID;RANGE=THISANDFUTURE:20270125 DTSTART:20270301", "Mon 2027-03-01"),
+    ("RECURRENCE-ID;RANGE=THISANDFUTURE:20270201 DTSTART:20270106", "Wed 2027-02-03"),
+  )
+  expect stage_sections([mondays, "UID:a {others}"]).ends_with("\n  It next meets on {day}.")
+}
+
+test "the next meeting may be moved from long before the stage, or from long after it" {
+  moved = "UID:a RECURRENCE-ID:{each("20270104", "20290101")} DTSTART:20270203"
+  expect stage_sections(["{mondays} EXDATE:20270201", moved])
+    .ends_with("\n  It next meets on Wed 2027-02-03.")
+}

@@ -1,7 +1,7 @@
 // Turns the old calendar into the new one, a series at a time.
 part proofs/rewrite
 
-import time { Date }
+import time { Date, DayNumber }
 import ./details { DetailsKey }
 import ./expansion { Occurrence, Stray, is_like }
 import ./ical { Component, Property }
@@ -28,18 +28,20 @@ pub data Entry {
 }
 
 // What became of one series or appointment of the old calendar. `earlier_count` is how many
-// meetings it has before the stage.
+// meetings it has before the stage, and `next_day` is the day of its earliest after the end date.
 pub data Outcome {
   uid: Text,
   title: Text,
   entries: List<Entry>,
   earlier_count: Size,
-  is_cut_short: Bool,
+  next_day: DayNumber?,
   strays: List<Stray>,
   outdated: List<Int>,
   unmatched: List<Notice>,
   ignored: List<Property>,
 }
+
+pub fn Outcome.is_cut_short(self) -> Bool { @next_day is not none }
 
 // `left_out` has the components that aren't events or time zones, such as to-dos.
 pub data Conversion { calendar: Text, outcomes: List<Outcome>, left_out: List<Component> }
@@ -183,7 +185,7 @@ fn Writer.add_series(
   expanded = expansion.expand(old_series, settings.from, settings.until, zones)
   planned = entries_for(old_series, expanded.occurrences, settings.max_interval)
   is_dated = settings.from is not none
-    and (planned.size != 1 or not expanded.earlier.is_empty() or expanded.is_cut_short)
+    and (planned.size != 1 or not expanded.earlier.is_empty() or expanded.next_day is not none)
   entries = @add_entries(uid, is_dated, planned, old_series, zones)
   proof writing_keeps_meetings(entries, planned, old_series)
 
@@ -193,7 +195,7 @@ fn Writer.add_series(
     title: titled.all("SUMMARY").first()?.value else "",
     entries,
     earlier_count: expanded.earlier.size,
-    is_cut_short: expanded.is_cut_short,
+    next_day: expanded.next_day,
     strays: expanded.strays,
     outdated: old_series.outdated,
     unmatched: expanded.unmatched,

@@ -64,7 +64,7 @@ spec fn is_outcome_of(
     and series.read(events, zones) returns old_series
     and expansion.expand(old_series, settings.from, settings.until, zones) returns expanded
     and outcome.earlier_count == expanded.earlier.size
-    and outcome.is_cut_short == expanded.is_cut_short
+    and outcome.next_day == expanded.next_day
     and outcome.unmatched == expanded.unmatched
     and are_same_meetings(outcome.entries, expanded.occurrences, old_series)
     and are_fewest(outcome.entries, expanded.occurrences, old_series, settings.max_interval)
@@ -98,7 +98,7 @@ spec fn have_different_uids(outcomes: [Outcome]) -> Bool {
 
 // The event became one entry, and has no meeting outside the stage.
 spec fn is_whole(outcome: Outcome) -> Bool {
-  outcome.entries.size == 1 and outcome.earlier_count == 0 and not outcome.is_cut_short
+  outcome.entries.size == 1 and outcome.earlier_count == 0 and outcome.next_day is none
 }
 
 spec fn keeps_uid(outcome: Outcome, settings: Settings) -> Bool {
