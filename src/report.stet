@@ -30,10 +30,18 @@ spec fn is_named_in(line: Str, outcome: Outcome, settings: Settings) -> Bool {
     and line.ends_with(" (UID {outcome.uid}): {verdict}")
 }
 
-spec fn are_noted(outcome: Outcome, lines: [Text]) -> Bool {
+spec fn are_noted(outcome: Outcome, settings: Settings, lines: [Text]) -> Bool {
   every notice in outcome.unmatched {
     any line in lines { line.ends_with(unmatched_note(notice)) }
   }
+    and if settings.from is some(from) {
+      every day in outcome.under_way {
+        any line in lines { line.ends_with(under_way_note(day, from)) }
+      }
+        and if outcome.next_day is some(day) {
+          any line in lines { line.ends_with(next_note(day)) }
+        }
+    }
 }
 
 pub fn write(conversion: Conversion, settings: Settings) -> Text {
@@ -45,8 +53,12 @@ pub fn write(conversion: Conversion, settings: Settings) -> Text {
     }
   }
 
-  // Every cancellation that names no meeting has its note.
-  claim every outcome in conversion.outcomes { are_noted(outcome, lines_of(conversion, settings)) }
+  // Every cancellation that names no meeting has its note. In a stage, so does each meeting that's
+  // still under way, and the next one.
+  claim every outcome in conversion.outcomes {
+    are_noted(outcome, settings, lines_of(conversion, settings))
+  }
+
   claim every line in lines_of(conversion, settings) {
     result.contains(printf.replace_control_chars(line))
   }
@@ -69,7 +81,7 @@ fn lines_of(conversion: Conversion, settings: Settings) -> List<Text> {
       or any line in result { is_named_in(line, outcome, settings) }
   }
 
-  claim every outcome in conversion.outcomes { are_noted(outcome, result) }
+  claim every outcome in conversion.outcomes { are_noted(outcome, settings, result) }
 
   outcomes = conversion.outcomes
   series = outcomes.sum(outcome => outcome.entries.count(entry => entry.count > 1))
@@ -109,9 +121,12 @@ fn has_ended(outcome: Outcome) -> Bool {
 fn section(outcome: Outcome, settings: Settings) -> List<Text> {
   claim verdict_on(outcome, settings) is none
     or (result.size >= 2 and is_named_in(result[1], outcome, settings))
-  claim are_noted(outcome, result)
+  claim are_noted(outcome, settings, result)
 
-  if has_ended(outcome) and outcome.unmatched.is_empty() { return [] }
+  if has_ended(outcome) and outcome.under_way.is_empty() and outcome.unmatched.is_empty() {
+    return []
+  }
+
   verdicts = verdicts_on(outcome, settings)
   notes = notes_on(outcome, settings)
   if verdicts.is_empty() and notes.is_empty() { return [] }
@@ -147,9 +162,10 @@ fn verdicts_on(outcome: Outcome, settings: Settings) -> List<Text> {
 
 fn notes_on(outcome: Outcome, settings: Settings) -> List<Text> {
   claim every notice in outcome.unmatched { result.has(unmatched_note(notice)) }
-
-  var on_stage = List<Text>()
-  if settings.from is not none and outcome.next_day is some(day) { on_stage.push(next_note(day)) }
+  claim if settings.from is some(from) {
+    every day in outcome.under_way { result.has(under_way_note(day, from)) }
+      and if outcome.next_day is some(day) { result.has(next_note(day)) }
+  }
 
   strays = outcome.strays.map(stray => {
     if stray.is_kept {
@@ -164,7 +180,22 @@ fn notes_on(outcome: Outcome, settings: Settings) -> List<Text> {
 
   by_line = outcome.unmatched.map(notice => (notice.line, unmatched_note(notice)))
     + outcome.ignored.map(property => (property.line, ignored_note(property)))
-  on_stage + strays + outdated + by_line.sorted_by(note => note.0).map(note => note.1)
+  stage_notes(outcome, settings)
+    + strays
+    + outdated
+    + by_line.sorted_by(note => note.0).map(note => note.1)
+}
+
+fn stage_notes(outcome: Outcome, settings: Settings) -> List<Text> {
+  from = settings.from else return []
+  var notes = outcome.under_way.map(day => under_way_note(day, from))
+  if outcome.next_day is some(day) { notes.push(next_note(day)) }
+  notes
+}
+
+fn under_way_note(day: DayNumber, from: Date) -> Text {
+  began = with_weekday(Date.from_day_number(day))
+  "The meeting of {began} is still under way on {from}, and was left out."
 }
 
 fn next_note(day: DayNumber) -> Text {

@@ -213,3 +213,36 @@ test "the next meeting may be moved from long before the stage, or from long aft
   expect stage_sections(["{mondays} EXDATE:20270201", moved])
     .ends_with("\n  It next meets on Wed 2027-02-03.")
 }
+
+test "an earlier meeting is under way if it ends after the first day begins, by its start's clock" {
+  (when, is_under_way) = each(
+    (":20270115 DTEND:20270118", false),
+    (":20270115 DTEND:20270119", true),
+    (":20270117", false),
+    (":20270117T230000 DURATION:PT1H", false),
+    (":20270117T230000 DURATION:PT1H1S", true),
+    (";TZID=America/Los_Angeles:20270117T230000 DTEND;TZID=Asia/Tokyo:20270118T170000", false),
+    (";TZID=Asia/Tokyo:20270117T230000 DTEND;TZID=America/Los_Angeles:20270117T070001", true),
+    (";TZID=Europe/Berlin:20270101T090000 DURATION:P4000000000W", true),
+    // The clocks go back on October 25, so these 90 days have an extra hour.
+    (";TZID=Europe/Berlin:20261020T003000 DURATION:P90D", true),
+    (";TZID=Europe/Berlin:20261020T003000 DURATION:PT2160H", false),
+    (":20270115 DTEND:20270119 EXDATE:20270115", false),
+  )
+  expect stage_sections(["DTSTART{when}"]).contains("still under way") == is_under_way
+}
+
+test "a section has its entries, the meetings under way, the next meeting, and then other notes" {
+  expect stage_sections([
+    "{mondays} DURATION:P10D EXDATE:20270119 RDATE:20270109",
+    "UID:a RECURRENCE-ID:20270125 DTSTART:20270111 DURATION:P8D",
+  ]) == """
+    Untitled (UID a): began earlier, cut short
+      Mon 2027-01-18 all day, once (UID a-20270118)
+      The meeting of Sat 2027-01-09 is still under way on 2027-01-18, and was left out.
+      The meeting of Mon 2027-01-11 is still under way on 2027-01-18, and was left out.
+      The meeting of Mon 2027-01-11 is still under way on 2027-01-18, and was left out.
+      It next meets on Mon 2027-02-01.
+      The cancellation of Tue 2027-01-19 on line 7 matches no meeting of this series.
+    """
+}

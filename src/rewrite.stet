@@ -27,13 +27,15 @@ pub data Entry {
   text: ProofOnly<List<u8>> = proof_only([]),
 }
 
-// What became of one series or appointment of the old calendar. `earlier_count` is how many
-// meetings it has before the stage, and `next_day` is the day of its earliest after the end date.
+// What became of one series or appointment of the old calendar. It has `earlier_count` meetings
+// before the stage, and `under_way` has the days of those that run on into it. `next_day` is the
+// day of its earliest meeting after the end date.
 pub data Outcome {
   uid: Text,
   title: Text,
   entries: List<Entry>,
   earlier_count: Size,
+  under_way: List<DayNumber>,
   next_day: DayNumber?,
   strays: List<Stray>,
   outdated: List<Int>,
@@ -195,12 +197,21 @@ fn Writer.add_series(
     title: titled.all("SUMMARY").first()?.value else "",
     entries,
     earlier_count: expanded.earlier.size,
+    under_way: days_under_way(expanded.earlier, settings.from, zones),
     next_day: expanded.next_day,
     strays: expanded.strays,
     outdated: old_series.outdated,
     unmatched: expanded.unmatched,
     ignored: expanded.ignored,
   }
+}
+
+fn days_under_way(earlier: [Occurrence], from: Date?, zones: Zones) -> List<DayNumber> {
+  first = from else return []
+  earlier
+    .filter(meeting => meeting.slot.ends_after(first, zones))
+    .map(meeting => times.day_of(meeting.slot.start.wall))
+    .sorted()
 }
 
 // Writes the entries, and returns them with their UIDs. With `is_dated`, those have their first

@@ -1,6 +1,7 @@
 // When a meeting starts and how long it lasts.
+import time { Date }
 import ./ical { Component, Property }
-import ./times { Clock, Length, LocalTime, day_seconds }
+import ./times { Clock, Length, LocalTime, Wall, day_seconds }
 import ./zones { Zones }
 
 // The end may be shown on another clock than the start, as a flight's is.
@@ -67,6 +68,14 @@ pub fn Slot.in_company(self, zones: Zones) -> Slot {
   if not @start.clock.is_absolute() { return self }
   start = zones.in_company(@start, :floating) else return self
   of(start, @length, :floating)
+}
+
+// Whether the meeting ends after a day begins, by its start's clock.
+pub fn Slot.ends_after(self, day: Date, zones: Zones) -> Bool {
+  clock = @start.clock
+  wall = Wall.of(@start.wall + @length.days * day_seconds) else return true  // It's after 9999.
+  zones.instant(LocalTime { wall, clock }) + @length.seconds
+    > zones.instant(LocalTime { wall: day.day_number() * day_seconds, clock })
 }
 
 spec fn is_end_of(end: LocalTime, slot: Slot, zones: Zones) -> Bool {
