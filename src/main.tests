@@ -208,3 +208,161 @@ test "a stage may be one day long" with scenarios {
     expect run_command("team.ics --from 2027-01-04 -u 2027-01-04").stderr.contains("has 1 meeting,")
   })
 }
+
+// Checks a stage's whole calendar and its whole report.
+fn expect_stage(events: [Text], from: Str, until: Str, entries: [Text], whole_report: Str) {
+  write_file("old.ics", samples.calendar(events, ["VERSION:2.0"]))
+  expect run_command("old.ics --from {from} --until {until}") == CommandResult {
+    stdout: samples.calendar(entries, ["VERSION:2.0", "PRODID:-//plaincal//EN"]),
+    stderr: "{whole_report}\n",
+  }
+}
+
+test "a stage leaves out what's over, and only renames what began earlier" with scenarios {
+  with_tool(() => {
+    kickoff = sync("past", "05", 2).replace("Sync", "Kickoff")
+    course = sync("w", "20", 3).replace("Sync", "Course")
+    events: List<Text> = [kickoff, "{sync("s", "04", 6)} EXDATE:20270111T100000Z", course]
+    expect_stage(events, "2027-01-18", "2027-12-31", [sync("s-20270118", "18", 4), course], """
+      The new calendar has 7 meetings, in 2 weekly series and 0 single events.
+      Series broken up: 0. Cut short after 2027-12-31: 0.
+      Left out before 2027-01-18: 3 meetings.
+
+      Sync (UID s): began earlier
+        Mon 2027-01-18 10:00 UTC, weekly, 4 times (UID s-20270118)
+      """)
+  })
+}
+
+test "the next stage takes up what the first one left out" with scenarios {
+  with_tool(() => {
+    audit = "UID:o DTSTART:20270210T140000Z DTEND:20270210T150000Z SUMMARY:Audit"
+    events: List<Text> = ["{sync("s", "04", 1)} RRULE:FREQ=WEEKLY EXDATE:20270201T100000Z", audit]
+    expect_stage(events, "2027-01-04", "2027-01-31", [sync("s-20270104", "04", 4)], """
+      The new calendar has 4 meetings, in 1 weekly series and 0 single events.
+      Series broken up: 0. Cut short after 2027-01-31: 2.
+      Left out before 2027-01-04: 0 meetings.
+
+      Sync (UID s): cut short
+        Mon 2027-01-04 10:00 UTC, weekly, 4 times (UID s-20270104)
+        It next meets on Mon 2027-02-08.
+
+      Audit (UID o): cut short, with no meeting in this stage
+        It next meets on Wed 2027-02-10.
+      """)
+
+    in_february = sync("s-20270108", "08", 3).replace("202701", "202702")
+    expect_stage(events, "2027-02-01", "2027-02-22", [in_february, audit], """
+      The new calendar has 4 meetings, in 1 weekly series and 1 single event.
+      Series broken up: 0. Cut short after 2027-02-22: 1.
+      Left out before 2027-02-01: 4 meetings.
+
+      Sync (UID s): began earlier, cut short
+        Mon 2027-02-08 10:00 UTC, weekly, 3 times (UID s-20270208)
+        It next meets on Mon 2027-03-01.
+      """)
+  })
+}
+
+// Moves one of the meetings of `sync`. The days are in 2027, as in 0118.
+fn moved_sync(from: Str, to: Str, room: Str) -> Text {
+  "UID:s RECURRENCE-ID:2027{from}T100000Z DTSTART:2027{to}T100000Z DTEND:2027{to}T110000Z"
+    + " SUMMARY:Sync LOCATION:{room}"
+}
+
+test "a stage goes by where meetings were moved to, and follows an earlier edit" with scenarios {
+  with_tool(() => {
+    events: List<Text> = [
+      "{sync("s", "04", 1)} RRULE:FREQ=WEEKLY LOCATION:Oak",
+      moved_sync("0104", "0120", "Oak"),
+      moved_sync("0111", "0111", "Elm").replace("-ID:", "-ID;RANGE=THISANDFUTURE:"),
+      moved_sync("0118", "0115", "Elm"),
+      moved_sync("0301", "0211", "Elm"),
+    ]
+    entries: List<Text> = [
+      "{sync("s-20270120", "20", 1)} LOCATION:Oak",
+      "{sync("s-20270125", "25", 3)} LOCATION:Elm",
+    ]
+    expect_stage(events, "2027-01-18", "2027-02-08", entries, """
+      The new calendar has 4 meetings, in 1 weekly series and 1 single event.
+      Series broken up: 1. Cut short after 2027-02-08: 1.
+      Left out before 2027-01-18: 2 meetings.
+
+      Sync (UID s): began earlier, broken up, cut short
+        Wed 2027-01-20 10:00 UTC, once (UID s-20270120)
+        Mon 2027-01-25 10:00 UTC, weekly, 3 times (UID s-20270125)
+        It next meets on Thu 2027-02-11.
+      """)
+  })
+}
+
+test "leave that spans the changeover is pointed out" with scenarios {
+  with_tool(() => {
+    (la, sydney) = ("TZID=America/Los_Angeles", "TZID=Australia/Sydney")
+    early = "UID:syd DTSTART;{sydney}:20270118T003000 DTEND;{sydney}:20270118T013000 SUMMARY:Early"
+    events: List<Text> = [
+      "UID:la DTSTART;{la}:20270117T230000 DTEND;{la}:20270118T000000 SUMMARY:Late",
+      "UID:trip DTSTART;VALUE=DATE:20270115 DTEND;VALUE=DATE:20270118 SUMMARY:Trip",
+      "UID:leave DTSTART;VALUE=DATE:20270115 DTEND;VALUE=DATE:20270119 SUMMARY:Leave",
+      early,
+    ]
+    expect_stage(events, "2027-01-18", "2027-01-18", [early], """
+      The new calendar has 1 meeting, in 0 weekly series and 1 single event.
+      Series broken up: 0. Cut short after 2027-01-18: 0.
+      Left out before 2027-01-18: 3 meetings.
+
+      Leave (UID leave): ended earlier
+        The meeting of Fri 2027-01-15 is still under way on 2027-01-18, and was left out.
+      """)
+  })
+}
+
+test "a stage's UIDs tell apart two entries on one day, and avoid an old one" with scenarios {
+  with_tool(() => {
+    (nine, three) = (
+      "DTSTART:20270118T090000Z DTEND:20270118T100000Z",
+      "DTSTART:20270118T150000Z DTEND:20270118T160000Z",
+    )
+    events: List<Text> = [
+      "UID:s {nine} RRULE:FREQ=WEEKLY;BYHOUR=9,15;COUNT=4 RDATE:20270120T090000Z SUMMARY:Sync",
+      sync("s-20270120", "06", 1).replace("Sync", "Audit"),
+    ]
+    entries: List<Text> = [
+      "UID:s-20270118 {nine} RRULE:FREQ=WEEKLY;COUNT=2 SUMMARY:Sync",
+      "UID:s-20270118-2 {three} RRULE:FREQ=WEEKLY;COUNT=2 SUMMARY:Sync",
+      "UID:s-20270120-new DTSTART:20270120T090000Z DTEND:20270120T100000Z SUMMARY:Sync",
+    ]
+    expect_stage(events, "2027-01-18", "2027-12-31", entries, """
+      The new calendar has 5 meetings, in 2 weekly series and 1 single event.
+      Series broken up: 1. Cut short after 2027-12-31: 0.
+      Left out before 2027-01-18: 1 meeting.
+
+      Sync (UID s): broken up
+        Mon 2027-01-18 09:00 UTC, weekly, 2 times (UID s-20270118)
+        Mon 2027-01-18 15:00 UTC, weekly, 2 times (UID s-20270118-2)
+        Wed 2027-01-20 09:00 UTC, once (UID s-20270120-new)
+      """)
+  })
+}
+
+test "a stage with no meetings still reports its missed cancellations" with scenarios {
+  with_tool(() => {
+    times = "DTSTART:20270104T100000Z DTEND:20270104T110000Z"
+    events: List<Text> = [
+      "UID:s {times} RRULE:FREQ=WEEKLY;COUNT=2 EXDATE:20270111T090000Z,20270118T100000Z SUMMARY:Sync",
+      "UID:m {times.replace("0104", "0105")} RRULE:FREQ=MONTHLY;BYDAY=1TU EXDATE:20270119T100000Z SUMMARY:Board",
+    ]
+    expect_stage(events, "2027-01-18", "2027-01-31", [], """
+      The new calendar has 0 meetings, in 0 weekly series and 0 single events.
+      Series broken up: 0. Cut short after 2027-01-31: 1.
+      Left out before 2027-01-18: 3 meetings.
+
+      Sync (UID s): ended earlier
+        The cancellation of Mon 2027-01-18 on line 8 matches no meeting of this series.
+
+      Board (UID m): began earlier, cut short, with no meeting in this stage
+        It next meets on Tue 2027-02-02.
+        The cancellation of Tue 2027-01-19 on line 16 matches no meeting of this series.
+      """)
+  })
+}
