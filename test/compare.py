@@ -323,6 +323,67 @@ def read_notes(section, lines):
     return notes
 
 
+def check_stage(seed, command, series, lines, first, last):
+    """Checks the stage from `first` to `last`, and returns its meetings and its UIDs."""
+    stage = (seed, first, last)
+    done = subprocess.run(command + [f"--from={first:%F}", f"--until={last:%F}"], capture_output=True, text=True)
+    assert done.returncode == 0, (stage, done.stderr)
+    all_runs = read_plain(done.stdout)
+    assert set(all_runs) <= set(series), stage
+    uids = re.findall(r"^UID:(.*)$", done.stdout, re.M)
+    verdicts = dict(re.findall(r"^Untitled \(UID (\w+)\): (.*)$", done.stderr, re.M))
+    sections = dict(re.findall(r"^Untitled \(UID (\w+)\): .*\n((?:  .*\n)*)", done.stderr, re.M))
+
+    left_out = 0
+    for uid, (its_events, meetings, _, notes) in series.items():
+        runs = all_runs.get(uid, [])
+        earlier = sorted(meeting for meeting in meetings if meeting[0] < first)
+        later = sorted(meeting for meeting in meetings if meeting[0] >= last + DAY)
+        found = Counter(meeting for run in runs for meeting in run)
+        assert found == Counter(meeting for meeting in meetings if first <= meeting[0] < last + DAY), (stage, its_events)
+        left_out += len(earlier)
+
+        starts = [run[0][0] for run in runs]
+        dated = [f"{uid}-{start:%Y%m%d}" for start in starts]
+        numbered = [f"{name}-{dated[:at + 1].count(name)}".removesuffix("-1") for at, name in enumerate(dated)]
+        is_whole = len(runs) == 1 and not earlier and not later
+        assert starts == sorted(starts), (stage, uid)
+        assert [new for new in uids if new.split("-")[0] == uid] == ([uid] if is_whole else numbered), (stage, uid)
+
+        stage_notes = [
+            f"  The meeting of {wall:%a %F} is still under way on {first:%F}, and was left out."
+            for wall, clock, minutes, *_ in earlier if instant(wall, clock) + minutes * MINUTE > instant(first, clock)
+        ] + [f"  It next meets on {meeting[0]:%a %F}." for meeting in later[:1]]
+        missed = [note for note in notes if "matches no meeting" in note[0]]
+        due = [note for note in missed if f"{first:%F}" <= note[0].split()[4] <= f"{last:%F}"]
+        has_ended = earlier and not runs and not later
+        if not its_events or (has_ended and not stage_notes and not due):
+            assert uid not in sections, (stage, uid)
+            continue
+
+        section = sections.get(uid, "")
+        assert sorted(read_notes(section, lines)) == sorted(due + [note for note in notes if note not in missed]), (stage, uid)
+        rest = section.splitlines()[len(runs):]
+        assert rest == stage_notes + [line for line in rest if " on line " in line], (stage, section, stage_notes)
+
+        words = {"began earlier": earlier, "broken up": runs[1:], "cut short": later, "with no meeting in this stage": not runs}
+        verdict = ", ".join(word for word, holds in words.items() if holds) or "kept whole"
+        verdict = "canceled" if not meetings else "ended earlier" if has_ended else verdict
+        assert verdicts.get(uid, "kept whole") == verdict, (stage, uid)
+
+    assert done.stderr.splitlines()[2] == f"Left out before {first:%F}: {left_out:,} meeting{'s' * (left_out != 1)}.", stage
+    return Counter((uid, meeting) for uid, runs in all_runs.items() for run in runs for meeting in run), set(uids)
+
+
+def check_stages(seed, rng, command, series, lines):
+    """Two stages that follow each other have the meetings of one that spans both, and share no UID."""
+    first, split, last = sorted(END - days * DAY for days in rng.sample(range(1, 950), 3))
+    one, its_uids = check_stage(seed, command, series, lines, first, split)
+    other, other_uids = check_stage(seed, command, series, lines, split + DAY, last)
+    both, _ = check_stage(seed, command, series, lines, first, last)
+    assert one + other == both and not its_uids & other_uids, seed
+
+
 def check(seed):
     rng = random.Random(seed)
     company = rng.choice(list(ZONES)) if seed % 2 else None
@@ -336,11 +397,12 @@ def check(seed):
         file.write(text)
 
     max_interval = rng.choice([1, 5])
-    command = [os.environ["PROGRAM"], "old.ics", "--until=2028-06-30", f"--max-interval={max_interval}"]
-    done = subprocess.run(command + [f"--zone={company}"] * bool(company), capture_output=True, text=True)
+    command = [os.environ["PROGRAM"], "old.ics", f"--max-interval={max_interval}"] + [f"--zone={company}"] * bool(company)
+    whole = command + ["--until=2028-06-30"]
+    done = subprocess.run(whole, capture_output=True, text=True)
     assert done.returncode == 0, (seed, done.stderr)
     if not company:
-        zoned = subprocess.run(command + [f"--zone={rng.choice(list(ZONES))}"], capture_output=True, text=True)
+        zoned = subprocess.run(whole + [f"--zone={rng.choice(list(ZONES))}"], capture_output=True, text=True)
         assert (zoned.returncode, zoned.stdout, zoned.stderr) == (0, done.stdout, done.stderr), seed
     assert max_interval > 1 or "INTERVAL" not in done.stdout, seed
     assert zones in done.stdout, seed
@@ -368,6 +430,8 @@ def check(seed):
                 week_before = (wall - WEEK, *rest)
                 is_doubled = wanted[week_before] > 1 or wanted[(wall, *rest)] > 1
                 assert week_before not in last_meetings or is_doubled, (seed, uid, "two runs could be one")
+
+    check_stages(seed, rng, command, series, lines)
 
 
 check_zones()
