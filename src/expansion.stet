@@ -45,7 +45,7 @@ pub fn expand(series: Series, from: Date?, until: Date, zones: Zones) -> Expansi
 
   // It lists just the meetings that the series has in the stage, and says if there's a later one.
   claim if succeeds {
-    originals_of(series, until, zones) returns originals
+    originals_of(series, from, until, zones) returns originals
       and every meeting: Occurrence {
         result.occurrences.has(meeting)
           == (is_held(meeting, series, originals, zones)
@@ -59,7 +59,7 @@ pub fn expand(series: Series, from: Date?, until: Date, zones: Zones) -> Expansi
 
   // The series meets on its next day, and a stage that begins then misses no later meeting.
   claim if succeeds
-      and originals_of(series, until, zones) returns originals
+      and originals_of(series, from, until, zones) returns originals
       and result.next_day is some(day) {
     any meeting: Occurrence {
       is_held(meeting, series, originals, zones)
@@ -74,7 +74,7 @@ pub fn expand(series: Series, from: Date?, until: Date, zones: Zones) -> Expansi
   }
 
   // Each meeting before the stage is set aside, once.
-  claim if succeeds and originals_of(series, until, zones) returns originals {
+  claim if succeeds and originals_of(series, from, until, zones) returns originals {
     are_different_meetings(result.earlier) and every meeting: Occurrence {
       result.earlier.has(meeting)
         == (is_held(meeting, series, originals, zones) and is_too_early(meeting.slot, from))
@@ -83,7 +83,7 @@ pub fn expand(series: Series, from: Date?, until: Date, zones: Zones) -> Expansi
 
   // Whatever else is edited, a meeting that nobody touched is still there as it was.
   claim if succeeds
-      and originals_of(series, until, zones) returns originals
+      and originals_of(series, from, until, zones) returns originals
       and series.pattern is some(pattern) {
     every instant, slot in originals {
       if original_at(slot.start, instant, pattern.first.start.clock, zones) returns original {
@@ -101,7 +101,7 @@ pub fn expand(series: Series, from: Date?, until: Date, zones: Zones) -> Expansi
   }
 
   // A cancellation in the stage is reported, unless it names a meeting or a time of a rule.
-  claim if succeeds and originals_of(series, until, zones) returns originals {
+  claim if succeeds and originals_of(series, from, until, zones) returns originals {
     every notice in series.notices {
       result.unmatched.has(notice)
         or not is_due(notice, from, until)
@@ -111,7 +111,7 @@ pub fn expand(series: Series, from: Date?, until: Date, zones: Zones) -> Expansi
   }
 
   // None is reported that's outside the stage, or that names a meeting.
-  claim if succeeds and originals_of(series, until, zones) returns originals {
+  claim if succeeds and originals_of(series, from, until, zones) returns originals {
     every notice in result.unmatched {
       series.notices.has(notice)
         and is_due(notice, from, until)
@@ -119,7 +119,7 @@ pub fn expand(series: Series, from: Date?, until: Date, zones: Zones) -> Expansi
     }
   }
 
-  originals = originals_of(series, until, zones)
+  originals = originals_of(series, from, until, zones)
   (candidates, strays) = apply_edits(series, originals, zones)
 
   // Each list is finished with before the next is made, so that its memory can be freed.
@@ -242,7 +242,7 @@ fn is_after(slot: Slot, until: Date) -> Bool { times.day_of(slot.start.wall) > u
 
 // Returns the pattern's meetings by their instants. It goes far enough to reach every edit, since
 // one may move a meeting back from after the end date, and then to see if the series is cut short.
-fn originals_of(series: Series, until: Date, zones: Zones) -> Map<Int, Slot> {
+fn originals_of(series: Series, from: Date?, until: Date, zones: Zones) -> Map<Int, Slot> {
   // It has the first meeting and the added ones. Any other is like the first, and later.
   claim if succeeds {
     match series.pattern {
@@ -262,6 +262,7 @@ fn originals_of(series: Series, until: Date, zones: Zones) -> Map<Int, Slot> {
     originals[zones.instant(added.start)] = added
   }
 
+  horizon = if from is none { until } else { stage_horizon(pattern, until) }
   for repeat_rule in rules_of(series, pattern, until, zones) {
     invariant has_given_dates(originals, pattern, zones) and are_from(originals, pattern, zones)
 
@@ -279,11 +280,19 @@ fn originals_of(series: Series, until: Date, zones: Zones) -> Map<Int, Slot> {
       if is_past_until(repeat_rule, original) { return false }
       slot = Slot { ..pattern.first, start: original.start }
       if not originals.has(original.instant) { originals[original.instant] = slot }
-      needs_more(series, originals, original, slot, until)
+      needs_more(series, originals, original, slot, horizon)
     })
   }
 
   originals
+}
+
+// Returns how far a stage follows the rules. If the clocks skip one rule's time, another rule may
+// have that meeting at a time after the end date, and then it belongs to the next stage. No zone
+// can skip two whole days.
+fn stage_horizon(pattern: Pattern, until: Date) -> Date {
+  if pattern.rules.size < 2 or pattern.first.start.clock is not :zoned(_) { return until }
+  until.plus_days(2) else Date { year: 9999, month: 12, day: 31 }
 }
 
 // Passes a rule's times after `first` to `visit`, until that returns false. A time that the clocks

@@ -292,3 +292,50 @@ test "the runs are the best for the stage's meetings alone" {
       + " RRULE:FREQ=WEEKLY;INTERVAL=2;COUNT=3",
   ]
 }
+
+// Converts the days of March from `first` to `last`.
+fn in_march(events: [Text], first: Int, last: Int) -> List<Entry> {
+  day_before = Date { year: 2027, month: 2, day: 28 }
+  settings = Settings {
+    from: day_before.plus_days(first),
+    until: day_before.plus_days(last) else panic("a date"),
+  }
+
+  convert(samples.calendar(events), settings).outcomes.flat_map(outcome => outcome.entries)
+}
+
+test "two stages share no UID, even if the old UIDs look like new ones" {
+  names: List<Text> = ["a", "a-2", "a-20270301", "a-20270301-2", "a-20270302", "a-20270302-new"]
+  dates = each(
+    "DTSTART:20270301T090000",
+    "DTSTART:20270302T090000",
+    "DTSTART:20270301T090000 RRULE:FREQ=DAILY;BYHOUR=9,10",
+  )
+  hourly = each(names)
+  events = names.map(name => {
+    "UID:{name} {if name == hourly { "DTSTART:20270301T090000 RRULE:FREQ=HOURLY" } else { dates }}"
+  })
+
+  uids = (in_march(events, 1, 1) + in_march(events, 2, 2)).map(entry => entry.uid)
+  expect Set.of(uids).size == uids.size
+}
+
+fn starts_in_march(events: [Text], first: Int, last: Int) -> List<Int> {
+  starts = in_march(events, first, last).flat_map(entry => {
+    List.filled_by(entry.count, n => entry.first.start.wall + n * runs.week)
+  })
+
+  starts.sorted()
+}
+
+// Nuuk's clocks skip from 23:00 on March 27 to midnight, so 23:30 then is 00:30 on the next day.
+test "a meeting that two rules put on either side of midnight is in just one stage" {
+  rules = each(
+    "RRULE:FREQ=DAILY;BYHOUR=0;BYMINUTE=0,30 RRULE:FREQ=DAILY;BYHOUR=23;BYMINUTE=30",
+    "RRULE:FREQ=DAILY;BYHOUR=23;BYMINUTE=30 RRULE:FREQ=DAILY;BYHOUR=0;BYMINUTE=0,30",
+  )
+  events: List<Text> = ["DTSTART;TZID=America/Nuuk:20270325T000000 {rules}"]
+  split = each(25..30)
+  expect starts_in_march(events, 25, split) + starts_in_march(events, split + 1, 30)
+    == starts_in_march(events, 25, 30)
+}
