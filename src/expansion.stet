@@ -126,10 +126,9 @@ pub fn expand(series: Series, from: Date?, until: Date, zones: Zones) -> Expansi
   unmatched = unmatched_notices(series, candidates, from, until, zones)
   live = candidates.filter(occurrence => not series.canceled.covers(occurrence.original))
   ignored = ignored_dates(series, live)
-  earlier = live.filter(occurrence => is_before(times.day_of(occurrence.slot.start.wall), from))
+  earlier = meetings_before(live, from)
   may_be_later = from is none and series.is_one_off()
-  later = live.filter(occurrence => not may_be_later and is_after(occurrence.slot, until))
-  next_day = later.map(occurrence => times.day_of(occurrence.slot.start.wall)).min()
+  next_day = if may_be_later { none } else { first_day_after(live, until) }
   occurrences = live.filter(occurrence => {
     not is_before(times.day_of(occurrence.slot.start.wall), from)
       and (may_be_later or not is_after(occurrence.slot, until))
@@ -144,6 +143,33 @@ pub fn expand(series: Series, from: Date?, until: Date, zones: Zones) -> Expansi
   }
 
   Expansion { occurrences, earlier, next_day, strays, unmatched, ignored }
+}
+
+fn meetings_before(meetings: [Occurrence], from: Date?) -> List<Occurrence> {
+  claim if are_different_meetings(meetings) { are_different_meetings(result) }
+  claim every meeting: Occurrence {
+    result.has(meeting) == (meetings.has(meeting) and is_too_early(meeting.slot, from))
+  }
+
+  meetings.filter(meeting => is_before(times.day_of(meeting.slot.start.wall), from))
+}
+
+fn first_day_after(meetings: [Occurrence], until: Date) -> DayNumber? {
+  claim if result is some(day) {
+    any meeting in meetings {
+      is_past(meeting.slot, until) and meeting.slot.start.wall.floor_div(86_400) == day
+    }
+  }
+
+  claim every meeting in meetings {
+    not is_past(meeting.slot, until)
+      or (result is some(day) and meeting.slot.start.wall >= day * 86_400)
+  }
+
+  meetings
+    .filter(meeting => is_after(meeting.slot, until))
+    .map(meeting => times.day_of(meeting.slot.start.wall))
+    .min()
 }
 
 // Returns the rules and dates on the meetings' own edits, apart from copies of the main event's.

@@ -146,6 +146,10 @@ fn section(outcome: Outcome, settings: Settings) -> List<Text> {
 }
 
 fn verdicts_on(outcome: Outcome, settings: Settings) -> List<Text> {
+  claim if verdict_on(outcome, settings) is some(verdict) {
+    result.size > 0 and result.join(", ") == verdict
+  }
+
   if has_ended(outcome) { return ["ended earlier"] }
 
   var verdicts = List<Text>()
