@@ -4,6 +4,10 @@
 - **Does an event with no meeting at all get notes on cancellations before the stage?** It's to be
   reported as without `--from`, but such a note is only for a day in the stage. For now it's listed
   as canceled in every stage, and each of those notes is in the one stage that has its day.
+- **Should `--zone` refuse a VTIMEZONE that's over 12 hours behind UTC?** No zone is today. With one,
+  rules 9 and 10 can clash: a stage that ends just before an unclear UNTIL converts without `--zone`,
+  and may keep meetings that a longer stage, which reads the UNTIL in that zone, leaves out. Rule 9
+  is kept.
 
 ## Rules that must always hold
 With `--from`, "up to the end date" means the stage, from that day to the end date, here and below.

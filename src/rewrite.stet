@@ -73,8 +73,8 @@ pub fn convert(file: [u8], settings: Settings) -> Conversion {
   // No entry can take another's place in the new tool by having its UID.
   claim if succeeds { have_different_uids(result.outcomes) }
 
-  // Nor can it take the place of another stage's. It only has a UID of the old calendar if that's
-  // its own, and no other stage has a meeting of its event.
+  // In a stage, an entry only has a UID of the old calendar if that's its own, and its event has
+  // no other entry, and no meeting outside the stage.
   claim if succeeds and settings.from is not none {
     every outcome in result.outcomes {
       every entry in outcome.entries {

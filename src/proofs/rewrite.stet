@@ -264,6 +264,7 @@ proof fn runs_show_the_meetings(
     // Sorting the runs doesn't change how often they show a meeting.
     count_by_runs(ordered, meeting)
     count_by_runs(best, meeting)
+
     // The two counts are sums of the same terms, in another order.
     permutation_sum(ordered, best, run => runs.shown(run).count_of(meeting))
   }
