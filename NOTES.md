@@ -1,19 +1,20 @@
 # Notes
 
 ## Open questions about the spec
-- **Does an event with no meeting at all get notes on cancellations before the stage?** It's to be
-  reported as without `--from`, but such a note is only for a day in the stage. For now it's listed
-  as canceled in every stage, and each of those notes is in the one stage that has its day.
-- **Should `--zone` refuse a VTIMEZONE that's over 12 hours behind UTC?** No zone is today. With one,
-  rules 9 and 10 can clash: a stage that ends just before an unclear UNTIL converts without `--zone`,
-  and may keep meetings that a longer stage, which reads the UNTIL in that zone, leaves out. Rule 9
-  is kept.
+- **May `--drop` take away rooms or guests?** The ticket allows any name, but SPEC.md promises the
+  same rooms and guests, and the ticket doesn't take that back. For now LOCATION and ATTENDEE are
+  refused if an event has them, like the names that say when it meets. ORGANIZER and RESOURCES can
+  be dropped.
+- **Should `--drop STATUS` also forget STATUS:CANCELLED?** Canceled meetings would come back, so rule
+  3 is kept: it still cancels, and the gap can still break up a series. Likewise a dropped SEQUENCE
+  or DTSTAMP still says which version of an event is newest.
 
 ## Rules that must always hold
 With `--from`, "up to the end date" means the stage, from that day to the end date, here and below.
 
 1. Up to the end date, no meeting is lost, doubled or invented.
-2. Every meeting keeps its local time, its length, its room, its guests and its other details.
+2. Every meeting keeps its local time, its length, its room, its guests, and its other details
+   that `--drop` doesn't name.
 3. A canceled meeting never comes back.
 4. The new calendar has only plain weekly series and single events. Meetings share a series only
    when they're evenly spaced and their details agree.
@@ -25,8 +26,12 @@ With `--from`, "up to the end date" means the stage, from that day to the end da
 9. `--zone` changes nothing for a calendar that converts without it.
 10. Two stages of one calendar, of which the second begins the day after the first ends, have between
     them exactly the meetings of one stage that spans both, each once and with the same details.
+    README.md has the one exception, for a `--zone` that's over 12 hours behind UTC.
 11. Stages of one calendar that don't overlap never share a UID.
 12. Without `--from`, none of the rules under "Stages" applies.
+13. No event of the new calendar has a property that was dropped.
+14. A difference in a dropped property alone never breaks up a series, unless it cancels a meeting.
+15. Without `--drop`, none of the rules under "Dropped properties" applies.
 
 ## Other rules
 **The new calendar**
@@ -37,7 +42,8 @@ With `--from`, "up to the end date" means the stage, from that day to the end da
   such runs. Two identical meetings at the same time both stay, and count as each other's neighbors.
   So alike series don't overlap, even where that would leave fewer single events.
 - Details are every property and reminder, including the guests' answers, but not their order, nor
-  DTSTAMP, SEQUENCE, CREATED or LAST-MODIFIED. Lengths and time zones have to agree too.
+  DTSTAMP, SEQUENCE, CREATED, LAST-MODIFIED or a dropped property. Lengths and time zones have to
+  agree too.
 - Without `--from`, a series' first entry keeps its UID, and the rest get `-2`, `-3` and so on, with
   `-new` added if that's taken. An event with no UID is given one.
 - Wholly canceled events, to-dos and other components that aren't events are left out, and reported.
@@ -86,9 +92,22 @@ With `--from`, "up to the end date" means the stage, from that day to the end da
   "Broken up" means several entries in the stage, and a later one-off is cut short.
 - An event whose meetings all start before the stage has no section, unless one is still under way,
   or a cancellation in the stage matches no meeting. It's then "ended earlier", with all its notes.
+- An event with no meeting at all is listed as canceled in every stage. Each of its notes on a
+  cancellation is in the one stage that has its day.
 - Each earlier meeting that ends after the first day begins, by its start's clock, has a note. So does
   the day of the earliest meeting after the end date. They come in that order, before other notes.
 - Which entry or meeting starts first goes by what each one's own clock shows, even across zones.
+
+**Dropped properties**
+- `--drop` takes a whole name, in either case, and every line of an event with that name goes.
+  Reminders, time zones and the calendar's heading keep theirs.
+- A name that no event has, or that's given twice, is no error. One that's empty, or has anything but
+  ASCII letters, digits and hyphens, exits with 2.
+- UID, DTSTART, DTEND, DURATION, RRULE, RDATE, EXDATE, EXRULE, RECURRENCE-ID, LOCATION and ATTENDEE
+  exit with 2 if any event of the old calendar has that property, or one of the new calendar needs it.
+- The runs, the UIDs and the report follow from the entries that result. The UID that's made up for an
+  event with none doesn't depend on what a dropped property said.
+- The report has no lines on dropping, and keeps the old calendar's titles and line numbers.
 
 **Times**
 - DTSTART is always a series' first meeting, even if it's off the rule or after its UNTIL.
@@ -126,7 +145,8 @@ With `--from`, "up to the end date" means the stage, from that day to the end da
   and future" edit with a rule or dates of its own.
 - A METHOD other than PUBLISH or REQUEST, or a CALSCALE other than GREGORIAN, in any case. Both may
   be absent.
-- Two versions of an event that differ, with neither newer.
+- Two versions of an event that differ, with neither newer. A dropped property is no difference,
+  unless it cancels just one of them.
 - An end before its start.
 - Without `--zone`, an exception whose time zone makes it unclear which meeting of an all-day or
   floating series it means.
