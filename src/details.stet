@@ -1,5 +1,6 @@
 // A meeting's details are all that its event says apart from when it is: the title, the room, the
 // guests and their answers, the reminders, and any property that this program has never heard of.
+// `dropped` has the names, in capitals, of properties that are neither compared nor written.
 import ./ical { Component, Property }
 
 // The new calendar has its own versions of these.
@@ -12,27 +13,46 @@ fn is_bookkeeping(name: Str) -> Bool {
   name is "DTSTAMP" | "SEQUENCE" | "CREATED" | "LAST-MODIFIED"
 }
 
+// A property that `--drop` names, though a meeting can't do without it.
+pub data Needed { name: Text }
+
+// Fails if dropping one of these would change which meeting it is, or when, where or with whom.
+pub fn refuse_needed(properties: [Property], dropped: Set<Text>) {
+  for property in properties {
+    name = property.name
+    if dropped.has(name) and (is_scheduling(name) or name is "EXRULE" | "LOCATION" | "ATTENDEE") {
+      fail Needed { name }
+    }
+  }
+}
+
 // The claims have their own lists of names, so that a slip above can't change them too.
-pub spec fn is_copied(property: Property) -> Bool {
-  property.name is not "UID" | "RECURRENCE-ID" | "DTSTART" | "DTEND" | "DURATION" | "RRULE"
-    | "RDATE" | "EXDATE"
+pub spec fn is_copied(property: Property, dropped: Set<Text>) -> Bool {
+  not dropped.has(property.name)
+    and property.name is not "UID" | "RECURRENCE-ID" | "DTSTART" | "DTEND" | "DURATION" | "RRULE"
+      | "RDATE" | "EXDATE"
 }
 
 // The names and values of an event's details, such as its room and each of its guests.
-pub spec fn stated(event: Component) -> [(Text, Text)] {
+pub spec fn stated(event: Component, dropped: Set<Text>) -> [(Text, Text)] {
   event.properties
     .filter(
-      p => is_copied(p) and p.name is not "DTSTAMP" | "SEQUENCE" | "CREATED" | "LAST-MODIFIED"
+      p => is_copied(p, dropped)
+        and p.name is not "DTSTAMP" | "SEQUENCE" | "CREATED" | "LAST-MODIFIED"
     )
     .map(p => (p.name, p.value))
 }
 
 // Returns an event with the same details, and `scheduling` in place of its own.
-pub fn rescheduled(event: Component, scheduling: [Property]) -> Component {
+pub fn rescheduled(
+  event: Component,
+  scheduling: [Property],
+  dropped: Set<Text> = Set(),
+) -> Component {
   claim result.name == event.name and identical(result.children, event.children)
-  claim result.properties == scheduling + event.properties.filter(p => is_copied(p))
+  claim result.properties == scheduling + event.properties.filter(p => is_copied(p, dropped))
 
-  kept = event.properties.filter(property => not is_scheduling(property.name))
+  kept = event.properties.filter(p => not (is_scheduling(p.name) or dropped.has(p.name)))
   Component { ..event, properties: scheduling.list() + kept }
 }
 
@@ -40,12 +60,14 @@ pub fn rescheduled(event: Component, scheduling: [Property]) -> Component {
 pub data DetailsKey { properties: List<(Text, Text, Text)>, children: List<Text> }
 
 // Two events have the same key just when their details agree.
-pub fn key(event: Component) -> DetailsKey {
-  claim is_permutation(result.properties.map(p => (p.0, p.1)), stated(event))
+pub fn key(event: Component, dropped: Set<Text> = Set()) -> DetailsKey {
+  claim is_permutation(result.properties.map(p => (p.0, p.1)), stated(event, dropped))
 
-  compared = event.properties.filter(p => not (is_scheduling(p.name) or is_bookkeeping(p.name)))
+  compared = event.properties.filter(
+    p => not (is_scheduling(p.name) or is_bookkeeping(p.name) or dropped.has(p.name))
+  )
   properties = compared.map(p => (p.name, p.value, canonical_parameters(p)))
-  prove properties.map(p => (p.0, p.1)) == stated(event)
+  prove properties.map(p => (p.0, p.1)) == stated(event, dropped)
   DetailsKey {
     properties: properties.sorted(),
     children: event.children.map(child => canonical(child)).sorted(),
@@ -53,8 +75,10 @@ pub fn key(event: Component) -> DetailsKey {
 }
 
 // Events with the same key have the same room, the same guests, and so on.
-pub proof fn same_key_same_details(a: Component, b: Component) {
-  claim if key(a) == key(b) { is_permutation(stated(a), stated(b)) }
+pub proof fn same_key_same_details(a: Component, b: Component, dropped: Set<Text>) {
+  claim if key(a, dropped) == key(b, dropped) {
+    is_permutation(stated(a, dropped), stated(b, dropped))
+  }
 }
 
 // Spells a component in a way that doesn't depend on its order, or on quotes that aren't needed.

@@ -3,6 +3,7 @@ import cli
 import io
 import system
 import time
+import ./details
 import ./ical
 import ./report
 import ./rewrite
@@ -112,6 +113,10 @@ fn main() -> u8 {
       zones.UnknownZone(zone) => complain(
         2,
         "--zone \"{zone.name}\" is neither a VTIMEZONE of the calendar nor an IANA zone",
+      )
+      details.Needed(needed) => complain(
+        2,
+        "--drop {needed.name} can't be used, since meetings keep their UIDs, times, rooms and guests",
       )
       Clash(clash) => complain(2, clash.message)
       io.Error(error) => complain(2, "{error}")

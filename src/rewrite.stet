@@ -11,9 +11,15 @@ import ./slot { Slot }
 import ./times { Clock, Length, LocalTime, Wall }
 import ./zones { Zones }
 
-// `from` is the first day of a stage, and `zone` names the company's time zone.
-pub data Settings { from: Date? = none, until: Date, max_interval: Int = 1, zone: Text? = none }
-  where max_interval >= 1
+// `from` is the first day of a stage, and `zone` names the company's time zone. `dropped` has
+// the names, in capitals, of properties that the new events don't get.
+pub data Settings {
+  from: Date? = none,
+  until: Date,
+  max_interval: Int = 1,
+  zone: Text? = none,
+  dropped: Set<Text> = Set(),
+} where max_interval >= 1
 
 // An event of the new calendar. It's a weekly series if `count` is more than 1. `edit_index` names
 // the old event that it has its details from. It gets its UID as it's written, and then `text` is
@@ -94,6 +100,9 @@ pub fn convert(file: [u8], settings: Settings) -> Conversion {
 
   calendar = ical.parse(file)
   for property in calendar.properties { refuse_unusual(property) }
+  for child in calendar.children {
+    if child.name == "VEVENT" { details.refuse_needed(child.properties, settings.dropped) }
+  }
 
   zones = Zones.with_company(calendar, settings.zone)
   groups = series.group(calendar)
@@ -183,7 +192,7 @@ fn Writer.add_series(
     take_uids(result.entries, uid, keeps_uid(result, settings), old @uids, @uids)
   }
 
-  old_series = series.read(events, zones)
+  old_series = series.read(events, zones, settings.dropped)
   expanded = expansion.expand(old_series, settings.from, settings.until, zones)
   planned = entries_for(old_series, expanded.occurrences, settings.max_interval)
   is_dated = settings.from is not none
@@ -225,10 +234,19 @@ fn Writer.add_entries(
   zones: Zones,
 ) -> List<Entry> {
   proved require @uids.has(uid)
-  claim result.size == planned.size and are_as_planned(result, planned)
-  claim every entry in result { is_written(entry, old_series, zones) }
-  claim @text.bytes == (old @text).bytes + result.flat_map(entry => entry.text)
-  claim take_uids(result, uid, not is_dated, old @uids, @uids)
+  claim if succeeds {
+    result.size == planned.size and are_as_planned(result, planned)
+  }
+
+  claim if succeeds {
+    every entry in result { is_written(entry, old_series, zones) }
+  }
+
+  claim if succeeds {
+    @text.bytes == (old @text).bytes + result.flat_map(entry => entry.text)
+  }
+
+  claim if succeeds { take_uids(result, uid, not is_dated, old @uids, @uids) }
 
   endings = uid_endings(planned, is_dated)
   var entries = List<Entry>()
@@ -377,13 +395,16 @@ fn first_alike(old_series: Series) -> List<Size?> {
 // It's none if the series has no such event.
 fn details_of(old_series: Series, edit_index: Size?) -> DetailsKey? {
   claim if old_event(old_series, edit_index) is some(event) {
-    result == details.key(event)
+    result == details.key(event, old_series.dropped)
   } else {
     result is none
   }
 
-  if edit_index is some(index) { return details.key((try old_series.edits.get(index)).event) }
-  details.key((try old_series.pattern).event)
+  if edit_index is some(index) {
+    return details.key((try old_series.edits.get(index)).event, old_series.dropped)
+  }
+
+  details.key((try old_series.pattern).event, old_series.dropped)
 }
 
 fn starting_at(slot: Slot, wall: Wall) -> Slot {
@@ -391,20 +412,29 @@ fn starting_at(slot: Slot, wall: Wall) -> Slot {
 }
 
 fn Entry.event(self, old_series: Series, zones: Zones) -> Component {
-  // It has the entry's UID, times and rule, and then all the details of the old event.
-  claim old_event(old_series, @edit_index) is some(source)
-    and result.name == source.name
-    and identical(result.children, source.children)
-    and result.properties
-      == @scheduling(zones) + source.properties.filter(p => details.is_copied(p))
-
-  // Whatever the old event had, it has no exceptions, and no rule but its own weekly one.
-  claim every property in result.properties {
-    property.name is not "RDATE" | "EXDATE" | "EXRULE" | "RECURRENCE-ID"
-      and (property.name != "RRULE" or (@count > 1 and is_rule_of(property, self)))
+  // It has the entry's UID, times and rule, and then all the details of the old event that
+  // aren't dropped.
+  claim if succeeds {
+    old_event(old_series, @edit_index) is some(source)
+      and result.name == source.name
+      and identical(result.children, source.children)
+      and result.properties
+        == @scheduling(zones)
+          + source.properties.filter(p => details.is_copied(p, old_series.dropped))
   }
 
-  details.rescheduled(expansion.source(old_series, @edit_index), @scheduling(zones))
+  // Whatever the old event had, it has no exceptions, and no rule but its own weekly one.
+  claim if succeeds {
+    every property in result.properties {
+      property.name is not "RDATE" | "EXDATE" | "EXRULE" | "RECURRENCE-ID"
+        and (property.name != "RRULE" or (@count > 1 and is_rule_of(property, self)))
+    }
+  }
+
+  // An entry may need a property that no old event has, as a run of added dates needs a rule.
+  scheduling = @scheduling(zones)
+  details.refuse_needed(scheduling, old_series.dropped)
+  details.rescheduled(expansion.source(old_series, @edit_index), scheduling, old_series.dropped)
 }
 
 // A series ends by COUNT, since that means the same in every time zone.

@@ -339,3 +339,81 @@ test "a meeting that two rules put on either side of midnight is in just one sta
   expect starts_in_march(events, 25, split) + starts_in_march(events, split + 1, 30)
     == starts_in_march(events, 25, 30)
 }
+
+fn dropping(names: [Text]) -> Settings { Settings { ..march, dropped: Set.of(names) } }
+
+test "a dropped property splits no series, whatever kind of edit has it" {
+  id = each(third, "{onward}:20270118T090000")
+  edited = "{id} DTSTART:20270118T090000 LOCATION:Oak{each("", " X-A:2", " x-a;B=c:1 X-A:1")}"
+  expect converted(["{mondays} X-A:1", edited], dropping(["X-A"])) == [mondays]
+}
+
+test "edits that differ only in a dropped property make a run, even with no main event" {
+  edits = ["18", "25"].map(day => {
+    "UID:a RECURRENCE-ID:202701{day}T090000 DTSTART:202701{day}T090000 X-A:{day}"
+  })
+
+  expect converted(edits, dropping(["X-A"]))
+    == ["UID:a DTSTART:20270118T090000 RRULE:FREQ=WEEKLY;COUNT=2"]
+}
+
+test "reminders and time zones keep a dropped property, and reminders still differ by it" {
+  zone = "BEGIN:VTIMEZONE TZID:X COMMENT:Ours END:VTIMEZONE"
+  alarm = "BEGIN:VALARM COMMENT:Soon END:VALARM"
+  edited = "{third} DTSTART:20270118T090000 LOCATION:Oak {alarm.replace("Soon", "Now")}"
+  file = samples.calendar(["{mondays} {alarm}", edited], [zone])
+  expect convert(file, dropping(["COMMENT", "TZID", "VALARM", "BEGIN", "END"])).calendar
+    == convert(file, march).calendar
+}
+
+test "dropping STATUS brings back no canceled meeting" {
+  canceled = "DTSTART:20270118T090000 LOCATION:Oak STATUS:CANCELLED"
+  other = "{each(third, "{onward}:20270118T090000", "UID:b", "UID:a SEQUENCE:1")} {canceled}"
+  expect converted(["{mondays} STATUS:CONFIRMED", other], dropping(["STATUS"]))
+    == converted([mondays, other])
+}
+
+test "a dropped SEQUENCE or DTSTAMP still says which version is newest" {
+  newer = "{mondays} {each("SEQUENCE:1", "DTSTAMP:20260101T000000Z")}"
+  older = mondays.replace("Oak", "Elm")
+  expect converted([older, newer, older], dropping(["SEQUENCE", "DTSTAMP"])) == [mondays]
+}
+
+test "what says which meeting it is, when, where or with whom can't be dropped from an event" {
+  line = each(
+    "UID:a",
+    "DTSTART:20270118T090000",
+    "DTEND:20270118T100000",
+    "DURATION:PT1H",
+    "RRULE:FREQ=DAILY",
+    "RDATE:20270119T090000",
+    "EXDATE:20270118T090000",
+    "EXRULE:FREQ=DAILY",
+    "RECURRENCE-ID:20270118T090000",
+    "LOCATION:Oak",
+    "ATTENDEE:ann",
+  )
+  name: Text = line.cut(':').0
+  event = if name == "DTSTART" { line } else { "DTSTART:20270118T090000 {line}" }
+  expect converted([event], dropping([name])) fails details.Needed { name }
+}
+
+test "nor can a property that only the new calendar has" {
+  (name, event) = each(
+    ("UID", "DTSTART:20270104T090000"),
+    ("DTEND", "DTSTART:20270104"),
+    ("RRULE", "DTSTART:20270104T090000 RDATE:20270111T090000"),
+    (
+      "DURATION",
+      "DTSTART;TZID=America/New_York:20270314T010000 DTEND:20270314T090000Z RRULE:FREQ=WEEKLY",
+    ),
+  )
+  expect converted([event], dropping([name])) fails details.Needed { name }
+}
+
+test "such a name is no error if no event has it, though a reminder or a to-do does" {
+  event = "UID:a DTSTART:20270104T090000 BEGIN:VALARM ATTENDEE:ann DURATION:PT5M END:VALARM"
+  file = samples.calendar([event], ["BEGIN:VTODO LOCATION:Oak END:VTODO"])
+  expect convert(file, dropping(["ATTENDEE", "DURATION", "EXDATE", "LOCATION", "RRULE"])).calendar
+    == convert(file, march).calendar
+}

@@ -68,7 +68,8 @@ type Reach = named | rest_of_day | later
 
 // There's no pattern if it was canceled, or if the calendar's owner was only asked to some of the
 // meetings. `outdated` has the lines of events that have a later version. `notices` has the
-// cancellations that count, if there's a pattern to check them against.
+// cancellations that count, if there's a pattern to check them against. The events still have the
+// properties that `dropped` names, since one may cancel a meeting or say which version is newest.
 pub type Series {
   pub readonly pattern: Pattern? = none,
   pub readonly edits: List<Edit> = [],
@@ -76,6 +77,7 @@ pub type Series {
   pub readonly canceled: Cancellations = Cancellations {},
   pub readonly outdated: List<Int> = [],
   pub readonly notices: List<Notice> = [],
+  pub readonly dropped: Set<Text>,
 }
   // The edits are in order, and no meeting has two of a kind.
   claim every j in 0..@edits.size {
@@ -136,7 +138,7 @@ pub fn group(calendar: Component) -> Map<Text, List<Component>> {
   groups
 }
 
-pub fn read(events: [Component], zones: Zones) -> Series {
+pub fn read(events: [Component], zones: Zones, dropped: Set<Text> = Set()) -> Series {
   // The pattern is a newest main event, and isn't canceled.
   claim if succeeds and result.pattern is some(pattern) {
     is_newest_main(pattern.event, events)
@@ -223,7 +225,7 @@ pub fn read(events: [Component], zones: Zones) -> Series {
   if latest_main(events, edit outdated) is some(main) {
     // This names the event that the second claim asks for.
     prove any event in events { identical(event, main) and is_newest_main(event, events) }
-    if is_canceled(main) { return Series { outdated } }
+    if is_canceled(main) { return Series { outdated, dropped } }
     given = read_pattern(main, zones)
     canceled = read_exdates(main, given.first.start, zones)
     pattern = given
@@ -237,7 +239,7 @@ pub fn read(events: [Component], zones: Zones) -> Series {
   }
 
   notices = read_notices(pattern, events, outdated, zones)
-  Series { pattern, edits, onward, canceled, outdated, notices }
+  Series { pattern, edits, onward, canceled, outdated, notices, dropped }
 }
 
 fn read_notices(

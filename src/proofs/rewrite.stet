@@ -61,7 +61,7 @@ spec fn is_outcome_of(
 ) -> Bool {
   opaque
   outcome.uid == uid
-    and series.read(events, zones) returns old_series
+    and series.read(events, zones, settings.dropped) returns old_series
     and expansion.expand(old_series, settings.from, settings.until, zones) returns expanded
     and outcome.earlier_count == expanded.earlier.size
     and are_under_way(outcome.under_way, expanded.earlier, settings, zones)
@@ -91,7 +91,8 @@ spec fn are_under_way(
 
 // The event was made before the entry had its text.
 spec fn is_written(entry: Entry, old_series: Series, zones: Zones) -> Bool {
-  entry.text == Entry { ..entry, text: proof_only([]) }.event(old_series, zones).text().bytes
+  Entry { ..entry, text: proof_only([]) }.event(old_series, zones) returns event
+    and entry.text == event.text().bytes
 }
 
 spec fn text_of(outcomes: [Outcome]) -> [u8] {
