@@ -81,6 +81,11 @@ pub proof fn same_key_same_details(a: Component, b: Component, dropped: Set<Text
   }
 }
 
+// Returns the event as if it had never had the dropped properties.
+pub fn without(event: Component, dropped: Set<Text>) -> Component {
+  Component { ..event, properties: event.properties.filter(p => not dropped.has(p.name)) }
+}
+
 // Spells a component in a way that doesn't depend on its order, or on quotes that aren't needed.
 pub fn canonical(component: Component) -> Text {
   lines = component.properties.map(property => canonical_line(property))

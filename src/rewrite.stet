@@ -58,7 +58,7 @@ pub fn convert(file: [u8], settings: Settings) -> Conversion {
   // Each group of events has one outcome, with just the meetings of its series.
   claim if succeeds {
     calendar = ical.parse(file)
-    groups = series.group(calendar).entry_list()
+    groups = series.group(calendar, settings.dropped).entry_list()
     result.outcomes.size == groups.size and every i, outcome in result.outcomes {
       is_outcome_of(
         outcome,
@@ -87,7 +87,7 @@ pub fn convert(file: [u8], settings: Settings) -> Conversion {
         if is_whole(outcome) {
           entry.uid == outcome.uid
         } else {
-          not series.group(ical.parse(file)).has(entry.uid)
+          not series.group(ical.parse(file), settings.dropped).has(entry.uid)
         }
       }
     }
@@ -105,7 +105,7 @@ pub fn convert(file: [u8], settings: Settings) -> Conversion {
   }
 
   zones = Zones.with_company(calendar, settings.zone)
-  groups = series.group(calendar)
+  groups = series.group(calendar, settings.dropped)
   var writer = Writer { text: heading(calendar), uids: Set.of(groups.keys()) }
   var outcomes = List<Outcome>()
   spec start = writer.text

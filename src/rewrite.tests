@@ -417,3 +417,25 @@ test "such a name is no error if no event has it, though a reminder or a to-do d
   expect convert(file, dropping(["ATTENDEE", "DURATION", "EXDATE", "LOCATION", "RRULE"])).calendar
     == convert(file, march).calendar
 }
+
+const same_third = "{third} DTSTART:20270118T090000 LOCATION:Oak"
+
+test "two versions that differ only in a dropped property are copies" {
+  twice = each(mondays, same_third)
+  events: List<Text> = [mondays, "{twice} STATUS:CONFIRMED", "{twice} STATUS:TENTATIVE"]
+  expect converted(events, dropping(["STATUS"])) == [mondays]
+  expect converted(events, dropping(["X-A"])) fails ical.Problem { .. }
+}
+
+test "dropping STATUS doesn't choose between a version that's canceled and one that isn't" {
+  twice = each(mondays, same_third)
+  (one, other) = each(("CONFIRMED", "CANCELLED"), ("CANCELLED", "CONFIRMED"))
+  events: List<Text> = [mondays, "{twice} STATUS:{one}", "{twice} STATUS:{other}"]
+  expect converted(events, dropping(["STATUS"])) fails ical.Problem { .. }
+}
+
+test "an event with no UID gets the one that it would have had without the dropped property" {
+  expect converted(["DTSTART:20270104 X-A:1"], dropping(["X-A"])) == converted(["DTSTART:20270104"])
+  expect converted(["DTSTART:20270104 X-A:1", "DTSTART:20270104 X-A:2"], dropping(["X-A"])).size
+    == 2
+}

@@ -102,7 +102,7 @@ pub fn Series.is_one_off(self) -> Bool {
 }
 
 // Groups the events by their UIDs, and makes one up for an event that has none.
-pub fn group(calendar: Component) -> Map<Text, List<Component>> {
+pub fn group(calendar: Component, dropped: Set<Text> = Set()) -> Map<Text, List<Component>> {
   // No event is left out or put in twice, and one that has a UID is under it.
   claim if succeeds {
     result.values().sum(events => events.size)
@@ -129,7 +129,7 @@ pub fn group(calendar: Component) -> Map<Text, List<Component>> {
     uid = if event.optional("UID") is some(given) and not given.value.is_blank() {
       given.value
     } else {
-      codec.hex(sha256.sha256("{event.line}\n{details.canonical(event)}"))
+      codec.hex(sha256.sha256("{event.line}\n{details.canonical(details.without(event, dropped))}"))
     }
 
     groups.get_or_insert(uid, []).push(event)
@@ -222,7 +222,7 @@ pub fn read(events: [Component], zones: Zones, dropped: Set<Text> = Set()) -> Se
   }
 
   var pattern: Pattern? = none, canceled = Cancellations {}, outdated = List<Int>()
-  if latest_main(events, edit outdated) is some(main) {
+  if latest_main(events, dropped, edit outdated) is some(main) {
     // This names the event that the second claim asks for.
     prove any event in events { identical(event, main) and is_newest_main(event, events) }
     if is_canceled(main) { return Series { outdated, dropped } }
@@ -232,7 +232,7 @@ pub fn read(events: [Component], zones: Zones, dropped: Set<Text> = Set()) -> Se
   }
 
   first = start_of(pattern, events)
-  edits = read_exceptions(events, first, edit canceled, edit outdated, zones)
+  edits = read_exceptions(events, first, dropped, edit canceled, edit outdated, zones)
   var onward = List<Size>()
   for index, change in edits {
     if change.is_onward { onward.push(index) }
@@ -296,13 +296,13 @@ fn read_notice(line: Int, property: Property, text: Str, first: LocalTime, zones
 }
 
 // Returns the newest of the events that aren't exceptions.
-fn latest_main(events: [Component], edit outdated: List<Int>) -> Component? {
+fn latest_main(events: [Component], dropped: Set<Text>, edit outdated: List<Int>) -> Component? {
   claim if succeeds {
     if result is some(main) { is_newest_main(main, events) } else { not has_main(events) }
   }
 
   mains = events.filter(event => event.all("RECURRENCE-ID").is_empty())
-  if mains.is_empty() { none } else { latest(mains, edit outdated) }
+  if mains.is_empty() { none } else { latest(mains, dropped, edit outdated) }
 }
 
 // Returns when the pattern starts, which gives the series its clock. With no pattern, the meeting
@@ -330,6 +330,7 @@ table vagueness(clock: Clock) -> Int {
 fn read_exceptions(
   events: [Component],
   first: LocalTime?,
+  dropped: Set<Text>,
   edit canceled: Cancellations,
   edit outdated: List<Int>,
   zones: Zones,
@@ -362,9 +363,9 @@ fn read_exceptions(
   }
 
   var older = List<Int>()
-  named = latest_exceptions(events, :named, first, edit older, zones)
-  later = latest_exceptions(events, :later, first, edit older, zones)
-  days = latest_exceptions(events, :rest_of_day, first, edit older, zones)
+  named = latest_exceptions(events, :named, first, dropped, edit older, zones)
+  later = latest_exceptions(events, :later, first, dropped, edit older, zones)
+  days = latest_exceptions(events, :rest_of_day, first, dropped, edit older, zones)
   canceled.add_events(named, :named, first, zones)
   canceled.add_events(later, :later, first, zones)
   canceled.add_events(days, :rest_of_day, first, zones)
@@ -392,6 +393,7 @@ fn latest_exceptions(
   events: [Component],
   reach: Reach,
   first: LocalTime?,
+  dropped: Set<Text>,
   edit outdated: List<Int>,
   zones: Zones,
 ) -> List<Component> {
@@ -430,7 +432,7 @@ fn latest_exceptions(
   }
 
   var exceptions = List<Component>()
-  for _, of_one in versions { exceptions.push(latest(of_one, edit outdated)) }
+  for _, of_one in versions { exceptions.push(latest(of_one, dropped, edit outdated)) }
   exceptions
 }
 
@@ -476,7 +478,7 @@ fn is_canceled(event: Component) -> Bool {
 }
 
 // Picks among the versions of one event, as RFC 5546, 2.1.5 says to.
-fn latest(versions: [Component], edit outdated: List<Int>) -> Component {
+fn latest(versions: [Component], dropped: Set<Text>, edit outdated: List<Int>) -> Component {
   claim if succeeds {
     is_among(result, versions) and every version in versions { is_as_new(result, version) }
   }
@@ -486,13 +488,20 @@ fn latest(versions: [Component], edit outdated: List<Int>) -> Component {
   for event in versions {
     if revision(event) != revision(newest) {
       outdated.push(event.line)
-    } else if details.canonical(event) != details.canonical(newest) {
+    } else if not are_copies(event, newest, dropped) {
       message = "this event has the same UID as the one on line {newest.line}, and neither is newer"
       fail Problem { line: event.line, message }
     }
   }
 
   newest
+}
+
+// A STATUS that cancels just one of them is a difference even if it's dropped.
+fn are_copies(a: Component, b: Component, dropped: Set<Text>) -> Bool {
+  is_canceled(a) == is_canceled(b)
+    and details.canonical(details.without(a, dropped))
+      == details.canonical(details.without(b, dropped))
 }
 
 fn revision(event: Component) -> (Int, Text) {
