@@ -18,9 +18,16 @@ data Options {
   report: cli.File?,        // where to save the report, in place of standard error
   max_interval: Weeks = 1,  // the most weeks between a series' meetings that the new tool allows
   zone: Text?,              // the company's time zone, for all-day and floating series
+  drop: List<Name>,         // a property to leave out of every event
 } where (from else until) <= until, "--from is after --until"
 
 type Weeks = Int where it >= 1, "must be at least 1"
+
+const name_chars = ascii_set_where(c => c is 'A'..='Z' | 'a'..='z' | '0'..='9' | '-')
+
+type Name = Text
+  where not it.is_empty() and it.skip(0, name_chars) == it.size,
+    "must be a name of ASCII letters, digits and hyphens"
 
 Options is cli.Cli {
   calendar as "CALENDAR",
@@ -29,7 +36,8 @@ Options is cli.Cli {
   out as "-o --out FILE",
   report as "-r --report FILE",
   max_interval as "--max-interval WEEKS",
-  zone as "--zone NAME"
+  zone as "--zone NAME",
+  drop as "--drop NAME"
 }
 
 claim never uses files except [files.read, io.save_or_print]
@@ -62,6 +70,7 @@ fn run(options: Options) {
     until: options.until,
     max_interval: options.max_interval,
     zone: options.zone,
+    dropped: Set.of(options.drop.map(name => name.upper_ascii())),
   }
 
   conversion = rewrite.convert(io.reader(old_path).read_all(), settings)

@@ -366,3 +366,103 @@ test "a stage with no meetings still reports its missed cancellations" with scen
       """)
   })
 }
+
+// An edit of the meeting of `sync` on a day of January, which doesn't move it.
+fn edited_sync(day: Str) -> Text {
+  sync("s", day, 1).replace("UID:s", "UID:s RECURRENCE-ID:202701{day}T100000Z")
+}
+
+test "--drop joins up a series that one property split, with or without --from" with scenarios {
+  with_tool(() => {
+    name = "X-MICROSOFT-CDO-INSTTYPE"
+    events: List<Text> = ["{sync("s", "04", 4)} {name}:1", "{edited_sync("11")} {name}:3"]
+    expect run_on(events).stderr.contains("Series broken up: 1.")
+    expect_converted(
+      run_on(events, "--drop {name}"),
+      [sync("s", "04", 4)],
+      "4 meetings, in 1 weekly series and 0 single events.",
+    )
+    expect_converted(
+      run_on(events, "--from 2027-01-01 --drop {name}"),
+      [sync("s", "04", 4)],
+      "Left out before 2027-01-01: 0 meetings.",
+    )
+  })
+}
+
+test "--drop takes several names in any case, even one that's absent or repeated" with scenarios {
+  with_tool(() => {
+    events: List<Text> = [
+      sync("s", "04", 4),
+      "{edited_sync("11")} STATUS:CONFIRMED",
+      "{edited_sync("18")} CATEGORIES;LANGUAGE=en:Blue categories:Red",
+    ]
+    expect_converted(
+      run_on(events, "--drop status --drop Categories --drop CATEGORIES --drop X-ABSENT"),
+      [sync("s", "04", 4)],
+      "Series broken up: 0.",
+    )
+  })
+}
+
+test "--drop takes a whole name, and another difference still splits a series" with scenarios {
+  with_tool(() => {
+    (oak, elm) = ("X-TAG-COLOR:blue LOCATION:Oak", "X-TAG-COLOR:blue LOCATION:Elm")
+    events: List<Text> = [
+      "{sync("s", "04", 4)} X-TAG:1 {oak}",
+      "{edited_sync("11")} X-TAG:2 {oak}",
+      "{edited_sync("25")} X-TAG:3 {elm}",
+    ]
+    expect_converted(
+      run_on(events, "--drop X-TAG"),
+      ["{sync("s", "04", 3)} {oak}", "{sync("s-2", "25", 1)} {elm}"],
+      "Sync (UID s): broken up",
+    )
+  })
+}
+
+test "--drop applies to an appointment, and not to its reminder or the heading" with scenarios {
+  with_tool(() => {
+    visit = sync("o", "05", 1).replace("Sync", "Visit")
+    alarm = "BEGIN:VALARM ACTION:DISPLAY DESCRIPTION:Soon TRIGGER:-PT5M END:VALARM"
+    named = "VERSION:2.0\r\nDESCRIPTION:Our team\r\n"
+    file = samples.calendar(["{visit} DESCRIPTION:Agenda {alarm}"], ["VERSION:2.0"])
+    write_file("old.ics", file.replace("VERSION:2.0\r\n", named))
+
+    done = run_command("old.ics --until 2027-12-31 --drop DESCRIPTION")
+    plain = samples.calendar(["{visit} {alarm}"], ["VERSION:2.0", "PRODID:-//plaincal//EN"])
+    expect done.exit_code == 0
+    expect done.stdout == plain.replace("//EN\r\n", "//EN\r\nDESCRIPTION:Our team\r\n")
+    expect done.stderr.contains("1 meeting, in 0 weekly series and 1 single event.")
+  })
+}
+
+test "the report keeps a title that's dropped" with scenarios {
+  with_tool(() => {
+    events: List<Text> = [
+      "{sync("s", "04", 1)} RRULE:FREQ=WEEKLY LOCATION:Oak",
+      "{edited_sync("18")}-with-cake LOCATION:Oak",
+    ]
+    write_file("old.ics", samples.calendar(events, ["VERSION:2.0"]).replace("-with-", " with "))
+    expect_converted(
+      run_command("old.ics --from 2027-01-11 --until 2027-01-31 --drop SUMMARY"),
+      [sync("s-20270111", "11", 3).replace("SUMMARY:Sync", "LOCATION:Oak")],
+      "Sync (UID s): began earlier, cut short",
+    )
+  })
+}
+
+test "a --drop that can't be used exits with 2, and writes nothing" with scenarios {
+  with_tool(() => {
+    for name in ["X-MICROSOFT-*", "''", "'A B'", "A,B", "X_A", "É", "dtstart", "Location"] {
+      done = run_command("{command} --drop STATUS --drop {name} -o new.ics -r report")
+      expect done.exit_code == 2 and done.stdout == "" and done.stderr.lines()[0].contains("--drop")
+      expect read_file("new.ics") is none and read_file("report") is none
+    }
+
+    expect run_command("{command} --drop exdate") == refused(
+      2,
+      "--drop EXDATE can't be used, since meetings keep their UIDs, times, rooms and guests",
+    )
+  })
+}

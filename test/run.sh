@@ -32,6 +32,9 @@ ln -s team.ics link.ics
 expect_exit 2 "$PROGRAM" team.ics --until 2027-04-30 --out link.ics
 cmp "$here/team.ics" team.ics
 
+expect_exit 2 "$PROGRAM" team.ics --until 2027-04-30 --drop ''
+expect_text err --drop
+
 # A report that's lost is a failure, even on standard error.
 if [ -c /dev/full ]; then
   expect_exit 2 sh -c '"$0" team.ics --until 2027-04-30 2> /dev/full' "$PROGRAM"
