@@ -384,6 +384,30 @@ def check_stages(seed, rng, command, series, lines):
     assert one + other == both and not its_uids & other_uids, seed
 
 
+def check_drop(seed, rng, command, lines):
+    """Scatters properties over the events. Dropping them gives what blank lines in their place do,
+    and dropping those that cancel meetings or order versions only takes away their lines."""
+    noise = ["STATUS:CONFIRMED", "status:TENTATIVE", "X-TAG:1", 'x-tag;X-A="b:c":2', "LOCATION-TYPE:Hall"]
+    noisy, blank = [], []
+    for line in lines:
+        before = rng.choices(noise, k=rng.randrange(3)) if line == "END:VEVENT" else []
+        noisy += before + [line]
+        blank += [""] * len(before) + [line]
+
+    def convert(its_lines, options):
+        with open("old.ics", "w") as file:
+            file.write("\n".join(its_lines))
+        done = subprocess.run(command + options, capture_output=True, text=True)
+        assert done.returncode == 0, (seed, options, done.stderr)
+        return done.stdout, done.stderr
+
+    drops = [f"--drop={name}" for name in ["Status", "X-TAG", "location-type", "SEQUENCE", "DTSTAMP"]]
+    for stage in [], [f"--from={END - rng.randrange(1, 950) * DAY:%F}"]:
+        calendar, report = convert(blank, stage)
+        wanted = re.sub(r"^(SEQUENCE|DTSTAMP):.*\n", "", calendar, flags=re.M)
+        assert convert(noisy, stage + drops) == (wanted, report), (seed, stage)
+
+
 def check(seed):
     rng = random.Random(seed)
     company = rng.choice(list(ZONES)) if seed % 2 else None
@@ -432,6 +456,7 @@ def check(seed):
                 assert week_before not in last_meetings or is_doubled, (seed, uid, "two runs could be one")
 
     check_stages(seed, rng, command, series, lines)
+    check_drop(seed, rng, whole, lines)
 
 
 check_zones()

@@ -47,6 +47,11 @@ edits = [f"UID:a\nRECURRENCE-ID;{at(day)}\nDTSTART;{at(day)}\nLOCATION:Elm" for 
 check("many edits", [daily] + edits, MONDAY + timedelta(days=199_999),
       "200,000 meetings, in 14 weekly series and 0 single events")
 
+# Each edit differs from the series only in what's dropped, and there are many names to drop.
+tagged = [f"UID:a\nRECURRENCE-ID;{at(day)}\nDTSTART;{at(day)}\nX-{day % 5000}:{day}" for day in range(50_000)]
+check("many dropped properties", [daily] + tagged, MONDAY + timedelta(days=199_999),
+      "200,000 meetings, in 7 weekly series and 0 single events", [f"--drop=x-{n}" for n in range(5000)])
+
 # Each cancellation is a minute off its meeting, so each has a note.
 missed = "".join(f"\nEXDATE;{at(day)[:-3]}100" for day in range(50_000))
 check("many missed cancellations", [daily + missed], MONDAY + timedelta(days=199_999),
