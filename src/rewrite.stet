@@ -93,6 +93,13 @@ pub fn convert(file: [u8], settings: Settings) -> Conversion {
     }
   }
 
+  // No event loses its times, its room or a guest to `--drop`.
+  claim if succeeds {
+    every event in ical.parse(file).children {
+      event.name != "VEVENT" or details.drops_only_extras(event.properties, settings.dropped)
+    }
+  }
+
   // Only a Gregorian calendar of real meetings is converted, and no reply or proposal.
   claim if succeeds {
     every property in ical.parse(file).properties { is_ordinary(property) }
@@ -429,6 +436,11 @@ fn Entry.event(self, old_series: Series, zones: Zones) -> Component {
       property.name is not "RDATE" | "EXDATE" | "EXRULE" | "RECURRENCE-ID"
         and (property.name != "RRULE" or (@count > 1 and is_rule_of(property, self)))
     }
+  }
+
+  // It has no dropped property, whether that would be the old event's or its own.
+  claim if succeeds {
+    every property in result.properties { not old_series.dropped.has(property.name) }
   }
 
   // An entry may need a property that no old event has, as a run of added dates needs a rule.

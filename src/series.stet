@@ -139,6 +139,8 @@ pub fn group(calendar: Component, dropped: Set<Text> = Set()) -> Map<Text, List<
 }
 
 pub fn read(events: [Component], zones: Zones, dropped: Set<Text> = Set()) -> Series {
+  claim if succeeds { identical(result.dropped, dropped) }
+
   // The pattern is a newest main event, and isn't canceled.
   claim if succeeds and result.pattern is some(pattern) {
     is_newest_main(pattern.event, events)
@@ -481,6 +483,11 @@ fn is_canceled(event: Component) -> Bool {
 fn latest(versions: [Component], dropped: Set<Text>, edit outdated: List<Int>) -> Component {
   claim if succeeds {
     is_among(result, versions) and every version in versions { is_as_new(result, version) }
+  }
+
+  // Whatever is dropped, a cancellation only loses to a newer version.
+  claim if succeeds and not says_canceled(result) {
+    every version in versions { not (says_canceled(version) and is_as_new(version, result)) }
   }
 
   if versions.size == 1 { return versions[0] }

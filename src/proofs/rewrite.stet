@@ -62,6 +62,7 @@ spec fn is_outcome_of(
   opaque
   outcome.uid == uid
     and series.read(events, zones, settings.dropped) returns old_series
+    and identical(old_series.dropped, settings.dropped)
     and expansion.expand(old_series, settings.from, settings.until, zones) returns expanded
     and outcome.earlier_count == expanded.earlier.size
     and are_under_way(outcome.under_way, expanded.earlier, settings, zones)
