@@ -107,6 +107,10 @@ pub fn convert(file: [u8], settings: Settings) -> Conversion {
 
   calendar = ical.parse(file)
   for property in calendar.properties { refuse_unusual(property) }
+
+  // Said here, this needn't be searched for past the loops below.
+  prove every property in calendar.properties { is_ordinary(property) }
+
   for child in calendar.children {
     if child.name == "VEVENT" { details.refuse_needed(child.properties, settings.dropped) }
   }
