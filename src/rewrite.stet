@@ -107,12 +107,14 @@ pub fn convert(file: [u8], settings: Settings) -> Conversion {
 
   calendar = ical.parse(file)
   for property in calendar.properties { refuse_unusual(property) }
-
-  // Said here, this needn't be searched for past the loops below.
-  prove every property in calendar.properties { is_ordinary(property) }
-
   for child in calendar.children {
     if child.name == "VEVENT" { details.refuse_needed(child.properties, settings.dropped) }
+  }
+
+  // Said here, these needn't be searched for past the long loop below.
+  prove every property in calendar.properties { is_ordinary(property) }
+  prove every event in calendar.children {
+    event.name != "VEVENT" or details.drops_only_extras(event.properties, settings.dropped)
   }
 
   zones = Zones.with_company(calendar, settings.zone)
