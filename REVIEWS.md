@@ -99,3 +99,120 @@ Each was tried, and follows from README.md, NOTES.md or RFC 5545, but could hurt
 - 6.5 million meetings in the calendar's own zone, 200,000 one-offs, a 30 MB attachment, and 20,000
   each of EXDATEs, versions and "this and future" edits. Each took 4 s or less.
 - The `--zone` that's over 12 hours behind UTC, which the owner has settled. Stages do disagree there.
+
+## 2027-01-07, second review, of commit a950d58
+Six more bugs. The code is as in the review above, whose findings aren't repeated, and inputs are
+written in the same way. All six need unusual input and exit with 0. The first four give wrong meetings.
+
+### Bugs, worst first
+**1. A "this and future" edit that names no meeting moves all the later ones to an invented time.**
+
+    UID:s DTSTART:20270104T100000Z RRULE:FREQ=WEEKLY;COUNT=5
+    UID:s RECURRENCE-ID;RANGE=THISANDFUTURE:20270118T000000Z DTSTART:20270118T100000Z LOCATION:B
+
+- Right: January 25 and February 1 stay at 10:00, or else a refusal (rules 2 and 7). NOTES.md says that
+  such an edit moves the later meetings "only if it moves its own meeting", and this one has none. Both
+  events start at 10:00.
+- Seen: besides the extra meeting, January 18, 25 and February 1 are at 20:00. The only note says that
+  the edit "counts as an extra one". With `EXDATE;VALUE=DATE:20270118` on the series, the other two are
+  still at 20:00, and there's no note. A RECURRENCE-ID that's an hour late puts them at 09:00.
+
+**2. A cancellation with no DTSTAMP loses to a version that has one.**
+
+    UID:s DTSTART:20270301T150000Z DTSTAMP:20270101T000000Z
+    UID:s DTSTART:20270301T150000Z STATUS:CANCELLED LAST-MODIFIED:20270105T000000Z
+
+- Right: a refusal, as for any two versions that differ with neither newer, or else no meeting (rules 3
+  and 7). Nothing says that the first is newer, and the only other date says that it's older.
+- Seen: the canceled meeting comes back, and the report says that the cancellation "has a newer
+  version". The same goes for an edit and a cancellation of one meeting. This is near bug 4 above, but
+  here there's no stamp to read.
+
+**3. A later added date, even a canceled one, brings back an edited meeting from after the rule's end.**
+
+    UID:s DTSTART:20270104T100000Z RRULE:FREQ=WEEKLY;UNTIL=20270112T000000Z RDATE:20270601T100000Z EXDATE:20270601T100000Z
+    UID:s RECURRENCE-ID:20270125T100000Z DTSTART:20270125T110000Z
+
+- Right: January 4 and 11, as without the RDATE and the EXDATE. README.md says, under "What's proved",
+  that an edit is left out "if it's for a time after its series' rule ended". NOTES.md says after the
+  series has ended, which is also so here.
+- Seen: January 25 is kept too, with the note that it's an extra one. Likewise without the EXDATE.
+- It goes the other way too. With no RDATE and `UNTIL=20270117T000000Z`, an edit for January 13 is left
+  out as "after this series ended", though the rule hadn't.
+
+**4. The same start and end count as another length if one event has DURATION in days.**
+
+    UID:s DTSTART;TZID=Europe/Berlin:20270306T100000 DURATION:P1D RRULE:FREQ=WEEKLY;COUNT=5
+    UID:s RECURRENCE-ID;RANGE=THISANDFUTURE;TZID=Europe/Berlin:20270313T100000 DTSTART;TZID=Europe/Berlin:20270313T100000 DTEND;TZID=Europe/Berlin:20270314T100000
+
+- Right: one series, with every meeting ending at 10:00 (rules 2 and 5). The edit leaves its own meeting
+  as it was, and the clocks don't change that night, so the later ones keep their length.
+- Seen: two entries. The later meetings now last 24 hours, so that of March 27 ends at 11:00. Without
+  the RANGE, the times are right, but there are three entries.
+
+**5. A period that's added in another zone stays out of its series (minor).**
+
+    UID:s DTSTART;TZID=Europe/Berlin:20270104T100000 DURATION:PT1H RRULE:FREQ=WEEKLY;COUNT=5 RDATE;VALUE=PERIOD;TZID=America/New_York:20270208T040000/20270208T050000
+
+- Right: one series of six (rule 5), as when that period is written in UTC or ends with `/PT1H`.
+  NOTES.md says that a date that's added in another zone is put on its series' clock.
+- Seen: "broken up", into five and a single event that starts in Berlin and ends in New York.
+
+**6. The report can give a canceled series the wrong title (minor).**
+
+    UID:s RECURRENCE-ID:20270111T100000Z STATUS:CANCELLED
+    UID:s SUMMARY:Board DTSTART:20270104T100000Z RRULE:FREQ=WEEKLY STATUS:CANCELLED
+
+- Right: "Board (UID s): canceled", as with the events in the other order.
+- Seen: "Untitled (UID s): canceled". If an older version comes first, it's that version's title.
+
+### For the owner to decide
+Each was tried. They're deliberate, or the input is against RFC 5545, but they could hurt a user.
+- **A moved meeting vanishes with no note if its old time is also an EXDATE,** even if the edit has a
+  higher SEQUENCE than the series. That's "canceling wins", but an export that writes every move that
+  way would lose them all. A newer edit also goes unmentioned after a "this and future" cancellation,
+  in a canceled series, or for the second meeting of a day that's canceled by a bare date.
+- **A series in UTC has UTC's days, even with `--zone`.** For a daily 22:00 UTC meeting, which is 09:00
+  in Sydney, `EXDATE;VALUE=DATE:20270105` cancels Sydney's January 6, with no note. Such a meeting on
+  Sydney's March 1 is left out by `--from 2027-03-01`, despite X-WR-TIMEZONE.
+- **A series that ends before it starts still meets once,** with no note, as with a DTSTART on January 4
+  and `UNTIL=20270103T225959Z`. If that's how the old tool deletes a series, a meeting comes back.
+- **A cancellation's own dates are ignored with no note.** An RDATE on a canceling event cancels
+  nothing, and `RRULE:FREQ=WEEKLY;COUNT=2` on a "this and future" cancellation doesn't limit it to two.
+- **A bare date on an edit can take the wrong meeting.** For a series that starts at 15:00 and has
+  `BYHOUR=9,15`, a "this and future" edit by date, with a 09:00 start, doubles that day's 09:00 meeting
+  and moves the later ones to 03:00 and 09:00, with no note.
+- **Some contradictions are settled silently, despite rule 7.** `DTSTART;TZID=Europe/Berlin:…T090000Z`
+  loses its zone, so the series shifts by an hour in summer. Of two TZIDs, the first counts. Of two
+  RDATEs with one start and different lengths, the last does. Two timed RDATEs on one day of an all-day
+  series become one all-day event.
+- **A vCalendar 1.0 file is relabeled as `VERSION:2.0`.** Its `TZ:-05` is copied but not applied, and a
+  room stays in quoted-printable, as `Caf=C3=A9`.
+- **A change of the clocks shows in whole days and hourly rules.** A monthly midnight-to-midnight event
+  in Berlin is written to end at 01:00 on March 29. `FREQ=HOURLY;COUNT=5` from 00:00 on March 28 gives
+  four meetings, and from 00:00 on October 31 it leaves a gap of an hour.
+- **Differences that no one sees still break up a series, and `--drop` can't help.** Those are `MAILTO:`
+  for `mailto:` or `RSVP=true` for `RSVP=TRUE` on a guest, and ACKNOWLEDGED on a dismissed reminder.
+- **Every entry gets a full copy of the old event.** A reminder at a fixed time is then due once for
+  each. A monthly meeting with a 3 MB attachment makes 560 MB over 15 years. `METHOD:REQUEST` is kept
+  too, so the new tool may take each entry as an invitation.
+- **One far-off RECURRENCE-ID is costly.** An hourly series with an edit for the year 4501 takes 16 s
+  and 7.5 GB, even with `--until 2031-12-31`. README.md does warn of this.
+- **Exit code 2 doesn't always mean that nothing was saved.** With `--report` in a missing folder, `--out`
+  has already been written. `--out /dev/null --report /dev/null`, as a trial run, is refused.
+
+### What else was tried, with no bug found
+- 12,000 random series with two rules, added periods, mixed zones and each kind of edit. Each was
+  converted in two stages and in one, with its events doubled, with its lines shuffled, with and without
+  `--zone` and `--max-interval`, and again from its own output. The meetings always agreed, apart from
+  the order of two RDATEs with one start. The stages' UIDs, counts, next days and notes on
+  cancellations were right.
+- The same series through the program of commit 5434c9c, from before `--drop`. The new calendar and the
+  report were the same, byte for byte, as the ticket asks.
+- Times around the changes of the clocks from 2000 to 2040, in every IANA zone that has any, by name and
+  as a VTIMEZONE, against zoneinfo. By name, some in Canada, Cuba, Morocco and Moldova differ, which fits
+  the program's newer data (2026f against 2025b).
+- Standard input as the calendar with `--out` on the same file, named pipes, dangling links, closed
+  streams, a private `--out` file, repeated options, and odd spellings of numbers in rules.
+- 5,000 guests, 50,000 edits or cancellations, 40,000 RDATEs or EXDATEs, a 40 MB line, and 2,000
+  birthdays from the year 1604. Each took 10 s or less.
