@@ -466,3 +466,19 @@ test "a --drop that can't be used exits with 2, and writes nothing" with scenari
     )
   })
 }
+
+test "a TZID on an all-day series' exception needs --zone, unless it's at midnight" with scenarios {
+  with_tool(() => {
+    daily = "UID:d DTSTART;VALUE=DATE:20270109 RRULE:FREQ=DAILY;COUNT=4 SUMMARY:Duty"
+    unclear = "{daily} EXDATE;TZID=UTC:20270110T230000"
+    expect run_on([unclear])
+      == refused(1, "line 8: EXDATE has a time zone, but its series has none. Give one with --zone")
+
+    clear = "{duties("m", 4, 3)} EXDATE;TZID=Asia/Tokyo:20270118T000000"
+    expect_converted(
+      run_on([unclear, clear], "--zone Europe/Berlin"),
+      [duties("d", 9, 1), duties("d-2", 10, 1), duties("d-3", 12, 1), duties("m", 4, 2)],
+      "5 meetings, in 1 weekly series and 3 single events.",
+    )
+  })
+}
