@@ -434,3 +434,36 @@ test "a missed cancellation is only pointed out in the stage that has its day" {
   skipped = "EXDATE:20270117T225959Z,20270117T230000Z,20270131,20270202"
   expect missed(["{mondays} {skipped}"], jan_18) == "18:5 31:5"
 }
+
+test "however an all-day series' exception spells its zone, it names the right day or is refused" {
+  (spelling, offset) = each(
+    (":@Z", 0),
+    (";TZID=UTC:@", 0),
+    (";TZID=Europe/Berlin:@", 3600),
+    (";TZID=Asia/Kathmandu:@", 20_700),
+    (";TZID=America/New_York:@", -18_000),
+  )
+  (company, company_offset) = each(("Europe/Berlin", 3600), ("Pacific/Honolulu", -36_000))
+  second = each(0, 1, 4 * 3600, 12 * 3600, 23 * 3600, day_seconds - 1)
+  daily = "DTSTART:20270108 RRULE:FREQ=DAILY;COUNT=4"
+  calendars: List<List<Text>> = [
+    ["DTSTART:20270104 RDATE@"],
+    ["{daily} EXDATE@"],
+    [daily, "RECURRENCE-ID@ DTSTART:20270120"],
+    [daily, "{onward}@ STATUS:CANCELLED"],
+  ]
+  events = each(calendars)
+
+  wall = (times.parse("20270110") else panic("a time")).wall + second
+  written = spelling.replace("@", LocalTime { wall, clock: :floating }.property("").value)
+  day = times.date_digits(if second == 0 { wall } else { wall - offset + company_offset })
+  zoned = events.map(event => event.replace("@", written))
+  by_date = slots_of(events.map(event => event.replace("@", ":{day}")))
+
+  expect slots_of(zoned, company) == by_date
+  if second == 0 {
+    expect slots_of(zoned) == by_date
+  } else {
+    expect slots_of(zoned) fails Problem { .. }
+  }
+}

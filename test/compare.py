@@ -133,11 +133,13 @@ def random_series(rng, uid, company):
     def local_or_utc(wall):
         return written(instant(wall, clock), "UTC") if clock in ZONES and rng.random() < 0.5 else local(wall)
 
-    def named(wall, hours=range(24)):
+    def named(wall, hours=range(24), may_have_tzid=shape != "edits only"):
         """Spells a meeting's time, perhaps in a way that only the company's zone makes clear."""
         shown = wall + (rng.choice(hours) * HOUR + 17 * MINUTE) * is_all_day
         if company and clock in ("all day", "floating") and not is_skipped(shown, company) and rng.random() < 0.5:
-            return written(instant(shown, company), "UTC")
+            in_utc = instant(shown, company)
+            with_tzid = [written(shown, company), f";TZID=Etc/GMT+7:{in_utc - 7 * HOUR:{FORMAT}}"]
+            return rng.choice([written(in_utc, "UTC")] + with_tzid * may_have_tzid)
         return local_or_utc(wall)
 
     def described(wall, minutes, room, guest, spell):
@@ -162,7 +164,7 @@ def random_series(rng, uid, company):
     keep = rng.randint(1, len(starts))
     until = written(instant(starts[keep - 1], clock), "UTC" if clock in ZONES else clock).split(":")[-1]
     if clock in ("all day", "floating"):
-        until = named(starts[keep - 1], hours=[12]).split(":")[-1]
+        until = named(starts[keep - 1], hours=[12], may_have_tzid=False).split(":")[-1]
     ending = rng.choice(["", f";COUNT={keep}", f";UNTIL={until}"])
     starts = starts[:keep] if ending else starts
     main.append(f"RRULE:{rule}{ending}")
