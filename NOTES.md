@@ -148,8 +148,9 @@ With `--from`, "up to the end date" means the stage, from that day to the end da
 - Two versions of an event that differ, with neither newer. A dropped property is no difference,
   unless it cancels just one of them.
 - An end before its start.
-- Without `--zone`, an exception whose time zone makes it unclear which meeting of an all-day or
-  floating series it means.
+- Without `--zone`, an EXDATE, RDATE or RECURRENCE-ID that's in UTC or has a TZID, on a floating
+  series, or on an all-day one unless it's at midnight. That names the day as it's written, with the
+  option or without.
 - Without `--zone`, an UNTIL in UTC on an all-day or floating series, with a meeting so near it that
   the zone decides. With the option or without, it's read as a local time if it's that meeting's own
   time or 23:59:59, or for an all-day series if it's some zone's midnight, or the second before, and

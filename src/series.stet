@@ -767,7 +767,7 @@ fn on_clock_of(first: LocalTime, named: LocalTime, property: Property, zones: Zo
 fn needs_zone(clock: Clock, named: LocalTime) -> Bool {
   match clock {
     :floating => named.clock.is_absolute()
-    :all_day => named.clock is :utc and times.second_of_day(named.wall) != 0
+    :all_day => named.clock.is_absolute() and times.second_of_day(named.wall) != 0
     :utc | :zoned(_) => false
   }
 }
