@@ -482,3 +482,14 @@ test "a TZID on an all-day series' exception needs --zone, unless it's at midnig
     )
   })
 }
+
+test "a this and future edit that matches no meeting can't move the later ones" with scenarios {
+  with_tool(() => {
+    events: List<Text> = [
+      "UID:s DTSTART:20270104T100000Z RRULE:FREQ=WEEKLY;COUNT=5",
+      "UID:s RECURRENCE-ID;RANGE=THISANDFUTURE:20270118T000000Z DTSTART:20270118T100000Z LOCATION:B",
+    ]
+    expect run_on(events)
+      == refused(1, "line 8: this edit matches no meeting of its series, but would move later ones")
+  })
+}
