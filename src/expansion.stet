@@ -100,6 +100,16 @@ pub fn expand(series: Series, from: Date?, until: Date, zones: Zones) -> Expansi
     }
   }
 
+  // A "this and future" edit moves a later meeting, even one that's canceled or outside the stage,
+  // only if it moves a meeting of the series.
+  claim if succeeds and originals_of(series, from, until, zones) returns originals {
+    every meeting: Occurrence {
+      if is_unedited(meeting, series, originals, zones) {
+        has_real_start(meeting, series, originals)
+      }
+    }
+  }
+
   // A cancellation in the stage is reported, unless it names a meeting or a time of a rule.
   claim if succeeds and originals_of(series, from, until, zones) returns originals {
     every notice in series.notices {

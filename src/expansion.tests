@@ -467,3 +467,47 @@ test "however an all-day series' exception spells its zone, it names the right d
     expect slots_of(zoned) fails Problem { .. }
   }
 }
+
+test "an edit that matches no meeting is refused just if it would move a later one" {
+  // The series meets at 09:00, so each of these times names nothing.
+  day = each(1, 4, 12, 24, 25, 27)
+  named = "{onward};{berlin}:202701{day.zero_pad(2)}T120000"
+  (start, is_moved) = each(("120000", false), ("090000", true))
+  stray = "{named} DTSTART;{berlin}:202701{day.zero_pad(2)}T{start}"
+  others = each(
+    "SUMMARY:Sync",
+    "EXDATE:20270104,20270111,20270118,20270125",
+    "RDATE;{berlin}:20290101T090000",
+  )
+  events: List<Text> = [stray, "{mondays};COUNT=4 {others}"]
+  from = each(none, Date { year: 2027, month: 1, day: 31 })
+
+  if is_moved and (day < 25 or others.starts_with("RDATE")) {
+    expect january(events, from) fails Problem { line: 2, .. }
+  } else {
+    expect january(events, from)
+      == january([stray.replace(onward, "RECURRENCE-ID"), events[1]], from)
+  }
+}
+
+const stray_move = "{onward}:20270112T080000Z DTSTART:20270113T080000Z"
+
+test "a stray move is refused even if the later meetings are all canceled, or after the end date" {
+  canceled = "{onward}:202701{each("04", "18")}T080000Z STATUS:CANCELLED"
+  expect january([stray_move, mondays, canceled]) fails Problem { line: 2, .. }
+  expect january([stray_move.replace("2027", "2029"), mondays]) fails Problem { line: 2, .. }
+}
+
+test "a stray move is refused if only its own meeting has a newer version, but not if all of it has" {
+  newer = "20270112T080000Z DTSTART:20270112T080000Z SEQUENCE:1"
+  expect january([stray_move, mondays, "RECURRENCE-ID:{newer}"]) fails Problem { line: 2, .. }
+  expect january([stray_move, mondays, "{onward}:{newer}"]) == "04 11 12 18 25 cut kept"
+}
+
+test "a stray move is kept if other edits place all of the later meetings, or there's no series to move" {
+  expect january([stray_move, "{mondays};COUNT=3", moved("0118", "0119")]) == "04 11 13 19 kept"
+  expect january([stray_move, mondays, "{onward}:20270118T080000Z DTSTART:20270119T080000Z"])
+    == "04 11 13 19 26 cut kept"
+  expect january([stray_move, moved("0118", "0119")]) == "13@080000Z 19"
+  expect january([stray_move, "{mondays} STATUS:CANCELLED"]) == ""
+}

@@ -103,6 +103,15 @@ spec fn is_shifted(start: LocalTime, to: LocalTime, from: LocalTime, original: O
   start.wall == to.wall + later * unit and start.clock == to.clock
 }
 
+// It starts where the series put it, or follows an edit that moved one of the series' meetings.
+spec fn has_real_start(meeting: Occurrence, series: Series, originals: Map<Int, Slot>) -> Bool {
+  originals.get(meeting.original.instant)?.start == meeting.slot.start
+    or (meeting.edit_index is some(index)
+      and series.edits.get(index) is some(change)
+      and originals.has(change.original.instant)
+      and change.slot.start != change.original.start)
+}
+
 // Whether two slots differ in nothing but when they start.
 pub spec fn is_like(slot: Slot, other: Slot) -> Bool {
   slot.start.clock == other.start.clock
