@@ -32,6 +32,7 @@ With `--from`, "up to the end date" means the stage, from that day to the end da
 13. No event of the new calendar has a property that was dropped.
 14. A difference in a dropped property alone never breaks up a series, unless it cancels a meeting.
 15. Without `--drop`, none of the rules under "Dropped properties" applies.
+16. A "this and future" edit moves later meetings only if it moves a meeting of the series.
 
 ## Other rules
 **The new calendar**
@@ -147,6 +148,9 @@ With `--from`, "up to the end date" means the stage, from that day to the end da
   be absent.
 - Two versions of an event that differ, with neither newer. A dropped property is no difference,
   unless it cancels just one of them.
+- A "this and future" edit that matches no meeting, but would move a later one, even one that's
+  canceled or outside the stage. It moves none that has an edit of its own or follows another such
+  edit, and none of a series that's wholly canceled. An extra meeting isn't a match.
 - An end before its start.
 - Without `--zone`, an EXDATE, RDATE or RECURRENCE-ID that's in UTC or has a TZID, on a floating
   series, or on an all-day one unless it's at midnight. That names the day as it's written, with the

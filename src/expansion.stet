@@ -454,6 +454,12 @@ fn apply_edits(
     }
   }
 
+  claim if succeeds {
+    every meeting in result.0 {
+      is_edited(meeting, series, originals) or has_real_start(meeting, series, originals)
+    }
+  }
+
   var occurrences = List<Occurrence>(), strays = List<Stray>()
   last_instant = originals.keys().max()
   has_rule = series.pattern is some(pattern) and not pattern.rules.is_empty()
@@ -492,12 +498,30 @@ fn apply_edits(
             and not _rest.has(meeting.original.instant)))
     }
 
+    invariant every meeting in occurrences {
+      is_edited(meeting, series, originals) or has_real_start(meeting, series, originals)
+    }
+
     if edited.has(instant) { continue }
     original = original_at(slot.start, instant, pattern.first.start.clock, zones)
-    occurrences.push(place(series, originals, original, slot))
+    placed = place(series, originals, original, slot)
+    if placed.edit_index is some(index) and placed.slot.start != slot.start {
+      refuse_stray_move(series.edits[index], originals)
+    }
+
+    occurrences.push(placed)
   }
 
   (occurrences, strays)
+}
+
+// An edit that names no meeting doesn't say how far the later ones moved.
+fn refuse_stray_move(change: Edit, originals: Map<Int, Slot>) {
+  if originals.has(change.original.instant) { return }
+  fail Problem {
+    line: change.event.line,
+    message: "this edit matches no meeting of its series, but would move later ones",
+  }
 }
 
 // Places a meeting that has no edit of its own, by the latest "this and future" edit before it.
