@@ -493,3 +493,23 @@ test "a this and future edit that matches no meeting can't move the later ones" 
       == refused(1, "line 8: this edit matches no meeting of its series, but would move later ones")
   })
 }
+
+test "a cancellation doesn't lose by a DTSTAMP that's in a zone, or missing" with scenarios {
+  with_tool(() => {
+    message = "this event has the same UID as the one on line"
+    once = "UID:s DTSTART:20270301T150000Z"
+    expect run_on([
+      "{once} DTSTAMP:20270105T120000Z",
+      "{once} STATUS:CANCELLED DTSTAMP;TZID=America/New_York:20270105T090000",
+    ]) == refused(1, "line 8: {message} 3, and neither is newer")
+
+    second = "UID:s RECURRENCE-ID:20270111T100000Z"
+    events: List<Text> = [
+      "UID:s DTSTART:20270104T100000Z RRULE:FREQ=WEEKLY;COUNT=4",
+      "{second} DTSTART:20270111T110000Z DTSTAMP:20270101T000000Z",
+      "{second} STATUS:CANCELLED",
+    ]
+    expect run_on(events, "--drop DTSTAMP")
+      == refused(1, "line 14: {message} 8, and neither is newer")
+  })
+}
