@@ -31,9 +31,28 @@ spec fn says_canceled(event: Component) -> Bool {
   }
 }
 
+// A version that's held is only as new as one that's canceled if it's known to be newer.
 spec fn is_as_new(event: Component, other: Component) -> Bool {
   identical(event, other)
-    or (revision(event) returns mine and revision(other) returns theirs and mine >= theirs)
+    or (revision(event) returns mine
+      and revision(other) returns theirs
+      and mine >= theirs
+      and (says_canceled(event)
+        or not says_canceled(other)
+        or mine.0 > theirs.0
+        or is_stamped_after(event, other)))
+}
+
+spec fn is_stamped_after(event: Component, other: Component) -> Bool {
+  stamp_time(event) is some(mine)
+    and stamp_time(other) is some(theirs)
+    and (mine.clock, theirs.clock) is (:utc, :utc) | (:floating, :floating)
+    and mine.wall > theirs.wall
+}
+
+spec fn stamp_time(event: Component) -> LocalTime? {
+  stamp = try event.properties.first_where(property => property.name == "DTSTAMP")
+  times.parse(stamp.value.trim(), stamp.parameter("TZID"))
 }
 
 spec fn has_main(events: [Component]) -> Bool {
