@@ -33,6 +33,7 @@ With `--from`, "up to the end date" means the stage, from that day to the end da
 14. A difference in a dropped property alone never breaks up a series, unless it cancels a meeting.
 15. Without `--drop`, none of the rules under "Dropped properties" applies.
 16. A "this and future" edit moves later meetings only if it moves a meeting of the series.
+17. A cancellation never loses to a version that isn't known to be newer.
 
 ## Other rules
 **The new calendar**
@@ -62,7 +63,9 @@ With `--from`, "up to the end date" means the stage, from that day to the end da
   with a rule has ended, when it's left out. Both are reported. Edits with no series at all are kept
   up to the end date. Their series' clock is then taken from their RECURRENCE-IDs: a zone if any has
   one, or else floating, all-day or UTC, in that order.
-- Of two versions of an event, the higher SEQUENCE wins, and then the later DTSTAMP.
+- Of the versions of an event, the highest SEQUENCE wins. Among those that have it, the latest DTSTAMP
+  does, but only if each has one, and they're all valid times in UTC or all valid times with no zone.
+  Otherwise none of them is newer, whatever is dropped.
 - A newer event for one meeting decides that meeting alone. For the later ones, a "this and future"
   event is replaced only by another that names the same meeting. For the rest of its day, a
   cancellation by a bare date is replaced only by an event that names that bare date too.
@@ -147,7 +150,7 @@ With `--from`, "up to the end date" means the stage, from that day to the end da
 - A METHOD other than PUBLISH or REQUEST, or a CALSCALE other than GREGORIAN, in any case. Both may
   be absent.
 - Two versions of an event that differ, with neither newer. A dropped property is no difference,
-  unless it cancels just one of them.
+  unless it cancels just one of them. DTSTAMP is one, unless it's dropped.
 - A "this and future" edit that matches no meeting, but would move a later one, even one that's
   canceled or outside the stage. It moves none that has an edit of its own or follows another such
   edit, and none of a series that's wholly canceled. An extra meeting isn't a match.

@@ -375,7 +375,7 @@ test "dropping STATUS brings back no canceled meeting" {
 
 test "a dropped SEQUENCE or DTSTAMP still says which version is newest" {
   newer = "{mondays} {each("SEQUENCE:1", "DTSTAMP:20260101T000000Z")}"
-  older = mondays.replace("Oak", "Elm")
+  older = "{mondays.replace("Oak", "Elm")} DTSTAMP:20250101T000000Z"
   expect converted([older, newer, older], dropping(["SEQUENCE", "DTSTAMP"])) == [mondays]
 }
 

@@ -492,16 +492,34 @@ fn latest(versions: [Component], dropped: Set<Text>, edit outdated: List<Int>) -
 
   if versions.size == 1 { return versions[0] }
   newest = versions.max_by(event => revision(event)) else panic("an event has a version")
+  sequence = revision(newest).0
+  clock = stamp_of(newest)?.clock
+  stamps_decide =
+    versions.all(event => revision(event).0 < sequence or stamp_of(event)?.clock == clock)
   for event in versions {
-    if revision(event) != revision(newest) {
-      outdated.push(event.line)
-    } else if not are_copies(event, newest, dropped) {
+    is_older = revision(event).0 < sequence or (stamps_decide and is_stamped_before(event, newest))
+    if not (is_older or are_copies(event, newest, dropped)) {
       message = "this event has the same UID as the one on line {newest.line}, and neither is newer"
       fail Problem { line: event.line, message }
     }
+
+    if revision(event) != revision(newest) { outdated.push(event.line) }
   }
 
   newest
+}
+
+fn is_stamped_before(event: Component, other: Component) -> Bool {
+  (stamp_of(event), stamp_of(other)) is (some(a), some(b))
+    and a.clock == b.clock
+    and a.wall < b.wall
+}
+
+// Returns the event's DTSTAMP, if that's a time in UTC or with no zone.
+fn stamp_of(event: Component) -> LocalTime? {
+  property = try event.optional("DTSTAMP")
+  stamp = try times.parse(property.value.trim(), property.parameter("TZID"))
+  if stamp.clock is :utc | :floating { stamp } else { none }
 }
 
 // A STATUS that cancels just one of them is a difference even if it's dropped.
@@ -511,8 +529,9 @@ fn are_copies(a: Component, b: Component, dropped: Set<Text>) -> Bool {
       == details.canonical(details.without(b, dropped))
 }
 
+// Stamps on one clock sort as their text does. Any others only choose among copies.
 fn revision(event: Component) -> (Int, Text) {
-  stamp = event.optional("DTSTAMP")?.value else ""
+  stamp: Text = (event.optional("DTSTAMP")?.value else "").trim()
   sequence = event.optional("SEQUENCE") else return (0, stamp)
   (sequence.value.trim().to_int() else fail sequence.problem("isn't a number"), stamp)
 }
