@@ -513,3 +513,25 @@ test "a cancellation doesn't lose by a DTSTAMP that's in a zone, or missing" wit
       == refused(1, "line 14: {message} 8, and neither is newer")
   })
 }
+
+test "an UNTIL that's no zone's midnight is refused, or read in --zone" with scenarios {
+  with_tool(() => {
+    (in_new_york, in_berlin) =
+      ("{duty};UNTIL=20270118T045900Z SUMMARY:Duty", "{duty};UNTIL=20270117T233059Z SUMMARY:Duty")
+    for event in [in_new_york, in_berlin] {
+      expect run_on([event]) == refused(
+        1,
+        "line 3: this series has no time zone, so its UNTIL in UTC doesn't say if it meets on"
+          + " 2027-01-18. Give one with --zone",
+      )
+    }
+
+    at_midnight = "{duty};UNTIL=20270118T050000Z SUMMARY:Duty".replace("UID:d", "UID:m")
+    expect_converted(
+      run_on([in_new_york, at_midnight], "--zone America/New_York"),
+      [duties("d", 4, 2), duties("m", 4, 3)],
+      "5 meetings, in 2 weekly series and 0 single events.",
+    )
+    expect_converted(run_on([in_berlin], "--zone Europe/Berlin"), [duties("d", 4, 3)], "3 meetings")
+  })
+}
