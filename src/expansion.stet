@@ -399,6 +399,14 @@ fn meets_unclear_end(
 
 // Whether it would take a zone, which the series doesn't have, to say if `start` is past `end`.
 fn is_unclear_end(end: LocalTime, start: LocalTime) -> Bool {
+  // If it says no for an all-day meeting, every zone agrees with UTC on whether the series has it,
+  // or else `end` is taken for a midnight.
+  claim if not result and end.clock is :utc and start.clock is :all_day {
+    is_taken_for_midnight(end, start) or every offset in -12 * 3600..=14 * 3600 {
+      (start.wall > end.wall + offset) == (start.wall > end.wall)
+    }
+  }
+
   if end.clock is not :utc or start.clock.is_absolute() { return false }
 
   // A Z is often just added to the last meeting's time, or to the end of its day.

@@ -511,3 +511,21 @@ test "a stray move is kept if other edits place all of the later meetings, or th
   expect january([stray_move, moved("0118", "0119")]) == "13@080000Z 19"
   expect january([stray_move, "{mondays} STATUS:CANCELLED"]) == ""
 }
+
+test "an all-day series ends on the company's day of its UNTIL, unless that looks like a midnight" {
+  (company, offset) =
+    each(("America/New_York", -18_000), ("Asia/Kathmandu", 20_700), ("Etc/GMT-14", 50_400))
+  into_hour = each(1, 59, 60, 599, 600, 899, 900, 901, 1859, 2699, 2700, 3540)
+  end = (times.parse("20270118") else panic("a time")).wall + each(0..24) * 3600 + into_hour
+  main = "DTSTART:20270116 RRULE:FREQ=DAILY;UNTIL="
+  events: List<Text> = [main + LocalTime { wall: end, clock: :utc }.property("").value]
+
+  // These are a midnight west of UTC, and the second before one east of it.
+  hour = times.second_of_day(end) / 3600
+  if (into_hour is 900 | 2700 and hour < 10) or (into_hour is 899 | 2699 and hour >= 12) {
+    expect slots_of(events, each(none, company)) == slots_of(["{main}20270118"])
+  } else {
+    expect slots_of(events) fails Problem { line: 2, .. }
+    expect slots_of(events, company) == slots_of([main + times.date_digits(end + offset)])
+  }
+}

@@ -136,6 +136,16 @@ spec fn is_too_late(meeting: Occurrence, series: Series, from: Date?, until: Dat
   is_past(meeting.slot, until) and (from is not none or not never_repeated)
 }
 
+// A zone is a whole number of quarters of an hour from UTC. The day that begins at its midnight is
+// included, and a second earlier it isn't. 23:59:59 in UTC stands for the end of that date
+// anywhere.
+spec fn is_taken_for_midnight(end: LocalTime, day: LocalTime) -> Bool {
+  (end.wall + 1).floor_mod(86_400) == 0
+    or end.wall == day.wall
+    or (end.wall.floor_mod(900) == 0 and day.wall < end.wall)
+    or ((end.wall + 1).floor_mod(900) == 0 and day.wall > end.wall)
+}
+
 spec fn is_due(notice: Notice, from: Date?, until: Date) -> Bool {
   notice.day <= until.day_number()
     and if from is some(first) { notice.day >= first.day_number() } else { true }
