@@ -161,4 +161,4 @@ With `--from`, "up to the end date" means the stage, from that day to the end da
 - Without `--zone`, an UNTIL in UTC on an all-day or floating series, with a meeting so near it that
   the zone decides. With the option or without, it's read as a local time if it's that meeting's own
   time or 23:59:59, or for an all-day series if it's some zone's midnight, or the second before, and
-  that's on the same day in UTC.
+  that's on the same day in UTC. Only a whole quarter of an hour counts as some zone's midnight.

@@ -413,9 +413,10 @@ fn is_unclear_end(end: LocalTime, start: LocalTime) -> Bool {
   ahead = start.wall - end.wall
   if ahead == 0 or times.second_of_day(end.wall) == day_seconds - 1 { return false }
 
-  // Some zone's midnight includes the day that begins then, and the second before it doesn't.
-  is_a_second_before = times.second_of_day(end.wall) % 60 == 59
-  if start.clock is :all_day and is_a_second_before == (ahead > 0) { return false }
+  // Some zone's midnight includes the day that begins then, and the second before it doesn't. Every
+  // zone has its midnight on a whole quarter of an hour in UTC.
+  midnight = if ahead > 0 { end.wall + 1 } else { end.wall }
+  if start.clock is :all_day and midnight % (15 * 60) == 0 { return false }
 
   -12 * 3600 <= ahead <= 14 * 3600  // The range of the world's zones.
 }
