@@ -535,3 +535,20 @@ test "an UNTIL that's no zone's midnight is refused, or read in --zone" with sce
     expect_converted(run_on([in_berlin], "--zone Europe/Berlin"), [duties("d", 4, 3)], "3 meetings")
   })
 }
+
+test "a moved meeting that's canceled is left out, and reported" with scenarios {
+  with_tool(() => {
+    events: List<Text> = [
+      "UID:s DTSTART:20270104T100000Z RRULE:FREQ=WEEKLY;COUNT=4 EXDATE:20270111T100000Z",
+      "UID:s RECURRENCE-ID:20270111T100000Z DTSTART:20270112T100000Z SEQUENCE:2",
+    ]
+    expect_converted(
+      run_on(events),
+      [
+        "UID:s DTSTART:20270104T100000Z",
+        "UID:s-2 DTSTART:20270118T100000Z RRULE:FREQ=WEEKLY;COUNT=2",
+      ],
+      "The event on line 9 edits a canceled meeting, so that meeting was left out.",
+    )
+  })
+}
