@@ -246,3 +246,87 @@ test "a section has its entries, the meetings under way, the next meeting, and t
       The cancellation of Tue 2027-01-19 on line 7 matches no meeting of this series.
     """
 }
+
+// Returns the lines of the edits that the report says are of canceled meetings.
+fn canceled_edits(events: [Text], settings: Settings = january) -> Text {
+  write(rewrite.convert(samples.calendar(events), settings), settings)
+    .lines()
+    .filter_map(
+      line => line.strip_suffix(" edits a canceled meeting, so that meeting was left out.")
+    )
+    .map(line => line.trim_prefix("  The event on line "))
+    .join(" ")
+}
+
+const twice_a_day = "UID:a DTSTART:20270104T090000 RRULE:FREQ=DAILY;BYHOUR=9,15"
+
+test "an edit is reported however its meeting is canceled, whether or not the series has it" {
+  range = each("", ";RANGE=THISANDFUTURE")
+  time = each("20270111T150000", "20270111T160000")
+  edited = "UID:a RECURRENCE-ID{range}:{time} DTSTART:{time} SEQUENCE:1"
+  by_day = "UID:a RECURRENCE-ID:20270111 STATUS:CANCELLED"
+  from_before = "UID:a RECURRENCE-ID;RANGE=THISANDFUTURE:20270105T090000 STATUS:CANCELLED"
+  calendars: List<List<Text>> = [
+    ["{twice_a_day} EXDATE:{time}"],
+    ["{twice_a_day} EXDATE:20270111"],
+    [twice_a_day, by_day],
+    [twice_a_day, from_before],
+    [from_before],
+  ]
+  others = each(calendars)
+  expect canceled_edits([edited] + others) == "2"
+  expect canceled_edits([edited, edited] + others) == "2 8"
+}
+
+test "an edit isn't called canceled if it's held or replaced, or its whole series is canceled" {
+  skipping = "{mondays} EXDATE:20270111"
+  expect canceled_edits([second, "{mondays} EXDATE:20270118"]) == ""
+  expect canceled_edits([second, skipping, "{second} SEQUENCE:1"]) == "13"
+  expect canceled_edits([second, skipping, "{second} SEQUENCE:1 STATUS:CANCELLED"]) == ""
+  expect canceled_edits([second, "{skipping} STATUS:CANCELLED"]) == ""
+}
+
+test "a this and future edit that still counts is reported if a newer event cancels its own meeting" {
+  onward = "UID:a RECURRENCE-ID;RANGE=THISANDFUTURE:20270111 DTSTART:20270112"
+  expect canceled_edits([onward, mondays, "{second} SEQUENCE:1 STATUS:CANCELLED"]) == "2"
+  expect canceled_edits([onward, mondays, "{onward} SEQUENCE:1 STATUS:CANCELLED"]) == ""
+}
+
+test "an edit of a canceled meeting is reported in the stage of its new start, by its own clock" {
+  (start, lines) = each(
+    (";TZID=Pacific/Honolulu:20270117T235959", ""),
+    (";TZID=Pacific/Kiritimati:20270118T000000", "2"),
+    (";TZID=Pacific/Honolulu:20270131T235959", "2"),
+    (";TZID=Pacific/Kiritimati:20270201T000000", ""),
+    // A start in UTC is put on its series' clock.
+    (":20270117T230000Z", "2"),
+    (":20270131T230000Z", ""),
+  )
+  day = each("20270111", "20270125", "20290101")
+  events: List<Text> = [
+    "UID:a RECURRENCE-ID:{day} DTSTART{start}",
+    "UID:a DTSTART;TZID=Europe/Berlin:20270104T090000 RRULE:FREQ=WEEKLY EXDATE:{day}",
+  ]
+  expect canceled_edits(events, stage) == lines
+}
+
+test "such an edit gives its series a section, and goes among the missed cancellations" {
+  moved = "UID:a RECURRENCE-ID:20270111 DTSTART:20270119"
+  expect stage_sections([moved, "{mondays};COUNT=2 EXDATE:20270111"]) == """
+    Untitled (UID a): ended earlier
+      The event on line 2 edits a canceled meeting, so that meeting was left out.
+    """
+  expect sections([
+    "{mondays};COUNT=2 SEQUENCE:1 EXDATE:20270105,20270111",
+    moved,
+    "UID:a RECURRENCE-ID:20270106 STATUS:CANCELLED",
+    mondays,
+  ]) == """
+    Untitled (UID a): kept whole
+      Mon 2027-01-04 all day, once (UID a)
+      The event on line 19 has a newer version, and was left out.
+      The cancellation of Tue 2027-01-05 on line 7 matches no meeting of this series.
+      The event on line 9 edits a canceled meeting, so that meeting was left out.
+      The cancellation of Wed 2027-01-06 on line 14 matches no meeting of this series.
+    """
+}

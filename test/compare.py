@@ -121,7 +121,8 @@ def is_outdated(event):
 
 def random_series(rng, uid, company):
     """Returns the events of a series, all of its meetings until well after the end date, whether
-    it's an appointment that never repeated, and its notes, each with the line that it's about."""
+    it's an appointment that never repeated, and its notes. Each has the line that it's about, and a
+    time if it's only given in the stage that has that."""
     clock = rng.choice(CLOCKS)
     is_all_day = clock == "all day"
     shape = rng.choice(["repeating"] * 12 + ["one-off", "canceled", "edits only"])
@@ -189,7 +190,7 @@ def random_series(rng, uid, company):
     if shape == "edits only":
         meetings, kinds = {}, ["edit", "edit", "cancel"]
 
-    events, gone, notes, edit_dates = [], set(), [], []
+    events, gone, notes, edit_dates, edits = [], set(), [], [], []
     chosen = sorted(rng.sample(range(len(starts) - 1), min(len(starts) - 1, rng.choice([0, 2, 8]))))
     for index in chosen:
         wall, kind = starts[index], rng.choice(kinds)
@@ -220,7 +221,10 @@ def random_series(rng, uid, company):
                 copied = [line for line in main if re.match("RRULE|RDATE|EXDATE", line)]
                 dates = rng.sample(own + copied, 2)
                 edit_dates += [(wall, line) for line in dates]
-            events += versions(rng, head + dates, described(wall + shift, *details, spell), canceled)
+            its_versions = versions(rng, head + dates, described(wall + shift, *details, spell), canceled)
+            events += its_versions
+            # Once its own meeting has a newer event, just one copy still counts, for the later ones.
+            edits += [(wall, wall + shift, head[1])] * (1 if then else sum(not is_outdated(event) for event in its_versions))
             for other in affected:
                 minutes = first_minutes[other] if details[0] == first_minutes[wall] else details[0]
                 meetings[other] = (other + shift, clock, minutes, *details[1:])
@@ -229,6 +233,7 @@ def random_series(rng, uid, company):
         newer = [f"UID:{uid}", f"RECURRENCE-ID{named(wall)}", "SEQUENCE:11"]
         if then == "edit":
             events.append(newer + described(wall, usual[0], "Ash", "cy", local))
+            edits.append((wall, wall, newer[1]))
             meetings[wall] = (wall, clock, usual[0], "Ash", "cy")
         elif then == "cancel":
             events.append(newer + canceled)
@@ -253,12 +258,16 @@ def random_series(rng, uid, company):
         if "RANGE" in name:
             gone.update(other for other in starts if instant(other, clock) > instant(wall, clock))
         if shape == "repeating" and wall < END:
-            notes += [(f"The cancellation of {wall:%a %F} on line N matches no meeting of this series.", line)] * copies
+            notes += [(f"The cancellation of {wall:%a %F} on line N matches no meeting of this series.", line, wall)] * copies
+
+    for wall, start, line in edits:
+        if wall in gone and start < END:
+            notes.append(("The event on line N edits a canceled meeting, so that meeting was left out.", line, start))
 
     for wall, line in edit_dates:
         if wall not in gone and (line not in main or shape == "edits only"):
             name = re.match("[A-Z]+", line)[0]
-            notes.append((f"The {name} on line N is on an edit of one meeting, and was ignored.", line))
+            notes.append((f"The {name} on line N is on an edit of one meeting, and was ignored.", line, None))
 
     if shape == "canceled":
         return events + versions(rng, [f"UID:{uid}"], main + canceled, main), [], False, []
@@ -312,7 +321,7 @@ def read_plain(text):
 def read_notes(section, lines):
     """Returns a series' notes on lines of the old calendar. An event stands for its RECURRENCE-ID."""
     notes, numbers = [], []
-    for before, number, after in re.findall(r"^  (The (?!event).* on line )(\d+)(.*)$", section, re.M):
+    for before, number, after in re.findall(r"^  (The (?!event).* on line |The event on line (?=\d+ edits))(\d+)(.*)$", section, re.M):
         at = int(number) - 1
         begin = next(n for n in range(at, 0, -1) if lines[n] == "BEGIN:VEVENT")
         event = lines[begin:lines.index("END:VEVENT", at)]
@@ -356,15 +365,14 @@ def check_stage(seed, command, series, lines, first, last):
             f"  The meeting of {wall:%a %F} is still under way on {first:%F}, and was left out."
             for wall, clock, minutes, *_ in earlier if instant(wall, clock) + minutes * MINUTE > instant(first, clock)
         ] + [f"  It next meets on {meeting[0]:%a %F}." for meeting in later[:1]]
-        missed = [note for note in notes if "matches no meeting" in note[0]]
-        due = [note for note in missed if f"{first:%F}" <= note[0].split()[4] <= f"{last:%F}"]
+        due = [(note, line) for note, line, wall in notes if wall and first <= wall < last + DAY]
         has_ended = earlier and not runs and not later
         if not its_events or (has_ended and not stage_notes and not due):
             assert uid not in sections, (stage, uid)
             continue
 
         section = sections.get(uid, "")
-        assert sorted(read_notes(section, lines)) == sorted(due + [note for note in notes if note not in missed]), (stage, uid)
+        assert sorted(read_notes(section, lines)) == sorted(due + [(note, line) for note, line, wall in notes if not wall]), (stage, uid)
         rest = section.splitlines()[len(runs):]
         assert rest == stage_notes + [line for line in rest if " on line " in line], (stage, section, stage_notes)
 
@@ -448,7 +456,7 @@ def check(seed):
         assert ("broken up" in verdict) == (len(runs) > 1), (seed, uid)
         assert ("cut short" in verdict) == (sum(wanted.values()) < len(meetings)), (seed, uid)
         reported = read_notes(sections.get(uid, ""), lines)
-        assert sorted(reported) == sorted(notes), (seed, uid, reported, notes)
+        assert sorted(reported) == sorted(note[:2] for note in notes), (seed, uid, reported, notes)
 
         if max_interval == 1:
             last_meetings = {run[-1] for run in runs}
