@@ -34,6 +34,8 @@ With `--from`, "up to the end date" means the stage, from that day to the end da
 15. Without `--drop`, none of the rules under "Dropped properties" applies.
 16. A "this and future" edit moves later meetings only if it moves a meeting of the series.
 17. A cancellation never loses to a version that isn't known to be newer.
+18. An edited meeting that a cancellation takes away is named in the report, unless the edit has been
+    replaced, its series is wholly canceled, or its new start is before `--from` or after the end date.
 
 ## Other rules
 **The new calendar**
@@ -82,7 +84,11 @@ With `--from`, "up to the end date" means the stage, from that day to the end da
 - An RRULE, RDATE or EXDATE on an edit of one meeting is ignored. It has a note, even after the end
   date, unless the edit is replaced, canceled or left out, or the main event has that property with
   the same parameters and value. The parameters' order and needless quotes don't matter.
-- Both kinds of note follow a series' other notes, in the order of the file.
+- Each edit whose own meeting is canceled has a note, apart from rule 18's exceptions, even if it
+  matches no meeting or its series has no main event. Its new start goes by its own clock. An exact
+  copy has a note of its own. A "this and future" edit isn't replaced while it still counts for the
+  later meetings, so it has the note if a newer event cancels just its own.
+- These three kinds of note follow a series' other notes, in the order of the file.
 
 **Stages**
 - The new calendar has just the meetings that start in the stage, each by its own clock, and a moved
@@ -95,9 +101,10 @@ With `--from`, "up to the end date" means the stage, from that day to the end da
 - An event with meetings before the stage, and in or after it, has a section as "began earlier".
   "Broken up" means several entries in the stage, and a later one-off is cut short.
 - An event whose meetings all start before the stage has no section, unless one is still under way,
-  or a cancellation in the stage matches no meeting. It's then "ended earlier", with all its notes.
+  a cancellation in the stage matches no meeting, or an edit of a canceled meeting would start in the
+  stage. It's then "ended earlier", with all its notes.
 - An event with no meeting at all is listed as canceled in every stage. Each of its notes on a
-  cancellation is in the one stage that has its day.
+  cancellation, or on an edit of a canceled meeting, is in the one stage that has its day.
 - Each earlier meeting that ends after the first day begins, by its start's clock, has a note. So does
   the day of the earliest meeting after the end date. They come in that order, before other notes.
 - Which entry or meeting starts first goes by what each one's own clock shows, even across zones.

@@ -263,6 +263,13 @@ fn strike_off(edit sought: Set<Target>, original: Original) {
   sought.swap_remove(:day(times.day_of(original.start.wall)))
 }
 
+// Returns the lines of the edits that would start in the stage, if their meetings weren't canceled.
+pub fn canceled_edits(series: Series, from: Date?, until: Date) -> List<Int> {
+  series.canceled_edits
+    .filter(change => not is_before(change.day, from) and change.day <= until.day_number())
+    .map(change => change.line)
+}
+
 // Returns the event that has a meeting's details.
 pub fn source(series: Series, edit_index: Size?) -> read Component {
   if edit_index is some(index) { return series.edits[index].event }

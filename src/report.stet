@@ -123,9 +123,8 @@ fn section(outcome: Outcome, settings: Settings) -> List<Text> {
     or (result.size >= 2 and is_named_in(result[1], outcome, settings))
   claim are_noted(outcome, settings, result)
 
-  if has_ended(outcome) and outcome.under_way.is_empty() and outcome.unmatched.is_empty() {
-    return []
-  }
+  notes_in_stage = outcome.under_way.size + outcome.unmatched.size + outcome.canceled_edits.size
+  if has_ended(outcome) and notes_in_stage == 0 { return [] }
 
   verdicts = verdicts_on(outcome, settings)
   notes = notes_on(outcome, settings)
@@ -183,6 +182,7 @@ fn notes_on(outcome: Outcome, settings: Settings) -> List<Text> {
     outcome.outdated.map(line => "The event on line {line} has a newer version, and was left out.")
 
   by_line = outcome.unmatched.map(notice => (notice.line, unmatched_note(notice)))
+    + outcome.canceled_edits.map(line => (line, canceled_edit_note(line)))
     + outcome.ignored.map(property => (property.line, ignored_note(property)))
   stage_notes(outcome, settings)
     + strays
@@ -209,6 +209,10 @@ fn next_note(day: DayNumber) -> Text {
 fn unmatched_note(notice: Notice) -> Text {
   day = with_weekday(Date.from_day_number(notice.day))
   "The cancellation of {day} on line {notice.line} matches no meeting of this series."
+}
+
+fn canceled_edit_note(line: Int) -> Text {
+  "The event on line {line} edits a canceled meeting, so that meeting was left out."
 }
 
 fn ignored_note(property: Property) -> Text {

@@ -35,7 +35,7 @@ pub data Entry {
 
 // What became of one series or appointment of the old calendar. It has `earlier_count` meetings
 // before the stage, and `under_way` has the days of those that run on into it. `next_day` is the
-// day of its earliest meeting after the end date.
+// day of its earliest meeting after the end date. `outdated` and `canceled_edits` have lines.
 pub data Outcome {
   uid: Text,
   title: Text,
@@ -46,6 +46,7 @@ pub data Outcome {
   strays: List<Stray>,
   outdated: List<Int>,
   unmatched: List<Notice>,
+  canceled_edits: List<Int>,
   ignored: List<Property>,
 }
 
@@ -224,6 +225,7 @@ fn Writer.add_series(
     strays: expanded.strays,
     outdated: old_series.outdated,
     unmatched: expanded.unmatched,
+    canceled_edits: expansion.canceled_edits(old_series, settings.from, settings.until),
     ignored: expanded.ignored,
   }
 }

@@ -62,6 +62,9 @@ pub data Pattern { event: Component, first: Slot, rules: List<Rule>, added: List
 // event gives one edit of each kind.
 pub data Edit { event: Component, original: Original, slot: Slot, is_onward: Bool }
 
+// An event that edits a canceled meeting. `day` is that of its new start, by its own clock.
+pub data CanceledEdit { line: Int, day: DayNumber }
+
 // The meetings that an event cancels or edits: the one that it names, and perhaps the rest of that
 // day, or the later ones. A newer version takes over only the reaches that it has too.
 type Reach = named | rest_of_day | later
@@ -77,6 +80,7 @@ pub type Series {
   pub readonly canceled: Cancellations = Cancellations {},
   pub readonly outdated: List<Int> = [],
   pub readonly notices: List<Notice> = [],
+  pub readonly canceled_edits: List<CanceledEdit> = [],
   pub readonly dropped: Set<Text>,
 }
   // The edits are in order, and no meeting has two of a kind.
@@ -241,7 +245,31 @@ pub fn read(events: [Component], zones: Zones, dropped: Set<Text> = Set()) -> Se
   }
 
   notices = read_notices(pattern, events, outdated, zones)
-  Series { pattern, edits, onward, canceled, outdated, notices, dropped }
+  canceled_edits = read_canceled_edits(events, first, canceled, outdated, zones)
+  Series { pattern, edits, onward, canceled, outdated, notices, canceled_edits, dropped }
+}
+
+// It goes by the events, since the edits leave out copies, and the own meeting of a "this and
+// future" event if that has a newer version.
+fn read_canceled_edits(
+  events: [Component],
+  first: LocalTime?,
+  canceled: Cancellations,
+  outdated: [Int],
+  zones: Zones,
+) -> List<CanceledEdit> {
+  replaced = Set.of(outdated)
+  var found = List<CanceledEdit>()
+  for event in events {
+    id = event.optional("RECURRENCE-ID") else continue
+    if is_canceled(event) or replaced.has(event.line) { continue }
+    if canceled.covers(original_of(id, first, zones)) {
+      start = read_edit(event, false, first, zones).slot.start
+      found.push(CanceledEdit { line: event.line, day: times.day_of(start.wall) })
+    }
+  }
+
+  found
 }
 
 fn read_notices(
