@@ -114,7 +114,7 @@ pub fn expand(series: Series, from: Date?, until: Date, zones: Zones) -> Expansi
   claim if succeeds and originals_of(series, from, until, zones) returns originals {
     every notice in series.notices {
       result.unmatched.has(notice)
-        or not is_due(notice, from, until)
+        or not is_due(notice.day, from, until)
         or names_a_meeting(notice, series, originals, zones)
         or names_a_repeat(notice, series, until, zones)
     }
@@ -124,7 +124,7 @@ pub fn expand(series: Series, from: Date?, until: Date, zones: Zones) -> Expansi
   claim if succeeds and originals_of(series, from, until, zones) returns originals {
     every notice in result.unmatched {
       series.notices.has(notice)
-        and is_due(notice, from, until)
+        and is_due(notice.day, from, until)
         and not names_a_meeting(notice, series, originals, zones)
     }
   }
@@ -204,7 +204,7 @@ fn unmatched_notices(
   claim if succeeds {
     every notice in series.notices {
       result.has(notice)
-        or not is_due(notice, from, until)
+        or not is_due(notice.day, from, until)
         or any meeting in meetings { is_named(meeting.original, notice.target) }
         or names_a_repeat(notice, series, until, zones)
     }
@@ -213,7 +213,7 @@ fn unmatched_notices(
   claim if succeeds {
     every notice in result {
       series.notices.has(notice)
-        and is_due(notice, from, until)
+        and is_due(notice.day, from, until)
         and every meeting in meetings { not is_named(meeting.original, notice.target) }
     }
   }
@@ -265,6 +265,12 @@ fn strike_off(edit sought: Set<Target>, original: Original) {
 
 // Returns the lines of the edits that would start in the stage, if their meetings weren't canceled.
 pub fn canceled_edits(series: Series, from: Date?, until: Date) -> List<Int> {
+  claim every line: Int {
+    result.has(line) == any change in series.canceled_edits {
+      change.line == line and is_due(change.day, from, until)
+    }
+  }
+
   series.canceled_edits
     .filter(change => not is_before(change.day, from) and change.day <= until.day_number())
     .map(change => change.line)

@@ -34,6 +34,9 @@ spec fn are_noted(outcome: Outcome, settings: Settings, lines: [Text]) -> Bool {
   every notice in outcome.unmatched {
     any line in lines { line.ends_with(unmatched_note(notice)) }
   }
+    and every begins in outcome.canceled_edits {
+      any line in lines { line.ends_with(canceled_edit_note(begins)) }
+    }
     and if settings.from is some(from) {
       every day in outcome.under_way {
         any line in lines { line.ends_with(under_way_note(day, from)) }
@@ -53,8 +56,8 @@ pub fn write(conversion: Conversion, settings: Settings) -> Text {
     }
   }
 
-  // Every cancellation that names no meeting has its note. In a stage, so does each meeting that's
-  // still under way, and the next one.
+  // Every cancellation that names no meeting has its note, and so does every edit of a canceled
+  // meeting. In a stage, so does each meeting that's still under way, and the next one.
   claim every outcome in conversion.outcomes {
     are_noted(outcome, settings, lines_of(conversion, settings))
   }
@@ -165,6 +168,7 @@ fn verdicts_on(outcome: Outcome, settings: Settings) -> List<Text> {
 
 fn notes_on(outcome: Outcome, settings: Settings) -> List<Text> {
   claim every notice in outcome.unmatched { result.has(unmatched_note(notice)) }
+  claim every line in outcome.canceled_edits { result.has(canceled_edit_note(line)) }
   claim if settings.from is some(from) {
     every day in outcome.under_way { result.has(under_way_note(day, from)) }
       and if outcome.next_day is some(day) { result.has(next_note(day)) }

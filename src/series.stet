@@ -211,6 +211,14 @@ pub fn read(events: [Component], zones: Zones, dropped: Set<Text> = Set()) -> Se
     has_notices(result.notices, pattern, events, result.outdated, zones)
   }
 
+  // Every edit of a canceled meeting is listed, unless it's outdated.
+  claim if succeeds and (result.pattern is not none or not has_main(events)) {
+    first = start_of(result.pattern, events)
+    lists_canceled_edits(
+      result.canceled_edits, events, first, result.canceled, result.outdated, zones,
+    )
+  }
+
   // Nothing else is canceled or edited.
   claim if succeeds {
     first = start_of(result.pattern, events)
@@ -258,9 +266,17 @@ fn read_canceled_edits(
   outdated: [Int],
   zones: Zones,
 ) -> List<CanceledEdit> {
+  claim if succeeds {
+    lists_canceled_edits(result, events, first, canceled, outdated, zones)
+  }
+
   replaced = Set.of(outdated)
   var found = List<CanceledEdit>()
-  for event in events {
+  for at, event in events {
+    invariant every done in events[..at] {
+      outdated.has(done.line) or is_listed_if_canceled(done, found, first, canceled, zones)
+    }
+
     id = event.optional("RECURRENCE-ID") else continue
     if is_canceled(event) or replaced.has(event.line) { continue }
     if canceled.covers(original_of(id, first, zones)) {

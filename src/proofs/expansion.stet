@@ -146,9 +146,8 @@ spec fn is_taken_for_midnight(end: LocalTime, day: LocalTime) -> Bool {
     or ((end.wall + 1).floor_mod(900) == 0 and day.wall > end.wall)
 }
 
-spec fn is_due(notice: Notice, from: Date?, until: Date) -> Bool {
-  notice.day <= until.day_number()
-    and if from is some(first) { notice.day >= first.day_number() } else { true }
+spec fn is_due(day: DayNumber, from: Date?, until: Date) -> Bool {
+  day <= until.day_number() and if from is some(first) { day >= first.day_number() } else { true }
 }
 
 spec fn has_given_dates(originals: Map<Int, Slot>, pattern: Pattern, zones: Zones) -> Bool {

@@ -68,6 +68,8 @@ spec fn is_outcome_of(
     and are_under_way(outcome.under_way, expanded.earlier, settings, zones)
     and outcome.next_day == expanded.next_day
     and outcome.unmatched == expanded.unmatched
+    and outcome.canceled_edits
+      == expansion.canceled_edits(old_series, settings.from, settings.until)
     and are_same_meetings(outcome.entries, expanded.occurrences, old_series)
     and are_fewest(outcome.entries, expanded.occurrences, old_series, settings.max_interval)
     and every entry in outcome.entries {

@@ -352,3 +352,34 @@ spec fn has_notices(
       outdated.has(event.line) or is_event_noticed(event, notices, first, zones)
     }
 }
+
+// If the event edits a meeting that's canceled, it's listed with the day of its new start.
+spec fn is_listed_if_canceled(
+  event: Component,
+  listed: [CanceledEdit],
+  first: LocalTime?,
+  canceled: Cancellations,
+  zones: Zones,
+) -> Bool {
+  id = id_of(event) else return true
+  says_canceled(event)
+    or (original_of(id, first, zones) returns named
+      and (is_spared(named, canceled)
+        or (slot.read(event, zones) returns written and any change in listed {
+          moved = written.localized(named.start.clock, false, zones)
+          change.line == event.line and change.day == moved.start.wall.floor_div(86_400)
+        })))
+}
+
+spec fn lists_canceled_edits(
+  listed: [CanceledEdit],
+  events: [Component],
+  first: LocalTime?,
+  canceled: Cancellations,
+  outdated: [Int],
+  zones: Zones,
+) -> Bool {
+  every event in events {
+    outdated.has(event.line) or is_listed_if_canceled(event, listed, first, canceled, zones)
+  }
+}
