@@ -135,6 +135,12 @@ pub fn expand(series: Series, from: Date?, until: Date, zones: Zones) -> Expansi
   // Each list is finished with before the next is made, so that its memory can be freed.
   unmatched = unmatched_notices(series, candidates, from, until, zones)
   live = candidates.filter(occurrence => not series.canceled.covers(occurrence.original))
+
+  // Said once here, this needn't be found again for each claim.
+  prove every meeting: Occurrence {
+    live.has(meeting) == is_held(meeting, series, originals, zones)
+  }
+
   ignored = ignored_dates(series, live)
   earlier = meetings_before(live, from)
   may_be_later = from is none and series.is_one_off()

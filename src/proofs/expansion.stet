@@ -105,6 +105,7 @@ spec fn is_shifted(start: LocalTime, to: LocalTime, from: LocalTime, original: O
 
 // It starts where the series put it, or follows an edit that moved one of the series' meetings.
 spec fn has_real_start(meeting: Occurrence, series: Series, originals: Map<Int, Slot>) -> Bool {
+  opaque
   originals.get(meeting.original.instant)?.start == meeting.slot.start
     or (meeting.edit_index is some(index)
       and series.edits.get(index) is some(change)
