@@ -59,6 +59,12 @@ check("many missed cancellations", [daily + missed], MONDAY + timedelta(days=199
 with open("report") as report:
     assert report.read().count("matches no meeting") == 50_000
 
+# Each edit is of a meeting that's canceled, so each has a note.
+ended = f"UID:a\nRECURRENCE-ID;RANGE=THISANDFUTURE;{at(0)}\nSTATUS:CANCELLED"
+check("many canceled edits", [daily, ended] + edits[1:], date.max, "0 meetings, in 0 weekly series and 0 single events")
+with open("report") as report:
+    assert report.read().count("edits a canceled meeting") == 49_999
+
 # Each of these is an entry of its own, and they all begin on one day.
 check("a crowded day", [f"UID:a\nDTSTART;{at(0)}\nRRULE:FREQ=SECONDLY"], MONDAY + timedelta(days=1),
       "86,400 meetings, in 0 weekly series and 86,400 single events", [f"--from={MONDAY + timedelta(days=1)}"])
