@@ -1,13 +1,12 @@
 # Notes
 
 ## Open questions about the spec
-- **May `--drop` take away rooms or guests?** The ticket allows any name, but SPEC.md promises the
-  same rooms and guests, and the ticket doesn't take that back. For now LOCATION and ATTENDEE are
-  refused if an event has them, like the names that say when it meets. ORGANIZER and RESOURCES can
-  be dropped.
-- **Should `--drop STATUS` also forget STATUS:CANCELLED?** Canceled meetings would come back, so rule
-  3 is kept: it still cancels, and the gap can still break up a series. Likewise a dropped SEQUENCE
-  or DTSTAMP still says which version of an event is newest.
+- **Are two versions copies if only their DTSTAMPs differ, and those can't be compared?** For now they
+  differ, as they would in LAST-MODIFIED, and are refused. `--drop DTSTAMP` makes them copies. They
+  then convert, and the report may say that one "has a newer version", though that isn't known.
+- **Is a series all-day if it has no main event, and its RECURRENCE-IDs mix bare dates with a TZID?**
+  For now it's in that zone, by the order of clocks under "Exceptions". So `TZID=UTC:20270110T230000`
+  there means January 10 even with `--zone Europe/Berlin`, while `20270110T230000Z` means January 11.
 
 ## Rules that must always hold
 With `--from`, "up to the end date" means the stage, from that day to the end date, here and below.

@@ -1,4 +1,6 @@
 # Reviews
+Each review is as it was written. Since then, the first one's bugs 1, 2 and 4 and the second one's bugs
+1 and 2 have been fixed, and a moved meeting that's canceled has a note. The other bugs are still open.
 
 ## 2027-01-07, of commit b08e697
 Five bugs. All need unusual input, but the first four exit with 0 and the wrong meetings. Below,
