@@ -162,8 +162,8 @@ With `--from`, "up to the end date" means the stage, from that day to the end da
   edit, and none of a series that's wholly canceled. An extra meeting isn't a match.
 - An end before its start.
 - Without `--zone`, an EXDATE, RDATE or RECURRENCE-ID that's in UTC or has a TZID, on a floating
-  series, or on an all-day one unless it's at midnight. That names the day as it's written, with the
-  option or without.
+  series, or on an all-day one unless it's at midnight. A midnight names the day as it's written, with
+  the option or without.
 - Without `--zone`, an UNTIL in UTC on an all-day or floating series, with a meeting so near it that
   the zone decides. With the option or without, it's read as a local time if it's that meeting's own
   time or 23:59:59, or for an all-day series if it's some zone's midnight, or the second before, and
