@@ -1,8 +1,6 @@
-// Lines are separated by spaces.
-fn event(lines: Str) -> Component {
-  text = "BEGIN:VCALENDAR BEGIN:VEVENT {lines} END:VEVENT END:VCALENDAR"
-  ical.parse(text.replace(" ", "\n")).children[0]
-}
+import ./samples
+
+fn event(lines: Str) -> Component { samples.parsed([lines]).children[0] }
 
 const alarm = "BEGIN:VALARM TRIGGER:-PT5M END:VALARM"
 const usual = "LOCATION:Oak ATTENDEE;CN=Ann;PARTSTAT=ACCEPTED:a ATTENDEE:b {alarm}"

@@ -1,25 +1,4 @@
-import ./samples
-
-// Shows the meetings up to January 31, 2027 as DAY@TIME and their rooms, and then any remarks.
-fn january(events: [Text], from: Date? = none) -> Text {
-  calendar = ical.parse(samples.calendar(events))
-  zones = Zones.of(calendar)
-  read = series.read(calendar.children, zones)
-  expansion = expand(read, from, Date { year: 2027, month: 1, day: 31 }, zones)
-
-  var words = expansion.occurrences.sorted_by(one => one.slot.start.wall).map(one => {
-    start = one.slot.start.property("").value.trim_prefix("202701").replace("T", "@")
-    room = source(read, one.edit_index).optional("LOCATION")?.value else ""
-    start.trim_suffix("@090000") + room
-  })
-
-  if expansion.next_day is not none { words.push("cut") }
-  for stray in expansion.strays {
-    words.push(if stray.is_kept { "kept" } else { "dropped" })
-  }
-
-  words.join(" ")
-}
+import ./samples { floating, in_utc, january, missed, slots_of, wall_of }
 
 const berlin = "TZID=Europe/Berlin"
 const mondays = "DTSTART;TZID=Europe/Berlin:20270104T090000 RRULE:FREQ=WEEKLY"
@@ -203,27 +182,15 @@ test "a cancellation counts or is refused, however it and the edit name their me
   }
 }
 
-fn slots_of(events: [Text], company: Text? = none) -> List<Slot> {
-  calendar = ical.parse(samples.calendar(events))
-  zones = Zones.with_company(calendar, company)
-  expansion = expand(
-    series.read(calendar.children, zones),
-    none,
-    Date { year: 2027, month: 12, day: 31 },
-    zones,
-  )
-  expansion.occurrences.sorted_by(one => one.original.instant).map(one => one.slot)
-}
-
 test "an edit that keeps its own meeting's time and length keeps every meeting's" {
   // The clocks skip an hour on March 28.
   main = "DTSTART;{berlin}:20270327T0{each(1..=3)}3000 DURATION:PT1H RRULE:FREQ=DAILY;COUNT=4"
     + " RDATE;VALUE=PERIOD:20270329T120000Z/PT3H"
-  zones = Zones.of(ical.parse(samples.calendar([main])))
+  zones = Zones.of(samples.parsed([main]))
   slots = slots_of([main])
   edited = each(slots)
-  in_utc = LocalTime { wall: zones.instant(edited.start), clock: :utc }
-  id = each(edited.start, in_utc).property(each("RECURRENCE-ID", onward)).content()
+  start_in_utc = LocalTime { wall: zones.instant(edited.start), clock: :utc }
+  id = each(edited.start, start_in_utc).property(each("RECURRENCE-ID", onward)).content()
   same_times = edited.properties(false, zones).map(property => property.content()).join(" ")
   expect slots_of([main, "{id} {same_times} LOCATION:Elm"]) == slots
 }
@@ -249,10 +216,10 @@ test "around a change of the clocks, a date that's added in UTC is canceled and 
     ("Europe/Berlin", "20271031T010000Z", 2),
   )
   half_hours = each(-3..=3)
-  instant = (times.parse(change) else panic("a time")).wall + half_hours * 1800
+  instant = wall_of(change) + half_hours * 1800
   wall = instant + (hours - Int(half_hours >= 0)) * 3600
-  in_utc = LocalTime { wall: instant, clock: :utc }.property("").value
-  main = "DTSTART;TZID={name}:20270101T090000 RDATE:{in_utc},20271201T090000"
+  utc_time = in_utc(instant)
+  main = "DTSTART;TZID={name}:20270101T090000 RDATE:{utc_time},20271201T090000"
   slots = slots_of([main])
 
   days = each(-1..=1)
@@ -263,12 +230,12 @@ test "around a change of the clocks, a date that's added in UTC is canceled and 
   next_day = LocalTime { wall: wall + day_seconds, clock: :zoned(name) }
   a_day_later = each(
     "{onward}:20270101T090000 DTSTART;TZID={name}:20270102T090000",
-    "{onward}:{in_utc} {next_day.property("DTSTART").content()}",
+    "{onward}:{utc_time} {next_day.property("DTSTART").content()}",
   )
   later = slots_of([main, a_day_later])
   expect later[1].start == next_day and later[2].start == times.parse("20271202T090000", name)
 
-  in_elm = slots_of([main, "{onward}:{in_utc} DTSTART:{in_utc} LOCATION:Elm"])
+  in_elm = slots_of([main, "{onward}:{utc_time} DTSTART:{utc_time} LOCATION:Elm"])
   expect in_elm == [slots[0], Slot { ..slots[1], end_clock: slots[1].start.clock }, slots[2]]
 }
 
@@ -281,13 +248,13 @@ test "a time that the clocks skip doesn't end a rule before its last meeting" {
 
 test "wherever a rule is ended or edited around a skipped hour, it has every meeting up to there" {
   main = "{across_gap};INTERVAL={each(25, 40, 45)};COUNT=8"
-  zones = Zones.of(ical.parse(samples.calendar([main])))
+  zones = Zones.of(samples.parsed([main]))
   slots = slots_of([main])
   at = each(0..slots.size)
-  in_utc = LocalTime { wall: zones.instant(slots[at].start), clock: :utc }.property("").value
-  expect slots_of(["{main};UNTIL={in_utc}"]) == slots[..at + 1]
-  expect slots_of([main, "{onward}:{in_utc} STATUS:CANCELLED"]) == slots[..at]
-  expect january([main, "RECURRENCE-ID:{in_utc} DTSTART:20270104"]) == "04 cut"
+  utc_time = in_utc(zones.instant(slots[at].start))
+  expect slots_of(["{main};UNTIL={utc_time}"]) == slots[..at + 1]
+  expect slots_of([main, "{onward}:{utc_time} STATUS:CANCELLED"]) == slots[..at]
+  expect january([main, "RECURRENCE-ID:{utc_time} DTSTART:20270104"]) == "04 cut"
 }
 
 test "an all-day series that ends at Berlin's midnight, written in UTC, doesn't lose its last day" {
@@ -304,9 +271,8 @@ test "whichever zone an UNTIL in UTC was worked out in, a series with none ends 
   (start, last) = each(("20270104", "20270118"), ("20270104T091500", "20270118T091500"))
   (seconds_before, wanted) = each((0, 3), (1, 2))
   offset = each(-24..=28) * 1800
-  end = (times.parse(last) else panic("a time")).wall - offset - seconds_before
-  in_utc = LocalTime { wall: end, clock: :utc }.property("").value
-  events: List<Text> = ["DTSTART:{start} RRULE:FREQ=WEEKLY;UNTIL={in_utc}"]
+  end = wall_of(last) - offset - seconds_before
+  events: List<Text> = ["DTSTART:{start} RRULE:FREQ=WEEKLY;UNTIL={in_utc(end)}"]
 
   // No zone is over 14 hours ahead. A midnight is clear if it's on the same day in UTC.
   is_clear = (offset == 0 and seconds_before == 0)
@@ -322,21 +288,6 @@ test "whichever zone an UNTIL in UTC was worked out in, a series with none ends 
 test "an UNTIL at the last second of a day in UTC means that date to a series with no zone" {
   start = each("20270116", "20270116T090000")
   expect january(["DTSTART:{start} RRULE:FREQ=DAILY;UNTIL=20270118T235959Z"]) == "16 17 18"
-}
-
-// Shows the cancellations up to January 31, 2027 that name no meeting, as DAY:LINE.
-fn missed(events: [Text], from: Date? = none) -> Text {
-  calendar = ical.parse(samples.calendar(events))
-  zones = Zones.of(calendar)
-  expansion = expand(
-    series.read(calendar.children, zones),
-    from,
-    Date { year: 2027, month: 1, day: 31 },
-    zones,
-  )
-  expansion.unmatched
-    .map(notice => "{Date.from_day_number(notice.day).day}:{notice.line}")
-    .join(" ")
 }
 
 test "each value of an EXDATE that names no meeting is pointed out, by the series' day" {
@@ -390,12 +341,10 @@ test "the company's zone reads just the UNTILs that are refused without it, for 
     ("20270116T090000", "FREQ=DAILY"),
     ("20270116T090000", "FREQ=DAILY;BYHOUR=9,10"),
   )
-  end = (times.parse("20270118") else panic("a time")).wall + each(0..24) * 3600 - each(0, 1)
+  end = wall_of("20270118") + each(0..24) * 3600 - each(0, 1)
   main = "DTSTART:{start} RRULE:{rule};UNTIL="
-  events: List<Text> = [main + LocalTime { wall: end, clock: :utc }.property("").value]
-  wanted = slots_of(events) catch _ {
-    slots_of([main + LocalTime { wall: end + hours * 3600, clock: :floating }.property("").value])
-  }
+  events: List<Text> = [main + in_utc(end)]
+  wanted = slots_of(events) catch _ { slots_of([main + floating(end + hours * 3600)]) }
 
   expect slots_of(events, company) == wanted
 }
@@ -454,8 +403,8 @@ test "however an all-day series' exception spells its zone, it names the right d
   ]
   events = each(calendars)
 
-  wall = (times.parse("20270110") else panic("a time")).wall + second
-  written = spelling.replace("@", LocalTime { wall, clock: :floating }.property("").value)
+  wall = wall_of("20270110") + second
+  written = spelling.replace("@", floating(wall))
   day = times.date_digits(if second == 0 { wall } else { wall - offset + company_offset })
   zoned = events.map(event => event.replace("@", written))
   by_date = slots_of(events.map(event => event.replace("@", ":{day}")))
@@ -516,9 +465,9 @@ test "an all-day series ends on the company's day of its UNTIL, unless that look
   (company, offset) =
     each(("America/New_York", -18_000), ("Asia/Kathmandu", 20_700), ("Etc/GMT-14", 50_400))
   into_hour = each(1, 59, 60, 599, 600, 899, 900, 901, 1859, 2699, 2700, 3540)
-  end = (times.parse("20270118") else panic("a time")).wall + each(0..24) * 3600 + into_hour
+  end = wall_of("20270118") + each(0..24) * 3600 + into_hour
   main = "DTSTART:20270116 RRULE:FREQ=DAILY;UNTIL="
-  events: List<Text> = [main + LocalTime { wall: end, clock: :utc }.property("").value]
+  events: List<Text> = [main + in_utc(end)]
 
   // These are a midnight west of UTC, and the second before one east of it.
   hour = times.second_of_day(end) / 3600

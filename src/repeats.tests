@@ -1,11 +1,12 @@
 import ./ical { Property }
+import ./samples
 
 // Shows the first repeats, without their time if it's 09:00.
 fn repeats(first: Str, text: Str, limit: Int = 5) -> Text {
-  start = times.parse(if first.size == 8 { "{first}T090000" } else { first }) else panic("a time")
+  start = samples.wall_of(if first.size == 8 { "{first}T090000" } else { first })
   var found = List<Text>()
-  each_after(rule.read(Property { name: "RRULE", value: text }), start.wall, wall => {
-    found.push(times.LocalTime { wall, clock: :floating }.property("").value.trim_suffix("T090000"))
+  each_after(rule.read(Property { name: "RRULE", value: text }), start, wall => {
+    found.push(samples.floating(wall).trim_suffix("T090000"))
     found.size < limit
   })
 

@@ -2,10 +2,12 @@ import ./samples
 
 const january = Settings { until: Date { year: 2027, month: 1, day: 31 }, max_interval: 2 }
 
-// Returns the report without its totals.
-fn sections(events: [Text]) -> Text {
-  write(rewrite.convert(samples.calendar(events), january), january).lines()[2..].join("\n").trim()
+fn report_on(events: [Text], settings: Settings = january) -> Text {
+  write(rewrite.convert(samples.calendar(events), settings), settings)
 }
+
+// Returns the report without its totals.
+fn sections(events: [Text]) -> Text { report_on(events).lines()[2..].join("\n").trim() }
 
 const mondays = "UID:a DTSTART:20270104 RRULE:FREQ=WEEKLY"
 
@@ -59,7 +61,7 @@ test "the totals count each kind of change apart" {
     "UID:c DTSTART:20270104 RRULE:FREQ=DAILY;COUNT=3",
     "UID:d DTSTART:20270104",
   ]
-  expect write(rewrite.convert(samples.calendar(events), january), january).lines()[..2] == [
+  expect report_on(events).lines()[..2] == [
     "The new calendar has 10 meetings, in 1 weekly series and 6 single events.",
     "Series broken up: 2. Cut short after 2027-01-31: 1.",
   ]
@@ -122,15 +124,14 @@ test "dates are pointed out on just the edits that are applied, even after the e
 test "a missed cancellation that's read in the company's zone has that zone's day" {
   settings = Settings { ..january, zone: "Europe/Berlin" }
   events: List<Text> = ["DTSTART:{each("20270104", "20270104T090000")} EXDATE:20270104T230000Z"]
-  expect write(rewrite.convert(samples.calendar(events), settings), settings)
+  expect report_on(events, settings)
     .contains("The cancellation of Tue 2027-01-05 on line 4 matches no meeting")
 }
 
 test "a cancellation is matched against a rule as the company's zone ends it" {
   settings = Settings { ..january, zone: each("America/New_York", "America/Sao_Paulo") }
   events: List<Text> = ["{mondays};UNTIL=20270118T045959Z EXDATE:20270118"]
-  expect write(rewrite.convert(samples.calendar(events), settings), settings)
-      .contains("matches no meeting")
+  expect report_on(events, settings).contains("matches no meeting")
     == (settings.zone == "America/New_York")
 }
 
@@ -140,7 +141,7 @@ test "an UNTIL that no meeting reaches keeps its reading, so --zone doesn't chan
     "{mondays};UNTIL=20270124T230000Z EXDATE:20270118,20270125",
     "UID:a RECURRENCE-ID;RANGE=THISANDFUTURE:20270111 STATUS:CANCELLED",
   ]
-  expect write(rewrite.convert(samples.calendar(events), settings), settings).ends_with(
+  expect report_on(events, settings).ends_with(
     "(UID a)\n  The cancellation of Mon 2027-01-25 on line 6 matches no meeting of this series.\n"
   )
 }
@@ -148,7 +149,7 @@ test "an UNTIL that no meeting reaches keeps its reading, so --zone doesn't chan
 const stage = Settings { ..january, from: Date { year: 2027, month: 1, day: 18 } }
 
 fn stage_report(events: [Text]) -> List<Text> {
-  write(rewrite.convert(samples.calendar(events), stage), stage).lines().map(line => "{line}")
+  report_on(events, stage).lines().map(line => "{line}")
 }
 
 fn stage_sections(events: [Text]) -> Text { stage_report(events)[3..].join("\n").trim() }
@@ -249,7 +250,7 @@ test "a section has its entries, the meetings under way, the next meeting, and t
 
 // Returns the lines of the edits that the report says are of canceled meetings.
 fn canceled_edits(events: [Text], settings: Settings = january) -> Text {
-  write(rewrite.convert(samples.calendar(events), settings), settings)
+  report_on(events, settings)
     .lines()
     .filter_map(
       line => line.strip_suffix(" edits a canceled meeting, so that meeting was left out.")

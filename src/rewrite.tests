@@ -144,8 +144,7 @@ test "a canceled meeting isn't brought back by a second definition of its zone" 
       + " TZOFFSETFROM:{offset} TZOFFSETTO:{offset} END:STANDARD END:VTIMEZONE"
   })
 
-  event = "BEGIN:VEVENT DTSTART;TZID=X:20270104T090000 EXDATE:20270104T080000Z END:VEVENT"
-  file = "BEGIN:VCALENDAR {zones.join(" ")} {event} END:VCALENDAR".replace(" ", "\n")
+  file = samples.calendar(["DTSTART;TZID=X:20270104T090000 EXDATE:20270104T080000Z"], zones)
   expect convert(file, march) fails ical.Problem { line: 10, .. }
 }
 

@@ -1,8 +1,65 @@
-// Builds small calendars for the tests. An event is written on one line, with spaces between its
-// properties.
+// Builds small calendars for the tests, and expands them. An event is written on one line, with
+// spaces between its properties, and a tilde for a space inside one.
+import time { Date }
+import ./expansion { Expansion }
+import ./ical { Component }
+import ./series { Series }
+import ./slot { Slot }
+import ./times { LocalTime, Wall }
+import ./zones { Zones }
 
 pub fn calendar(events: [Text], heading: [Text] = []) -> Text {
   top = heading.map(line => "{line} ").join("")
   body = events.map(event => "BEGIN:VEVENT {event} END:VEVENT ").join("")
-  "BEGIN:VCALENDAR {top}{body}END:VCALENDAR ".replace(" ", "\r\n")
+  "BEGIN:VCALENDAR {top}{body}END:VCALENDAR ".replace(" ", "\r\n").replace("~", " ")
+}
+
+pub fn parsed(events: [Text]) -> Component { ical.parse(calendar(events)) }
+
+pub fn wall_of(text: Str) -> Wall { (times.parse(text) else panic("a time")).wall }
+pub fn in_utc(wall: Wall) -> Text { LocalTime { wall, clock: :utc }.text() }
+pub fn floating(wall: Wall) -> Text { LocalTime { wall, clock: :floating }.text() }
+
+const jan_31 = Date { year: 2027, month: 1, day: 31 }
+
+// Reads the events as one series, and expands that.
+fn expanded(
+  events: [Text],
+  from: Date?,
+  until: Date,
+  company: Text? = none,
+) -> (Series, Expansion) {
+  old_calendar = parsed(events)
+  zones = Zones.with_company(old_calendar, company)
+  read = series.read(old_calendar.children, zones)
+  (read, expansion.expand(read, from, until, zones))
+}
+
+// Shows the meetings up to January 31, 2027 as DAY@TIME and their rooms, and then any remarks.
+pub fn january(events: [Text], from: Date? = none) -> Text {
+  (read, found) = expanded(events, from, jan_31)
+  var words = found.occurrences.sorted_by(one => one.slot.start.wall).map(one => {
+    start = one.slot.start.text().trim_prefix("202701").replace("T", "@")
+    room = expansion.source(read, one.edit_index).optional("LOCATION")?.value else ""
+    start.trim_suffix("@090000") + room
+  })
+
+  if found.next_day is not none { words.push("cut") }
+  for stray in found.strays {
+    words.push(if stray.is_kept { "kept" } else { "dropped" })
+  }
+
+  words.join(" ")
+}
+
+// Shows the cancellations up to January 31, 2027 that name no meeting, as DAY:LINE.
+pub fn missed(events: [Text], from: Date? = none) -> Text {
+  (_, found) = expanded(events, from, jan_31)
+  found.unmatched.map(notice => "{Date.from_day_number(notice.day).day}:{notice.line}").join(" ")
+}
+
+// Returns the meetings up to the end of 2027, in the order that their series first had them.
+pub fn slots_of(events: [Text], company: Text? = none) -> List<Slot> {
+  (_, found) = expanded(events, none, Date { year: 2027, month: 12, day: 31 }, company)
+  found.occurrences.sorted_by(one => one.original.instant).map(one => one.slot)
 }

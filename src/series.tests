@@ -1,7 +1,7 @@
 import ./samples
 
 fn series_of(events: [Text], dropped: [Text] = []) -> Series {
-  calendar = ical.parse(samples.calendar(events))
+  calendar = samples.parsed(events)
   read(calendar.children, Zones.of(calendar), Set.of(dropped))
 }
 
@@ -13,7 +13,7 @@ fn refusal(events: [Text], dropped: [Text] = []) -> Text {
 const daily = "DTSTART;TZID=Europe/Berlin:20270104T003000 RRULE:FREQ=DAILY"
 
 test "events are grouped by UID, and each that has none stands alone" {
-  groups = group(ical.parse(samples.calendar(["UID:a", "X:1", "UID:b", "UID:a", "X:1"])))
+  groups = group(samples.parsed(["UID:a", "X:1", "UID:b", "UID:a", "X:1"]))
   expect groups.values().map(events => events.size) == [2, 1, 1, 1]
 }
 

@@ -1,7 +1,8 @@
-// Reads an event's times and writes them again. Lines are separated by spaces.
+import ./samples
+
+// Reads an event's times and writes them again.
 fn rewritten(lines: Str, is_series: Bool = false) -> Text {
-  event = "BEGIN:VEVENT\n{lines.replace(" ", "\n")}\nEND:VEVENT"
-  calendar = ical.parse("BEGIN:VCALENDAR\n{event}\nEND:VCALENDAR")
+  calendar = samples.parsed([lines])
   zones = Zones.of(calendar)
   slot = read(calendar.children[0], zones) catch problem { return problem.message }
   slot.properties(is_series, zones).map(property => property.content()).join(" ")

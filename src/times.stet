@@ -59,14 +59,20 @@ pub fn read(property: Property, text: Str) -> LocalTime {
 // Spells a day as in 20270129.
 pub fn date_digits(wall: Wall) -> Text { "{date_of(wall)}".replace("-", "") }
 
-pub fn LocalTime.property(self, name: Str) -> Property {
+// Spells a time as `parse` reads it, without its zone's name.
+pub fn LocalTime.text(self) -> Text {
   date = date_digits(@wall)
+  if @clock is :all_day { return date }
   seconds = second_of_day(@wall)
-  value = "{date}T{(seconds / 3600 * 10_000 + seconds / 60 % 60 * 100 + seconds % 60).zero_pad(6)}"
+  time_of_day = (seconds / 3600 * 10_000 + seconds / 60 % 60 * 100 + seconds % 60).zero_pad(6)
+  if @clock is :utc { "{date}T{time_of_day}Z" } else { "{date}T{time_of_day}" }
+}
+
+pub fn LocalTime.property(self, name: Str) -> Property {
+  value = @text()
   match @clock {
-    :all_day => Property { name, parameters: [ical.parameter("VALUE", "DATE")], value: date }
-    :floating => Property { name, value }
-    :utc => Property { name, value: "{value}Z" }
+    :all_day => Property { name, parameters: [ical.parameter("VALUE", "DATE")], value }
+    :floating | :utc => Property { name, value }
     :zoned(zone_name) => Property { name, parameters: [ical.parameter("TZID", zone_name)], value }
   }
 }
