@@ -1,6 +1,7 @@
 // These tests run the real main on a simulated machine.
 import server/scenarios { CommandResult, check_all_or_nothing, read_file, run_command, write_file }
 import ./samples
+import ./times
 
 const team: Str = embed "../test/team.ics"
 const converted: Str = embed "../test/team-plain.ics"
@@ -13,6 +14,63 @@ fn with_tool(scene: fn()) {
 
 fn refused(exit_code: u8, message: Str) -> CommandResult {
   CommandResult { exit_code, stderr: "plaincal: {message}\n" }
+}
+
+// An hour from 10:00 UTC, or a whole day, which repeats weekly if `count` is over 1. The day is in
+// 2027, as in 0118.
+fn event(
+  uid: Str,
+  day: Str,
+  count: Int = 1,
+  title: Str = "Sync",
+  is_all_day: Bool = false,
+) -> Text {
+  when = if is_all_day {
+    next_day = times.date_digits(samples.wall_of("2027{day}") + times.day_seconds)
+    "DTSTART;VALUE=DATE:2027{day} DTEND;VALUE=DATE:{next_day}"
+  } else {
+    "DTSTART:2027{day}T100000Z DTEND:2027{day}T110000Z"
+  }
+
+  rule = if count > 1 { " RRULE:FREQ=WEEKLY;COUNT={count}" } else { "" }
+  "UID:{uid} {when}{rule} SUMMARY:{title}"
+}
+
+fn duties(uid: Str, day: Str, count: Int = 1) -> Text {
+  event(uid, day, count, "Duty", is_all_day: true)
+}
+
+// Makes `replacement` an edit of the meeting at 10:00 UTC on `day`.
+fn edit_of(day: Str, replacement: Str, is_onward: Bool = false) -> Text {
+  range = if is_onward { ";RANGE=THISANDFUTURE" } else { "" }
+  "RECURRENCE-ID{range}:2027{day}T100000Z {replacement}"
+}
+
+// With no `heading`, the first event begins on line 3.
+fn run_on(
+  events: [Text],
+  options: Str = "",
+  until: Str = "2027-12-31",
+  heading: [Text] = [],
+) -> CommandResult {
+  write_file("old.ics", samples.calendar(events, ["VERSION:2.0"] + heading))
+  run_command("old.ics --until {until} {options}")
+}
+
+fn new_calendar(entries: [Text], heading: [Text] = []) -> Text {
+  samples.calendar(entries, ["VERSION:2.0", "PRODID:-//plaincal//EN"] + heading)
+}
+
+fn expect_converted(done: CommandResult, entries: [Text], in_report: Str, heading: [Text] = []) {
+  expect done.exit_code == 0
+  expect done.stdout == new_calendar(entries, heading)
+  expect done.stderr.contains(in_report)
+}
+
+// Checks a stage's whole calendar and its whole report.
+fn expect_stage(events: [Text], from: Str, until: Str, entries: [Text], whole_report: Str) {
+  expect run_on(events, "--from {from}", until)
+    == CommandResult { stdout: new_calendar(entries), stderr: "{whole_report}\n" }
 }
 
 test "the new calendar and the report are printed or saved" with scenarios {
@@ -71,29 +129,11 @@ test "whatever fails, the new calendar is whole or absent" with scenarios {
   })
 }
 
-// Converts the events up to the end of 2027. The first of them begins on line 3.
-fn run_on(events: [Text], options: Str = "") -> CommandResult {
-  write_file("old.ics", samples.calendar(events, ["VERSION:2.0"]))
-  run_command("old.ics --until 2027-12-31 {options}")
-}
-
-fn expect_converted(done: CommandResult, events: [Text], in_report: Str) {
-  expect done.exit_code == 0
-  expect done.stdout == samples.calendar(events, ["VERSION:2.0", "PRODID:-//plaincal//EN"])
-  expect done.stderr.contains(in_report)
-}
-
-// A meeting at 10:00 UTC on a day of January, which repeats if `count` is over 1.
-fn sync(uid: Str, day: Str, count: Int) -> Text {
-  rule = if count > 1 { " RRULE:FREQ=WEEKLY;COUNT={count}" } else { "" }
-  "UID:{uid} DTSTART:202701{day}T100000Z DTEND:202701{day}T110000Z{rule} SUMMARY:Sync"
-}
-
 test "an EXDATE that misses its meeting is reported, and the meeting stays" with scenarios {
   with_tool(() => {
     expect_converted(
-      run_on(["{sync("s", "04", 4)} EXDATE:20270111T090000Z"]),
-      [sync("s", "04", 4)],
+      run_on(["{event("s", "0104", 4)} EXDATE:20270111T090000Z"]),
+      [event("s", "0104", 4)],
       "The cancellation of Mon 2027-01-11 on line 9 matches no meeting of this series.",
     )
   })
@@ -103,8 +143,8 @@ test "a cancellation of this and future meetings that misses the first is report
   with_tool(() => {
     id = "RECURRENCE-ID;RANGE=THISANDFUTURE:20270118T110000Z"
     expect_converted(
-      run_on([sync("s", "04", 4), "UID:s {id} DTSTART:20270118T110000Z STATUS:CANCELLED"]),
-      [sync("s", "04", 3)],
+      run_on([event("s", "0104", 4), "UID:s {id} DTSTART:20270118T110000Z STATUS:CANCELLED"]),
+      [event("s", "0104", 3)],
       "The cancellation of Mon 2027-01-18 on line 10 matches no meeting of this series.",
     )
   })
@@ -112,11 +152,10 @@ test "a cancellation of this and future meetings that misses the first is report
 
 test "an EXDATE on an edit of one meeting is reported, and still ignored" with scenarios {
   with_tool(() => {
-    in_elm = "{sync("s", "11", 1)} LOCATION:Elm"
-    edited = in_elm.replace("UID:s", "UID:s RECURRENCE-ID:20270111T100000Z")
+    edited = "{edit_of("0111", event("s", "0111"))} LOCATION:Elm"
     expect_converted(
-      run_on([sync("s", "04", 4), "{edited} EXDATE:20270118T100000Z"]),
-      [sync("s", "04", 1), in_elm.replace("UID:s", "UID:s-2"), sync("s-3", "18", 2)],
+      run_on([event("s", "0104", 4), "{edited} EXDATE:20270118T100000Z"]),
+      [event("s", "0104"), "{event("s-2", "0111")} LOCATION:Elm", event("s-3", "0118", 2)],
       "The EXDATE on line 17 is on an edit of one meeting, and was ignored.",
     )
   })
@@ -125,21 +164,13 @@ test "an EXDATE on an edit of one meeting is reported, and still ignored" with s
 test "a proposal, or a calendar of another scale, isn't turned into meetings" with scenarios {
   with_tool(() => {
     for line in ["METHOD:COUNTER", "CALSCALE:HEBREW"] {
-      write_file("old.ics", samples.calendar([sync("s", "04", 4)], ["VERSION:2.0", line]))
-      done = run_command("old.ics --until 2027-12-31")
+      done = run_on([event("s", "0104", 4)], heading: [line])
       expect done.exit_code == 1 and done.stdout == "" and done.stderr.contains("line 3")
     }
   })
 }
 
 const duty = "UID:d DTSTART;VALUE=DATE:20270104 RRULE:FREQ=WEEKLY"
-
-// Whole Mondays of January, from `day` on.
-fn duties(uid: Str, day: Int, count: Int) -> Text {
-  rule = if count > 1 { " RRULE:FREQ=WEEKLY;COUNT={count}" } else { "" }
-  "UID:{uid} DTSTART;VALUE=DATE:202701{day.zero_pad(2)}"
-    + " DTEND;VALUE=DATE:202701{(day + 1).zero_pad(2)}{rule} SUMMARY:Duty"
-}
 
 test "--zone reads an exception in UTC, and leaves a time that's clear alone" with scenarios {
   with_tool(() => {
@@ -151,7 +182,7 @@ test "--zone reads an exception in UTC, and leaves a time that's clear alone" wi
     expect_converted(
       run_on(events, "--zone Europe/Berlin"),
       [
-        duties("d", 4, 2),
+        duties("d", "0104", 2),
         "{floating};COUNT=2 SUMMARY:Sync",
         "UID:s-2 DTSTART:20270405T100000 DTEND:20270405T110000 SUMMARY:Sync",
       ],
@@ -176,17 +207,17 @@ test "an UNTIL that's midnight in Berlin is refused, or read in --zone" with sce
 
     expect_converted(
       run_on([main_event], "--zone Europe/Berlin"),
-      [duties("d", 4, 3)],
+      [duties("d", "0104", 3)],
       "3 meetings",
     )
     expect_converted(
       run_on([main_event], "--zone America/New_York"),
-      [duties("d", 4, 2)],
+      [duties("d", "0104", 2)],
       "2 meetings",
     )
     expect_converted(
       run_on(["{main_event} EXDATE:20270110T230000Z"], "--zone Europe/Berlin"),
-      [duties("d", 4, 1), duties("d-2", 18, 1)],
+      [duties("d", "0104"), duties("d-2", "0118")],
       "broken up",
     )
   })
@@ -209,21 +240,12 @@ test "a stage may be one day long" with scenarios {
   })
 }
 
-// Checks a stage's whole calendar and its whole report.
-fn expect_stage(events: [Text], from: Str, until: Str, entries: [Text], whole_report: Str) {
-  write_file("old.ics", samples.calendar(events, ["VERSION:2.0"]))
-  expect run_command("old.ics --from {from} --until {until}") == CommandResult {
-    stdout: samples.calendar(entries, ["VERSION:2.0", "PRODID:-//plaincal//EN"]),
-    stderr: "{whole_report}\n",
-  }
-}
-
 test "a stage leaves out what's over, and only renames what began earlier" with scenarios {
   with_tool(() => {
-    kickoff = sync("past", "05", 2).replace("Sync", "Kickoff")
-    course = sync("w", "20", 3).replace("Sync", "Course")
-    events: List<Text> = [kickoff, "{sync("s", "04", 6)} EXDATE:20270111T100000Z", course]
-    expect_stage(events, "2027-01-18", "2027-12-31", [sync("s-20270118", "18", 4), course], """
+    kickoff = event("past", "0105", 2, "Kickoff")
+    course = event("w", "0120", 3, "Course")
+    events: List<Text> = [kickoff, "{event("s", "0104", 6)} EXDATE:20270111T100000Z", course]
+    expect_stage(events, "2027-01-18", "2027-12-31", [event("s-20270118", "0118", 4), course], """
       The new calendar has 7 meetings, in 2 weekly series and 0 single events.
       Series broken up: 0. Cut short after 2027-12-31: 0.
       Left out before 2027-01-18: 3 meetings.
@@ -237,8 +259,8 @@ test "a stage leaves out what's over, and only renames what began earlier" with 
 test "the next stage takes up what the first one left out" with scenarios {
   with_tool(() => {
     audit = "UID:o DTSTART:20270210T140000Z DTEND:20270210T150000Z SUMMARY:Audit"
-    events: List<Text> = ["{sync("s", "04", 1)} RRULE:FREQ=WEEKLY EXDATE:20270201T100000Z", audit]
-    expect_stage(events, "2027-01-04", "2027-01-31", [sync("s-20270104", "04", 4)], """
+    events: List<Text> = ["{event("s", "0104")} RRULE:FREQ=WEEKLY EXDATE:20270201T100000Z", audit]
+    expect_stage(events, "2027-01-04", "2027-01-31", [event("s-20270104", "0104", 4)], """
       The new calendar has 4 meetings, in 1 weekly series and 0 single events.
       Series broken up: 0. Cut short after 2027-01-31: 2.
       Left out before 2027-01-04: 0 meetings.
@@ -251,7 +273,7 @@ test "the next stage takes up what the first one left out" with scenarios {
         It next meets on Wed 2027-02-10.
       """)
 
-    in_february = sync("s-20270108", "08", 3).replace("202701", "202702")
+    in_february = event("s-20270208", "0208", 3)
     expect_stage(events, "2027-02-01", "2027-02-22", [in_february, audit], """
       The new calendar has 4 meetings, in 1 weekly series and 1 single event.
       Series broken up: 0. Cut short after 2027-02-22: 1.
@@ -264,24 +286,18 @@ test "the next stage takes up what the first one left out" with scenarios {
   })
 }
 
-// Moves one of the meetings of `sync`. The days are in 2027, as in 0118.
-fn moved_sync(from: Str, to: Str, room: Str) -> Text {
-  "UID:s RECURRENCE-ID:2027{from}T100000Z DTSTART:2027{to}T100000Z DTEND:2027{to}T110000Z"
-    + " SUMMARY:Sync LOCATION:{room}"
-}
-
 test "a stage goes by where meetings were moved to, and follows an earlier edit" with scenarios {
   with_tool(() => {
     events: List<Text> = [
-      "{sync("s", "04", 1)} RRULE:FREQ=WEEKLY LOCATION:Oak",
-      moved_sync("0104", "0120", "Oak"),
-      moved_sync("0111", "0111", "Elm").replace("-ID:", "-ID;RANGE=THISANDFUTURE:"),
-      moved_sync("0118", "0115", "Elm"),
-      moved_sync("0301", "0211", "Elm"),
+      "{event("s", "0104")} RRULE:FREQ=WEEKLY LOCATION:Oak",
+      "{edit_of("0104", event("s", "0120"))} LOCATION:Oak",
+      "{edit_of("0111", event("s", "0111"), is_onward: true)} LOCATION:Elm",
+      "{edit_of("0118", event("s", "0115"))} LOCATION:Elm",
+      "{edit_of("0301", event("s", "0211"))} LOCATION:Elm",
     ]
     entries: List<Text> = [
-      "{sync("s-20270120", "20", 1)} LOCATION:Oak",
-      "{sync("s-20270125", "25", 3)} LOCATION:Elm",
+      "{event("s-20270120", "0120")} LOCATION:Oak",
+      "{event("s-20270125", "0125", 3)} LOCATION:Elm",
     ]
     expect_stage(events, "2027-01-18", "2027-02-08", entries, """
       The new calendar has 4 meetings, in 1 weekly series and 1 single event.
@@ -325,7 +341,7 @@ test "a stage's UIDs tell apart two entries on one day, and avoid an old one" wi
     )
     events: List<Text> = [
       "UID:s {nine} RRULE:FREQ=WEEKLY;BYHOUR=9,15;COUNT=4 RDATE:20270120T090000Z SUMMARY:Sync",
-      sync("s-20270120", "06", 1).replace("Sync", "Audit"),
+      event("s-20270120", "0106", title: "Audit"),
     ]
     entries: List<Text> = [
       "UID:s-20270118 {nine} RRULE:FREQ=WEEKLY;COUNT=2 SUMMARY:Sync",
@@ -347,10 +363,11 @@ test "a stage's UIDs tell apart two entries on one day, and avoid an old one" wi
 
 test "a stage with no meetings still reports its missed cancellations" with scenarios {
   with_tool(() => {
-    times = "DTSTART:20270104T100000Z DTEND:20270104T110000Z"
     events: List<Text> = [
-      "UID:s {times} RRULE:FREQ=WEEKLY;COUNT=2 EXDATE:20270111T090000Z,20270118T100000Z SUMMARY:Sync",
-      "UID:m {times.replace("0104", "0105")} RRULE:FREQ=MONTHLY;BYDAY=1TU EXDATE:20270119T100000Z SUMMARY:Board",
+      "UID:s DTSTART:20270104T100000Z DTEND:20270104T110000Z RRULE:FREQ=WEEKLY;COUNT=2"
+        + " EXDATE:20270111T090000Z,20270118T100000Z SUMMARY:Sync",
+      "UID:m DTSTART:20270105T100000Z DTEND:20270105T110000Z RRULE:FREQ=MONTHLY;BYDAY=1TU"
+        + " EXDATE:20270119T100000Z SUMMARY:Board",
     ]
     expect_stage(events, "2027-01-18", "2027-01-31", [], """
       The new calendar has 0 meetings, in 0 weekly series and 0 single events.
@@ -367,24 +384,22 @@ test "a stage with no meetings still reports its missed cancellations" with scen
   })
 }
 
-// An edit of the meeting of `sync` on a day of January, which doesn't move it.
-fn edited_sync(day: Str) -> Text {
-  sync("s", day, 1).replace("UID:s", "UID:s RECURRENCE-ID:202701{day}T100000Z")
-}
-
 test "--drop joins up a series that one property split, with or without --from" with scenarios {
   with_tool(() => {
     name = "X-MICROSOFT-CDO-INSTTYPE"
-    events: List<Text> = ["{sync("s", "04", 4)} {name}:1", "{edited_sync("11")} {name}:3"]
+    events: List<Text> = [
+      "{event("s", "0104", 4)} {name}:1",
+      "{edit_of("0111", event("s", "0111"))} {name}:3",
+    ]
     expect run_on(events).stderr.contains("Series broken up: 1.")
     expect_converted(
       run_on(events, "--drop {name}"),
-      [sync("s", "04", 4)],
+      [event("s", "0104", 4)],
       "4 meetings, in 1 weekly series and 0 single events.",
     )
     expect_converted(
       run_on(events, "--from 2027-01-01 --drop {name}"),
-      [sync("s", "04", 4)],
+      [event("s", "0104", 4)],
       "Left out before 2027-01-01: 0 meetings.",
     )
   })
@@ -393,13 +408,13 @@ test "--drop joins up a series that one property split, with or without --from" 
 test "--drop takes several names in any case, even one that's absent or repeated" with scenarios {
   with_tool(() => {
     events: List<Text> = [
-      sync("s", "04", 4),
-      "{edited_sync("11")} STATUS:CONFIRMED",
-      "{edited_sync("18")} CATEGORIES;LANGUAGE=en:Blue categories:Red",
+      event("s", "0104", 4),
+      "{edit_of("0111", event("s", "0111"))} STATUS:CONFIRMED",
+      "{edit_of("0118", event("s", "0118"))} CATEGORIES;LANGUAGE=en:Blue categories:Red",
     ]
     expect_converted(
       run_on(events, "--drop status --drop Categories --drop CATEGORIES --drop X-ABSENT"),
-      [sync("s", "04", 4)],
+      [event("s", "0104", 4)],
       "Series broken up: 0.",
     )
   })
@@ -409,13 +424,13 @@ test "--drop takes a whole name, and another difference still splits a series" w
   with_tool(() => {
     (oak, elm) = ("X-TAG-COLOR:blue LOCATION:Oak", "X-TAG-COLOR:blue LOCATION:Elm")
     events: List<Text> = [
-      "{sync("s", "04", 4)} X-TAG:1 {oak}",
-      "{edited_sync("11")} X-TAG:2 {oak}",
-      "{edited_sync("25")} X-TAG:3 {elm}",
+      "{event("s", "0104", 4)} X-TAG:1 {oak}",
+      "{edit_of("0111", event("s", "0111"))} X-TAG:2 {oak}",
+      "{edit_of("0125", event("s", "0125"))} X-TAG:3 {elm}",
     ]
     expect_converted(
       run_on(events, "--drop X-TAG"),
-      ["{sync("s", "04", 3)} {oak}", "{sync("s-2", "25", 1)} {elm}"],
+      ["{event("s", "0104", 3)} {oak}", "{event("s-2", "0125")} {elm}"],
       "Sync (UID s): broken up",
     )
   })
@@ -423,30 +438,28 @@ test "--drop takes a whole name, and another difference still splits a series" w
 
 test "--drop applies to an appointment, and not to its reminder or the heading" with scenarios {
   with_tool(() => {
-    visit = sync("o", "05", 1).replace("Sync", "Visit")
+    visit = event("o", "0105", title: "Visit")
     alarm = "BEGIN:VALARM ACTION:DISPLAY DESCRIPTION:Soon TRIGGER:-PT5M END:VALARM"
-    named = "VERSION:2.0\r\nDESCRIPTION:Our team\r\n"
-    file = samples.calendar(["{visit} DESCRIPTION:Agenda {alarm}"], ["VERSION:2.0"])
-    write_file("old.ics", file.replace("VERSION:2.0\r\n", named))
-
-    done = run_command("old.ics --until 2027-12-31 --drop DESCRIPTION")
-    plain = samples.calendar(["{visit} {alarm}"], ["VERSION:2.0", "PRODID:-//plaincal//EN"])
-    expect done.exit_code == 0
-    expect done.stdout == plain.replace("//EN\r\n", "//EN\r\nDESCRIPTION:Our team\r\n")
-    expect done.stderr.contains("1 meeting, in 0 weekly series and 1 single event.")
+    heading: List<Text> = ["DESCRIPTION:Our~team"]
+    expect_converted(
+      run_on(["{visit} DESCRIPTION:Agenda {alarm}"], "--drop DESCRIPTION", heading: heading),
+      ["{visit} {alarm}"],
+      "1 meeting, in 0 weekly series and 1 single event.",
+      heading,
+    )
   })
 }
 
 test "the report keeps a title that's dropped" with scenarios {
   with_tool(() => {
     events: List<Text> = [
-      "{sync("s", "04", 1)} RRULE:FREQ=WEEKLY LOCATION:Oak",
-      "{edited_sync("18")}-with-cake LOCATION:Oak",
+      "{event("s", "0104")} RRULE:FREQ=WEEKLY LOCATION:Oak",
+      "{edit_of("0118", event("s", "0118", title: "Sync~with~cake"))} LOCATION:Oak",
     ]
-    write_file("old.ics", samples.calendar(events, ["VERSION:2.0"]).replace("-with-", " with "))
+    untitled = "UID:s-20270111 DTSTART:20270111T100000Z DTEND:20270111T110000Z"
     expect_converted(
-      run_command("old.ics --from 2027-01-11 --until 2027-01-31 --drop SUMMARY"),
-      [sync("s-20270111", "11", 3).replace("SUMMARY:Sync", "LOCATION:Oak")],
+      run_on(events, "--from 2027-01-11 --drop SUMMARY", until: "2027-01-31"),
+      ["{untitled} RRULE:FREQ=WEEKLY;COUNT=3 LOCATION:Oak"],
       "Sync (UID s): began earlier, cut short",
     )
   })
@@ -474,10 +487,10 @@ test "a TZID on an all-day series' exception needs --zone, unless it's at midnig
     expect run_on([unclear])
       == refused(1, "line 8: EXDATE has a time zone, but its series has none. Give one with --zone")
 
-    clear = "{duties("m", 4, 3)} EXDATE;TZID=Asia/Tokyo:20270118T000000"
+    clear = "{duties("m", "0104", 3)} EXDATE;TZID=Asia/Tokyo:20270118T000000"
     expect_converted(
       run_on([unclear, clear], "--zone Europe/Berlin"),
-      [duties("d", 9, 1), duties("d-2", 10, 1), duties("d-3", 12, 1), duties("m", 4, 2)],
+      [duties("d", "0109"), duties("d-2", "0110"), duties("d-3", "0112"), duties("m", "0104", 2)],
       "5 meetings, in 1 weekly series and 3 single events.",
     )
   })
@@ -526,13 +539,17 @@ test "an UNTIL that's no zone's midnight is refused, or read in --zone" with sce
       )
     }
 
-    at_midnight = "{duty};UNTIL=20270118T050000Z SUMMARY:Duty".replace("UID:d", "UID:m")
+    at_midnight = "{duties("m", "0104")} RRULE:FREQ=WEEKLY;UNTIL=20270118T050000Z"
     expect_converted(
       run_on([in_new_york, at_midnight], "--zone America/New_York"),
-      [duties("d", 4, 2), duties("m", 4, 3)],
+      [duties("d", "0104", 2), duties("m", "0104", 3)],
       "5 meetings, in 2 weekly series and 0 single events.",
     )
-    expect_converted(run_on([in_berlin], "--zone Europe/Berlin"), [duties("d", 4, 3)], "3 meetings")
+    expect_converted(
+      run_on([in_berlin], "--zone Europe/Berlin"),
+      [duties("d", "0104", 3)],
+      "3 meetings",
+    )
   })
 }
 
