@@ -88,6 +88,25 @@ test "a longer interval can be allowed" with scenarios {
   })
 }
 
+test "last Fridays become runs of every four weeks, which a five-week gap ends" with scenarios {
+  with_tool(() => {
+    january = "DTSTART;TZID=Europe/Berlin:20270129T160000 DTEND;TZID=Europe/Berlin:20270129T170000"
+    april = "DTSTART;TZID=Europe/Berlin:20270430T160000 DTEND;TZID=Europe/Berlin:20270430T170000"
+    fridays = "UID:f {january} RRULE:FREQ=MONTHLY;BYDAY=-1FR SUMMARY:Demos"
+    rest = "RRULE:FREQ=WEEKLY;INTERVAL=4;COUNT=3 SUMMARY:Demos"
+    expect_converted(
+      run_on([fridays], "--max-interval 4", until: "2027-06-30"),
+      ["UID:f {january} {rest}", "UID:f-2 {april} {rest}"],
+      """
+        Demos (UID f): broken up, cut short
+          Fri 2027-01-29 16:00, every 4 weeks, 3 times (UID f)
+          Fri 2027-04-30 16:00, every 4 weeks, 3 times (UID f-2)
+
+        """,
+    )
+  })
+}
+
 test "a calendar that's refused leaves the output alone" with scenarios {
   with_tool(() => {
     write_file("bad.ics", samples.calendar(["DTSTART:20270101", "DTSTART:20270230"]))
@@ -566,6 +585,147 @@ test "a moved meeting that's canceled is left out, and reported" with scenarios 
         "UID:s-2 DTSTART:20270118T100000Z RRULE:FREQ=WEEKLY;COUNT=2",
       ],
       "The event on line 9 edits a canceled meeting, so that meeting was left out.",
+    )
+  })
+}
+
+// Half an hour from 09:00 on a day of March, in the zone that Outlook has for New York.
+fn eastern_times(day: Str) -> Text {
+  at = "TZID=Eastern~Standard~Time:202703{day}"
+  "DTSTART;{at}T090000 DTEND;{at}T093000"
+}
+
+test "exceptions in UTC find their meetings in the calendar's own zone, as its clocks change"
+    with scenarios {
+  with_tool(() => {
+    zone: List<Text> = [
+      "BEGIN:VTIMEZONE TZID:Eastern~Standard~Time",
+      "BEGIN:STANDARD DTSTART:16010101T020000 TZOFFSETFROM:-0400 TZOFFSETTO:-0500",
+      "RRULE:FREQ=YEARLY;BYDAY=1SU;BYMONTH=11 END:STANDARD",
+      "BEGIN:DAYLIGHT DTSTART:16010101T020000 TZOFFSETFROM:-0500 TZOFFSETTO:-0400",
+      "RRULE:FREQ=YEARLY;BYDAY=2SU;BYMONTH=3 END:DAYLIGHT",
+      "END:VTIMEZONE",
+    ]
+    ann = "ATTENDEE;CN=Ann:mailto:ann@example.com"
+    events: List<Text> = [
+      "UID:s {eastern_times("08")} RRULE:FREQ=WEEKLY;BYDAY=MO,WE;COUNT=6"
+        + " EXDATE:20270322T130000Z LOCATION:Oak {ann}",
+      "UID:s RECURRENCE-ID:20270310T140000Z DTSTART:20270310T140000Z DTEND:20270310T143000Z"
+        + " LOCATION:Elm {ann}",
+    ]
+    expect_converted(
+      run_on(events, heading: zone),
+      [
+        "UID:s {eastern_times("08")} RRULE:FREQ=WEEKLY;COUNT=2 LOCATION:Oak {ann}",
+        "UID:s-2 {eastern_times("10")} LOCATION:Elm {ann}",
+        "UID:s-3 {eastern_times("17")} RRULE:FREQ=WEEKLY;COUNT=2 LOCATION:Oak {ann}",
+      ],
+      "5 meetings, in 2 weekly series and 1 single event.",
+      zone,
+    )
+  })
+}
+
+test "a this and future edit moves the later meetings, apart from one with its own edit"
+    with scenarios {
+  with_tool(() => {
+    events: List<Text> = [
+      "UID:s DTSTART:20270104T100000Z RRULE:FREQ=WEEKLY;COUNT=6 LOCATION:Oak",
+      edit_of("0118", "UID:s DTSTART:20270119T140000Z LOCATION:Elm", is_onward: true),
+      edit_of("0201", "UID:s DTSTART:20270201T100000Z LOCATION:Ash"),
+    ]
+    expect_converted(
+      run_on(events),
+      [
+        "UID:s DTSTART:20270104T100000Z RRULE:FREQ=WEEKLY;COUNT=2 LOCATION:Oak",
+        "UID:s-2 DTSTART:20270119T140000Z RRULE:FREQ=WEEKLY;COUNT=2 LOCATION:Elm",
+        "UID:s-3 DTSTART:20270201T100000Z LOCATION:Ash",
+        "UID:s-4 DTSTART:20270209T140000Z LOCATION:Elm",
+      ],
+      "6 meetings, in 2 weekly series and 2 single events.",
+    )
+  })
+}
+
+test "a later DTSTAMP cancels an event, and a higher SEQUENCE brings one back" with scenarios {
+  with_tool(() => {
+    audit = "UID:a DTSTART:20270301T150000Z SUMMARY:Audit"
+    board = "UID:b DTSTART:20270302T160000Z SUMMARY:Board SEQUENCE:10"
+    events: List<Text> = [
+      "{audit} DTSTAMP:20270105T120000Z",
+      "{audit} DTSTAMP:20270105T140000Z STATUS:CANCELLED",
+      "UID:b DTSTART:20270302T150000Z SUMMARY:Board SEQUENCE:9 DTSTAMP:20270106T120000Z STATUS:CANCELLED",
+      board,
+    ]
+    expect_converted(run_on(events), [board], """
+      Audit (UID a): canceled
+        The event on line 3 has a newer version, and was left out.
+
+      Board (UID b): kept whole
+        Tue 2027-03-02 16:00 UTC, once (UID b)
+        The event on line 16 has a newer version, and was left out.
+
+      """)
+  })
+}
+
+test "versions that differ only in stamps that can't be compared are refused, unless those are dropped"
+    with scenarios {
+  with_tool(() => {
+    audit = "UID:s DTSTART:20270301T150000Z SUMMARY:Audit"
+    events: List<Text> = [audit, "{audit} DTSTAMP:20270105T120000Z"]
+    expect run_on(events) == refused(
+      1,
+      "line 3: this event has the same UID as the one on line 8, and neither is newer",
+    )
+    expect_converted(
+      run_on(events, "--drop DTSTAMP"),
+      [audit],
+      "The event on line 3 has a newer version, and was left out.",
+    )
+  })
+}
+
+test "the notes on stray edits come before those on cancellations, and a to-do's is last"
+    with scenarios {
+  with_tool(() => {
+    weekly = "UID:s DTSTART:20270104T100000Z RRULE:FREQ=WEEKLY"
+    events: List<Text> = [
+      "{weekly};COUNT=3 EXDATE:20270105T100000Z,20270118T100000Z",
+      edit_of("0118", "UID:s DTSTART:20270119T100000Z"),
+      edit_of("0106", "UID:s DTSTART:20270106T100000Z"),
+      edit_of("0125", "UID:s DTSTART:20270125T110000Z"),
+    ]
+    to_do = "BEGIN:VTODO\r\nSUMMARY:Book rooms\r\nEND:VTODO\r\n"
+    before_end = samples.calendar(events, ["VERSION:2.0"]).trim_suffix("END:VCALENDAR\r\n")
+    write_file("old.ics", "{before_end}{to_do}END:VCALENDAR\r\n")
+    expect_converted(
+      run_command("old.ics --until 2027-12-31"),
+      ["{weekly};COUNT=2", "UID:s-2 DTSTART:20270106T100000Z"],
+      """
+          The event on line 14 replaces no meeting of this series, so it counts as an extra one.
+          The event on line 19 replaces a meeting after this series ended, and was left out.
+          The cancellation of Tue 2027-01-05 on line 7 matches no meeting of this series.
+          The event on line 9 edits a canceled meeting, so that meeting was left out.
+
+        The VTODO on line 24 isn't an event, and was left out.
+
+        """,
+    )
+  })
+}
+
+test "with no main event, a TZID on one RECURRENCE-ID puts the series in that zone" with scenarios {
+  with_tool(() => {
+    events: List<Text> = [
+      "UID:d RECURRENCE-ID;VALUE=DATE:20270110 DTSTART;VALUE=DATE:20270110",
+      "UID:d RECURRENCE-ID;VALUE=DATE:20270111 DTSTART;VALUE=DATE:20270111",
+      "UID:d RECURRENCE-ID;TZID=UTC:20270110T230000 STATUS:CANCELLED SEQUENCE:1",
+    ]
+    expect_converted(
+      run_on(events, "--zone Europe/Berlin"),
+      ["UID:d DTSTART;VALUE=DATE:20270111 DTEND;VALUE=DATE:20270112"],
+      "1 meeting, in 0 weekly series and 1 single event.",
     )
   })
 }
