@@ -173,7 +173,7 @@ pub fn read(events: [Component], zones: Zones, dropped: Set<Text> = Set()) -> Se
 
   // So does every event that cancels or edits a meeting, or else a version that's at least as new.
   claim if succeeds and (result.pattern is not none or not has_main(events)) {
-    first = start_of(result.pattern, events)
+    first = start_of(result.pattern, events, zones)
     every event in events {
       every reach: Reach {
         counts(event, reach, events, first, result.edits, result.canceled, zones)
@@ -183,7 +183,7 @@ pub fn read(events: [Component], zones: Zones, dropped: Set<Text> = Set()) -> Se
 
   // A canceled meeting is held only if a newer version of the cancellation is about it too.
   claim if succeeds and (result.pattern is not none or not has_main(events)) {
-    first = start_of(result.pattern, events)
+    first = start_of(result.pattern, events, zones)
     every event in events {
       every meeting: Original {
         if cancels(event, first, meeting, zones) and is_spared(meeting, result.canceled) {
@@ -195,7 +195,7 @@ pub fn read(events: [Component], zones: Zones, dropped: Set<Text> = Set()) -> Se
 
   // The later meetings lose a "this and future" edit only to another such event.
   claim if succeeds and (result.pattern is not none or not has_main(events)) {
-    first = start_of(result.pattern, events)
+    first = start_of(result.pattern, events, zones)
     every event in events {
       not says_onward(event) or any newer in events {
         replaces(newer, event, first, zones)
@@ -213,7 +213,7 @@ pub fn read(events: [Component], zones: Zones, dropped: Set<Text> = Set()) -> Se
 
   // Every edit of a canceled meeting is listed, unless it's outdated.
   claim if succeeds and (result.pattern is not none or not has_main(events)) {
-    first = start_of(result.pattern, events)
+    first = start_of(result.pattern, events, zones)
     lists_canceled_edits(
       result.canceled_edits, events, first, result.canceled, result.outdated, zones,
     )
@@ -221,7 +221,7 @@ pub fn read(events: [Component], zones: Zones, dropped: Set<Text> = Set()) -> Se
 
   // Nothing else is canceled or edited.
   claim if succeeds {
-    first = start_of(result.pattern, events)
+    first = start_of(result.pattern, events, zones)
     every meeting: Original {
       is_spared(meeting, result.canceled)
         or (result.pattern is some(pattern)
@@ -231,7 +231,7 @@ pub fn read(events: [Component], zones: Zones, dropped: Set<Text> = Set()) -> Se
   }
 
   claim if succeeds {
-    first = start_of(result.pattern, events)
+    first = start_of(result.pattern, events, zones)
     every change in result.edits { is_edit_by(events, first, change, zones) }
   }
 
@@ -245,7 +245,7 @@ pub fn read(events: [Component], zones: Zones, dropped: Set<Text> = Set()) -> Se
     pattern = given
   }
 
-  first = start_of(pattern, events)
+  first = start_of(pattern, events, zones)
   edits = read_exceptions(events, first, dropped, edit canceled, edit outdated, zones)
   var onward = List<Size>()
   for index, change in edits {
@@ -352,15 +352,16 @@ fn latest_main(events: [Component], dropped: Set<Text>, edit outdated: List<Int>
 }
 
 // Returns when the pattern starts, which gives the series its clock. With no pattern, the meeting
-// whose RECURRENCE-ID says the most about that clock stands in for it. One that can't be read is
-// refused later.
-fn start_of(pattern: Pattern?, events: [Component]) -> LocalTime? {
+// whose RECURRENCE-ID says the most about that clock stands in for it. One that can't be read, or
+// whose zone is unknown, is refused later.
+fn start_of(pattern: Pattern?, events: [Component], zones: Zones) -> LocalTime? {
   claim if pattern is some(given) { result == given.first.start }
 
   if pattern is some(given) { return given.first.start }
   named = events
     .flat_map(event => event.all("RECURRENCE-ID"))
     .filter_map(id => times.parse(id.value.trim(), id.parameter("TZID")))
+    .filter(start => zones.knows(start.clock))
   named.min_by(start => (vagueness(start.clock), start.wall))
 }
 

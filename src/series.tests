@@ -125,3 +125,12 @@ test "copies are accepted whatever their stamps, but a stamp that isn't dropped 
   expect series_of(events, ["DTSTAMP"]).outdated == [2]
   expect refusal(events).ends_with("and neither is newer")
 }
+
+test "with no main event, a RECURRENCE-ID in an unknown zone is refused wherever it comes" {
+  var events: List<Text> = [
+    "RECURRENCE-ID{each(":20270104", ":20270104T100000", ":20270104T100000Z", ";TZID=UTC:20270118T100000")} DTSTART:20270104",
+    "RECURRENCE-ID;TZID=Mars:20270111T100000 DTSTART:20270111",
+  ]
+  if each(false, true) { events.reverse() }
+  expect refusal(events) == "RECURRENCE-ID is in the unknown time zone \"Mars\""
+}

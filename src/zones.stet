@@ -80,6 +80,10 @@ pub fn Zones.read(self, property: Property, text: Str) -> LocalTime {
   local
 }
 
+pub fn Zones.knows(self, clock: Clock) -> Bool {
+  if clock is :zoned(name) { @by_name.has(name) } else { true }
+}
+
 // As RFC 5545 says, a time that the clocks skip or repeat has the offset from before the change.
 pub fn Zones.instant(self, local: LocalTime) -> Int {
   :zoned(name) = local.clock else return local.wall
