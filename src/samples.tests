@@ -20,6 +20,16 @@ pub fn wall_of(text: Str) -> Wall { (times.parse(text) else panic("a time")).wal
 pub fn in_utc(wall: Wall) -> Text { LocalTime { wall, clock: :utc }.text() }
 pub fn floating(wall: Wall) -> Text { LocalTime { wall, clock: :floating }.text() }
 
+pub fn series_of(events: [Text], dropped: [Text] = []) -> Series {
+  old_calendar = parsed(events)
+  series.read(old_calendar.children, Zones.of(old_calendar), Set.of(dropped))
+}
+
+pub fn refusal(events: [Text], dropped: [Text] = []) -> Text {
+  _ = series_of(events, dropped) catch problem { return problem.message }
+  "accepted"
+}
+
 const jan_31 = Date { year: 2027, month: 1, day: 31 }
 
 // Reads the events as one series, and expands that.

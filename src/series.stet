@@ -9,6 +9,7 @@ import ./ical { Component, Problem, Property }
 import ./rule { Rule }
 import ./slot { Slot }
 import ./times { Clock, LocalTime, day_seconds }
+import ./versions { is_among, is_as_new, is_canceled, says_canceled }
 import ./zones { Zones }
 
 // Names a meeting by where its series first put it, wherever it has been moved since. `start` is
@@ -348,7 +349,10 @@ fn latest_main(events: [Component], dropped: Set<Text>, edit outdated: List<Int>
   }
 
   mains = events.filter(event => event.all("RECURRENCE-ID").is_empty())
-  if mains.is_empty() { none } else { latest(mains, dropped, edit outdated) }
+  if mains.is_empty() { return none }
+  main = versions.newest(mains, dropped)
+  outdated.append(versions.outranked_lines(mains))
+  main
 }
 
 // Returns when the pattern starts, which gives the series its clock. With no pattern, the meeting
@@ -456,9 +460,9 @@ fn latest_exceptions(
     }
   }
 
-  var versions = Map<Int, List<Component>>()
+  var by_instant = Map<Int, List<Component>>()
   for at, event in events {
-    invariant every instant, of_one in versions {
+    invariant every instant, of_one in by_instant {
       every version in of_one {
         is_among(version, events)
           and has_reach(version, reach, zones)
@@ -469,17 +473,21 @@ fn latest_exceptions(
     invariant every done in events[..at] {
       not has_reach(done, reach, zones)
         or (instant_of(done, first, zones) is some(instant)
-          and versions.get(instant) is some(of_one)
+          and by_instant.get(instant) is some(of_one)
           and is_among(done, of_one))
     }
 
     id = event.optional("RECURRENCE-ID") else continue
     if not reaches(id, reach, zones) { continue }
-    versions.get_or_insert(original_of(id, first, zones).instant, []).push(event)
+    by_instant.get_or_insert(original_of(id, first, zones).instant, []).push(event)
   }
 
   var exceptions = List<Component>()
-  for _, of_one in versions { exceptions.push(latest(of_one, dropped, edit outdated)) }
+  for _, of_one in by_instant {
+    exceptions.push(versions.newest(of_one, dropped))
+    outdated.append(versions.outranked_lines(of_one))
+  }
+
   exceptions
 }
 
@@ -516,69 +524,6 @@ fn read_edits(
   }
 
   edits
-}
-
-fn is_canceled(event: Component) -> Bool {
-  claim result == says_canceled(event)
-
-  event.all("STATUS").any(status => status.value.trim().upper_ascii() is "CANCELLED" | "CANCELED")
-}
-
-// Picks among the versions of one event, as RFC 5546, 2.1.5 says to.
-fn latest(versions: [Component], dropped: Set<Text>, edit outdated: List<Int>) -> Component {
-  claim if succeeds {
-    is_among(result, versions) and every version in versions { is_as_new(result, version) }
-  }
-
-  // Whatever is dropped, a cancellation only loses to a newer version.
-  claim if succeeds and not says_canceled(result) {
-    every version in versions { not (says_canceled(version) and is_as_new(version, result)) }
-  }
-
-  if versions.size == 1 { return versions[0] }
-  newest = versions.max_by(event => revision(event)) else panic("an event has a version")
-  sequence = revision(newest).0
-  clock = stamp_of(newest)?.clock
-  stamps_decide =
-    versions.all(event => revision(event).0 < sequence or stamp_of(event)?.clock == clock)
-  for event in versions {
-    is_older = revision(event).0 < sequence or (stamps_decide and is_stamped_before(event, newest))
-    if not (is_older or are_copies(event, newest, dropped)) {
-      message = "this event has the same UID as the one on line {newest.line}, and neither is newer"
-      fail Problem { line: event.line, message }
-    }
-
-    if revision(event) != revision(newest) { outdated.push(event.line) }
-  }
-
-  newest
-}
-
-fn is_stamped_before(event: Component, other: Component) -> Bool {
-  (stamp_of(event), stamp_of(other)) is (some(a), some(b))
-    and a.clock == b.clock
-    and a.wall < b.wall
-}
-
-// Returns the event's DTSTAMP, if that's a time in UTC or with no zone.
-fn stamp_of(event: Component) -> LocalTime? {
-  property = try event.optional("DTSTAMP")
-  stamp = try times.parse(property.value.trim(), property.parameter("TZID"))
-  if stamp.clock is :utc | :floating { stamp } else { none }
-}
-
-// A STATUS that cancels just one of them is a difference even if it's dropped.
-fn are_copies(a: Component, b: Component, dropped: Set<Text>) -> Bool {
-  is_canceled(a) == is_canceled(b)
-    and details.canonical(details.without(a, dropped))
-      == details.canonical(details.without(b, dropped))
-}
-
-// Stamps on one clock sort as their text does. Any others only choose among copies.
-fn revision(event: Component) -> (Int, Text) {
-  stamp: Text = (event.optional("DTSTAMP")?.value else "").trim()
-  sequence = event.optional("SEQUENCE") else return (0, stamp)
-  (sequence.value.trim().to_int() else fail sequence.problem("isn't a number"), stamp)
 }
 
 fn refuse_exrule(event: Component) {

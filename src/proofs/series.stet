@@ -2,10 +2,6 @@
 // one time or one version number, and nothing else. `first` is the series' start, from `start_of`.
 part of series
 
-spec fn is_among(event: Component, events: [Component]) -> Bool {
-  any other in events { identical(other, event) }
-}
-
 spec fn may_have_uid(event: Component, uid: Str) -> Bool {
   given = event.properties.first_where(property => property.name == "UID") else return true
   given.value.is_blank() or given.value == uid
@@ -23,36 +19,6 @@ spec fn says_onward(event: Component) -> Bool { id_of(event) is some(id) and has
 
 spec fn has_no_exrule(event: Component) -> Bool {
   every property in event.properties { property.name != "EXRULE" }
-}
-
-spec fn says_canceled(event: Component) -> Bool {
-  any property in event.properties {
-    property.name == "STATUS" and property.value.trim().upper_ascii() is "CANCELLED" | "CANCELED"
-  }
-}
-
-// A version that's held is only as new as one that's canceled if it's known to be newer.
-spec fn is_as_new(event: Component, other: Component) -> Bool {
-  identical(event, other)
-    or (revision(event) returns mine
-      and revision(other) returns theirs
-      and mine >= theirs
-      and (says_canceled(event)
-        or not says_canceled(other)
-        or mine.0 > theirs.0
-        or is_stamped_after(event, other)))
-}
-
-spec fn is_stamped_after(event: Component, other: Component) -> Bool {
-  stamp_time(event) is some(mine)
-    and stamp_time(other) is some(theirs)
-    and (mine.clock, theirs.clock) is (:utc, :utc) | (:floating, :floating)
-    and mine.wall > theirs.wall
-}
-
-spec fn stamp_time(event: Component) -> LocalTime? {
-  stamp = try event.properties.first_where(property => property.name == "DTSTAMP")
-  times.parse(stamp.value.trim(), stamp.parameter("TZID"))
 }
 
 spec fn has_main(events: [Component]) -> Bool {
