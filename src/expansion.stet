@@ -5,12 +5,11 @@ part proofs/expansion
 import time { Date, DayNumber }
 import ./details
 import ./ical { Component, Problem, Property }
+import ./patterns { Pattern, dates_of }
 import ./repeats
 import ./rule { Rule }
-import ./series {
-  Cancellations, Edit, Notice, Original, Pattern, Series, Target, dates_of, is_named, is_spared,
-  original_at,
-}
+import ./series { Edit, Notice, Series, Target, is_named, is_spared }
+import ./series_clock { Original, original_at }
 import ./slot { Slot }
 import ./times { LocalTime, Wall, day_seconds }
 import ./zones { Zones }

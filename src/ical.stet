@@ -30,6 +30,9 @@ pub fn Property.parameter(self, name: Str) -> Text? {
   found.value.trim_prefix("\"").trim_suffix("\"")
 }
 
+// Splits a value that's a list, such as an EXDATE's.
+pub fn Property.items(self) -> List<Str> { @value.split(',').filter(item => not item.is_blank()) }
+
 pub fn parameter(name: Str, value: Str) -> Parameter {
   Parameter { name, value: if value.find_in(delimiters) is none { value } else { "\"{value}\"" } }
 }

@@ -4,6 +4,7 @@ part proofs/rewrite
 import time { Date, DayNumber }
 import ./details { DetailsKey }
 import ./expansion { Occurrence, Stray, is_like }
+import ./grouping
 import ./ical { Component, Property }
 import ./runs { Meeting, Run }
 import ./series { Notice, Series }
@@ -59,7 +60,7 @@ pub fn convert(file: [u8], settings: Settings) -> Conversion {
   // Each group of events has one outcome, with just the meetings of its series.
   claim if succeeds {
     calendar = ical.parse(file)
-    groups = series.group(calendar, settings.dropped).entry_list()
+    groups = grouping.by_uid(calendar, settings.dropped).entry_list()
     result.outcomes.size == groups.size and every i, outcome in result.outcomes {
       is_outcome_of(
         outcome,
@@ -88,7 +89,7 @@ pub fn convert(file: [u8], settings: Settings) -> Conversion {
         if is_whole(outcome) {
           entry.uid == outcome.uid
         } else {
-          not series.group(ical.parse(file), settings.dropped).has(entry.uid)
+          not grouping.by_uid(ical.parse(file), settings.dropped).has(entry.uid)
         }
       }
     }
@@ -119,7 +120,7 @@ pub fn convert(file: [u8], settings: Settings) -> Conversion {
   }
 
   zones = Zones.with_company(calendar, settings.zone)
-  groups = series.group(calendar, settings.dropped)
+  groups = grouping.by_uid(calendar, settings.dropped)
   var writer = Writer { text: heading(calendar), uids: Set.of(groups.keys()) }
   var outcomes = List<Outcome>()
   spec start = writer.text

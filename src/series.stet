@@ -1,20 +1,14 @@
-// Gathers the events that share a UID into one series, with its rules and its exceptions.
+// Reads the events that share a UID as one series, with its rules and its exceptions.
 part proofs/series
 
-import codec
-import sha256
 import time { DayNumber }
-import ./details
-import ./ical { Component, Problem, Property }
-import ./rule { Rule }
+import ./ical { Component, Property }
+import ./patterns { Pattern, dates_of, has_no_exrule, refuse_exrule }
+import ./series_clock { Original, needs_zone, on_clock_of, original_at, original_of }
 import ./slot { Slot }
-import ./times { Clock, LocalTime, day_seconds }
+import ./times { LocalTime }
 import ./versions { is_among, is_as_new, is_canceled, says_canceled }
 import ./zones { Zones }
-
-// Names a meeting by where its series first put it, wherever it has been moved since. `start` is
-// what the series' clock showed, so only `instant` tells the two passes of a repeated hour apart.
-pub data Original { start: LocalTime, instant: Int }
 
 // `rest_of_days` has days that are canceled, each time apart from the meeting at one instant.
 pub data Cancellations {
@@ -55,9 +49,6 @@ pub spec fn is_named(meeting: Original, target: Target) -> Bool {
     :day(day) => meeting.start.wall.floor_div(86_400) == day
   }
 }
-
-// The event that sets the pattern. `added` has its RDATEs.
-pub data Pattern { event: Component, first: Slot, rules: List<Rule>, added: List<Slot> }
 
 // An event that replaces one meeting, or with `is_onward` those after it. So a "this and future"
 // event gives one edit of each kind.
@@ -104,43 +95,6 @@ pub type Series {
 // Whether it's a single appointment, which never repeated.
 pub fn Series.is_one_off(self) -> Bool {
   @pattern is some(pattern) and pattern.rules.size + pattern.added.size + @edits.size == 0
-}
-
-// Groups the events by their UIDs, and makes one up for an event that has none.
-pub fn group(calendar: Component, dropped: Set<Text> = Set()) -> Map<Text, List<Component>> {
-  // No event is left out or put in twice, and one that has a UID is under it.
-  claim if succeeds {
-    result.values().sum(events => events.size)
-      == calendar.children.count(child => child.name == "VEVENT")
-  }
-
-  claim if succeeds {
-    every event in calendar.children {
-      event.name != "VEVENT" or any _, events in result { is_among(event, events) }
-    }
-  }
-
-  claim if succeeds {
-    every uid, events in result {
-      every event in events {
-        is_among(event, calendar.children) and event.name == "VEVENT" and may_have_uid(event, uid)
-      }
-    }
-  }
-
-  var groups = Map<Text, List<Component>>()
-  for event in calendar.children {
-    if event.name != "VEVENT" { continue }
-    uid = if event.optional("UID") is some(given) and not given.value.is_blank() {
-      given.value
-    } else {
-      codec.hex(sha256.sha256("{event.line}\n{details.canonical(details.without(event, dropped))}"))
-    }
-
-    groups.get_or_insert(uid, []).push(event)
-  }
-
-  groups
 }
 
 pub fn read(events: [Component], zones: Zones, dropped: Set<Text> = Set()) -> Series {
@@ -241,7 +195,7 @@ pub fn read(events: [Component], zones: Zones, dropped: Set<Text> = Set()) -> Se
     // This names the event that the second claim asks for.
     prove any event in events { identical(event, main) and is_newest_main(event, events) }
     if is_canceled(main) { return Series { outdated, dropped } }
-    given = read_pattern(main, zones)
+    given = patterns.read(main, zones)
     canceled = read_exdates(main, given.first.start, zones)
     pattern = given
   }
@@ -325,7 +279,7 @@ fn read_notices(
 fn read_exdate_notices(property: Property, first: LocalTime, zones: Zones) -> List<Notice> {
   claim if succeeds { is_noticed(property, result, first, zones) }
 
-  items(property).map(item => read_notice(property.line, property, item, first, zones))
+  property.items().map(item => read_notice(property.line, property, item, first, zones))
 }
 
 fn read_notice(line: Int, property: Property, text: Str, first: LocalTime, zones: Zones) -> Notice {
@@ -355,25 +309,15 @@ fn latest_main(events: [Component], dropped: Set<Text>, edit outdated: List<Int>
   main
 }
 
-// Returns when the pattern starts, which gives the series its clock. With no pattern, the meeting
-// whose RECURRENCE-ID says the most about that clock stands in for it. One that can't be read, or
-// whose zone is unknown, is refused later.
+// Returns when the series starts, which gives it its clock.
 fn start_of(pattern: Pattern?, events: [Component], zones: Zones) -> LocalTime? {
   claim if pattern is some(given) { result == given.first.start }
 
-  if pattern is some(given) { return given.first.start }
-  named = events
-    .flat_map(event => event.all("RECURRENCE-ID"))
-    .filter_map(id => times.parse(id.value.trim(), id.parameter("TZID")))
-    .filter(start => zones.knows(start.clock))
-  named.min_by(start => (vagueness(start.clock), start.wall))
-}
-
-table vagueness(clock: Clock) -> Int {
-  :zoned(_) => 0
-  :floating => 1
-  :all_day  => 2
-  :utc      => 3
+  if pattern is some(given) {
+    given.first.start
+  } else {
+    series_clock.stand_in_start(events, zones)
+  }
 }
 
 // Returns the edits in order, and adds the canceled events to `canceled`. `first` is the series'
@@ -526,58 +470,6 @@ fn read_edits(
   edits
 }
 
-fn refuse_exrule(event: Component) {
-  claim succeeds == has_no_exrule(event)
-
-  if event.all("EXRULE").first() is some(exrule) { fail exrule.problem("isn't supported") }
-}
-
-fn read_pattern(event: Component, zones: Zones) -> Pattern {
-  claim if succeeds { has_no_exrule(result.event) }
-  claim if succeeds {
-    identical(result.event, event) and slot.read(event, zones) == result.first
-  }
-
-  refuse_exrule(event)
-  first = slot.read(event, zones)
-  rules = event.all("RRULE").map(property => read_rule(property, first.start))
-
-  var added = List<Slot>()
-  for property in event.all("RDATE") {
-    for item in items(property) {
-      (text, period) = item.cut('/')
-      start = on_clock_of(first.start, zones.read(property, text), property, zones)
-      added.push(
-        if period is some(rest) {
-          read_period(first.start, start, property, rest, zones)
-        } else {
-          Slot { ..first, start }
-        }
-      )
-    }
-  }
-
-  Pattern { event, first, rules, added }
-}
-
-// Reads the START/END or START/LENGTH of an RDATE, given its start and the rest.
-fn read_period(
-  first: LocalTime,
-  start: LocalTime,
-  property: Property,
-  rest: Str,
-  zones: Zones,
-) -> Slot {
-  if rest.has('P') { return slot.lasting(start, property, rest) }
-  var end = zones.read(property, rest)
-  if end.clock.is_absolute() and not first.clock.is_absolute() {
-    if not zones.has_company() { fail lacks_zone(property) }
-    end = on_clock_of(first, end, property, zones)
-  }
-
-  slot.ending(start, property, end, zones)
-}
-
 fn read_exdates(event: Component, first: LocalTime, zones: Zones) -> Cancellations {
   claim if succeeds {
     every property in event.properties { is_readable(property, first, zones) }
@@ -612,7 +504,7 @@ fn Cancellations.add_exdate(edit self, property: Property, first: LocalTime, zon
     }
   }
 
-  listed = items(property)
+  listed = property.items()
   for at, item in listed {
     invariant every done in listed[..at] { can_read(property, done, first, zones) }
     invariant every meeting: Original {
@@ -628,34 +520,6 @@ fn Cancellations.add_exdate(edit self, property: Property, first: LocalTime, zon
       @instants.add(zones.instant(on_clock_of(first, skipped, property, zones)))
     }
   }
-}
-
-fn items(property: Property) -> List<Str> {
-  property.value.split(',').filter(item => not item.is_blank())
-}
-
-fn read_rule(property: Property, first: LocalTime) -> Rule {
-  given = rule.read(property)
-  if first.clock is not :all_day { return given }
-  if given.frequency is :secondly | :minutely | :hourly {
-    fail property.problem("repeats an all-day event within a day")
-  }
-
-  Rule { ..given, hours: [], minutes: [], seconds: [] }  // RFC 5545 says to ignore these.
-}
-
-fn original_of(id: Property, first: LocalTime?, zones: Zones) -> Original {
-  var start = zones.read(id, id.value)
-  if first is some(pattern_start) { start = on_clock_of(pattern_start, start, id, zones) }
-  original_at(start, zones.instant(start), first?.clock else start.clock, zones)
-}
-
-// Names the meeting at `start`, which is `instant`, of a series that's on `clock`.
-pub fn original_at(start: LocalTime, instant: Int, clock: Clock, zones: Zones) -> Original {
-  claim result.instant == instant
-
-  if start.clock == clock { return Original { start, instant } }
-  Original { start: zones.shown(instant, clock) else start, instant }
 }
 
 fn reaches(id: Property, reach: Reach, zones: Zones) -> Bool {
@@ -705,11 +569,6 @@ fn read_edit(event: Component, is_onward: Bool, first: LocalTime?, zones: Zones)
   Edit { event, original, slot: moved, is_onward }
 }
 
-// Returns the properties that give an event more meetings, or fewer.
-pub fn dates_of(event: Component) -> List<Property> {
-  event.properties.filter(property => property.name is "RRULE" | "RDATE" | "EXDATE")
-}
-
 // Adds the events that are canceled.
 fn Cancellations.add_events(
   edit self,
@@ -751,36 +610,4 @@ fn Cancellations.add(edit self, named: Original, reach: Reach) {
       @rest_of_days.get_or_insert(times.day_of(named.start.wall), []).push(named.instant)
     :later => @after = min(named.instant, @after else named.instant)
   }
-}
-
-// Puts a time that names a meeting on the clock of the series that starts at `first`, where it can.
-fn on_clock_of(first: LocalTime, named: LocalTime, property: Property, zones: Zones) -> LocalTime {
-  if named.clock == first.clock { return named }
-  if named.clock.is_absolute() and first.clock.is_absolute() {
-    return zones.local(zones.instant(named), first.clock) else named
-  }
-
-  if needs_zone(first.clock, named) {
-    return zones.in_company(named, first.clock) else fail lacks_zone(property)
-  }
-
-  if named.clock is not :all_day and first.clock is not :all_day {
-    return LocalTime { wall: named.wall, clock: first.clock }
-  }
-
-  midnight = times.day_of(named.wall) * day_seconds
-  LocalTime { wall: midnight + times.second_of_day(first.wall), clock: first.clock }
-}
-
-// Whether a series on `clock` has no zone to say which of its days or hours `named` means.
-fn needs_zone(clock: Clock, named: LocalTime) -> Bool {
-  match clock {
-    :floating => named.clock.is_absolute()
-    :all_day => named.clock.is_absolute() and times.second_of_day(named.wall) != 0
-    :utc | :zoned(_) => false
-  }
-}
-
-fn lacks_zone(property: Property) -> Problem {
-  property.problem("has a time zone, but its series has none. Give one with --zone")
 }

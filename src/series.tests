@@ -2,23 +2,6 @@ import ./samples { refusal, series_of }
 
 const daily = "DTSTART;TZID=Europe/Berlin:20270104T003000 RRULE:FREQ=DAILY"
 
-test "events are grouped by UID, and each that has none stands alone" {
-  groups = group(samples.parsed(["UID:a", "X:1", "UID:b", "UID:a", "X:1"]))
-  expect groups.values().map(events => events.size) == [2, 1, 1, 1]
-}
-
-test "an edit finds its meeting however the time is written" {
-  id = each(
-    ";TZID=Europe/Berlin:20270105T003000",
-    ":20270104T233000Z",
-    ":20270105T003000",
-    ";TZID=America/New_York:20270104T183000",
-    ";VALUE=DATE:20270105",
-  )
-  series = series_of([daily, "RECURRENCE-ID{id} DTSTART:20270109T100000Z"])
-  expect series.edits[0].original.start == times.parse("20270105T003000", "Europe/Berlin")
-}
-
 test "what can't be read with certainty is refused" {
   expect refusal([daily, "{daily} LOCATION:Oak"]).ends_with("and neither is newer")
   expect refusal([daily, "{daily} SEQUENCE:x"]) == "SEQUENCE isn't a number"
@@ -52,13 +35,4 @@ test "an event is outdated only if none of it counts, and is then listed once" {
   expect series_of([wide, "{narrow} SEQUENCE:1", daily]).outdated.is_empty()
   expect series_of([wide, "{wide} SEQUENCE:1", daily]).outdated == [2]
   expect series_of([narrow, "{wide} SEQUENCE:1", daily]).outdated == [2]
-}
-
-test "with no main event, a RECURRENCE-ID in an unknown zone is refused wherever it comes" {
-  var events: List<Text> = [
-    "RECURRENCE-ID{each(":20270104", ":20270104T100000", ":20270104T100000Z", ";TZID=UTC:20270118T100000")} DTSTART:20270104",
-    "RECURRENCE-ID;TZID=Mars:20270111T100000 DTSTART:20270111",
-  ]
-  if each(false, true) { events.reverse() }
-  expect refusal(events) == "RECURRENCE-ID is in the unknown time zone \"Mars\""
 }

@@ -2,11 +2,6 @@
 // one time or one version number, and nothing else. `first` is the series' start, from `start_of`.
 part of series
 
-spec fn may_have_uid(event: Component, uid: Str) -> Bool {
-  given = event.properties.first_where(property => property.name == "UID") else return true
-  given.value.is_blank() or given.value == uid
-}
-
 spec fn id_of(event: Component) -> Property? {
   event.properties.first_where(property => property.name == "RECURRENCE-ID")
 }
@@ -16,10 +11,6 @@ spec fn has_range(id: Property) -> Bool {
 }
 
 spec fn says_onward(event: Component) -> Bool { id_of(event) is some(id) and has_range(id) }
-
-spec fn has_no_exrule(event: Component) -> Bool {
-  every property in event.properties { property.name != "EXRULE" }
-}
 
 spec fn has_main(events: [Component]) -> Bool {
   any event in events { id_of(event) is none }
