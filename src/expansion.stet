@@ -3,12 +3,13 @@
 part proofs/expansion
 
 import time { Date, DayNumber }
+import ./cancellations { Cancellation, Target, is_named, is_spared }
 import ./details
 import ./ical { Component, Problem, Property }
 import ./patterns { Pattern, dates_of }
 import ./repeats
 import ./rule { Rule }
-import ./series { Edit, Notice, Series, Target, is_named, is_spared }
+import ./series { Edit, Series }
 import ./series_clock { Original, original_at }
 import ./slot { Slot }
 import ./times { LocalTime, Wall, day_seconds }
@@ -29,7 +30,7 @@ pub data Expansion {
   earlier: List<Occurrence>,
   next_day: DayNumber?,
   strays: List<Stray>,
-  unmatched: List<Notice>,
+  unmatched: List<Cancellation>,
   ignored: List<Property>,
 }
 
@@ -111,20 +112,20 @@ pub fn expand(series: Series, from: Date?, until: Date, zones: Zones) -> Expansi
 
   // A cancellation in the stage is reported, unless it names a meeting or a time of a rule.
   claim if succeeds and originals_of(series, from, until, zones) returns originals {
-    every notice in series.notices {
-      result.unmatched.has(notice)
-        or not is_due(notice.day, from, until)
-        or names_a_meeting(notice, series, originals, zones)
-        or names_a_repeat(notice, series, until, zones)
+    every cancellation in series.cancellations {
+      result.unmatched.has(cancellation)
+        or not is_due(cancellation.day, from, until)
+        or names_a_meeting(cancellation, series, originals, zones)
+        or names_a_repeat(cancellation, series, until, zones)
     }
   }
 
   // None is reported that's outside the stage, or that names a meeting.
   claim if succeeds and originals_of(series, from, until, zones) returns originals {
-    every notice in result.unmatched {
-      series.notices.has(notice)
-        and is_due(notice.day, from, until)
-        and not names_a_meeting(notice, series, originals, zones)
+    every cancellation in result.unmatched {
+      series.cancellations.has(cancellation)
+        and is_due(cancellation.day, from, until)
+        and not names_a_meeting(cancellation, series, originals, zones)
     }
   }
 
@@ -132,7 +133,7 @@ pub fn expand(series: Series, from: Date?, until: Date, zones: Zones) -> Expansi
   (candidates, strays) = apply_edits(series, originals, zones)
 
   // Each list is finished with before the next is made, so that its memory can be freed.
-  unmatched = unmatched_notices(series, candidates, from, until, zones)
+  unmatched = unmatched_cancellations(series, candidates, from, until, zones)
   live = candidates.filter(occurrence => not series.canceled.covers(occurrence.original))
 
   // Said once here, this needn't be found again for each claim.
@@ -199,55 +200,61 @@ fn ignored_dates(series: Series, meetings: [Occurrence]) -> List<Property> {
 }
 
 // `meetings` includes the canceled ones.
-fn unmatched_notices(
+fn unmatched_cancellations(
   series: Series,
   meetings: [Occurrence],
   from: Date?,
   until: Date,
   zones: Zones,
-) -> List<Notice> {
+) -> List<Cancellation> {
   claim if succeeds {
-    every notice in series.notices {
-      result.has(notice)
-        or not is_due(notice.day, from, until)
-        or any meeting in meetings { is_named(meeting.original, notice.target) }
-        or names_a_repeat(notice, series, until, zones)
+    every cancellation in series.cancellations {
+      result.has(cancellation)
+        or not is_due(cancellation.day, from, until)
+        or any meeting in meetings { is_named(meeting.original, cancellation.target) }
+        or names_a_repeat(cancellation, series, until, zones)
     }
   }
 
   claim if succeeds {
-    every notice in result {
-      series.notices.has(notice)
-        and is_due(notice.day, from, until)
-        and every meeting in meetings { not is_named(meeting.original, notice.target) }
+    every cancellation in result {
+      series.cancellations.has(cancellation)
+        and is_due(cancellation.day, from, until)
+        and every meeting in meetings { not is_named(meeting.original, cancellation.target) }
     }
   }
 
-  due = series.notices.filter(
-    notice => not is_before(notice.day, from) and notice.day <= until.day_number()
+  due = series.cancellations.filter(
+    cancellation => not is_before(cancellation.day, from) and cancellation.day <= until.day_number()
   )
-  var sought = Set.of(due.map(notice => notice.target))
+  var sought = Set.of(due.map(cancellation => cancellation.target))
   for at, meeting in meetings {
-    invariant every notice in due {
-      sought.has(notice.target)
-        == not any done in meetings[..at] { is_named(done.original, notice.target) }
+    invariant every cancellation in due {
+      sought.has(cancellation.target)
+        == not any done in meetings[..at] { is_named(done.original, cancellation.target) }
     }
 
     if sought.is_empty() { break }
     strike_off(edit sought, meeting.original)
   }
 
-  left = due.filter(notice => sought.has(notice.target))
+  left = due.filter(cancellation => sought.has(cancellation.target))
   beyond = beyond_rules(series, left, until, zones)
-  left.filter(notice => beyond.has(notice.target))
+  left.filter(cancellation => beyond.has(cancellation.target))
 }
 
-// Returns the notices' targets that are no time of a rule. It has to follow the rules again, since
-// `originals_of` stops where the rest of the meetings are canceled, or moved past the end date.
-fn beyond_rules(series: Series, notices: [Notice], until: Date, zones: Zones) -> Set<Target> {
-  var sought = Set.of(notices.map(notice => notice.target))
+// Returns the cancellations' targets that are no time of a rule. It has to follow the rules again,
+// since `originals_of` stops where the rest of the meetings are canceled, or moved past the end
+// date.
+fn beyond_rules(
+  series: Series,
+  cancellations: [Cancellation],
+  until: Date,
+  zones: Zones,
+) -> Set<Target> {
+  var sought = Set.of(cancellations.map(cancellation => cancellation.target))
   (some(pattern), some(last_day)) =
-    (series.pattern, notices.map(notice => notice.day).max()) else return sought
+    (series.pattern, cancellations.map(cancellation => cancellation.day).max()) else return sought
   for repeat_rule in rules_of(series, pattern, until, zones) {
     each_repeat(repeat_rule, pattern.first.start, zones, original => {
       if is_past_until(repeat_rule, original) { return false }

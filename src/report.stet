@@ -1,9 +1,9 @@
 // Tells the calendar's owner which series were broken up or cut short, and what was left out.
 import printf
 import time { Date, DayNumber }
+import ./cancellations { Cancellation }
 import ./ical { Property }
 import ./rewrite { Conversion, Entry, Outcome, Settings }
-import ./series { Notice }
 import ./times
 
 // What has to be said of a series that began earlier, or was broken up or cut short.
@@ -31,8 +31,8 @@ spec fn is_named_in(line: Str, outcome: Outcome, settings: Settings) -> Bool {
 }
 
 spec fn are_noted(outcome: Outcome, settings: Settings, lines: [Text]) -> Bool {
-  every notice in outcome.unmatched {
-    any line in lines { line.ends_with(unmatched_note(notice)) }
+  every cancellation in outcome.unmatched {
+    any line in lines { line.ends_with(unmatched_note(cancellation)) }
   }
     and every begins in outcome.canceled_edits {
       any line in lines { line.ends_with(canceled_edit_note(begins)) }
@@ -167,7 +167,7 @@ fn verdicts_on(outcome: Outcome, settings: Settings) -> List<Text> {
 }
 
 fn notes_on(outcome: Outcome, settings: Settings) -> List<Text> {
-  claim every notice in outcome.unmatched { result.has(unmatched_note(notice)) }
+  claim every cancellation in outcome.unmatched { result.has(unmatched_note(cancellation)) }
   claim every line in outcome.canceled_edits { result.has(canceled_edit_note(line)) }
   claim if settings.from is some(from) {
     every day in outcome.under_way { result.has(under_way_note(day, from)) }
@@ -185,7 +185,7 @@ fn notes_on(outcome: Outcome, settings: Settings) -> List<Text> {
   outdated =
     outcome.outdated.map(line => "The event on line {line} has a newer version, and was left out.")
 
-  by_line = outcome.unmatched.map(notice => (notice.line, unmatched_note(notice)))
+  by_line = outcome.unmatched.map(cancellation => (cancellation.line, unmatched_note(cancellation)))
     + outcome.canceled_edits.map(line => (line, canceled_edit_note(line)))
     + outcome.ignored.map(property => (property.line, ignored_note(property)))
   stage_notes(outcome, settings)
@@ -210,9 +210,9 @@ fn next_note(day: DayNumber) -> Text {
   "It next meets on {with_weekday(Date.from_day_number(day))}."
 }
 
-fn unmatched_note(notice: Notice) -> Text {
-  day = with_weekday(Date.from_day_number(notice.day))
-  "The cancellation of {day} on line {notice.line} matches no meeting of this series."
+fn unmatched_note(cancellation: Cancellation) -> Text {
+  day = with_weekday(Date.from_day_number(cancellation.day))
+  "The cancellation of {day} on line {cancellation.line} matches no meeting of this series."
 }
 
 fn canceled_edit_note(line: Int) -> Text {

@@ -2,12 +2,13 @@
 part proofs/rewrite
 
 import time { Date, DayNumber }
+import ./cancellations { Cancellation }
 import ./details { DetailsKey }
 import ./expansion { Occurrence, Stray, is_like }
 import ./grouping
 import ./ical { Component, Property }
 import ./runs { Meeting, Run }
-import ./series { Notice, Series }
+import ./series { Series }
 import ./slot { Slot }
 import ./times { Clock, Length, LocalTime, Wall }
 import ./zones { Zones }
@@ -46,7 +47,7 @@ pub data Outcome {
   next_day: DayNumber?,
   strays: List<Stray>,
   outdated: List<Int>,
-  unmatched: List<Notice>,
+  unmatched: List<Cancellation>,
   canceled_edits: List<Int>,
   ignored: List<Property>,
 }

@@ -65,7 +65,9 @@ pub fn january(events: [Text], from: Date? = none) -> Text {
 // Shows the cancellations up to January 31, 2027 that name no meeting, as DAY:LINE.
 pub fn missed(events: [Text], from: Date? = none) -> Text {
   (_, found) = expanded(events, from, jan_31)
-  found.unmatched.map(notice => "{Date.from_day_number(notice.day).day}:{notice.line}").join(" ")
+  found.unmatched
+    .map(cancellation => "{Date.from_day_number(cancellation.day).day}:{cancellation.line}")
+    .join(" ")
 }
 
 // Returns the meetings up to the end of 2027, in the order that their series first had them.

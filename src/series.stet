@@ -2,53 +2,17 @@
 part proofs/series
 
 import time { DayNumber }
+import ./cancellations {
+  CanceledMeetings, Cancellation, Reach, is_listed_if_exdate, is_readable, is_reading_of,
+  is_same_day, is_spared, is_within, skips,
+}
 import ./ical { Component, Property }
 import ./patterns { Pattern, dates_of, has_no_exrule, refuse_exrule }
-import ./series_clock { Original, needs_zone, on_clock_of, original_at, original_of }
+import ./series_clock { Original, needs_zone, original_of }
 import ./slot { Slot }
 import ./times { LocalTime }
 import ./versions { is_among, is_as_new, is_canceled, says_canceled }
 import ./zones { Zones }
-
-// `rest_of_days` has days that are canceled, each time apart from the meeting at one instant.
-pub data Cancellations {
-  instants: Set<Int> = Set(),
-  days: Set<Int> = Set(),
-  rest_of_days: Map<Int, List<Int>> = Map(),
-  after: Int? = none,
-}
-
-// It's kept apart from `Cancellations.covers`, so that a slip there can't change the claims too.
-pub spec fn is_spared(original: Original, canceled: Cancellations) -> Bool {
-  day = original.start.wall.floor_div(86_400)
-  not canceled.instants.has(original.instant)
-    and not canceled.days.has(day)
-    and not (canceled.rest_of_days.get(day) is some(apart_from)
-      and any instant in apart_from { instant != original.instant })
-    and if canceled.after is some(instant) { original.instant <= instant } else { true }
-}
-
-pub fn Cancellations.covers(self, original: Original) -> Bool {
-  day = times.day_of(original.start.wall)
-  @instants.has(original.instant)
-    or @days.has(day)
-    or (@rest_of_days.get(day) is some(apart_from)
-      and apart_from.any(instant => instant != original.instant))
-    or (@after is some(instant) and original.instant > instant)
-}
-
-// What a cancellation names: the meeting at an instant, or with a bare date any on that day.
-pub type Target = instant(Int) | day(Int)
-
-// One value of an EXDATE, or one canceling event. `day` is by the series' clock.
-pub data Notice { line: Int, day: DayNumber, target: Target }
-
-pub spec fn is_named(meeting: Original, target: Target) -> Bool {
-  match target {
-    :instant(instant) => meeting.instant == instant
-    :day(day) => meeting.start.wall.floor_div(86_400) == day
-  }
-}
 
 // An event that replaces one meeting, or with `is_onward` those after it. So a "this and future"
 // event gives one edit of each kind.
@@ -57,21 +21,17 @@ pub data Edit { event: Component, original: Original, slot: Slot, is_onward: Boo
 // An event that edits a canceled meeting. `day` is that of its new start, by its own clock.
 pub data CanceledEdit { line: Int, day: DayNumber }
 
-// The meetings that an event cancels or edits: the one that it names, and perhaps the rest of that
-// day, or the later ones. A newer version takes over only the reaches that it has too.
-type Reach = named | rest_of_day | later
-
 // There's no pattern if it was canceled, or if the calendar's owner was only asked to some of the
-// meetings. `outdated` has the lines of events that have a later version. `notices` has the
-// cancellations that count, if there's a pattern to check them against. The events still have the
+// meetings. `outdated` has the lines of events that have a later version. `cancellations` has those
+// that count, if there's a pattern to check them against. The events still have the
 // properties that `dropped` names, since one may cancel a meeting or say which version is newest.
 pub type Series {
   pub readonly pattern: Pattern? = none,
   pub readonly edits: List<Edit> = [],
   pub readonly onward: List<Size> = [],
-  pub readonly canceled: Cancellations = Cancellations {},
+  pub readonly canceled: CanceledMeetings = CanceledMeetings {},
   pub readonly outdated: List<Int> = [],
-  pub readonly notices: List<Notice> = [],
+  pub readonly cancellations: List<Cancellation> = [],
   pub readonly canceled_edits: List<CanceledEdit> = [],
   pub readonly dropped: Set<Text>,
 }
@@ -161,9 +121,9 @@ pub fn read(events: [Component], zones: Zones, dropped: Set<Text> = Set()) -> Se
     }
   }
 
-  // Every value of an EXDATE has a notice, and so does every canceling event that isn't outdated.
+  // Every value of an EXDATE is listed, and so is every canceling event that isn't outdated.
   claim if succeeds and result.pattern is some(pattern) {
-    has_notices(result.notices, pattern, events, result.outdated, zones)
+    lists_cancellations(result.cancellations, pattern, events, result.outdated, zones)
   }
 
   // Every edit of a canceled meeting is listed, unless it's outdated.
@@ -190,26 +150,36 @@ pub fn read(events: [Component], zones: Zones, dropped: Set<Text> = Set()) -> Se
     every change in result.edits { is_edit_by(events, first, change, zones) }
   }
 
-  var pattern: Pattern? = none, canceled = Cancellations {}, outdated = List<Int>()
+  var pattern: Pattern? = none, exdates = List<Cancellation>(), outdated = List<Int>()
   if latest_main(events, dropped, edit outdated) is some(main) {
     // This names the event that the second claim asks for.
     prove any event in events { identical(event, main) and is_newest_main(event, events) }
     if is_canceled(main) { return Series { outdated, dropped } }
     given = patterns.read(main, zones)
-    canceled = read_exdates(main, given.first.start, zones)
+    exdates = cancellations.read_exdates(main, given.first.start, zones)
     pattern = given
   }
 
   first = start_of(pattern, events, zones)
+  var canceled = CanceledMeetings.named_by(exdates)
   edits = read_exceptions(events, first, dropped, edit canceled, edit outdated, zones)
   var onward = List<Size>()
   for index, change in edits {
     if change.is_onward { onward.push(index) }
   }
 
-  notices = read_notices(pattern, events, outdated, zones)
+  listed = exdates + read_cancellations(pattern, events, outdated, zones)
   canceled_edits = read_canceled_edits(events, first, canceled, outdated, zones)
-  Series { pattern, edits, onward, canceled, outdated, notices, canceled_edits, dropped }
+  Series {
+    pattern,
+    edits,
+    onward,
+    canceled,
+    outdated,
+    cancellations: listed,
+    canceled_edits,
+    dropped,
+  }
 }
 
 // It goes by the events, since the edits leave out copies, and the own meeting of a "this and
@@ -217,7 +187,7 @@ pub fn read(events: [Component], zones: Zones, dropped: Set<Text> = Set()) -> Se
 fn read_canceled_edits(
   events: [Component],
   first: LocalTime?,
-  canceled: Cancellations,
+  canceled: CanceledMeetings,
   outdated: [Int],
   zones: Zones,
 ) -> List<CanceledEdit> {
@@ -243,57 +213,34 @@ fn read_canceled_edits(
   found
 }
 
-fn read_notices(
+fn read_cancellations(
   pattern: Pattern?,
   events: [Component],
   outdated: [Int],
   zones: Zones,
-) -> List<Notice> {
-  claim if succeeds and pattern is some(main) { has_notices(result, main, events, outdated, zones) }
-
-  var notices = List<Notice>()
-  some(main) = pattern else return notices
-  first = main.first.start
-  for at, property in main.event.properties {
-    invariant every done in main.event.properties[..at] { is_noticed(done, notices, first, zones) }
-
-    if property.name == "EXDATE" { notices.append(read_exdate_notices(property, first, zones)) }
+) -> List<Cancellation> {
+  claim if succeeds and pattern is some(main) {
+    every event in events {
+      outdated.has(event.line) or is_listed_if_cancellation(event, result, main.first.start, zones)
+    }
   }
 
+  var listed = List<Cancellation>()
+  some(main) = pattern else return listed
+  first = main.first.start
   replaced = Set.of(outdated)
   for at, event in events {
-    invariant every done in main.event.properties { is_noticed(done, notices, first, zones) }
     invariant every done in events[..at] {
-      outdated.has(done.line) or is_event_noticed(done, notices, first, zones)
+      outdated.has(done.line) or is_listed_if_cancellation(done, listed, first, zones)
     }
 
     id = event.optional("RECURRENCE-ID") else continue
     if is_canceled(event) and not replaced.has(event.line) {
-      notices.push(read_notice(event.line, id, id.value, first, zones))
+      listed.push(cancellations.read(event.line, id, id.value, first, zones))
     }
   }
 
-  notices
-}
-
-fn read_exdate_notices(property: Property, first: LocalTime, zones: Zones) -> List<Notice> {
-  claim if succeeds { is_noticed(property, result, first, zones) }
-
-  property.items().map(item => read_notice(property.line, property, item, first, zones))
-}
-
-fn read_notice(line: Int, property: Property, text: Str, first: LocalTime, zones: Zones) -> Notice {
-  claim if succeeds { is_notice_of(result, line, property, text, first, zones) }
-
-  written = zones.read(property, text)
-  if written.clock is :all_day {
-    day = times.day_of(written.wall)
-    return Notice { line, day, target: :day(day) }
-  }
-
-  start = on_clock_of(first, written, property, zones)
-  named = original_at(start, zones.instant(start), first.clock, zones)
-  Notice { line, day: times.day_of(named.start.wall), target: :instant(named.instant) }
+  listed
 }
 
 // Returns the newest of the events that aren't exceptions.
@@ -326,7 +273,7 @@ fn read_exceptions(
   events: [Component],
   first: LocalTime?,
   dropped: Set<Text>,
-  edit canceled: Cancellations,
+  edit canceled: CanceledMeetings,
   edit outdated: List<Int>,
   zones: Zones,
 ) -> List<Edit> {
@@ -361,9 +308,9 @@ fn read_exceptions(
   named = latest_exceptions(events, :named, first, dropped, edit older, zones)
   later = latest_exceptions(events, :later, first, dropped, edit older, zones)
   days = latest_exceptions(events, :rest_of_day, first, dropped, edit older, zones)
-  canceled.add_events(named, :named, first, zones)
-  canceled.add_events(later, :later, first, zones)
-  canceled.add_events(days, :rest_of_day, first, zones)
+  add_canceled(edit canceled, named, :named, first, zones)
+  add_canceled(edit canceled, later, :later, first, zones)
+  add_canceled(edit canceled, days, :rest_of_day, first, zones)
 
   // An edit by a bare date replaces its day's cancellation, but it only edits one meeting.
   still_count = (later + days.filter(event => is_canceled(event))).map(event => event.line)
@@ -470,58 +417,6 @@ fn read_edits(
   edits
 }
 
-fn read_exdates(event: Component, first: LocalTime, zones: Zones) -> Cancellations {
-  claim if succeeds {
-    every property in event.properties { is_readable(property, first, zones) }
-  }
-
-  claim if succeeds {
-    every meeting: Original {
-      is_spared(meeting, result) == not skips(event, first, meeting, zones)
-    }
-  }
-
-  var canceled = Cancellations {}
-  for at, property in event.properties {
-    invariant every meeting: Original {
-      is_spared(meeting, canceled)
-        == not any done in event.properties[..at] { is_exdate_of(done, first, meeting, zones) }
-    }
-
-    if property.name == "EXDATE" { canceled.add_exdate(property, first, zones) }
-  }
-
-  canceled
-}
-
-fn Cancellations.add_exdate(edit self, property: Property, first: LocalTime, zones: Zones) {
-  proved require property.name == "EXDATE"
-  claim if succeeds { is_readable(property, first, zones) }
-  claim if succeeds {
-    every meeting: Original {
-      is_spared(meeting, self)
-        == (is_spared(meeting, old self) and not is_exdate_of(property, first, meeting, zones))
-    }
-  }
-
-  listed = property.items()
-  for at, item in listed {
-    invariant every done in listed[..at] { can_read(property, done, first, zones) }
-    invariant every meeting: Original {
-      is_spared(meeting, self)
-        == (is_spared(meeting, old self)
-          and not any done in listed[..at] { names(property, done, first, meeting, zones) })
-    }
-
-    skipped = zones.read(property, item)
-    if skipped.clock is :all_day {
-      @days.add(times.day_of(skipped.wall))
-    } else {
-      @instants.add(zones.instant(on_clock_of(first, skipped, property, zones)))
-    }
-  }
-}
-
 fn reaches(id: Property, reach: Reach, zones: Zones) -> Bool {
   match reach {
     :named => true
@@ -569,9 +464,9 @@ fn read_edit(event: Component, is_onward: Bool, first: LocalTime?, zones: Zones)
   Edit { event, original, slot: moved, is_onward }
 }
 
-// Adds the events that are canceled.
-fn Cancellations.add_events(
-  edit self,
+// Adds the meetings that the events cancel within this reach.
+fn add_canceled(
+  edit canceled: CanceledMeetings,
   events: [Component],
   reach: Reach,
   first: LocalTime?,
@@ -579,35 +474,21 @@ fn Cancellations.add_events(
 ) {
   claim if succeeds {
     every meeting: Original {
-      is_spared(meeting, self)
-        == (is_spared(meeting, old self)
+      is_spared(meeting, canceled)
+        == (is_spared(meeting, old canceled)
           and not any event in events { cancels_within(event, reach, first, meeting, zones) })
     }
   }
 
   for at, event in events {
     invariant every meeting: Original {
-      is_spared(meeting, self)
-        == (is_spared(meeting, old self)
+      is_spared(meeting, canceled)
+        == (is_spared(meeting, old canceled)
           and not any done in events[..at] { cancels_within(done, reach, first, meeting, zones) })
     }
 
     if is_canceled(event) {
-      @add(original_of(event.required("RECURRENCE-ID"), first, zones), reach)
+      canceled.add(original_of(event.required("RECURRENCE-ID"), first, zones), reach)
     }
-  }
-}
-
-fn Cancellations.add(edit self, named: Original, reach: Reach) {
-  claim every meeting: Original {
-    is_spared(meeting, self)
-      == (is_spared(meeting, old self) and not is_within(meeting, reach, named))
-  }
-
-  match reach {
-    :named => _ = @instants.add(named.instant)
-    :rest_of_day =>
-      @rest_of_days.get_or_insert(times.day_of(named.start.wall), []).push(named.instant)
-    :later => @after = min(named.instant, @after else named.instant)
   }
 }

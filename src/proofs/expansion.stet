@@ -172,22 +172,27 @@ spec fn is_from(slot: Slot, pattern: Pattern) -> Bool {
 
 // The meeting may be an extra one, and may be canceled.
 spec fn names_a_meeting(
-  notice: Notice,
+  cancellation: Cancellation,
   series: Series,
   originals: Map<Int, Slot>,
   zones: Zones,
 ) -> Bool {
   any meeting: Occurrence {
-    is_named(meeting.original, notice.target)
+    is_named(meeting.original, cancellation.target)
       and (is_edited(meeting, series, originals) or is_unedited(meeting, series, originals, zones))
   }
 }
 
 // Like all of a rule's dates, those that `beyond_rules` goes by are only tested.
-spec fn names_a_repeat(notice: Notice, series: Series, until: Date, zones: Zones) -> Bool {
-  any sought: List<Notice> {
-    sought.has(notice)
+spec fn names_a_repeat(
+  cancellation: Cancellation,
+  series: Series,
+  until: Date,
+  zones: Zones,
+) -> Bool {
+  any sought: List<Cancellation> {
+    sought.has(cancellation)
       and beyond_rules(series, sought, until, zones) returns beyond
-      and not beyond.has(notice.target)
+      and not beyond.has(cancellation.target)
   }
 }

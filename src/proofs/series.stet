@@ -80,53 +80,6 @@ spec fn are_of_different_meetings(events: [Component], first: LocalTime?, zones:
   }
 }
 
-spec fn is_same_day(a: LocalTime, b: LocalTime) -> Bool {
-  a.wall.floor_div(86_400) == b.wall.floor_div(86_400)
-}
-
-// Whether an EXDATE of the event names the meeting, or its day.
-spec fn skips(event: Component, first: LocalTime, meeting: Original, zones: Zones) -> Bool {
-  any property in event.properties { is_exdate_of(property, first, meeting, zones) }
-}
-
-spec fn is_exdate_of(
-  property: Property,
-  first: LocalTime,
-  meeting: Original,
-  zones: Zones,
-) -> Bool {
-  property.name == "EXDATE" and any item in property.value.split(',') {
-    not item.is_blank() and names(property, item, first, meeting, zones)
-  }
-}
-
-spec fn is_readable(property: Property, first: LocalTime, zones: Zones) -> Bool {
-  property.name != "EXDATE" or every item in property.value.split(',') {
-    item.is_blank() or can_read(property, item, first, zones)
-  }
-}
-
-spec fn can_read(property: Property, item: Str, first: LocalTime, zones: Zones) -> Bool {
-  zones.read(property, item) returns written
-    and (written.clock is :all_day or on_clock_of(first, written, property, zones) succeeds)
-}
-
-spec fn names(
-  property: Property,
-  item: Str,
-  first: LocalTime,
-  meeting: Original,
-  zones: Zones,
-) -> Bool {
-  zones.read(property, item) returns written
-    and if written.clock is :all_day {
-      is_same_day(written, meeting.start)
-    } else {
-      on_clock_of(first, written, property, zones) returns local
-        and zones.instant(local) == meeting.instant
-    }
-}
-
 // Whether the event names the meeting, its day, or with a RANGE an earlier one.
 spec fn is_about(event: Component, first: LocalTime?, meeting: Original, zones: Zones) -> Bool {
   id_of(event) is some(id)
@@ -165,14 +118,6 @@ spec fn date_named(event: Component, first: LocalTime?, zones: Zones) -> Int? {
     named.start.wall.floor_div(86_400)
   } else {
     none
-  }
-}
-
-spec fn is_within(meeting: Original, reach: Reach, named: Original) -> Bool {
-  match reach {
-    :named => meeting.instant == named.instant
-    :rest_of_day => meeting.instant != named.instant and is_same_day(named.start, meeting.start)
-    :later => meeting.instant > named.instant
   }
 }
 
@@ -233,7 +178,7 @@ spec fn is_applied(
   reach: Reach,
   first: LocalTime?,
   edits: [Edit],
-  canceled: Cancellations,
+  canceled: CanceledMeetings,
   zones: Zones,
 ) -> Bool {
   if says_canceled(event) {
@@ -253,7 +198,7 @@ spec fn counts(
   events: [Component],
   first: LocalTime?,
   edits: [Edit],
-  canceled: Cancellations,
+  canceled: CanceledMeetings,
   zones: Zones,
 ) -> Bool {
   not has_reach(event, reach, zones) or any newest in events {
@@ -263,50 +208,29 @@ spec fn counts(
   }
 }
 
-// The notice is on `line`, and names just the meetings that `item` does.
-spec fn is_notice_of(
-  notice: Notice,
-  line: Int,
-  property: Property,
-  item: Str,
-  first: LocalTime,
-  zones: Zones,
-) -> Bool {
-  notice.line == line and every meeting: Original {
-    is_named(meeting, notice.target) == names(property, item, first, meeting, zones)
-  }
-}
-
-spec fn is_noticed(property: Property, notices: [Notice], first: LocalTime, zones: Zones) -> Bool {
-  property.name != "EXDATE" or every item in property.value.split(',') {
-    item.is_blank() or any notice in notices {
-      is_notice_of(notice, property.line, property, item, first, zones)
-    }
-  }
-}
-
-spec fn is_event_noticed(
+spec fn is_listed_if_cancellation(
   event: Component,
-  notices: [Notice],
+  listed: [Cancellation],
   first: LocalTime,
   zones: Zones,
 ) -> Bool {
   id = id_of(event) else return true
-  not says_canceled(event)
-    or any notice in notices { is_notice_of(notice, event.line, id, id.value, first, zones) }
+  not says_canceled(event) or any cancellation in listed {
+    is_reading_of(cancellation, event.line, id, id.value, first, zones)
+  }
 }
 
-spec fn has_notices(
-  notices: [Notice],
+spec fn lists_cancellations(
+  listed: [Cancellation],
   pattern: Pattern,
   events: [Component],
   outdated: [Int],
   zones: Zones,
 ) -> Bool {
   first = pattern.first.start
-  every property in pattern.event.properties { is_noticed(property, notices, first, zones) }
+  every property in pattern.event.properties { is_listed_if_exdate(property, listed, first, zones) }
     and every event in events {
-      outdated.has(event.line) or is_event_noticed(event, notices, first, zones)
+      outdated.has(event.line) or is_listed_if_cancellation(event, listed, first, zones)
     }
 }
 
@@ -315,7 +239,7 @@ spec fn is_listed_if_canceled(
   event: Component,
   listed: [CanceledEdit],
   first: LocalTime?,
-  canceled: Cancellations,
+  canceled: CanceledMeetings,
   zones: Zones,
 ) -> Bool {
   id = id_of(event) else return true
@@ -332,7 +256,7 @@ spec fn lists_canceled_edits(
   listed: [CanceledEdit],
   events: [Component],
   first: LocalTime?,
-  canceled: Cancellations,
+  canceled: CanceledMeetings,
   outdated: [Int],
   zones: Zones,
 ) -> Bool {
