@@ -5,11 +5,12 @@ part proofs/expansion
 import time { Date, DayNumber }
 import ./cancellations { Cancellation, Target, is_named, is_spared }
 import ./details
+import ./edits { Edit }
 import ./ical { Component, Problem, Property }
 import ./patterns { Pattern, dates_of }
 import ./repeats
 import ./rule { Rule }
-import ./series { Edit, Series }
+import ./series { Series }
 import ./series_clock { Original, original_at }
 import ./slot { Slot }
 import ./times { LocalTime, Wall, day_seconds }

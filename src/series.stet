@@ -1,25 +1,21 @@
 // Reads the events that share a UID as one series, with its rules and its exceptions.
 part proofs/series
 
-import time { DayNumber }
 import ./cancellations {
-  CanceledMeetings, Cancellation, Reach, is_listed_if_exdate, is_readable, is_reading_of,
-  is_same_day, is_spared, is_within, skips,
+  CanceledMeetings, Cancellation, Reach, is_listed_if_exdate, is_readable, is_spared, skips,
 }
-import ./ical { Component, Property }
-import ./patterns { Pattern, dates_of, has_no_exrule, refuse_exrule }
-import ./series_clock { Original, needs_zone, original_of }
-import ./slot { Slot }
+import ./edits { Edit, are_different_edits }
+import ./exceptions {
+  CanceledEdit, cancels, counts, is_canceled_by, is_edit_by, is_listed_if_cancellation,
+  lists_canceled_edits, replaces, restores, says_onward,
+}
+import ./ical { Component }
+import ./patterns { Pattern, has_no_exrule }
+import ./series_clock { Original, id_of }
+import ./slot
 import ./times { LocalTime }
 import ./versions { is_among, is_as_new, is_canceled, says_canceled }
 import ./zones { Zones }
-
-// An event that replaces one meeting, or with `is_onward` those after it. So a "this and future"
-// event gives one edit of each kind.
-pub data Edit { event: Component, original: Original, slot: Slot, is_onward: Bool }
-
-// An event that edits a canceled meeting. `day` is that of its new start, by its own clock.
-pub data CanceledEdit { line: Int, day: DayNumber }
 
 // There's no pattern if it was canceled, or if the calendar's owner was only asked to some of the
 // meetings. `outdated` has the lines of events that have a later version. `cancellations` has those
@@ -162,17 +158,18 @@ pub fn read(events: [Component], zones: Zones, dropped: Set<Text> = Set()) -> Se
 
   first = start_of(pattern, events, zones)
   var canceled = CanceledMeetings.named_by(exdates)
-  edits = read_exceptions(events, first, dropped, edit canceled, edit outdated, zones)
+  found = exceptions.read(events, first, dropped, edit canceled, zones)
+  outdated.append(found.outdated)
   var onward = List<Size>()
-  for index, change in edits {
+  for index, change in found.edits {
     if change.is_onward { onward.push(index) }
   }
 
-  listed = exdates + read_cancellations(pattern, events, outdated, zones)
-  canceled_edits = read_canceled_edits(events, first, canceled, outdated, zones)
+  listed = exdates + exceptions.read_cancellations(pattern, events, outdated, zones)
+  canceled_edits = exceptions.read_canceled_edits(events, first, canceled, outdated, zones)
   Series {
     pattern,
-    edits,
+    edits: take found.edits,
     onward,
     canceled,
     outdated,
@@ -180,67 +177,6 @@ pub fn read(events: [Component], zones: Zones, dropped: Set<Text> = Set()) -> Se
     canceled_edits,
     dropped,
   }
-}
-
-// It goes by the events, since the edits leave out copies, and the own meeting of a "this and
-// future" event if that has a newer version.
-fn read_canceled_edits(
-  events: [Component],
-  first: LocalTime?,
-  canceled: CanceledMeetings,
-  outdated: [Int],
-  zones: Zones,
-) -> List<CanceledEdit> {
-  claim if succeeds {
-    lists_canceled_edits(result, events, first, canceled, outdated, zones)
-  }
-
-  replaced = Set.of(outdated)
-  var found = List<CanceledEdit>()
-  for at, event in events {
-    invariant every done in events[..at] {
-      outdated.has(done.line) or is_listed_if_canceled(done, found, first, canceled, zones)
-    }
-
-    id = event.optional("RECURRENCE-ID") else continue
-    if is_canceled(event) or replaced.has(event.line) { continue }
-    if canceled.covers(original_of(id, first, zones)) {
-      start = read_edit(event, false, first, zones).slot.start
-      found.push(CanceledEdit { line: event.line, day: times.day_of(start.wall) })
-    }
-  }
-
-  found
-}
-
-fn read_cancellations(
-  pattern: Pattern?,
-  events: [Component],
-  outdated: [Int],
-  zones: Zones,
-) -> List<Cancellation> {
-  claim if succeeds and pattern is some(main) {
-    every event in events {
-      outdated.has(event.line) or is_listed_if_cancellation(event, result, main.first.start, zones)
-    }
-  }
-
-  var listed = List<Cancellation>()
-  some(main) = pattern else return listed
-  first = main.first.start
-  replaced = Set.of(outdated)
-  for at, event in events {
-    invariant every done in events[..at] {
-      outdated.has(done.line) or is_listed_if_cancellation(done, listed, first, zones)
-    }
-
-    id = event.optional("RECURRENCE-ID") else continue
-    if is_canceled(event) and not replaced.has(event.line) {
-      listed.push(cancellations.read(event.line, id, id.value, first, zones))
-    }
-  }
-
-  listed
 }
 
 // Returns the newest of the events that aren't exceptions.
@@ -264,231 +200,5 @@ fn start_of(pattern: Pattern?, events: [Component], zones: Zones) -> LocalTime? 
     given.first.start
   } else {
     series_clock.stand_in_start(events, zones)
-  }
-}
-
-// Returns the edits in order, and adds the canceled events to `canceled`. `first` is the series'
-// start.
-fn read_exceptions(
-  events: [Component],
-  first: LocalTime?,
-  dropped: Set<Text>,
-  edit canceled: CanceledMeetings,
-  edit outdated: List<Int>,
-  zones: Zones,
-) -> List<Edit> {
-  claim if succeeds {
-    every event in events {
-      every reach: Reach { counts(event, reach, events, first, result, canceled, zones) }
-    }
-  }
-
-  claim if succeeds {
-    every meeting: Original {
-      if is_spared(meeting, canceled) {
-        is_spared(meeting, old canceled)
-      } else {
-        not is_spared(meeting, old canceled) or is_canceled_by(events, first, meeting, zones)
-      }
-    }
-  }
-
-  claim if succeeds {
-    every change in result { is_edit_by(events, first, change, zones) }
-  }
-
-  claim if succeeds { are_different_edits(result) }
-  claim if succeeds {
-    every j in 0..result.size {
-      every i in 0..j { result[i].original.instant <= result[j].original.instant }
-    }
-  }
-
-  var older = List<Int>()
-  named = latest_exceptions(events, :named, first, dropped, edit older, zones)
-  later = latest_exceptions(events, :later, first, dropped, edit older, zones)
-  days = latest_exceptions(events, :rest_of_day, first, dropped, edit older, zones)
-  add_canceled(edit canceled, named, :named, first, zones)
-  add_canceled(edit canceled, later, :later, first, zones)
-  add_canceled(edit canceled, days, :rest_of_day, first, zones)
-
-  // An edit by a bare date replaces its day's cancellation, but it only edits one meeting.
-  still_count = (later + days.filter(event => is_canceled(event))).map(event => event.line)
-  outdated.append(Set.of(older).difference(Set.of(still_count)).keys())
-
-  single = read_edits(named, false, first, zones)
-  onward = read_edits(later, true, first, zones)
-  prove every change in single { is_edit_by(events, first, change, zones) }
-  prove every change in onward { is_edit_by(events, first, change, zones) }
-  edits = (single + onward).sorted_by(change => change.original.instant)
-  prove every event in named { is_applied(event, :named, first, edits, canceled, zones) }
-  prove every event in later { is_applied(event, :later, first, edits, canceled, zones) }
-  prove every event in days {
-    is_applied(event, :rest_of_day, first, edits, canceled, zones)
-  }
-
-  edits
-}
-
-// Of the events that have this reach, returns the newest for each meeting that they name.
-fn latest_exceptions(
-  events: [Component],
-  reach: Reach,
-  first: LocalTime?,
-  dropped: Set<Text>,
-  edit outdated: List<Int>,
-  zones: Zones,
-) -> List<Component> {
-  claim if succeeds {
-    every newest in result { is_newest_exception(newest, reach, events, first, zones) }
-  }
-
-  claim if succeeds { are_of_different_meetings(result, first, zones) }
-  claim if succeeds {
-    every event in events {
-      not has_reach(event, reach, zones)
-        or any newest in result { replaces(newest, event, first, zones) }
-    }
-  }
-
-  var by_instant = Map<Int, List<Component>>()
-  for at, event in events {
-    invariant every instant, of_one in by_instant {
-      every version in of_one {
-        is_among(version, events)
-          and has_reach(version, reach, zones)
-          and instant_of(version, first, zones) == instant
-      }
-    }
-
-    invariant every done in events[..at] {
-      not has_reach(done, reach, zones)
-        or (instant_of(done, first, zones) is some(instant)
-          and by_instant.get(instant) is some(of_one)
-          and is_among(done, of_one))
-    }
-
-    id = event.optional("RECURRENCE-ID") else continue
-    if not reaches(id, reach, zones) { continue }
-    by_instant.get_or_insert(original_of(id, first, zones).instant, []).push(event)
-  }
-
-  var exceptions = List<Component>()
-  for _, of_one in by_instant {
-    exceptions.push(versions.newest(of_one, dropped))
-    outdated.append(versions.outranked_lines(of_one))
-  }
-
-  exceptions
-}
-
-// Reads the events that aren't canceled.
-fn read_edits(
-  exceptions: [Component],
-  is_onward: Bool,
-  first: LocalTime?,
-  zones: Zones,
-) -> List<Edit> {
-  proved require are_of_different_meetings(exceptions, first, zones)
-  claim if succeeds { are_different_edits(result) }
-  claim if succeeds {
-    every change in result {
-      is_among(change.event, exceptions)
-        and change.is_onward == is_onward
-        and is_edit_of(change, first, zones)
-    }
-  }
-
-  claim if succeeds {
-    every event in exceptions {
-      says_canceled(event) or any change in result { identical(change.event, event) }
-    }
-  }
-
-  var edits = List<Edit>()
-  for at, event in exceptions {
-    invariant every change in edits {
-      any done in exceptions[..at] { instant_of(done, first, zones) == change.original.instant }
-    }
-
-    if not is_canceled(event) { edits.push(read_edit(event, is_onward, first, zones)) }
-  }
-
-  edits
-}
-
-fn reaches(id: Property, reach: Reach, zones: Zones) -> Bool {
-  match reach {
-    :named => true
-    :rest_of_day => zones.read(id, id.value).clock is :all_day
-    :later => goes_onward(id)
-  }
-}
-
-fn goes_onward(id: Property) -> Bool {
-  claim if succeeds { result == has_range(id) }
-
-  word = id.parameter("RANGE") else return false
-  if not word.equals_no_case_ascii("THISANDFUTURE") {
-    fail id.problem("has a RANGE that isn't supported")
-  }
-
-  true
-}
-
-fn read_edit(event: Component, is_onward: Bool, first: LocalTime?, zones: Zones) -> Edit {
-  proved require not says_canceled(event)
-  claim if succeeds {
-    identical(result.event, event)
-      and result.is_onward == is_onward
-      and is_edit_of(result, first, zones)
-  }
-
-  id = event.required("RECURRENCE-ID")
-  original = original_of(id, first, zones)
-  refuse_exrule(event)
-  if is_onward and not dates_of(event).is_empty() {
-    fail id.problem("with a RANGE and dates of its own isn't supported")
-  }
-
-  written = slot.read(event, zones)
-
-  // The later meetings of a floating series keep their local time when the clocks change.
-  clock = original.start.clock
-  moved = if is_onward and clock is :floating and needs_zone(clock, zones.read(id, id.value)) {
-    written.in_company(zones)
-  } else {
-    written.localized(clock, is_onward, zones)
-  }
-
-  Edit { event, original, slot: moved, is_onward }
-}
-
-// Adds the meetings that the events cancel within this reach.
-fn add_canceled(
-  edit canceled: CanceledMeetings,
-  events: [Component],
-  reach: Reach,
-  first: LocalTime?,
-  zones: Zones,
-) {
-  claim if succeeds {
-    every meeting: Original {
-      is_spared(meeting, canceled)
-        == (is_spared(meeting, old canceled)
-          and not any event in events { cancels_within(event, reach, first, meeting, zones) })
-    }
-  }
-
-  for at, event in events {
-    invariant every meeting: Original {
-      is_spared(meeting, canceled)
-        == (is_spared(meeting, old canceled)
-          and not any done in events[..at] { cancels_within(done, reach, first, meeting, zones) })
-    }
-
-    if is_canceled(event) {
-      canceled.add(original_of(event.required("RECURRENCE-ID"), first, zones), reach)
-    }
   }
 }

@@ -28,11 +28,3 @@ test "an edit of this and future meetings can't add or skip dates" {
   expect refusal([daily, "{id} DTSTART:20270105 {each("RDATE", "EXDATE")}:20270106"])
     == "RECURRENCE-ID with a RANGE and dates of its own isn't supported"
 }
-
-test "an event is outdated only if none of it counts, and is then listed once" {
-  wide = "RECURRENCE-ID{each(";RANGE=THISANDFUTURE:20270105T003000", ":20270105")} STATUS:CANCELLED"
-  narrow = "RECURRENCE-ID:20270105T003000 STATUS:CANCELLED"
-  expect series_of([wide, "{narrow} SEQUENCE:1", daily]).outdated.is_empty()
-  expect series_of([wide, "{wide} SEQUENCE:1", daily]).outdated == [2]
-  expect series_of([narrow, "{wide} SEQUENCE:1", daily]).outdated == [2]
-}

@@ -77,3 +77,16 @@ pub fn needs_zone(clock: Clock, named: LocalTime) -> Bool {
 pub fn lacks_zone(property: Property) -> Problem {
   property.problem("has a time zone, but its series has none. Give one with --zone")
 }
+
+pub spec fn id_of(event: Component) -> Property? {
+  event.properties.first_where(property => property.name == "RECURRENCE-ID")
+}
+
+// The instant of the meeting that an event cancels or edits.
+pub spec fn instant_of(event: Component, first: LocalTime?, zones: Zones) -> Int? {
+  if id_of(event) is some(id) and original_of(id, first, zones) returns named {
+    named.instant
+  } else {
+    none
+  }
+}
