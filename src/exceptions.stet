@@ -8,7 +8,6 @@ import ./cancellations {
 }
 import ./edits { Edit, are_different_edits, are_of_different_meetings, is_edit_of }
 import ./ical { Component, Property }
-import ./patterns { Pattern }
 import ./series_clock { Original, id_of, instant_of, original_of }
 import ./slot
 import ./times { LocalTime }
@@ -198,63 +197,52 @@ fn add_canceled(
   }
 }
 
-// It goes by the events, since the edits leave out copies, and the own meeting of a "this and
-// future" event if that has a newer version.
-pub fn read_canceled_edits(
+// Goes through the exceptions that aren't outdated, and returns those that cancel, and those that
+// edit a canceled meeting. It goes by the events, since each copy has its own note, and so does a
+// "this and future" edit whose own meeting has a newer event. With no pattern, there's nothing to
+// check a cancellation against, so none is returned.
+pub fn list_current(
   events: [Component],
   first: LocalTime?,
+  has_pattern: Bool,
   canceled: CanceledMeetings,
   outdated: [Int],
   zones: Zones,
-) -> List<CanceledEdit> {
-  claim if succeeds {
-    lists_canceled_edits(result, events, first, canceled, outdated, zones)
-  }
-
-  replaced = Set.of(outdated)
-  var found = List<CanceledEdit>()
-  for at, event in events {
-    invariant every done in events[..at] {
-      outdated.has(done.line) or is_listed_if_canceled(done, found, first, canceled, zones)
-    }
-
-    id = event.optional("RECURRENCE-ID") else continue
-    if is_canceled(event) or replaced.has(event.line) { continue }
-    if canceled.covers(original_of(id, first, zones)) {
-      start = edits.read(event, false, first, zones).slot.start
-      found.push(CanceledEdit { line: event.line, day: times.day_of(start.wall) })
-    }
-  }
-
-  found
-}
-
-pub fn read_cancellations(
-  pattern: Pattern?,
-  events: [Component],
-  outdated: [Int],
-  zones: Zones,
-) -> List<Cancellation> {
-  claim if succeeds and pattern is some(main) {
+) -> (List<Cancellation>, List<CanceledEdit>) {
+  claim if succeeds and has_pattern and first is some(start) {
     every event in events {
-      outdated.has(event.line) or is_listed_if_cancellation(event, result, main.first.start, zones)
+      outdated.has(event.line) or is_listed_if_cancellation(event, result.0, start, zones)
     }
   }
 
-  var listed = List<Cancellation>()
-  some(main) = pattern else return listed
-  first = main.first.start
+  claim if succeeds {
+    lists_canceled_edits(result.1, events, first, canceled, outdated, zones)
+  }
+
   replaced = Set.of(outdated)
+  var listed = List<Cancellation>(), canceled_edits = List<CanceledEdit>()
   for at, event in events {
+    invariant if has_pattern and first is some(start) {
+      every done in events[..at] {
+        outdated.has(done.line) or is_listed_if_cancellation(done, listed, start, zones)
+      }
+    }
+
     invariant every done in events[..at] {
-      outdated.has(done.line) or is_listed_if_cancellation(done, listed, first, zones)
+      outdated.has(done.line) or is_listed_if_canceled(done, canceled_edits, first, canceled, zones)
     }
 
     id = event.optional("RECURRENCE-ID") else continue
-    if is_canceled(event) and not replaced.has(event.line) {
-      listed.push(cancellations.read(event.line, id, id.value, first, zones))
+    if replaced.has(event.line) { continue }
+    if is_canceled(event) {
+      if has_pattern and first is some(start) {
+        listed.push(cancellations.read(event.line, id, id.value, start, zones))
+      }
+    } else if canceled.covers(original_of(id, first, zones)) {
+      moved = edits.read(event, false, first, zones).slot.start
+      canceled_edits.push(CanceledEdit { line: event.line, day: times.day_of(moved.wall) })
     }
   }
 
-  listed
+  (listed, canceled_edits)
 }

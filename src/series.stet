@@ -165,15 +165,15 @@ pub fn read(events: [Component], zones: Zones, dropped: Set<Text> = Set()) -> Se
     if change.is_onward { onward.push(index) }
   }
 
-  listed = exdates + exceptions.read_cancellations(pattern, events, outdated, zones)
-  canceled_edits = exceptions.read_canceled_edits(events, first, canceled, outdated, zones)
+  (by_events, canceled_edits) =
+    exceptions.list_current(events, first, pattern is not none, canceled, outdated, zones)
   Series {
     pattern,
     edits: take found.edits,
     onward,
     canceled,
     outdated,
-    cancellations: listed,
+    cancellations: exdates + by_events,
     canceled_edits,
     dropped,
   }
