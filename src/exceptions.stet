@@ -239,8 +239,8 @@ pub fn list_current(
         listed.push(cancellations.read(event.line, id, id.value, start, zones))
       }
     } else if canceled.covers(original_of(id, first, zones)) {
-      moved = edits.read(event, false, first, zones).slot.start
-      canceled_edits.push(CanceledEdit { line: event.line, day: times.day_of(moved.wall) })
+      moved = edits.read(event, false, first, zones).slot
+      canceled_edits.push(CanceledEdit { line: event.line, day: moved.day() })
     }
   }
 

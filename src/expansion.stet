@@ -1,5 +1,5 @@
-// Lists a series' meetings up to the end date, with its exceptions applied. A stage also has a
-// first day, `from`, but the series is still followed from its true start.
+// Lists a series' meetings in a stage, with its exceptions applied. Whenever the stage begins, the
+// series is followed from its true start.
 part proofs/expansion
 
 import time { Date, DayNumber }
@@ -13,6 +13,7 @@ import ./rule { Rule }
 import ./series { Series }
 import ./series_clock { Original, original_at }
 import ./slot { Slot }
+import ./stage { Stage, is_due, is_past, is_too_early }
 import ./times { LocalTime, Wall, day_seconds }
 import ./zones { Zones }
 
@@ -35,7 +36,7 @@ pub data Expansion {
   ignored: List<Property>,
 }
 
-pub fn expand(series: Series, from: Date?, until: Date, zones: Zones) -> Expansion {
+pub fn expand(series: Series, stage: Stage, zones: Zones) -> Expansion {
   // Whatever the rules, the added dates and the edits say, no canceled meeting is listed.
   claim if succeeds {
     every occurrence in result.occurrences { is_spared(occurrence.original, series.canceled) }
@@ -46,45 +47,45 @@ pub fn expand(series: Series, from: Date?, until: Date, zones: Zones) -> Expansi
 
   // It lists just the meetings that the series has in the stage, and says if there's a later one.
   claim if succeeds {
-    originals_of(series, from, until, zones) returns originals
+    originals_of(series, stage, zones) returns originals
       and every meeting: Occurrence {
         result.occurrences.has(meeting)
           == (is_held(meeting, series, originals, zones)
-            and not is_too_early(meeting.slot, from)
-            and not is_too_late(meeting, series, from, until))
+            and not is_too_early(meeting.slot, stage)
+            and not is_too_late(meeting, series, stage))
       }
       and (result.next_day is not none) == any meeting: Occurrence {
-        is_held(meeting, series, originals, zones) and is_too_late(meeting, series, from, until)
+        is_held(meeting, series, originals, zones) and is_too_late(meeting, series, stage)
       }
   }
 
   // The series meets on its next day, and a stage that begins then misses no later meeting.
   claim if succeeds
-      and originals_of(series, from, until, zones) returns originals
+      and originals_of(series, stage, zones) returns originals
       and result.next_day is some(day) {
     any meeting: Occurrence {
       is_held(meeting, series, originals, zones)
-        and is_past(meeting.slot, until)
+        and is_past(meeting.slot, stage)
         and meeting.slot.start.wall.floor_div(86_400) == day
     }
       and every meeting: Occurrence {
-        if is_held(meeting, series, originals, zones) and is_past(meeting.slot, until) {
+        if is_held(meeting, series, originals, zones) and is_past(meeting.slot, stage) {
           meeting.slot.start.wall >= day * 86_400
         }
       }
   }
 
   // Each meeting before the stage is set aside, once.
-  claim if succeeds and originals_of(series, from, until, zones) returns originals {
+  claim if succeeds and originals_of(series, stage, zones) returns originals {
     are_different_meetings(result.earlier) and every meeting: Occurrence {
       result.earlier.has(meeting)
-        == (is_held(meeting, series, originals, zones) and is_too_early(meeting.slot, from))
+        == (is_held(meeting, series, originals, zones) and is_too_early(meeting.slot, stage))
     }
   }
 
   // Whatever else is edited, a meeting that nobody touched is still there as it was.
   claim if succeeds
-      and originals_of(series, from, until, zones) returns originals
+      and originals_of(series, stage, zones) returns originals
       and series.pattern is some(pattern) {
     every instant, slot in originals {
       if original_at(slot.start, instant, pattern.first.start.clock, zones) returns original {
@@ -94,8 +95,8 @@ pub fn expand(series: Series, from: Date?, until: Date, zones: Zones) -> Expansi
         }
 
         is_touched
-          or is_too_early(slot, from)
-          or is_past(slot, until)
+          or is_too_early(slot, stage)
+          or is_past(slot, stage)
           or result.occurrences.has(Occurrence { original, slot, edit_index: none })
       }
     }
@@ -103,7 +104,7 @@ pub fn expand(series: Series, from: Date?, until: Date, zones: Zones) -> Expansi
 
   // A "this and future" edit moves a later meeting, even one that's canceled or outside the stage,
   // only if it moves a meeting of the series.
-  claim if succeeds and originals_of(series, from, until, zones) returns originals {
+  claim if succeeds and originals_of(series, stage, zones) returns originals {
     every meeting: Occurrence {
       if is_unedited(meeting, series, originals, zones) {
         has_real_start(meeting, series, originals)
@@ -112,29 +113,29 @@ pub fn expand(series: Series, from: Date?, until: Date, zones: Zones) -> Expansi
   }
 
   // A cancellation in the stage is reported, unless it names a meeting or a time of a rule.
-  claim if succeeds and originals_of(series, from, until, zones) returns originals {
+  claim if succeeds and originals_of(series, stage, zones) returns originals {
     every cancellation in series.cancellations {
       result.unmatched.has(cancellation)
-        or not is_due(cancellation.day, from, until)
+        or not is_due(cancellation.day, stage)
         or names_a_meeting(cancellation, series, originals, zones)
-        or names_a_repeat(cancellation, series, until, zones)
+        or names_a_repeat(cancellation, series, stage, zones)
     }
   }
 
   // None is reported that's outside the stage, or that names a meeting.
-  claim if succeeds and originals_of(series, from, until, zones) returns originals {
+  claim if succeeds and originals_of(series, stage, zones) returns originals {
     every cancellation in result.unmatched {
       series.cancellations.has(cancellation)
-        and is_due(cancellation.day, from, until)
+        and is_due(cancellation.day, stage)
         and not names_a_meeting(cancellation, series, originals, zones)
     }
   }
 
-  originals = originals_of(series, from, until, zones)
+  originals = originals_of(series, stage, zones)
   (candidates, strays) = apply_edits(series, originals, zones)
 
   // Each list is finished with before the next is made, so that its memory can be freed.
-  unmatched = unmatched_cancellations(series, candidates, from, until, zones)
+  unmatched = unmatched_cancellations(series, candidates, stage, zones)
   live = candidates.filter(occurrence => not series.canceled.covers(occurrence.original))
 
   // Said once here, this needn't be found again for each claim.
@@ -143,49 +144,49 @@ pub fn expand(series: Series, from: Date?, until: Date, zones: Zones) -> Expansi
   }
 
   ignored = ignored_dates(series, live)
-  earlier = meetings_before(live, from)
-  may_be_later = from is none and series.is_one_off()
-  next_day = if may_be_later { none } else { first_day_after(live, until) }
+  earlier = meetings_before(live, stage)
+  may_be_later = stage.from is none and series.is_one_off()
+  next_day = if may_be_later { none } else { first_day_after(live, stage) }
   occurrences = live.filter(occurrence => {
-    not is_before(times.day_of(occurrence.slot.start.wall), from)
-      and (may_be_later or not is_after(occurrence.slot, until))
+    not stage.begins_after(occurrence.slot.day())
+      and (may_be_later or not stage.ends_before(occurrence.slot.day()))
   })
 
   // Only a canceled, an early or a late meeting is filtered out.
   prove every meeting in candidates {
     not is_spared(meeting.original, series.canceled)
-      or is_too_early(meeting.slot, from)
-      or is_past(meeting.slot, until)
+      or is_too_early(meeting.slot, stage)
+      or is_past(meeting.slot, stage)
       or occurrences.has(meeting)
   }
 
   Expansion { occurrences, earlier, next_day, strays, unmatched, ignored }
 }
 
-fn meetings_before(meetings: [Occurrence], from: Date?) -> List<Occurrence> {
+fn meetings_before(meetings: [Occurrence], stage: Stage) -> List<Occurrence> {
   claim if are_different_meetings(meetings) { are_different_meetings(result) }
   claim every meeting: Occurrence {
-    result.has(meeting) == (meetings.has(meeting) and is_too_early(meeting.slot, from))
+    result.has(meeting) == (meetings.has(meeting) and is_too_early(meeting.slot, stage))
   }
 
-  meetings.filter(meeting => is_before(times.day_of(meeting.slot.start.wall), from))
+  meetings.filter(meeting => stage.begins_after(meeting.slot.day()))
 }
 
-fn first_day_after(meetings: [Occurrence], until: Date) -> DayNumber? {
+fn first_day_after(meetings: [Occurrence], stage: Stage) -> DayNumber? {
   claim if result is some(day) {
     any meeting in meetings {
-      is_past(meeting.slot, until) and meeting.slot.start.wall.floor_div(86_400) == day
+      is_past(meeting.slot, stage) and meeting.slot.start.wall.floor_div(86_400) == day
     }
   }
 
   claim every meeting in meetings {
-    not is_past(meeting.slot, until)
+    not is_past(meeting.slot, stage)
       or (result is some(day) and meeting.slot.start.wall >= day * 86_400)
   }
 
   meetings
-    .filter(meeting => is_after(meeting.slot, until))
-    .map(meeting => times.day_of(meeting.slot.start.wall))
+    .filter(meeting => stage.ends_before(meeting.slot.day()))
+    .map(meeting => meeting.slot.day())
     .min()
 }
 
@@ -204,30 +205,27 @@ fn ignored_dates(series: Series, meetings: [Occurrence]) -> List<Property> {
 fn unmatched_cancellations(
   series: Series,
   meetings: [Occurrence],
-  from: Date?,
-  until: Date,
+  stage: Stage,
   zones: Zones,
 ) -> List<Cancellation> {
   claim if succeeds {
     every cancellation in series.cancellations {
       result.has(cancellation)
-        or not is_due(cancellation.day, from, until)
+        or not is_due(cancellation.day, stage)
         or any meeting in meetings { is_named(meeting.original, cancellation.target) }
-        or names_a_repeat(cancellation, series, until, zones)
+        or names_a_repeat(cancellation, series, stage, zones)
     }
   }
 
   claim if succeeds {
     every cancellation in result {
       series.cancellations.has(cancellation)
-        and is_due(cancellation.day, from, until)
+        and is_due(cancellation.day, stage)
         and every meeting in meetings { not is_named(meeting.original, cancellation.target) }
     }
   }
 
-  due = series.cancellations.filter(
-    cancellation => not is_before(cancellation.day, from) and cancellation.day <= until.day_number()
-  )
+  due = series.cancellations.filter(cancellation => stage.has(cancellation.day))
   var sought = Set.of(due.map(cancellation => cancellation.target))
   for at, meeting in meetings {
     invariant every cancellation in due {
@@ -240,7 +238,7 @@ fn unmatched_cancellations(
   }
 
   left = due.filter(cancellation => sought.has(cancellation.target))
-  beyond = beyond_rules(series, left, until, zones)
+  beyond = beyond_rules(series, left, stage, zones)
   left.filter(cancellation => beyond.has(cancellation.target))
 }
 
@@ -250,13 +248,13 @@ fn unmatched_cancellations(
 fn beyond_rules(
   series: Series,
   cancellations: [Cancellation],
-  until: Date,
+  stage: Stage,
   zones: Zones,
 ) -> Set<Target> {
   var sought = Set.of(cancellations.map(cancellation => cancellation.target))
   (some(pattern), some(last_day)) =
     (series.pattern, cancellations.map(cancellation => cancellation.day).max()) else return sought
-  for repeat_rule in rules_of(series, pattern, until, zones) {
+  for repeat_rule in rules_of(series, pattern, stage, zones) {
     each_repeat(repeat_rule, pattern.first.start, zones, original => {
       if is_past_until(repeat_rule, original) { return false }
       strike_off(edit sought, original)
@@ -277,16 +275,13 @@ fn strike_off(edit sought: Set<Target>, original: Original) {
 }
 
 // Returns the lines of the edits that would start in the stage, if their meetings weren't canceled.
-pub fn canceled_edits(series: Series, from: Date?, until: Date) -> List<Int> {
+pub fn canceled_edits(series: Series, stage: Stage) -> List<Int> {
   claim every line: Int {
-    result.has(line) == any change in series.canceled_edits {
-      change.line == line and is_due(change.day, from, until)
-    }
+    result.has(line)
+      == any change in series.canceled_edits { change.line == line and is_due(change.day, stage) }
   }
 
-  series.canceled_edits
-    .filter(change => not is_before(change.day, from) and change.day <= until.day_number())
-    .map(change => change.line)
+  series.canceled_edits.filter(change => stage.has(change.day)).map(change => change.line)
 }
 
 // Returns the event that has a meeting's details.
@@ -296,15 +291,9 @@ pub fn source(series: Series, edit_index: Size?) -> read Component {
   pattern.event
 }
 
-fn is_before(day: DayNumber, from: Date?) -> Bool {
-  from is some(first) and day < first.day_number()
-}
-
-fn is_after(slot: Slot, until: Date) -> Bool { times.day_of(slot.start.wall) > until.day_number() }
-
 // Returns the pattern's meetings by their instants. It goes far enough to reach every edit, since
 // one may move a meeting back from after the end date, and then to see if the series is cut short.
-fn originals_of(series: Series, from: Date?, until: Date, zones: Zones) -> Map<Int, Slot> {
+fn originals_of(series: Series, stage: Stage, zones: Zones) -> Map<Int, Slot> {
   // It has the first meeting and the added ones. Any other is like the first, and later.
   claim if succeeds {
     match series.pattern {
@@ -324,8 +313,8 @@ fn originals_of(series: Series, from: Date?, until: Date, zones: Zones) -> Map<I
     originals[zones.instant(added.start)] = added
   }
 
-  horizon = if from is none { until } else { stage_horizon(pattern, until) }
-  for repeat_rule in rules_of(series, pattern, until, zones) {
+  horizon = horizon_of(pattern, stage)
+  for repeat_rule in rules_of(series, pattern, stage, zones) {
     invariant has_given_dates(originals, pattern, zones) and are_from(originals, pattern, zones)
 
     each_repeat(repeat_rule, pattern.first.start, zones, original => {
@@ -349,12 +338,13 @@ fn originals_of(series: Series, from: Date?, until: Date, zones: Zones) -> Map<I
   originals
 }
 
-// Returns how far a stage follows the rules. If the clocks skip one rule's time, another rule may
-// have that meeting at a time after the end date, and then it belongs to the next stage. No zone
-// can skip two whole days.
-fn stage_horizon(pattern: Pattern, until: Date) -> Date {
-  if pattern.rules.size < 2 or pattern.first.start.clock is not :zoned(_) { return until }
-  until.plus_days(2) else Date { year: 9999, month: 12, day: 31 }
+// Returns the days through which the rules are followed. If the clocks skip one rule's time,
+// another rule may have that meeting at a time after the end date, and then it belongs to the next
+// stage. No zone can skip two whole days.
+fn horizon_of(pattern: Pattern, stage: Stage) -> Stage {
+  may_cross = pattern.rules.size >= 2 and pattern.first.start.clock is :zoned(_)
+  if stage.from is none or not may_cross { return stage }
+  Stage { ..stage, until: stage.until.plus_days(2) else Date { year: 9999, month: 12, day: 31 } }
 }
 
 // Passes a rule's times after `first` to `visit`, until that returns false. A time that the clocks
@@ -388,10 +378,10 @@ fn is_past_until(repeat_rule: Rule, original: Original) -> Bool {
 
 // Returns the pattern's rules. An UNTIL that `originals_of` would refuse is read in the company's
 // zone, if there is one.
-fn rules_of(series: Series, pattern: Pattern, until: Date, zones: Zones) -> List<Rule> {
+fn rules_of(series: Series, pattern: Pattern, stage: Stage, zones: Zones) -> List<Rule> {
   pattern.rules.map(repeat_rule => {
     some(end) = repeat_rule.until else return repeat_rule
-    if not (zones.has_company() and meets_unclear_end(series, pattern, repeat_rule, until, zones)) {
+    if not (zones.has_company() and meets_unclear_end(series, pattern, repeat_rule, stage, zones)) {
       return repeat_rule
     }
 
@@ -404,7 +394,7 @@ fn meets_unclear_end(
   series: Series,
   pattern: Pattern,
   repeat_rule: Rule,
-  until: Date,
+  stage: Stage,
   zones: Zones,
 ) -> Bool {
   if pattern.first.start.clock.is_absolute() { return false }
@@ -417,7 +407,7 @@ fn meets_unclear_end(
     slot = Slot { ..pattern.first, start: original.start }
     not is_unclear
       and not is_past_until(repeat_rule, original)
-      and needs_more(series, Map(), original, slot, until)
+      and needs_more(series, Map(), original, slot, stage)
   })
 
   is_unclear
@@ -453,7 +443,7 @@ fn needs_more(
   originals: Map<Int, Slot>,
   original: Original,
   slot: Slot,
-  until: Date,
+  stage: Stage,
 ) -> Bool {
   // Once it says no, a later meeting has no edit, and is canceled or would be after the end date.
   claim if succeeds and not result and slot.start == original.start {
@@ -464,7 +454,7 @@ fn needs_more(
             and unmoved.start.wall > slot.start.wall
             and is_placed(later, unmoved, series, originals) {
           every change in series.edits { change.original.instant < later.original.instant }
-            and (not is_spared(later.original, series.canceled) or is_past(later.slot, until))
+            and (not is_spared(later.original, series.canceled) or is_past(later.slot, stage))
         }
       }
     }
@@ -473,7 +463,7 @@ fn needs_more(
   if series.edits.last() is some(last) and original.instant <= last.original.instant { return true }
   if series.canceled.after is some(instant) and original.instant >= instant { return false }
   series.canceled.covers(original)
-    or not is_after(place(series, originals, original, slot).slot, until)
+    or not stage.ends_before(place(series, originals, original, slot).slot.day())
 }
 
 fn apply_edits(

@@ -1,4 +1,4 @@
-import ./samples { floating, in_utc, january, missed, slots_of, wall_of }
+import ./samples { floating, in_utc, jan_18, january, missed, slots_of, wall_of }
 
 const berlin = "TZID=Europe/Berlin"
 const mondays = "DTSTART;TZID=Europe/Berlin:20270104T090000 RRULE:FREQ=WEEKLY"
@@ -348,8 +348,6 @@ test "the company's zone reads just the UNTILs that are refused without it, for 
 
   expect slots_of(events, company) == wanted
 }
-
-const jan_18 = Date { year: 2027, month: 1, day: 18 }
 
 test "a stage has both its first day and its last, by each meeting's own clock" {
   zone = each("Pacific/Honolulu", "Pacific/Kiritimati")

@@ -7,6 +7,7 @@ import ./details
 import ./ical
 import ./report
 import ./rewrite
+import ./stage { Stage }
 import ./zones
 
 // Rewrites an iCalendar file as plain weekly series and single events.
@@ -66,8 +67,7 @@ fn run(options: Options) {
   refuse_same(report_path, out, "--report is the new calendar")
 
   settings = rewrite.Settings {
-    from: options.from,
-    until: options.until,
+    stage: Stage { from: options.from, until: options.until },
     max_interval: options.max_interval,
     zone: options.zone,
     dropped: Set.of(options.drop.map(name => name.upper_ascii())),
@@ -84,7 +84,7 @@ fn run(options: Options) {
     fail Clash { message: "--report is the new calendar" }
   }
 
-  text = report.write(conversion, settings)
+  text = report.write(conversion, settings.stage)
   if report_path is none {
     if Stderr.write(text) is :failed(reason) { fail io.error("standard error", reason) }
   } else {

@@ -3,20 +3,21 @@ import printf
 import time { Date, DayNumber }
 import ./cancellations { Cancellation }
 import ./ical { Property }
-import ./rewrite { Conversion, Entry, Outcome, Settings }
+import ./rewrite { Conversion, Entry, Outcome }
+import ./stage { Stage }
 import ./times
 
 // What has to be said of a series that began earlier, or was broken up or cut short.
-spec fn verdict_on(outcome: Outcome, settings: Settings) -> Str? {
+spec fn verdict_on(outcome: Outcome, stage: Stage) -> Str? {
   began_earlier = outcome.earlier_count > 0
   match (began_earlier, outcome.entries.size, outcome.next_day is not none) {
     (false, 0 | 1, false) | (true, 0, false) => none
-    (false, 0, true) if settings.from is none => "cut short, with no meeting by the end date"
+    (false, 0, true) if stage.from is none => "cut short, with no meeting by the end date"
     (false, 0, true) => "cut short, with no meeting in this stage"
     (false, 1, true) => "cut short"
     (false, _, false) => "broken up"
     (false, _, true) => "broken up, cut short"
-    (true, 0, true) if settings.from is none => none  // Only a stage has earlier meetings.
+    (true, 0, true) if stage.from is none => none  // Only a stage has earlier meetings.
     (true, 0, true) => "began earlier, cut short, with no meeting in this stage"
     (true, 1, false) => "began earlier"
     (true, 1, true) => "began earlier, cut short"
@@ -25,19 +26,18 @@ spec fn verdict_on(outcome: Outcome, settings: Settings) -> Str? {
   }
 }
 
-spec fn is_named_in(line: Str, outcome: Outcome, settings: Settings) -> Bool {
-  verdict_on(outcome, settings) is some(verdict)
-    and line.ends_with(" (UID {outcome.uid}): {verdict}")
+spec fn is_named_in(line: Str, outcome: Outcome, stage: Stage) -> Bool {
+  verdict_on(outcome, stage) is some(verdict) and line.ends_with(" (UID {outcome.uid}): {verdict}")
 }
 
-spec fn are_noted(outcome: Outcome, settings: Settings, lines: [Text]) -> Bool {
+spec fn are_noted(outcome: Outcome, stage: Stage, lines: [Text]) -> Bool {
   every cancellation in outcome.unmatched {
     any line in lines { line.ends_with(unmatched_note(cancellation)) }
   }
     and every begins in outcome.canceled_edits {
       any line in lines { line.ends_with(canceled_edit_note(begins)) }
     }
-    and if settings.from is some(from) {
+    and if stage.from is some(from) {
       every day in outcome.under_way {
         any line in lines { line.ends_with(under_way_note(day, from)) }
       }
@@ -47,26 +47,26 @@ spec fn are_noted(outcome: Outcome, settings: Settings, lines: [Text]) -> Bool {
     }
 }
 
-pub fn write(conversion: Conversion, settings: Settings) -> Text {
+pub fn write(conversion: Conversion, stage: Stage) -> Text {
   // Every series that began earlier, or was broken up or cut short, has a line with its UID, that
   // says which it was.
   claim every outcome in conversion.outcomes {
-    verdict_on(outcome, settings) is none or any line in lines_of(conversion, settings) {
-      is_named_in(line, outcome, settings) and result.contains(printf.replace_control_chars(line))
+    verdict_on(outcome, stage) is none or any line in lines_of(conversion, stage) {
+      is_named_in(line, outcome, stage) and result.contains(printf.replace_control_chars(line))
     }
   }
 
   // Every cancellation that names no meeting has its note, and so does every edit of a canceled
   // meeting. In a stage, so does each meeting that's still under way, and the next one.
   claim every outcome in conversion.outcomes {
-    are_noted(outcome, settings, lines_of(conversion, settings))
+    are_noted(outcome, stage, lines_of(conversion, stage))
   }
 
-  claim every line in lines_of(conversion, settings) {
+  claim every line in lines_of(conversion, stage) {
     result.contains(printf.replace_control_chars(line))
   }
 
-  lines = lines_of(conversion, settings)
+  lines = lines_of(conversion, stage)
   var text = ""
   for at, line in lines {
     invariant every done in lines[..at] { text.contains(printf.replace_control_chars(done)) }
@@ -78,13 +78,12 @@ pub fn write(conversion: Conversion, settings: Settings) -> Text {
   text
 }
 
-fn lines_of(conversion: Conversion, settings: Settings) -> List<Text> {
+fn lines_of(conversion: Conversion, stage: Stage) -> List<Text> {
   claim every outcome in conversion.outcomes {
-    verdict_on(outcome, settings) is none
-      or any line in result { is_named_in(line, outcome, settings) }
+    verdict_on(outcome, stage) is none or any line in result { is_named_in(line, outcome, stage) }
   }
 
-  claim every outcome in conversion.outcomes { are_noted(outcome, settings, result) }
+  claim every outcome in conversion.outcomes { are_noted(outcome, stage, result) }
 
   outcomes = conversion.outcomes
   series = outcomes.sum(outcome => outcome.entries.count(entry => entry.count > 1))
@@ -96,15 +95,15 @@ fn lines_of(conversion: Conversion, settings: Settings) -> List<Text> {
     "The new calendar has {meetings.with_noun("meeting", "meetings")}, in {series.with_commas()} weekly series"
       + " and {singles.with_noun("single event", "single events")}.",
     "Series broken up: {broken_up.with_commas()}."
-      + " Cut short after {settings.until}: {cut_short.with_commas()}.",
+      + " Cut short after {stage.until}: {cut_short.with_commas()}.",
   ]
 
-  if settings.from is some(from) {
+  if stage.from is some(from) {
     earlier = outcomes.sum(outcome => outcome.earlier_count)
     lines.push("Left out before {from}: {earlier.with_noun("meeting", "meetings")}.")
   }
 
-  for outcome in outcomes { lines.append(section(outcome, settings)) }
+  for outcome in outcomes { lines.append(section(outcome, stage)) }
   if not conversion.left_out.is_empty() { lines.push("") }
   for component in conversion.left_out {
     lines.push("The {component.name} on line {component.line} isn't an event, and was left out.")
@@ -121,16 +120,16 @@ fn has_ended(outcome: Outcome) -> Bool {
 }
 
 // It's empty for a series or an appointment that came through whole, or has no part in the stage.
-fn section(outcome: Outcome, settings: Settings) -> List<Text> {
-  claim verdict_on(outcome, settings) is none
-    or (result.size >= 2 and is_named_in(result[1], outcome, settings))
-  claim are_noted(outcome, settings, result)
+fn section(outcome: Outcome, stage: Stage) -> List<Text> {
+  claim verdict_on(outcome, stage) is none
+    or (result.size >= 2 and is_named_in(result[1], outcome, stage))
+  claim are_noted(outcome, stage, result)
 
   notes_in_stage = outcome.under_way.size + outcome.unmatched.size + outcome.canceled_edits.size
   if has_ended(outcome) and notes_in_stage == 0 { return [] }
 
-  verdicts = verdicts_on(outcome, settings)
-  notes = notes_on(outcome, settings)
+  verdicts = verdicts_on(outcome, stage)
+  notes = notes_on(outcome, stage)
   if verdicts.is_empty() and notes.is_empty() { return [] }
   verdict = if verdicts.is_empty() { "kept whole" } else { verdicts.join(", ") }
 
@@ -147,8 +146,8 @@ fn section(outcome: Outcome, settings: Settings) -> List<Text> {
   lines
 }
 
-fn verdicts_on(outcome: Outcome, settings: Settings) -> List<Text> {
-  claim if verdict_on(outcome, settings) is some(verdict) {
+fn verdicts_on(outcome: Outcome, stage: Stage) -> List<Text> {
+  claim if verdict_on(outcome, stage) is some(verdict) {
     result.size > 0 and result.join(", ") == verdict
   }
 
@@ -159,17 +158,17 @@ fn verdicts_on(outcome: Outcome, settings: Settings) -> List<Text> {
   if is_broken_up(outcome) { verdicts.push("broken up") }
   if outcome.is_cut_short() { verdicts.push("cut short") }
   if outcome.entries.is_empty() {
-    span = if settings.from is none { "by the end date" } else { "in this stage" }
+    span = if stage.from is none { "by the end date" } else { "in this stage" }
     verdicts.push(if outcome.is_cut_short() { "with no meeting {span}" } else { "canceled" })
   }
 
   verdicts
 }
 
-fn notes_on(outcome: Outcome, settings: Settings) -> List<Text> {
+fn notes_on(outcome: Outcome, stage: Stage) -> List<Text> {
   claim every cancellation in outcome.unmatched { result.has(unmatched_note(cancellation)) }
   claim every line in outcome.canceled_edits { result.has(canceled_edit_note(line)) }
-  claim if settings.from is some(from) {
+  claim if stage.from is some(from) {
     every day in outcome.under_way { result.has(under_way_note(day, from)) }
       and if outcome.next_day is some(day) { result.has(next_note(day)) }
   }
@@ -188,14 +187,14 @@ fn notes_on(outcome: Outcome, settings: Settings) -> List<Text> {
   by_line = outcome.unmatched.map(cancellation => (cancellation.line, unmatched_note(cancellation)))
     + outcome.canceled_edits.map(line => (line, canceled_edit_note(line)))
     + outcome.ignored.map(property => (property.line, ignored_note(property)))
-  stage_notes(outcome, settings)
+  stage_notes(outcome, stage)
     + strays
     + outdated
     + by_line.sorted_by(note => note.0).map(note => note.1)
 }
 
-fn stage_notes(outcome: Outcome, settings: Settings) -> List<Text> {
-  from = settings.from else return []
+fn stage_notes(outcome: Outcome, stage: Stage) -> List<Text> {
+  from = stage.from else return []
   var notes = outcome.under_way.map(day => under_way_note(day, from))
   if outcome.next_day is some(day) { notes.push(next_note(day)) }
   notes

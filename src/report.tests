@@ -1,9 +1,10 @@
-import ./samples
+import ./rewrite { Settings }
+import ./samples { jan_18, jan_31 }
 
-const january = Settings { until: Date { year: 2027, month: 1, day: 31 }, max_interval: 2 }
+const january = Settings { stage: Stage { until: jan_31 }, max_interval: 2 }
 
 fn report_on(events: [Text], settings: Settings = january) -> Text {
-  write(rewrite.convert(samples.calendar(events), settings), settings)
+  write(rewrite.convert(samples.calendar(events), settings), settings.stage)
 }
 
 // Returns the report without its totals.
@@ -45,7 +46,7 @@ test "stray edits and old versions are pointed out" {
 
 test "a to-do is pointed out" {
   conversion = rewrite.convert("BEGIN:VCALENDAR\nBEGIN:VTODO\nEND:VTODO\nEND:VCALENDAR", january)
-  expect write(conversion, january)
+  expect write(conversion, january.stage)
     .ends_with("The VTODO on line 2 isn't an event, and was left out.\n")
 }
 
@@ -146,10 +147,10 @@ test "an UNTIL that no meeting reaches keeps its reading, so --zone doesn't chan
   )
 }
 
-const stage = Settings { ..january, from: Date { year: 2027, month: 1, day: 18 } }
+const late_january = Settings { ..january, stage: Stage { from: jan_18, until: jan_31 } }
 
 fn stage_report(events: [Text]) -> List<Text> {
-  report_on(events, stage).lines().map(line => "{line}")
+  report_on(events, late_january).lines().map(line => "{line}")
 }
 
 fn stage_sections(events: [Text]) -> Text { stage_report(events)[3..].join("\n").trim() }
@@ -308,7 +309,7 @@ test "an edit of a canceled meeting is reported in the stage of its new start, b
     "UID:a RECURRENCE-ID:{day} DTSTART{start}",
     "UID:a DTSTART;TZID=Europe/Berlin:20270104T090000 RRULE:FREQ=WEEKLY EXDATE:{day}",
   ]
-  expect canceled_edits(events, stage) == lines
+  expect canceled_edits(events, late_january) == lines
 }
 
 test "such an edit gives its series a section, and goes among the missed cancellations" {

@@ -10,14 +10,14 @@ import ./ical { Component, Property }
 import ./runs { Meeting, Run }
 import ./series { Series }
 import ./slot { Slot }
+import ./stage { Stage }
 import ./times { Clock, Length, LocalTime, Wall }
 import ./zones { Zones }
 
-// `from` is the first day of a stage, and `zone` names the company's time zone. `dropped` has
+// `zone` names the company's time zone. `dropped` has
 // the names, in capitals, of properties that the new events don't get.
 pub data Settings {
-  from: Date? = none,
-  until: Date,
+  stage: Stage,
   max_interval: Int = 1,
   zone: Text? = none,
   dropped: Set<Text> = Set(),
@@ -84,7 +84,7 @@ pub fn convert(file: [u8], settings: Settings) -> Conversion {
 
   // In a stage, an entry only has a UID of the old calendar if that's its own, and its event has
   // no other entry, and no meeting outside the stage.
-  claim if succeeds and settings.from is not none {
+  claim if succeeds and settings.stage.from is not none {
     every outcome in result.outcomes {
       every entry in outcome.entries {
         if is_whole(outcome) {
@@ -209,9 +209,9 @@ fn Writer.add_series(
   }
 
   old_series = series.read(events, zones, settings.dropped)
-  expanded = expansion.expand(old_series, settings.from, settings.until, zones)
+  expanded = expansion.expand(old_series, settings.stage, zones)
   planned = entries_for(old_series, expanded.occurrences, settings.max_interval)
-  is_dated = settings.from is not none
+  is_dated = settings.stage.from is not none
     and (planned.size != 1 or not expanded.earlier.is_empty() or expanded.next_day is not none)
   entries = @add_entries(uid, is_dated, planned, old_series, zones)
   proof writing_keeps_meetings(entries, planned, old_series)
@@ -222,12 +222,12 @@ fn Writer.add_series(
     title: titled.all("SUMMARY").first()?.value else "",
     entries,
     earlier_count: expanded.earlier.size,
-    under_way: days_under_way(expanded.earlier, settings.from, zones),
+    under_way: days_under_way(expanded.earlier, settings.stage.from, zones),
     next_day: expanded.next_day,
     strays: expanded.strays,
     outdated: old_series.outdated,
     unmatched: expanded.unmatched,
-    canceled_edits: expansion.canceled_edits(old_series, settings.from, settings.until),
+    canceled_edits: expansion.canceled_edits(old_series, settings.stage),
     ignored: expanded.ignored,
   }
 }
@@ -236,7 +236,7 @@ fn days_under_way(earlier: [Occurrence], from: Date?, zones: Zones) -> List<DayN
   first = from else return []
   earlier
     .filter(meeting => meeting.slot.ends_after(first, zones))
-    .map(meeting => times.day_of(meeting.slot.start.wall))
+    .map(meeting => meeting.slot.day())
     .sorted()
 }
 

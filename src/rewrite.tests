@@ -1,6 +1,6 @@
 import ./samples
 
-const march = Settings { until: Date { year: 2027, month: 3, day: 31 } }
+const march = Settings { stage: Stage { until: Date { year: 2027, month: 3, day: 31 } } }
 
 // Returns the new calendar's events, in the form that `samples.calendar` takes.
 fn converted(events: [Text], settings: Settings = march) -> List<Text> {
@@ -244,10 +244,10 @@ test "a floating series stays floating after a this and future edit that's read 
   expect converted(clear, in_zone("Europe/Berlin")) == converted(clear)
 }
 
-const stage = Settings { ..march, from: Date { year: 2027, month: 1, day: 18 } }
+const from_jan_18 = Settings { stage: Stage { ..march.stage, from: samples.jan_18 } }
 
 fn stage_uids(events: [Text]) -> Text {
-  converted(events, stage).map(event => event.cut(' ').0.trim_prefix("UID:")).join(" ")
+  converted(events, from_jan_18).map(event => event.cut(' ').0.trim_prefix("UID:")).join(" ")
 }
 
 test "an event keeps its UID if it's one entry, with no meeting outside the stage" {
@@ -267,7 +267,7 @@ test "every other entry of a stage has its first day in its UID" {
 test "entries that begin on one day are numbered in the order that they start" {
   expect converted(
     ["UID:a DTSTART:20270119T150000 RDATE:20270120T080000,20270119T090000,20270119T100000"],
-    stage,
+    from_jan_18,
   )
     == [
       "UID:a-20270119 DTSTART:20270119T090000",
@@ -286,7 +286,7 @@ test "a UID is taken even if its event is in another stage" {
 test "the runs are the best for the stage's meetings alone" {
   // With the earlier meetings, January 18 could end a weekly run.
   dates = "UID:a DTSTART:20270104 RDATE:20270111,20270118,20270201,20270215"
-  expect converted([dates], Settings { ..stage, max_interval: 2 }) == [
+  expect converted([dates], Settings { ..from_jan_18, max_interval: 2 }) == [
     "UID:a-20270118 DTSTART;VALUE=DATE:20270118 DTEND;VALUE=DATE:20270119"
       + " RRULE:FREQ=WEEKLY;INTERVAL=2;COUNT=3",
   ]
@@ -295,12 +295,13 @@ test "the runs are the best for the stage's meetings alone" {
 // Converts the days of March from `first` to `last`.
 fn in_march(events: [Text], first: Int, last: Int) -> List<Entry> {
   day_before = Date { year: 2027, month: 2, day: 28 }
-  settings = Settings {
+  stage = Stage {
     from: day_before.plus_days(first),
     until: day_before.plus_days(last) else panic("a date"),
   }
 
-  convert(samples.calendar(events), settings).outcomes.flat_map(outcome => outcome.entries)
+  convert(samples.calendar(events), Settings { stage }).outcomes
+    .flat_map(outcome => outcome.entries)
 }
 
 test "two stages share no UID, even if the old UIDs look like new ones" {

@@ -5,6 +5,7 @@ import ./expansion { Expansion }
 import ./ical { Component }
 import ./series { Series }
 import ./slot { Slot }
+import ./stage { Stage }
 import ./times { LocalTime, Wall }
 import ./zones { Zones }
 
@@ -30,24 +31,21 @@ pub fn refusal(events: [Text], dropped: [Text] = []) -> Text {
   "accepted"
 }
 
-const jan_31 = Date { year: 2027, month: 1, day: 31 }
+pub const jan_18 = Date { year: 2027, month: 1, day: 18 }
+pub const jan_31 = Date { year: 2027, month: 1, day: 31 }
+const dec_31 = Date { year: 2027, month: 12, day: 31 }
 
 // Reads the events as one series, and expands that.
-fn expanded(
-  events: [Text],
-  from: Date?,
-  until: Date,
-  company: Text? = none,
-) -> (Series, Expansion) {
+fn expanded(events: [Text], stage: Stage, company: Text? = none) -> (Series, Expansion) {
   old_calendar = parsed(events)
   zones = Zones.with_company(old_calendar, company)
   read = series.read(old_calendar.children, zones)
-  (read, expansion.expand(read, from, until, zones))
+  (read, expansion.expand(read, stage, zones))
 }
 
 // Shows the meetings up to January 31, 2027 as DAY@TIME and their rooms, and then any remarks.
 pub fn january(events: [Text], from: Date? = none) -> Text {
-  (read, found) = expanded(events, from, jan_31)
+  (read, found) = expanded(events, Stage { from, until: jan_31 })
   var words = found.occurrences.sorted_by(one => one.slot.start.wall).map(one => {
     start = one.slot.start.text().trim_prefix("202701").replace("T", "@")
     room = expansion.source(read, one.edit_index).optional("LOCATION")?.value else ""
@@ -64,7 +62,7 @@ pub fn january(events: [Text], from: Date? = none) -> Text {
 
 // Shows the cancellations up to January 31, 2027 that name no meeting, as DAY:LINE.
 pub fn missed(events: [Text], from: Date? = none) -> Text {
-  (_, found) = expanded(events, from, jan_31)
+  (_, found) = expanded(events, Stage { from, until: jan_31 })
   found.unmatched
     .map(cancellation => "{Date.from_day_number(cancellation.day).day}:{cancellation.line}")
     .join(" ")
@@ -72,6 +70,6 @@ pub fn missed(events: [Text], from: Date? = none) -> Text {
 
 // Returns the meetings up to the end of 2027, in the order that their series first had them.
 pub fn slots_of(events: [Text], company: Text? = none) -> List<Slot> {
-  (_, found) = expanded(events, none, Date { year: 2027, month: 12, day: 31 }, company)
+  (_, found) = expanded(events, Stage { until: dec_31 }, company)
   found.occurrences.sorted_by(one => one.original.instant).map(one => one.slot)
 }

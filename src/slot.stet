@@ -1,5 +1,5 @@
 // When a meeting starts and how long it lasts.
-import time { Date }
+import time { Date, DayNumber }
 import ./ical { Component, Property }
 import ./times { Clock, Length, LocalTime, Wall, day_seconds }
 import ./zones { Zones }
@@ -53,6 +53,9 @@ fn of(start: LocalTime, length: Length, end_clock: Clock) -> Slot {
     end_clock,
   }
 }
+
+// The day that it starts on, by its own clock.
+pub fn Slot.day(self) -> DayNumber { times.day_of(@start.wall) }
 
 // Puts a slot that's written in UTC on its series' clock, since some programs write edits that way.
 // One in the second pass of an hour stays in UTC, unless it's only a pattern for later meetings.

@@ -120,21 +120,13 @@ pub spec fn is_like(slot: Slot, other: Slot) -> Bool {
     and slot.end_clock == other.end_clock
 }
 
-spec fn is_past(slot: Slot, until: Date) -> Bool {
-  slot.start.wall >= (until.day_number() + 1) * 86_400
-}
-
-spec fn is_too_early(slot: Slot, from: Date?) -> Bool {
-  from is some(first) and slot.start.wall < first.day_number() * 86_400
-}
-
 // Without a first day, the end date doesn't apply to an appointment that never repeated.
-spec fn is_too_late(meeting: Occurrence, series: Series, from: Date?, until: Date) -> Bool {
+spec fn is_too_late(meeting: Occurrence, series: Series, stage: Stage) -> Bool {
   never_repeated = series.edits.size == 0
     and series.pattern is some(pattern)
     and pattern.rules.size == 0
     and pattern.added.size == 0
-  is_past(meeting.slot, until) and (from is not none or not never_repeated)
+  is_past(meeting.slot, stage) and (stage.from is not none or not never_repeated)
 }
 
 // A zone is a whole number of quarters of an hour from UTC. The day that begins at its midnight is
@@ -145,10 +137,6 @@ spec fn is_taken_for_midnight(end: LocalTime, day: LocalTime) -> Bool {
     or end.wall == day.wall
     or (end.wall.floor_mod(900) == 0 and day.wall < end.wall)
     or ((end.wall + 1).floor_mod(900) == 0 and day.wall > end.wall)
-}
-
-spec fn is_due(day: DayNumber, from: Date?, until: Date) -> Bool {
-  day <= until.day_number() and if from is some(first) { day >= first.day_number() } else { true }
 }
 
 spec fn has_given_dates(originals: Map<Int, Slot>, pattern: Pattern, zones: Zones) -> Bool {
@@ -187,12 +175,12 @@ spec fn names_a_meeting(
 spec fn names_a_repeat(
   cancellation: Cancellation,
   series: Series,
-  until: Date,
+  stage: Stage,
   zones: Zones,
 ) -> Bool {
   any sought: List<Cancellation> {
     sought.has(cancellation)
-      and beyond_rules(series, sought, until, zones) returns beyond
+      and beyond_rules(series, sought, stage, zones) returns beyond
       and not beyond.has(cancellation.target)
   }
 }

@@ -63,13 +63,12 @@ spec fn is_outcome_of(
   outcome.uid == uid
     and series.read(events, zones, settings.dropped) returns old_series
     and identical(old_series.dropped, settings.dropped)
-    and expansion.expand(old_series, settings.from, settings.until, zones) returns expanded
+    and expansion.expand(old_series, settings.stage, zones) returns expanded
     and outcome.earlier_count == expanded.earlier.size
     and are_under_way(outcome.under_way, expanded.earlier, settings, zones)
     and outcome.next_day == expanded.next_day
     and outcome.unmatched == expanded.unmatched
-    and outcome.canceled_edits
-      == expansion.canceled_edits(old_series, settings.from, settings.until)
+    and outcome.canceled_edits == expansion.canceled_edits(old_series, settings.stage)
     and are_same_meetings(outcome.entries, expanded.occurrences, old_series)
     and are_fewest(outcome.entries, expanded.occurrences, old_series, settings.max_interval)
     and every entry in outcome.entries {
@@ -86,7 +85,7 @@ spec fn are_under_way(
   settings: Settings,
   zones: Zones,
 ) -> Bool {
-  first = settings.from else return true
+  first = settings.stage.from else return true
   every meeting in earlier {
     if meeting.slot.ends_after(first, zones) { days.has(times.day_of(meeting.slot.start.wall)) }
   }
@@ -120,7 +119,7 @@ spec fn is_whole(outcome: Outcome) -> Bool {
 }
 
 spec fn keeps_uid(outcome: Outcome, settings: Settings) -> Bool {
-  settings.from is none or is_whole(outcome)
+  settings.stage.from is none or is_whole(outcome)
 }
 
 // The first entry has `uid` if that's kept, and each other has one of its own that wasn't taken.
