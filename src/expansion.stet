@@ -5,24 +5,20 @@ part proofs/expansion
 import time { Date, DayNumber }
 import ./cancellations { Cancellation, Target, is_named, is_spared }
 import ./details
-import ./edits { Edit }
-import ./ical { Component, Problem, Property }
+import ./ical { Problem, Property }
+import ./occurrences {
+  Occurrence, Stray, are_different_meetings, has_real_start, is_edited, is_held, is_placed,
+  is_unedited, place,
+}
 import ./patterns { Pattern, dates_of }
 import ./repeats
 import ./rule { Rule }
 import ./series { Series }
 import ./series_clock { Original, original_at }
-import ./slot { Slot }
+import ./slot { Slot, is_like }
 import ./stage { Stage, is_due, is_past, is_too_early }
 import ./times { LocalTime, Wall, day_seconds }
 import ./zones { Zones }
-
-// `edit_index` says which edit the meeting has its details from. Without one, it has the pattern's.
-pub data Occurrence { original: Original, slot: Slot, edit_index: Size? }
-
-// An edit is stray if its series doesn't have the meeting that it replaces. One that's past the end
-// of a rule was canceled when the rule was shortened, and is left out. Any other is kept.
-pub data Stray { line: Int, is_kept: Bool }
 
 // `earlier` has the meetings before the first day, and `next_day` is the day of the earliest that
 // was left out after the end date. `unmatched` has the cancellations in the stage that name no
@@ -132,7 +128,8 @@ pub fn expand(series: Series, stage: Stage, zones: Zones) -> Expansion {
   }
 
   originals = originals_of(series, stage, zones)
-  (candidates, strays) = apply_edits(series, originals, zones)
+  candidates = occurrences.list(series, originals, zones)
+  strays = occurrences.strays(series, originals)
 
   // Each list is finished with before the next is made, so that its memory can be freed.
   unmatched = unmatched_cancellations(series, candidates, stage, zones)
@@ -282,13 +279,6 @@ pub fn canceled_edits(series: Series, stage: Stage) -> List<Int> {
   }
 
   series.canceled_edits.filter(change => stage.has(change.day)).map(change => change.line)
-}
-
-// Returns the event that has a meeting's details.
-pub fn source(series: Series, edit_index: Size?) -> read Component {
-  if edit_index is some(index) { return series.edits[index].event }
-  some(pattern) = series.pattern else panic("only a pattern has meetings that aren't edited")
-  pattern.event
 }
 
 // Returns the pattern's meetings by their instants. It goes far enough to reach every edit, since
@@ -464,147 +454,4 @@ fn needs_more(
   if series.canceled.after is some(instant) and original.instant >= instant { return false }
   series.canceled.covers(original)
     or not stage.ends_before(place(series, originals, original, slot).slot.day())
-}
-
-fn apply_edits(
-  series: Series,
-  originals: Map<Int, Slot>,
-  zones: Zones,
-) -> (List<Occurrence>, List<Stray>) {
-  claim if succeeds { are_different_meetings(result.0) }
-  claim if succeeds {
-    every meeting: Occurrence {
-      result.0.has(meeting)
-        == (is_edited(meeting, series, originals) or is_unedited(meeting, series, originals, zones))
-    }
-  }
-
-  claim if succeeds {
-    every meeting in result.0 {
-      is_edited(meeting, series, originals) or has_real_start(meeting, series, originals)
-    }
-  }
-
-  var occurrences = List<Occurrence>(), strays = List<Stray>()
-  last_instant = originals.keys().max()
-  has_rule = series.pattern is some(pattern) and not pattern.rules.is_empty()
-  for index, change in series.edits {
-    invariant are_different_meetings(occurrences)
-    invariant every meeting: Occurrence {
-      occurrences.has(meeting)
-        == (is_edited(meeting, series, originals)
-          and meeting.edit_index is some(done)
-          and done < index)
-    }
-
-    if change.is_onward { continue }
-    original = change.original
-    is_kept = not (has_rule and last_instant is some(last) and original.instant > last)
-    prove is_kept == not is_past_rule(original, series, originals)
-    if is_kept {
-      occurrences.push(Occurrence { original, slot: change.slot, edit_index: index })
-    }
-
-    is_stray = series.pattern is not none and not originals.has(original.instant)
-    if is_stray and not series.canceled.covers(original) {
-      strays.push(Stray { line: change.event.line, is_kept })
-    }
-  }
-
-  some(pattern) = series.pattern else return (occurrences, strays)
-  single_edits = series.edits.filter(change => not change.is_onward)
-  edited = Set.of(single_edits.map(change => change.original.instant))
-  for instant, slot in originals {
-    invariant are_different_meetings(occurrences)
-    invariant every meeting: Occurrence {
-      occurrences.has(meeting)
-        == (is_edited(meeting, series, originals)
-          or (is_unedited(meeting, series, originals, zones)
-            and not _rest.has(meeting.original.instant)))
-    }
-
-    invariant every meeting in occurrences {
-      is_edited(meeting, series, originals) or has_real_start(meeting, series, originals)
-    }
-
-    if edited.has(instant) { continue }
-    original = original_at(slot.start, instant, pattern.first.start.clock, zones)
-    placed = place(series, originals, original, slot)
-    if placed.edit_index is some(index) and placed.slot.start != slot.start {
-      refuse_stray_move(series.edits[index], originals)
-    }
-
-    occurrences.push(placed)
-  }
-
-  (occurrences, strays)
-}
-
-// An edit that names no meeting doesn't say how far the later ones moved.
-fn refuse_stray_move(change: Edit, originals: Map<Int, Slot>) {
-  if originals.has(change.original.instant) { return }
-  fail Problem {
-    line: change.event.line,
-    message: "this edit matches no meeting of its series, but would move later ones",
-  }
-}
-
-// Places a meeting that has no edit of its own, by the latest "this and future" edit before it.
-fn place(series: Series, originals: Map<Int, Slot>, original: Original, slot: Slot) -> Occurrence {
-  claim if succeeds {
-    result.original == original and every meeting: Occurrence {
-      meeting.original != original
-        or is_placed(meeting, slot, series, originals) == (meeting == result)
-    }
-  }
-
-  earlier =
-    series.onward.partition_point(at => series.edits[at].original.instant < original.instant)
-  if earlier == 0 { return Occurrence { original, slot, edit_index: none } }
-  index = series.onward[earlier - 1]
-  Occurrence {
-    original,
-    slot: followed(series.edits[index], originals, original, slot),
-    edit_index: index,
-  }
-}
-
-// Changes a later meeting's start and length only if the edit changed those of its own meeting, as
-// RFC 5545, 3.8.4.4 says to.
-fn followed(change: Edit, originals: Map<Int, Slot>, original: Original, slot: Slot) -> Slot {
-  claim if succeeds { follows(result, change, originals, original, slot) }
-
-  replaced = originals.get(change.original.instant)
-    else Slot { ..slot, start: change.original.start }
-  is_moved = change.slot.start != change.original.start
-
-  // The edit may name a time that the clocks skip by the hour after it, so go by the series' own,
-  // unless that had to stay in UTC.
-  from = if replaced.start.clock == change.original.start.clock {
-    replaced.start
-  } else {
-    change.original.start
-  }
-
-  start = if is_moved { shifted(change, from.wall, original) } else { slot.start }
-  keeps_length = change.slot.length == replaced.length
-    and (start.clock is :all_day) == (slot.start.clock is :all_day)
-  Slot { ..change.slot, start, length: if keeps_length { slot.length } else { change.slot.length } }
-}
-
-// Moves a meeting as far on the clock as the edit moved its own, which was at `from`.
-fn shifted(change: Edit, from: Wall, original: Original) -> LocalTime {
-  clock = change.slot.start.clock
-  later = if clock is :all_day {
-    (times.day_of(original.start.wall) - times.day_of(from)) * day_seconds
-  } else {
-    original.start.wall - from
-  }
-
-  wall = Wall.of(change.slot.start.wall + later) else fail Problem {
-    line: change.event.line,
-    message: "this moves a meeting past the year 9999",
-  }
-
-  LocalTime { wall, clock }
 }

@@ -4,12 +4,13 @@ part proofs/rewrite
 import time { Date, DayNumber }
 import ./cancellations { Cancellation }
 import ./details { DetailsKey }
-import ./expansion { Occurrence, Stray, is_like }
+import ./expansion
 import ./grouping
 import ./ical { Component, Property }
+import ./occurrences { Occurrence, Stray }
 import ./runs { Meeting, Run }
 import ./series { Series }
-import ./slot { Slot }
+import ./slot { Slot, is_like }
 import ./stage { Stage }
 import ./times { Clock, Length, LocalTime, Wall }
 import ./zones { Zones }
@@ -456,7 +457,7 @@ fn Entry.event(self, old_series: Series, zones: Zones) -> Component {
   // An entry may need a property that no old event has, as a run of added dates needs a rule.
   scheduling = @scheduling(zones)
   details.refuse_needed(scheduling, old_series.dropped)
-  details.rescheduled(expansion.source(old_series, @edit_index), scheduling, old_series.dropped)
+  details.rescheduled(occurrences.source(old_series, @edit_index), scheduling, old_series.dropped)
 }
 
 // A series ends by COUNT, since that means the same in every time zone.

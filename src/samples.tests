@@ -3,6 +3,7 @@
 import time { Date }
 import ./expansion { Expansion }
 import ./ical { Component }
+import ./occurrences
 import ./series { Series }
 import ./slot { Slot }
 import ./stage { Stage }
@@ -48,7 +49,7 @@ pub fn january(events: [Text], from: Date? = none) -> Text {
   (read, found) = expanded(events, Stage { from, until: jan_31 })
   var words = found.occurrences.sorted_by(one => one.slot.start.wall).map(one => {
     start = one.slot.start.text().trim_prefix("202701").replace("T", "@")
-    room = expansion.source(read, one.edit_index).optional("LOCATION")?.value else ""
+    room = occurrences.source(read, one.edit_index).optional("LOCATION")?.value else ""
     start.trim_suffix("@090000") + room
   })
 

@@ -81,6 +81,13 @@ pub fn Slot.ends_after(self, day: Date, zones: Zones) -> Bool {
     > zones.instant(LocalTime { wall: day.day_number() * day_seconds, clock })
 }
 
+// Whether two slots differ in nothing but when they start.
+pub spec fn is_like(slot: Slot, other: Slot) -> Bool {
+  slot.start.clock == other.start.clock
+    and slot.length == other.length
+    and slot.end_clock == other.end_clock
+}
+
 spec fn is_end_of(end: LocalTime, slot: Slot, zones: Zones) -> Bool {
   end.clock == slot.end_clock
     and slot.length.days == 0
