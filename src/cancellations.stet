@@ -21,6 +21,16 @@ pub spec fn is_named(meeting: Original, target: Target) -> Bool {
   }
 }
 
+// Removes the targets that name this meeting.
+pub fn strike_off(edit sought: Set<Target>, original: Original) {
+  claim every target: Target {
+    sought.has(target) == ((old sought).has(target) and not is_named(original, target))
+  }
+
+  sought.swap_remove(:instant(original.instant))
+  sought.swap_remove(:day(times.day_of(original.start.wall)))
+}
+
 // Reads `text`, which is one value of an EXDATE or that of a RECURRENCE-ID.
 pub fn read(
   line: Int,

@@ -2,22 +2,19 @@
 // series is followed from its true start.
 part proofs/expansion
 
-import time { Date, DayNumber }
-import ./cancellations { Cancellation, Target, is_named, is_spared }
+import time { DayNumber }
+import ./cancellations { Cancellation, is_named, is_spared, strike_off }
 import ./details
-import ./ical { Problem, Property }
+import ./ical { Property }
 import ./occurrences {
-  Occurrence, Stray, are_different_meetings, has_real_start, is_edited, is_held, is_placed,
-  is_unedited, place,
+  Occurrence, Stray, are_different_meetings, has_real_start, is_edited, is_held, is_unedited,
 }
-import ./patterns { Pattern, dates_of }
-import ./repeats
-import ./rule { Rule }
+import ./originals { beyond_rules, originals_of }
+import ./patterns { dates_of }
 import ./series { Series }
-import ./series_clock { Original, original_at }
-import ./slot { Slot, is_like }
+import ./series_clock { original_at }
+import ./slot { Slot }
 import ./stage { Stage, is_due, is_past, is_too_early }
-import ./times { LocalTime, Wall, day_seconds }
 import ./zones { Zones }
 
 // `earlier` has the meetings before the first day, and `next_day` is the day of the earliest that
@@ -239,38 +236,6 @@ fn unmatched_cancellations(
   left.filter(cancellation => beyond.has(cancellation.target))
 }
 
-// Returns the cancellations' targets that are no time of a rule. It has to follow the rules again,
-// since `originals_of` stops where the rest of the meetings are canceled, or moved past the end
-// date.
-fn beyond_rules(
-  series: Series,
-  cancellations: [Cancellation],
-  stage: Stage,
-  zones: Zones,
-) -> Set<Target> {
-  var sought = Set.of(cancellations.map(cancellation => cancellation.target))
-  (some(pattern), some(last_day)) =
-    (series.pattern, cancellations.map(cancellation => cancellation.day).max()) else return sought
-  for repeat_rule in rules_of(series, pattern, stage, zones) {
-    each_repeat(repeat_rule, pattern.first.start, zones, original => {
-      if is_past_until(repeat_rule, original) { return false }
-      strike_off(edit sought, original)
-      times.day_of(original.start.wall) <= last_day
-    })
-  }
-
-  sought
-}
-
-fn strike_off(edit sought: Set<Target>, original: Original) {
-  claim every target: Target {
-    sought.has(target) == ((old sought).has(target) and not is_named(original, target))
-  }
-
-  sought.swap_remove(:instant(original.instant))
-  sought.swap_remove(:day(times.day_of(original.start.wall)))
-}
-
 // Returns the lines of the edits that would start in the stage, if their meetings weren't canceled.
 pub fn canceled_edits(series: Series, stage: Stage) -> List<Int> {
   claim every line: Int {
@@ -279,179 +244,4 @@ pub fn canceled_edits(series: Series, stage: Stage) -> List<Int> {
   }
 
   series.canceled_edits.filter(change => stage.has(change.day)).map(change => change.line)
-}
-
-// Returns the pattern's meetings by their instants. It goes far enough to reach every edit, since
-// one may move a meeting back from after the end date, and then to see if the series is cut short.
-fn originals_of(series: Series, stage: Stage, zones: Zones) -> Map<Int, Slot> {
-  // It has the first meeting and the added ones. Any other is like the first, and later.
-  claim if succeeds {
-    match series.pattern {
-      none => result.is_empty()
-      some(pattern) => has_given_dates(result, pattern, zones) and are_from(result, pattern, zones)
-    }
-  }
-
-  var originals = Map<Int, Slot>()
-  some(pattern) = series.pattern else return originals
-  originals[zones.instant(pattern.first.start)] = pattern.first
-  for at, added in pattern.added {
-    invariant are_from(originals, pattern, zones)
-      and originals.has(zones.instant(pattern.first.start))
-    invariant every done in pattern.added[..at] { originals.has(zones.instant(done.start)) }
-
-    originals[zones.instant(added.start)] = added
-  }
-
-  horizon = horizon_of(pattern, stage)
-  for repeat_rule in rules_of(series, pattern, stage, zones) {
-    invariant has_given_dates(originals, pattern, zones) and are_from(originals, pattern, zones)
-
-    each_repeat(repeat_rule, pattern.first.start, zones, original => {
-      invariant has_given_dates(originals, pattern, zones) and are_from(originals, pattern, zones)
-
-      if repeat_rule.until is some(end) and is_unclear_end(end, original.start) {
-        fail Problem {
-          line: pattern.event.line,
-          message: "this series has no time zone, so its UNTIL in UTC doesn't say"
-            + " if it meets on {times.date_of(original.start.wall)}. Give one with --zone",
-        }
-      }
-
-      if is_past_until(repeat_rule, original) { return false }
-      slot = Slot { ..pattern.first, start: original.start }
-      if not originals.has(original.instant) { originals[original.instant] = slot }
-      needs_more(series, originals, original, slot, horizon)
-    })
-  }
-
-  originals
-}
-
-// Returns the days through which the rules are followed. If the clocks skip one rule's time,
-// another rule may have that meeting at a time after the end date, and then it belongs to the next
-// stage. No zone can skip two whole days.
-fn horizon_of(pattern: Pattern, stage: Stage) -> Stage {
-  may_cross = pattern.rules.size >= 2 and pattern.first.start.clock is :zoned(_)
-  if stage.from is none or not may_cross { return stage }
-  Stage { ..stage, until: stage.until.plus_days(2) else Date { year: 9999, month: 12, day: 31 } }
-}
-
-// Passes a rule's times after `first` to `visit`, until that returns false. A time that the clocks
-// skip, such as 02:30, is the instant when they show 03:30. So if that's far enough, it still gets
-// the times up to 03:30.
-fn each_repeat<E>(
-  repeat_rule: Rule,
-  first: LocalTime,
-  zones: Zones,
-  visit: fn(Original) -> Bool fails E,
-) {
-  var last_wall: Wall? = none
-  repeats.each_after(repeat_rule, first.wall, wall => {
-    if last_wall is some(last) and wall > last { return false }
-    start = LocalTime { wall, clock: first.clock }
-    original = Original { start, instant: zones.instant(start) }
-    wants_more = visit(original)
-    if last_wall is none and not wants_more {
-      last_wall = (zones.shown(original.instant, first.clock) else original.start).wall
-    }
-
-    last_wall != wall
-  })
-}
-
-fn is_past_until(repeat_rule: Rule, original: Original) -> Bool {
-  some(end) = repeat_rule.until else return false
-  if end.clock is :utc { return original.instant > end.wall }
-  original.start.wall > times.last_second(end).wall
-}
-
-// Returns the pattern's rules. An UNTIL that `originals_of` would refuse is read in the company's
-// zone, if there is one.
-fn rules_of(series: Series, pattern: Pattern, stage: Stage, zones: Zones) -> List<Rule> {
-  pattern.rules.map(repeat_rule => {
-    some(end) = repeat_rule.until else return repeat_rule
-    if not (zones.has_company() and meets_unclear_end(series, pattern, repeat_rule, stage, zones)) {
-      return repeat_rule
-    }
-
-    Rule { ..repeat_rule, until: zones.in_company(end, pattern.first.start.clock) else end }
-  })
-}
-
-// Whether the rule's UNTIL leaves a meeting unclear that could change the result.
-fn meets_unclear_end(
-  series: Series,
-  pattern: Pattern,
-  repeat_rule: Rule,
-  stage: Stage,
-  zones: Zones,
-) -> Bool {
-  if pattern.first.start.clock.is_absolute() { return false }
-
-  var is_unclear = false
-  each_repeat(repeat_rule, pattern.first.start, zones, original => {
-    is_unclear = repeat_rule.until is some(end) and is_unclear_end(end, original.start)
-
-    // With no zone, where a meeting is moved to doesn't depend on the other originals.
-    slot = Slot { ..pattern.first, start: original.start }
-    not is_unclear
-      and not is_past_until(repeat_rule, original)
-      and needs_more(series, Map(), original, slot, stage)
-  })
-
-  is_unclear
-}
-
-// Whether it would take a zone, which the series doesn't have, to say if `start` is past `end`.
-fn is_unclear_end(end: LocalTime, start: LocalTime) -> Bool {
-  // If it says no for an all-day meeting, every zone agrees with UTC on whether the series has it,
-  // or else `end` is taken for a midnight.
-  claim if not result and end.clock is :utc and start.clock is :all_day {
-    is_taken_for_midnight(end, start) or every offset in -12 * 3600..=14 * 3600 {
-      (start.wall > end.wall + offset) == (start.wall > end.wall)
-    }
-  }
-
-  if end.clock is not :utc or start.clock.is_absolute() { return false }
-
-  // A Z is often just added to the last meeting's time, or to the end of its day.
-  ahead = start.wall - end.wall
-  if ahead == 0 or times.second_of_day(end.wall) == day_seconds - 1 { return false }
-
-  // Some zone's midnight includes the day that begins then, and the second before it doesn't. Every
-  // zone has its midnight on a whole quarter of an hour in UTC.
-  midnight = if ahead > 0 { end.wall + 1 } else { end.wall }
-  if start.clock is :all_day and midnight % (15 * 60) == 0 { return false }
-
-  -12 * 3600 <= ahead <= 14 * 3600  // The range of the world's zones.
-}
-
-// Whether a rule's meetings after this one could still change the result.
-fn needs_more(
-  series: Series,
-  originals: Map<Int, Slot>,
-  original: Original,
-  slot: Slot,
-  stage: Stage,
-) -> Bool {
-  // Once it says no, a later meeting has no edit, and is canceled or would be after the end date.
-  claim if succeeds and not result and slot.start == original.start {
-    every later: Occurrence {
-      every unmoved: Slot {
-        if later.original.instant > original.instant
-            and unmoved.start == later.original.start
-            and unmoved.start.wall > slot.start.wall
-            and is_placed(later, unmoved, series, originals) {
-          every change in series.edits { change.original.instant < later.original.instant }
-            and (not is_spared(later.original, series.canceled) or is_past(later.slot, stage))
-        }
-      }
-    }
-  }
-
-  if series.edits.last() is some(last) and original.instant <= last.original.instant { return true }
-  if series.canceled.after is some(instant) and original.instant >= instant { return false }
-  series.canceled.covers(original)
-    or not stage.ends_before(place(series, originals, original, slot).slot.day())
 }

@@ -1,3 +1,6 @@
+import time { Date }
+import ./ical { Problem }
+import ./times { LocalTime, day_seconds }
 import ./samples { floating, in_utc, jan_18, january, missed, slots_of, wall_of }
 
 const berlin = "TZID=Europe/Berlin"

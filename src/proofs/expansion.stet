@@ -11,35 +11,6 @@ spec fn is_too_late(meeting: Occurrence, series: Series, stage: Stage) -> Bool {
   is_past(meeting.slot, stage) and (stage.from is not none or not never_repeated)
 }
 
-// A zone is a whole number of quarters of an hour from UTC. The day that begins at its midnight is
-// included, and a second earlier it isn't. 23:59:59 in UTC stands for the end of that date
-// anywhere.
-spec fn is_taken_for_midnight(end: LocalTime, day: LocalTime) -> Bool {
-  (end.wall + 1).floor_mod(86_400) == 0
-    or end.wall == day.wall
-    or (end.wall.floor_mod(900) == 0 and day.wall < end.wall)
-    or ((end.wall + 1).floor_mod(900) == 0 and day.wall > end.wall)
-}
-
-spec fn has_given_dates(originals: Map<Int, Slot>, pattern: Pattern, zones: Zones) -> Bool {
-  originals.has(zones.instant(pattern.first.start))
-    and every added in pattern.added { originals.has(zones.instant(added.start)) }
-}
-
-spec fn are_from(originals: Map<Int, Slot>, pattern: Pattern, zones: Zones) -> Bool {
-  every instant, slot in originals {
-    zones.instant(slot.start) == instant and is_from(slot, pattern)
-  }
-}
-
-spec fn is_from(slot: Slot, pattern: Pattern) -> Bool {
-  slot == pattern.first
-    or pattern.added.has(slot)
-    or (pattern.rules.size > 0
-      and is_like(slot, pattern.first)
-      and slot.start.wall > pattern.first.start.wall)
-}
-
 // The meeting may be an extra one, and may be canceled.
 spec fn names_a_meeting(
   cancellation: Cancellation,
