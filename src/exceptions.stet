@@ -2,12 +2,12 @@
 // RECURRENCE-ID, which edits or cancels meetings. `first` is the series' start.
 part proofs/exceptions
 
-import time { DayNumber }
 import ./cancellations {
   CanceledMeetings, Cancellation, Reach, is_reading_of, is_same_day, is_spared, is_within,
 }
 import ./edits { Edit, are_different_edits, are_of_different_meetings, is_edit_of }
 import ./ical { Component, Property }
+import ./note { Note }
 import ./series_clock { Original, id_of, instant_of, original_of }
 import ./slot
 import ./times { LocalTime }
@@ -17,9 +17,6 @@ import ./zones { Zones }
 // The edits are in the order of their meetings. `outdated` has the lines of events that don't
 // count.
 pub data Exceptions { edits: List<Edit>, outdated: List<Int> }
-
-// An event that edits a canceled meeting. `day` is that of its new start, by its own clock.
-pub data CanceledEdit { line: Int, day: DayNumber }
 
 // Returns the edits and the outdated events, and adds the canceled meetings to `canceled`.
 pub fn read(
@@ -197,10 +194,10 @@ fn add_canceled(
   }
 }
 
-// Goes through the exceptions that aren't outdated, and returns those that cancel, and those that
-// edit a canceled meeting. It goes by the events, since each copy has its own note, and so does a
-// "this and future" edit whose own meeting has a newer event. With no pattern, there's nothing to
-// check a cancellation against, so none is returned.
+// Goes through the exceptions that aren't outdated. It returns those that cancel, if there's a
+// pattern to check them against, and a note for each that edits a canceled meeting. It goes by the
+// events, since the edits leave out copies, and the own meeting of a "this and future" event if
+// that has a newer version.
 pub fn list_current(
   events: [Component],
   first: LocalTime?,
@@ -208,7 +205,7 @@ pub fn list_current(
   canceled: CanceledMeetings,
   outdated: [Int],
   zones: Zones,
-) -> (List<Cancellation>, List<CanceledEdit>) {
+) -> (List<Cancellation>, List<Note>) {
   claim if succeeds and has_pattern and first is some(start) {
     every event in events {
       outdated.has(event.line) or is_listed_if_cancellation(event, result.0, start, zones)
@@ -216,11 +213,17 @@ pub fn list_current(
   }
 
   claim if succeeds {
-    lists_canceled_edits(result.1, events, first, canceled, outdated, zones)
+    every event in events {
+      outdated.has(event.line) or is_noted_if_canceled(event, result.1, first, canceled, zones)
+    }
+  }
+
+  claim if succeeds {
+    every note in result.1 { note is :canceled_edit(_, _) }
   }
 
   replaced = Set.of(outdated)
-  var listed = List<Cancellation>(), canceled_edits = List<CanceledEdit>()
+  var listed = List<Cancellation>(), notes = List<Note>()
   for at, event in events {
     invariant if has_pattern and first is some(start) {
       every done in events[..at] {
@@ -229,7 +232,7 @@ pub fn list_current(
     }
 
     invariant every done in events[..at] {
-      outdated.has(done.line) or is_listed_if_canceled(done, canceled_edits, first, canceled, zones)
+      outdated.has(done.line) or is_noted_if_canceled(done, notes, first, canceled, zones)
     }
 
     id = event.optional("RECURRENCE-ID") else continue
@@ -240,9 +243,9 @@ pub fn list_current(
       }
     } else if canceled.covers(original_of(id, first, zones)) {
       moved = edits.read(event, false, first, zones).slot
-      canceled_edits.push(CanceledEdit { line: event.line, day: moved.day() })
+      notes.push(:canceled_edit(event.line, moved.day()))
     }
   }
 
-  (listed, canceled_edits)
+  (listed, notes)
 }

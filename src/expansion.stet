@@ -1,16 +1,13 @@
 // Lists a series' meetings in a stage, with its exceptions applied. Whenever the stage begins, the
 // series is followed from its true start.
-part proofs/expansion
-
 import time { DayNumber }
-import ./cancellations { Cancellation, is_named, is_spared, strike_off }
-import ./details
-import ./ical { Property }
+import ./cancellations { Cancellation, is_named, is_spared }
+import ./findings { are_around_stage, names_a_repeat }
+import ./note { Note }
 import ./occurrences {
-  Occurrence, Stray, are_different_meetings, has_real_start, is_edited, is_held, is_unedited,
+  Occurrence, are_different_meetings, has_real_start, is_edited, is_held, is_unedited,
 }
-import ./originals { beyond_rules, originals_of }
-import ./patterns { dates_of }
+import ./originals { originals_of }
 import ./series { Series }
 import ./series_clock { original_at }
 import ./slot { Slot }
@@ -18,15 +15,12 @@ import ./stage { Stage, is_due, is_past, is_too_early }
 import ./zones { Zones }
 
 // `earlier` has the meetings before the first day, and `next_day` is the day of the earliest that
-// was left out after the end date. `unmatched` has the cancellations in the stage that name no
-// meeting, and `ignored` the dates on edits.
+// was left out after the end date.
 pub data Expansion {
   occurrences: List<Occurrence>,
   earlier: List<Occurrence>,
   next_day: DayNumber?,
-  strays: List<Stray>,
-  unmatched: List<Cancellation>,
-  ignored: List<Property>,
+  notes: List<Note>,
 }
 
 pub fn expand(series: Series, stage: Stage, zones: Zones) -> Expansion {
@@ -108,7 +102,7 @@ pub fn expand(series: Series, stage: Stage, zones: Zones) -> Expansion {
   // A cancellation in the stage is reported, unless it names a meeting or a time of a rule.
   claim if succeeds and originals_of(series, stage, zones) returns originals {
     every cancellation in series.cancellations {
-      result.unmatched.has(cancellation)
+      result.notes.has(:unmatched(cancellation))
         or not is_due(cancellation.day, stage)
         or names_a_meeting(cancellation, series, originals, zones)
         or names_a_repeat(cancellation, series, stage, zones)
@@ -117,19 +111,34 @@ pub fn expand(series: Series, stage: Stage, zones: Zones) -> Expansion {
 
   // None is reported that's outside the stage, or that names a meeting.
   claim if succeeds and originals_of(series, stage, zones) returns originals {
-    every cancellation in result.unmatched {
-      series.cancellations.has(cancellation)
-        and is_due(cancellation.day, stage)
-        and not names_a_meeting(cancellation, series, originals, zones)
+    every note in result.notes {
+      if note is :unmatched(cancellation) {
+        series.cancellations.has(cancellation)
+          and is_due(cancellation.day, stage)
+          and not names_a_meeting(cancellation, series, originals, zones)
+      }
     }
+  }
+
+  // An edit of a canceled meeting is reported just if it would start in the stage.
+  claim if succeeds {
+    every note: Note {
+      if note is :canceled_edit(_, day) {
+        result.notes.has(note) == (series.notes.has(note) and is_due(day, stage))
+      }
+    }
+  }
+
+  claim if succeeds {
+    are_around_stage(result.notes, result.earlier, result.next_day, stage, zones)
   }
 
   originals = originals_of(series, stage, zones)
   candidates = occurrences.list(series, originals, zones)
-  strays = occurrences.strays(series, originals)
+  var notes = findings.from_reading(series, stage) + findings.on_stray_edits(series, originals)
 
   // Each list is finished with before the next is made, so that its memory can be freed.
-  unmatched = unmatched_cancellations(series, candidates, stage, zones)
+  notes += findings.on_unmatched(series, candidates, stage, zones)
   live = candidates.filter(occurrence => not series.canceled.covers(occurrence.original))
 
   // Said once here, this needn't be found again for each claim.
@@ -137,11 +146,12 @@ pub fn expand(series: Series, stage: Stage, zones: Zones) -> Expansion {
     live.has(meeting) == is_held(meeting, series, originals, zones)
   }
 
-  ignored = ignored_dates(series, live)
+  notes += findings.on_ignored_dates(series, live)
   earlier = meetings_before(live, stage)
   may_be_later = stage.from is none and series.is_one_off()
   next_day = if may_be_later { none } else { first_day_after(live, stage) }
-  occurrences = live.filter(occurrence => {
+  notes += findings.around_stage(earlier, next_day, stage, zones)
+  in_stage = live.filter(occurrence => {
     not stage.begins_after(occurrence.slot.day())
       and (may_be_later or not stage.ends_before(occurrence.slot.day()))
   })
@@ -151,10 +161,10 @@ pub fn expand(series: Series, stage: Stage, zones: Zones) -> Expansion {
     not is_spared(meeting.original, series.canceled)
       or is_too_early(meeting.slot, stage)
       or is_past(meeting.slot, stage)
-      or occurrences.has(meeting)
+      or in_stage.has(meeting)
   }
 
-  Expansion { occurrences, earlier, next_day, strays, unmatched, ignored }
+  Expansion { occurrences: in_stage, earlier, next_day, notes }
 }
 
 fn meetings_before(meetings: [Occurrence], stage: Stage) -> List<Occurrence> {
@@ -184,64 +194,24 @@ fn first_day_after(meetings: [Occurrence], stage: Stage) -> DayNumber? {
     .min()
 }
 
-// Returns the rules and dates on the meetings' own edits, apart from copies of the main event's.
-fn ignored_dates(series: Series, meetings: [Occurrence]) -> List<Property> {
-  applied = meetings.filter_map(meeting => meeting.edit_index)
-  on_edits = applied
-    .filter(index => not series.edits[index].is_onward)
-    .flat_map(index => dates_of(series.edits[index].event))
-  some(pattern) = series.pattern else return on_edits
-  on_main = Set.of(dates_of(pattern.event).map(property => details.canonical_line(property)))
-  on_edits.filter(property => not on_main.has(details.canonical_line(property)))
-}
-
-// `meetings` includes the canceled ones.
-fn unmatched_cancellations(
+// The meeting may be an extra one, and may be canceled.
+spec fn names_a_meeting(
+  cancellation: Cancellation,
   series: Series,
-  meetings: [Occurrence],
-  stage: Stage,
+  originals: Map<Int, Slot>,
   zones: Zones,
-) -> List<Cancellation> {
-  claim if succeeds {
-    every cancellation in series.cancellations {
-      result.has(cancellation)
-        or not is_due(cancellation.day, stage)
-        or any meeting in meetings { is_named(meeting.original, cancellation.target) }
-        or names_a_repeat(cancellation, series, stage, zones)
-    }
+) -> Bool {
+  any meeting: Occurrence {
+    is_named(meeting.original, cancellation.target)
+      and (is_edited(meeting, series, originals) or is_unedited(meeting, series, originals, zones))
   }
-
-  claim if succeeds {
-    every cancellation in result {
-      series.cancellations.has(cancellation)
-        and is_due(cancellation.day, stage)
-        and every meeting in meetings { not is_named(meeting.original, cancellation.target) }
-    }
-  }
-
-  due = series.cancellations.filter(cancellation => stage.has(cancellation.day))
-  var sought = Set.of(due.map(cancellation => cancellation.target))
-  for at, meeting in meetings {
-    invariant every cancellation in due {
-      sought.has(cancellation.target)
-        == not any done in meetings[..at] { is_named(done.original, cancellation.target) }
-    }
-
-    if sought.is_empty() { break }
-    strike_off(edit sought, meeting.original)
-  }
-
-  left = due.filter(cancellation => sought.has(cancellation.target))
-  beyond = beyond_rules(series, left, stage, zones)
-  left.filter(cancellation => beyond.has(cancellation.target))
 }
 
-// Returns the lines of the edits that would start in the stage, if their meetings weren't canceled.
-pub fn canceled_edits(series: Series, stage: Stage) -> List<Int> {
-  claim every line: Int {
-    result.has(line)
-      == any change in series.canceled_edits { change.line == line and is_due(change.day, stage) }
-  }
-
-  series.canceled_edits.filter(change => stage.has(change.day)).map(change => change.line)
+// Without a first day, the end date doesn't apply to an appointment that never repeated.
+spec fn is_too_late(meeting: Occurrence, series: Series, stage: Stage) -> Bool {
+  never_repeated = series.edits.size == 0
+    and series.pattern is some(pattern)
+    and pattern.rules.size == 0
+    and pattern.added.size == 0
+  is_past(meeting.slot, stage) and (stage.from is not none or not never_repeated)
 }

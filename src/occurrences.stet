@@ -20,10 +20,6 @@ pub fn source(series: Series, edit_index: Size?) -> read Component {
   pattern.event
 }
 
-// An edit is stray if its series doesn't have the meeting that it replaces. One that's past the end
-// of a rule was canceled when the rule was shortened, and is left out. Any other is kept.
-pub data Stray { line: Int, is_kept: Bool }
-
 // Returns all of the series' meetings, even the canceled ones.
 pub fn list(series: Series, originals: Map<Int, Slot>, zones: Zones) -> List<Occurrence> {
   claim if succeeds { are_different_meetings(result) }
@@ -98,27 +94,14 @@ fn edited_meetings(series: Series, originals: Map<Int, Slot>) -> List<Occurrence
   meetings
 }
 
-// Returns the stray edits, apart from those whose meetings are canceled anyway.
-pub fn strays(series: Series, originals: Map<Int, Slot>) -> List<Stray> {
-  if series.pattern is none { return [] }
-  unmatched = series.edits.filter(change => {
-    not (change.is_onward
-      or originals.has(change.original.instant)
-      or series.canceled.covers(change.original))
-  })
-
-  if unmatched.is_empty() { return [] }
-  end = end_of(series, originals)
-  unmatched.map(change => Stray { line: change.event.line, is_kept: not is_after(change, end) })
-}
-
 // Returns the instant of the last date of a series that has a rule. Any other series has no end.
-fn end_of(series: Series, originals: Map<Int, Slot>) -> Int? {
+pub fn end_of(series: Series, originals: Map<Int, Slot>) -> Int? {
   has_rule = series.pattern is some(pattern) and not pattern.rules.is_empty()
   if has_rule { originals.keys().max() } else { none }
 }
 
-fn is_after(change: Edit, end: Int?) -> Bool {
+// Such an edit was canceled when its series' rule was shortened, so it's left out.
+pub fn is_after(change: Edit, end: Int?) -> Bool {
   end is some(last) and change.original.instant > last
 }
 

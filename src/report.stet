@@ -1,8 +1,7 @@
 // Tells the calendar's owner which series were broken up or cut short, and what was left out.
 import printf
 import time { Date, DayNumber }
-import ./cancellations { Cancellation }
-import ./ical { Property }
+import ./note { Note }
 import ./rewrite { Conversion, Entry, Outcome }
 import ./stage { Stage }
 import ./times
@@ -30,21 +29,13 @@ spec fn is_named_in(line: Str, outcome: Outcome, stage: Stage) -> Bool {
   verdict_on(outcome, stage) is some(verdict) and line.ends_with(" (UID {outcome.uid}): {verdict}")
 }
 
-spec fn are_noted(outcome: Outcome, stage: Stage, lines: [Text]) -> Bool {
-  every cancellation in outcome.unmatched {
-    any line in lines { line.ends_with(unmatched_note(cancellation)) }
+// The other kinds of note are left out for an event that ended before the stage.
+spec fn are_noted(outcome: Outcome, lines: [Text]) -> Bool {
+  every note in outcome.notes {
+    if note is :unmatched(_) | :canceled_edit(_, _) | :under_way(_, _) | :next_meeting(_) {
+      any line in lines { line.ends_with(wording(note)) }
+    }
   }
-    and every begins in outcome.canceled_edits {
-      any line in lines { line.ends_with(canceled_edit_note(begins)) }
-    }
-    and if stage.from is some(from) {
-      every day in outcome.under_way {
-        any line in lines { line.ends_with(under_way_note(day, from)) }
-      }
-        and if outcome.next_day is some(day) {
-          any line in lines { line.ends_with(next_note(day)) }
-        }
-    }
 }
 
 pub fn write(conversion: Conversion, stage: Stage) -> Text {
@@ -58,9 +49,7 @@ pub fn write(conversion: Conversion, stage: Stage) -> Text {
 
   // Every cancellation that names no meeting has its note, and so does every edit of a canceled
   // meeting. In a stage, so does each meeting that's still under way, and the next one.
-  claim every outcome in conversion.outcomes {
-    are_noted(outcome, stage, lines_of(conversion, stage))
-  }
+  claim every outcome in conversion.outcomes { are_noted(outcome, lines_of(conversion, stage)) }
 
   claim every line in lines_of(conversion, stage) {
     result.contains(printf.replace_control_chars(line))
@@ -83,7 +72,7 @@ fn lines_of(conversion: Conversion, stage: Stage) -> List<Text> {
     verdict_on(outcome, stage) is none or any line in result { is_named_in(line, outcome, stage) }
   }
 
-  claim every outcome in conversion.outcomes { are_noted(outcome, stage, result) }
+  claim every outcome in conversion.outcomes { are_noted(outcome, result) }
 
   outcomes = conversion.outcomes
   series = outcomes.sum(outcome => outcome.entries.count(entry => entry.count > 1))
@@ -123,13 +112,12 @@ fn has_ended(outcome: Outcome) -> Bool {
 fn section(outcome: Outcome, stage: Stage) -> List<Text> {
   claim verdict_on(outcome, stage) is none
     or (result.size >= 2 and is_named_in(result[1], outcome, stage))
-  claim are_noted(outcome, stage, result)
+  claim are_noted(outcome, result)
 
-  notes_in_stage = outcome.under_way.size + outcome.unmatched.size + outcome.canceled_edits.size
-  if has_ended(outcome) and notes_in_stage == 0 { return [] }
+  if has_ended(outcome) and not outcome.notes.any(note => is_about_stage(note)) { return [] }
 
   verdicts = verdicts_on(outcome, stage)
-  notes = notes_on(outcome, stage)
+  notes = outcome.notes.sorted_by(note => order_of(note)).map(note => wording(note))
   if verdicts.is_empty() and notes.is_empty() { return [] }
   verdict = if verdicts.is_empty() { "kept whole" } else { verdicts.join(", ") }
 
@@ -165,61 +153,40 @@ fn verdicts_on(outcome: Outcome, stage: Stage) -> List<Text> {
   verdicts
 }
 
-fn notes_on(outcome: Outcome, stage: Stage) -> List<Text> {
-  claim every cancellation in outcome.unmatched { result.has(unmatched_note(cancellation)) }
-  claim every line in outcome.canceled_edits { result.has(canceled_edit_note(line)) }
-  claim if stage.from is some(from) {
-    every day in outcome.under_way { result.has(under_way_note(day, from)) }
-      and if outcome.next_day is some(day) { result.has(next_note(day)) }
+// Whether it's worth a section even if all of the event's meetings start before the stage.
+table is_about_stage(note: Note) -> Bool {
+  :under_way(_, _) or :next_meeting(_) or :unmatched(_) or :canceled_edit(_, _) => true
+  :extra_edit(_) or :edit_after_end(_) or :outdated(_) or :ignored(_, _)        => false
+}
+
+// Notes that tie stay in the order that they were found.
+fn order_of(note: Note) -> (Int, Int) {
+  match note {
+    :under_way(began, _) => (0, began)
+    :next_meeting(_) => (1, 0)
+    :extra_edit(_) | :edit_after_end(_) => (2, 0)
+    :outdated(_) => (3, 0)
+    :unmatched(cancellation) => (4, cancellation.line)
+    :canceled_edit(line, _) | :ignored(_, line) => (4, line)
   }
-
-  strays = outcome.strays.map(stray => {
-    if stray.is_kept {
-      "The event on line {stray.line} replaces no meeting of this series, so it counts as an extra one."
-    } else {
-      "The event on line {stray.line} replaces a meeting after this series ended, and was left out."
-    }
-  })
-
-  outdated =
-    outcome.outdated.map(line => "The event on line {line} has a newer version, and was left out.")
-
-  by_line = outcome.unmatched.map(cancellation => (cancellation.line, unmatched_note(cancellation)))
-    + outcome.canceled_edits.map(line => (line, canceled_edit_note(line)))
-    + outcome.ignored.map(property => (property.line, ignored_note(property)))
-  stage_notes(outcome, stage)
-    + strays
-    + outdated
-    + by_line.sorted_by(note => note.0).map(note => note.1)
 }
 
-fn stage_notes(outcome: Outcome, stage: Stage) -> List<Text> {
-  from = stage.from else return []
-  var notes = outcome.under_way.map(day => under_way_note(day, from))
-  if outcome.next_day is some(day) { notes.push(next_note(day)) }
-  notes
-}
-
-fn under_way_note(day: DayNumber, from: Date) -> Text {
-  began = with_weekday(Date.from_day_number(day))
-  "The meeting of {began} is still under way on {from}, and was left out."
-}
-
-fn next_note(day: DayNumber) -> Text {
-  "It next meets on {with_weekday(Date.from_day_number(day))}."
-}
-
-fn unmatched_note(cancellation: Cancellation) -> Text {
-  day = with_weekday(Date.from_day_number(cancellation.day))
-  "The cancellation of {day} on line {cancellation.line} matches no meeting of this series."
-}
-
-fn canceled_edit_note(line: Int) -> Text {
-  "The event on line {line} edits a canceled meeting, so that meeting was left out."
-}
-
-fn ignored_note(property: Property) -> Text {
-  "The {property.name} on line {property.line} is on an edit of one meeting, and was ignored."
+fn wording(note: Note) -> Text {
+  match note {
+    :under_way(began, first_day) =>
+      "The meeting of {with_weekday(began)} is still under way on {first_day}, and was left out."
+    :next_meeting(day) => "It next meets on {with_weekday(day)}."
+    :extra_edit(line) =>
+      "The event on line {line} replaces no meeting of this series, so it counts as an extra one."
+    :edit_after_end(line) =>
+      "The event on line {line} replaces a meeting after this series ended, and was left out."
+    :outdated(line) => "The event on line {line} has a newer version, and was left out."
+    :unmatched(missed) => "The cancellation of {with_weekday(missed.day)} on line {missed.line} matches no meeting of this series."
+    :canceled_edit(line, _) =>
+      "The event on line {line} edits a canceled meeting, so that meeting was left out."
+    :ignored(name, line) =>
+      "The {name} on line {line} is on an edit of one meeting, and was ignored."
+  }
 }
 
 // Undoes iCalendar's escapes, with a space for a line break.
@@ -234,11 +201,13 @@ fn title(summary: Str) -> Text {
 
 const weekdays: List<Text> = ["Mon", "Tue", "Wed", "Thu", "Fri", "Sat", "Sun"]
 
-fn with_weekday(date: Date) -> Text { "{weekdays[date.weekday() - 1]} {date}" }
+fn with_weekday(day: DayNumber) -> Text {
+  date = Date.from_day_number(day)
+  "{weekdays[date.weekday() - 1]} {date}"
+}
 
 fn describe(entry: Entry) -> Text {
   start = entry.first.start
-  date = times.date_of(start.wall)
   minutes = times.second_of_day(start.wall) / 60
   time_of_day = if start.clock is :all_day {
     "all day"
@@ -255,5 +224,5 @@ fn describe(entry: Entry) -> Text {
     "every {entry.interval} weeks, {entry.count} times"
   }
 
-  "{with_weekday(date)} {time_of_day}{zone}, {repeat} (UID {entry.uid})"
+  "{with_weekday(entry.first.day())} {time_of_day}{zone}, {repeat} (UID {entry.uid})"
 }

@@ -1,13 +1,13 @@
 // Turns the old calendar into the new one, a series at a time.
 part proofs/rewrite
 
-import time { Date, DayNumber }
-import ./cancellations { Cancellation }
+import time { DayNumber }
 import ./details { DetailsKey }
 import ./expansion
 import ./grouping
 import ./ical { Component, Property }
-import ./occurrences { Occurrence, Stray }
+import ./note { Note }
+import ./occurrences { Occurrence }
 import ./runs { Meeting, Run }
 import ./series { Series }
 import ./slot { Slot, is_like }
@@ -37,20 +37,14 @@ pub data Entry {
 }
 
 // What became of one series or appointment of the old calendar. It has `earlier_count` meetings
-// before the stage, and `under_way` has the days of those that run on into it. `next_day` is the
-// day of its earliest meeting after the end date. `outdated` and `canceled_edits` have lines.
+// before the stage, and `next_day` is the day of its earliest meeting after the end date.
 pub data Outcome {
   uid: Text,
   title: Text,
   entries: List<Entry>,
   earlier_count: Size,
-  under_way: List<DayNumber>,
   next_day: DayNumber?,
-  strays: List<Stray>,
-  outdated: List<Int>,
-  unmatched: List<Cancellation>,
-  canceled_edits: List<Int>,
-  ignored: List<Property>,
+  notes: List<Note>,
 }
 
 pub fn Outcome.is_cut_short(self) -> Bool { @next_day is not none }
@@ -223,22 +217,9 @@ fn Writer.add_series(
     title: titled.all("SUMMARY").first()?.value else "",
     entries,
     earlier_count: expanded.earlier.size,
-    under_way: days_under_way(expanded.earlier, settings.stage.from, zones),
     next_day: expanded.next_day,
-    strays: expanded.strays,
-    outdated: old_series.outdated,
-    unmatched: expanded.unmatched,
-    canceled_edits: expansion.canceled_edits(old_series, settings.stage),
-    ignored: expanded.ignored,
+    notes: expanded.notes,
   }
-}
-
-fn days_under_way(earlier: [Occurrence], from: Date?, zones: Zones) -> List<DayNumber> {
-  first = from else return []
-  earlier
-    .filter(meeting => meeting.slot.ends_after(first, zones))
-    .map(meeting => meeting.slot.day())
-    .sorted()
 }
 
 // Writes the entries, and returns them with their UIDs. With `is_dated`, those have their first

@@ -1,3 +1,4 @@
+import time { Date }
 import ./samples
 
 const march = Settings { stage: Stage { until: Date { year: 2027, month: 3, day: 31 } } }

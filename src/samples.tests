@@ -27,6 +27,12 @@ pub fn series_of(events: [Text], dropped: [Text] = []) -> Series {
   series.read(old_calendar.children, Zones.of(old_calendar), Set.of(dropped))
 }
 
+// Returns the lines of the events that have a newer version.
+pub fn outdated(events: [Text], dropped: [Text] = []) -> List<Int> {
+  series_of(events, dropped).notes
+    .filter_map(note => if note is :outdated(line) { line } else { none })
+}
+
 pub fn refusal(events: [Text], dropped: [Text] = []) -> Text {
   _ = series_of(events, dropped) catch problem { return problem.message }
   "accepted"
@@ -54,8 +60,9 @@ pub fn january(events: [Text], from: Date? = none) -> Text {
   })
 
   if found.next_day is not none { words.push("cut") }
-  for stray in found.strays {
-    words.push(if stray.is_kept { "kept" } else { "dropped" })
+  for note in found.notes {
+    if note is :extra_edit(_) { words.push("kept") }
+    if note is :edit_after_end(_) { words.push("dropped") }
   }
 
   words.join(" ")
@@ -64,7 +71,8 @@ pub fn january(events: [Text], from: Date? = none) -> Text {
 // Shows the cancellations up to January 31, 2027 that name no meeting, as DAY:LINE.
 pub fn missed(events: [Text], from: Date? = none) -> Text {
   (_, found) = expanded(events, Stage { from, until: jan_31 })
-  found.unmatched
+  found.notes
+    .filter_map(note => if note is :unmatched(cancellation) { cancellation } else { none })
     .map(cancellation => "{Date.from_day_number(cancellation.day).day}:{cancellation.line}")
     .join(" ")
 }

@@ -6,10 +6,11 @@ import ./cancellations {
 }
 import ./edits { Edit, are_different_edits }
 import ./exceptions {
-  CanceledEdit, cancels, counts, is_canceled_by, is_edit_by, is_listed_if_cancellation,
-  lists_canceled_edits, replaces, restores, says_onward,
+  cancels, counts, is_canceled_by, is_edit_by, is_listed_if_cancellation, is_noted_if_canceled,
+  replaces, restores, says_onward,
 }
 import ./ical { Component }
+import ./note { Note }
 import ./patterns { Pattern, has_no_exrule }
 import ./series_clock { Original, id_of }
 import ./slot
@@ -18,17 +19,16 @@ import ./versions { is_among, is_as_new, is_canceled, says_canceled }
 import ./zones { Zones }
 
 // There's no pattern if it was canceled, or if the calendar's owner was only asked to some of the
-// meetings. `outdated` has the lines of events that have a later version. `cancellations` has those
-// that count, if there's a pattern to check them against. The events still have the
-// properties that `dropped` names, since one may cancel a meeting or say which version is newest.
+// meetings. `cancellations` has those that count, if there's a pattern to check them against, and
+// `notes` has what reading the events showed, for any stage. The events still have the properties
+// that `dropped` names, since one may cancel a meeting or say which version is newest.
 pub type Series {
   pub readonly pattern: Pattern? = none,
   pub readonly edits: List<Edit> = [],
   pub readonly onward: List<Size> = [],
   pub readonly canceled: CanceledMeetings = CanceledMeetings {},
-  pub readonly outdated: List<Int> = [],
   pub readonly cancellations: List<Cancellation> = [],
-  pub readonly canceled_edits: List<CanceledEdit> = [],
+  pub readonly notes: List<Note> = [],
   pub readonly dropped: Set<Text>,
 }
   // The edits are in order, and no meeting has two of a kind.
@@ -47,6 +47,8 @@ pub type Series {
   claim every j in 0..@onward.size {
     every i in 0..j { @onward[i] < @onward[j] }
   }
+  // The other kinds of note depend on the series' meetings.
+  claim every note in @notes { note is :outdated(_) | :canceled_edit(_, _) }
 
 // Whether it's a single appointment, which never repeated.
 pub fn Series.is_one_off(self) -> Bool {
@@ -119,15 +121,16 @@ pub fn read(events: [Component], zones: Zones, dropped: Set<Text> = Set()) -> Se
 
   // Every value of an EXDATE is listed, and so is every canceling event that isn't outdated.
   claim if succeeds and result.pattern is some(pattern) {
-    lists_cancellations(result.cancellations, pattern, events, result.outdated, zones)
+    lists_cancellations(result.cancellations, pattern, events, result.notes, zones)
   }
 
-  // Every edit of a canceled meeting is listed, unless it's outdated.
+  // Every edit of a canceled meeting has a note, unless it's outdated.
   claim if succeeds and (result.pattern is not none or not has_main(events)) {
     first = start_of(result.pattern, events, zones)
-    lists_canceled_edits(
-      result.canceled_edits, events, first, result.canceled, result.outdated, zones,
-    )
+    every event in events {
+      result.notes.has(:outdated(event.line))
+        or is_noted_if_canceled(event, result.notes, first, result.canceled, zones)
+    }
   }
 
   // Nothing else is canceled or edited.
@@ -150,7 +153,7 @@ pub fn read(events: [Component], zones: Zones, dropped: Set<Text> = Set()) -> Se
   if latest_main(events, dropped, edit outdated) is some(main) {
     // This names the event that the second claim asks for.
     prove any event in events { identical(event, main) and is_newest_main(event, events) }
-    if is_canceled(main) { return Series { outdated, dropped } }
+    if is_canceled(main) { return Series { notes: notes_on(outdated), dropped } }
     given = patterns.read(main, zones)
     exdates = cancellations.read_exdates(main, given.first.start, zones)
     pattern = given
@@ -172,12 +175,13 @@ pub fn read(events: [Component], zones: Zones, dropped: Set<Text> = Set()) -> Se
     edits: take found.edits,
     onward,
     canceled,
-    outdated,
     cancellations: exdates + by_events,
-    canceled_edits,
+    notes: notes_on(outdated) + canceled_edits,
     dropped,
   }
 }
+
+fn notes_on(outdated: [Int]) -> List<Note> { outdated.map(line => Note.outdated(line)) }
 
 // Returns the newest of the events that aren't exceptions.
 fn latest_main(events: [Component], dropped: Set<Text>, edit outdated: List<Int>) -> Component? {

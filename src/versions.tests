@@ -1,17 +1,18 @@
-import ./samples { refusal, series_of }
+import ./samples { outdated, refusal, series_of }
 import ./times { Clock }
 
 const daily = "DTSTART;TZID=Europe/Berlin:20270104T003000 RRULE:FREQ=DAILY"
 
 test "the newest version of an event wins, and an exact copy is harmless" {
-  series = series_of([
+  events: List<Text> = [
     "{daily} SEQUENCE:10 DTSTAMP:20260101T000000Z",
     "{daily} SEQUENCE:10 DTSTAMP:20260201T000000Z LOCATION:Oak",
     "{daily} SEQUENCE:9 DTSTAMP:20260301T000000Z",
     "{daily} SEQUENCE:10 DTSTAMP:20260201T000000Z LOCATION:Oak",
-  ])
-  expect series.pattern is some(pattern) and pattern.event.required("LOCATION").value == "Oak"
-  expect series.outdated == [2, 15]
+  ]
+  expect series_of(events).pattern is some(pattern)
+    and pattern.event.required("LOCATION").value == "Oak"
+  expect outdated(events) == [2, 15]
 }
 
 // Ways to stamp an event, each with its kind of time and its hour, if it can be compared.
@@ -38,13 +39,13 @@ test "DTSTAMP picks a version only if the stamps are all in UTC, or all have no 
   names: List<Text> = if each(false, true) { ["DTSTAMP", "STATUS", "SEQUENCE"] } else { [] }
 
   if (first_time, second_time) is (some(a), some(b)) and a.0 == b.0 and a.1 != b.1 {
-    expect series_of(events, names).outdated == [if a.1 < b.1 { 2 } else { 8 }]
+    expect outdated(events, names) == [if a.1 < b.1 { 2 } else { 8 }]
   } else {
     expect refusal(events, names).ends_with("and neither is newer")
   }
 
   // Below the highest SEQUENCE, the stamps don't matter.
-  expect series_of(events + ["{event} SEQUENCE:1"], names).outdated.sorted() == [2, 8]
+  expect outdated(events + ["{event} SEQUENCE:1"], names).sorted() == [2, 8]
 }
 
 test "one stamp that can't be compared keeps the others from deciding, even on a copy" {
@@ -58,9 +59,9 @@ test "one stamp that can't be compared keeps the others from deciding, even on a
 
 test "copies are accepted whatever their stamps, but a stamp that isn't dropped is a difference" {
   stamped = "{daily} {each(stamps).0}"
-  expect series_of([stamped, stamped]).outdated.is_empty()
+  expect outdated([stamped, stamped]).is_empty()
 
   events: List<Text> = [daily, "{daily} DTSTAMP:20270101T090000Z"]
-  expect series_of(events, ["DTSTAMP"]).outdated == [2]
+  expect outdated(events, ["DTSTAMP"]) == [2]
   expect refusal(events).ends_with("and neither is newer")
 }

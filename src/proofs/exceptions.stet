@@ -164,10 +164,10 @@ pub spec fn is_listed_if_cancellation(
   }
 }
 
-// If the event edits a meeting that's canceled, it's listed with the day of its new start.
-spec fn is_listed_if_canceled(
+// If the event edits a meeting that's canceled, it has a note with the day of its new start.
+pub spec fn is_noted_if_canceled(
   event: Component,
-  listed: [CanceledEdit],
+  notes: [Note],
   first: LocalTime?,
   canceled: CanceledMeetings,
   zones: Zones,
@@ -176,23 +176,12 @@ spec fn is_listed_if_canceled(
   says_canceled(event)
     or (original_of(id, first, zones) returns named
       and (is_spared(named, canceled)
-        or (slot.read(event, zones) returns written and any change in listed {
+        or (slot.read(event, zones) returns written and any note in notes {
           moved = written.localized(named.start.clock, false, zones)
-          change.line == event.line and change.day == moved.start.wall.floor_div(86_400)
+          note is :canceled_edit(line, day)
+            and line == event.line
+            and day == moved.start.wall.floor_div(86_400)
         })))
-}
-
-pub spec fn lists_canceled_edits(
-  listed: [CanceledEdit],
-  events: [Component],
-  first: LocalTime?,
-  canceled: CanceledMeetings,
-  outdated: [Int],
-  zones: Zones,
-) -> Bool {
-  every event in events {
-    outdated.has(event.line) or is_listed_if_canceled(event, listed, first, canceled, zones)
-  }
 }
 
 // Each of the rivals is an event that has this reach, and is under its meeting.

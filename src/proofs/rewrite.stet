@@ -65,10 +65,8 @@ spec fn is_outcome_of(
     and identical(old_series.dropped, settings.dropped)
     and expansion.expand(old_series, settings.stage, zones) returns expanded
     and outcome.earlier_count == expanded.earlier.size
-    and are_under_way(outcome.under_way, expanded.earlier, settings, zones)
     and outcome.next_day == expanded.next_day
-    and outcome.unmatched == expanded.unmatched
-    and outcome.canceled_edits == expansion.canceled_edits(old_series, settings.stage)
+    and outcome.notes == expanded.notes
     and are_same_meetings(outcome.entries, expanded.occurrences, old_series)
     and are_fewest(outcome.entries, expanded.occurrences, old_series, settings.max_interval)
     and every entry in outcome.entries {
@@ -76,19 +74,6 @@ spec fn is_outcome_of(
         and 1 <= entry.interval <= settings.max_interval
         and is_written(entry, old_series, zones)
     }
-}
-
-// Each earlier meeting that runs on into the stage has its day there.
-spec fn are_under_way(
-  days: [DayNumber],
-  earlier: [Occurrence],
-  settings: Settings,
-  zones: Zones,
-) -> Bool {
-  first = settings.stage.from else return true
-  every meeting in earlier {
-    if meeting.slot.ends_after(first, zones) { days.has(times.day_of(meeting.slot.start.wall)) }
-  }
 }
 
 // The event was made before the entry had its text.

@@ -15,12 +15,12 @@ spec fn lists_cancellations(
   listed: [Cancellation],
   pattern: Pattern,
   events: [Component],
-  outdated: [Int],
+  notes: [Note],
   zones: Zones,
 ) -> Bool {
   first = pattern.first.start
   every property in pattern.event.properties { is_listed_if_exdate(property, listed, first, zones) }
     and every event in events {
-      outdated.has(event.line) or is_listed_if_cancellation(event, listed, first, zones)
+      notes.has(:outdated(event.line)) or is_listed_if_cancellation(event, listed, first, zones)
     }
 }
