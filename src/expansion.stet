@@ -9,7 +9,6 @@ import ./occurrences {
 }
 import ./originals { originals_of }
 import ./series { Series }
-import ./series_clock { original_at }
 import ./slot { Slot }
 import ./stage { Stage, is_due, is_past, is_too_early }
 import ./zones { Zones }
@@ -67,25 +66,6 @@ pub fn expand(series: Series, stage: Stage, zones: Zones) -> Expansion {
     are_different_meetings(result.earlier) and every meeting: Occurrence {
       result.earlier.has(meeting)
         == (is_held(meeting, series, originals, zones) and is_too_early(meeting.slot, stage))
-    }
-  }
-
-  // Whatever else is edited, a meeting that nobody touched is still there as it was.
-  claim if succeeds
-      and originals_of(series, stage, zones) returns originals
-      and series.pattern is some(pattern) {
-    every instant, slot in originals {
-      if original_at(slot.start, instant, pattern.first.start.clock, zones) returns original {
-        is_touched = not is_spared(original, series.canceled) or any change in series.edits {
-          change.original.instant == instant
-            or (change.is_onward and change.original.instant < instant)
-        }
-
-        is_touched
-          or is_too_early(slot, stage)
-          or is_past(slot, stage)
-          or result.occurrences.has(Occurrence { original, slot, edit_index: none })
-      }
     }
   }
 
