@@ -132,8 +132,8 @@ pub fn expand(series: Series, stage: Stage, zones: Zones) -> Expansion {
   next_day = if may_be_later { none } else { first_day_after(live, stage) }
   notes += findings.around_stage(earlier, next_day, stage, zones)
   in_stage = live.filter(occurrence => {
-    not stage.begins_after(occurrence.slot.day())
-      and (may_be_later or not stage.ends_before(occurrence.slot.day()))
+    day = occurrence.slot.day()
+    not stage.begins_after(day) and (may_be_later or not stage.ends_before(day))
   })
 
   // Only a canceled, an early or a late meeting is filtered out.

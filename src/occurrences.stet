@@ -72,6 +72,7 @@ fn edited_meetings(series: Series, originals: Map<Int, Slot>) -> List<Occurrence
   claim are_different_meetings(result)
   claim every meeting: Occurrence { result.has(meeting) == is_edited(meeting, series, originals) }
 
+  if series.edits.is_empty() { return [] }
   end = end_of(series, originals)
   var meetings = List<Occurrence>()
   for index, change in series.edits {
@@ -121,7 +122,7 @@ fn refuse_stray_move(placed: Occurrence, slot: Slot, series: Series, originals: 
 pub fn place(
   series: Series,
   originals: Map<Int, Slot>,
-  original: Original,
+  take original: Original,
   slot: Slot,
 ) -> Occurrence {
   claim if succeeds {
@@ -135,11 +136,8 @@ pub fn place(
     series.onward.partition_point(at => series.edits[at].original.instant < original.instant)
   if earlier == 0 { return Occurrence { original, slot, edit_index: none } }
   index = series.onward[earlier - 1]
-  Occurrence {
-    original,
-    slot: followed(series.edits[index], originals, original, slot),
-    edit_index: index,
-  }
+  moved = followed(series.edits[index], originals, original, slot)
+  Occurrence { original, slot: moved, edit_index: index }
 }
 
 // Changes a later meeting's start and length only if the edit changed those of its own meeting, as

@@ -83,7 +83,7 @@ fn add_repeats(
   horizon: Stage,
   zones: Zones,
   is_trial: Bool = false,
-) -> LocalTime? {
+) -> Wall? {
   claim if succeeds and has_given_dates(old originals, pattern, zones) {
     has_given_dates(originals, pattern, zones)
   }
@@ -169,15 +169,15 @@ fn follow<E>(
   first: LocalTime,
   zones: Zones,
   visit: fn(Original) -> Bool fails E,
-) -> LocalTime? {
-  var last_wall: Wall? = none, unclear: LocalTime? = none
+) -> Wall? {
+  var last_wall: Wall? = none, unclear: Wall? = none
   repeats.each_after(rule, first.wall, wall => {
     if last_wall is some(last) and wall > last { return false }
     start = LocalTime { wall, clock: first.clock }
     original = Original { start, instant: zones.instant(start) }
     verdict = rule_ends.judge(rule, original)
     if verdict is :unclear {
-      unclear = original.start
+      unclear = wall
       return false
     }
 

@@ -4,7 +4,7 @@ import ./ical { Problem }
 import ./patterns { Pattern }
 import ./rule { Rule }
 import ./series_clock { Original }
-import ./times { Clock, LocalTime, day_seconds }
+import ./times { Clock, LocalTime, Wall, day_seconds }
 import ./zones { Zones }
 
 pub type Verdict = within | past | unclear
@@ -71,10 +71,10 @@ pub fn as_local(rule: Rule, clock: Clock) -> Rule {
   rule
 }
 
-pub fn unclear_problem(pattern: Pattern, start: LocalTime) -> Problem {
+pub fn unclear_problem(pattern: Pattern, start: Wall) -> Problem {
   Problem {
     line: pattern.event.line,
     message: "this series has no time zone, so its UNTIL in UTC doesn't say"
-      + " if it meets on {times.date_of(start.wall)}. Give one with --zone",
+      + " if it meets on {times.date_of(start)}. Give one with --zone",
   }
 }
