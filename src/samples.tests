@@ -10,6 +10,16 @@ import ./stage { Stage }
 import ./times { LocalTime, Wall }
 import ./zones { Zones }
 
+pub const berlin = "TZID=Europe/Berlin"
+pub const mondays = "DTSTART;TZID=Europe/Berlin:20270104T090000 RRULE:FREQ=WEEKLY"
+pub const onward = "RECURRENCE-ID;RANGE=THISANDFUTURE"
+pub const daily = "DTSTART;TZID=Europe/Berlin:20270104T003000 RRULE:FREQ=DAILY"
+
+// Moves one of `mondays`. The days are in 2027, as in 0118.
+pub fn moved(from: Str, to: Str) -> Text {
+  "RECURRENCE-ID:2027{from}T080000Z DTSTART;{berlin}:2027{to}T090000"
+}
+
 pub fn calendar(events: [Text], heading: [Text] = []) -> Text {
   top = heading.map(line => "{line} ").join("")
   body = events.map(event => "BEGIN:VEVENT {event} END:VEVENT ").join("")

@@ -1,6 +1,4 @@
-import ./samples { refusal, series_of }
-
-const daily = "DTSTART;TZID=Europe/Berlin:20270104T003000 RRULE:FREQ=DAILY"
+import ./samples { daily, refusal }
 
 test "what can't be read with certainty is refused" {
   expect refusal([daily, "{daily} LOCATION:Oak"]).ends_with("and neither is newer")

@@ -1,7 +1,5 @@
-import ./samples { outdated, refusal, series_of }
+import ./samples { daily, outdated, refusal, series_of }
 import ./times { Clock }
-
-const daily = "DTSTART;TZID=Europe/Berlin:20270104T003000 RRULE:FREQ=DAILY"
 
 test "the newest version of an event wins, and an exact copy is harmless" {
   events: List<Text> = [
