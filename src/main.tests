@@ -73,37 +73,14 @@ fn expect_stage(events: [Text], from: Str, until: Str, entries: [Text], whole_re
     == CommandResult { stdout: new_calendar(entries), stderr: "{whole_report}\n" }
 }
 
+// Files and exit codes
+
 test "the new calendar and the report are printed or saved" with scenarios {
   with_tool(() => {
     expect run_command(command) == CommandResult { stdout: converted, stderr: team_report }
     expect run_command("{command} -o new.ics -r report") == CommandResult {}
     expect read_file("new.ics") == converted
     expect read_file("report") == team_report
-  })
-}
-
-test "a longer interval can be allowed" with scenarios {
-  with_tool(() => {
-    expect run_command("{command} --max-interval 4").stdout.contains("INTERVAL=4;COUNT=3")
-  })
-}
-
-test "last Fridays become runs of every four weeks, which a five-week gap ends" with scenarios {
-  with_tool(() => {
-    january = "DTSTART;TZID=Europe/Berlin:20270129T160000 DTEND;TZID=Europe/Berlin:20270129T170000"
-    april = "DTSTART;TZID=Europe/Berlin:20270430T160000 DTEND;TZID=Europe/Berlin:20270430T170000"
-    fridays = "UID:f {january} RRULE:FREQ=MONTHLY;BYDAY=-1FR SUMMARY:Demos"
-    rest = "RRULE:FREQ=WEEKLY;INTERVAL=4;COUNT=3 SUMMARY:Demos"
-    expect_converted(
-      run_on([fridays], "--max-interval 4", until: "2027-06-30"),
-      ["UID:f {january} {rest}", "UID:f-2 {april} {rest}"],
-      """
-        Demos (UID f): broken up, cut short
-          Fri 2027-01-29 16:00, every 4 weeks, 3 times (UID f)
-          Fri 2027-04-30 16:00, every 4 weeks, 3 times (UID f-2)
-
-        """,
-    )
   })
 }
 
@@ -148,6 +125,176 @@ test "whatever fails, the new calendar is whole or absent" with scenarios {
   })
 }
 
+test "a proposal, or a calendar of another scale, isn't turned into meetings" with scenarios {
+  with_tool(() => {
+    for line in ["METHOD:COUNTER", "CALSCALE:HEBREW"] {
+      done = run_on([event("s", "0104", 4)], heading: [line])
+      expect done.exit_code == 1 and done.stdout == "" and done.stderr.contains("line 3")
+    }
+  })
+}
+
+// Longer intervals
+
+test "a longer interval can be allowed" with scenarios {
+  with_tool(() => {
+    expect run_command("{command} --max-interval 4").stdout.contains("INTERVAL=4;COUNT=3")
+  })
+}
+
+test "last Fridays become runs of every four weeks, which a five-week gap ends" with scenarios {
+  with_tool(() => {
+    january = "DTSTART;TZID=Europe/Berlin:20270129T160000 DTEND;TZID=Europe/Berlin:20270129T170000"
+    april = "DTSTART;TZID=Europe/Berlin:20270430T160000 DTEND;TZID=Europe/Berlin:20270430T170000"
+    fridays = "UID:f {january} RRULE:FREQ=MONTHLY;BYDAY=-1FR SUMMARY:Demos"
+    rest = "RRULE:FREQ=WEEKLY;INTERVAL=4;COUNT=3 SUMMARY:Demos"
+    expect_converted(
+      run_on([fridays], "--max-interval 4", until: "2027-06-30"),
+      ["UID:f {january} {rest}", "UID:f-2 {april} {rest}"],
+      """
+        Demos (UID f): broken up, cut short
+          Fri 2027-01-29 16:00, every 4 weeks, 3 times (UID f)
+          Fri 2027-04-30 16:00, every 4 weeks, 3 times (UID f-2)
+
+        """,
+    )
+  })
+}
+
+// Edits
+
+// Half an hour from 09:00 on a day of March, in the zone that Outlook has for New York.
+fn eastern_times(day: Str) -> Text {
+  at = "TZID=Eastern~Standard~Time:202703{day}"
+  "DTSTART;{at}T090000 DTEND;{at}T093000"
+}
+
+test "exceptions in UTC find their meetings in the calendar's own zone, as its clocks change"
+    with scenarios {
+  with_tool(() => {
+    zone: List<Text> = [
+      "BEGIN:VTIMEZONE TZID:Eastern~Standard~Time",
+      "BEGIN:STANDARD DTSTART:16010101T020000 TZOFFSETFROM:-0400 TZOFFSETTO:-0500",
+      "RRULE:FREQ=YEARLY;BYDAY=1SU;BYMONTH=11 END:STANDARD",
+      "BEGIN:DAYLIGHT DTSTART:16010101T020000 TZOFFSETFROM:-0500 TZOFFSETTO:-0400",
+      "RRULE:FREQ=YEARLY;BYDAY=2SU;BYMONTH=3 END:DAYLIGHT",
+      "END:VTIMEZONE",
+    ]
+    ann = "ATTENDEE;CN=Ann:mailto:ann@example.com"
+    events: List<Text> = [
+      "UID:s {eastern_times("08")} RRULE:FREQ=WEEKLY;BYDAY=MO,WE;COUNT=6"
+        + " EXDATE:20270322T130000Z LOCATION:Oak {ann}",
+      "UID:s RECURRENCE-ID:20270310T140000Z DTSTART:20270310T140000Z DTEND:20270310T143000Z"
+        + " LOCATION:Elm {ann}",
+    ]
+    expect_converted(
+      run_on(events, heading: zone),
+      [
+        "UID:s {eastern_times("08")} RRULE:FREQ=WEEKLY;COUNT=2 LOCATION:Oak {ann}",
+        "UID:s-2 {eastern_times("10")} LOCATION:Elm {ann}",
+        "UID:s-3 {eastern_times("17")} RRULE:FREQ=WEEKLY;COUNT=2 LOCATION:Oak {ann}",
+      ],
+      "5 meetings, in 2 weekly series and 1 single event.",
+      zone,
+    )
+  })
+}
+
+test "a this and future edit moves the later meetings, apart from one with its own edit"
+    with scenarios {
+  with_tool(() => {
+    events: List<Text> = [
+      "UID:s DTSTART:20270104T100000Z RRULE:FREQ=WEEKLY;COUNT=6 LOCATION:Oak",
+      edit_of("0118", "UID:s DTSTART:20270119T140000Z LOCATION:Elm", is_onward: true),
+      edit_of("0201", "UID:s DTSTART:20270201T100000Z LOCATION:Ash"),
+    ]
+    expect_converted(
+      run_on(events),
+      [
+        "UID:s DTSTART:20270104T100000Z RRULE:FREQ=WEEKLY;COUNT=2 LOCATION:Oak",
+        "UID:s-2 DTSTART:20270119T140000Z RRULE:FREQ=WEEKLY;COUNT=2 LOCATION:Elm",
+        "UID:s-3 DTSTART:20270201T100000Z LOCATION:Ash",
+        "UID:s-4 DTSTART:20270209T140000Z LOCATION:Elm",
+      ],
+      "6 meetings, in 2 weekly series and 2 single events.",
+    )
+  })
+}
+
+test "a this and future edit that matches no meeting can't move the later ones" with scenarios {
+  with_tool(() => {
+    events: List<Text> = [
+      "UID:s DTSTART:20270104T100000Z RRULE:FREQ=WEEKLY;COUNT=5",
+      "UID:s RECURRENCE-ID;RANGE=THISANDFUTURE:20270118T000000Z DTSTART:20270118T100000Z LOCATION:B",
+    ]
+    expect run_on(events)
+      == refused(1, "line 8: this edit matches no meeting of its series, but would move later ones")
+  })
+}
+
+// Versions
+
+test "a later DTSTAMP cancels an event, and a higher SEQUENCE brings one back" with scenarios {
+  with_tool(() => {
+    audit = "UID:a DTSTART:20270301T150000Z SUMMARY:Audit"
+    board = "UID:b DTSTART:20270302T160000Z SUMMARY:Board SEQUENCE:10"
+    events: List<Text> = [
+      "{audit} DTSTAMP:20270105T120000Z",
+      "{audit} DTSTAMP:20270105T140000Z STATUS:CANCELLED",
+      "UID:b DTSTART:20270302T150000Z SUMMARY:Board SEQUENCE:9 DTSTAMP:20270106T120000Z STATUS:CANCELLED",
+      board,
+    ]
+    expect_converted(run_on(events), [board], """
+      Audit (UID a): canceled
+        The event on line 3 has a newer version, and was left out.
+
+      Board (UID b): kept whole
+        Tue 2027-03-02 16:00 UTC, once (UID b)
+        The event on line 16 has a newer version, and was left out.
+
+      """)
+  })
+}
+
+test "a cancellation doesn't lose by a DTSTAMP that's in a zone, or missing" with scenarios {
+  with_tool(() => {
+    message = "this event has the same UID as the one on line"
+    once = "UID:s DTSTART:20270301T150000Z"
+    expect run_on([
+      "{once} DTSTAMP:20270105T120000Z",
+      "{once} STATUS:CANCELLED DTSTAMP;TZID=America/New_York:20270105T090000",
+    ]) == refused(1, "line 8: {message} 3, and neither is newer")
+
+    second = "UID:s RECURRENCE-ID:20270111T100000Z"
+    events: List<Text> = [
+      "UID:s DTSTART:20270104T100000Z RRULE:FREQ=WEEKLY;COUNT=4",
+      "{second} DTSTART:20270111T110000Z DTSTAMP:20270101T000000Z",
+      "{second} STATUS:CANCELLED",
+    ]
+    expect run_on(events, "--drop DTSTAMP")
+      == refused(1, "line 14: {message} 8, and neither is newer")
+  })
+}
+
+test "versions that differ only in stamps that can't be compared are refused, unless those are dropped"
+    with scenarios {
+  with_tool(() => {
+    audit = "UID:s DTSTART:20270301T150000Z SUMMARY:Audit"
+    events: List<Text> = [audit, "{audit} DTSTAMP:20270105T120000Z"]
+    expect run_on(events) == refused(
+      1,
+      "line 3: this event has the same UID as the one on line 8, and neither is newer",
+    )
+    expect_converted(
+      run_on(events, "--drop DTSTAMP"),
+      [audit],
+      "The event on line 3 has a newer version, and was left out.",
+    )
+  })
+}
+
+// Notes
+
 test "an EXDATE that misses its meeting is reported, and the meeting stays" with scenarios {
   with_tool(() => {
     expect_converted(
@@ -180,16 +327,63 @@ test "an EXDATE on an edit of one meeting is reported, and still ignored" with s
   })
 }
 
-test "a proposal, or a calendar of another scale, isn't turned into meetings" with scenarios {
+test "a moved meeting that's canceled is left out, and reported" with scenarios {
   with_tool(() => {
-    for line in ["METHOD:COUNTER", "CALSCALE:HEBREW"] {
-      done = run_on([event("s", "0104", 4)], heading: [line])
-      expect done.exit_code == 1 and done.stdout == "" and done.stderr.contains("line 3")
-    }
+    events: List<Text> = [
+      "UID:s DTSTART:20270104T100000Z RRULE:FREQ=WEEKLY;COUNT=4 EXDATE:20270111T100000Z",
+      "UID:s RECURRENCE-ID:20270111T100000Z DTSTART:20270112T100000Z SEQUENCE:2",
+    ]
+    expect_converted(
+      run_on(events),
+      [
+        "UID:s DTSTART:20270104T100000Z",
+        "UID:s-2 DTSTART:20270118T100000Z RRULE:FREQ=WEEKLY;COUNT=2",
+      ],
+      "The event on line 9 edits a canceled meeting, so that meeting was left out.",
+    )
   })
 }
 
+test "the notes on stray edits come before those on cancellations, and a to-do's is last"
+    with scenarios {
+  with_tool(() => {
+    weekly = "UID:s DTSTART:20270104T100000Z RRULE:FREQ=WEEKLY"
+    events: List<Text> = [
+      "{weekly};COUNT=3 EXDATE:20270105T100000Z,20270118T100000Z",
+      edit_of("0118", "UID:s DTSTART:20270119T100000Z"),
+      edit_of("0106", "UID:s DTSTART:20270106T100000Z"),
+      edit_of("0125", "UID:s DTSTART:20270125T110000Z"),
+    ]
+    to_do = "BEGIN:VTODO\r\nSUMMARY:Book rooms\r\nEND:VTODO\r\n"
+    before_end = samples.calendar(events, ["VERSION:2.0"]).trim_suffix("END:VCALENDAR\r\n")
+    write_file("old.ics", "{before_end}{to_do}END:VCALENDAR\r\n")
+    expect_converted(
+      run_command("old.ics --until 2027-12-31"),
+      ["{weekly};COUNT=2", "UID:s-2 DTSTART:20270106T100000Z"],
+      """
+          The event on line 14 replaces no meeting of this series, so it counts as an extra one.
+          The event on line 19 replaces a meeting after this series ended, and was left out.
+          The cancellation of Tue 2027-01-05 on line 7 matches no meeting of this series.
+          The event on line 9 edits a canceled meeting, so that meeting was left out.
+
+        The VTODO on line 24 isn't an event, and was left out.
+
+        """,
+    )
+  })
+}
+
+// Series with no zone, and --zone
+
 const duty = "UID:d DTSTART;VALUE=DATE:20270104 RRULE:FREQ=WEEKLY"
+
+test "an unknown --zone exits with 2 and writes nothing, even if it isn't needed" with scenarios {
+  with_tool(() => {
+    expect run_command("{command} --zone Mars -o new.ics -r report")
+      == refused(2, "--zone \"Mars\" is neither a VTIMEZONE of the calendar nor an IANA zone")
+    expect read_file("new.ics") is none and read_file("report") is none
+  })
+}
 
 test "--zone reads an exception in UTC, and leaves a time that's clear alone" with scenarios {
   with_tool(() => {
@@ -210,11 +404,34 @@ test "--zone reads an exception in UTC, and leaves a time that's clear alone" wi
   })
 }
 
-test "an unknown --zone exits with 2 and writes nothing, even if it isn't needed" with scenarios {
+test "a TZID on an all-day series' exception needs --zone, unless it's at midnight" with scenarios {
   with_tool(() => {
-    expect run_command("{command} --zone Mars -o new.ics -r report")
-      == refused(2, "--zone \"Mars\" is neither a VTIMEZONE of the calendar nor an IANA zone")
-    expect read_file("new.ics") is none and read_file("report") is none
+    daily = "UID:d DTSTART;VALUE=DATE:20270109 RRULE:FREQ=DAILY;COUNT=4 SUMMARY:Duty"
+    unclear = "{daily} EXDATE;TZID=UTC:20270110T230000"
+    expect run_on([unclear])
+      == refused(1, "line 8: EXDATE has a time zone, but its series has none. Give one with --zone")
+
+    clear = "{duties("m", "0104", 3)} EXDATE;TZID=Asia/Tokyo:20270118T000000"
+    expect_converted(
+      run_on([unclear, clear], "--zone Europe/Berlin"),
+      [duties("d", "0109"), duties("d-2", "0110"), duties("d-3", "0112"), duties("m", "0104", 2)],
+      "5 meetings, in 1 weekly series and 3 single events.",
+    )
+  })
+}
+
+test "with no main event, a TZID on one RECURRENCE-ID puts the series in that zone" with scenarios {
+  with_tool(() => {
+    events: List<Text> = [
+      "UID:d RECURRENCE-ID;VALUE=DATE:20270110 DTSTART;VALUE=DATE:20270110",
+      "UID:d RECURRENCE-ID;VALUE=DATE:20270111 DTSTART;VALUE=DATE:20270111",
+      "UID:d RECURRENCE-ID;TZID=UTC:20270110T230000 STATUS:CANCELLED SEQUENCE:1",
+    ]
+    expect_converted(
+      run_on(events, "--zone Europe/Berlin"),
+      ["UID:d DTSTART;VALUE=DATE:20270111 DTEND;VALUE=DATE:20270112"],
+      "1 meeting, in 0 weekly series and 1 single event.",
+    )
   })
 }
 
@@ -241,6 +458,34 @@ test "an UNTIL that's midnight in Berlin is refused, or read in --zone" with sce
     )
   })
 }
+
+test "an UNTIL that's no zone's midnight is refused, or read in --zone" with scenarios {
+  with_tool(() => {
+    (in_new_york, in_berlin) =
+      ("{duty};UNTIL=20270118T045900Z SUMMARY:Duty", "{duty};UNTIL=20270117T233059Z SUMMARY:Duty")
+    for event in [in_new_york, in_berlin] {
+      expect run_on([event]) == refused(
+        1,
+        "line 3: this series has no time zone, so its UNTIL in UTC doesn't say if it meets on"
+          + " 2027-01-18. Give one with --zone",
+      )
+    }
+
+    at_midnight = "{duties("m", "0104")} RRULE:FREQ=WEEKLY;UNTIL=20270118T050000Z"
+    expect_converted(
+      run_on([in_new_york, at_midnight], "--zone America/New_York"),
+      [duties("d", "0104", 2), duties("m", "0104", 3)],
+      "5 meetings, in 2 weekly series and 0 single events.",
+    )
+    expect_converted(
+      run_on([in_berlin], "--zone Europe/Berlin"),
+      [duties("d", "0104", 3)],
+      "3 meetings",
+    )
+  })
+}
+
+// Stages
 
 test "a --from that's bad or after the end date exits with 2, and writes nothing" with scenarios {
   with_tool(() => {
@@ -403,6 +648,8 @@ test "a stage with no meetings still reports its missed cancellations" with scen
   })
 }
 
+// Dropped properties
+
 test "--drop joins up a series that one property split, with or without --from" with scenarios {
   with_tool(() => {
     name = "X-MICROSOFT-CDO-INSTTYPE"
@@ -495,237 +742,6 @@ test "a --drop that can't be used exits with 2, and writes nothing" with scenari
     expect run_command("{command} --drop exdate") == refused(
       2,
       "--drop EXDATE can't be used, since meetings keep their UIDs, times, rooms and guests",
-    )
-  })
-}
-
-test "a TZID on an all-day series' exception needs --zone, unless it's at midnight" with scenarios {
-  with_tool(() => {
-    daily = "UID:d DTSTART;VALUE=DATE:20270109 RRULE:FREQ=DAILY;COUNT=4 SUMMARY:Duty"
-    unclear = "{daily} EXDATE;TZID=UTC:20270110T230000"
-    expect run_on([unclear])
-      == refused(1, "line 8: EXDATE has a time zone, but its series has none. Give one with --zone")
-
-    clear = "{duties("m", "0104", 3)} EXDATE;TZID=Asia/Tokyo:20270118T000000"
-    expect_converted(
-      run_on([unclear, clear], "--zone Europe/Berlin"),
-      [duties("d", "0109"), duties("d-2", "0110"), duties("d-3", "0112"), duties("m", "0104", 2)],
-      "5 meetings, in 1 weekly series and 3 single events.",
-    )
-  })
-}
-
-test "a this and future edit that matches no meeting can't move the later ones" with scenarios {
-  with_tool(() => {
-    events: List<Text> = [
-      "UID:s DTSTART:20270104T100000Z RRULE:FREQ=WEEKLY;COUNT=5",
-      "UID:s RECURRENCE-ID;RANGE=THISANDFUTURE:20270118T000000Z DTSTART:20270118T100000Z LOCATION:B",
-    ]
-    expect run_on(events)
-      == refused(1, "line 8: this edit matches no meeting of its series, but would move later ones")
-  })
-}
-
-test "a cancellation doesn't lose by a DTSTAMP that's in a zone, or missing" with scenarios {
-  with_tool(() => {
-    message = "this event has the same UID as the one on line"
-    once = "UID:s DTSTART:20270301T150000Z"
-    expect run_on([
-      "{once} DTSTAMP:20270105T120000Z",
-      "{once} STATUS:CANCELLED DTSTAMP;TZID=America/New_York:20270105T090000",
-    ]) == refused(1, "line 8: {message} 3, and neither is newer")
-
-    second = "UID:s RECURRENCE-ID:20270111T100000Z"
-    events: List<Text> = [
-      "UID:s DTSTART:20270104T100000Z RRULE:FREQ=WEEKLY;COUNT=4",
-      "{second} DTSTART:20270111T110000Z DTSTAMP:20270101T000000Z",
-      "{second} STATUS:CANCELLED",
-    ]
-    expect run_on(events, "--drop DTSTAMP")
-      == refused(1, "line 14: {message} 8, and neither is newer")
-  })
-}
-
-test "an UNTIL that's no zone's midnight is refused, or read in --zone" with scenarios {
-  with_tool(() => {
-    (in_new_york, in_berlin) =
-      ("{duty};UNTIL=20270118T045900Z SUMMARY:Duty", "{duty};UNTIL=20270117T233059Z SUMMARY:Duty")
-    for event in [in_new_york, in_berlin] {
-      expect run_on([event]) == refused(
-        1,
-        "line 3: this series has no time zone, so its UNTIL in UTC doesn't say if it meets on"
-          + " 2027-01-18. Give one with --zone",
-      )
-    }
-
-    at_midnight = "{duties("m", "0104")} RRULE:FREQ=WEEKLY;UNTIL=20270118T050000Z"
-    expect_converted(
-      run_on([in_new_york, at_midnight], "--zone America/New_York"),
-      [duties("d", "0104", 2), duties("m", "0104", 3)],
-      "5 meetings, in 2 weekly series and 0 single events.",
-    )
-    expect_converted(
-      run_on([in_berlin], "--zone Europe/Berlin"),
-      [duties("d", "0104", 3)],
-      "3 meetings",
-    )
-  })
-}
-
-test "a moved meeting that's canceled is left out, and reported" with scenarios {
-  with_tool(() => {
-    events: List<Text> = [
-      "UID:s DTSTART:20270104T100000Z RRULE:FREQ=WEEKLY;COUNT=4 EXDATE:20270111T100000Z",
-      "UID:s RECURRENCE-ID:20270111T100000Z DTSTART:20270112T100000Z SEQUENCE:2",
-    ]
-    expect_converted(
-      run_on(events),
-      [
-        "UID:s DTSTART:20270104T100000Z",
-        "UID:s-2 DTSTART:20270118T100000Z RRULE:FREQ=WEEKLY;COUNT=2",
-      ],
-      "The event on line 9 edits a canceled meeting, so that meeting was left out.",
-    )
-  })
-}
-
-// Half an hour from 09:00 on a day of March, in the zone that Outlook has for New York.
-fn eastern_times(day: Str) -> Text {
-  at = "TZID=Eastern~Standard~Time:202703{day}"
-  "DTSTART;{at}T090000 DTEND;{at}T093000"
-}
-
-test "exceptions in UTC find their meetings in the calendar's own zone, as its clocks change"
-    with scenarios {
-  with_tool(() => {
-    zone: List<Text> = [
-      "BEGIN:VTIMEZONE TZID:Eastern~Standard~Time",
-      "BEGIN:STANDARD DTSTART:16010101T020000 TZOFFSETFROM:-0400 TZOFFSETTO:-0500",
-      "RRULE:FREQ=YEARLY;BYDAY=1SU;BYMONTH=11 END:STANDARD",
-      "BEGIN:DAYLIGHT DTSTART:16010101T020000 TZOFFSETFROM:-0500 TZOFFSETTO:-0400",
-      "RRULE:FREQ=YEARLY;BYDAY=2SU;BYMONTH=3 END:DAYLIGHT",
-      "END:VTIMEZONE",
-    ]
-    ann = "ATTENDEE;CN=Ann:mailto:ann@example.com"
-    events: List<Text> = [
-      "UID:s {eastern_times("08")} RRULE:FREQ=WEEKLY;BYDAY=MO,WE;COUNT=6"
-        + " EXDATE:20270322T130000Z LOCATION:Oak {ann}",
-      "UID:s RECURRENCE-ID:20270310T140000Z DTSTART:20270310T140000Z DTEND:20270310T143000Z"
-        + " LOCATION:Elm {ann}",
-    ]
-    expect_converted(
-      run_on(events, heading: zone),
-      [
-        "UID:s {eastern_times("08")} RRULE:FREQ=WEEKLY;COUNT=2 LOCATION:Oak {ann}",
-        "UID:s-2 {eastern_times("10")} LOCATION:Elm {ann}",
-        "UID:s-3 {eastern_times("17")} RRULE:FREQ=WEEKLY;COUNT=2 LOCATION:Oak {ann}",
-      ],
-      "5 meetings, in 2 weekly series and 1 single event.",
-      zone,
-    )
-  })
-}
-
-test "a this and future edit moves the later meetings, apart from one with its own edit"
-    with scenarios {
-  with_tool(() => {
-    events: List<Text> = [
-      "UID:s DTSTART:20270104T100000Z RRULE:FREQ=WEEKLY;COUNT=6 LOCATION:Oak",
-      edit_of("0118", "UID:s DTSTART:20270119T140000Z LOCATION:Elm", is_onward: true),
-      edit_of("0201", "UID:s DTSTART:20270201T100000Z LOCATION:Ash"),
-    ]
-    expect_converted(
-      run_on(events),
-      [
-        "UID:s DTSTART:20270104T100000Z RRULE:FREQ=WEEKLY;COUNT=2 LOCATION:Oak",
-        "UID:s-2 DTSTART:20270119T140000Z RRULE:FREQ=WEEKLY;COUNT=2 LOCATION:Elm",
-        "UID:s-3 DTSTART:20270201T100000Z LOCATION:Ash",
-        "UID:s-4 DTSTART:20270209T140000Z LOCATION:Elm",
-      ],
-      "6 meetings, in 2 weekly series and 2 single events.",
-    )
-  })
-}
-
-test "a later DTSTAMP cancels an event, and a higher SEQUENCE brings one back" with scenarios {
-  with_tool(() => {
-    audit = "UID:a DTSTART:20270301T150000Z SUMMARY:Audit"
-    board = "UID:b DTSTART:20270302T160000Z SUMMARY:Board SEQUENCE:10"
-    events: List<Text> = [
-      "{audit} DTSTAMP:20270105T120000Z",
-      "{audit} DTSTAMP:20270105T140000Z STATUS:CANCELLED",
-      "UID:b DTSTART:20270302T150000Z SUMMARY:Board SEQUENCE:9 DTSTAMP:20270106T120000Z STATUS:CANCELLED",
-      board,
-    ]
-    expect_converted(run_on(events), [board], """
-      Audit (UID a): canceled
-        The event on line 3 has a newer version, and was left out.
-
-      Board (UID b): kept whole
-        Tue 2027-03-02 16:00 UTC, once (UID b)
-        The event on line 16 has a newer version, and was left out.
-
-      """)
-  })
-}
-
-test "versions that differ only in stamps that can't be compared are refused, unless those are dropped"
-    with scenarios {
-  with_tool(() => {
-    audit = "UID:s DTSTART:20270301T150000Z SUMMARY:Audit"
-    events: List<Text> = [audit, "{audit} DTSTAMP:20270105T120000Z"]
-    expect run_on(events) == refused(
-      1,
-      "line 3: this event has the same UID as the one on line 8, and neither is newer",
-    )
-    expect_converted(
-      run_on(events, "--drop DTSTAMP"),
-      [audit],
-      "The event on line 3 has a newer version, and was left out.",
-    )
-  })
-}
-
-test "the notes on stray edits come before those on cancellations, and a to-do's is last"
-    with scenarios {
-  with_tool(() => {
-    weekly = "UID:s DTSTART:20270104T100000Z RRULE:FREQ=WEEKLY"
-    events: List<Text> = [
-      "{weekly};COUNT=3 EXDATE:20270105T100000Z,20270118T100000Z",
-      edit_of("0118", "UID:s DTSTART:20270119T100000Z"),
-      edit_of("0106", "UID:s DTSTART:20270106T100000Z"),
-      edit_of("0125", "UID:s DTSTART:20270125T110000Z"),
-    ]
-    to_do = "BEGIN:VTODO\r\nSUMMARY:Book rooms\r\nEND:VTODO\r\n"
-    before_end = samples.calendar(events, ["VERSION:2.0"]).trim_suffix("END:VCALENDAR\r\n")
-    write_file("old.ics", "{before_end}{to_do}END:VCALENDAR\r\n")
-    expect_converted(
-      run_command("old.ics --until 2027-12-31"),
-      ["{weekly};COUNT=2", "UID:s-2 DTSTART:20270106T100000Z"],
-      """
-          The event on line 14 replaces no meeting of this series, so it counts as an extra one.
-          The event on line 19 replaces a meeting after this series ended, and was left out.
-          The cancellation of Tue 2027-01-05 on line 7 matches no meeting of this series.
-          The event on line 9 edits a canceled meeting, so that meeting was left out.
-
-        The VTODO on line 24 isn't an event, and was left out.
-
-        """,
-    )
-  })
-}
-
-test "with no main event, a TZID on one RECURRENCE-ID puts the series in that zone" with scenarios {
-  with_tool(() => {
-    events: List<Text> = [
-      "UID:d RECURRENCE-ID;VALUE=DATE:20270110 DTSTART;VALUE=DATE:20270110",
-      "UID:d RECURRENCE-ID;VALUE=DATE:20270111 DTSTART;VALUE=DATE:20270111",
-      "UID:d RECURRENCE-ID;TZID=UTC:20270110T230000 STATUS:CANCELLED SEQUENCE:1",
-    ]
-    expect_converted(
-      run_on(events, "--zone Europe/Berlin"),
-      ["UID:d DTSTART;VALUE=DATE:20270111 DTEND;VALUE=DATE:20270112"],
-      "1 meeting, in 0 weekly series and 1 single event.",
     )
   })
 }

@@ -13,6 +13,24 @@ fn converted(events: [Text], settings: Settings = march) -> List<Text> {
 const mondays = "UID:a DTSTART:20270104T090000 RRULE:FREQ=WEEKLY;COUNT=5 LOCATION:Oak"
 const third = "UID:a RECURRENCE-ID:20270118T090000"
 
+const onward = "UID:a RECURRENCE-ID;RANGE=THISANDFUTURE"
+
+const from_jan_18 = Settings { stage: Stage { ..march.stage, from: samples.jan_18 } }
+
+// Converts the days of March from `first` to `last`.
+fn in_march(events: [Text], first: Int, last: Int) -> List<Entry> {
+  day_before = Date { year: 2027, month: 2, day: 28 }
+  stage = Stage {
+    from: day_before.plus_days(first),
+    until: day_before.plus_days(last) else panic("a date"),
+  }
+
+  convert(samples.calendar(events), Settings { stage }).outcomes
+    .flat_map(outcome => outcome.entries)
+}
+
+// Runs
+
 test "a plain series and an appointment stay as they are" {
   events: List<Text> = [mondays, "UID:b DTSTART:20290101T090000Z DTEND:20290101T100000Z X-A;B=c:d"]
   expect converted(events) == events
@@ -50,11 +68,6 @@ test "an edit that only writes the same times in UTC doesn't split a series" {
   expect converted([whole, "{third} DTSTART{edit_start} DTEND:20270118T090000Z"]) == [whole]
 }
 
-test "a series keeps its local time when the clocks change" {
-  start = "UID:a DTSTART;TZID=America/New_York:20270301T090000"
-  expect converted(["{start} RRULE:FREQ=WEEKLY"]) == ["{start} RRULE:FREQ=WEEKLY;COUNT=5"]
-}
-
 test "last Fridays are single events, unless a longer interval is allowed" {
   fridays = "UID:a DTSTART:20270129T160000 RRULE:FREQ=MONTHLY;BYDAY=-1FR"
   expect converted([fridays]) == [
@@ -66,31 +79,14 @@ test "last Fridays are single events, unless a longer interval is allowed" {
     == ["UID:a DTSTART:20270129T160000 RRULE:FREQ=WEEKLY;INTERVAL=4;COUNT=3"]
 }
 
-test "a new UID is never one that the old calendar has" {
-  twice = "DTSTART:20270104T090000 RRULE:FREQ=DAILY;COUNT=2"
-  expect converted(["UID:a {twice}", "UID:a-2 {twice}"]).map(event => event.cut(' ').0)
-    == ["UID:a", "UID:a-2-new", "UID:a-2", "UID:a-2-2"]
-}
-
-test "the calendar's name and zones are kept, and its to-dos aren't" {
-  zone = "BEGIN:VTIMEZONE\r\nTZID:X\r\nEND:VTIMEZONE\r\n"
-  conversion = convert(
-    "BEGIN:VCALENDAR\nPRODID:Old\nNAME:Team\n{zone}BEGIN:VTODO\nEND:VTODO\nEND:VCALENDAR",
-    march,
-  )
-  expect conversion.calendar
-    == "BEGIN:VCALENDAR\r\nVERSION:2.0\r\nPRODID:-//plaincal//EN\r\nNAME:Team\r\n{zone}END:VCALENDAR\r\n"
-  expect conversion.left_out.map(component => component.name) == ["VTODO"]
-}
-
-test "a notice of cancellation isn't turned into meetings" {
-  expect convert("BEGIN:VCALENDAR\nMETHOD:CANCEL\nEND:VCALENDAR", march) fails ical.Problem {
-    line: 2,
-    ..,
-  }
-}
+// Times and lengths
 
 const in_berlin = "UID:a DTSTART;TZID=Europe/Berlin:20270104T090000"
+
+test "a series keeps its local time when the clocks change" {
+  start = "UID:a DTSTART;TZID=America/New_York:20270301T090000"
+  expect converted(["{start} RRULE:FREQ=WEEKLY"]) == ["{start} RRULE:FREQ=WEEKLY;COUNT=5"]
+}
 
 test "an added period has its own length, even at a time that the rule has" {
   period = "20270111T090000/{each("PT15M", "20270111T091500")}"
@@ -112,8 +108,6 @@ test "a time in the second pass of a repeated hour stays in UTC" {
     == ["UID:a DTSTART:{second_pass}"]
 }
 
-const onward = "UID:a RECURRENCE-ID;RANGE=THISANDFUTURE"
-
 test "a new room for this and future meetings doesn't shorten a long one" {
   expect converted([
     "UID:a DTSTART:20270104T090000 DURATION:PT1H RDATE;VALUE=PERIOD:20270120T090000/PT3H",
@@ -129,14 +123,48 @@ test "a new room from a time that the clocks skip doesn't move the later meeting
   ]) == ["UID:a {start} RRULE:FREQ=WEEKLY;COUNT=3 LOCATION:Elm"]
 }
 
-test "an event inside another isn't copied as if it were a reminder" {
-  inner = "BEGIN:VEVENT UID:b DTSTART:20270105 RRULE:FREQ=MONTHLY END:VEVENT"
-  expect converted(["{mondays} EXDATE:20270111 {inner}"]) fails ical.Problem { line: 8, .. }
+// The calendar as a whole
+
+test "the calendar's name and zones are kept, and its to-dos aren't" {
+  zone = "BEGIN:VTIMEZONE\r\nTZID:X\r\nEND:VTIMEZONE\r\n"
+  conversion = convert(
+    "BEGIN:VCALENDAR\nPRODID:Old\nNAME:Team\n{zone}BEGIN:VTODO\nEND:VTODO\nEND:VCALENDAR",
+    march,
+  )
+  expect conversion.calendar
+    == "BEGIN:VCALENDAR\r\nVERSION:2.0\r\nPRODID:-//plaincal//EN\r\nNAME:Team\r\n{zone}END:VCALENDAR\r\n"
+  expect conversion.left_out.map(component => component.name) == ["VTODO"]
 }
 
 test "lines that end in CR CR LF give the same calendar" {
   file = samples.calendar(["{mondays} EXDATE:20270111 ATTENDEE:mailto:ann@exa \tmple.com"])
   expect convert(file.replace("\n", "\r\n"), march).calendar == convert(file, march).calendar
+}
+
+test "a published or requested Gregorian calendar is converted, whatever the case" {
+  top: List<Text> = [
+    "method:{each("PUBLISH", "Request")}",
+    "CALSCALE:{each("GREGORIAN", "gregorian")}",
+  ]
+  expect convert(samples.calendar([mondays], top), march).outcomes.size == 1
+
+  other = each("METHOD:reply", "METHOD:", "METHOD:GREGORIAN", "calscale:Julian")
+  expect convert(samples.calendar([mondays], top + [other]), march) fails ical.Problem {
+    line: 4,
+    ..,
+  }
+}
+
+test "a notice of cancellation isn't turned into meetings" {
+  expect convert("BEGIN:VCALENDAR\nMETHOD:CANCEL\nEND:VCALENDAR", march) fails ical.Problem {
+    line: 2,
+    ..,
+  }
+}
+
+test "an event inside another isn't copied as if it were a reminder" {
+  inner = "BEGIN:VEVENT UID:b DTSTART:20270105 RRULE:FREQ=MONTHLY END:VEVENT"
+  expect converted(["{mondays} EXDATE:20270111 {inner}"]) fails ical.Problem { line: 8, .. }
 }
 
 test "a canceled meeting isn't brought back by a second definition of its zone" {
@@ -156,19 +184,7 @@ test "a canceled day that's written with a time isn't taken for a meeting at mid
   }
 }
 
-test "a published or requested Gregorian calendar is converted, whatever the case" {
-  top: List<Text> = [
-    "method:{each("PUBLISH", "Request")}",
-    "CALSCALE:{each("GREGORIAN", "gregorian")}",
-  ]
-  expect convert(samples.calendar([mondays], top), march).outcomes.size == 1
-
-  other = each("METHOD:reply", "METHOD:", "METHOD:GREGORIAN", "calscale:Julian")
-  expect convert(samples.calendar([mondays], top + [other]), march) fails ical.Problem {
-    line: 4,
-    ..,
-  }
-}
+// The company's zone
 
 fn in_zone(name: Str) -> Settings { Settings { ..march, zone: name } }
 
@@ -245,7 +261,13 @@ test "a floating series stays floating after a this and future edit that's read 
   expect converted(clear, in_zone("Europe/Berlin")) == converted(clear)
 }
 
-const from_jan_18 = Settings { stage: Stage { ..march.stage, from: samples.jan_18 } }
+// UIDs
+
+test "a new UID is never one that the old calendar has" {
+  twice = "DTSTART:20270104T090000 RRULE:FREQ=DAILY;COUNT=2"
+  expect converted(["UID:a {twice}", "UID:a-2 {twice}"]).map(event => event.cut(' ').0)
+    == ["UID:a", "UID:a-2-new", "UID:a-2", "UID:a-2-2"]
+}
 
 fn stage_uids(events: [Text]) -> Text {
   converted(events, from_jan_18).map(event => event.cut(' ').0.trim_prefix("UID:")).join(" ")
@@ -284,27 +306,6 @@ test "a UID is taken even if its event is in another stage" {
     == "a-20270118-new-new"
 }
 
-test "the runs are the best for the stage's meetings alone" {
-  // With the earlier meetings, January 18 could end a weekly run.
-  dates = "UID:a DTSTART:20270104 RDATE:20270111,20270118,20270201,20270215"
-  expect converted([dates], Settings { ..from_jan_18, max_interval: 2 }) == [
-    "UID:a-20270118 DTSTART;VALUE=DATE:20270118 DTEND;VALUE=DATE:20270119"
-      + " RRULE:FREQ=WEEKLY;INTERVAL=2;COUNT=3",
-  ]
-}
-
-// Converts the days of March from `first` to `last`.
-fn in_march(events: [Text], first: Int, last: Int) -> List<Entry> {
-  day_before = Date { year: 2027, month: 2, day: 28 }
-  stage = Stage {
-    from: day_before.plus_days(first),
-    until: day_before.plus_days(last) else panic("a date"),
-  }
-
-  convert(samples.calendar(events), Settings { stage }).outcomes
-    .flat_map(outcome => outcome.entries)
-}
-
 test "two stages share no UID, even if the old UIDs look like new ones" {
   names: List<Text> = ["a", "a-2", "a-20270301", "a-20270301-2", "a-20270302", "a-20270302-new"]
   dates = each(
@@ -319,6 +320,17 @@ test "two stages share no UID, even if the old UIDs look like new ones" {
 
   uids = (in_march(events, 1, 1) + in_march(events, 2, 2)).map(entry => entry.uid)
   expect Set.of(uids).size == uids.size
+}
+
+// A stage's meetings
+
+test "the runs are the best for the stage's meetings alone" {
+  // With the earlier meetings, January 18 could end a weekly run.
+  dates = "UID:a DTSTART:20270104 RDATE:20270111,20270118,20270201,20270215"
+  expect converted([dates], Settings { ..from_jan_18, max_interval: 2 }) == [
+    "UID:a-20270118 DTSTART;VALUE=DATE:20270118 DTEND;VALUE=DATE:20270119"
+      + " RRULE:FREQ=WEEKLY;INTERVAL=2;COUNT=3",
+  ]
 }
 
 fn starts_in_march(events: [Text], first: Int, last: Int) -> List<Int> {
@@ -340,6 +352,8 @@ test "a meeting that two rules put on either side of midnight is in just one sta
   expect starts_in_march(events, 25, split) + starts_in_march(events, split + 1, 30)
     == starts_in_march(events, 25, 30)
 }
+
+// Dropped properties
 
 fn dropping(names: [Text]) -> Settings { Settings { ..march, dropped: Set.of(names) } }
 
@@ -367,17 +381,17 @@ test "reminders and time zones keep a dropped property, and reminders still diff
     == convert(file, march).calendar
 }
 
+test "an event with no UID gets the one that it would have had without the dropped property" {
+  expect converted(["DTSTART:20270104 X-A:1"], dropping(["X-A"])) == converted(["DTSTART:20270104"])
+  expect converted(["DTSTART:20270104 X-A:1", "DTSTART:20270104 X-A:2"], dropping(["X-A"])).size
+    == 2
+}
+
 test "dropping STATUS brings back no canceled meeting" {
   canceled = "DTSTART:20270118T090000 LOCATION:Oak STATUS:CANCELLED"
   other = "{each(third, "{onward}:20270118T090000", "UID:b", "UID:a SEQUENCE:1")} {canceled}"
   expect converted(["{mondays} STATUS:CONFIRMED", other], dropping(["STATUS"]))
     == converted([mondays, other])
-}
-
-test "a dropped SEQUENCE or DTSTAMP still says which version is newest" {
-  newer = "{mondays} {each("SEQUENCE:1", "DTSTAMP:20260101T000000Z")}"
-  older = "{mondays.replace("Oak", "Elm")} DTSTAMP:20250101T000000Z"
-  expect converted([older, newer, older], dropping(["SEQUENCE", "DTSTAMP"])) == [mondays]
 }
 
 test "what says which meeting it is, when, where or with whom can't be dropped from an event" {
@@ -419,7 +433,15 @@ test "such a name is no error if no event has it, though a reminder or a to-do d
     == convert(file, march).calendar
 }
 
+// Versions, when properties are dropped
+
 const same_third = "{third} DTSTART:20270118T090000 LOCATION:Oak"
+
+test "a dropped SEQUENCE or DTSTAMP still says which version is newest" {
+  newer = "{mondays} {each("SEQUENCE:1", "DTSTAMP:20260101T000000Z")}"
+  older = "{mondays.replace("Oak", "Elm")} DTSTAMP:20250101T000000Z"
+  expect converted([older, newer, older], dropping(["SEQUENCE", "DTSTAMP"])) == [mondays]
+}
 
 test "two versions that differ only in a dropped property are copies" {
   twice = each(mondays, same_third)
@@ -433,10 +455,4 @@ test "dropping STATUS doesn't choose between a version that's canceled and one t
   (one, other) = each(("CONFIRMED", "CANCELLED"), ("CANCELLED", "CONFIRMED"))
   events: List<Text> = [mondays, "{twice} STATUS:{one}", "{twice} STATUS:{other}"]
   expect converted(events, dropping(["STATUS"])) fails ical.Problem { .. }
-}
-
-test "an event with no UID gets the one that it would have had without the dropped property" {
-  expect converted(["DTSTART:20270104 X-A:1"], dropping(["X-A"])) == converted(["DTSTART:20270104"])
-  expect converted(["DTSTART:20270104 X-A:1", "DTSTART:20270104 X-A:2"], dropping(["X-A"])).size
-    == 2
 }
