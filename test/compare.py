@@ -9,6 +9,7 @@ import re
 import subprocess
 import sys
 from collections import Counter
+from dataclasses import dataclass
 from datetime import datetime, timedelta
 from itertools import islice
 
@@ -334,25 +335,51 @@ def read_notes(section, lines):
     return notes
 
 
-def check_stage(seed, command, series, lines, first, last):
+@dataclass(frozen=True)
+class Converted:
+    """What the program printed. The verdicts and the sections of the report are by old UID."""
+    calendar: str
+    report: str
+
+    def verdicts(self):
+        return dict(re.findall(r"^Untitled \(UID (\w+)\): (.*)$", self.report, re.M))
+
+    def sections(self):
+        return dict(re.findall(r"^Untitled \(UID (\w+)\): .*\n((?:  .*\n)*)", self.report, re.M))
+
+
+def convert(seed, lines, options):
+    with open("old.ics", "w") as file:
+        file.write("\n".join(lines) + "\n")
+    done = subprocess.run([os.environ["PROGRAM"], "old.ics", *options], capture_output=True, text=True)
+    assert done.returncode == 0, (seed, options, done.stderr)
+    return Converted(done.stdout, done.stderr)
+
+
+def read_results(seed, done, series, lines):
+    """Yields each series' UID, and its runs, its verdict, its section and the notes on lines in that."""
+    all_runs, verdicts, sections = read_plain(done.calendar), done.verdicts(), done.sections()
+    assert set(all_runs) <= set(series), seed
+    for uid in series:
+        section = sections.get(uid, "")
+        yield uid, all_runs.get(uid, []), verdicts.get(uid), section, sorted(read_notes(section, lines))
+
+
+def check_stage(seed, options, series, lines, first, last):
     """Checks the stage from `first` to `last`, and returns its meetings and its UIDs."""
     stage = (seed, first, last)
-    done = subprocess.run(command + [f"--from={first:%F}", f"--until={last:%F}"], capture_output=True, text=True)
-    assert done.returncode == 0, (stage, done.stderr)
-    all_runs = read_plain(done.stdout)
-    assert set(all_runs) <= set(series), stage
-    uids = re.findall(r"^UID:(.*)$", done.stdout, re.M)
-    verdicts = dict(re.findall(r"^Untitled \(UID (\w+)\): (.*)$", done.stderr, re.M))
-    sections = dict(re.findall(r"^Untitled \(UID (\w+)\): .*\n((?:  .*\n)*)", done.stderr, re.M))
+    done = convert(seed, lines, options + [f"--from={first:%F}", f"--until={last:%F}"])
+    uids = re.findall(r"^UID:(.*)$", done.calendar, re.M)
 
-    left_out = 0
-    for uid, (its_events, meetings, _, notes) in series.items():
-        runs = all_runs.get(uid, [])
+    left_out, all_found = 0, Counter()
+    for uid, runs, reported_verdict, section, reported_notes in read_results(stage, done, series, lines):
+        its_events, meetings, _, notes = series[uid]
         earlier = sorted(meeting for meeting in meetings if meeting[0] < first)
         later = sorted(meeting for meeting in meetings if meeting[0] >= last + DAY)
         found = Counter(meeting for run in runs for meeting in run)
         assert found == Counter(meeting for meeting in meetings if first <= meeting[0] < last + DAY), (stage, its_events)
         left_out += len(earlier)
+        all_found.update((uid, meeting) for meeting in found.elements())
 
         starts = [run[0][0] for run in runs]
         dated = [f"{uid}-{start:%Y%m%d}" for start in starts]
@@ -368,33 +395,32 @@ def check_stage(seed, command, series, lines, first, last):
         due = [(note, line) for note, line, wall in notes if wall and first <= wall < last + DAY]
         has_ended = earlier and not runs and not later
         if not its_events or (has_ended and not stage_notes and not due):
-            assert uid not in sections, (stage, uid)
+            assert reported_verdict is None, (stage, uid)
             continue
 
-        section = sections.get(uid, "")
-        assert sorted(read_notes(section, lines)) == sorted(due + [(note, line) for note, line, wall in notes if not wall]), (stage, uid)
+        assert reported_notes == sorted(due + [(note, line) for note, line, wall in notes if not wall]), (stage, uid)
         rest = section.splitlines()[len(runs):]
         assert rest == stage_notes + [line for line in rest if " on line " in line], (stage, section, stage_notes)
 
         words = {"began earlier": earlier, "broken up": runs[1:], "cut short": later, "with no meeting in this stage": not runs}
         verdict = ", ".join(word for word, holds in words.items() if holds) or "kept whole"
         verdict = "canceled" if not meetings else "ended earlier" if has_ended else verdict
-        assert verdicts.get(uid, "kept whole") == verdict, (stage, uid)
+        assert ("kept whole" if reported_verdict is None else reported_verdict) == verdict, (stage, uid)
 
-    assert done.stderr.splitlines()[2] == f"Left out before {first:%F}: {left_out:,} meeting{'s' * (left_out != 1)}.", stage
-    return Counter((uid, meeting) for uid, runs in all_runs.items() for run in runs for meeting in run), set(uids)
+    assert done.report.splitlines()[2] == f"Left out before {first:%F}: {left_out:,} meeting{'s' * (left_out != 1)}.", stage
+    return all_found, set(uids)
 
 
-def check_stages(seed, rng, command, series, lines):
+def check_stages(seed, rng, options, series, lines):
     """Two stages that follow each other have the meetings of one that spans both, and share no UID."""
     first, split, last = sorted(END - days * DAY for days in rng.sample(range(1, 950), 3))
-    one, its_uids = check_stage(seed, command, series, lines, first, split)
-    other, other_uids = check_stage(seed, command, series, lines, split + DAY, last)
-    both, _ = check_stage(seed, command, series, lines, first, last)
+    one, its_uids = check_stage(seed, options, series, lines, first, split)
+    other, other_uids = check_stage(seed, options, series, lines, split + DAY, last)
+    both, _ = check_stage(seed, options, series, lines, first, last)
     assert one + other == both and not its_uids & other_uids, seed
 
 
-def check_drop(seed, rng, command, lines):
+def check_drop(seed, rng, options, lines):
     """Scatters properties over the events. Dropping them gives what blank lines in their place do,
     and dropping those that cancel meetings or order versions only takes away their lines."""
     noise = ["STATUS:CONFIRMED", "status:TENTATIVE", "X-TAG:1", 'x-tag;X-A="b:c":2', "LOCATION-TYPE:Hall"]
@@ -404,18 +430,11 @@ def check_drop(seed, rng, command, lines):
         noisy += before + [line]
         blank += [""] * len(before) + [line]
 
-    def convert(its_lines, options):
-        with open("old.ics", "w") as file:
-            file.write("\n".join(its_lines))
-        done = subprocess.run(command + options, capture_output=True, text=True)
-        assert done.returncode == 0, (seed, options, done.stderr)
-        return done.stdout, done.stderr
-
     drops = [f"--drop={name}" for name in ["Status", "X-TAG", "location-type", "SEQUENCE", "DTSTAMP"]]
     for stage in [], [f"--from={END - rng.randrange(1, 950) * DAY:%F}"]:
-        calendar, report = convert(blank, stage)
-        wanted = re.sub(r"^(SEQUENCE|DTSTAMP):.*\n", "", calendar, flags=re.M)
-        assert convert(noisy, stage + drops) == (wanted, report), (seed, stage)
+        plain = convert(seed, blank, options + stage)
+        wanted = re.sub(r"^(SEQUENCE|DTSTAMP):.*\n", "", plain.calendar, flags=re.M)
+        assert convert(seed, noisy, options + stage + drops) == Converted(wanted, plain.report), (seed, stage)
 
 
 def check(seed):
@@ -424,39 +443,29 @@ def check(seed):
     series = {f"s{n}": random_series(rng, f"s{n}", company) for n in range(100)}
     events = [event for its_events, *_ in series.values() for event in its_events]
     rng.shuffle(events)
-    zones = "".join(f"{line}\n" for zone in OWN_ZONES for line in definition(zone))
-    body = "".join("BEGIN:VEVENT\n" + "\n".join(event) + "\nEND:VEVENT\n" for event in events)
-    text = f"BEGIN:VCALENDAR\n{zones}{body}END:VCALENDAR\n"
-    with open("old.ics", "w") as file:
-        file.write(text)
+    zones = [line for zone in OWN_ZONES for line in definition(zone)]
+    body = [line for event in events for line in ["BEGIN:VEVENT", *event, "END:VEVENT"]]
+    lines = ["BEGIN:VCALENDAR", *zones, *body, "END:VCALENDAR"]
 
     max_interval = rng.choice([1, 5])
-    command = [os.environ["PROGRAM"], "old.ics", f"--max-interval={max_interval}"] + [f"--zone={company}"] * bool(company)
-    whole = command + ["--until=2028-06-30"]
-    done = subprocess.run(whole, capture_output=True, text=True)
-    assert done.returncode == 0, (seed, done.stderr)
+    options = [f"--max-interval={max_interval}"] + [f"--zone={company}"] * bool(company)
+    whole = options + ["--until=2028-06-30"]
+    done = convert(seed, lines, whole)
     if not company:
-        zoned = subprocess.run(whole + [f"--zone={rng.choice(list(ZONES))}"], capture_output=True, text=True)
-        assert (zoned.returncode, zoned.stdout, zoned.stderr) == (0, done.stdout, done.stderr), seed
-    assert max_interval > 1 or "INTERVAL" not in done.stdout, seed
-    assert zones in done.stdout, seed
-    all_runs = read_plain(done.stdout)
-    assert set(all_runs) <= set(series), seed
-    verdicts = dict(re.findall(r"^Untitled \(UID (\w+)\): (.*)$", done.stderr, re.M))
-    sections = dict(re.findall(r"^Untitled \(UID (\w+)\): .*\n((?:  .*\n)*)", done.stderr, re.M))
-    lines = text.splitlines()
+        assert convert(seed, lines, whole + [f"--zone={rng.choice(list(ZONES))}"]) == done, seed
+    assert max_interval > 1 or "INTERVAL" not in done.calendar, seed
+    assert "\n".join(zones) + "\n" in done.calendar, seed
 
-    for uid, (its_events, meetings, is_one_off, notes) in series.items():
-        runs = all_runs.get(uid, [])
+    for uid, runs, verdict, _, reported in read_results(seed, done, series, lines):
+        its_events, meetings, is_one_off, notes = series[uid]
         wanted = Counter(meeting for meeting in meetings if is_one_off or meeting[0] < END)
         found = Counter(meeting for run in runs for meeting in run)
         assert found == wanted, (seed, its_events, list(islice(wanted - found, 3)), list(islice(found - wanted, 3)))
 
-        verdict = verdicts.get(uid, "")
+        verdict = verdict or ""
         assert ("broken up" in verdict) == (len(runs) > 1), (seed, uid)
         assert ("cut short" in verdict) == (sum(wanted.values()) < len(meetings)), (seed, uid)
-        reported = read_notes(sections.get(uid, ""), lines)
-        assert sorted(reported) == sorted(note[:2] for note in notes), (seed, uid, reported, notes)
+        assert reported == sorted(note[:2] for note in notes), (seed, uid, reported, notes)
 
         if max_interval == 1:
             last_meetings = {run[-1] for run in runs}
@@ -465,7 +474,7 @@ def check(seed):
                 is_doubled = wanted[week_before] > 1 or wanted[(wall, *rest)] > 1
                 assert week_before not in last_meetings or is_doubled, (seed, uid, "two runs could be one")
 
-    check_stages(seed, rng, command, series, lines)
+    check_stages(seed, rng, options, series, lines)
     check_drop(seed, rng, whole, lines)
 
 
