@@ -10,8 +10,10 @@ from functools import cache
 from itertools import count, groupby
 
 DAYS = ["MO", "TU", "WE", "TH", "FR", "SA", "SU"]
+WEEK = timedelta(weeks=1)
 DAY = timedelta(days=1)
 HOUR = timedelta(hours=1)
+MINUTE = timedelta(minutes=1)
 
 
 def is_nth(nth, index, size):
