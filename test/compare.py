@@ -11,6 +11,7 @@ import re
 import subprocess
 import sys
 from collections import Counter
+from concurrent.futures import ProcessPoolExecutor
 from dataclasses import dataclass
 from datetime import datetime, timedelta
 from itertools import islice
@@ -121,9 +122,10 @@ class Converted:
 
 
 def convert(seed, lines, options):
-    with open("old.ics", "w") as file:
+    path = f"old-{os.getpid()}.ics"
+    with open(path, "w") as file:
         file.write("\n".join(lines) + "\n")
-    done = subprocess.run([os.environ["PROGRAM"], "old.ics", *options], capture_output=True, text=True)
+    done = subprocess.run([os.environ["PROGRAM"], path, *options], capture_output=True, text=True)
     assert done.returncode == 0, (seed, options, done.stderr)
     return Converted(done.stdout, done.stderr)
 
@@ -250,6 +252,7 @@ def check(seed):
     check_drop(seed, rng, whole, lines)
 
 
-check_zones()
-for seed in range(int(sys.argv[1]) if len(sys.argv) > 1 else 12):
-    check(seed)
+if __name__ == "__main__":
+    check_zones()
+    with ProcessPoolExecutor(max_workers=4) as pool:
+        list(pool.map(check, range(int(sys.argv[1]) if len(sys.argv) > 1 else 12)))
