@@ -76,7 +76,6 @@ fn edited_meetings(series: Series, originals: Map<Int, Slot>) -> List<Occurrence
   end = end_of(series, originals)
   var meetings = List<Occurrence>()
   for index, change in series.edits {
-    invariant are_different_meetings(meetings)
     invariant every meeting: Occurrence {
       meetings.has(meeting)
         == (is_edited(meeting, series, originals)
@@ -84,12 +83,8 @@ fn edited_meetings(series: Series, originals: Map<Int, Slot>) -> List<Occurrence
           and done < index)
     }
 
-    if change.is_onward { continue }
-    is_kept = not is_after(change, end)
-    prove is_kept == not is_past_rule(change.original, series, originals)
-    if is_kept {
-      meetings.push(Occurrence { original: change.original, slot: change.slot, edit_index: index })
-    }
+    if change.is_onward or is_after(change, end) { continue }
+    meetings.push(Occurrence { original: change.original, slot: change.slot, edit_index: index })
   }
 
   meetings

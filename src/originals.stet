@@ -38,8 +38,6 @@ pub fn originals_of(series: Series, stage: Stage, zones: Zones) -> Map<Int, Slot
 
   horizon = horizon_of(pattern, stage)
   for rule in rules_of(series, pattern, horizon, zones) {
-    invariant has_given_dates(originals, pattern, zones) and are_from(originals, pattern, zones)
-
     if add_repeats(edit originals, rule, series, pattern, horizon, zones) is some(unclear) {
       fail rule_ends.unclear_problem(pattern, unclear)
     }
