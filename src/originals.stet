@@ -130,8 +130,11 @@ fn needs_more(
 
   if series.edits.last() is some(last) and original.instant <= last.original.instant { return true }
   if series.canceled.after is some(instant) and original.instant >= instant { return false }
-  series.canceled.covers(original)
-    or not horizon.ends_before(place(series, originals, original, slot).slot.day())
+  if series.canceled.covers(original) { return true }
+
+  // Placing a meeting is slow, and only a "this and future" edit could move this one.
+  if series.onward.is_empty() { return not horizon.ends_before(slot.day()) }
+  not horizon.ends_before(place(series, originals, original, slot).slot.day())
 }
 
 // Returns the cancellations' targets that are no time of a rule. It has to follow the rules again,
